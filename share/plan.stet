@@ -1,0 +1,32 @@
+// The test, as the training lead has laid it out. Everyone who is signed in may read all of it.
+import json { Json }
+
+// A form shows the message that follows each `where`.
+pub type SectionName = Text
+  where not it.is_blank() and it.char_count() <= 60, "Enter a name of up to 60 characters."
+
+pub type Guidance = Text where it.char_count() <= 500, "Keep this to 500 characters."
+pub type PassDays = Int where 1 <= it <= 730, "Choose from 1 to 730 days."
+
+pub const max_sections = 30
+
+pub data Terms {
+  name: SectionName,
+  guidance: Guidance = "",
+  pass_days: PassDays = 30,
+  cancels: List<Int> = [],  // The other sections whose passes a serious fault in this one cancels.
+}
+
+pub data Section { key id: Int, terms: Terms }
+
+// An id is never used twice, so a new section can't inherit the passes of one that was removed.
+pub data Plan { sections: List<Section> = [], next_id: Int = 1 }
+
+pub Plan is Json
+
+pub fn Plan.section(self, id: Int) -> Section? { @sections.first_where(it => it.id == id) }
+
+// The names of those sections, in the test's order.
+pub fn Plan.names_of(self, ids: [Int]) -> List<Text> {
+  @sections.filter(it => ids.has(it.id)).map(it => Text(it.terms.name))
+}
