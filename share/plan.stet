@@ -24,7 +24,11 @@ pub data Plan { sections: List<Section> = [], next_id: Int = 1 }
 
 pub Plan is Json
 
-pub fn Plan.section(self, id: Int) -> Section? { @sections.first_where(it => it.id == id) }
+// Puts a section just before another, or last if there's no such section.
+pub fn Plan.move(edit self, id: Int, before: Int?) {
+  moved = @sections.remove(@sections.find_where(it => it.id == id) else return)
+  @sections.insert(@sections.find_where(it => before == it.id) else @sections.size, moved)
+}
 
 // The names of those sections, in the test's order.
 pub fn Plan.names_of(self, ids: [Int]) -> List<Text> {

@@ -20,3 +20,15 @@
 .sign-in-again > .row { order: -1 }
 .sign-in-again::backdrop { background: var(--background) }
 fieldset[name=code] { display: contents }
+
+/* The test */
+.section-summary { flex: 1; min-width: 0; display: grid; grid-template-columns: minmax(0, 1fr) 7rem 13rem; gap: .5rem 2rem; align-items: start; padding-block: .375rem; overflow-wrap: anywhere }
+.section-summary :is(h3, p, dl, dd) { margin: 0 }
+.section-summary dl { display: block }
+.section-summary dt { font-size: .8125rem; font-weight: 400; color: var(--muted-foreground) }
+.section-summary dd:not(.muted) { font-weight: 550 }
+.link-choices { display: grid; grid-template-columns: 1fr 1fr; gap: .5rem 1rem }
+@media (width < 48rem) {
+  .section-summary { grid-template-columns: auto 1fr; gap: .5rem 1rem }
+  .section-summary > div { grid-column: 1 / -1 }
+}

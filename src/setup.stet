@@ -1,9 +1,10 @@
 // Reading the test's plan, and the training lead's changes to it.
-import calls
+import calls { Edit, Seen }
 import unicode
 import server/backend { Staff, Tx, User }
 import ../share/plan { Plan, Section, Terms, max_sections }
 import ./access
+import ./standard_test
 import ./state { State }
 
 export query current(_user: User, db: State) -> Plan { db.plan }
@@ -12,6 +13,51 @@ export mutation add_section(_: Staff, edit db: State, edit tx: Tx, terms: Terms)
   var changed = access.plan_to_change(db, tx)
   append(edit changed, terms)
   db.plan = changed
+}
+
+// Gives a new site something to start from.
+export mutation add_standard_sections(_: Staff, edit db: State, edit tx: Tx) {
+  var changed = access.plan_to_change(db, tx)
+  if not changed.sections.is_empty() { fail calls.invalid("The test already has sections.") }
+  changed.sections = standard_test.sections(first_id: changed.next_id)
+  changed.next_id += changed.sections.size
+  db.plan = changed
+}
+
+export mutation change_section(
+  _: Staff,
+  edit db: State,
+  edit tx: Tx,
+  id: Int,
+  change: Edit<Terms>,
+) -> Terms {
+  var changed = access.plan_to_change(db, tx)
+  at = position_of(changed, id)
+  terms = tidied(changed, id, change.over(changed.sections[at].terms))
+  changed.sections[at].terms = terms
+  db.plan = changed
+  terms
+}
+
+export mutation remove_section(_: Staff, edit db: State, edit tx: Tx, seen: Seen<Section>) {
+  var changed = access.plan_to_change(db, tx)
+  id = seen.value.id
+  seen.check_unchanged(changed.sections.remove(position_of(changed, id)))
+  for edit section in changed.sections { section.terms.cancels.retain(other => other != id) }
+  db.plan = changed
+}
+
+// Puts a section just before another, or last.
+export mutation move_section(_: Staff, edit db: State, edit tx: Tx, id: Int, before: Int?) {
+  var changed = access.plan_to_change(db, tx)
+  _ = position_of(changed, id)
+  changed.move(id, before)
+  db.plan = changed
+}
+
+fn position_of(current_plan: Plan, id: Int) -> Size {
+  current_plan.sections.find_where(it => it.id == id)
+    else fail calls.not_found("That section has been removed from the test.")
 }
 
 fn append(edit draft: Plan, terms: Terms) {

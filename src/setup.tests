@@ -1,18 +1,97 @@
-import test_tabs { css }
-import server/scenarios
+import test_tabs { css, role }
+import server/scenarios { TestClient }
 import ./account { joined, signed_in }
 import ./main { play }
 import ./people { invited }
 
 with scenarios
 
-test "the lead adds sections, and a trainee reads them" with test_tabs {
+// Signs the training lead in, and has her set up the standard test:
+//
+//     id  section         days  a serious fault cancels
+//     1   Inspection      60
+//     2   Loading         30    Reversing
+//     3   Hauling         45
+//     4   Reversing       21    Loading, Dumping
+//     5   Dumping         30    Reversing
+//     6   Emergency stop  14    Inspection, Hauling
+pub fn lead_with_test() -> TestClient {
+  lead = signed_in("admin")
+  lead.send(Server.setup.add_standard_sections())
+  lead
+}
+
+pub fn section(reader: TestClient, id: Int) -> Section {
+  reader.send(Server.setup.current()).sections.first_where(it => it.id == id) else never
+}
+
+test "the lead adds and edits sections, and a trainee reads them" with test_tabs {
+  play(() => {
+    tab = signed_in("admin").open_tab("/")
+    for name in [" Loading ", "Reversing"] {
+      tab.click("Add a section")
+      tab.type("Name", name)
+      tab.click("Add")
+    }
+
+    tab.click("Edit Reversing")
+    tab.type("Days that a pass lasts", "0")
+    tab.click(role(:checkbox, "Loading"))
+    tab.click("Save")
+    expect tab.is_visible("Choose from 1 to 730 days.")
+    tab.type("Days that a pass lasts", "1")
+    tab.click("Save")
+
+    trainee = joined("ann").open_tab("/")
+    expect trainee.texts(css("h3")) == ["Loading", "Reversing"]
+    expect trainee.texts(css(".pass-length")) == ["30 days", "1 day"]
+    expect trainee.texts(css(".links")) == ["No other section", "Loading"]
+    expect tab.is_visible("Edit Loading") and not trainee.is_visible("Edit Loading")
+  })
+}
+
+test "the lead starts from the standard test, removes a section and moves another" with test_tabs {
   play(() => {
     lead = signed_in("admin")
-    lead.send(Server.setup.add_section(Terms { name: " Loading " }))
-    lead.send(Server.setup.add_section(Terms { name: "Reversing", cancels: [1, 1, 2, 9] }))
-    expect lead.send(Server.setup.current()).sections.map(it => it.terms.cancels) == [[], [1]]
-    expect joined("ann").open_tab("/").texts(css("main li")) == ["Loading", "Reversing"]
+    tab = lead.open_tab("/")
+    tab.click("Start from a typical six-section test")
+    tab.click("Remove Loading")
+    tab.click("Remove")
+    expect section(lead, 4).terms.cancels == [5]
+
+    tab.press_in(css(".sections li:first-child button:not(.ghost)"), "space")
+    tab.press("down")
+    tab.press("space")
+    tab.reload()
+    expect tab.texts(css("h3"))
+      == ["Hauling", "Inspection", "Reversing", "Dumping", "Emergency stop"]
+    expect lead.send(Server.setup.add_standard_sections()) fails e
+      and e.message == "The test already has sections."
+  })
+}
+
+test "a section can't be linked to itself, twice, or to one that has gone" {
+  play(() => {
+    lead = lead_with_test()
+    lead.send(Server.setup.add_section(Terms { name: "Parking", cancels: [1, 1, 7, 99] }))
+    expect section(lead, 7).terms.cancels == [1]
+  })
+}
+
+test "a screen that's out of date can't overwrite or remove a section" {
+  play(() => {
+    lead = lead_with_test()
+    seen = section(lead, 1)
+    longer = Edit.of(seen.terms, Terms { ..seen.terms, pass_days: 90 })
+    renamed = Edit.of(seen.terms, Terms { ..seen.terms, name: "Walk-around" })
+    _ = lead.send(Server.setup.change_section(1, longer))
+    expect lead.send(Server.setup.change_section(1, renamed)) fails _
+    expect lead.send(Server.setup.remove_section(Seen.of(seen))) fails e
+      and e.code == "changed_elsewhere"
+
+    lead.send(Server.setup.remove_section(Seen.of(section(lead, 1))))
+    expect lead.send(Server.setup.move_section(1, none)) fails e
+      and e.message == "That section has been removed from the test."
   })
 }
 

@@ -1,0 +1,3 @@
+// Phrases that several screens use.
+
+pub fn days(count: Int) -> Text { count.with_noun("day", "days") }
