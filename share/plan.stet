@@ -7,6 +7,7 @@ pub type SectionName = Text
 
 pub type Guidance = Text where it.char_count() <= 500, "Keep this to 500 characters."
 pub type PassDays = Int where 1 <= it <= 730, "Choose from 1 to 730 days."
+pub type WaitDays = Int where 0 <= it <= 90, "Choose from 0 to 90 days."
 
 pub const max_sections = 30
 
@@ -19,8 +20,17 @@ pub data Terms {
 
 pub data Section { key id: Int, terms: Terms }
 
+// How long a trainee has to wait before their next attempt.
+pub data Waits { after_failure: WaitDays = 2, after_serious_fault: WaitDays = 7 }
+  where after_failure <= after_serious_fault, "A serious fault can't have the shorter wait."
+
 // An id is never used twice, so a new section can't inherit the passes of one that was removed.
-pub data Plan { sections: List<Section> = [], next_id: Int = 1 }
+pub data Plan {
+  sections: List<Section> = [],
+  next_id: Int = 1,
+  waits: Waits = Waits {},
+  time_zone: Text = "UTC",
+}
 
 pub Plan is Json
 

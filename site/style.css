@@ -32,3 +32,4 @@ fieldset[name=code] { display: contents }
   .section-summary { grid-template-columns: auto 1fr; gap: .5rem 1rem }
   .section-summary > div { grid-column: 1 / -1 }
 }
+.field-pair { display: grid; grid-template-columns: 1fr 1fr; gap: 1rem; align-items: start }

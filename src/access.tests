@@ -35,7 +35,7 @@ test "only staff can tell what a member's email address is" with scenarios {
 const only_for_leads = """
   /_calls/* except /_calls/account/* /_calls/reset/* /_calls/session /_calls/sign_out
   /_calls/people/list /_calls/people/invite /_calls/people/withdraw /_calls/people/set_disabled
-  /_calls/setup/current
+  /_calls/setup/current /_calls/setup/time_zones
   """
 
 // This is called for each of two users, on one server. If the test can't make an export work, it

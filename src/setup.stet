@@ -1,8 +1,9 @@
 // Reading the test's plan, and the training lead's changes to it.
 import calls { Edit, Seen }
+import tzdata
 import unicode
 import server/backend { Staff, Tx, User }
-import ../share/plan { Plan, Section, Terms, max_sections }
+import ../share/plan { Plan, Section, Terms, Waits, max_sections }
 import ./access
 import ./standard_test
 import ./state { State }
@@ -52,6 +53,25 @@ export mutation move_section(_: Staff, edit db: State, edit tx: Tx, id: Int, bef
   var changed = access.plan_to_change(db, tx)
   _ = position_of(changed, id)
   changed.move(id, before)
+  db.plan = changed
+}
+
+export mutation change_waits(_: Staff, edit db: State, edit tx: Tx, change: Edit<Waits>) -> Waits {
+  var changed = access.plan_to_change(db, tx)
+  changed.waits = change.over(changed.waits)
+  db.plan = changed
+  db.plan.waits
+}
+
+export query time_zones(_: Staff) -> List<Text> { tzdata.names() }
+
+export mutation set_time_zone(_: Staff, edit db: State, edit tx: Tx, time_zone: Text) {
+  var changed = access.plan_to_change(db, tx)
+  if tzdata.load(time_zone) is none {
+    fail calls.invalid("Choose a time zone from the list.", field: "time_zone")
+  }
+
+  changed.time_zone = time_zone
   db.plan = changed
 }
 

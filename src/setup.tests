@@ -118,3 +118,30 @@ test "an assessor can't change the test" {
       and e.message == "Only the training lead can change the test."
   })
 }
+
+test "the lead sets the waits, and is warned of a pass that one outlasts" with test_tabs {
+  play(() => {
+    tab = lead_with_test().open_tab("/")
+    tab.type("Days after a failure", "8")
+    tab.click("Save the waits")
+    expect tab.has_text(css("main"), "A serious fault can't have the shorter wait.")
+    tab.type("Days after a serious fault", "21")
+    tab.click("Save the waits")
+    expect tab.texts(css(".alert.warning"))
+      == ["A pass in Reversing and Emergency stop won't outlast the wait after a serious fault."]
+
+    expect joined("ann").open_tab("/").texts(css(".stats dd")) == ["8 days", "21 days"]
+  })
+}
+
+test "the lead chooses a time zone, which has to exist" with test_tabs {
+  play(() => {
+    lead = signed_in("admin")
+    tab = lead.open_tab("/")
+    tab.type("Passes expire at midnight in", "perth")
+    tab.click(role(:option, "Australia/Perth"))
+    tab.click("Save the time zone")
+    expect lead.send(Server.setup.set_time_zone("Mars/Olympus")) fails e and e.kind is :invalid
+    expect lead.send(Server.setup.current()).time_zone == "Australia/Perth"
+  })
+}

@@ -8,6 +8,7 @@ import ../../src/account
 import ../../src/setup
 import ./layout { Shell }
 import ./section_forms { NewSectionDialog, SectionDialog }
+import ./timing { Timing }
 import ./words
 
 view PlanScreen() at "/" in Shell {
@@ -41,6 +42,8 @@ view PlanScreen() at "/" in Shell {
       }
     </ul>
   }
+
+  <Timing test_plan={@test_plan} is_lead={@me.is_lead}/>
 
   if @is_adding {
     <NewSectionDialog test_plan={@test_plan} on.close={@is_adding = false}/>
