@@ -1,0 +1,121 @@
+// What an attempt's marks do to a trainee's passes. The page uses this too, to show an assessor
+// what will follow before they save.
+import time { Date }
+import ./plan { PassDays, Section, WaitDays, Waits }
+
+pub table Outcome | label: Str {
+  passed          | "Pass"
+  failed          | "Failure"
+  serious_fault   | "Serious fault"
+  not_tested      | "Not tested"
+}
+
+pub type Note = Text where it.char_count() <= 500, "Keep the note to 500 characters."
+
+// A mark keeps its section as it stood, so that later changes to the test can't rewrite the past.
+pub data Mark { section: Section, outcome: Outcome, note: Note = "" }
+
+fn Mark.is_result(self, id: Int, outcome: Outcome) -> Bool {
+  @section.id == id and @outcome == outcome
+}
+
+pub data Pass { earned_on: Date, days: PassDays }
+
+pub fn Pass.is_valid_on(self, day: Date) -> Bool {
+  // The day that it was earned is the first of its days.
+  claim result == (0 <= day.day_number() - @earned_on.day_number() < @days)
+
+  first = @earned_on.day_number()
+  first <= day.day_number() <= first + @days - 1
+}
+
+pub fn Pass.last_day(self) -> Date { days_after(@earned_on, @days - 1) }
+
+pub fn days_after(day: Date, count: Int) -> Date {
+  day.plus_days(count) else panic("the calendar ends in 9999")
+}
+
+// Where a trainee stands in one section. A pass stays `passed` when it expires, since whether it's
+// valid depends on the day that's asked about.
+pub type Standing =
+  | untested
+  | passed(Pass)
+  | failed(Date)
+  | faulted(Date)
+  | canceled(day: Date, by_section: Text)
+
+pub fn Standing.is_valid_on(self, day: Date) -> Bool {
+  claim result == (self is :passed(pass) and pass.is_valid_on(day))
+
+  match self {
+    :passed(pass) => pass.is_valid_on(day)
+    else => false
+  }
+}
+
+// Whether these marks take away a pass in that section: by a failure or a serious fault in it, or
+// by a serious fault in one that's linked to it.
+pub spec fn undoes(marks: [Mark], id: Int) -> Bool {
+  any mark in marks {
+    (mark.section.id == id and mark.outcome is :failed | :serious_fault)
+      or (mark.outcome is :serious_fault and mark.section.terms.cancels.has(id))
+  }
+}
+
+pub spec fn passes(marks: [Mark], id: Int) -> Bool {
+  any mark in marks { mark.section.id == id and mark.outcome is :passed }
+}
+
+// Whether these marks, from that day, give this very pass.
+pub spec fn earns(marks: [Mark], day: Date, id: Int, pass: Pass) -> Bool {
+  pass.earned_on == day and any mark in marks {
+    mark.section.id == id and mark.outcome is :passed and mark.section.terms.pass_days == pass.days
+  }
+}
+
+// Where they stand in the section `id` after an attempt on `day`.
+pub fn Standing.after(self, id: Int, marks: [Mark], day: Date) -> Standing {
+  // No pass survives a linked serious fault, even one that was earned in the same attempt.
+  claim if undoes(marks, id) { result is not :passed(_) }
+
+  // Otherwise a pass is granted, and a section that wasn't tested stays as it was.
+  claim if not undoes(marks, id) {
+    if passes(marks, id) {
+      result is :passed(pass) and earns(marks, day, id, pass)
+    } else {
+      result == self
+    }
+  }
+
+  if marks.any(it => it.is_result(id, :serious_fault)) { return :faulted(day) }
+  if marks.any(it => it.is_result(id, :failed)) { return :failed(day) }
+
+  held: Standing = match marks.first_where(it => it.is_result(id, :passed)) {
+    some(mark) => :passed(Pass { earned_on: day, days: mark.section.terms.pass_days })
+    none => self
+  }
+
+  match (held, fault_canceling(marks, id)) {
+    (:passed(_), some(fault)) => :canceled(day, fault.section.terms.name)
+    else => held
+  }
+}
+
+pub fn fault_canceling(marks: [Mark], id: Int) -> Mark? {
+  marks.first_where(it => it.outcome is :serious_fault and it.section.terms.cancels.has(id))
+}
+
+// How many days a trainee has to wait after an attempt with these marks.
+pub fn wait_after(marks: [Mark], waits: Waits) -> WaitDays {
+  // Nobody is back in the truck sooner than any one of their marks allows.
+  claim every mark in marks {
+    (mark.outcome is not :failed or result >= waits.after_failure)
+      and (mark.outcome is not :serious_fault or result == waits.after_serious_fault)
+  }
+
+  claim if marks.all(it => it.outcome is not :serious_fault) { result <= waits.after_failure }
+  claim if marks.all(it => it.outcome is :passed | :not_tested) { result == 0 }
+
+  if marks.any(it => it.outcome is :serious_fault) { return waits.after_serious_fault }
+  if marks.any(it => it.outcome is :failed) { waits.after_failure } else { 0 }
+}

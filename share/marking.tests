@@ -1,0 +1,58 @@
+import ./plan { Terms }
+
+pub fn march(day: Int) -> Date { Date.of(2027, 3, day) else never }
+
+// A serious fault in Reversing cancels Loading, and one in Loading cancels Inspection.
+pub const inspection = Section { id: 1, terms: Terms { name: "Inspection", pass_days: 20 } }
+pub const loading = Section { id: 2, terms: Terms { name: "Loading", pass_days: 10, cancels: [1] } }
+
+pub const reversing = Section {
+  id: 3,
+  terms: Terms { name: "Reversing", pass_days: 10, cancels: [2] },
+}
+
+pub fn passed(day: Int, days: PassDays) -> Standing {
+  :passed(Pass { earned_on: march(day), days })
+}
+
+fn mark(section: Section, outcome: Outcome) -> Mark { Mark { section, outcome } }
+
+test "a 30-day pass from March 1 is valid through March 30" {
+  pass = Pass { earned_on: march(1), days: 30 }
+  expect pass.last_day() == march(30)
+  expect pass.is_valid_on(march(each(1, 30))) and not pass.is_valid_on(march(31))
+  expect not pass.is_valid_on(days_after(march(1), -1))
+}
+
+test "a serious fault cancels a linked pass from the same attempt, whichever came first" {
+  marks: List<Mark> = [mark(loading, :passed), mark(reversing, :serious_fault)]
+  ordered = if each(true, false) { marks } else { marks.reversed() }
+  expect Standing.untested.after(loading.id, ordered, march(5)) == :canceled(march(5), "Reversing")
+}
+
+test "a serious fault cancels an earlier linked pass, but doesn't chain or run backward" {
+  in_reversing = [mark(reversing, :serious_fault)]
+  expect passed(1, 10).after(loading.id, in_reversing, march(5)) == :canceled(march(5), "Reversing")
+  expect passed(1, 20).after(inspection.id, in_reversing, march(5)) == passed(1, 20)
+  expect passed(1, 10).after(reversing.id, [mark(loading, :serious_fault)], march(5))
+    == passed(1, 10)
+}
+
+test "an ordinary failure cancels nothing" {
+  marks = [mark(loading, :passed), mark(reversing, :failed)]
+  expect Standing.untested.after(loading.id, marks, march(5)) == passed(5, 10)
+  expect Standing.untested.after(reversing.id, marks, march(5)) == :failed(march(5))
+}
+
+test "a section with no pass keeps its own reason for a retest" {
+  marks = [mark(loading, :not_tested), mark(reversing, :serious_fault)]
+  expect Standing.failed(march(1)).after(loading.id, marks, march(5)) == :failed(march(1))
+  expect Standing.untested.after(reversing.id, marks, march(5)) == :faulted(march(5))
+}
+
+test "the worst mark sets the wait" {
+  waits = Waits { after_failure: 3, after_serious_fault: 9 }
+  expect wait_after([mark(loading, :passed), mark(reversing, :not_tested)], waits) == 0
+  expect wait_after([mark(loading, :passed), mark(reversing, :failed)], waits) == 3
+  expect wait_after([mark(loading, :failed), mark(reversing, :serious_fault)], waits) == 9
+}
