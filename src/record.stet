@@ -1,0 +1,122 @@
+// One trainee's record, and each way that it can change. Passes aren't saved, but are worked out
+// from the attempts, so the two can't disagree.
+import calls
+import time { Date }
+import ../share/marking { Mark, Note, Outcome, Standing, days_after, earns, passes, undoes }
+import ../share/outlook { Line }
+import ../share/plan { Plan, Section }
+
+// An attempt that's open. It belongs to the assessor who started it.
+pub data Sheet { id: Text, assessor_id: Text, started_on: Date, sections: List<Section> }
+
+// What an assessor has entered for one of a sheet's sections.
+pub data Entry { key section_id: Int, outcome: Outcome, note: Note = "" }
+
+pub data Attempt {
+  assessor_id: Text,
+  started_on: Date,
+  saved_on: Date,
+  retry_on: Date,  // The earliest date for the next attempt.
+  marks: List<Mark>,
+}
+
+pub data Record { attempts: List<Attempt> = [], sheet: Sheet? = none, qualified_on: Date? = none }
+
+// Where these attempts, oldest first, leave a trainee in the section `id`.
+pub fn standing(attempts: [Attempt], id: Int) -> Standing {
+  // Every pass was earned in some attempt, and nothing in that one or since has undone it.
+  claim if result is :passed(pass) { is_earned(attempts, id, pass) }
+
+  // Nobody loses a pass that nothing has undone.
+  claim every at in 0..attempts.size {
+    if passes(attempts[at].marks, id) and is_intact_from(attempts, at, id) { result is :passed(_) }
+  }
+
+  var so_far = Standing.untested
+  for attempt in attempts { so_far = so_far.after(id, attempt.marks, attempt.started_on) }
+  so_far
+}
+
+spec fn is_earned(attempts: [Attempt], id: Int, pass: marking.Pass) -> Bool {
+  any at in 0..attempts.size {
+    earns(attempts[at].marks, attempts[at].started_on, id, pass)
+      and is_intact_from(attempts, at, id)
+  }
+}
+
+spec fn is_intact_from(attempts: [Attempt], from: Int, id: Int) -> Bool {
+  every at in 0..attempts.size { at < from or not undoes(attempts[at].marks, id) }
+}
+
+pub fn Record.lines(self, test_plan: Plan) -> List<Line> {
+  test_plan.sections.map(section => Line { section, standing: standing(@attempts, section.id) })
+}
+
+pub fn Record.due_sections(self, test_plan: Plan, day: Date) -> List<Section> {
+  outlook.due_on(@lines(test_plan), day).map(line => line.section)
+}
+
+// The first day, from today on, on which an attempt may start.
+pub fn Record.earliest_date(self, today: Date) -> Date {
+  latest = @attempts.last() else return today
+  if latest.retry_on > today { latest.retry_on } else { today }
+}
+
+pub fn Record.start(edit self, test_plan: Plan, sheet_id: Str, assessor_id: Str, today: Date) {
+  if @qualified_on is not none { fail calls.invalid("This trainee has already qualified.") }
+  if @sheet is not none {
+    fail calls.invalid("An assessor has already started this attempt.")
+  }
+
+  earliest = @earliest_date(today)
+  if earliest != today {
+    month = time.month_names[earliest.month - 1]
+    fail calls.invalid("This trainee's next attempt can't start before {month} {earliest.day}.")
+  }
+
+  sections = @due_sections(test_plan, today)
+  if sections.is_empty() { fail calls.invalid("There are no sections to test.") }
+  @sheet = Sheet { id: sheet_id, assessor_id, started_on: today, sections }
+}
+
+// The id tells this attempt from a later one, for a screen that's out of date.
+pub fn Record.open_sheet(self, sheet_id: Str) -> Sheet {
+  if @sheet is some(sheet) and sheet.id == sheet_id { return sheet }
+  fail calls.invalid("This attempt has already been saved or abandoned.")
+}
+
+// Qualifying goes by today and not by the day that the attempt was started, so that leaving one
+// open can't keep an old pass alive.
+pub fn Record.save(edit self, test_plan: Plan, sheet: Sheet, entries: [Entry], today: Date) {
+  marks = marks_for(sheet.sections, entries)
+  @attempts.push(Attempt {
+    assessor_id: sheet.assessor_id,
+    started_on: sheet.started_on,
+    saved_on: today,
+    retry_on: days_after(today, marking.wait_after(marks, test_plan.waits)),
+    marks,
+  })
+
+  @sheet = none
+  if outlook.qualifies_on(@lines(test_plan), today) { @qualified_on = today }
+}
+
+fn marks_for(sections: [Section], entries: [Entry]) -> List<Mark> {
+  if entries.map(it => it.section_id) != sections.map(it => it.id) {
+    fail calls.invalid("Mark each of this attempt's sections, and no others.")
+  }
+
+  if entries.all(it => it.outcome is :not_tested) {
+    fail calls.invalid("Nothing was tested. Abandon the attempt instead of saving it.")
+  }
+
+  if entries.find_where(it => it.outcome is :serious_fault and it.note.is_blank()) is some(at) {
+    fail calls.invalid("Say what the serious fault was.", field: "entries[{at}].note")
+  }
+
+  List.filled_by(sections.size, at => Mark {
+    section: sections[at],
+    outcome: entries[at].outcome,
+    note: entries[at].note,
+  })
+}

@@ -1,0 +1,88 @@
+import ../share/marking { inspection, loading, march, reversing }
+
+// Inspection lasts 20 days, and the others 10. The waits are 2 and 7 days.
+pub fn small_plan() -> Plan {
+  Plan { sections: [inspection, loading, reversing], next_id: 4 }
+}
+
+// Saves the open attempt. Its sections get these outcomes, in order.
+pub fn finish(edit record: Record, day: Date, outcomes: [Outcome]) {
+  sheet = copy (record.sheet else never)
+  entries = List.filled_by(outcomes.size, at => {
+    Entry { section_id: sheet.sections[at].id, outcome: outcomes[at], note: "Seen" }
+  })
+
+  record.save(small_plan(), sheet, entries, day)
+}
+
+pub fn sit(edit record: Record, day: Date, outcomes: [Outcome]) {
+  record.start(small_plan(), "sheet", "sam", day)
+  finish(edit record, day, outcomes)
+}
+
+fn due(record: Record, day: Date) -> List<Int> {
+  record.due_sections(small_plan(), day).map(it => it.id)
+}
+
+test "a retest has what was failed, and then whatever goes stale" {
+  var record = Record {}
+  sit(edit record, march(1), [:passed, :passed, :failed])
+  expect record.earliest_date(march(1)) == march(3) and record.earliest_date(march(4)) == march(4)
+  expect due(record, march(10)) == [3]
+  expect due(record, march(11)) == [2, 3]
+  expect due(record, march(21)) == [1, 2, 3]
+
+  sit(edit record, march(10), [:passed])
+  expect record.qualified_on == march(10)
+}
+
+test "an attempt that's left open doesn't keep an old pass alive" {
+  var record = Record {}
+  sit(edit record, march(1), [:passed, :passed, :failed])
+  record.start(small_plan(), "sheet", "sam", march(10))
+  finish(edit record, march(11), [:passed])
+  expect record.qualified_on is none and due(record, march(11)) == [2]
+  expect due(record, march(20)) == [2, 3]
+}
+
+test "a longer pass length doesn't revive an expired pass" {
+  var record = Record {}, longer = small_plan()
+  sit(edit record, march(1), [:passed, :passed, :failed])
+  longer.sections[1].terms.pass_days = 100
+  expect record.due_sections(longer, march(11)).map(it => it.id) == [2, 3]
+}
+
+type Gap = Int where 0 <= it <= 12
+data Visit { days_later: Gap, outcomes: [Outcome; 3] }
+
+// The model counts down the days that each pass and the wait have left, and knows no dates.
+test "a record agrees with a plain model" (visits: List<Visit>) {
+  var record = Record {}, today = march(1), days_left = [0, 0, 0], wait = 0
+  for visit in visits {
+    today = days_after(today, visit.days_later)
+    for edit left in days_left { left -= visit.days_later }
+    wait -= visit.days_later
+    tested = [0, 1, 2].filter(at => days_left[at] <= 0)
+    outcomes = tested.map(at => visit.outcomes[at])
+    expect due(record, today) == tested.map(at => at + 1)
+
+    var tried = copy record
+    is_refused = sit(edit tried, today, outcomes) fails _
+    expect is_refused == (wait > 0 or outcomes.all(it => it is :not_tested))
+    if is_refused { continue }
+
+    record = tried
+    for at in tested {
+      if visit.outcomes[at] is :passed { days_left[at] = [20, 10, 10][at] }
+    }
+
+    for at in tested {
+      if visit.outcomes[at] is :serious_fault and at > 0 { days_left[at - 1] = 0 }
+    }
+
+    wait = if outcomes.has(:serious_fault) { 7 } else if outcomes.has(:failed) { 2 } else { 0 }
+    is_qualified = days_left.all(left => left > 0)
+    expect record.qualified_on == if is_qualified { some(today) } else { none }
+    if is_qualified { return }
+  }
+}
