@@ -2,7 +2,9 @@
 // don't test the user themselves.
 import calls
 import server/backend { Tx }
+import server/private_rows
 import ../share/plan { Plan }
+import ./record { Record, Sheet }
 import ./roles
 import ./state { State }
 
@@ -15,4 +17,46 @@ pub fn plan_to_change(db: State, tx: Tx) -> Plan {
 // `action` finishes the sentence that anyone else is shown.
 pub fn check_lead(rank: Int, action: Str) {
   if not roles.is_lead(rank) { fail calls.forbidden("Only the training lead can {action}.") }
+}
+
+// ## Records
+
+// This is the only way into a saved record. Someone who hasn't been assessed has an empty one.
+fn read_record(db: State, reader_id: Str, rank: Int, trainee_id: Str) -> Record {
+  claim succeeds == (reader_id == trainee_id or roles.is_staff(rank))
+
+  if reader_id != trainee_id and not roles.is_staff(rank) { fail calls.not_found() }
+  stored = db.records.get(trainee_id) else return Record {}
+  stored.read(private_rows.read_as(trainee_id)) else panic("a record's owner is its key")
+}
+
+pub fn record_to_change(db: State, tx: Tx, trainee_id: Str) -> Record {
+  if trainee_id == tx.user_id { fail calls.forbidden("You can't assess yourself.") }
+  read_record(db, tx.user_id, tx.role, trainee_id)
+}
+
+pub fn check_is_trainee(tx: Tx, id: Str) {
+  member = tx.members.get(id) else fail calls.not_found("There's no such trainee.")
+  if roles.is_staff(member.role) { fail calls.invalid("Only a trainee can be assessed.") }
+  if member.disabled {
+    fail calls.invalid("This trainee's account has been disabled.")
+  }
+}
+
+pub fn may_save(user_id: Str, sheet: Sheet) -> Bool { sheet.assessor_id == user_id }
+
+pub fn may_abandon(user_id: Str, rank: Int, sheet: Sheet) -> Bool {
+  sheet.assessor_id == user_id or roles.is_lead(rank)
+}
+
+pub fn check_may_save(tx: Tx, sheet: Sheet) {
+  if not may_save(tx.user_id, sheet) {
+    fail calls.forbidden("Only the assessor who started this attempt can save it.")
+  }
+}
+
+pub fn check_may_abandon(tx: Tx, sheet: Sheet) {
+  if not may_abandon(tx.user_id, tx.role, sheet) {
+    fail calls.forbidden("Only its assessor or the training lead can abandon an attempt.")
+  }
 }

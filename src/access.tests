@@ -1,9 +1,11 @@
 import server/access_test { Customer }
 import server/scenarios { anonymous }
 import server/two_worlds
+import ../share/plan { Terms }
 import ./account { joined, signed_in }
 import ./main { play }
 import ./people { invited }
+import ./setup
 
 // This fails if a user can see or change what's another's, or use what's only for staff. It finds
 // each export by itself. What's meant for everyone is listed as shared.
@@ -36,6 +38,7 @@ const only_for_leads = """
   /_calls/* except /_calls/account/* /_calls/reset/* /_calls/session /_calls/sign_out
   /_calls/people/list /_calls/people/invite /_calls/people/withdraw /_calls/people/set_disabled
   /_calls/setup/current /_calls/setup/time_zones
+  /_calls/attempts/start /_calls/attempts/save /_calls/attempts/abandon
   """
 
 // This is called for each of two users, on one server. If the test can't make an export work, it
@@ -45,10 +48,19 @@ fn set_up_users(name: Str) -> Customer {
   expect signed_out.post("/_calls/sign_out", "").status() == 204
   ((clerk, _), (leaver, leaver_id)) =
     (invited("clerk-{name}", :assessor), invited("left-{name}", :assessor))
+  admin.send(Server.setup.add_section(Terms {
+    name: "Section {admin.send(Server.setup.current()).next_id}",
+  }))
+
+  admin.send(Server.setup.move_section(1, none))
   Customer {
     people: [user],
     staff: [copy admin, copy clerk],  // They may see every user's data.
-    staff_only: ["/_calls/people/*", "/_calls/setup/* except /_calls/setup/current"],
+    staff_only: [
+      "/_calls/people/*",
+      "/_calls/attempts/*",
+      "/_calls/setup/* except /_calls/setup/current",
+    ],
     refused: [(signed_out, "/_calls/account/me"), (clerk, only_for_leads)],
     leavers: [(leaver, admin.new_call(Server.people.set_disabled(leaver_id, true)))],
   }

@@ -88,6 +88,25 @@ pub fn Record.open_sheet(self, sheet_id: Str) -> Sheet {
 // Qualifying goes by today and not by the day that the attempt was started, so that leaving one
 // open can't keep an old pass alive.
 pub fn Record.save(edit self, test_plan: Plan, sheet: Sheet, entries: [Entry], today: Date) {
+  claim if succeeds {
+    @sheet is none
+      and @attempts.last() is some(saved)
+      and @attempts == old @attempts + [saved]
+      and saved.assessor_id == sheet.assessor_id
+      and saved.started_on == sheet.started_on
+      and saved.marks.map(mark => mark.section) == sheet.sections
+  }
+
+  // They qualify exactly when they now hold every pass.
+  claim if succeeds {
+    @qualified_on
+      == if outlook.qualifies_on(@lines(test_plan), today) {
+        some(today)
+      } else {
+        old @qualified_on
+      }
+  }
+
   marks = marks_for(sheet.sections, entries)
   @attempts.push(Attempt {
     assessor_id: sheet.assessor_id,
@@ -102,6 +121,8 @@ pub fn Record.save(edit self, test_plan: Plan, sheet: Sheet, entries: [Entry], t
 }
 
 fn marks_for(sections: [Section], entries: [Entry]) -> List<Mark> {
+  claim if succeeds { result.map(mark => mark.section) == sections }
+
   if entries.map(it => it.section_id) != sections.map(it => it.id) {
     fail calls.invalid("Mark each of this attempt's sections, and no others.")
   }

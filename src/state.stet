@@ -1,9 +1,14 @@
 // What the server saves, and the rules that it follows. Rows are held in memory, and each change is
 // synced to a log on disk before the reply is sent.
+import time { Date }
+import tzdata
 import server/members
+import server/private_rows { Private }
 import server/saved_state
 import server/store
 import ../share/plan { Plan }
+import ./record { Record }
+import ./record_rules { Change }
 import ./roles { Role }
 
 // A form shows the message that follows each `where`.
@@ -14,9 +19,20 @@ pub type State {
   // By user id. Show these to others, and not email addresses.
   pub names: store.Table<Text, UserName> = store.Table(),
   pub plan: Plan = Plan {},
+  pub records: store.Table<Text, Private<Record>> = store.Table(),  // by the trainee's id
 }
 
 pub State is store.Tables
+
+// The date at the mine.
+pub fn State.today(self, now: Moment) -> Date {
+  zone = tzdata.load(@plan.time_zone) else panic("only a known time zone is saved")
+  zone.to_local(now).date
+}
+
+pub fn State.put_record(edit self, trainee_id: Str, take changed: Record) {
+  @records.put(trainee_id, Private(trainee_id, changed))
+}
 
 pub const database = saved_state.Database<State>.new()
 
@@ -38,7 +54,7 @@ pub State is saved_state.Stored {
   // This runs after every change, whichever mutation, job or sign-up made it. If a rule is broken,
   // nothing is saved. state.tests breaks each one on purpose.
   fn rules(before: State, after: State, edit tx: saved_state.Tx) {
-    State { names, plan: _ } = after
+    State { names, plan: _, records: _ } = after
 
     only_own_name = names.all_changes(before.names, (member_id, _, _) => member_id == tx.user_id)
     tx.guard_rule(
@@ -47,6 +63,57 @@ pub State is saved_state.Stored {
     )
 
     plan_is_leads = roles.is_lead(tx.role) or after.plan == before.plan
-    tx.guard_rule("only the training lead changes the test", plan_is_leads)
+    kept_plan_is_leads = tx.keeps_rule("only the training lead changes the test", plan_is_leads)
+    proved require kept_plan_is_leads
+
+    by_other_staff = all_record_changes(before, after, tx, it => it.is_by_other_staff())
+    kept_by_other_staff =
+      tx.keeps_rule("only staff change a record, and never their own", by_other_staff)
+    proved require kept_by_other_staff
+
+    history = all_record_changes(before, after, tx, it => it.keeps_history())
+    kept_history = tx.keeps_rule("a saved attempt is never changed or removed", history)
+    proved require kept_history
+
+    one_assessor = all_record_changes(before, after, tx, it => it.saves_only_own_attempt())
+    kept_one_assessor =
+      tx.keeps_rule("an attempt is saved once, by the assessor who started it", one_assessor)
+    proved require kept_one_assessor
+
+    open_attempts = all_record_changes(before, after, tx, it => it.respects_open_attempt())
+    kept_open_attempts = tx.keeps_rule("nobody takes over an open attempt", open_attempts)
+    proved require kept_open_attempts
+
+    sections = all_record_changes(before, after, tx, it => it.starts_only_what_is_due(after.plan))
+    kept_sections =
+      tx.keeps_rule("an attempt has exactly the sections with no valid pass", sections)
+    proved require kept_sections
+
+    waits = all_record_changes(before, after, tx, it => it.respects_wait())
+    kept_waits = tx.keeps_rule("no attempt starts before its earliest date", waits)
+    proved require kept_waits
+
+    qualifying =
+      all_record_changes(before, after, tx, it => it.qualifies_only_with_every_pass(after.plan))
+    kept_qualifying =
+      tx.keeps_rule("qualifying takes a valid pass in every section on one day", qualifying)
+    proved require kept_qualifying
   }
+}
+
+// Whether `rule` allows each change to a record. Removing one, or giving it to someone else, is
+// never allowed.
+fn all_record_changes(
+  before: State,
+  after: State,
+  tx: saved_state.Tx,
+  rule: fn(Change) -> Bool,
+) -> Bool {
+  after.records.all_changes(before.records, (trainee_id, old_row, new_row) => {
+    reader = private_rows.read_as(trainee_id)
+    now = (new_row else return false).read(reader) else return false
+    was = if old_row is some(row) { copy (row.read(reader) else return false) } else { Record {} }
+    today = before.today(tx.now)
+    rule(Change { trainee_id, was, now, user_id: tx.user_id, rank: tx.role, today })
+  })
 }

@@ -1,5 +1,7 @@
 // These tests break each rule in `State.rules` on purpose. The mutations never do, so nothing else
 // would notice if a rule were weakened or removed.
+import ../share/marking { Mark, Outcome, loading, march }
+import ./record { finish, sit, small_plan }
 
 // Returns whether the rules let `user_id` make this edit.
 fn is_allowed(user_id: Str, role: Int = 0, make_edit: fn(edit State)) -> Bool {
@@ -19,4 +21,93 @@ test "only staff can set someone else's name" {
 test "only the training lead changes the test" {
   expect is_allowed("lee", Role.lead.rank(), current => current.plan.next_id += 1)
   expect not is_allowed("sam", each(0, Role.assessor.rank()), current => current.plan.next_id += 1)
+}
+
+// ## Records
+
+const assessor = Role.assessor.rank()
+const lead = Role.lead.rank()
+
+// Returns the first rule that's broken if this person changes Ann's record from `was` to `now` on
+// that day of March, or "" if none is.
+fn broken_rule(user_id: Str, rank: Int, day: Int, was: Record, now: Record) -> Text {
+  var before = State { plan: small_plan() }
+  before.put_record("ann", was)
+  var after = copy before, tx = saved_state.fake_tx(user_id, march(day).start_of_day(), rank)
+  after.put_record("ann", now)
+  saved_state.run_rules(before, after, edit tx)
+  if tx.broken_rule is some(rule) { "{rule.text()}" } else { "" }
+}
+
+// Ann failed Reversing on March 1. She may try again from the 3rd, and Loading lasts to the 10th.
+fn failed_once() -> Record {
+  var ann = Record {}
+  sit(edit ann, march(1), [:passed, :passed, :failed])
+  ann
+}
+
+fn retesting(day: Int) -> Record {
+  var ann = failed_once()
+  ann.start(small_plan(), "second", "sam", march(day))
+  ann
+}
+
+fn retested(started: Int, saved: Int, outcome: Outcome) -> Record {
+  var ann = retesting(started)
+  finish(edit ann, march(saved), [outcome])
+  ann
+}
+
+test "only staff change a record, and never their own" {
+  expect broken_rule("sam", assessor, 5, failed_once(), retesting(5)) == ""
+  expect broken_rule("sam", 0, 5, failed_once(), retesting(5)).contains("only staff change")
+  expect broken_rule("ann", lead, 5, retesting(5), failed_once()).contains("never their own")
+}
+
+test "a saved attempt is never changed or removed" {
+  var improved = failed_once()
+  improved.attempts[0].marks[2].outcome = :passed
+  expect broken_rule("lee", lead, 5, failed_once(), improved).contains("never changed")
+  expect broken_rule("lee", lead, 5, failed_once(), Record {}).contains("never changed")
+}
+
+test "an attempt is saved once, by the assessor who started it" {
+  saved = retested(5, 5, :failed)
+  var still_open = copy saved, padded = copy saved
+  still_open.sheet = retesting(5).sheet
+  padded.attempts[1].marks.push(Mark { section: loading, outcome: :passed })
+  expect broken_rule("sam", assessor, 5, retesting(5), saved) == ""
+  expect broken_rule("lee", lead, 5, retesting(5), saved).contains("saved once")
+  expect broken_rule("sam", assessor, 5, failed_once(), saved).contains("saved once")
+  expect broken_rule("sam", assessor, 5, retesting(5), still_open).contains("saved once")
+  expect broken_rule("sam", assessor, 5, retesting(5), padded).contains("saved once")
+}
+
+test "nobody takes over an open attempt" {
+  var taken = failed_once()
+  taken.start(small_plan(), "second", "lee", march(5))
+  expect broken_rule("lee", lead, 5, retesting(5), failed_once()) == ""
+  expect broken_rule("lee", lead, 5, retesting(5), taken).contains("takes over")
+  expect broken_rule("kim", assessor, 5, retesting(5), failed_once()).contains("takes over")
+}
+
+test "an attempt has exactly the sections with no valid pass" {
+  var wrong = retesting(11)
+  if edit wrong.sheet is some(sheet) { sheet.sections = each([loading], small_plan().sections) }
+  expect broken_rule("sam", assessor, 11, failed_once(), retesting(11)) == ""
+  expect broken_rule("sam", assessor, 11, failed_once(), wrong).contains("exactly the sections")
+  expect broken_rule("sam", assessor, 11, failed_once(), retesting(10)).contains("exactly the")
+}
+
+test "no attempt starts before its earliest date" {
+  var early = retesting(3)
+  if edit early.sheet is some(sheet) { sheet.started_on = march(2) }
+  expect broken_rule("sam", assessor, 3, failed_once(), retesting(3)) == ""
+  expect broken_rule("sam", assessor, 2, failed_once(), early).contains("earliest date")
+}
+
+test "qualifying takes a valid pass in every section on one day" {
+  expect broken_rule("sam", assessor, 10, retesting(10), retested(10, 10, :passed)) == ""
+  stale = Record { ..retested(10, 11, :passed), qualified_on: march(each(10, 11)) }
+  expect broken_rule("sam", assessor, 11, retesting(10), stale).contains("qualifying")
 }

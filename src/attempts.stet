@@ -1,0 +1,37 @@
+// Starting an attempt, and saving or abandoning it.
+import server/backend { Staff, Tx }
+import ./access
+import ./record { Entry }
+import ./state { State }
+
+// Returns the id of the attempt's sheet.
+export mutation start(_: Staff, edit db: State, edit tx: Tx, trainee_id: Text) -> Text {
+  var changed = access.record_to_change(db, tx, trainee_id)
+  access.check_is_trainee(tx, trainee_id)
+  sheet_id = tx.new_id()
+  changed.start(db.plan, sheet_id, tx.user_id, db.today(tx.now))
+  db.put_record(trainee_id, changed)
+  sheet_id
+}
+
+export mutation save(
+  _: Staff,
+  edit db: State,
+  edit tx: Tx,
+  trainee_id: Text,
+  sheet_id: Text,
+  entries: List<Entry>,
+) {
+  var changed = access.record_to_change(db, tx, trainee_id)
+  sheet = changed.open_sheet(sheet_id)
+  access.check_may_save(tx, sheet)
+  changed.save(db.plan, sheet, entries, db.today(tx.now))
+  db.put_record(trainee_id, changed)
+}
+
+export mutation abandon(_: Staff, edit db: State, edit tx: Tx, trainee_id: Text, sheet_id: Text) {
+  var changed = access.record_to_change(db, tx, trainee_id)
+  access.check_may_abandon(tx, changed.open_sheet(sheet_id))
+  changed.sheet = none
+  db.put_record(trainee_id, changed)
+}

@@ -1,0 +1,59 @@
+// The tests that `State.rules` makes of each change to a trainee's record.
+import time { Date }
+import ../share/outlook
+import ../share/plan { Plan }
+import ./record { Record }
+import ./roles
+
+// A record before and after a change, and who made that and when.
+pub data Change {
+  trainee_id: Text,
+  was: Record,
+  now: Record,
+  user_id: Text,
+  rank: Int,
+  today: Date,
+}
+
+pub fn Change.is_by_other_staff(self) -> Bool { roles.is_staff(@rank) and @user_id != @trainee_id }
+
+pub fn Change.keeps_history(self) -> Bool {
+  count = @was.attempts.size
+  count <= @now.attempts.size and @now.attempts[..count] == @was.attempts
+}
+
+// Saving closes the sheet, so there's no second save.
+pub fn Change.saves_only_own_attempt(self) -> Bool {
+  if @now.attempts.size <= @was.attempts.size { return true }
+  sheet = @was.sheet else return false
+  saved = @now.attempts[@was.attempts.size]
+  @now.attempts.size - 1 == @was.attempts.size
+    and @now.sheet is none
+    and sheet.assessor_id == @user_id
+    and saved.assessor_id == @user_id
+    and saved.started_on == sheet.started_on
+    and saved.marks.map(mark => mark.section) == sheet.sections
+}
+
+pub fn Change.respects_open_attempt(self) -> Bool {
+  sheet = @was.sheet else return true
+  if @now.sheet is some(kept) { return kept == sheet }
+  sheet.assessor_id == @user_id or roles.is_lead(@rank)
+}
+
+pub fn Change.starts_only_what_is_due(self, test_plan: Plan) -> Bool {
+  if @was.sheet is not none { return true }
+  sheet = @now.sheet else return true
+  sheet.assessor_id == @user_id
+    and sheet.started_on == @today
+    and sheet.sections == @was.due_sections(test_plan, @today)
+}
+
+pub fn Change.respects_wait(self) -> Bool {
+  @was.sheet is not none or @now.sheet is none or @was.earliest_date(@today) == @today
+}
+
+pub fn Change.qualifies_only_with_every_pass(self, test_plan: Plan) -> Bool {
+  day = @now.qualified_on else return true
+  @was.qualified_on == day or (day == @today and outlook.qualifies_on(@now.lines(test_plan), day))
+}
