@@ -3,7 +3,7 @@ import server/scenarios { TestClient, anonymous, kill, start, wait }
 import ../share/marking { Outcome }
 import ./main { play }
 import ./people { invited }
-import ./setup { lead_with_test }
+import ./setup { lead_with_test, set_time_zone }
 
 with scenarios
 
@@ -85,7 +85,7 @@ test "marks have to be for the attempt's own sections, and say something" {
 test "a wait ends at midnight at the mine, and lasts through a restart" {
   play(() => {
     Mine { lead, sam, ann_id, .. } = open_mine()
-    _ = lead.send(Server.setup.set_time_zone("Australia/Perth"))
+    set_time_zone(lead, "Australia/Perth")
     assess(sam, ann_id, "1p 2p 3p 4f 5p 6p")  // It's just after 17:00 on March 1 there.
     kill()
     start([])

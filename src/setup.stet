@@ -65,14 +65,20 @@ export mutation change_waits(_: Staff, edit db: State, edit tx: Tx, change: Edit
 
 export query time_zones(_: Staff) -> List<Text> { tzdata.names() }
 
-export mutation set_time_zone(_: Staff, edit db: State, edit tx: Tx, time_zone: Text) {
+export mutation change_time_zone(
+  _: Staff,
+  edit db: State,
+  edit tx: Tx,
+  change: Edit<Text?>,
+) -> Text? {
   var changed = access.plan_to_change(db, tx)
-  if tzdata.load(time_zone) is none {
-    fail calls.invalid("Choose a time zone from the list.", field: "time_zone")
+  changed.time_zone = change.over(changed.time_zone) else ""
+  if tzdata.load(changed.time_zone) is none {
+    fail calls.invalid("Choose a time zone from the list.")
   }
 
-  changed.time_zone = time_zone
   db.plan = changed
+  db.plan.time_zone
 }
 
 fn position_of(current_plan: Plan, id: Int) -> Size {

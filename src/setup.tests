@@ -25,6 +25,11 @@ pub fn section(reader: TestClient, id: Int) -> Section {
   reader.send(Server.setup.current()).sections.first_where(it => it.id == id) else never
 }
 
+pub fn set_time_zone(lead: TestClient, name: Text) {
+  was = lead.send(Server.setup.current()).time_zone
+  _ = lead.send(Server.setup.change_time_zone(Edit.of(some(was), some(name))))
+}
+
 test "the lead adds and edits sections, and a trainee reads them" with test_tabs {
   play(() => {
     tab = signed_in("admin").open_tab("/")
@@ -141,7 +146,7 @@ test "the lead chooses a time zone, which has to exist" with test_tabs {
     tab.type("Passes expire at midnight in", "perth")
     tab.click(role(:option, "Australia/Perth"))
     tab.click("Save the time zone")
-    expect lead.send(Server.setup.set_time_zone("Mars/Olympus")) fails e and e.kind is :invalid
+    expect set_time_zone(lead, "Mars/Olympus") fails e and e.kind is :invalid
     expect lead.send(Server.setup.current()).time_zone == "Australia/Perth"
   })
 }

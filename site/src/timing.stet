@@ -2,7 +2,7 @@
 import editing { Draft }
 import locale
 import text_search
-import widgets/combobox { Option, SearchableSelect }
+import widgets/combobox { Option, SelectField }
 import widgets/toasts
 import ../../share/plan { Plan, Waits }
 import ../../src/setup
@@ -21,7 +21,7 @@ pub view Timing(test_plan: Plan, is_lead: Bool) {
       </section>
       <section class="card stack">
         <h2>"The mine's time zone"</h2>
-        <TimeZoneForm time_zone={test_plan.time_zone} key={test_plan.time_zone}/>
+        <TimeZoneForm time_zone={test_plan.time_zone}/>
       </section>
     </div>
   } else {
@@ -69,6 +69,7 @@ view ShortPassWarning(test_plan: Plan) {
 }
 
 view TimeZoneForm(time_zone: Text) {
+  var draft = Draft.of(some(time_zone))
   var search = ""
   live zones = Server.setup.time_zones()
   live options = @zones.map(all => {
@@ -76,17 +77,19 @@ view TimeZoneForm(time_zone: Text) {
   })
 
   <form
+    edits={edit @draft}
+    key={1}
     on.submit={
-      await Server.setup.set_time_zone(form)
+      await Server.setup.change_time_zone(form)
       toasts.show("The time zone has been saved.", kind: :success)
     }
   >
     <label>
       "Passes expire at midnight in"
-      <SearchableSelect
-        name="time_zone"
+      <SelectField
+        value={edit @draft}
         options={@options}
-        initial={zone_option(time_zone)}
+        saved={zone_option(time_zone)}
         on.search={@search = value}
         required
       />
