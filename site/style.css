@@ -33,3 +33,30 @@ fieldset[name=code] { display: contents }
   .section-summary > div { grid-column: 1 / -1 }
 }
 .field-pair { display: grid; grid-template-columns: 1fr 1fr; gap: 1rem; align-items: start }
+
+/* Each result has one color, wherever it's shown. */
+.passed { --tone: var(--success) }
+.failed { --tone: var(--warning) }
+.serious_fault, .canceled { --tone: var(--destructive) }
+.expired { --tone: var(--primary-text) }
+.not_tested { --tone: var(--muted-foreground) }
+.sign { flex: none; display: inline-grid; place-items: center; width: 2rem; height: 2rem; border-radius: var(--radius); color: var(--tone); background: color-mix(in srgb, var(--tone) 13%, transparent) }
+.sign svg { color: inherit; stroke-width: 2.5 }
+
+/* A trainee's page */
+.outlook { --gap: 1.25rem }
+.next-attempt, .under-way { border-top: 4px solid var(--hi-vis) }
+.figures { display: grid; grid-template-columns: 1fr 1fr; gap: 1rem; margin: 0 }
+.figures dt { color: var(--muted-foreground); font-weight: 400 }
+.figures dd { margin: 0 }
+.figures dt + dd { font-size: clamp(1.375rem, 4vw, 2rem); font-weight: 700; line-height: 1.25; letter-spacing: -.02em }
+.due strong { font-size: 1rem; overflow-wrap: anywhere }
+.deadline { padding: .75rem; border-radius: var(--radius); background: color-mix(in srgb, var(--hi-vis) 22%, transparent) }
+.expiries { margin: 0; padding: 0 0 0 .375rem; list-style: none }
+.expiries li { position: relative; display: grid; margin: 0; padding: 0 0 1rem 1.25rem; border-left: 2px solid var(--border) }
+.expiries li:last-child { padding-bottom: 0; border-color: transparent }
+.expiries li::before { content: ""; position: absolute; left: -7px; top: .25rem; width: 12px; height: 12px; border-radius: 50%; background: var(--primary) }
+.expiries small { color: var(--muted-foreground) }
+.qualified { display: flex; align-items: center; gap: 1.25rem; padding: 1.75rem; border-radius: var(--radius); color: var(--success); background: var(--success-soft) }
+.qualified svg { flex: none; width: 3.5rem; height: 3.5rem }
+.qualified h2 { font-size: 1.5rem; color: inherit }

@@ -1,7 +1,7 @@
 // Who may see and do what. Queries and mutations get what they change from these functions, and
 // don't test the user themselves.
 import calls
-import server/backend { Tx }
+import server/backend { Tx, User }
 import server/private_rows
 import ../share/plan { Plan }
 import ./record { Record, Sheet }
@@ -28,6 +28,14 @@ fn read_record(db: State, reader_id: Str, rank: Int, trainee_id: Str) -> Record 
   if reader_id != trainee_id and not roles.is_staff(rank) { fail calls.not_found() }
   stored = db.records.get(trainee_id) else return Record {}
   stored.read(private_rows.read_as(trainee_id)) else panic("a record's owner is its key")
+}
+
+// A trainee who asks for someone else gets the same answer as for an id that doesn't exist.
+pub fn record_to_show(db: State, user: User, trainee_id: Str) -> Record {
+  claim if succeeds { user.id == trainee_id or roles.is_staff(user.role) }
+
+  if not db.names.has(trainee_id) { fail calls.not_found() }
+  read_record(db, user.id, user.role, trainee_id)
 }
 
 pub fn record_to_change(db: State, tx: Tx, trainee_id: Str) -> Record {

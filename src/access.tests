@@ -1,17 +1,19 @@
 import server/access_test { Customer }
-import server/scenarios { anonymous }
+import server/scenarios { TestClient, anonymous }
 import server/two_worlds
-import ../share/plan { Terms }
 import ./account { joined, signed_in }
+import ./attempts { assess, open_mine }
 import ./main { play }
 import ./people { invited }
-import ./setup
+import ./record { Entry }
+import ./setup { lead_with_test, set_time_zone }
+import ./progress
 
 // This fails if a user can see or change what's another's, or use what's only for staff. It finds
 // each export by itself. What's meant for everyone is listed as shared.
 test "each route keeps users apart" with scenarios {
   set_time_limit(5m)
-  access_test.run(play, set_up_users, [
+  access_test.run(play_with_test, set_up_users, [
     :shared("/_calls/account/join"),
     :shared("/_calls/reset/*"),
     :shared("/_calls/setup/current"),
@@ -30,6 +32,29 @@ test "only staff can tell what a member's email address is" with scenarios {
       () => admin.post_call(Server.people.invite("Ann", "ann@example.com", :trainee)),
       () => admin.post_call(Server.people.invite("Ann", "amy@example.com", :trainee)),
     )
+
+    expect set_time_zone(bo, "UTC") fails _
+  })
+}
+
+test "a trainee can't tell whether another has been assessed" with scenarios {
+  set_time_limit(5m)
+  two_worlds.run(play, worlds => {
+    (mine, (bo, bo_id)) = (open_mine(), invited("Bo"))
+    assess(mine.sam, bo_id, "1p 2p 3p 4f 5p 6p")
+    _ = worlds.secretly(owner: mine.sam, outsiders: [bo, anonymous()], () => {
+      assess(mine.sam, mine.ann_id, "1p 2p 3p 4s 5n 6n")
+      mine.sam.post_call(Server.progress.of_trainee(mine.ann_id))
+    })
+
+    expect bo.send(Server.attempts.abandon(mine.ann_id, "any")) fails e and e.kind is :forbidden
+  })
+}
+
+fn play_with_test(scene: fn()) {
+  play(() => {
+    _ = lead_with_test()
+    scene()
   })
 }
 
@@ -38,21 +63,17 @@ const only_for_leads = """
   /_calls/* except /_calls/account/* /_calls/reset/* /_calls/session /_calls/sign_out
   /_calls/people/list /_calls/people/invite /_calls/people/withdraw /_calls/people/set_disabled
   /_calls/setup/current /_calls/setup/time_zones
-  /_calls/attempts/start /_calls/attempts/save /_calls/attempts/abandon
+  /_calls/attempts/start /_calls/attempts/save /_calls/attempts/abandon /_calls/progress/*
   """
 
 // This is called for each of two users, on one server. If the test can't make an export work, it
 // prints a line to add here, and a release waits for that.
 fn set_up_users(name: Str) -> Customer {
-  (user, signed_out, admin) = (joined(name), joined("old-{name}"), signed_in("admin"))
+  ((user, user_id), signed_out, admin) = (invited(name), joined("old-{name}"), signed_in("admin"))
   expect signed_out.post("/_calls/sign_out", "").status() == 204
   ((clerk, _), (leaver, leaver_id)) =
     (invited("clerk-{name}", :assessor), invited("left-{name}", :assessor))
-  admin.send(Server.setup.add_section(Terms {
-    name: "Section {admin.send(Server.setup.current()).next_id}",
-  }))
-
-  admin.send(Server.setup.move_section(1, none))
+  fail_everything(leaver, user_id)
   Customer {
     people: [user],
     staff: [copy admin, copy clerk],  // They may see every user's data.
@@ -64,4 +85,12 @@ fn set_up_users(name: Str) -> Customer {
     refused: [(signed_out, "/_calls/account/me"), (clerk, only_for_leads)],
     leavers: [(leaver, admin.new_call(Server.people.set_disabled(leaver_id, true)))],
   }
+}
+
+// The test's own calls may have changed the sections, so this marks whichever the sheet has.
+fn fail_everything(assessor: TestClient, trainee_id: Str) {
+  sheet_id = assessor.send(Server.attempts.start(trainee_id))
+  open = assessor.send(Server.progress.of_trainee(trainee_id)).open else never
+  entries = open.sections.map(it => Entry { section_id: it.id, outcome: :failed })
+  assessor.send(Server.attempts.save(trainee_id, sheet_id, entries))
 }

@@ -5,6 +5,7 @@ import ./account
 import ./account_mail
 import ./attempts
 import ./people
+import ./progress
 import ./reset
 import ./setup
 import ./state { database }
@@ -21,6 +22,7 @@ pub fn add(edit router: backend.Router) {
   account.add_routes(edit router)
   attempts.add_routes(edit router)
   people.add_routes(edit router)
+  progress.add_routes(edit router)
   reset.add_routes(edit router)
   setup.add_routes(edit router)
   backend.add_sign_out(edit router, database)

@@ -1,3 +1,41 @@
 // Phrases that several screens use.
+import locale
+import time { Date }
+import ../../share/marking { Standing }
 
 pub fn days(count: Int) -> Text { count.with_noun("day", "days") }
+pub fn sections(count: Int) -> Text { count.with_noun("section", "sections") }
+
+// As in "Mar 4".
+pub fn short_date(day: Date) -> Text { locale.date(day, :month_and_day) }
+
+// As in "Thu, Mar 4". It has the year unless that's plain.
+pub fn date(day: Date, today: Date) -> Text {
+  is_near = time.days_between(today, day).abs() < 180
+  if is_near { "{locale.date(day, :short_weekday)}, {short_date(day)}" } else { locale.date(day) }
+}
+
+// This counts in days however far off it is, since "in 2 weeks" is too vague for a deadline.
+pub fn days_until(day: Date, today: Date) -> Text {
+  match time.days_between(today, day) {
+    0 => "today"
+    1 => "tomorrow"
+    count => "in {count} days"
+  }
+}
+
+// Where a trainee stands in a section. If it's in the attempt on `day`, this says why.
+pub fn standing(stands: Standing, day: Date, today: Date) -> Text {
+  match stands {
+    :untested => "Not tested yet"
+    :failed(on) => "Failed on {short_date(on)}"
+    :faulted(on) => "Serious fault on {short_date(on)}"
+    :canceled(on, by) => "Canceled by a serious fault in {by} on {short_date(on)}"
+    :passed(pass) => {
+      last_day = pass.last_day()
+      if last_day >= day { return "Valid through {date(last_day, today)}" }
+      if last_day >= today { return "Pass expires first, after {short_date(last_day)}" }
+      "Pass expired after {short_date(last_day)}"
+    }
+  }
+}

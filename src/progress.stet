@@ -1,0 +1,82 @@
+// One trainee's record, as they and the staff are shown it.
+import time { Date }
+import server/backend { Now, User }
+import ../share/outlook { Line }
+import ../share/plan { Section, Waits }
+import ./access
+import ./account
+import ./record { Record, Sheet }
+import ./state { State }
+
+pub table Stage  | label: Str {
+  being_assessed | "Being assessed"
+  holds_all      | "To be confirmed"
+  ready          | "Ready"
+  waiting        | "Waiting"
+  no_test        | "No test yet"
+  qualified      | "Qualified"
+}
+
+// Only those who may save or abandon the attempt are given its `sheet_id`.
+pub data OpenAttempt {
+  sheet_id: Text?,
+  assessor: Text,
+  started_on: Date,
+  sections: List<Section>,
+  may_save: Bool,
+}
+
+pub data Progress {
+  trainee_id: Text,
+  name: Text,
+  is_own: Bool,
+  stage: Stage,
+  today: Date,
+  earliest_date: Date,
+  qualified_on: Date?,
+  lines: List<Line>,
+  waits: Waits,
+  open: OpenAttempt?,
+}
+
+export query of_trainee(user: User, db: State, now: Now, trainee_id: Text) -> Progress {
+  progress_of(user, db, db.today(now), trainee_id)
+}
+
+pub fn progress_of(user: User, db: State, today: Date, trainee_id: Str) -> Progress {
+  saved = access.record_to_show(db, user, trainee_id)
+  lines = saved.lines(db.plan)
+  Progress {
+    trainee_id,
+    name: account.name_of(db, trainee_id),
+    is_own: trainee_id == user.id,
+    stage: stage_of(saved, lines, today),
+    today,
+    earliest_date: saved.earliest_date(today),
+    qualified_on: saved.qualified_on,
+    lines,
+    waits: db.plan.waits,
+    open: saved.sheet.map(sheet => open_attempt(user, db, sheet)),
+  }
+}
+
+fn stage_of(saved: Record, lines: [Line], today: Date) -> Stage {
+  // Nobody is shown as qualified unless that has been saved, under `State.rules`.
+  claim (result is :qualified) == (saved.qualified_on is not none)
+
+  if saved.qualified_on is not none { return :qualified }
+  if saved.sheet is not none { return :being_assessed }
+  if lines.is_empty() { return :no_test }
+  if outlook.qualifies_on(lines, today) { return :holds_all }
+  if saved.earliest_date(today) == today { :ready } else { :waiting }
+}
+
+fn open_attempt(user: User, db: State, sheet: Sheet) -> OpenAttempt {
+  OpenAttempt {
+    sheet_id: if access.may_abandon(user.id, user.role, sheet) { sheet.id } else { none },
+    assessor: account.name_of(db, sheet.assessor_id),
+    started_on: sheet.started_on,
+    sections: sheet.sections,
+    may_save: access.may_save(user.id, sheet),
+  }
+}

@@ -1,0 +1,81 @@
+// Scenes begin on Monday, March 1, 2027. setup.tests lists the test's sections.
+import test_tabs { BrowserTab, css }
+import server/scenarios { becomes_true, wait }
+import ./attempts { Mine, assess, open_mine }
+import ./main { play }
+import ./people { invited }
+
+with scenarios, test_tabs
+
+pub fn figures(tab: BrowserTab) -> List<Text> { tab.texts(css(".figures dd")) }
+pub fn due(tab: BrowserTab) -> List<Text> { tab.texts(css(".due strong")) }
+fn reasons(tab: BrowserTab) -> List<Text> { tab.texts(css(".due small")) }
+
+test "a first attempt has every section, and can be today" {
+  play(() => {
+    Mine { ann, ann_id, .. } = open_mine()
+    tab = ann.open_tab("/trainees/{ann_id}")
+    expect figures(tab) == ["Mon, Mar 1", "today", "6 of 6", "0 passes carry over"]
+    expect tab.is_visible("No passes carry over to the next attempt, so waiting loses none.")
+  })
+}
+
+test "a trainee sees what's in their retest and why, its date, and what waiting would lose" {
+  play(() => {
+    Mine { sam, ann, ann_id, .. } = open_mine()
+    assess(sam, ann_id, "1p 2p 3f 4s 5n 6p")
+    tab = ann.open_tab("/trainees/{ann_id}")
+    expect figures(tab) == ["Mon, Mar 8", "in 7 days", "4 of 6", "2 passes carry over"]
+    expect due(tab) == ["Loading", "Hauling", "Reversing", "Dumping"]
+    expect reasons(tab) == [
+      "Canceled by a serious fault in Reversing on Mar 1",
+      "Failed on Mar 1",
+      "Serious fault on Mar 1",
+      "Not tested yet",
+    ]
+
+    expect tab.texts(css(".deadline"))
+      == ["The last day to keep every pass is Sun, Mar 14, in 13 days."]
+    expect tab.texts(css(".expiries li > *")) == [
+      "After Sun, Mar 14", "Emergency stop expires", "The attempt grows to 5 sections",
+      "After Thu, Apr 29", "Inspection expires", "The attempt grows to 6 sections",
+    ]
+  })
+}
+
+test "a pass that won't outlast the wait is already in the next attempt" {
+  play(() => {
+    Mine { sam, ann, ann_id, .. } = open_mine()
+    assess(sam, ann_id, "1p 2p 3f 4p 5p 6p")
+    wait(24h * 12)
+    assess(sam, ann_id, "3f")
+    tab = ann.open_tab("/trainees/{ann_id}")
+    expect figures(tab) == ["Mon, Mar 15", "in 2 days", "2 of 6", "4 passes carry over"]
+    expect reasons(tab) == ["Failed on Mar 13", "Pass expires first, after Mar 14"]
+    expect tab.texts(css(".expiries span"))
+      == ["Reversing expires", "Loading and Dumping expire", "Inspection expires"]
+  })
+}
+
+test "a page that's left open follows the calendar and the assessor" {
+  play(() => {
+    Mine { sam, ann, ann_id, .. } = open_mine()
+    assess(sam, ann_id, "1p 2p 3f 4p 5p 6p")
+    wait(24h * 13 + 14h + 59m)
+    tab = ann.open_tab("/trainees/{ann_id}")
+    expect due(tab) == ["Hauling"]
+    wait(90s)
+    expect reasons(tab) == ["Failed on Mar 1", "Pass expired after Mar 14"]
+
+    assess(sam, ann_id, "3p 6p")
+    expect becomes_true(5s, () => tab.is_visible("Qualified on March 15, 2027"))
+  })
+}
+
+test "a trainee can't open someone else's page" {
+  play(() => {
+    (Mine { ann_id, .. }, (bo, _)) = (open_mine(), invited("Bo"))
+    expect bo.send(Server.progress.of_trainee(each(ann_id, "nobody"))) fails e
+      and e.kind is :not_found
+  })
+}
