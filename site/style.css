@@ -60,3 +60,10 @@ fieldset[name=code] { display: contents }
 .qualified { display: flex; align-items: center; gap: 1.25rem; padding: 1.75rem; border-radius: var(--radius); color: var(--success); background: var(--success-soft) }
 .qualified svg { flex: none; width: 3.5rem; height: 3.5rem }
 .qualified h2 { font-size: 1.5rem; color: inherit }
+
+/* The roster */
+.pass-strip { position: relative; z-index: 1; display: inline-flex; flex-wrap: wrap; gap: 3px; vertical-align: middle }
+.pass-strip > span { display: flex }
+.pass-strip .sign { width: 1.5rem; height: 1.5rem }
+.pass-strip svg { width: .875rem; height: .875rem }
+.expiring { color: var(--warning); font-weight: 650 }

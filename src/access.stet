@@ -6,7 +6,7 @@ import server/private_rows
 import ../share/plan { Plan }
 import ./record { Record, Sheet }
 import ./roles
-import ./state { State }
+import ./state { State, database }
 
 // Everyone who is signed in may read the plan, but only the training lead may change it.
 pub fn plan_to_change(db: State, tx: Tx) -> Plan {
@@ -36,6 +36,13 @@ pub fn record_to_show(db: State, user: User, trainee_id: Str) -> Record {
 
   if not db.names.has(trainee_id) { fail calls.not_found() }
   read_record(db, user.id, user.role, trainee_id)
+}
+
+// The current trainees, or none for someone who may only see their own record.
+pub fn roster_ids(user: User) -> List<Text>? {
+  if not roles.is_staff(user.role) { return none }
+  everyone = database.members().list().items
+  everyone.filter(it => not roles.is_staff(it.role) and not it.disabled).map(it => it.id)
 }
 
 pub fn record_to_change(db: State, tx: Tx, trainee_id: Str) -> Record {

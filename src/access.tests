@@ -64,6 +64,7 @@ const only_for_leads = """
   /_calls/people/list /_calls/people/invite /_calls/people/withdraw /_calls/people/set_disabled
   /_calls/setup/current /_calls/setup/time_zones
   /_calls/attempts/start /_calls/attempts/save /_calls/attempts/abandon /_calls/progress/*
+  /_calls/home/*
   """
 
 // This is called for each of two users, on one server. If the test can't make an export work, it

@@ -13,8 +13,8 @@ fn reasons(tab: BrowserTab) -> List<Text> { tab.texts(css(".due small")) }
 
 test "a first attempt has every section, and can be today" {
   play(() => {
-    Mine { ann, ann_id, .. } = open_mine()
-    tab = ann.open_tab("/trainees/{ann_id}")
+    Mine { ann, .. } = open_mine()
+    tab = ann.open_tab("/")
     expect figures(tab) == ["Mon, Mar 1", "today", "6 of 6", "0 passes carry over"]
     expect tab.is_visible("No passes carry over to the next attempt, so waiting loses none.")
   })
@@ -24,7 +24,7 @@ test "a trainee sees what's in their retest and why, its date, and what waiting 
   play(() => {
     Mine { sam, ann, ann_id, .. } = open_mine()
     assess(sam, ann_id, "1p 2p 3f 4s 5n 6p")
-    tab = ann.open_tab("/trainees/{ann_id}")
+    tab = ann.open_tab("/")
     expect figures(tab) == ["Mon, Mar 8", "in 7 days", "4 of 6", "2 passes carry over"]
     expect due(tab) == ["Loading", "Hauling", "Reversing", "Dumping"]
     expect reasons(tab) == [
@@ -49,7 +49,7 @@ test "a pass that won't outlast the wait is already in the next attempt" {
     assess(sam, ann_id, "1p 2p 3f 4p 5p 6p")
     wait(24h * 12)
     assess(sam, ann_id, "3f")
-    tab = ann.open_tab("/trainees/{ann_id}")
+    tab = ann.open_tab("/")
     expect figures(tab) == ["Mon, Mar 15", "in 2 days", "2 of 6", "4 passes carry over"]
     expect reasons(tab) == ["Failed on Mar 13", "Pass expires first, after Mar 14"]
     expect tab.texts(css(".expiries span"))
@@ -62,7 +62,7 @@ test "a page that's left open follows the calendar and the assessor" {
     Mine { sam, ann, ann_id, .. } = open_mine()
     assess(sam, ann_id, "1p 2p 3f 4p 5p 6p")
     wait(24h * 13 + 14h + 59m)
-    tab = ann.open_tab("/trainees/{ann_id}")
+    tab = ann.open_tab("/")
     expect due(tab) == ["Hauling"]
     wait(90s)
     expect reasons(tab) == ["Failed on Mar 1", "Pass expired after Mar 14"]

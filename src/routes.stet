@@ -4,6 +4,7 @@ import server/http
 import ./account
 import ./account_mail
 import ./attempts
+import ./home
 import ./people
 import ./progress
 import ./reset
@@ -21,6 +22,7 @@ pub fn config() -> http.Config {
 pub fn add(edit router: backend.Router) {
   account.add_routes(edit router)
   attempts.add_routes(edit router)
+  home.add_routes(edit router)
   people.add_routes(edit router)
   progress.add_routes(edit router)
   reset.add_routes(edit router)

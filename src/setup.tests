@@ -32,7 +32,7 @@ pub fn set_time_zone(lead: TestClient, name: Text) {
 
 test "the lead adds and edits sections, and a trainee reads them" with test_tabs {
   play(() => {
-    tab = signed_in("admin").open_tab("/")
+    tab = signed_in("admin").open_tab("/test")
     for name in [" Loading ", "Reversing"] {
       tab.click("Add a section")
       tab.type("Name", name)
@@ -47,7 +47,7 @@ test "the lead adds and edits sections, and a trainee reads them" with test_tabs
     tab.type("Days that a pass lasts", "1")
     tab.click("Save")
 
-    trainee = joined("ann").open_tab("/")
+    trainee = joined("ann").open_tab("/test")
     expect trainee.texts(css("h3")) == ["Loading", "Reversing"]
     expect trainee.texts(css(".pass-length")) == ["30 days", "1 day"]
     expect trainee.texts(css(".links")) == ["No other section", "Loading"]
@@ -58,7 +58,7 @@ test "the lead adds and edits sections, and a trainee reads them" with test_tabs
 test "the lead starts from the standard test, removes a section and moves another" with test_tabs {
   play(() => {
     lead = signed_in("admin")
-    tab = lead.open_tab("/")
+    tab = lead.open_tab("/test")
     tab.click("Start from a typical six-section test")
     tab.click("Remove Loading")
     tab.click("Remove")
@@ -126,7 +126,7 @@ test "an assessor can't change the test" {
 
 test "the lead sets the waits, and is warned of a pass that one outlasts" with test_tabs {
   play(() => {
-    tab = lead_with_test().open_tab("/")
+    tab = lead_with_test().open_tab("/test")
     tab.type("Days after a failure", "8")
     tab.click("Save the waits")
     expect tab.has_text(css("main"), "A serious fault can't have the shorter wait.")
@@ -135,14 +135,14 @@ test "the lead sets the waits, and is warned of a pass that one outlasts" with t
     expect tab.texts(css(".alert.warning"))
       == ["A pass in Reversing and Emergency stop won't outlast the wait after a serious fault."]
 
-    expect joined("ann").open_tab("/").texts(css(".stats dd")) == ["8 days", "21 days"]
+    expect joined("ann").open_tab("/test").texts(css(".stats dd")) == ["8 days", "21 days"]
   })
 }
 
 test "the lead chooses a time zone, which has to exist" with test_tabs {
   play(() => {
     lead = signed_in("admin")
-    tab = lead.open_tab("/")
+    tab = lead.open_tab("/test")
     tab.type("Passes expire at midnight in", "perth")
     tab.click(role(:option, "Australia/Perth"))
     tab.click("Save the time zone")

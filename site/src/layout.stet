@@ -4,6 +4,7 @@ import icons { Icon }
 import router
 import widgets/dialog
 import widgets/toasts
+import widgets/tooltips
 import ../../src/account
 import ./sign_in { SignInAgain }
 
@@ -37,7 +38,11 @@ pub view Shell(children: view()) in Layout {
     <header>
       <a class="brand" href="/"><Brand/></a>
       <nav>
-        <a href="/" aria-current={if @area == "" { "page" }}>
+        <a href="/" aria-current={if @area is "" | "trainees" { "page" }}>
+          <Icon name={icons.hard_hat}/>
+          if @me.is_staff { "Trainees" } else { "Your assessment" }
+        </a>
+        <a href="/test" aria-current={if @area == "test" { "page" }}>
           <Icon name={icons.list_checks}/>
           "The test"
         </a>
@@ -61,6 +66,7 @@ pub view Shell(children: view()) in Layout {
   </div>
   <dialog.ConfirmDialog/>
   <toasts.ToastList/>
+  <tooltips.Tooltips/>
 }
 
 view Brand() {

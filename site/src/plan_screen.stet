@@ -11,7 +11,7 @@ import ./section_forms { NewSectionDialog, SectionDialog }
 import ./timing { Timing }
 import ./words
 
-view PlanScreen() at "/" in Shell {
+view PlanScreen() at "/test" in Shell {
   live me = await Server.account.me()
   live test_plan = await Server.setup.current()
   var is_adding = false

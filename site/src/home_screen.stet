@@ -1,0 +1,108 @@
+// The first screen, which for staff is the roster of trainees.
+import avatar { Avatar }
+import locale
+import time { Date }
+import extra/data_table { DataTable, FilterOption }
+import ../../src/home { Roster, RosterRow }
+import ../../src/progress { Stage }
+import ./badges { StageBadge, StandingIcon }
+import ./layout { Shell }
+import ./progress_screen { ProgressPage }
+import ./words
+
+view HomeScreen() at "/" in Shell {
+  live shown = await Server.home.first_screen()
+
+  match @shown {
+    :own(own) => <ProgressPage progress={own}/>
+    :roster(roster) => <RosterPage roster={roster}/>
+  }
+}
+
+const soon_days = 7
+
+fn is_expiring_soon(row: RosterRow, today: Date) -> Bool {
+  row.first_expiry is some(day) and time.days_between(today, day) < soon_days
+}
+
+view RosterPage(roster: Roster) {
+  live columns = [
+    data_table.column("name", "Trainee"),
+    data_table.column("stage", "Status", options: Stage.all.map(it => FilterOption {
+      value: it.name,
+      label: it.label,
+    })),
+    data_table.column("passes", "Passes", has_data: false),
+    data_table.column("due_count", "To take"),
+    data_table.column("earliest_date", "Earliest date"),
+    data_table.column("first_expiry", "Passes last through"),
+  ]
+  live table =
+    data_table.table(roster.rows, row => row.id, @columns, default_sort: "stage,first_expiry,name")
+
+  <title>"Trainees"</title>
+  <header>
+    <hgroup><h1>"Trainees"</h1><p>{locale.date(roster.today, :full)}</p></hgroup>
+    <a class="button" href="/people">"Invite a trainee"</a>
+  </header>
+  if roster.section_count == 0 {
+    <p class="alert warning">
+      <span>"Nobody can be assessed until " <a href="/test">"the test"</a> " has sections."</span>
+    </p>
+  }
+  <RosterTotals roster={roster}/>
+  <DataTable table={@table} label="Trainees" empty="No trainees have been invited yet.">
+    view cell(row, field) { <RosterCell row={row} field={field} roster={roster}/> }
+  </DataTable>
+}
+
+view RosterTotals(roster: Roster) {
+  live rows = roster.rows
+
+  <dl class="stats">
+    <div><dt>"Ready to assess"</dt><dd>"{@rows.count(it => it.stage is :ready)}"</dd></div>
+    <div><dt>"Waiting to retest"</dt><dd>"{@rows.count(it => it.stage is :waiting)}"</dd></div>
+    <div>
+      <dt>"Losing a pass within {soon_days} days"</dt>
+      <dd>"{@rows.count(it => is_expiring_soon(it, roster.today))}"</dd>
+    </div>
+    <div><dt>"Qualified"</dt><dd>"{@rows.count(it => it.stage is :qualified)}"</dd></div>
+  </dl>
+}
+
+view RosterCell(row: RosterRow, field: Text, roster: Roster) {
+  live today = roster.today
+
+  match field {
+    "name" => <span class="who">
+      <Avatar name={row.name}/><a class="row-link" href="/trainees/{row.id}">{row.name}</a>
+    </span>
+    "stage" => {
+      <StageBadge stage={row.stage}/>
+      if row.assessor is some(name) { <small class="muted">" by {name}"</small> }
+      if row.qualified_on is some(day) { <small class="muted">" {locale.date(day)}"</small> }
+    }
+    "passes" => <PassStrip row={row} today={@today}/>
+    "due_count" => if row.due_count is some(count) { "{count} of {roster.section_count}" }
+    "earliest_date" => if row.earliest_date is some(day) {
+      if day == @today { "Today" } else { {words.date(day, @today)} }
+    }
+    else => if row.first_expiry is some(day) {
+      <span class.expiring={is_expiring_soon(row, @today)}>{words.date(day, @today)}</span>
+    }
+  }
+}
+
+// A sign for each section, as it will stand at the next attempt.
+view PassStrip(row: RosterRow, today: Date) {
+  live day = row.earliest_date else today
+
+  <span class="pass-strip">
+    for line in row.lines key line.section.id {
+      label = "{line.section.terms.name}: {words.standing(line.standing, @day, today)}"
+      <span role="img" aria-label={label} data-tip={label}>
+        <StandingIcon standing={line.standing} day={@day}/>
+      </span>
+    }
+  </span>
+}

@@ -1,0 +1,52 @@
+// Each person's first screen: a trainee's own progress, or for staff, the roster of trainees.
+import fields
+import time { Date }
+import server/backend { Now, User }
+import server/http
+import ../share/outlook { Line }
+import ./access
+import ./progress { Progress, Stage, progress_of }
+import ./state { database }
+
+// A row's `lines` and dates describe the next attempt, so a qualified trainee has none of them.
+pub data RosterRow {
+  id: Text,
+  name: Text,
+  stage: Stage,
+  assessor: Text?,
+  qualified_on: Date?,
+  lines: List<Line> = [],
+  due_count: Int? = none,
+  earliest_date: Date? = none,
+  first_expiry: Date? = none,
+}
+
+pub RosterRow is fields.Fields
+
+pub data Roster { today: Date, section_count: Int, rows: List<RosterRow> }
+
+pub type Home = own(Progress) | roster(Roster)
+
+export query first_screen(user: User, request: http.Request, now: Now) -> Home {
+  roster_ids = access.roster_ids(user)
+  database.read(request, db => {
+    today = db.today(now)
+    ids = roster_ids else return Home.own(progress_of(user, db, today, user.id))
+    rows = ids.map(id => roster_row(progress_of(user, db, today, id)))
+    Home.roster(Roster { today, section_count: db.plan.sections.size, rows })
+  })
+}
+
+fn roster_row(trainee: Progress) -> RosterRow {
+  Progress { name, stage, qualified_on, lines, earliest_date, open, .. } = trainee
+  row = RosterRow { id: trainee.trainee_id, name, stage, assessor: open?.assessor, qualified_on }
+  if stage is :qualified | :no_test { return row }
+
+  RosterRow {
+    ..row,
+    lines,
+    due_count: open?.sections.size else outlook.due_on(lines, earliest_date).size,
+    earliest_date: if stage is :ready | :waiting { earliest_date } else { none },
+    first_expiry: outlook.expiries_from(lines, earliest_date).first()?.last_day,
+  }
+}

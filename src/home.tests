@@ -1,0 +1,58 @@
+import test_tabs { BrowserTab, css }
+import server/scenarios { wait }
+import ./account { signed_in }
+import ./attempts { Mine, assess, open_mine }
+import ./main { play }
+import ./people { invited }
+
+with scenarios, test_tabs
+
+// A class on March 9, with someone at each stage. Flo has left.
+pub fn busy_mine() -> Mine {
+  mine = open_mine()
+  [bo, cy, di, _, flo] = ["Bo", "Cy", "Di", "Ed", "Flo"].map(name => invited(name).1) else never
+  assess(mine.sam, bo, "1p 2p 3f 4p 5p 6p")
+  assess(mine.sam, cy, "1p 2p 3p 4p 5p 6p")
+  assess(mine.sam, di, "1f 2p 3p 4p 5p 6f")
+  mine.lead.send(Server.people.set_disabled(flo, true))
+  wait(24h * 8)
+  assess(mine.sam, mine.ann_id, "1p 2p 3f 4s 5p 6p")
+  _ = mine.sam.send(Server.attempts.start(di))
+  mine
+}
+
+fn column(tab: BrowserTab, number: Int) -> List<Text> {
+  tab.texts(css("tbody tr > :nth-child({number})"))
+}
+
+test "the roster shows where each current trainee stands, the most pressing first" {
+  play(() => {
+    tab = busy_mine().lead.open_tab("/")
+    expect tab.texts(css(".row-link")) == ["Di", "Bo", "Ed", "Ann", "Cy"]
+    expect column(tab, 2)
+      == ["Being assessed by Sam", "Ready", "Ready", "Waiting", "Qualified Mar 1, 2027"]
+    expect column(tab, 4) == ["2 of 6", "1 of 6", "6 of 6", "4 of 6", ""]
+    expect column(tab, 5) == ["", "Today", "Today", "Tue, Mar 16", ""]
+    expect column(tab, 6) == ["Sun, Mar 21", "Sun, Mar 14", "", "Mon, Mar 22", ""]
+    expect tab.texts(css(".stats dd")) == ["2", "1", "1", "1"]
+    expect tab.texts(css(".expiring")) == ["Sun, Mar 14"]
+    expect tab.count(css("tbody tr:nth-child(4) .sign.canceled")) == 2
+    expect tab.count(css("tbody tr:nth-child(4) .sign.passed")) == 2
+
+    tab.click("Bo")
+    expect tab.texts(css(".due strong")) == ["Hauling"]
+  })
+}
+
+test "a new site says what's missing" {
+  play(() => {
+    tab = signed_in("admin").open_tab("/")
+    expect tab.is_visible("No trainees have been invited yet.")
+    expect tab.is_visible("Nobody can be assessed until the test has sections.")
+
+    (ann, ann_id) = invited("Ann")
+    expect ann.open_tab("/").is_visible("The training lead hasn't set up the test yet.")
+    expect signed_in("admin").send(Server.attempts.start(ann_id)) fails e
+      and e.message == "There are no sections to test."
+  })
+}
