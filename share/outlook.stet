@@ -25,6 +25,17 @@ pub fn after_attempt(lines: [Line], marks: [Mark], day: Date) -> List<Line> {
   lines.map(it => Line { ..it, standing: it.standing.after(it.section.id, marks, day) })
 }
 
+// The names of the sections whose passes, old or new, these marks cancel.
+pub fn canceled_by(lines: [Line], marks: [Mark], day: Date) -> List<Text> {
+  without_faults = marks.filter(it => it.outcome is not :serious_fault)
+  after_attempt(lines, without_faults, day)
+    .filter(
+      it => it.standing.is_valid_on(day)
+        and marking.fault_canceling(marks, it.section.id) is not none
+    )
+    .map(it => Text(it.section.terms.name))
+}
+
 // Passes that end on the same day, and the size of an attempt on the day after.
 pub data Expiry { last_day: Date, names: List<Text>, due_afterward: Int }
 

@@ -67,3 +67,23 @@ fieldset[name=code] { display: contents }
 .pass-strip .sign { width: 1.5rem; height: 1.5rem }
 .pass-strip svg { width: .875rem; height: .875rem }
 .expiring { color: var(--warning); font-weight: 650 }
+
+/* The marking sheet, whose targets are big enough for a tablet in a truck's cab. */
+.marking { display: grid; grid-template-columns: minmax(0, 1fr) 21rem; gap: 1.25rem; align-items: start; max-width: none }
+.marking > aside { position: sticky; top: 4.5rem; max-height: calc(100dvh - 6rem); overflow-y: auto; border-top: 4px solid var(--hi-vis) }
+.marking > aside > * { flex: none }
+.marking > aside > button { min-height: 2.75rem }
+.section-marks { --gap: .75rem; overflow-wrap: anywhere }
+.section-marks textarea { width: 100%; min-height: 0 }
+.outcomes { display: grid; grid-template-columns: repeat(4, 1fr); gap: .5rem }
+.outcomes label { position: relative; display: flex; align-items: center; gap: .5rem; min-height: 3rem; padding: .375rem .5rem; border: 1px solid var(--input); border-radius: var(--radius); font-weight: 550; cursor: pointer }
+.outcomes input { position: absolute; inset: 0; width: 100%; height: 100%; margin: 0; opacity: 0; cursor: pointer }
+.outcomes label:has(:checked) { border-color: var(--tone); background: var(--tone); color: var(--background) }
+.outcomes label:has(:checked) .sign { color: inherit }
+.outcomes label:has(:focus-visible) { outline: 2px solid var(--ring); outline-offset: 2px }
+.outcomes .field-error { grid-column: 1 / -1 }
+@media (width < 60rem) {
+  .marking { grid-template-columns: minmax(0, 1fr) }
+  .marking > aside { position: static; max-height: none }
+}
+@media (width < 40rem) { .outcomes { grid-template-columns: 1fr 1fr } }

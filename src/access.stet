@@ -58,6 +58,10 @@ pub fn check_is_trainee(tx: Tx, id: Str) {
   }
 }
 
+pub fn may_assess(user_id: Str, rank: Int, trainee_id: Str) -> Bool {
+  roles.is_staff(rank) and user_id != trainee_id
+}
+
 pub fn may_save(user_id: Str, sheet: Sheet) -> Bool { sheet.assessor_id == user_id }
 
 pub fn may_abandon(user_id: Str, rank: Int, sheet: Sheet) -> Bool {

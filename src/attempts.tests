@@ -1,8 +1,10 @@
 import tasks
-import server/scenarios { TestClient, anonymous, kill, start, wait }
+import test_tabs { BrowserTab, css }
+import server/scenarios { TestClient, anonymous, becomes_true, kill, start, wait }
 import ../share/marking { Outcome }
 import ./main { play }
 import ./people { invited }
+import ./progress { due, figures }
 import ./setup { lead_with_test, set_time_zone }
 
 with scenarios
@@ -108,5 +110,96 @@ test "only a current trainee can be assessed" {
     expect sam.send(Server.attempts.start(kim_id)) fails e and e.message.contains("Only a trainee")
     expect kim.send(Server.attempts.start(kim_id)) fails e and e.message.contains("yourself")
     expect sam.send(Server.attempts.start("nobody")) fails e and e.kind is :not_found
+  })
+}
+
+// ## Through the page
+
+pub fn choose(tab: BrowserTab, outcome: Str, sections: [Str]) {
+  for section in sections { tab.click("{section}: {outcome}") }
+}
+
+test "an assessor marks an attempt, and sees what will follow before saving it" with test_tabs {
+  play(() => {
+    Mine { sam, ann, ann_id, .. } = open_mine()
+    tab = sam.open_tab("/trainees/{ann_id}")
+    tab.click("Start the attempt")
+    choose(tab, "Pass", ["Inspection", "Loading", "Hauling", "Dumping"])
+    choose(tab, "Serious fault", ["Reversing"])
+    expect tab.texts(css(".preview p"))
+      == ["It cancels the passes in Loading and Dumping.", "1 section still to mark."]
+    tab.click("Save the attempt")
+    expect tab.count(css(".field-error")) == 1
+
+    choose(tab, "Failure", ["Emergency stop"])
+    expect tab.is_visible("The next attempt can be from Mon, Mar 8, with:")
+    expect due(tab) == ["Loading", "Reversing", "Dumping", "Emergency stop"]
+    tab.click("Save the attempt")
+    expect tab.texts(css(".section-marks:nth-child(4) .field-error"))
+      == ["Say what the serious fault was."]
+
+    tab.type("Note on Reversing", "Lost sight of the spotter.")
+    tab.click("Save the attempt")
+    expect tab.is_visible("Ann's attempt has been saved.")
+      and not tab.is_visible("Start the attempt")
+    expect due(ann.open_tab("/")) == ["Loading", "Reversing", "Dumping", "Emergency stop"]
+  })
+}
+
+test "marks last through a reload, and are saved once whatever the network does" with test_tabs {
+  play(() => {
+    Mine { sam, ann_id, .. } = open_mine()
+    assess(sam, ann_id, "1p 2p 3p 4p 5n 6n")
+    tab = sam.open_tab("/trainees/{ann_id}")
+    tab.click("Start the attempt")
+    choose(tab, "Pass", ["Dumping", "Emergency stop"])
+    tab.reload()
+    expect tab.is_visible("Ann qualifies today.")
+
+    tab.set_network(each(:lost_request(1), :lost_reply(1), :repeat(5s)))
+    tab.click("Save the attempt")
+    wait(45s)
+    expect tab.is_visible("Qualified on March 1, 2027")
+    expect not tab.has_text(css("body"), "already been saved")
+  })
+}
+
+test "the slower of two assessors is told who has the attempt" with test_tabs {
+  play(() => {
+    (Mine { lead, sam, ann, ann_id }, (kim, _)) = (open_mine(), invited("Kim", :assessor))
+    (sams, kims) = (sam.open_tab("/trainees/{ann_id}"), kim.open_tab("/trainees/{ann_id}"))
+    kims.set_network(:late_request(2s))
+    kims.click("Start the attempt")
+    sams.click("Start the attempt")
+    expect becomes_true(10s, () => kims.is_visible("An assessor has already started this attempt."))
+    for tab in [kims, ann.open_tab("/")] {
+      expect becomes_true(
+        10s,
+        () => tab.is_visible("Sam started it on Mon, Mar 1, and only they can save it."),
+      )
+      expect not tab.is_visible("Save the attempt") and not tab.is_visible("Abandon the attempt")
+    }
+
+    leads = lead.open_tab("/trainees/{ann_id}")
+    leads.click("Abandon the attempt")
+    leads.click("Abandon")
+    expect becomes_true(10s, () => sams.is_visible("Start the attempt"))
+    expect figures(sams)[2] == "6 of 6"
+  })
+}
+
+test "a sheet that's left overnight doesn't count a pass that has expired" with test_tabs {
+  play(() => {
+    Mine { sam, ann_id, .. } = open_mine()
+    assess(sam, ann_id, "1p 2p 3f 4p 5p 6p")
+    wait(24h * 13)
+    _ = sam.send(Server.attempts.start(ann_id))
+    wait(24h)
+    tab = sam.open_tab("/trainees/{ann_id}")
+    choose(tab, "Pass", ["Hauling"])
+    expect tab.has_text(css(".alert.warning"), "You started this on Sun, Mar 14.")
+    expect due(tab) == ["Emergency stop"]
+    tab.click("Save the attempt")
+    expect figures(tab) == ["Mon, Mar 15", "today", "1 of 6", "5 passes carry over"]
   })
 }

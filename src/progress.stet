@@ -37,6 +37,7 @@ pub data Progress {
   lines: List<Line>,
   waits: Waits,
   open: OpenAttempt?,
+  may_start: Bool,
 }
 
 export query of_trainee(user: User, db: State, now: Now, trainee_id: Text) -> Progress {
@@ -46,17 +47,19 @@ export query of_trainee(user: User, db: State, now: Now, trainee_id: Text) -> Pr
 pub fn progress_of(user: User, db: State, today: Date, trainee_id: Str) -> Progress {
   saved = access.record_to_show(db, user, trainee_id)
   lines = saved.lines(db.plan)
+  stage = stage_of(saved, lines, today)
   Progress {
     trainee_id,
     name: account.name_of(db, trainee_id),
     is_own: trainee_id == user.id,
-    stage: stage_of(saved, lines, today),
+    stage,
     today,
     earliest_date: saved.earliest_date(today),
     qualified_on: saved.qualified_on,
     lines,
     waits: db.plan.waits,
     open: saved.sheet.map(sheet => open_attempt(user, db, sheet)),
+    may_start: stage is :ready and access.may_assess(user.id, user.role, trainee_id),
   }
 }
 

@@ -1,7 +1,7 @@
 // Small signs of how things stand. Each has an icon or a word, so that none relies on its color.
 import icons { Icon }
 import time { Date }
-import ../../share/marking { Standing }
+import ../../share/marking { Outcome, Standing }
 import ../../src/progress { Stage }
 
 pub view StageBadge(stage: Stage) {
@@ -16,15 +16,24 @@ table stage_tone(stage: Stage) -> Literal {
   :qualified           => "success"
 }
 
+pub view OutcomeIcon(outcome: Outcome) {
+  <span class="sign {outcome.name}">
+    match outcome {
+      :passed => <Icon name={icons.check}/>
+      :failed => <Icon name={icons.x}/>
+      :serious_fault => <Icon name={icons.triangle_alert}/>
+      :not_tested => <Icon name={icons.minus}/>
+    }
+  </span>
+}
+
 pub view StandingIcon(standing: Standing, day: Date) {
   match standing {
-    :passed(pass) if pass.last_day() >= day => <span class="sign passed">
-      <Icon name={icons.check}/>
-    </span>
+    :passed(pass) if pass.last_day() >= day => <OutcomeIcon outcome={:passed}/>
     :passed(_) => <span class="sign expired"><Icon name={icons.hourglass}/></span>
-    :failed(_) => <span class="sign failed"><Icon name={icons.x}/></span>
-    :faulted(_) => <span class="sign serious_fault"><Icon name={icons.triangle_alert}/></span>
+    :failed(_) => <OutcomeIcon outcome={:failed}/>
+    :faulted(_) => <OutcomeIcon outcome={:serious_fault}/>
     :canceled(_, _) => <span class="sign canceled"><Icon name={icons.ban}/></span>
-    :untested => <span class="sign not_tested"><Icon name={icons.minus}/></span>
+    :untested => <OutcomeIcon outcome={:not_tested}/>
   }
 }

@@ -1,9 +1,12 @@
 // One trainee's page, which is their own first screen and which staff open from the roster.
 import icons { Icon }
 import locale
+import widgets/dialog
+import ../../src/attempts
 import ../../src/progress { Progress }
 import ./badges { StageBadge }
 import ./layout { Shell }
+import ./marking_sheet { MarkingSheet }
 import ./next_attempt { AttemptUnderWay, CostOfWaiting, NextAttempt }
 
 view TraineeScreen(id: Text) at "/trainees/{id}" in Shell {
@@ -18,6 +21,7 @@ pub view ProgressPage(progress: Progress) {
   <title>{@heading}</title>
   <header>
     <div class="row"><h1>{@heading}</h1><StageBadge stage={progress.stage}/></div>
+    <AttemptButtons progress={progress}/>
   </header>
 
   if progress.qualified_on is some(day) {
@@ -28,6 +32,8 @@ pub view ProgressPage(progress: Progress) {
         <p>"Every section had a valid pass on that day."</p>
       </div>
     </div>
+  } else if progress.open is some(open) and open.may_save and open.sheet_id is some(sheet_id) {
+    <MarkingSheet progress={progress} open={open} sheet_id={sheet_id} key={sheet_id}/>
   } else if progress.stage is :no_test {
     <p class="empty">"The training lead hasn't set up the test yet."</p>
   } else {
@@ -39,5 +45,34 @@ pub view ProgressPage(progress: Progress) {
       }
       <CostOfWaiting progress={progress}/>
     </div>
+  }
+}
+
+view AttemptButtons(progress: Progress) {
+  live id = progress.trainee_id
+
+  if progress.may_start {
+    <button class="primary" on.click={_ = await Server.attempts.start(@id)}>
+      <Icon name={icons.clipboard_pen}/>
+      "Start the attempt"
+    </button>
+  }
+  if progress.open?.sheet_id is some(sheet_id) {
+    <button
+      on.click={
+        detail =
+          "Nothing will be recorded. If anything was tested, the attempt should be saved instead."
+        if await dialog.confirm(
+          "Abandon this attempt?",
+          detail,
+          accept: "Abandon",
+          is_destructive: true,
+        ) {
+          await Server.attempts.abandon(@id, sheet_id)
+        }
+      }
+    >
+      "Abandon the attempt"
+    </button>
   }
 }

@@ -1,0 +1,33 @@
+// What saving a sheet would mean, worked out by the same rules that the server will use.
+import locale
+import ../../share/marking { Mark }
+import ../../share/outlook
+import ../../src/progress { OpenAttempt, Progress }
+import ./next_attempt { DueList }
+import ./words
+
+pub view SheetPreview(progress: Progress, open: OpenAttempt, marks: List<Mark>) {
+  live after = outlook.after_attempt(progress.lines, marks, open.started_on)
+  live canceled = outlook.canceled_by(progress.lines, marks, open.started_on)
+  live retry_on = marking.days_after(progress.today, marking.wait_after(marks, progress.waits))
+
+  <h2>"If you save this"</h2>
+  <div class="stack preview" role="status">
+    if not @canceled.is_empty() {
+      passes = if @canceled.size == 1 { "pass" } else { "passes" }
+      <p class="alert danger">"It cancels the {passes} in {locale.list(@canceled)}."</p>
+    }
+    if marks.size < open.sections.size {
+      <p class="muted">"{words.sections(open.sections.size - marks.size)} still to mark."</p>
+    } else if outlook.qualifies_on(@after, progress.today) {
+      <p class="alert success">"{progress.name} qualifies today."</p>
+    } else {
+      <p>
+        "The next attempt can be from "
+        <strong>{words.date(@retry_on, progress.today)}</strong>
+        ", with:"
+      </p>
+      <DueList lines={outlook.due_on(@after, @retry_on)} day={@retry_on} today={progress.today}/>
+    }
+  </div>
+}
