@@ -44,6 +44,8 @@ fieldset[name=code] { display: contents }
 .sign svg { color: inherit; stroke-width: 2.5 }
 
 /* A trainee's page */
+#trainee-heading { scroll-margin-top: 6rem }
+.page-title { flex: 1 1 auto; overflow-wrap: anywhere }
 .outlook { --gap: 1.25rem }
 .next-attempt, .under-way { border-top: 4px solid var(--hi-vis) }
 .figures { display: grid; grid-template-columns: 1fr 1fr; gap: 1rem; margin: 0 }
@@ -51,6 +53,8 @@ fieldset[name=code] { display: contents }
 .figures dd { margin: 0 }
 .figures dt + dd { font-size: clamp(1.375rem, 4vw, 2rem); font-weight: 700; line-height: 1.25; letter-spacing: -.02em }
 .due strong { font-size: 1rem; overflow-wrap: anywhere }
+.due small { white-space: normal }
+:is(.deadline, .preview p) strong { white-space: nowrap }
 .deadline { padding: .75rem; border-radius: var(--radius); background: color-mix(in srgb, var(--hi-vis) 22%, transparent) }
 .expiries { margin: 0; padding: 0 0 0 .375rem; list-style: none }
 .expiries li { position: relative; display: grid; margin: 0; padding: 0 0 1rem 1.25rem; border-left: 2px solid var(--border) }
@@ -66,13 +70,14 @@ fieldset[name=code] { display: contents }
 .pass-strip > span { display: flex }
 .pass-strip .sign { width: 1.5rem; height: 1.5rem }
 .pass-strip svg { width: .875rem; height: .875rem }
+.stats { margin-bottom: 2rem }
 .expiring { color: var(--warning); font-weight: 650 }
 
 /* The marking sheet, whose targets are big enough for a tablet in a truck's cab. */
 .marking { display: grid; grid-template-columns: minmax(0, 1fr) 21rem; gap: 1.25rem; align-items: start; max-width: none }
 .marking > aside { position: sticky; top: 4.5rem; max-height: calc(100dvh - 6rem); overflow-y: auto; border-top: 4px solid var(--hi-vis) }
 .marking > aside > * { flex: none }
-.marking > aside > button { min-height: 2.75rem }
+.marking > aside > button { width: 100%; min-height: 2.75rem }
 .section-marks { --gap: .75rem; overflow-wrap: anywhere }
 .section-marks textarea { width: 100%; min-height: 0 }
 .outcomes { display: grid; grid-template-columns: repeat(4, 1fr); gap: .5rem }

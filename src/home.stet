@@ -33,7 +33,9 @@ export query first_screen(user: User, request: http.Request, now: Now) -> Home {
     today = db.today(now)
     ids = roster_ids else return Home.own(progress_of(user, db, today, user.id))
     rows = ids.map(id => roster_row(progress_of(user, db, today, id)))
-    Home.roster(Roster { today, section_count: db.plan.sections.size, rows })
+    soonest_first =
+      rows.sorted_by(it => (it.first_expiry is none, it.first_expiry else today, it.name))
+    Home.roster(Roster { today, section_count: db.plan.sections.size, rows: soonest_first })
   })
 }
 

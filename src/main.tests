@@ -1,6 +1,10 @@
 // Scenes run the real main on a simulated network, disk and clock.
 import server/scenarios
-import ./account { joined, signed_in }  // so that stet eval has them
+
+// These are for `stet eval`.
+import ./account { joined, signed_in }
+import ./attempts { assess }
+import ./home { busy_mine }
 
 // Starts the server and runs a scene.
 pub fn play(scene: fn()) {

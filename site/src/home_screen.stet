@@ -35,10 +35,10 @@ view RosterPage(roster: Roster) {
     data_table.column("passes", "Passes", has_data: false),
     data_table.column("due_count", "To take"),
     data_table.column("earliest_date", "Earliest date"),
-    data_table.column("first_expiry", "Passes last through"),
+    data_table.column("first_expiry", "Keeps every pass through"),
   ]
   live table =
-    data_table.table(roster.rows, row => row.id, @columns, default_sort: "stage,first_expiry,name")
+    data_table.table(roster.rows, row => row.id, @columns, default_sort: "stage")
 
   <title>"Trainees"</title>
   <header>

@@ -27,6 +27,7 @@ pub view MarkingSheet(progress: Progress, open: OpenAttempt, sheet_id: Text) {
     on.submit={
       await Server.attempts.save(progress.trainee_id, sheet_id, form)
       toasts.show("{progress.name}'s attempt has been saved.", kind: :success)
+      Window.scroll_into_view("trainee-heading")
     }
   >
     <div class="stack">

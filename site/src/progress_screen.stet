@@ -19,8 +19,8 @@ pub view ProgressPage(progress: Progress) {
   live heading = if progress.is_own { "Your assessment" } else { progress.name }
 
   <title>{@heading}</title>
-  <header>
-    <div class="row"><h1>{@heading}</h1><StageBadge stage={progress.stage}/></div>
+  <header id="trainee-heading">
+    <div class="row page-title"><h1>{@heading}</h1><StageBadge stage={progress.stage}/></div>
     <AttemptButtons progress={progress}/>
   </header>
 
