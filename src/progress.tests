@@ -57,6 +57,32 @@ test "a pass that won't outlast the wait is already in the next attempt" {
   })
 }
 
+test "the slider shows the attempt that a later date would bring" {
+  play(() => {
+    Mine { sam, ann, ann_id, .. } = open_mine()
+    assess(sam, ann_id, "1p 2p 3f 4p 5p 6p")
+    tab = ann.open_tab("/")
+    for (offset, expected) in [
+      ("0", "On Wed, Mar 3, the attempt would have 1 section: Hauling."),
+      ("13", "On Sun, Mar 14, the attempt would have 1 section: Hauling."),
+      ("14", "On Mon, Mar 15, the attempt would have 2 sections: Hauling and Emergency stop."),
+    ] {
+      tab.type("Date of the attempt", offset)
+      expect tab.texts(css(".what-if")) == [expected]
+    }
+
+    expect tab.texts(css(".bar-row.passed small"))
+      == ["through Apr 29", "through Mar 30", "through Mar 21", "through Mar 30"]
+
+    // The chart has 61 days, and the slider is on the 15th.
+    track = tab.bounding_boxes(css(".track"))[0]
+    day_width = track.width / 61.0
+    lengths = tab.bounding_boxes(css(".bar, .wait")).map(it => (it.width / day_width).round())
+    expect lengths == [60.0, 30.0, 21.0, 30.0, 14.0, 2.0]
+    expect ((tab.bounding_box(css(".marker")).x - track.x) / day_width).ceil() == 15.0
+  })
+}
+
 test "a page that's left open follows the calendar and the assessor" {
   play(() => {
     Mine { sam, ann, ann_id, .. } = open_mine()

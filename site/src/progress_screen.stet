@@ -8,6 +8,7 @@ import ./badges { StageBadge }
 import ./layout { Shell }
 import ./marking_sheet { MarkingSheet }
 import ./next_attempt { AttemptUnderWay, CostOfWaiting, NextAttempt }
+import ./timeline { Timeline }
 
 view TraineeScreen(id: Text) at "/trainees/{id}" in Shell {
   live shown = await Server.progress.of_trainee(id)
@@ -45,6 +46,7 @@ pub view ProgressPage(progress: Progress) {
       }
       <CostOfWaiting progress={progress}/>
     </div>
+    if progress.open is none { <Timeline progress={progress}/> }
   }
 }
 
