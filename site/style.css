@@ -92,3 +92,12 @@ fieldset[name=code] { display: contents }
   .marking > aside { position: static; max-height: none }
 }
 @media (width < 40rem) { .outcomes { grid-template-columns: 1fr 1fr } }
+
+/* Past attempts */
+.past-attempt > header { align-items: baseline }
+.past-attempt > header > * { margin-block: 0 }
+.past-marks { display: grid; grid-template-columns: repeat(auto-fill, minmax(min(100%, 17rem), 1fr)); gap: 1rem; margin: 0; padding: 0; list-style: none }
+.past-marks li { display: flex; align-items: start; gap: .75rem; margin: 0; overflow-wrap: anywhere }
+.past-marks li > div { display: grid; line-height: 1.3 }
+.past-marks small { color: var(--muted-foreground) }
+.past-marks q { margin-top: .25rem; white-space: pre-line }

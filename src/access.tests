@@ -91,7 +91,7 @@ fn set_up_users(name: Str) -> Customer {
 // The test's own calls may have changed the sections, so this marks whichever the sheet has.
 fn fail_everything(assessor: TestClient, trainee_id: Str) {
   sheet_id = assessor.send(Server.attempts.start(trainee_id))
-  open = assessor.send(Server.progress.of_trainee(trainee_id)).open else never
+  open = assessor.send(Server.progress.of_trainee(trainee_id)).progress.open else never
   entries = open.sections.map(it => Entry { section_id: it.id, outcome: :failed })
   assessor.send(Server.attempts.save(trainee_id, sheet_id, entries))
 }

@@ -5,7 +5,7 @@ import server/backend { Now, User }
 import server/http
 import ../share/outlook { Line }
 import ./access
-import ./progress { Progress, Stage, progress_of }
+import ./progress { Progress, Stage, TraineePage, page_of, progress_of }
 import ./state { database }
 
 // A row's `lines` and dates describe the next attempt, so a qualified trainee has none of them.
@@ -25,13 +25,13 @@ pub RosterRow is fields.Fields
 
 pub data Roster { today: Date, section_count: Int, rows: List<RosterRow> }
 
-pub type Home = own(Progress) | roster(Roster)
+pub type Home = own(TraineePage) | roster(Roster)
 
 export query first_screen(user: User, request: http.Request, now: Now) -> Home {
   roster_ids = access.roster_ids(user)
   database.read(request, db => {
     today = db.today(now)
-    ids = roster_ids else return Home.own(progress_of(user, db, today, user.id))
+    ids = roster_ids else return Home.own(page_of(user, db, today, user.id))
     rows = ids.map(id => roster_row(progress_of(user, db, today, id)))
     soonest_first =
       rows.sorted_by(it => (it.first_expiry is none, it.first_expiry else today, it.name))

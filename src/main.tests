@@ -1,10 +1,7 @@
 // Scenes run the real main on a simulated network, disk and clock.
 import server/scenarios
-
-// These are for `stet eval`.
-import ./account { joined, signed_in }
-import ./attempts { assess }
-import ./home { busy_mine }
+import ./account { joined, signed_in }  // so that stet eval has them
+import ./home { busy_mine }             // so that stet eval has it
 
 // Starts the server and runs a scene.
 pub fn play(scene: fn()) {

@@ -5,6 +5,7 @@ import ../share/outlook { Line }
 import ../share/plan { Section, Waits }
 import ./access
 import ./account
+import ./history { PastAttempt }
 import ./record { Record, Sheet }
 import ./state { State }
 
@@ -40,8 +41,17 @@ pub data Progress {
   may_start: Bool,
 }
 
-export query of_trainee(user: User, db: State, now: Now, trainee_id: Text) -> Progress {
-  progress_of(user, db, db.today(now), trainee_id)
+pub data TraineePage { progress: Progress, attempts: List<PastAttempt> }
+
+export query of_trainee(user: User, db: State, now: Now, trainee_id: Text) -> TraineePage {
+  page_of(user, db, db.today(now), trainee_id)
+}
+
+pub fn page_of(user: User, db: State, today: Date, trainee_id: Str) -> TraineePage {
+  TraineePage {
+    progress: progress_of(user, db, today, trainee_id),
+    attempts: history.past_attempts(db, access.record_to_show(db, user, trainee_id)),
+  }
 }
 
 pub fn progress_of(user: User, db: State, today: Date, trainee_id: Str) -> Progress {

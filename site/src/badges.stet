@@ -27,13 +27,17 @@ pub view OutcomeIcon(outcome: Outcome) {
   </span>
 }
 
+pub view CanceledIcon() {
+  <span class="sign canceled"><Icon name={icons.ban}/></span>
+}
+
 pub view StandingIcon(standing: Standing, day: Date) {
   match standing {
     :passed(pass) if pass.last_day() >= day => <OutcomeIcon outcome={:passed}/>
     :passed(_) => <span class="sign expired"><Icon name={icons.hourglass}/></span>
     :failed(_) => <OutcomeIcon outcome={:failed}/>
     :faulted(_) => <OutcomeIcon outcome={:serious_fault}/>
-    :canceled(_, _) => <span class="sign canceled"><Icon name={icons.ban}/></span>
+    :canceled(_, _) => <CanceledIcon/>
     :untested => <OutcomeIcon outcome={:not_tested}/>
   }
 }

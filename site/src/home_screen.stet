@@ -14,7 +14,7 @@ view HomeScreen() at "/" in Shell {
   live shown = await Server.home.first_screen()
 
   match @shown {
-    :own(own) => <ProgressPage progress={own}/>
+    :own(own) => <ProgressPage shown={own}/>
     :roster(roster) => <RosterPage roster={roster}/>
   }
 }
@@ -37,8 +37,7 @@ view RosterPage(roster: Roster) {
     data_table.column("earliest_date", "Earliest date"),
     data_table.column("first_expiry", "Keeps every pass through"),
   ]
-  live table =
-    data_table.table(roster.rows, row => row.id, @columns, default_sort: "stage")
+  live table = data_table.table(roster.rows, row => row.id, @columns, default_sort: "stage")
 
   <title>"Trainees"</title>
   <header>

@@ -3,20 +3,27 @@ import icons { Icon }
 import locale
 import widgets/dialog
 import ../../src/attempts
-import ../../src/progress { Progress }
+import ../../src/progress { Progress, TraineePage }
 import ./badges { StageBadge }
 import ./layout { Shell }
 import ./marking_sheet { MarkingSheet }
 import ./next_attempt { AttemptUnderWay, CostOfWaiting, NextAttempt }
+import ./past_attempts { PastAttempts }
 import ./timeline { Timeline }
 
 view TraineeScreen(id: Text) at "/trainees/{id}" in Shell {
   live shown = await Server.progress.of_trainee(id)
 
-  <ProgressPage progress={@shown}/>
+  <ProgressPage shown={@shown}/>
 }
 
-pub view ProgressPage(progress: Progress) {
+pub view ProgressPage(shown: TraineePage) {
+  <Heading progress={shown.progress}/>
+  <Outlook progress={shown.progress}/>
+  <PastAttempts attempts={shown.attempts}/>
+}
+
+view Heading(progress: Progress) {
   live heading = if progress.is_own { "Your assessment" } else { progress.name }
 
   <title>{@heading}</title>
@@ -24,7 +31,9 @@ pub view ProgressPage(progress: Progress) {
     <div class="row page-title"><h1>{@heading}</h1><StageBadge stage={progress.stage}/></div>
     <AttemptButtons progress={progress}/>
   </header>
+}
 
+view Outlook(progress: Progress) {
   if progress.qualified_on is some(day) {
     <div class="qualified">
       <Icon name={icons.badge_check}/>

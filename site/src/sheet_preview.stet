@@ -1,5 +1,4 @@
 // What saving a sheet would mean, worked out by the same rules that the server will use.
-import locale
 import ../../share/marking { Mark }
 import ../../share/outlook
 import ../../src/progress { OpenAttempt, Progress }
@@ -14,8 +13,7 @@ pub view SheetPreview(progress: Progress, open: OpenAttempt, marks: List<Mark>) 
   <h2>"If you save this"</h2>
   <div class="stack preview" role="status">
     if not @canceled.is_empty() {
-      passes = if @canceled.size == 1 { "pass" } else { "passes" }
-      <p class="alert danger">"It cancels the {passes} in {locale.list(@canceled)}."</p>
+      <p class="alert danger">"It cancels {words.passes_in(@canceled)}."</p>
     }
     if marks.size < open.sections.size {
       <p class="muted">"{words.sections(open.sections.size - marks.size)} still to mark."</p>

@@ -52,7 +52,9 @@ view Chart(progress: Progress, last_offset: Int) {
         on.input={@dragged_to = value}
         style.width="calc({100.0 - @day_width}% + 16px)"
       />
-      <small>if @wait > 0 { "Today. The shaded days are the wait." } else { "Today" }</small>
+      <small>
+        if @wait > 0 { "Today. The shaded days are the wait." } else { "Today" }
+      </small>
       <small>{words.short_date(days_after(@today, last_offset))}</small>
     </div>
     <p class="what-if" role="status">

@@ -6,6 +6,11 @@ import ../../share/marking { Standing }
 pub fn days(count: Int) -> Text { count.with_noun("day", "days") }
 pub fn sections(count: Int) -> Text { count.with_noun("section", "sections") }
 
+// As in "the passes in Loading and Dumping".
+pub fn passes_in(names: [Text]) -> Text {
+  "the {if names.size == 1 { "pass" } else { "passes" }} in {locale.list(names)}"
+}
+
 // As in "Mar 4".
 pub fn short_date(day: Date) -> Text { locale.date(day, :month_and_day) }
 
