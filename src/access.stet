@@ -62,6 +62,10 @@ pub fn may_assess(user_id: Str, rank: Int, trainee_id: Str) -> Bool {
   roles.is_staff(rank) and user_id != trainee_id
 }
 
+pub fn may_decide(user_id: Str, rank: Int, trainee_id: Str) -> Bool {
+  roles.is_lead(rank) and user_id != trainee_id
+}
+
 pub fn may_save(user_id: Str, sheet: Sheet) -> Bool { sheet.assessor_id == user_id }
 
 pub fn may_abandon(user_id: Str, rank: Int, sheet: Sheet) -> Bool {

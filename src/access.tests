@@ -1,13 +1,16 @@
+import calls { Seen }
 import server/access_test { Customer }
 import server/scenarios { TestClient, anonymous }
 import server/two_worlds
+import ../share/plan { Terms }
 import ./account { joined, signed_in }
 import ./attempts { assess, open_mine }
 import ./main { play }
 import ./people { invited }
 import ./record { Entry }
-import ./setup { lead_with_test, set_time_zone }
+import ./setup { lead_with_test, section, set_time_zone }
 import ./progress
+import ./decisions
 
 // This fails if a user can see or change what's another's, or use what's only for staff. It finds
 // each export by itself. What's meant for everyone is listed as shared.
@@ -74,13 +77,14 @@ fn set_up_users(name: Str) -> Customer {
   expect signed_out.post("/_calls/sign_out", "").status() == 204
   ((clerk, _), (leaver, leaver_id)) =
     (invited("clerk-{name}", :assessor), invited("left-{name}", :assessor))
-  fail_everything(leaver, user_id)
+  qualify_by_confirmation(admin, clerk, user_id)
   Customer {
     people: [user],
     staff: [copy admin, copy clerk],  // They may see every user's data.
     staff_only: [
       "/_calls/people/*",
       "/_calls/attempts/*",
+      "/_calls/decisions/*",
       "/_calls/setup/* except /_calls/setup/current",
     ],
     refused: [(signed_out, "/_calls/account/me"), (clerk, only_for_leads)],
@@ -88,10 +92,19 @@ fn set_up_users(name: Str) -> Customer {
   }
 }
 
-// The test's own calls may have changed the sections, so this marks whichever the sheet has.
-fn fail_everything(assessor: TestClient, trainee_id: Str) {
+// Leaves a trainee qualified by the lead's confirmation, after they've failed only a section that
+// she then removes. The test's own calls may have changed the other sections.
+fn qualify_by_confirmation(lead: TestClient, assessor: TestClient, trainee_id: Str) {
+  extra_id = lead.send(Server.setup.current()).next_id
+  lead.send(Server.setup.add_section(Terms { name: "Parking" }))
   sheet_id = assessor.send(Server.attempts.start(trainee_id))
   open = assessor.send(Server.progress.of_trainee(trainee_id)).progress.open else never
-  entries = open.sections.map(it => Entry { section_id: it.id, outcome: :failed })
+  entries = open.sections.map(it => Entry {
+    section_id: it.id,
+    outcome: if it.id == extra_id { :failed } else { :passed },
+  })
+
   assessor.send(Server.attempts.save(trainee_id, sheet_id, entries))
+  lead.send(Server.setup.remove_section(Seen.of(section(lead, extra_id))))
+  lead.send(Server.decisions.confirm_qualification(trainee_id))
 }

@@ -8,6 +8,8 @@ import ./state { State }
 
 pub data PastMark { key section_id: Int, name: Text, outcome: Outcome, note: Text }
 
+pub data PastStrike { lead: Text, day: Date, reason: Text }
+
 pub data PastAttempt {
   key number: Int,
   assessor: Text,
@@ -15,6 +17,7 @@ pub data PastAttempt {
   saved_on: Date,
   marks: List<PastMark>,
   canceled: List<Text>,  // The sections whose passes it canceled.
+  strike: PastStrike?,
 }
 
 // The newest comes first.
@@ -37,5 +40,10 @@ fn past_attempt(db: State, saved: Record, at: Size) -> PastAttempt {
       note: mark.note,
     }),
     canceled: outlook.canceled_by(lines_before, attempt.marks, attempt.started_on),
+    strike: attempt.strike.map(it => PastStrike {
+      lead: account.name_of(db, it.lead_id),
+      day: it.day,
+      reason: it.reason,
+    }),
   }
 }

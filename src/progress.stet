@@ -39,6 +39,8 @@ pub data Progress {
   waits: Waits,
   open: OpenAttempt?,
   may_start: Bool,
+  may_confirm: Bool,
+  strikable_number: Int?,  // The attempt that this user may strike out.
 }
 
 pub data TraineePage { progress: Progress, attempts: List<PastAttempt> }
@@ -58,6 +60,7 @@ pub fn progress_of(user: User, db: State, today: Date, trainee_id: Str) -> Progr
   saved = access.record_to_show(db, user, trainee_id)
   lines = saved.lines(db.plan)
   stage = stage_of(saved, lines, today)
+  may_decide = access.may_decide(user.id, user.role, trainee_id)
   Progress {
     trainee_id,
     name: account.name_of(db, trainee_id),
@@ -70,6 +73,8 @@ pub fn progress_of(user: User, db: State, today: Date, trainee_id: Str) -> Progr
     waits: db.plan.waits,
     open: saved.sheet.map(sheet => open_attempt(user, db, sheet)),
     may_start: stage is :ready and access.may_assess(user.id, user.role, trainee_id),
+    may_confirm: stage is :holds_all and may_decide,
+    strikable_number: if may_decide { saved.strikable_number() } else { none },
   }
 }
 

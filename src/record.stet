@@ -12,12 +12,18 @@ pub data Sheet { id: Text, assessor_id: Text, started_on: Date, sections: List<S
 // What an assessor has entered for one of a sheet's sections.
 pub data Entry { key section_id: Int, outcome: Outcome, note: Note = "" }
 
+pub type Reason = Text
+  where not it.is_blank() and it.char_count() <= 500, "Give a reason, in up to 500 characters."
+
+pub data Strike { lead_id: Text, day: Date, reason: Reason }
+
 pub data Attempt {
   assessor_id: Text,
   started_on: Date,
   saved_on: Date,
   retry_on: Date,  // The earliest date for the next attempt.
   marks: List<Mark>,
+  strike: Strike? = none,
 }
 
 pub data Record { attempts: List<Attempt> = [], sheet: Sheet? = none, qualified_on: Date? = none }
@@ -48,8 +54,14 @@ spec fn is_intact_from(attempts: [Attempt], from: Int, id: Int) -> Bool {
   every at in 0..attempts.size { at < from or not undoes(attempts[at].marks, id) }
 }
 
-pub fn Record.lines(self, test_plan: Plan) -> List<Line> {
-  test_plan.sections.map(section => Line { section, standing: standing(@attempts, section.id) })
+// The attempts that haven't been struck out.
+pub fn counted(attempts: [Attempt]) -> List<Attempt> { attempts.filter(it => it.strike is none) }
+
+pub fn Record.lines(self, test_plan: Plan) -> List<Line> { lines_after(@attempts, test_plan) }
+
+fn lines_after(attempts: [Attempt], test_plan: Plan) -> List<Line> {
+  that_count = counted(attempts)
+  test_plan.sections.map(section => Line { section, standing: standing(that_count, section.id) })
 }
 
 pub fn Record.due_sections(self, test_plan: Plan, day: Date) -> List<Section> {
@@ -58,16 +70,12 @@ pub fn Record.due_sections(self, test_plan: Plan, day: Date) -> List<Section> {
 
 // The first day, from today on, on which an attempt may start.
 pub fn Record.earliest_date(self, today: Date) -> Date {
-  latest = @attempts.last() else return today
+  latest = @attempts.last_where(it => it.strike is none) else return today
   if latest.retry_on > today { latest.retry_on } else { today }
 }
 
 pub fn Record.start(edit self, test_plan: Plan, sheet_id: Str, assessor_id: Str, today: Date) {
-  if @qualified_on is not none { fail calls.invalid("This trainee has already qualified.") }
-  if @sheet is not none {
-    fail calls.invalid("An assessor has already started this attempt.")
-  }
-
+  @check_is_between_attempts()
   earliest = @earliest_date(today)
   if earliest != today {
     month = time.month_names[earliest.month - 1]
@@ -77,6 +85,13 @@ pub fn Record.start(edit self, test_plan: Plan, sheet_id: Str, assessor_id: Str,
   sections = @due_sections(test_plan, today)
   if sections.is_empty() { fail calls.invalid("There are no sections to test.") }
   @sheet = Sheet { id: sheet_id, assessor_id, started_on: today, sections }
+}
+
+fn Record.check_is_between_attempts(self) {
+  if @qualified_on is not none { fail calls.invalid("This trainee has already qualified.") }
+  if @sheet is not none {
+    fail calls.invalid("An assessor has already started this attempt.")
+  }
 }
 
 // The id tells this attempt from a later one, for a screen that's out of date.
@@ -90,21 +105,20 @@ pub fn Record.open_sheet(self, sheet_id: Str) -> Sheet {
 pub fn Record.save(edit self, test_plan: Plan, sheet: Sheet, entries: [Entry], today: Date) {
   claim if succeeds {
     @sheet is none
+      and @attempts.size == old @attempts.size + 1
       and @attempts.last() is some(saved)
-      and @attempts == old @attempts + [saved]
       and saved.assessor_id == sheet.assessor_id
       and saved.started_on == sheet.started_on
       and saved.marks.map(mark => mark.section) == sheet.sections
   }
 
+  claim if succeeds {
+    every at, earlier in old @attempts { @attempts[at] == earlier }
+  }
+
   // They qualify exactly when they now hold every pass.
   claim if succeeds {
-    @qualified_on
-      == if outlook.qualifies_on(@lines(test_plan), today) {
-        some(today)
-      } else {
-        old @qualified_on
-      }
+    @qualified_on == if outlook.qualifies_on(@lines(test_plan), today) { some(today) } else { none }
   }
 
   marks = marks_for(sheet.sections, entries)
@@ -117,7 +131,7 @@ pub fn Record.save(edit self, test_plan: Plan, sheet: Sheet, entries: [Entry], t
   })
 
   @sheet = none
-  if outlook.qualifies_on(@lines(test_plan), today) { @qualified_on = today }
+  @qualified_on = if outlook.qualifies_on(@lines(test_plan), today) { today } else { none }
 }
 
 fn marks_for(sections: [Section], entries: [Entry]) -> List<Mark> {
@@ -140,4 +154,46 @@ fn marks_for(sections: [Section], entries: [Entry]) -> List<Mark> {
     outcome: entries[at].outcome,
     note: entries[at].note,
   })
+}
+
+// The number of the only attempt that can be struck out. Each attempt's sections came from those
+// before it, so an earlier one can't go while a later one counts or is open.
+pub fn Record.strikable_number(self) -> Int? {
+  if @sheet is not none { return none }
+  (try @attempts.find_last_where(it => it.strike is none)) + 1
+}
+
+pub fn Record.strike_out(edit self, number: Int, strike: Strike) {
+  claim if succeeds {
+    @sheet is none
+      and old @sheet is none
+      and @qualified_on is none
+      and @attempts.size == old @attempts.size
+  }
+
+  claim if succeeds {
+    every at, was in old @attempts {
+      if at == number - 1 {
+        was.strike is none and @attempts[at] == Attempt { ..was, strike }
+      } else {
+        @attempts[at] == was
+      }
+    }
+  }
+
+  if @strikable_number() != number {
+    fail calls.invalid("Only the latest attempt can be struck out, and not while another is open.")
+  }
+
+  @attempts[number - 1].strike = strike
+  @qualified_on = none
+}
+
+pub fn Record.confirm_qualification(edit self, test_plan: Plan, today: Date) {
+  @check_is_between_attempts()
+  if not outlook.qualifies_on(@lines(test_plan), today) {
+    fail calls.invalid("This trainee doesn't hold a valid pass in every section today.")
+  }
+
+  @qualified_on = today
 }

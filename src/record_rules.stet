@@ -2,7 +2,7 @@
 import time { Date }
 import ../share/outlook
 import ../share/plan { Plan }
-import ./record { Record }
+import ./record { Attempt, Record }
 import ./roles
 
 // A record before and after a change, and who made that and when.
@@ -18,8 +18,13 @@ pub data Change {
 pub fn Change.is_by_other_staff(self) -> Bool { roles.is_staff(@rank) and @user_id != @trainee_id }
 
 pub fn Change.keeps_history(self) -> Bool {
-  count = @was.attempts.size
-  count <= @now.attempts.size and @now.attempts[..count] == @was.attempts
+  if @now.attempts.size < @was.attempts.size { return false }
+  every at in 0..@was.attempts.size { @is_kept_or_struck(@was.attempts[at], @now.attempts[at]) }
+}
+
+fn Change.is_kept_or_struck(self, was: Attempt, now: Attempt) -> Bool {
+  is_struck_by_lead = roles.is_lead(@rank) and now.strike?.lead_id == @user_id
+  now == was or (is_struck_by_lead and was == Attempt { ..now, strike: none })
 }
 
 // Saving closes the sheet, so there's no second save.
@@ -53,7 +58,9 @@ pub fn Change.respects_wait(self) -> Bool {
   @was.sheet is not none or @now.sheet is none or @was.earliest_date(@today) == @today
 }
 
+// An earlier qualification only stands while the attempts that earned it do.
 pub fn Change.qualifies_only_with_every_pass(self, test_plan: Plan) -> Bool {
   day = @now.qualified_on else return true
-  @was.qualified_on == day or (day == @today and outlook.qualifies_on(@now.lines(test_plan), day))
+  if @was.qualified_on == day and @was.attempts == @now.attempts { return true }
+  day == @today and outlook.qualifies_on(@now.lines(test_plan), day)
 }

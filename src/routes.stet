@@ -4,6 +4,7 @@ import server/http
 import ./account
 import ./account_mail
 import ./attempts
+import ./decisions
 import ./home
 import ./people
 import ./progress
@@ -22,6 +23,7 @@ pub fn config() -> http.Config {
 pub fn add(edit router: backend.Router) {
   account.add_routes(edit router)
   attempts.add_routes(edit router)
+  decisions.add_routes(edit router)
   home.add_routes(edit router)
   people.add_routes(edit router)
   progress.add_routes(edit router)

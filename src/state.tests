@@ -111,3 +111,16 @@ test "qualifying takes a valid pass in every section on one day" {
   stale = Record { ..retested(10, 11, :passed), qualified_on: march(each(10, 11)) }
   expect broken_rule("sam", assessor, 11, retesting(10), stale).contains("qualifying")
 }
+
+test "only the lead strikes an attempt out, in her own name, and its qualification goes too" {
+  qualified = retested(5, 5, :passed)
+  var struck = copy qualified
+  struck.strike_out(2, record.Strike { lead_id: "lee", day: march(6), reason: "Wrong trainee" })
+  expect broken_rule("lee", lead, 6, qualified, struck) == ""
+  expect broken_rule("lee", assessor, 6, qualified, struck).contains("never changed")
+  expect broken_rule("max", lead, 6, qualified, struck).contains("never changed")
+  expect broken_rule("lee", lead, 6, struck, qualified).contains("never changed")
+
+  struck.qualified_on = qualified.qualified_on
+  expect broken_rule("lee", lead, 6, qualified, struck).contains("qualifying")
+}

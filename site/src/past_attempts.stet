@@ -1,20 +1,23 @@
 // The attempts that have been saved, with each mark and the assessor's notes.
 import locale
+import widgets/dialog
+import ../../src/decisions
 import ../../src/history { PastAttempt, PastMark }
+import ../../src/progress { Progress }
 import ./badges { CanceledIcon, OutcomeIcon }
 import ./words
 
-pub view PastAttempts(attempts: List<PastAttempt>) {
+pub view PastAttempts(attempts: List<PastAttempt>, progress: Progress) {
   if not attempts.is_empty() {
     <section class="stack">
       <h2>"Past attempts"</h2>
-      for attempt in attempts { <AttemptCard attempt={attempt}/> }
+      for attempt in attempts { <AttemptCard attempt={attempt} progress={progress}/> }
     </section>
   }
 }
 
-view AttemptCard(attempt: PastAttempt) {
-  <article class="card stack past-attempt">
+view AttemptCard(attempt: PastAttempt, progress: Progress) {
+  <article class="card stack past-attempt" class.struck={attempt.strike is not none}>
     <header class="row">
       <h3>"Attempt {attempt.number}"</h3>
       <p class="muted">
@@ -23,6 +26,9 @@ view AttemptCard(attempt: PastAttempt) {
           ", saved on {words.short_date(attempt.saved_on)}"
         }
       </p>
+      if progress.strikable_number == attempt.number {
+        <StrikeButton trainee_id={progress.trainee_id} number={attempt.number}/>
+      }
     </header>
     <ul class="past-marks">
       for mark in attempt.marks {
@@ -32,7 +38,11 @@ view AttemptCard(attempt: PastAttempt) {
         />
       }
     </ul>
-    if not attempt.canceled.is_empty() {
+    if attempt.strike is some(strike) {
+      <p class="alert">
+        "Struck out by {strike.lead} on {locale.date(strike.day)}: {strike.reason}"
+      </p>
+    } else if not attempt.canceled.is_empty() {
       <p class="alert danger">"This attempt canceled {words.passes_in(attempt.canceled)}."</p>
     }
   </article>
@@ -49,4 +59,25 @@ view MarkItem(mark: PastMark, is_canceled: Bool) {
       if not mark.note.is_blank() { <q>{mark.note}</q> }
     </div>
   </li>
+}
+
+view StrikeButton(trainee_id: Text, number: Int) {
+  var is_asking = false
+
+  <button class="ghost small end" on.click={@is_asking = true}>"Strike out…"</button>
+  if @is_asking {
+    <dialog.Dialog aria-label="Strike out attempt {number}" on.close={@is_asking = false}>
+      <form on.submit={await Server.decisions.strike_out(trainee_id, number, form)}>
+        <h2>"Strike out attempt {number}?"</h2>
+        <p>
+          "This is for an attempt that was recorded wrongly. Its passes, cancellations and wait stop counting, and so does any qualification. It stays on the record with your reason, and this can't be undone."
+        </p>
+        <div><label>"Reason" <textarea name="reason" required autofocus></textarea></label></div>
+        <footer>
+          <button type="button" on.click={@is_asking = false}>"Cancel"</button>
+          <button class="danger">"Strike it out"</button>
+        </footer>
+      </form>
+    </dialog.Dialog>
+  }
 }

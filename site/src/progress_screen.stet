@@ -2,7 +2,9 @@
 import icons { Icon }
 import locale
 import widgets/dialog
+import ../../share/outlook
 import ../../src/attempts
+import ../../src/decisions
 import ../../src/progress { Progress, TraineePage }
 import ./badges { StageBadge }
 import ./layout { Shell }
@@ -10,6 +12,7 @@ import ./marking_sheet { MarkingSheet }
 import ./next_attempt { AttemptUnderWay, CostOfWaiting, NextAttempt }
 import ./past_attempts { PastAttempts }
 import ./timeline { Timeline }
+import ./words
 
 view TraineeScreen(id: Text) at "/trainees/{id}" in Shell {
   live shown = await Server.progress.of_trainee(id)
@@ -20,7 +23,7 @@ view TraineeScreen(id: Text) at "/trainees/{id}" in Shell {
 pub view ProgressPage(shown: TraineePage) {
   <Heading progress={shown.progress}/>
   <Outlook progress={shown.progress}/>
-  <PastAttempts attempts={shown.attempts}/>
+  <PastAttempts attempts={shown.attempts} progress={shown.progress}/>
 }
 
 view Heading(progress: Progress) {
@@ -44,6 +47,8 @@ view Outlook(progress: Progress) {
     </div>
   } else if progress.open is some(open) and open.may_save and open.sheet_id is some(sheet_id) {
     <MarkingSheet progress={progress} open={open} sheet_id={sheet_id} key={sheet_id}/>
+  } else if progress.stage is :holds_all {
+    <AwaitingConfirmation progress={progress}/>
   } else if progress.stage is :no_test {
     <p class="empty">"The training lead hasn't set up the test yet."</p>
   } else {
@@ -57,6 +62,27 @@ view Outlook(progress: Progress) {
     </div>
     if progress.open is none { <Timeline progress={progress}/> }
   }
+}
+
+view AwaitingConfirmation(progress: Progress) {
+  <section class="card stack next-attempt">
+    <h2>"There's nothing left to test"</h2>
+    <p>
+      "The test has changed, and every section that remains has a valid pass. The training lead has to confirm the qualification"
+      if outlook.expiries_from(progress.lines, progress.today).first() is some(first) {
+        " by {words.date(first.last_day, progress.today)}"
+      }
+      "."
+    </p>
+    if progress.may_confirm {
+      <button
+        class="primary"
+        on.click={await Server.decisions.confirm_qualification(progress.trainee_id)}
+      >
+        "Confirm the qualification"
+      </button>
+    }
+  </section>
 }
 
 view AttemptButtons(progress: Progress) {
