@@ -104,3 +104,9 @@ fieldset[name=code] { display: contents }
 .past-attempt .alert { overflow-wrap: anywhere }
 .struck :is(h3, .past-marks strong) { text-decoration: line-through }
 .struck .sign { --tone: var(--muted-foreground) }
+
+/* Results */
+.shares { display: flex; width: clamp(9rem, 26vw, 22rem); height: .875rem; overflow: hidden; border-radius: 4px; background: var(--secondary) }
+.shares .passed { background: var(--success-mark) }
+.shares .failed { background: var(--hi-vis) }
+.shares .serious_fault { background: var(--destructive-fill) }

@@ -38,6 +38,10 @@ pub fn record_to_show(db: State, user: User, trainee_id: Str) -> Record {
   read_record(db, user.id, user.role, trainee_id)
 }
 
+pub fn all_records(db: State, user: User) -> List<Record> {
+  db.records.all().keys().map(id => read_record(db, user.id, user.role, id))
+}
+
 // The current trainees, or none for someone who may only see their own record.
 pub fn roster_ids(user: User) -> List<Text>? {
   if not roles.is_staff(user.role) { return none }

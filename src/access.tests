@@ -67,7 +67,7 @@ const only_for_leads = """
   /_calls/people/list /_calls/people/invite /_calls/people/withdraw /_calls/people/set_disabled
   /_calls/setup/current /_calls/setup/time_zones
   /_calls/attempts/start /_calls/attempts/save /_calls/attempts/abandon /_calls/progress/*
-  /_calls/home/*
+  /_calls/home/* /_calls/results/*
   """
 
 // This is called for each of two users, on one server. If the test can't make an export work, it
@@ -85,6 +85,7 @@ fn set_up_users(name: Str) -> Customer {
       "/_calls/people/*",
       "/_calls/attempts/*",
       "/_calls/decisions/*",
+      "/_calls/results/*",
       "/_calls/setup/* except /_calls/setup/current",
     ],
     refused: [(signed_out, "/_calls/account/me"), (clerk, only_for_leads)],

@@ -48,6 +48,10 @@ pub view Shell(children: view()) in Layout {
           "The test"
         </a>
         if @me.is_staff {
+          <a href="/results" aria-current={if @area == "results" { "page" }}>
+            <Icon name={icons.chart_bar}/>
+            "Results"
+          </a>
           <a href="/people" aria-current={if @area == "people" { "page" }}>
             <Icon name={icons.users}/>
             "People"

@@ -1,0 +1,37 @@
+import test_tabs { css }
+import server/scenarios { wait }
+import ./attempts { Mine, assess, open_mine }
+import ./main { play }
+import ./people { invited }
+import ./decisions
+
+with scenarios, test_tabs
+
+test "the results count each mark once, and leave out what was struck out or not tested" {
+  play(() => {
+    (Mine { lead, sam, ann, ann_id }, (_, bo_id)) = (open_mine(), invited("Bo"))
+    tab = sam.open_tab("/results")
+    expect tab.texts(css(".stats dd")) == ["0", "0", "–"]
+    tab.close()
+
+    assess(sam, bo_id, "1f 2f 3f 4f 5f 6f")
+    lead.send(Server.decisions.strike_out(bo_id, 1, "Wrong trainee"))
+    assess(sam, bo_id, "1p 2p 3p 4p 5p 6n")
+    assess(sam, bo_id, "6p")
+    assess(sam, ann_id, "1f 2p 3p 4s 5n 6p")
+    wait(24h * 7)
+    assess(sam, ann_id, "1p 2p 4f 5n")
+
+    later = sam.open_tab("/results")
+    expect later.texts(css(".stats dd")) == ["4", "2", "2.5"]
+    expect later.texts(css("tbody td:nth-child(3)")) == ["2", "3", "2", "1", "1", "2"]
+    expect later.texts(css("tbody td:nth-child(4)")) == ["1", "0", "0", "1", "0", "0"]
+    expect later.texts(css("tbody td:nth-child(5)")) == ["0", "0", "0", "1", "0", "0"]
+    expect later.texts(css("tbody td:nth-child(6)"))
+      == ["67%", "100%", "100%", "33%", "100%", "100%"]
+
+    inspection = later.bounding_boxes(css(".shares span"))
+    expect (inspection[0].width / inspection[1].width).round() == 2.0
+    expect ann.send(Server.results.by_section()) fails e and e.kind is :forbidden
+  })
+}
