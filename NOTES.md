@@ -14,8 +14,8 @@ The brief doesn't settle these. Each says what the program does today.
 | Who | May see | May do |
 |-|-|-|
 | Trainee | The test, and their own record | Change their password |
-| Assessor | The test, every trainee's record, and the list of people | Start, save and abandon their own attempts. Invite and disable trainees |
-| Training lead | The same | All that an assessor may. Change the test, give roles, abandon anyone's open attempt, strike out a saved one, and confirm a qualification |
+| Assessor | The test, every trainee's record, the results by section, and the list of people | Start, save and abandon their own attempts. Invite and disable trainees |
+| Training lead | The same | All that an assessor may. Change the test, give roles, change names, abandon anyone's open attempt, strike out a saved one, and confirm a qualification |
 
 - A trainee sees only their own record, and can't tell what's in anyone else's.
 - Only the training lead changes the test.
@@ -28,7 +28,7 @@ The brief doesn't settle these. Each says what the program does today.
 - A saved attempt is never changed or removed. The training lead can strike one out, and it then stays on the record with her reason.
 
 ## Other rules that a user would notice
-- People join by invitation only.
+- People join by invitation only. A trainee can be assessed before they accept.
 - Days begin and end in the mine's time zone, which the training lead sets. It's UTC until she does.
 - A test has up to 30 sections, with different names. A pass lasts from 1 to 730 days, and a wait from 0 to 90. The wait after a serious fault is never the shorter one.
 - A wait is fixed when its attempt is saved. An attempt with no failure or fault has no wait.
@@ -38,4 +38,4 @@ The brief doesn't settle these. Each says what the program does today.
 - An abandoned attempt leaves no trace on the record.
 - Only the latest attempt that still counts can be struck out, and not while another is open. That undoes its passes, its cancellations, its wait and any qualification.
 - Removing a section qualifies nobody by itself. If it leaves someone with every pass, the training lead confirms their qualification, which she can do while those passes are valid.
-- A disabled trainee is left off the roster and can't be assessed, and their record is kept. An invitation can't be deleted once that person has a record.
+- A disabled trainee is left off the roster and can't be assessed, and their record is kept. An invitation can't be deleted once an attempt has been started for that person.

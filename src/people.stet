@@ -4,6 +4,8 @@
 //
 // Nothing here sets a password or an address, since whoever can do that can sign in as anyone, and
 // read what's private to them. People choose their own passwords, by a link that's mailed to them.
+import calls { Edit }
+import fields
 import server/backend { After, Staff, Tx }
 import server/members
 import server/password_reset
@@ -27,22 +29,27 @@ pub fn add_first_lead() {
 
 pub data Person {
   key id: Text,
-  name: Text,
+  name: UserName,
   email: Text,
   role: Role,
   is_invited: Bool,
   is_disabled: Bool,
+  has_record: Bool,
   may_change: Bool,
 }
 
+pub Person is fields.Fields
+
 export query list(staff: Staff) -> List<Person> {
+  db = database.state()
   database.members().list().items.map(member => Person {
     id: member.id,
-    name: account.name_of(database.state(), member.id),
+    name: db.names.get(member.id) else "Unnamed",
     email: member.name,
     role: roles.with_rank(member.role),
     is_invited: member.invited,
     is_disabled: member.disabled,
+    has_record: db.records.has(member.id),
     may_change: member.role < staff.role
       or (member.role == staff.role and staff.role >= Role.lead.rank() and member.id != staff.id),
   })
@@ -69,8 +76,20 @@ Invitation is backend.Change {
 
 // Removes someone who hasn't accepted, which ends their link and frees their address.
 export mutation withdraw(staff: Staff, edit db: State, edit tx: Tx, id: Text) {
+  if db.records.has(id) {
+    fail calls.invalid("This trainee has a record, so disable their account instead.")
+  }
+
   members.withdraw_invitation(edit tx, id, members.as_staff(staff), database)
   db.names.remove(id)
+}
+
+// Trainees can't rename themselves, since an assessor finds them by name.
+export mutation rename(staff: Staff, edit db: State, id: Text, change: Edit<UserName>) -> UserName {
+  access.check_lead(staff.role, "change names")
+  name = change.over(db.names.get(id) else fail calls.not_found())
+  db.names.put(id, name)
+  name
 }
 
 export mutation set_role(staff: Staff, edit _db: State, edit tx: Tx, id: Text, role: Role) {

@@ -1,6 +1,7 @@
-import test_tabs { open_tab }
+import test_tabs { css, open_tab }
 import server/scenarios { TestClient, anonymous, checkpoint }
 import ./account { mailed_code, signed_in }
+import ./attempts { Mine, assess, open_mine }
 import ./main { play }
 import ./people
 import ./reset
@@ -21,8 +22,8 @@ fn id_of(staff: TestClient, name: Str) -> Text {
 
 test "the lead invites an assessor, demotes them, and disables them" with scenarios, test_tabs {
   play(() => {
-    (office, since) = (signed_in("admin").open_tab("/account"), checkpoint())
-    office.click("People")
+    (office, since) = (signed_in("admin").open_tab("/"), checkpoint())
+    office.click("Invite a trainee")
     office.type("Their name", "ann")
     office.type("Their email", "ann@example.com")
     office.type("Their role", "assessor")
@@ -31,9 +32,11 @@ test "the lead invites an assessor, demotes them, and disables them" with scenar
 
     ann = signed_in("ann")
     expect ann.send(Server.people.list()).size == 2
-    office.click("Make ann@example.com trainee")
+    office.click("Actions for ann@example.com")
+    office.click("Make trainee")
     expect ann.send(Server.people.list()) fails e and e.kind is :forbidden
-    office.click("Disable ann@example.com")
+    office.click("Actions for ann@example.com")
+    office.click("Disable")
     expect ann.send(Server.people.list()) fails e and e.kind is :signed_out
   })
 }
@@ -55,5 +58,34 @@ test "a lead can disable another, even the first, but not themselves" with scena
     ann.send(Server.people.set_disabled(id_of(ann, "admin"), true))
     expect first.send(Server.people.list()) fails e and e.kind is :signed_out
     expect ann.send(Server.people.set_disabled(ann_id, true)) fails e and e.kind is :forbidden
+  })
+}
+
+test "only the lead changes names, including her own" with scenarios, test_tabs {
+  play(() => {
+    Mine { lead, sam, ann_id, .. } = open_mine()
+    tab = lead.open_tab("/people")
+    tab.click("Actions for admin@example.com")
+    tab.click("Rename…")
+    tab.type("Name for admin@example.com", "Lee")
+    tab.click("Save")
+    expect tab.texts(css(".person-name")) == ["Ann", "Lee", "Sam"]
+    expect tab.texts(css("tbody td:nth-child(3)")) == ["Trainee", "Training lead", "Assessor"]
+    expect sam.send(Server.people.rename(ann_id, Edit.of("Ann", "Bo"))) fails e
+      and e.kind is :forbidden
+  })
+}
+
+test "an invitation can be deleted, but not once that trainee has a record" with scenarios {
+  play(() => {
+    Mine { sam, .. } = open_mine()
+    for name in ["bo", "cy"] {
+      sam.send(Server.people.invite(name, "{name}@example.com", :trainee))
+    }
+
+    assess(sam, id_of(sam, "bo"), "1p 2p 3p 4p 5p 6f")
+    sam.send(Server.people.withdraw(id_of(sam, "cy")))
+    expect sam.send(Server.people.withdraw(id_of(sam, "bo"))) fails e
+      and e.message == "This trainee has a record, so disable their account instead."
   })
 }

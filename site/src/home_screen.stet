@@ -42,7 +42,7 @@ view RosterPage(roster: Roster) {
   <title>"Trainees"</title>
   <header>
     <hgroup><h1>"Trainees"</h1><p>{locale.date(roster.today, :full)}</p></hgroup>
-    <a class="button" href="/people">"Invite a trainee"</a>
+    <a class="button" href="/people?inviting=true">"Invite a trainee"</a>
   </header>
   if roster.section_count == 0 {
     <p class="alert warning">

@@ -1,76 +1,95 @@
 // The staff's list of accounts. For anyone else the query is refused, and they get the error page.
+import avatar { Avatar }
+import icons { Icon }
+import extra/data_table { DataTable, FilterOption }
+import widgets/menus { Menu, MenuItem, MenuLink }
 import ../../src/account
 import ../../src/people { Person }
 import ../../src/roles { Role }
-import ./layout { Field, Shell }
+import ./layout { Shell }
+import ./people_forms { InviteDialog, RenameDialog }
 
-view PeopleScreen() at "/people" in Shell {
+view PeopleScreen(edit inviting: Bool = false) at "/people" in Shell {
   live everyone = await Server.people.list()
   live me = await Server.account.me()
+  var renaming_id: Text? = none
+  live columns = [
+    data_table.column("name", "Name"),
+    data_table.column("email", "Email"),
+    data_table.column("role", "Role", options: Role.all.map(it => FilterOption {
+      value: it.name,
+      label: it.label,
+    })),
+    data_table.column("account", "Account", has_data: false),
+    data_table.actions_column("Actions"),
+  ]
+  live table = data_table.table(@everyone, person => person.id, @columns, default_sort: "name")
 
   <title>"People"</title>
-  <h1>"People"</h1>
-  <ul class="list">
-    for person in @everyone { <PersonRow person={person} is_lead={@me.is_lead}/> }
-  </ul>
-  <h2>"Invite someone"</h2>
-  <form
-    class="card"
-    on.submit={
-      await Server.people.invite(form)
-      form.reset()
+  <header>
+    <h1>"People"</h1>
+    <button class="primary" on.click={@inviting = true}>
+      <Icon name={icons.plus}/>"Invite someone"
+    </button>
+  </header>
+  <DataTable table={@table} label="People">
+    view cell(person, field) {
+      match field {
+        "name" => <span class="who">
+          <Avatar name={person.name}/><span class="person-name">{person.name}</span>
+        </span>
+        "email" => "{person.email}"
+        "role" => "{person.role.label}"
+        "account" => <AccountStatus person={person}/>
+        else => <PersonMenu
+          person={person}
+          is_lead={@me.is_lead}
+          on.rename={@renaming_id = person.id}
+        />
+      }
     }
-  >
-    <Field label="Their name" name="name" required autocomplete="off"/>
-    <Field label="Their email" name="email" type="email" required autocomplete="off"/>
-    <label>
-      "Their role"
-      <select name="role">
-        for role in Role.all.filter(it => @me.is_lead or it is :trainee) key role {
-          <option value={role}>{role.name}</option>
-        }
-      </select>
-    </label>
-    if @me.is_lead {
-      <p class="muted">"An admin can demote or disable any other admin, including you."</p>
-    }
-    <button class="primary">"Invite"</button>
-  </form>
+  </DataTable>
+  if @inviting {
+    <InviteDialog is_lead={@me.is_lead} on.close={@inviting = false}/>
+  }
+  if @everyone.first_where(it => @renaming_id == it.id) is some(person) {
+    <RenameDialog person={person} on.close={@renaming_id = none}/>
+  }
 }
 
-view PersonRow(person: Person, is_lead: Bool) {
-  <li tabindex="-1">
-    <div>
-      "{person.name} ({person.email})"
-      <small>
-        {person.role.name}
-        if person.is_invited { ", invited" }
-      </small>
-    </div>
+view AccountStatus(person: Person) {
+  if person.is_disabled {
+    <span class="status danger">"Disabled"</span>
+  } else if person.is_invited {
+    <span class="status warning">"Invited"</span>
+  } else {
+    <span class="status success">"Active"</span>
+  }
+}
+
+view PersonMenu(person: Person, is_lead: Bool, on.rename) {
+  if not (person.may_change or is_lead) { return }
+
+  <Menu class="ghost icon" aria-label="Actions for {person.email}">
+    view label() { <Icon name={icons.ellipsis}/> }
+    if person.has_record {
+      <MenuLink href="/trainees/{person.id}">"See their record"</MenuLink>
+    }
+    if is_lead { <MenuItem on.click={on.rename()}>"Rename…"</MenuItem> }
     if person.may_change {
       for role in Role.all.filter(it => is_lead and it != person.role) key role {
-        <button
-          aria-label="Make {person.email} {role.name}"
-          on.click={await Server.people.set_role(person.id, role)}
-        >
-          "Make {role.name}"
-        </button>
+        <MenuItem on.click={await Server.people.set_role(person.id, role)}>
+          "Make {role.label.lower_ascii()}"
+        </MenuItem>
       }
-      verb = if person.is_disabled { "Enable" } else { "Disable" }
-      <button
-        aria-label="{verb} {person.email}"
-        on.click={await Server.people.set_disabled(person.id, not person.is_disabled)}
-      >
-        {verb}
-      </button>
-      if person.is_invited {
-        <button
-          aria-label="Delete {person.email}"
-          on.click={await Server.people.withdraw(person.id)}
-        >
-          "Delete"
-        </button>
+      <MenuItem on.click={await Server.people.set_disabled(person.id, not person.is_disabled)}>
+        if person.is_disabled { "Enable" } else { "Disable" }
+      </MenuItem>
+      if person.is_invited and not person.has_record {
+        <MenuItem on.click={await Server.people.withdraw(person.id)}>
+          "Delete the invitation"
+        </MenuItem>
       }
     }
-  </li>
+  </Menu>
 }
