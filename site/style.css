@@ -8,12 +8,14 @@
 .brand-mark { display: inline-grid; place-items: center; width: 2rem; height: 2rem; border-radius: var(--radius); background: var(--hi-vis); color: #1c1917 }
 .brand-mark svg { color: inherit }
 .who { display: flex; align-items: center; gap: .5rem; color: inherit; text-decoration: none }
+td .who { padding-block: .25rem }
 .short-form { max-width: 26rem }
 
+.refusal { display: grid; justify-items: center; gap: 1.25rem; padding: 12vh 1rem; text-align: center }
 .doorway { max-width: 28rem; padding-top: 10vh }
 .doorway > .brand { display: flex; align-items: center; justify-content: center; gap: .625rem; font-size: 1.25rem; font-weight: 650 }
 
-.sign-in { width: 100%; max-width: 24rem; margin-inline: auto }
+.sign-in { width: 100%; max-width: 24rem; border-top: 4px solid var(--hi-vis); margin-inline: auto }
 .signed-out { visibility: hidden }
 .sign-in-again { width: 26rem; border: 0; background: none; box-shadow: none }
 .sign-in-again[open] { display: grid; gap: 1rem }
@@ -95,6 +97,7 @@ fieldset[name=code] { display: contents }
 
 /* Past attempts */
 .past-attempt > header { align-items: baseline }
+.past-attempt.card > * { margin-block: 0; max-width: none }
 .past-attempt > header > * { margin-block: 0 }
 .past-marks { display: grid; grid-template-columns: repeat(auto-fill, minmax(min(100%, 17rem), 1fr)); gap: 1rem; margin: 0; padding: 0; list-style: none }
 .past-marks li { display: flex; align-items: start; gap: .75rem; margin: 0; overflow-wrap: anywhere }
@@ -106,7 +109,7 @@ fieldset[name=code] { display: contents }
 .struck .sign { --tone: var(--muted-foreground) }
 
 /* Results */
-.shares { display: flex; width: clamp(9rem, 26vw, 22rem); height: .875rem; overflow: hidden; border-radius: 4px; background: var(--secondary) }
+.shares { display: flex; width: 100%; min-width: 6rem; height: .875rem; overflow: hidden; border-radius: 4px; background: var(--secondary) }
 .shares .passed { background: var(--success-mark) }
 .shares .failed { background: var(--hi-vis) }
 .shares .serious_fault { background: var(--destructive-fill) }

@@ -56,3 +56,18 @@ test "a new site says what's missing" {
       and e.message == "There are no sections to test."
   })
 }
+
+test "each screen fits a phone, and survives being used at random" {
+  set_time_limit(3m)
+  play(() => {
+    mine = busy_mine()
+    tab = mine.lead.open_tab("/")
+    tab.resize(360, 740)
+    for path in ["/", "/test", "/results", "/people", "/trainees/{mine.ann_id}"] {
+      tab.visit(path)
+      expect not tab.overflows_horizontally(css("html"))
+    }
+
+    tab.run_random_steps(40)
+  })
+}

@@ -34,6 +34,7 @@ test "the lead invites an assessor, demotes them, and disables them" with scenar
     expect ann.send(Server.people.list()).size == 2
     office.click("Actions for ann@example.com")
     office.click("Make trainee")
+    office.click("Change it")
     expect ann.send(Server.people.list()) fails e and e.kind is :forbidden
     office.click("Actions for ann@example.com")
     office.click("Disable")

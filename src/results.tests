@@ -32,6 +32,9 @@ test "the results count each mark once, and leave out what was struck out or not
 
     inspection = later.bounding_boxes(css(".shares span"))
     expect (inspection[0].width / inspection[1].width).round() == 2.0
+    (bar, cell) =
+      (later.bounding_boxes(css(".shares"))[0], later.bounding_boxes(css("td:has(.shares)"))[0])
+    expect bar.x + bar.width <= cell.x + cell.width  // Cutting it off would hide the failures.
     expect ann.send(Server.results.by_section()) fails e and e.kind is :forbidden
   })
 }

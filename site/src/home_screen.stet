@@ -32,7 +32,7 @@ view RosterPage(roster: Roster) {
       value: it.name,
       label: it.label,
     })),
-    data_table.column("passes", "Passes", has_data: false),
+    data_table.column("passes", "Sections", has_data: false),
     data_table.column("due_count", "To take"),
     data_table.column("earliest_date", "Earliest date"),
     data_table.column("first_expiry", "Keeps every pass through"),
@@ -81,7 +81,7 @@ view RosterCell(row: RosterRow, field: Text, roster: Roster) {
       if row.assessor is some(name) { <small class="muted">" by {name}"</small> }
       if row.qualified_on is some(day) { <small class="muted">" {locale.date(day)}"</small> }
     }
-    "passes" => <PassStrip row={row} today={@today}/>
+    "passes" => if not row.lines.is_empty() { <PassStrip row={row} today={@today}/> }
     "due_count" => if row.due_count is some(count) { "{count} of {roster.section_count}" }
     "earliest_date" => if row.earliest_date is some(day) {
       if day == @today { "Today" } else { {words.date(day, @today)} }

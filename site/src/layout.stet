@@ -9,7 +9,8 @@ import widgets/tooltips
 import ../../src/account
 import ./sign_in { SignInAgain }
 
-view Layout(children: view()) {
+// Goes around every screen.
+pub view Layout(children: view()) {
   <title>"Haul truck assessment"</title>
   if Server.session_ended { <SignInAgain/> }
 
@@ -21,7 +22,9 @@ view Layout(children: view()) {
 }
 
 // Goes around the screens that need no account.
-pub view Doorway(children: view()) in Layout {
+pub view Doorway(children: view()) in Layout { <Entrance>children()</Entrance> }
+
+pub view Entrance(children: view()) {
   <main class="flow narrow doorway">
     <p class="brand"><Brand/></p>
     children()

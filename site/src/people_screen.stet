@@ -2,6 +2,7 @@
 import avatar { Avatar }
 import icons { Icon }
 import extra/data_table { DataTable, FilterOption }
+import widgets/dialog
 import widgets/menus { Menu, MenuItem, MenuLink }
 import ../../src/account
 import ../../src/people { Person }
@@ -68,6 +69,16 @@ view AccountStatus(person: Person) {
 }
 
 view PersonMenu(person: Person, is_lead: Bool, on.rename) {
+  // Staff can read every record, so a slip of the hand shouldn't make someone staff.
+  action give_role(role: Role) {
+    skip if running
+
+    question = "Change {person.name}'s role to {role.label.lower_ascii()}?"
+    if await dialog.confirm(question, accept: "Change it") {
+      await Server.people.set_role(person.id, role)
+    }
+  }
+
   if not (person.may_change or is_lead) { return }
 
   <Menu class="ghost icon" aria-label="Actions for {person.email}">
@@ -78,9 +89,7 @@ view PersonMenu(person: Person, is_lead: Bool, on.rename) {
     if is_lead { <MenuItem on.click={on.rename()}>"Rename…"</MenuItem> }
     if person.may_change {
       for role in Role.all.filter(it => is_lead and it != person.role) key role {
-        <MenuItem on.click={await Server.people.set_role(person.id, role)}>
-          "Make {role.label.lower_ascii()}"
-        </MenuItem>
+        <MenuItem on.click={give_role(role)}>"Make {role.label.lower_ascii()}"</MenuItem>
       }
       <MenuItem on.click={await Server.people.set_disabled(person.id, not person.is_disabled)}>
         if person.is_disabled { "Enable" } else { "Disable" }

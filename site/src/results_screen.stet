@@ -7,7 +7,7 @@ view ResultsScreen() at "/results" in Shell {
   live totals = await Server.results.by_section()
   live columns = [
     data_table.column("name", "Section"),
-    data_table.column("shares", "Marks", has_data: false),
+    data_table.column("shares", "Marks", width: 280, has_data: false),
     data_table.column("passes", "Passes"),
     data_table.column("failures", "Failures"),
     data_table.column("serious_faults", "Serious faults"),
@@ -16,10 +16,12 @@ view ResultsScreen() at "/results" in Shell {
   live table = data_table.table(@totals.sections, row => "{row.id}", @columns, is_paged: false)
 
   <title>"Results"</title>
-  <hgroup>
-    <h1>"Results"</h1>
-    <p>"The marks that assessors gave, in every attempt that hasn't been struck out."</p>
-  </hgroup>
+  <header>
+    <hgroup>
+      <h1>"Results"</h1>
+      <p>"The marks that assessors gave, in every attempt that hasn't been struck out."</p>
+    </hgroup>
+  </header>
   <dl class="stats">
     <div><dt>"Attempts"</dt><dd>"{@totals.attempts}"</dd></div>
     <div><dt>"Of those, retests"</dt><dd>"{@totals.retests}"</dd></div>

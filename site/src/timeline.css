@@ -14,6 +14,6 @@
 .scale { display: grid; grid-template-columns: minmax(0, 1fr) auto; column-gap: 1rem; margin-left: var(--label-width); color: var(--muted-foreground) }
 /* The slider's ends are at the middles of the first and last days, so its thumb meets the marker. */
 .scale input { grid-column: 1 / -1; justify-self: center; max-width: none; margin: 0 }
-.what-if { padding: .75rem; border-radius: var(--radius); background: var(--selected) }
+.what-if { max-width: none; padding: .75rem; border-radius: var(--radius); background: var(--selected) }
 
 @media (width < 40rem) { .timeline { --label-width: 7.5rem } }
