@@ -29,9 +29,19 @@ pub fn Pass.is_valid_on(self, day: Date) -> Bool {
   first <= day.day_number() <= first + @days - 1
 }
 
-pub fn Pass.last_day(self) -> Date { days_after(@earned_on, @days - 1) }
+pub fn Pass.last_day(self) -> Date {
+  // The date that a trainee is told is the very last on which the pass is accepted.
+  claim @is_valid_on(result)
+  claim every day: Date {
+    day.day_number() <= result.day_number() or not @is_valid_on(day)
+  }
+
+  days_after(@earned_on, @days - 1)
+}
 
 pub fn days_after(day: Date, count: Int) -> Date {
+  claim result.day_number() == day.day_number() + count
+
   day.plus_days(count) else panic("the calendar ends in 9999")
 }
 

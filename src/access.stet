@@ -24,6 +24,7 @@ pub fn check_lead(rank: Int, action: Str) {
 // This is the only way into a saved record. Someone who hasn't been assessed has an empty one.
 fn read_record(db: State, reader_id: Str, rank: Int, trainee_id: Str) -> Record {
   claim succeeds == (reader_id == trainee_id or roles.is_staff(rank))
+  claim if succeeds { db.holds(trainee_id, result) }
 
   if reader_id != trainee_id and not roles.is_staff(rank) { fail calls.not_found() }
   stored = db.records.get(trainee_id) else return Record {}
@@ -50,6 +51,8 @@ pub fn roster_ids(user: User) -> List<Text>? {
 }
 
 pub fn record_to_change(db: State, tx: Tx, trainee_id: Str) -> Record {
+  claim if succeeds { db.holds(trainee_id, result) and trainee_id != tx.user_id }
+
   if trainee_id == tx.user_id { fail calls.forbidden("You can't assess yourself.") }
   read_record(db, tx.user_id, tx.role, trainee_id)
 }

@@ -2,7 +2,6 @@
 import server/backend { Staff, Tx }
 import ./access
 import ./record { Entry }
-import ./record_rules { Change }
 import ./state { State }
 
 // Returns the id of the attempt's sheet.
@@ -26,14 +25,8 @@ export mutation save(
   var changed = access.record_to_change(db, tx, trainee_id)
   sheet = changed.open_sheet(sheet_id)
   access.check_may_save(tx, sheet)
-  spec was = changed
   today = db.today(tx.now)
-  changed.save(db.plan, sheet, entries, today)
-
-  // The proof of `State.rules` needs these two steps.
-  spec change = Change { trainee_id, was, now: changed, user_id: tx.user_id, rank: tx.role, today }
-  prove change.keeps_history()
-  prove change.qualifies_only_with_every_pass(db.plan)
+  changed.save(db.plan, sheet.marked(entries, db.plan.waits, today), today)
   db.put_record(trainee_id, changed)
 }
 

@@ -1,10 +1,12 @@
 // One trainee's record, and each way that it can change. Passes aren't saved, but are worked out
 // from the attempts, so the two can't disagree.
+part record_proofs
+
 import calls
 import time { Date }
 import ../share/marking { Mark, Note, Outcome, Standing, days_after, earns, passes, undoes }
 import ../share/outlook { Line }
-import ../share/plan { Plan, Section }
+import ../share/plan { Plan, Section, Waits }
 
 // An attempt that's open. It belongs to the assessor who started it.
 pub data Sheet { id: Text, assessor_id: Text, started_on: Date, sections: List<Section> }
@@ -75,6 +77,13 @@ pub fn Record.earliest_date(self, today: Date) -> Date {
 }
 
 pub fn Record.start(edit self, test_plan: Plan, sheet_id: Str, assessor_id: Str, today: Date) {
+  // The rules would all hold if nobody could ever start, so this says exactly when they can.
+  claim succeeds
+    == (old @qualified_on is none
+      and old @sheet is none
+      and (old self).earliest_date(today) == today
+      and (old self).due_sections(test_plan, today).size > 0)
+
   @check_is_between_attempts()
   earliest = @earliest_date(today)
   if earliest != today {
@@ -96,40 +105,38 @@ fn Record.check_is_between_attempts(self) {
 
 // The id tells this attempt from a later one, for a screen that's out of date.
 pub fn Record.open_sheet(self, sheet_id: Str) -> Sheet {
+  claim if succeeds { @sheet is some(open) and identical(result, open) }
+
   if @sheet is some(sheet) and sheet.id == sheet_id { return sheet }
   fail calls.invalid("This attempt has already been saved or abandoned.")
 }
 
+// The attempt that this sheet becomes if it's saved today with these entries.
+pub fn Sheet.marked(self, entries: [Entry], waits: Waits, today: Date) -> Attempt {
+  claim if succeeds {
+    result.assessor_id == @assessor_id
+      and result.started_on == @started_on
+      and result.marks.map(mark => mark.section) == @sections
+      and result.retry_on == days_after(today, marking.wait_after(result.marks, waits))
+  }
+
+  marks = marks_for(@sections, entries)
+  retry_on = days_after(today, marking.wait_after(marks, waits))
+  Attempt { assessor_id: @assessor_id, started_on: @started_on, saved_on: today, retry_on, marks }
+}
+
 // Qualifying goes by today and not by the day that the attempt was started, so that leaving one
 // open can't keep an old pass alive.
-pub fn Record.save(edit self, test_plan: Plan, sheet: Sheet, entries: [Entry], today: Date) {
-  claim if succeeds {
-    @sheet is none
-      and @attempts.size == old @attempts.size + 1
-      and @attempts.last() is some(saved)
-      and saved.assessor_id == sheet.assessor_id
-      and saved.started_on == sheet.started_on
-      and saved.marks.map(mark => mark.section) == sheet.sections
-  }
-
-  claim if succeeds {
-    every at, earlier in old @attempts { @attempts[at] == earlier }
-  }
+pub fn Record.save(edit self, test_plan: Plan, take attempt: Attempt, today: Date) {
+  claim @sheet is none and @attempts.size == old @attempts.size + 1
+  claim identical(@attempts[old @attempts.size], old attempt)
+  claim every at in 0..old @attempts.size { identical(@attempts[at], (old @attempts)[at]) }
 
   // They qualify exactly when they now hold every pass.
-  claim if succeeds {
-    @qualified_on == if outlook.qualifies_on(@lines(test_plan), today) { some(today) } else { none }
-  }
+  claim @qualified_on
+    == if outlook.qualifies_on(@lines(test_plan), today) { some(today) } else { none }
 
-  marks = marks_for(sheet.sections, entries)
-  @attempts.push(Attempt {
-    assessor_id: sheet.assessor_id,
-    started_on: sheet.started_on,
-    saved_on: today,
-    retry_on: days_after(today, marking.wait_after(marks, test_plan.waits)),
-    marks,
-  })
-
+  @attempts.push(attempt)
   @sheet = none
   @qualified_on = if outlook.qualifies_on(@lines(test_plan), today) { today } else { none }
 }

@@ -30,7 +30,20 @@ pub fn State.today(self, now: Moment) -> Date {
   zone.to_local(now).date
 }
 
+// Whether this is the record that's saved for that trainee.
+pub spec fn State.holds(self, trainee_id: Str, held: Record) -> Bool {
+  match @records.row(trainee_id) {
+    some(row) =>
+      row.read(private_rows.read_as(trainee_id)) is some(saved) and identical(saved, held)
+    none => identical(held, Record {})
+  }
+}
+
 pub fn State.put_record(edit self, trainee_id: Str, take changed: Record) {
+  claim @records.row(trainee_id) is not none and @holds(trainee_id, old changed)
+  claim @records.differs_only_at(old @records, trainee_id)
+  claim identical(self, State { ..old self, records: @records })
+
   @records.put(trainee_id, Private(trainee_id, changed))
 }
 

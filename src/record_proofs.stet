@@ -1,0 +1,54 @@
+// `State.rules` and the mutations both rely on a record's helpers, so they'd share any mistake in
+// one. These proofs say what each has to give, in terms of the attempts themselves.
+part of record
+
+spec fn not_struck(saved: Record) -> [Attempt] { saved.attempts.filter(it => it.strike is none) }
+
+// The harm is an unsafe driver in a haul truck. So whoever qualifies has shown each skill to an
+// assessor, recently enough, and nothing in that attempt or since has called it into question.
+pub proof fn nobody_qualifies_unproven(saved: Record, test_plan: Plan, day: Date) {
+  claim if outlook.qualifies_on(saved.lines(test_plan), day) {
+    test_plan.sections.size > 0 and every section in test_plan.sections {
+      standing(not_struck(saved), section.id) is :passed(pass)
+        and is_earned(not_struck(saved), section.id, pass)
+        and 0 <= day.day_number() - pass.earned_on.day_number() < pass.days
+    }
+  }
+}
+
+pub proof fn only_what_is_needed_is_retested(saved: Record, test_plan: Plan, day: Date) {
+  spec due = saved.due_sections(test_plan, day)
+  claim every section in due {
+    test_plan.sections.has(section) and not standing(not_struck(saved), section.id).is_valid_on(day)
+  }
+
+  claim every section in test_plan.sections {
+    due.has(section) or standing(not_struck(saved), section.id).is_valid_on(day)
+  }
+}
+
+pub proof fn the_latest_attempt_sets_the_earliest_date(saved: Record, today: Date) {
+  spec earliest = saved.earliest_date(today)
+  claim if saved.attempts.all(it => it.strike is not none) { earliest == today }
+  claim every at, attempt in saved.attempts {
+    is_last = every later in at + 1..saved.attempts.size {
+      saved.attempts[later].strike is not none
+    }
+
+    if attempt.strike is none and is_last {
+      earliest == if attempt.retry_on > today { attempt.retry_on } else { today }
+    }
+  }
+}
+
+pub proof fn what_is_entered_is_what_is_saved(
+  sheet: Sheet,
+  entries: [Entry],
+  waits: Waits,
+  today: Date,
+) {
+  claim if (some(sheet.marked(entries, waits, today)) catch _ { none }) is some(attempt) {
+    attempt.marks.map(it => (it.section.id, it.outcome))
+      == entries.map(it => (it.section_id, it.outcome))
+  }
+}
