@@ -37,6 +37,7 @@ test "only staff can tell what a member's email address is" with scenarios {
     )
 
     expect set_time_zone(bo, "UTC") fails _
+    expect bo.send(Server.attempts.save("any", "any", [])) fails e and e.kind is :forbidden
   })
 }
 

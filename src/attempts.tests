@@ -113,6 +113,38 @@ test "only a current trainee can be assessed" {
   })
 }
 
+test "an attempt is saved once, even if the server crashes or its disk fails" {
+  play(() => {
+    Mine { sam, ann, ann_id, .. } = open_mine()
+    sheet_id = sam.send(Server.attempts.start(ann_id))
+    saving = Server.attempts.save(ann_id, sheet_id, entries("1p 2p 3p 4s 5p 6p"))
+    same_call = sam.with_header("idempotency-key", "first-save")
+    _ = simulate(() => same_call.post_call(saving))
+    same_call.send(saving)
+    expect ann.send(Server.progress.of_trainee(ann_id)).attempts.map(it => it.canceled)
+      == [["Loading", "Dumping"]]
+  })
+}
+
+test "an assessor who has left or been demoted loses their open attempt and the records" {
+  play(() => {
+    (Mine { lead, ann_id, .. }, (kim, kim_id)) = (open_mine(), invited("Kim", :assessor))
+    sheet_id = kim.send(Server.attempts.start(ann_id))
+    if each(true, false) {
+      lead.send(Server.people.set_disabled(kim_id, true))
+    } else {
+      lead.send(Server.people.set_role(kim_id, :trainee))
+    }
+
+    expect kim.send(Server.progress.of_trainee(ann_id)) fails e
+      and e.kind is :signed_out | :not_found
+    expect kim.send(Server.attempts.save(ann_id, sheet_id, entries("1p 2p 3p 4p 5p 6p"))) fails e
+      and e.kind is :signed_out | :forbidden
+    lead.send(Server.attempts.abandon(ann_id, sheet_id))
+    assess(lead, ann_id, "1p 2p 3p 4p 5p 6p")
+  })
+}
+
 // ## Through the page
 
 pub fn choose(tab: BrowserTab, outcome: Str, sections: [Str]) {
