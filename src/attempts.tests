@@ -235,3 +235,24 @@ test "a sheet that's left overnight doesn't count a pass that has expired" with 
     expect figures(tab) == ["Mon, Mar 15", "today", "1 of 6", "5 passes carry over"]
   })
 }
+
+test "the sheet names each section's links, and looks ahead to the end of the wait" with test_tabs {
+  play(() => {
+    Mine { sam, ann_id, .. } = open_mine()
+    assess(sam, ann_id, "1p 2n 3p 4n 5p 6n")
+    wait(24h * 25)
+    tab = sam.open_tab("/trainees/{ann_id}")
+    tab.click("Start the attempt")
+    expect tab.texts(css(".section-marks small")) == [
+      "A serious fault here also cancels Reversing.",
+      "A serious fault here also cancels Loading and Dumping.",
+      "A serious fault here also cancels Inspection and Hauling.",
+    ]
+
+    // Reversing has no pass to cancel, and Dumping's ends on March 30, during the wait.
+    choose(tab, "Serious fault", ["Loading"])
+    choose(tab, "Not tested", ["Reversing", "Emergency stop"])
+    expect tab.texts(css(".preview p")) == ["The next attempt can be from Fri, Apr 2, with:"]
+    expect due(tab) == ["Loading", "Reversing", "Dumping", "Emergency stop"]
+  })
+}

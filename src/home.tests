@@ -44,6 +44,26 @@ test "the roster shows where each current trainee stands, the most pressing firs
   })
 }
 
+test "the roster looks ahead to the earliest date, and warns of a pass's last seven days" {
+  play(() => {
+    Mine { sam, ann_id, .. } = open_mine()
+    assess(sam, ann_id, "1p 2p 3f 4p 5p 6p")  // Emergency stop lasts through March 14.
+    wait(24h * 12)
+    assess(sam, ann_id, "3f")
+    tab = sam.open_tab("/")
+    expect column(tab, 4) == ["2 of 6"] and tab.count(css(".sign.expired")) == 1
+    expect column(tab, 6) == ["Sun, Mar 21"]
+    tab.close()
+
+    for losing_a_pass in ["0", "1"] {
+      wait(24h)  // It's March 14, and then March 15.
+      later = sam.open_tab("/")
+      expect later.texts(css(".stats dd"))[2] == losing_a_pass
+      later.close()
+    }
+  })
+}
+
 test "a new site says what's missing" {
   play(() => {
     tab = signed_in("admin").open_tab("/")

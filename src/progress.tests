@@ -16,6 +16,7 @@ test "a first attempt has every section, and can be today" {
     Mine { ann, .. } = open_mine()
     tab = ann.open_tab("/")
     expect figures(tab) == ["Mon, Mar 1", "today", "6 of 6", "0 passes carry over"]
+    expect not tab.is_visible("Start the attempt")
     expect tab.is_visible("No passes carry over to the next attempt, so waiting loses none.")
   })
 }
