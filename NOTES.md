@@ -28,7 +28,7 @@ The brief doesn't settle these. Each says what the program does today.
 - A saved attempt is never changed or removed. The training lead can strike one out, and it then stays on the record with her reason.
 
 ## Other rules that a user would notice
-- People join by invitation only. A trainee can be assessed before they accept.
+- People join by invitation only. A trainee can be assessed before they accept. Until then, inviting them again sends a new link, and replaces their name.
 - Days begin and end in the mine's time zone, which the training lead sets. It's UTC until she does.
 - A test has up to 30 sections, with different names. A pass lasts from 1 to 730 days, and a wait from 0 to 90. The wait after a serious fault is never the shorter one.
 - A wait is fixed when its attempt is saved. An attempt with no failure or fault has no wait.
