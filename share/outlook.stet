@@ -25,15 +25,15 @@ pub fn after_attempt(lines: [Line], marks: [Mark], day: Date) -> List<Line> {
   lines.map(it => Line { ..it, standing: it.standing.after(it.section.id, marks, day) })
 }
 
-// The names of the sections whose passes, old or new, these marks cancel.
-pub fn canceled_by(lines: [Line], marks: [Mark], day: Date) -> List<Text> {
+// The sections whose passes, old or new, these marks cancel.
+pub fn canceled_by(lines: [Line], marks: [Mark], day: Date) -> List<Section> {
   without_faults = marks.filter(it => it.outcome is not :serious_fault)
   after_attempt(lines, without_faults, day)
     .filter(
       it => it.standing.is_valid_on(day)
         and marking.fault_canceling(marks, it.section.id) is not none
     )
-    .map(it => Text(it.section.terms.name))
+    .map(it => it.section)
 }
 
 // Passes that end on the same day, and the size of an attempt on the day after.

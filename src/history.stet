@@ -1,12 +1,17 @@
-// A trainee's saved attempts, as they're shown.
+// A trainee's saved attempts, as they're shown. None of it comes from the test as it is today.
 import time { Date }
-import ../share/marking { Outcome }
-import ../share/outlook
+import ../share/marking { Mark, Outcome }
 import ./account
 import ./record { Record }
 import ./state { State }
 
-pub data PastMark { key section_id: Int, name: Text, outcome: Outcome, note: Text }
+pub data PastMark {
+  key section_id: Int,
+  name: Text,
+  outcome: Outcome,
+  note: Text,
+  is_canceled: Bool,  // It was a pass, which a serious fault in the same attempt canceled.
+}
 
 pub data PastStrike { lead: Text, day: Date, reason: Text }
 
@@ -27,23 +32,28 @@ pub fn past_attempts(db: State, saved: Record) -> List<PastAttempt> {
 
 fn past_attempt(db: State, saved: Record, at: Size) -> PastAttempt {
   attempt = saved.attempts[at]
-  lines_before = Record { attempts: saved.attempts[..at] }.lines(db.plan)
   PastAttempt {
     number: at + 1,
     assessor: account.name_of(db, attempt.assessor_id),
     started_on: attempt.started_on,
     saved_on: attempt.saved_on,
-    marks: attempt.marks.map(mark => PastMark {
-      section_id: mark.section.id,
-      name: mark.section.terms.name,
-      outcome: mark.outcome,
-      note: mark.note,
-    }),
-    canceled: outlook.canceled_by(lines_before, attempt.marks, attempt.started_on),
+    marks: attempt.marks.map(mark => past_mark(mark, attempt.marks)),
+    canceled: saved.canceled_in(at).map(it => Text(it.terms.name)),
     strike: attempt.strike.map(it => PastStrike {
       lead: account.name_of(db, it.lead_id),
       day: it.day,
       reason: it.reason,
     }),
+  }
+}
+
+fn past_mark(mark: Mark, all_marks: [Mark]) -> PastMark {
+  id = mark.section.id
+  PastMark {
+    section_id: id,
+    name: mark.section.terms.name,
+    outcome: mark.outcome,
+    note: mark.note,
+    is_canceled: mark.outcome is :passed and marking.fault_canceling(all_marks, id) is not none,
   }
 }

@@ -1,7 +1,7 @@
 // Scenes begin on Monday, March 1, 2027. setup.tests lists the test's sections.
-import calls { Edit }
+import calls { Edit, Seen }
 import test_tabs { css }
-import server/scenarios { wait }
+import server/scenarios { TestClient, wait }
 import ../share/plan { Terms }
 import ./attempts { Mine, assess, entries, open_mine }
 import ./main { play }
@@ -42,5 +42,49 @@ test "a trainee reads each attempt as it was marked, newest first" {
     expect tab.texts(css(".past-attempt .alert"))
       == ["This attempt canceled the passes in Loading and Dumping."]
     expect tab.texts(css(".due strong")) == ["Loading", "Backing up", "Dumping"]
+  })
+}
+
+fn rename(lead: TestClient, id: Int, name: Text) {
+  terms = section(lead, id).terms
+  _ = lead.send(Server.setup.change_section(id, Edit.of(terms, Terms { ..terms, name })))
+}
+
+type PlanChange = rename | remove | give_name_away | move
+
+fn change_loading(lead: TestClient, change: PlanChange) {
+  match change {
+    :rename => rename(lead, 2, "Spotting")
+    :remove => lead.send(Server.setup.remove_section(Seen.of(section(lead, 2))))
+    :give_name_away => {
+      rename(lead, 2, "Spotting")
+      rename(lead, 1, "Loading")
+    }
+    :move => lead.send(Server.setup.move_section(2, none))
+  }
+}
+
+test "a pass that was canceled in its own attempt stays so, whatever becomes of its section" {
+  play(() => {
+    Mine { lead, sam, ann, ann_id } = open_mine()
+    assess(sam, ann_id, "1p 2p 3p 4s 5p 6p")
+    change_loading(lead, each(:rename, :remove, :give_name_away, :move))
+
+    tab = ann.open_tab("/")
+    expect tab.texts(css(".past-attempt small"))
+      == ["Pass", "Pass, then canceled", "Pass", "Serious fault", "Pass, then canceled", "Pass"]
+    expect tab.texts(css(".past-attempt .alert"))
+      == ["This attempt canceled the passes in Loading and Dumping."]
+  })
+}
+
+test "an attempt still names an earlier pass that it canceled, whatever becomes of its section" {
+  play(() => {
+    Mine { lead, sam, ann, ann_id } = open_mine()
+    assess(sam, ann_id, "1p 2p 3p 4n 5n 6p")
+    assess(sam, ann_id, "4s 5n")
+    change_loading(lead, each(:rename, :remove, :give_name_away))
+    expect ann.open_tab("/").texts(css(".past-attempt .alert"))
+      == ["This attempt canceled the pass in Loading."]
   })
 }

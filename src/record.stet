@@ -59,11 +59,25 @@ spec fn is_intact_from(attempts: [Attempt], from: Int, id: Int) -> Bool {
 // The attempts that haven't been struck out.
 pub fn counted(attempts: [Attempt]) -> List<Attempt> { attempts.filter(it => it.strike is none) }
 
-pub fn Record.lines(self, test_plan: Plan) -> List<Line> { lines_after(@attempts, test_plan) }
+pub fn Record.lines(self, test_plan: Plan) -> List<Line> {
+  lines_after(@attempts, test_plan.sections)
+}
 
-fn lines_after(attempts: [Attempt], test_plan: Plan) -> List<Line> {
+fn lines_after(attempts: [Attempt], sections: [Section]) -> List<Line> {
   that_count = counted(attempts)
-  test_plan.sections.map(section => Line { section, standing: standing(that_count, section.id) })
+  sections.map(section => Line { section, standing: standing(that_count, section.id) })
+}
+
+// The sections whose passes the attempt at that position canceled, each as it stood when it was
+// last marked. This goes by the attempts alone, since the test may have changed since.
+pub fn Record.canceled_in(self, at: Size) -> List<Section> {
+  var marked = Map<Int, Section>()
+  for attempt in @attempts[..at + 1] {
+    for mark in attempt.marks { marked[mark.section.id] = mark.section }
+  }
+
+  lines_before = lines_after(@attempts[..at], marked.values())
+  outlook.canceled_by(lines_before, @attempts[at].marks, @attempts[at].started_on)
 }
 
 pub fn Record.due_sections(self, test_plan: Plan, day: Date) -> List<Section> {

@@ -52,6 +52,20 @@ test "a longer pass length doesn't revive an expired pass" {
   expect record.due_sections(longer, march(11)).map(it => it.id) == [2, 3]
 }
 
+test "a serious fault is only said to have canceled a pass that was still valid" {
+  var record = Record {}
+  sit(edit record, march(1), [:passed, :passed, :failed])
+  if each(true, false) {
+    sit(edit record, march(10), [:serious_fault])
+    expect record.canceled_in(1) == [loading]
+  } else {
+    sit(edit record, march(11), [:not_tested, :serious_fault])
+    expect record.canceled_in(1).is_empty()
+  }
+
+  expect record.canceled_in(0).is_empty()
+}
+
 type Gap = Int where 0 <= it <= 12
 data Visit { days_later: Gap, outcomes: [Outcome; 3] }
 

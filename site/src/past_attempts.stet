@@ -31,12 +31,7 @@ view AttemptCard(attempt: PastAttempt, progress: Progress) {
       }
     </header>
     <ul class="past-marks">
-      for mark in attempt.marks {
-        <MarkItem
-          mark={mark}
-          is_canceled={mark.outcome is :passed and attempt.canceled.has(mark.name)}
-        />
-      }
+      for mark in attempt.marks { <MarkItem mark={mark}/> }
     </ul>
     if attempt.strike is some(strike) {
       <p class="alert">
@@ -48,13 +43,13 @@ view AttemptCard(attempt: PastAttempt, progress: Progress) {
   </article>
 }
 
-view MarkItem(mark: PastMark, is_canceled: Bool) {
+view MarkItem(mark: PastMark) {
   <li>
-    if is_canceled { <CanceledIcon/> } else { <OutcomeIcon outcome={mark.outcome}/> }
+    if mark.is_canceled { <CanceledIcon/> } else { <OutcomeIcon outcome={mark.outcome}/> }
     <div>
       <strong>{mark.name}</strong>
       <small>
-        if is_canceled { "Pass, then canceled" } else { {mark.outcome.label} }
+        if mark.is_canceled { "Pass, then canceled" } else { {mark.outcome.label} }
       </small>
       if not mark.note.is_blank() { <q>{mark.note}</q> }
     </div>

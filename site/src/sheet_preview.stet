@@ -13,7 +13,9 @@ pub view SheetPreview(progress: Progress, open: OpenAttempt, marks: List<Mark>) 
   <h2>"If you save this"</h2>
   <div class="stack preview" role="status">
     if not @canceled.is_empty() {
-      <p class="alert danger">"It cancels {words.passes_in(@canceled)}."</p>
+      <p class="alert danger">
+        "It cancels {words.passes_in(@canceled.map(it => Text(it.terms.name)))}."
+      </p>
     }
     if marks.size < open.sections.size {
       <p class="muted">"{words.sections(open.sections.size - marks.size)} still to mark."</p>
