@@ -1,11 +1,11 @@
 import tasks
 import test_tabs { BrowserTab, css }
 import server/scenarios { TestClient, anonymous, becomes_true, kill, start, wait }
-import ../share/marking { Outcome }
+import ../share/marking { Outcome, march }
 import ./main { play }
 import ./people { invited }
 import ./progress { due, figures }
-import ./setup { lead_with_test, set_time_zone }
+import ./setup { lead_with_test, set_time_zone, set_waits }
 
 with scenarios
 
@@ -99,6 +99,26 @@ test "a wait ends at midnight at the mine, and lasts through a restart" {
     assess(sam, ann_id, "4p")
     expect sam.send(Server.attempts.start(ann_id)) fails e
       and e.message == "This trainee has already qualified."
+  })
+}
+
+test "the wait is the one that the lead has set when the attempt is saved" {
+  play(() => {
+    Mine { lead, sam, ann, ann_id } = open_mine()
+    (marks, days) = each(("1p 2p 3p 4f 5p 6p", 4), ("1f 2p 3p 4s 5p 6p", 11))
+    set_waits(lead, 1, 3)
+    sheet_id = sam.send(Server.attempts.start(ann_id))
+    set_waits(lead, 4, 11)
+    sam.send(Server.attempts.save(ann_id, sheet_id, entries(marks)))
+    set_waits(lead, 0, 0)
+    expect ann.send(Server.progress.of_trainee(ann_id)).progress.earliest_date == march(1 + days)
+
+    wait(24h * (days - 1))
+    expect sam.send(Server.attempts.start(ann_id)) fails e
+      and e.message == "This trainee's next attempt can't start before March {1 + days}."
+
+    wait(24h)
+    expect sam.send(Server.attempts.start(ann_id)) succeeds
   })
 }
 
@@ -254,5 +274,19 @@ test "the sheet names each section's links, and looks ahead to the end of the wa
     choose(tab, "Not tested", ["Reversing", "Emergency stop"])
     expect tab.texts(css(".preview p")) == ["The next attempt can be from Fri, Apr 2, with:"]
     expect due(tab) == ["Loading", "Reversing", "Dumping", "Emergency stop"]
+  })
+}
+
+test "the sheet looks ahead by the lead's own waits" with test_tabs {
+  play(() => {
+    Mine { lead, sam, ann_id, .. } = open_mine()
+    set_waits(lead, 4, 11)
+    assess(sam, ann_id, "1n 2p 3p 4p 5p 6p")
+    tab = sam.open_tab("/trainees/{ann_id}")
+    tab.click("Start the attempt")
+    choose(tab, "Failure", ["Inspection"])
+    expect tab.texts(css(".preview p")) == ["The next attempt can be from Fri, Mar 5, with:"]
+    choose(tab, "Serious fault", ["Inspection"])
+    expect tab.texts(css(".preview p")) == ["The next attempt can be from Fri, Mar 12, with:"]
   })
 }

@@ -1,7 +1,7 @@
 // The tests that `State.rules` makes of each change to a trainee's record.
 import time { Date }
 import ../share/outlook
-import ../share/plan { Plan }
+import ../share/plan { Plan, Waits }
 import ./record { Attempt, Record }
 import ./roles
 
@@ -38,6 +38,20 @@ pub fn Change.saves_only_own_attempt(self) -> Bool {
     and saved.assessor_id == @user_id
     and saved.started_on == sheet.started_on
     and saved.marks.map(mark => mark.section) == sheet.sections
+}
+
+// This doesn't call `wait_after` or `days_after`, or a slip in one would be in the rule too.
+pub fn Change.sets_wait(self, waits: Waits) -> Bool {
+  saved = @now.attempts.get(@was.attempts.size) else return true
+  days = if saved.marks.any(it => it.outcome is :serious_fault) {
+    waits.after_serious_fault
+  } else if saved.marks.any(it => it.outcome is :failed) {
+    waits.after_failure
+  } else {
+    0
+  }
+
+  saved.saved_on == @today and time.days_between(@today, saved.retry_on) == days
 }
 
 pub fn Change.respects_open_attempt(self) -> Bool {

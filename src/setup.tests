@@ -25,6 +25,14 @@ pub fn section(reader: TestClient, id: Int) -> Section {
   reader.send(Server.setup.current()).sections.first_where(it => it.id == id) else never
 }
 
+pub fn set_waits(lead: TestClient, after_failure: Int, after_serious_fault: Int) {
+  was = lead.send(Server.setup.current()).waits
+  _ = lead.send(Server.setup.change_waits(Edit.of(was, Waits {
+    after_failure,
+    after_serious_fault,
+  })))
+}
+
 pub fn set_time_zone(lead: TestClient, name: Text) {
   was = lead.send(Server.setup.current()).time_zone
   _ = lead.send(Server.setup.change_time_zone(Edit.of(some(was), some(name))))

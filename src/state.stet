@@ -93,6 +93,11 @@ pub State is saved_state.Stored {
       tx.keeps_rule("an attempt is saved once, by the assessor who started it", one_assessor)
     proved require kept_one_assessor
 
+    leads_waits = all_record_changes(before, after, tx, it => it.sets_wait(before.plan.waits))
+    kept_leads_waits =
+      tx.keeps_rule("the lead's wait for an attempt's worst mark runs from its saving", leads_waits)
+    proved require kept_leads_waits
+
     open_attempts = all_record_changes(before, after, tx, it => it.respects_open_attempt())
     kept_open_attempts = tx.keeps_rule("nobody takes over an open attempt", open_attempts)
     proved require kept_open_attempts

@@ -1,7 +1,8 @@
 // These tests break each rule in `State.rules` on purpose. The mutations never do, so nothing else
 // would notice if a rule were weakened or removed.
 import ../share/marking { Mark, Outcome, loading, march }
-import ./record { finish, sit, small_plan }
+import ../share/plan { Waits }
+import ./record { Attempt, finish, sit, small_plan }
 
 // Returns whether the rules let `user_id` make this edit.
 fn is_allowed(user_id: Str, role: Int = 0, make_edit: fn(edit State)) -> Bool {
@@ -30,8 +31,15 @@ const lead = Role.lead.rank()
 
 // Returns the first rule that's broken if this person changes Ann's record from `was` to `now` on
 // that day of March, or "" if none is.
-fn broken_rule(user_id: Str, rank: Int, day: Int, was: Record, now: Record) -> Text {
-  var before = State { plan: small_plan() }
+fn broken_rule(
+  user_id: Str,
+  rank: Int,
+  day: Int,
+  was: Record,
+  now: Record,
+  waits: Waits = Waits {},
+) -> Text {
+  var before = State { plan: Plan { ..small_plan(), waits } }
   before.put_record("ann", was)
   var after = copy before, tx = saved_state.fake_tx(user_id, march(day).start_of_day(), rank)
   after.put_record("ann", now)
@@ -81,6 +89,27 @@ test "an attempt is saved once, by the assessor who started it" {
   expect broken_rule("sam", assessor, 5, failed_once(), saved).contains("saved once")
   expect broken_rule("sam", assessor, 5, retesting(5), still_open).contains("saved once")
   expect broken_rule("sam", assessor, 5, retesting(5), padded).contains("saved once")
+}
+
+test "the lead's wait for an attempt's worst mark runs from its saving" {
+  waits = Waits { after_failure: 3, after_serious_fault: 9 }
+  (outcome, right_day) =
+    each((Outcome.passed, 12), (Outcome.failed, 15), (Outcome.serious_fault, 21))
+  var saved = retesting(11)
+  finish(edit saved, march(12), [:passed, outcome])
+  for day in 11..=22 {
+    saved.attempts[1].retry_on = march(day)
+    broken = broken_rule("sam", assessor, 12, retesting(11), saved, waits: waits)
+    expect if day == right_day { broken == "" } else { broken.contains("the lead's wait") }
+  }
+
+  saved.attempts[1] = Attempt {
+    ..saved.attempts[1],
+    saved_on: march(11),
+    retry_on: march(right_day),
+  }
+
+  expect broken_rule("sam", assessor, 12, retesting(11), saved, waits: waits).contains("its saving")
 }
 
 test "nobody takes over an open attempt" {
