@@ -142,6 +142,7 @@ pub fn Sheet.marked(self, entries: [Entry], waits: Waits, today: Date) -> Attemp
 // Qualifying goes by today and not by the day that the attempt was started, so that leaving one
 // open can't keep an old pass alive.
 pub fn Record.save(edit self, test_plan: Plan, take attempt: Attempt, today: Date) {
+  require @qualified_on is none  // `State.rules` never lets a qualified trainee have a sheet.
   claim @sheet is none and @attempts.size == old @attempts.size + 1
   claim identical(@attempts[old @attempts.size], old attempt)
   claim every at in 0..old @attempts.size { identical(@attempts[at], (old @attempts)[at]) }

@@ -78,3 +78,40 @@ pub fn Change.qualifies_only_with_every_pass(self, test_plan: Plan) -> Bool {
   if @was.qualified_on == day and @was.attempts == @now.attempts { return true }
   day == @today and outlook.qualifies_on(@now.lines(test_plan), day)
 }
+
+// Saving the attempt that completes the passes has to qualify them. The only other way is the
+// lead's confirmation, between attempts.
+pub fn Change.qualifies_by_attempt_or_lead(self, test_plan: Plan) -> Bool {
+  is_qualified = @now.qualified_on is not none
+  if @now.attempts.size > @was.attempts.size {
+    return is_qualified == outlook.qualifies_on(@now.lines(test_plan), @today)
+  }
+
+  not is_qualified or @was.qualified_on is not none or (roles.is_lead(@rank) and @was.sheet is none)
+}
+
+// A qualification keeps its date until an attempt is struck out, which always ends it.
+pub fn Change.keeps_qualification(self) -> Bool {
+  if any at in 0..@now.attempts.size { @strikes_out(at) } { return @now.qualified_on is none }
+  @was.qualified_on is none or @now.qualified_on == @was.qualified_on
+}
+
+pub fn Change.leaves_the_qualified_alone(self) -> Bool {
+  @now.qualified_on is none or @now.sheet is none
+}
+
+// Each attempt's sections came from those before it. An attempt that was saved already struck out
+// would hide its faults, so that's refused too.
+pub fn Change.strikes_only_the_latest(self) -> Bool {
+  every at in 0..@now.attempts.size {
+    not @strikes_out(at)
+      or (@was.sheet is none
+        and @now.sheet is none
+        and @now.attempts[at].strike?.day == @today
+        and @was.attempts.find_last_where(it => it.strike is none) == at)
+  }
+}
+
+fn Change.strikes_out(self, at: Int) -> Bool {
+  @was.attempts.get(at)?.strike is none and @now.attempts.get(at)?.strike is not none
+}

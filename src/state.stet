@@ -116,6 +116,25 @@ pub State is saved_state.Stored {
     kept_qualifying =
       tx.keeps_rule("qualifying takes a valid pass in every section on one day", qualifying)
     proved require kept_qualifying
+
+    granting =
+      all_record_changes(before, after, tx, it => it.qualifies_by_attempt_or_lead(after.plan))
+    kept_granting =
+      tx.keeps_rule("a qualification comes from a saved attempt, or from the lead", granting)
+    proved require kept_granting
+
+    lasting = all_record_changes(before, after, tx, it => it.keeps_qualification())
+    kept_lasting = tx.keeps_rule("a qualification lasts until an attempt is struck out", lasting)
+    proved require kept_lasting
+
+    finished = all_record_changes(before, after, tx, it => it.leaves_the_qualified_alone())
+    kept_finished = tx.keeps_rule("a qualified trainee has no open attempt", finished)
+    proved require kept_finished
+
+    strikes = all_record_changes(before, after, tx, it => it.strikes_only_the_latest())
+    kept_strikes =
+      tx.keeps_rule("only the latest attempt is struck out, and not while one is open", strikes)
+    proved require kept_strikes
   }
 }
 

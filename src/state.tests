@@ -2,7 +2,7 @@
 // would notice if a rule were weakened or removed.
 import ../share/marking { Mark, Outcome, loading, march }
 import ../share/plan { Waits }
-import ./record { Attempt, finish, sit, small_plan }
+import ./record { Attempt, Strike, finish, sit, small_plan }
 
 // Returns whether the rules let `user_id` make this edit.
 fn is_allowed(user_id: Str, role: Int = 0, make_edit: fn(edit State)) -> Bool {
@@ -144,7 +144,7 @@ test "qualifying takes a valid pass in every section on one day" {
 test "only the lead strikes an attempt out, in her own name, and its qualification goes too" {
   qualified = retested(5, 5, :passed)
   var struck = copy qualified
-  struck.strike_out(2, record.Strike { lead_id: "lee", day: march(6), reason: "Wrong trainee" })
+  struck.strike_out(2, Strike { lead_id: "lee", day: march(6), reason: "Wrong trainee" })
   expect broken_rule("lee", lead, 6, qualified, struck) == ""
   expect broken_rule("lee", assessor, 6, qualified, struck).contains("never changed")
   expect broken_rule("max", lead, 6, qualified, struck).contains("never changed")
@@ -152,4 +152,68 @@ test "only the lead strikes an attempt out, in her own name, and its qualificati
 
   struck.qualified_on = qualified.qualified_on
   expect broken_rule("lee", lead, 6, qualified, struck).contains("qualifying")
+}
+
+// Ann's record on March 5 if Reversing has been passed, but no qualification has been saved.
+fn holding_every_pass() -> Record { Record { ..retested(5, 5, :passed), qualified_on: none } }
+
+test "a qualification comes from a saved attempt, or from the lead" {
+  qualified = retested(5, 5, :passed)
+  expect broken_rule("lee", lead, 5, holding_every_pass(), qualified) == ""
+  expect broken_rule("sam", assessor, 5, holding_every_pass(), qualified).contains("comes from")
+
+  // Nor can the lead confirm it over an open attempt, or an assessor hold it back.
+  being_assessed = Record { ..holding_every_pass(), sheet: retesting(5).sheet }
+  expect broken_rule("lee", lead, 5, being_assessed, qualified).contains("comes from")
+  expect broken_rule("sam", assessor, 5, retesting(5), holding_every_pass()).contains("comes from")
+}
+
+test "a qualification lasts until an attempt is struck out" {
+  (qualified, rank) = (retested(5, 5, :passed), each(assessor, lead))
+  redated = Record { ..qualified, qualified_on: march(6) }
+  expect broken_rule("sam", rank, 6, qualified, holding_every_pass()).contains("lasts until")
+  expect broken_rule("sam", rank, 6, qualified, redated).contains("lasts until")
+}
+
+test "a qualified trainee has no open attempt" {
+  var retaking = holding_every_pass()
+  retaking.start(small_plan(), "third", "sam", march(11))
+  retaking.qualified_on = march(5)
+  expect broken_rule("sam", assessor, 11, retested(5, 5, :passed), retaking).contains("no open")
+}
+
+// Strikes out those attempts on March 6, whether or not that's allowed.
+fn struck_out(saved: Record, numbers: [Int], by: Str = "lee") -> Record {
+  var ann = copy saved
+  for number in numbers {
+    ann.attempts[number - 1].strike = Strike { lead_id: by, day: march(6), reason: "A slip" }
+  }
+
+  ann
+}
+
+test "only the latest attempt that counts is struck out, on the day that it says" {
+  twice = retested(5, 5, :failed)
+  expect broken_rule("lee", lead, 6, twice, struck_out(twice, [2])) == ""
+  expect broken_rule("lee", lead, 6, struck_out(twice, [2]), struck_out(twice, [1, 2])) == ""
+  expect broken_rule("lee", lead, 6, twice, struck_out(twice, [1])).contains("only the latest")
+  expect broken_rule("lee", lead, 6, twice, struck_out(twice, [1, 2])).contains("only the latest")
+  expect broken_rule("lee", lead, 7, twice, struck_out(twice, [2])).contains("only the latest")
+}
+
+test "no attempt is struck out while one is open, or as one is started or saved" {
+  (open, closed) = (retesting(6), failed_once())
+  for (was, now) in [(open, open), (open, closed), (closed, open)] {
+    expect broken_rule("sam", lead, 6, was, struck_out(now, [1], by: "sam")).contains("one is open")
+  }
+
+  hidden = struck_out(retested(6, 6, :serious_fault), [2])
+  expect broken_rule("sam", assessor, 6, open, hidden).contains("one is open")
+}
+
+test "striking out an attempt ends a qualification, even if every pass is still held" {
+  var confirmed = retested(5, 5, :passed)
+  confirmed.attempts.push(Attempt { ..confirmed.attempts[1], marks: [] })
+  renewed = Record { ..struck_out(confirmed, [3]), qualified_on: march(6) }
+  expect broken_rule("lee", lead, 6, confirmed, renewed).contains("lasts until")
 }
