@@ -11,6 +11,7 @@ pub fn due_on(lines: [Line], day: Date) -> List<Line> {
   // Nothing is retested that needn't be, and nothing is left out that's needed.
   claim every line in result { lines.has(line) and not line.standing.is_valid_on(day) }
   claim every line in lines { line.standing.is_valid_on(day) or result.has(line) }
+  claim result.size == lines.count(it => not it.standing.is_valid_on(day))
 
   lines.filter(it => not it.standing.is_valid_on(day))
 }

@@ -32,7 +32,7 @@ pub data Record { attempts: List<Attempt> = [], sheet: Sheet? = none, qualified_
 
 // Where these attempts, oldest first, leave a trainee in the section `id`.
 pub fn standing(attempts: [Attempt], id: Int) -> Standing {
-  // Every pass was earned in some attempt, and nothing in that one or since has undone it.
+  // The pass is the latest that was earned, and nothing in that attempt or since has undone it.
   claim if result is :passed(pass) { is_earned(attempts, id, pass) }
 
   // Nobody loses a pass that nothing has undone.
@@ -49,7 +49,12 @@ spec fn is_earned(attempts: [Attempt], id: Int, pass: marking.Pass) -> Bool {
   any at in 0..attempts.size {
     earns(attempts[at].marks, attempts[at].started_on, id, pass)
       and is_intact_from(attempts, at, id)
+      and is_latest_pass(attempts, at, id)
   }
+}
+
+spec fn is_latest_pass(attempts: [Attempt], from: Int, id: Int) -> Bool {
+  every at in 0..attempts.size { at <= from or not passes(attempts[at].marks, id) }
 }
 
 spec fn is_intact_from(attempts: [Attempt], from: Int, id: Int) -> Bool {
@@ -127,6 +132,12 @@ pub fn Record.open_sheet(self, sheet_id: Str) -> Sheet {
 
 // The attempt that this sheet becomes if it's saved today with these entries.
 pub fn Sheet.marked(self, entries: [Entry], waits: Waits, today: Date) -> Attempt {
+  // The rules would all hold if no sheet could be saved, so this says exactly which ones can.
+  claim succeeds
+    == (entries.map(it => it.section_id) == @sections.map(it => it.id)
+      and entries.any(it => it.outcome is not :not_tested)
+      and entries.all(it => it.outcome is not :serious_fault or not it.note.is_blank()))
+
   claim if succeeds {
     result.assessor_id == @assessor_id
       and result.started_on == @started_on

@@ -45,6 +45,15 @@ test "an attempt that's left open doesn't keep an old pass alive" {
   expect due(record, march(20)) == [2, 3]
 }
 
+test "a renewal takes the place of an expired pass, with the length that it was earned under" {
+  var record = Record {}, shorter = small_plan()
+  sit(edit record, march(1), [:passed, :passed, :failed])
+  shorter.sections[1].terms.pass_days = 3
+  record.start(shorter, "sheet", "sam", march(11))
+  finish(edit record, march(11), [:passed, :not_tested])
+  expect due(record, march(13)) == [3] and due(record, march(14)) == [2, 3]
+}
+
 test "a longer pass length doesn't revive an expired pass" {
   var record = Record {}, longer = small_plan()
   sit(edit record, march(1), [:passed, :passed, :failed])

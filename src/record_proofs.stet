@@ -27,6 +27,33 @@ pub proof fn only_what_is_needed_is_retested(saved: Record, test_plan: Plan, day
   }
 }
 
+// The harm is a trainee who is sent back for a section that they've just renewed. So the latest
+// pass keeps its section out of each attempt for all of its days, whatever came before it.
+pub proof fn a_renewed_pass_is_not_retested(saved: Record, test_plan: Plan, id: Int, day: Date) {
+  spec attempts = not_struck(saved)
+  claim every at, attempt in attempts {
+    age = day.day_number() - attempt.started_on.day_number()
+    is_fresh = every mark in attempt.marks {
+      mark.section.id != id or 0 <= age < mark.section.terms.pass_days
+    }
+
+    if passes(attempt.marks, id)
+        and is_fresh
+        and is_latest_pass(attempts, at, id)
+        and is_intact_from(attempts, at, id) {
+      every section in saved.due_sections(test_plan, day) { section.id != id }
+    }
+  }
+}
+
+// The list that the page draws from has each of the test's sections, once and in order.
+pub proof fn each_section_has_its_own_standing(saved: Record, test_plan: Plan) {
+  claim saved.lines(test_plan) == test_plan.sections.map(section => Line {
+    section,
+    standing: standing(not_struck(saved), section.id),
+  })
+}
+
 pub proof fn the_latest_attempt_sets_the_earliest_date(saved: Record, today: Date) {
   spec earliest = saved.earliest_date(today)
   claim if saved.attempts.all(it => it.strike is not none) { earliest == today }
@@ -48,7 +75,7 @@ pub proof fn what_is_entered_is_what_is_saved(
   today: Date,
 ) {
   claim if (some(sheet.marked(entries, waits, today)) catch _ { none }) is some(attempt) {
-    attempt.marks.map(it => (it.section.id, it.outcome))
-      == entries.map(it => (it.section_id, it.outcome))
+    attempt.marks.map(it => (it.section.id, it.outcome, it.note))
+      == entries.map(it => (it.section_id, it.outcome, it.note))
   }
 }
