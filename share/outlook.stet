@@ -1,6 +1,6 @@
 // What a trainee's standing in each section means for the days ahead.
 import time { Date }
-import ./marking { Mark, Pass, Standing }
+import ./marking { Mark, Pass, Standing, days_after }
 import ./plan { Section }
 
 // One section of the test, and where a trainee stands in it.
@@ -42,24 +42,74 @@ pub data Expiry { last_day: Date, names: List<Text>, due_afterward: Int }
 
 // The passes that are valid on `day` and would be lost by waiting, soonest first.
 pub fn expiries_from(lines: [Line], day: Date) -> List<Expiry> {
-  var held = lines.filter_map(it => match it.standing {
-    :passed(pass) if pass.is_valid_on(day) => some((pass.last_day(), Text(it.section.terms.name)))
-    else => none
-  })
+  claim every at in 1..result.size { result[at - 1].last_day < result[at].last_day }
 
-  held.sort_by(it => it.0)
-
-  var expiries = List<Expiry>(), due = lines.size - held.size
-  for (last_day, name) in held {
-    if expiries.last()?.last_day != last_day {
-      expiries.push(Expiry { last_day, names: [], due_afterward: due })
-    }
-
-    due += 1
-    edit expiry = expiries[expiries.size - 1]
-    expiry.names.push(name)
-    expiry.due_afterward = due
+  // Nobody loses a pass without a warning.
+  claim every line in lines {
+    not covers(line, day.day_number())
+      or any expiry in result { ends_on(line, day, expiry.last_day) }
   }
 
-  expiries
+  // A warning names just the passes that end on its day, and there's always one.
+  claim every expiry in result {
+    ending = lines.filter(it => ends_on(it, day, expiry.last_day))
+    ending.size > 0 and expiry.names == ending.map(it => Text(it.section.terms.name))
+  }
+
+  claim every expiry in result {
+    expiry.due_afterward == lines.count(it => not covers(it, expiry.last_day.day_number() + 1))
+  }
+
+  last_days_from(lines, day).map(last_day => expiry_on(lines, day, last_day))
+}
+
+fn last_days_from(lines: [Line], day: Date) -> List<Date> {
+  claim every at in 1..result.size { result[at - 1] < result[at] }
+  claim every line in lines {
+    not covers(line, day.day_number()) or any last_day in result { ends_on(line, day, last_day) }
+  }
+
+  claim every last_day in result {
+    any line in lines { ends_on(line, day, last_day) }
+  }
+
+  var last_days = lines.filter_map(it => it.last_day_from(day))
+  last_days.sort()
+  last_days.dedup()
+  last_days
+}
+
+fn expiry_on(lines: [Line], day: Date, last_day: Date) -> Expiry {
+  claim result.last_day == last_day
+  claim result.names
+    == lines.filter(it => ends_on(it, day, last_day)).map(it => Text(it.section.terms.name))
+  claim result.due_afterward == lines.count(it => not covers(it, last_day.day_number() + 1))
+
+  day_after = days_after(last_day, 1)
+  Expiry {
+    last_day,
+    names: lines
+      .filter(it => it.last_day_from(day) == last_day)
+      .map(it => Text(it.section.terms.name)),
+    due_afterward: lines.count(it => not it.standing.is_valid_on(day_after)),
+  }
+}
+
+// The last day of this line's pass, or none unless it has one that's valid on `day`.
+fn Line.last_day_from(self, day: Date) -> Date? {
+  claim (result is not none) == covers(self, day.day_number())
+  claim every last_day: Date { (result == last_day) == ends_on(self, day, last_day) }
+
+  if @standing is :passed(pass) and pass.is_valid_on(day) { pass.last_day() } else { none }
+}
+
+spec fn covers(line: Line, day_number: Int) -> Bool {
+  line.standing is :passed(pass) and 0 <= day_number - pass.earned_on.day_number() < pass.days
+}
+
+// Whether this line has a pass that's valid on `day` and on `last_day`, but not the day after that.
+spec fn ends_on(line: Line, day: Date, last_day: Date) -> Bool {
+  covers(line, day.day_number())
+    and covers(line, last_day.day_number())
+    and not covers(line, last_day.day_number() + 1)
 }

@@ -1,4 +1,4 @@
-import ./marking { days_after, inspection, loading, march, passed, reversing }
+import ./marking { inspection, loading, march, passed, reversing }
 
 fn lines_of(standings: [Standing; 3]) -> List<Line> {
   sections = [inspection, loading, reversing]
@@ -21,6 +21,13 @@ test "passes that end together are listed together, soonest first" {
 
   expect expiries_from(lines, march(11)).map(it => it.last_day) == [march(20)]
   expect expiries_from(lines, march(21)).is_empty()
+}
+
+// That happens if the lead moves the time zone west while an attempt is open.
+test "a pass that only begins tomorrow isn't counted in a later attempt's size" {
+  lines = lines_of([passed(1, 10), passed(3, 20), :untested])
+  expect expiries_from(lines, march(2))
+    == [Expiry { last_day: march(10), names: ["Inspection"], due_afterward: 2 }]
 }
 
 type Length = Int where 1 <= it <= 12
