@@ -45,6 +45,8 @@ pub fn all_records(db: State, user: User) -> List<Record> {
 
 // The current trainees, or none for someone who may only see their own record.
 pub fn roster_ids(user: User) -> List<Text>? {
+  claim if succeeds { (result is not none) == roles.is_staff(user.role) }
+
   if not roles.is_staff(user.role) { return none }
   everyone = database.members().list().items
   everyone.filter(it => not roles.is_staff(it.role) and not it.disabled).map(it => it.id)

@@ -6,7 +6,7 @@ import server/http
 import ../share/outlook { Line }
 import ./access
 import ./progress { Progress, Stage, TraineePage, page_of, progress_of }
-import ./state { database }
+import ./state { State, database }
 
 // A row's `lines` and dates describe the next attempt, so a qualified trainee has none of them.
 pub data RosterRow {
@@ -29,14 +29,17 @@ pub type Home = own(TraineePage) | roster(Roster)
 
 export query first_screen(user: User, request: http.Request, now: Now) -> Home {
   roster_ids = access.roster_ids(user)
-  database.read(request, db => {
-    today = db.today(now)
-    ids = roster_ids else return Home.own(page_of(user, db, today, user.id))
-    rows = ids.map(id => roster_row(progress_of(user, db, today, id)))
-    soonest_first =
-      rows.sorted_by(it => (it.first_expiry is none, it.first_expiry else today, it.name))
-    Home.roster(Roster { today, section_count: db.plan.sections.size, rows: soonest_first })
-  })
+  database.read(request, db => screen_for(user, db, now, roster_ids))
+}
+
+// privacy.stet's proof begins here, so put any new logic here and not in the query.
+pub fn screen_for(user: User, db: State, now: Now, roster_ids: List<Text>?) -> Home {
+  today = db.today(now)
+  ids = roster_ids else return Home.own(page_of(user, db, today, user.id))
+  rows = ids.map(id => roster_row(progress_of(user, db, today, id)))
+  soonest_first =
+    rows.sorted_by(it => (it.first_expiry is none, it.first_expiry else today, it.name))
+  Home.roster(Roster { today, section_count: db.plan.sections.size, rows: soonest_first })
 }
 
 fn roster_row(trainee: Progress) -> RosterRow {
