@@ -72,6 +72,12 @@ pub spec fn undoes(marks: [Mark], id: Int) -> Bool {
   }
 }
 
+pub spec fn is_linked_to_fault(marks: [Mark], id: Int) -> Bool {
+  any mark in marks {
+    mark.outcome is :serious_fault and mark.section.terms.cancels.has(id)
+  }
+}
+
 pub spec fn passes(marks: [Mark], id: Int) -> Bool {
   any mark in marks { mark.section.id == id and mark.outcome is :passed }
 }

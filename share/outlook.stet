@@ -1,6 +1,6 @@
 // What a trainee's standing in each section means for the days ahead.
 import time { Date }
-import ./marking { Mark, Pass, Standing, days_after }
+import ./marking { Mark, Pass, Standing, days_after, is_linked_to_fault, passes }
 import ./plan { Section }
 
 // One section of the test, and where a trainee stands in it.
@@ -28,6 +28,22 @@ pub fn after_attempt(lines: [Line], marks: [Mark], day: Date) -> List<Line> {
 
 // The sections whose passes, old or new, these marks cancel.
 pub fn canceled_by(lines: [Line], marks: [Mark], day: Date) -> List<Section> {
+  claim every section in result { is_linked_to_fault(marks, section.id) }
+
+  // A pass from an earlier attempt is listed if it was still valid, and one from these marks
+  // always.
+  claim every line in lines {
+    id = line.section.id
+    had_pass = line.standing.is_valid_on(day) or passes(marks, id)
+    is_failed = any mark in marks { mark.section.id == id and mark.outcome is :failed }
+    if had_pass and not is_failed and is_linked_to_fault(marks, id) { result.has(line.section) }
+  }
+
+  claim every section in result {
+    passes(marks, section.id)
+      or any line in lines { line.section == section and line.standing.is_valid_on(day) }
+  }
+
   without_faults = marks.filter(it => it.outcome is not :serious_fault)
   after_attempt(lines, without_faults, day)
     .filter(

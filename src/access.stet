@@ -33,7 +33,9 @@ fn read_record(db: State, reader_id: Str, rank: Int, trainee_id: Str) -> Record 
 
 // A trainee who asks for someone else gets the same answer as for an id that doesn't exist.
 pub fn record_to_show(db: State, user: User, trainee_id: Str) -> Record {
-  claim if succeeds { user.id == trainee_id or roles.is_staff(user.role) }
+  claim succeeds
+    == (db.names.has(trainee_id) and (user.id == trainee_id or roles.is_staff(user.role)))
+  claim if succeeds { db.holds(trainee_id, result) }
 
   if not db.names.has(trainee_id) { fail calls.not_found() }
   read_record(db, user.id, user.role, trainee_id)

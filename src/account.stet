@@ -1,20 +1,22 @@
 // Joining, signing in, and a user's own account.
 import calls
 import server/backend { Password, Session, User }
+import server/store
 import ../share/joining { anyone_may_join }
 import ./account_mail
 import ./roles { Role }
 import ./state { database, State }
 
 pub type UserName = state.UserName
+pub type Names = store.Table<Text, UserName>
 
-pub fn name_of(db: State, user_id: Str) -> Text { db.names.get(user_id) else "" }
+pub fn name_of(names: Names, user_id: Str) -> Text { names.get(user_id) else "" }
 
 pub data Me { name: Text, role: Role, is_staff: Bool, is_lead: Bool }
 
 export query me(user: User, db: State) -> Me {
   Me {
-    name: name_of(db, user.id),
+    name: name_of(db.names, user.id),
     role: roles.with_rank(user.role),
     is_staff: roles.is_staff(user.role),
     is_lead: roles.is_lead(user.role),

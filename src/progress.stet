@@ -4,7 +4,7 @@ import server/backend { Now, User }
 import ../share/outlook { Line }
 import ../share/plan { Section, Waits }
 import ./access
-import ./account
+import ./account { Names }
 import ./history { PastAttempt }
 import ./record { Record, Sheet }
 import ./state { State }
@@ -52,7 +52,7 @@ export query of_trainee(user: User, db: State, now: Now, trainee_id: Text) -> Tr
 pub fn page_of(user: User, db: State, today: Date, trainee_id: Str) -> TraineePage {
   TraineePage {
     progress: progress_of(user, db, today, trainee_id),
-    attempts: history.past_attempts(db, access.record_to_show(db, user, trainee_id)),
+    attempts: history.past_attempts(db.names, access.record_to_show(db, user, trainee_id)),
   }
 }
 
@@ -63,7 +63,7 @@ pub fn progress_of(user: User, db: State, today: Date, trainee_id: Str) -> Progr
   may_decide = access.may_decide(user.id, user.role, trainee_id)
   Progress {
     trainee_id,
-    name: account.name_of(db, trainee_id),
+    name: account.name_of(db.names, trainee_id),
     is_own: trainee_id == user.id,
     stage,
     today,
@@ -71,7 +71,7 @@ pub fn progress_of(user: User, db: State, today: Date, trainee_id: Str) -> Progr
     qualified_on: saved.qualified_on,
     lines,
     waits: db.plan.waits,
-    open: saved.sheet.map(sheet => open_attempt(user, db, sheet)),
+    open: saved.sheet.map(sheet => open_attempt(user, db.names, sheet)),
     may_start: stage is :ready and access.may_assess(user.id, user.role, trainee_id),
     may_confirm: stage is :holds_all and may_decide,
     strikable_number: if may_decide { saved.strikable_number() } else { none },
@@ -89,10 +89,10 @@ fn stage_of(saved: Record, lines: [Line], today: Date) -> Stage {
   if saved.earliest_date(today) == today { :ready } else { :waiting }
 }
 
-fn open_attempt(user: User, db: State, sheet: Sheet) -> OpenAttempt {
+fn open_attempt(user: User, names: Names, sheet: Sheet) -> OpenAttempt {
   OpenAttempt {
     sheet_id: if access.may_abandon(user.id, user.role, sheet) { sheet.id } else { none },
-    assessor: account.name_of(db, sheet.assessor_id),
+    assessor: account.name_of(names, sheet.assessor_id),
     started_on: sheet.started_on,
     sections: sheet.sections,
     may_save: access.may_save(user.id, sheet),

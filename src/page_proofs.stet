@@ -1,0 +1,43 @@
+// Proves that a trainee's page is given the right facts. Nothing calls this code.
+import server/backend { Now, User }
+import ../share/plan { Plan }
+import ./home
+import ./progress { Progress }
+import ./record { Record }
+import ./state { State }
+
+// The page works out the next attempt and the expiries from these, by share/outlook.stet.
+spec fn is_true_of(shown: Progress, saved: Record, db: State, now: Now) -> Bool {
+  shown.today == db.today(now)
+    and shown.lines == saved.lines(db.plan)
+    and shown.earliest_date == saved.earliest_date(db.today(now))
+    and shown.qualified_on == saved.qualified_on
+    and shown.waits == db.plan.waits
+}
+
+pub proof fn a_page_is_that_trainees(user: User, db: State, now: Now, id: Text, saved: Record) {
+  claim if db.holds(id, saved) and progress.of_trainee(user, db, now, id) returns page {
+    is_true_of(page.progress, saved, db, now)
+  }
+}
+
+pub proof fn a_first_screen_is_their_own(user: User, db: State, now: Now, saved: Record) {
+  claim if db.holds(user.id, saved) and home.screen_for(user, db, now, none) returns screen {
+    screen is :own(page) and is_true_of(page.progress, saved, db, now)
+  }
+}
+
+pub fn another_test_changes_no_past_attempt(
+  user: User,
+  edit db: State,
+  now: Now,
+  id: Text,
+  other_plan: Plan,
+) -> ProofOnly<Bool> fails nothing {
+  claim result
+
+  before = some(progress.of_trainee(user, db, now, id).attempts) catch _ { none }
+  db.plan = other_plan
+  after = some(progress.of_trainee(user, db, now, id).attempts) catch _ { none }
+  proof_only(identical(before, after))
+}
