@@ -36,6 +36,8 @@ pub Plan is Json
 
 // Puts a section just before another, or last if there's no such section.
 pub fn Plan.move(edit self, id: Int, before: Int?) {
+  claim is_permutation(@sections, old @sections)
+
   moved = @sections.remove(@sections.find_where(it => it.id == id) else return)
   @sections.insert(@sections.find_where(it => before == it.id) else @sections.size, moved)
 }

@@ -5,6 +5,7 @@ import unicode
 import server/backend { Staff, Tx, User }
 import ../share/plan { Plan, Section, Terms, Waits, max_sections }
 import ./access
+import ./plan_rules { has_section, is_sound }
 import ./standard_test
 import ./state { State }
 
@@ -42,9 +43,9 @@ export mutation change_section(
 
 export mutation remove_section(_: Staff, edit db: State, edit tx: Tx, seen: Seen<Section>) {
   var changed = access.plan_to_change(db, tx)
-  id = seen.value.id
-  seen.check_unchanged(changed.sections.remove(position_of(changed, id)))
-  for edit section in changed.sections { section.terms.cancels.retain(other => other != id) }
+  at = position_of(changed, seen.value.id)
+  seen.check_unchanged(changed.sections[at])
+  remove(edit changed, at)
   db.plan = changed
 }
 
@@ -87,6 +88,8 @@ fn position_of(current_plan: Plan, id: Int) -> Size {
 }
 
 fn append(edit draft: Plan, terms: Terms) {
+  claim if succeeds and is_sound(old draft) { is_sound(draft) }
+
   if draft.sections.size >= max_sections {
     fail calls.invalid("A test can have up to {max_sections} sections.")
   }
@@ -96,9 +99,40 @@ fn append(edit draft: Plan, terms: Terms) {
   draft.next_id += 1
 }
 
+fn remove(edit draft: Plan, at: Size) {
+  claim if is_sound(old draft) { is_sound(draft) }
+
+  id = draft.sections.remove(at).id
+  spec rest = draft
+  prove every other: Int {
+    if other != id and has_section(old draft, other) { has_section(rest, other) }
+  }
+
+  draft.sections = draft.sections.map(it => unlinked(it, id))
+  prove every other: Int {
+    if has_section(rest, other) { has_section(draft, other) }
+  }
+
+  prove if is_sound(old draft) { draft.sections.all_distinct(it => it.id) }
+}
+
+fn unlinked(section: Section, id: Int) -> Section {
+  claim result.id == section.id
+  claim every link in result.terms.cancels { link != id and section.terms.cancels.has(link) }
+
+  Section {
+    ..section,
+    terms: Terms { ..section.terms, cancels: section.terms.cancels.filter(it => it != id) },
+  }
+}
+
 // Refuses a name that's taken. Links are dropped if they lead back to this section, or to one that
 // was removed while the form was open.
 fn tidied(draft: Plan, id: Int, terms: Terms) -> Terms {
+  claim if succeeds {
+    every link in result.cancels { link != id and has_section(draft, link) }
+  }
+
   name = plan.SectionName.of(unicode.trim(terms.name))
     else fail calls.invalid("Enter a name.", field: "name")
 

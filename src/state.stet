@@ -7,6 +7,7 @@ import server/private_rows { Private }
 import server/saved_state
 import server/store
 import ../share/plan { Plan }
+import ./plan_rules { is_sound }
 import ./record { Record }
 import ./record_rules { Change }
 import ./roles { Role }
@@ -78,6 +79,15 @@ pub State is saved_state.Stored {
     plan_is_leads = roles.is_lead(tx.role) or after.plan == before.plan
     kept_plan_is_leads = tx.keeps_rule("only the training lead changes the test", plan_is_leads)
     proved require kept_plan_is_leads
+
+    fresh_ids = plan_rules.uses_fresh_ids(before.plan, after.plan)
+    kept_fresh_ids = tx.keeps_rule("a section's id is never used twice", fresh_ids)
+    proved require kept_fresh_ids
+
+    stays_sound = after.plan == before.plan or is_sound(after.plan) or not is_sound(before.plan)
+    kept_sound =
+      tx.keeps_rule("a test has up to 30 distinct sections, with sound links", stays_sound)
+    proved require kept_sound
 
     by_other_staff = all_record_changes(before, after, tx, it => it.is_by_other_staff())
     kept_by_other_staff =

@@ -1,7 +1,7 @@
 // These tests break each rule in `State.rules` on purpose. The mutations never do, so nothing else
 // would notice if a rule were weakened or removed.
 import ../share/marking { Mark, Outcome, loading, march }
-import ../share/plan { Waits }
+import ../share/plan { Section, Terms, Waits }
 import ./record { Attempt, Strike, finish, sit, small_plan }
 
 // Returns whether the rules let `user_id` make this edit.
@@ -22,6 +22,41 @@ test "only staff can set someone else's name" {
 test "only the training lead changes the test" {
   expect is_allowed("lee", Role.lead.rank(), current => current.plan.next_id += 1)
   expect not is_allowed("sam", each(0, Role.assessor.rank()), current => current.plan.next_id += 1)
+}
+
+// Whether the lead may make this edit to the three-section test.
+fn is_allowed_plan(make_edit: fn(edit Plan)) -> Bool {
+  before = State { plan: small_plan() }
+  var after = copy before, tx = saved_state.fake_tx("lee", Moment.epoch(), Role.lead.rank())
+  make_edit(edit after.plan)
+  saved_state.run_rules(before, after, edit tx)
+  tx.broken_rule is none
+}
+
+fn add_sections(edit draft: Plan, first_id: Int, count: Int) {
+  for id in first_id..first_id + count {
+    draft.sections.push(Section { id, terms: Terms { name: "Part {id}" } })
+  }
+
+  draft.next_id += count
+}
+
+test "a section's id is never used twice" {
+  expect is_allowed_plan(draft => add_sections(edit draft, 4, 1))
+  expect not is_allowed_plan(draft => add_sections(edit draft, each(0, 3, 5), 1))
+  expect is_allowed_plan(draft => draft.sections.truncate(2))
+  expect not is_allowed_plan(draft => {
+    draft.sections.truncate(2)
+    draft.next_id = 3
+  })
+}
+
+test "a test has up to 30 sections, and each link leads to another of them" {
+  expect is_allowed_plan(draft => add_sections(edit draft, 4, 27))
+  expect not is_allowed_plan(draft => add_sections(edit draft, 4, 28))
+  expect is_allowed_plan(draft => draft.sections[0].terms.cancels.push(3))
+  expect not is_allowed_plan(draft => draft.sections[0].terms.cancels.push(each(1, 4)))
+  expect not is_allowed_plan(draft => draft.sections.remove_range(0, 1))
 }
 
 // ## Records
