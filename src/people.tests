@@ -90,3 +90,17 @@ test "an invitation can be deleted, but not once that trainee has a record" with
       and e.message == "This trainee has a record, so disable their account instead."
   })
 }
+
+test "an invitation can't rename someone who has joined, or demote an invitee" with scenarios {
+  play(() => {
+    Mine { lead, sam, .. } = open_mine()
+    lead.send(Server.people.invite("Kim", "kim@example.com", each(:assessor, :lead)))
+    everyone = lead.send(Server.people.list())
+    for email in ["ann@example.com", "ANN@example.com", "kim@example.com"] {
+      expect sam.send(Server.people.invite("Someone else", email, :trainee)) fails _
+    }
+
+    expect sam.send(Server.people.withdraw(id_of(sam, "kim"))) fails e and e.kind is :forbidden
+    expect lead.send(Server.people.list()) == everyone
+  })
+}

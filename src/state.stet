@@ -68,13 +68,19 @@ pub State is saved_state.Stored {
   // This runs after every change, whichever mutation, job or sign-up made it. If a rule is broken,
   // nothing is saved. state.tests breaks each one on purpose.
   fn rules(before: State, after: State, edit tx: saved_state.Tx) {
-    State { names, plan: _, records: _ } = after
+    State { names, plan: _, records } = after
 
-    only_own_name = names.all_changes(before.names, (member_id, _, _) => member_id == tx.user_id)
-    tx.guard_rule(
-      "only staff can set someone else's name",
-      only_own_name or roles.is_staff(tx.role),
-    )
+    // Someone who joins gives their own name, but can't change it.
+    by_staff = roles.is_staff(tx.role)
+      or names.all_changes(before.names, (id, old_name, _) => id == tx.user_id and old_name is none)
+    kept_by_staff = tx.keeps_rule("only staff change a name", by_staff)
+    proved require kept_by_staff
+
+    // Nobody could open their record otherwise.
+    named =
+      names.all_changes(before.names, (id, _, name) => name is not none or not records.has(id))
+    kept_named = tx.keeps_rule("someone who has a record is never removed", named)
+    proved require kept_named
 
     plan_is_leads = roles.is_lead(tx.role) or after.plan == before.plan
     kept_plan_is_leads = tx.keeps_rule("only the training lead changes the test", plan_is_leads)

@@ -19,6 +19,25 @@ test "only staff can set someone else's name" {
   expect is_allowed("bo", Role.assessor.rank(), current => current.names.put("ann", "Ann"))
 }
 
+// Returns whether `user_id` may rename Ann, or with none remove her, once she has joined.
+fn may_rename(user_id: Str, role: Int, name: UserName?, has_record: Bool = false) -> Bool {
+  var before = State {}, tx = saved_state.fake_tx(user_id, Moment.epoch(), role)
+  before.names.put("ann", "Ann")
+  if has_record { before.put_record("ann", Record {}) }
+  var after = copy before
+  if name is some(new_name) { after.names.put("ann", new_name) } else { after.names.remove("ann") }
+  saved_state.run_rules(before, after, edit tx)
+  tx.broken_rule is none
+}
+
+test "a trainee can't change even their own name" {
+  expect may_rename("lee", lead, "Bo") and not may_rename("ann", 0, "Bo")
+}
+
+test "someone who has a record is never removed" {
+  expect may_rename("lee", lead, none) and not may_rename("lee", lead, none, has_record: true)
+}
+
 test "only the training lead changes the test" {
   expect is_allowed("lee", Role.lead.rank(), current => current.plan.next_id += 1)
   expect not is_allowed("sam", each(0, Role.assessor.rank()), current => current.plan.next_id += 1)
