@@ -133,6 +133,24 @@ test "only a current trainee can be assessed" {
   })
 }
 
+test "an open attempt isn't saved while its trainee is disabled, or once they're staff" {
+  play(() => {
+    Mine { lead, sam, ann_id, .. } = open_mine()
+    sheet_id = sam.send(Server.attempts.start(ann_id))
+    saving = Server.attempts.save(ann_id, sheet_id, entries("1p 2p 3p 4p 5p 6p"))
+    lead.send(Server.people.set_disabled(ann_id, true))
+    expect sam.send(saving) fails e and e.message == "This trainee's account has been disabled."
+
+    lead.send(Server.people.set_disabled(ann_id, false))
+    lead.send(Server.people.set_role(ann_id, :assessor))
+    expect sam.send(saving) fails e and e.message == "Only a trainee can be assessed."
+
+    // The attempt has stayed open.
+    lead.send(Server.people.set_role(ann_id, :trainee))
+    expect sam.send(saving) succeeds
+  })
+}
+
 test "an attempt is saved once, even if the server crashes or its disk fails" {
   play(() => {
     Mine { sam, ann, ann_id, .. } = open_mine()
