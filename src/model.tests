@@ -1,0 +1,246 @@
+// Plays generated steps on the real server and on a plain model of NOTES.md, and compares what the
+// trainee is told after each. The model counts days of March, and calls none of the app's code.
+import calls { Edit, Seen }
+import server/scenarios { kill, start, wait }
+import ../share/marking { Outcome, march }
+import ../share/outlook
+import ../share/plan { Section, Terms }
+import ./account { signed_in }
+import ./attempts { Mine }
+import ./main { play }
+import ./people { invited }
+import ./progress { TraineePage }
+import ./record { Entry }
+import ./setup { section, set_waits }
+import ./decisions
+
+with scenarios
+
+type Few = Int where 0 <= it <= 3
+
+// A section is chosen by its position, and its outcome by its id. Each wraps around.
+type Step =
+  | begin
+  | save([Outcome; 3])
+  | sit([Outcome; 3])
+  | sit_well(Few, Outcome)  // All but one section is passed.
+  | abandon
+  | strike
+  | confirm
+  | next_day
+  | set_waits(Few, Few)
+  | add_section
+  | rewrite_section(at: Few, extra_days: Few, link: Few)
+  | remove_section(Few)
+  | restart
+
+// What a saved attempt leaves. `last_days` has the last day of each pass, by its section's id.
+data Position { number: Int = 0, last_days: Map<Int, Int> = Map(), retry_on: Int = 1 }
+
+data Model {
+  today: Int = 1,
+  sections: List<Section> = [],
+  next_id: Int = 1,
+  waits: (Int, Int) = (2, 7),
+  sheet: (Int, List<Section>)? = none,
+  saved_count: Int = 0,
+  positions: List<Position> = [Position {}],  // One more for each attempt that counts.
+  qualified_on: Int? = none,
+}
+
+fn Model.position(self) -> Position { @positions.last() else never }
+fn Model.last_day(self, id: Int) -> Int { @position().last_days.get(id) else 0 }
+fn Model.earliest(self) -> Int { max(@today, @position().retry_on) }
+fn Model.due(self, day: Int) -> List<Section> { @sections.filter(it => @last_day(it.id) < day) }
+fn Model.holds_all(self) -> Bool { not @sections.is_empty() and @due(@today).is_empty() }
+fn Model.is_between_attempts(self) -> Bool { @sheet is none and @qualified_on is none }
+
+// Each of these returns whether it's allowed.
+fn Model.begin(edit self) -> Bool {
+  due = @due(@today)
+  if not @is_between_attempts() or @earliest() > @today or due.is_empty() { return false }
+  @sheet = (@today, due)
+  true
+}
+
+fn Model.save(edit self, outcomes: [Outcome]) -> Bool {
+  (started_on, tested) = copy (@sheet else return false)
+  if outcomes.all(it => it is :not_tested) { return false }
+
+  var last_days = @position().last_days
+  for at, part in tested {
+    if outcomes[at] is :passed { last_days[part.id] = started_on + part.terms.pass_days - 1 }
+  }
+
+  for at, part in tested {
+    if outcomes[at] is :serious_fault {
+      for id in part.terms.cancels { last_days[id] = 0 }
+    }
+  }
+
+  days = if outcomes.has(:serious_fault) {
+    @waits.1
+  } else if outcomes.has(:failed) {
+    @waits.0
+  } else {
+    0
+  }
+
+  @saved_count += 1
+  @positions.push(Position { number: @saved_count, last_days, retry_on: @today + days })
+  @sheet = none
+  if @holds_all() { @qualified_on = @today }
+  true
+}
+
+fn Model.strike(edit self) -> Bool {
+  if @sheet is not none or @positions.size == 1 { return false }
+  _ = @positions.pop()
+  @qualified_on = none
+  true
+}
+
+fn Model.confirm(edit self) -> Bool {
+  if not @is_between_attempts() or not @holds_all() { return false }
+  @qualified_on = @today
+  true
+}
+
+// ## Taking each step in both
+
+fn page(mine: Mine) -> TraineePage { mine.ann.send(Server.progress.of_trainee(mine.ann_id)) }
+
+fn sheet_id(mine: Mine) -> Text {
+  mine.sam.send(Server.progress.of_trainee(mine.ann_id)).progress.open?.sheet_id else "none"
+}
+
+fn begin(mine: Mine, edit model: Model) {
+  expect (mine.sam.send(Server.attempts.start(mine.ann_id)) succeeds) == model.begin()
+}
+
+fn save(mine: Mine, edit model: Model, outcomes: [Outcome]) {
+  tested = copy (model.sheet?.1 else [])
+  entries =
+    tested.map(it => Entry { section_id: it.id, outcome: outcomes[it.id % 3], note: "Seen" })
+  saving = Server.attempts.save(mine.ann_id, sheet_id(mine), entries)
+  expect (mine.sam.send(saving) succeeds) == model.save(entries.map(it => it.outcome))
+}
+
+// A serious fault in it cancels the section before it.
+fn add_section(mine: Mine, edit model: Model) {
+  id = model.next_id
+  cancels: List<Int> = if model.sections.last() is some(last) { [last.id] } else { [] }
+  terms = Terms { name: "Part {id}", pass_days: 2 + id % 3, cancels }
+  mine.lead.send(Server.setup.add_section(terms))
+  model.sections.push(Section { id, terms })
+  model.next_id += 1
+}
+
+fn rewrite_section(mine: Mine, edit model: Model, at: Int, pass_days: Int, link: Int) {
+  was = copy model.sections[at]
+  cancels: List<Int> = if link == at { [] } else { [model.sections[link].id] }
+  terms = Terms { name: "{was.terms.name}+", pass_days, cancels }
+  _ = mine.lead.send(Server.setup.change_section(was.id, Edit.of(was.terms, terms)))
+  model.sections[at].terms = terms
+}
+
+fn remove_section(mine: Mine, edit model: Model, at: Int) {
+  id = model.sections.remove(at).id
+  mine.lead.send(Server.setup.remove_section(Seen.of(section(mine.lead, id))))
+  for edit other in model.sections { other.terms.cancels.retain(it => it != id) }
+}
+
+fn take_step(mine: Mine, edit model: Model, step: Step) {
+  (id, count) = (mine.ann_id, model.sections.size)
+  match step {
+    :begin => begin(mine, edit model)
+    :save(outcomes) => save(mine, edit model, outcomes)
+    :sit(outcomes) => {
+      begin(mine, edit model)
+      save(mine, edit model, outcomes)
+    }
+    :sit_well(at, outcome) => {
+      begin(mine, edit model)
+      save(mine, edit model, List.filled_by(3, other => if other == at {
+        outcome
+      } else {
+        :passed
+      }))
+    }
+    :abandon => {
+      abandoning = Server.attempts.abandon(id, sheet_id(mine))
+      expect (mine.sam.send(abandoning) succeeds) == (model.sheet.take() is not none)
+    }
+    :strike => {
+      striking = Server.decisions.strike_out(id, model.position().number, "A slip")
+      expect (mine.lead.send(striking) succeeds) == model.strike()
+    }
+    :confirm => expect (mine.lead.send(Server.decisions.confirm_qualification(id)) succeeds)
+      == model.confirm()
+    :next_day => {
+      wait(24h)
+      model.today += 1
+    }
+    :set_waits(one, other) => {
+      model.waits = (min(one, other), max(one, other))
+      set_waits(mine.lead, model.waits.0, model.waits.1)
+    }
+    :add_section => add_section(mine, edit model)
+    :rewrite_section(at, extra_days, link) => if count > 0 {
+      rewrite_section(mine, edit model, at % count, 1 + extra_days, link % count)
+    }
+    :remove_section(at) => if count > 0 { remove_section(mine, edit model, at % count) }
+    :restart => {
+      kill()
+      start([])
+    }
+  }
+}
+
+fn compare(shown: TraineePage, model: Model) {
+  (told, earliest) = (shown.progress, model.earliest())
+  expect told.earliest_date == march(earliest)
+  expect told.qualified_on == model.qualified_on.map(day => march(day))
+  expect told.open?.sections == model.sheet?.1
+  expect outlook.due_on(told.lines, told.earliest_date).map(it => it.section) == model.due(earliest)
+
+  expiries = outlook.expiries_from(told.lines, told.earliest_date)
+  for day in earliest..=31 {
+    ending = model.sections.filter(it => model.last_day(it.id) == day)
+    expect expiries.filter(it => it.last_day == march(day)).flat_map(it => copy it.names)
+      == ending.map(it => Text(it.terms.name))
+  }
+
+  expect shown.attempts.size == model.saved_count
+  expect shown.attempts.filter(it => it.strike is none).map(it => it.number).reversed()
+    == model.positions[1..].map(it => it.number)
+}
+
+test "the server agrees with a plain model, as the test and the calendar change" (
+  steps: [Step; 24],
+) {
+  set_time_limit(3m)
+  play(() => {
+    (lead, (sam, _), (ann, ann_id)) =
+      (signed_in("admin"), invited("Sam", :assessor), invited("Ann"))
+    mine = Mine { lead, sam, ann, ann_id }
+    var model = Model {}
+    for step in [Step.add_section, :add_section, :add_section, :set_waits(0, 1)] {
+      take_step(mine, edit model, step)
+    }
+
+    var earlier = page(mine)
+    for step in steps {
+      take_step(mine, edit model, step)
+      shown = page(mine)
+      compare(shown, model)
+
+      // Only being struck out changes how an attempt reads.
+      for attempt in shown.attempts.filter(it => it.strike is none) {
+        expect attempt.number > earlier.attempts.size or earlier.attempts.has(attempt)
+      }
+
+      earlier = shown
+    }
+  })
+}
