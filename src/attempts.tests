@@ -6,6 +6,7 @@ import ./main { play }
 import ./people { invited }
 import ./progress { due, figures }
 import ./setup { lead_with_test, set_time_zone, set_waits }
+import ./home
 
 with scenarios
 
@@ -45,6 +46,24 @@ test "of several assessors who start an attempt at once, one gets it, and only t
       were_saved = tasks.map_index(6, at => assessors[at % 3].post_call(saving).status() < 300)
       expect were_saved.count(it => it) == 1
       expect sheets[(were_saved.find(true) else never) % 3] == sheet_id
+    })
+  })
+}
+
+test "if a save and the lead's abandoning cross, one wins, and the record agrees" {
+  play(() => {
+    Mine { lead, sam, ann, ann_id } = open_mine()
+    sheet_id = sam.send(Server.attempts.start(ann_id))
+    simulate(only: [], () => {
+      were_done = tasks.map_index(2, at => if at == 0 {
+        sam.send(Server.attempts.save(ann_id, sheet_id, entries("1p 2p 3p 4s 5p 6p"))) succeeds
+      } else {
+        lead.send(Server.attempts.abandon(ann_id, sheet_id)) succeeds
+      })
+
+      shown = ann.send(Server.progress.of_trainee(ann_id))
+      expect were_done[0] != were_done[1] and shown.progress.open is none
+      expect shown.attempts.size == if were_done[0] { 1 } else { 0 }
     })
   })
 }
@@ -99,6 +118,23 @@ test "a wait ends at midnight at the mine, and lasts through a restart" {
     assess(sam, ann_id, "4p")
     expect sam.send(Server.attempts.start(ann_id)) fails e
       and e.message == "This trainee has already qualified."
+  })
+}
+
+test "west of Greenwich, each screen's day ends at the mine's midnight, in summer time too" {
+  play(() => {
+    Mine { lead, sam, ann, ann_id } = open_mine()
+    set_time_zone(lead, "America/Toronto")
+    assess(sam, ann_id, "1p 2p 3f 4p 5p 6p")  // Emergency stop lasts through March 14.
+
+    // The clocks go forward on that day, so it ends at 04:00 UTC on the 15th.
+    wait(24h * 13 + 18h + 58m)
+    for (today, due_count) in [(14, 1), (15, 2)] {
+      :roster(roster) = sam.send(Server.home.first_screen()) else panic("staff get the roster")
+      expect roster.today == march(today) and roster.rows[0].due_count == due_count
+      expect ann.send(Server.progress.of_trainee(ann_id)).progress.today == march(today)
+      wait(2m)
+    }
   })
 }
 
@@ -306,5 +342,27 @@ test "the sheet looks ahead by the lead's own waits" with test_tabs {
     expect tab.texts(css(".preview p")) == ["The next attempt can be from Fri, Mar 5, with:"]
     choose(tab, "Serious fault", ["Inspection"])
     expect tab.texts(css(".preview p")) == ["The next attempt can be from Fri, Mar 12, with:"]
+  })
+}
+
+test "a sheet that's saved late earns and cancels passes as of its first day" with test_tabs {
+  play(() => {
+    Mine { sam, ann_id, .. } = open_mine()
+    assess(sam, ann_id, "1p 2n 3p 4p 5p 6n")
+    wait(24h * 8)
+    _ = sam.send(Server.attempts.start(ann_id))
+
+    // It's March 23. Reversing's pass has expired since the 9th, and so would Emergency stop's.
+    wait(24h * 14)
+    tab = sam.open_tab("/trainees/{ann_id}")
+    choose(tab, "Pass", ["Loading", "Emergency stop"])
+    expect due(tab) == ["Reversing", "Emergency stop"]
+
+    choose(tab, "Serious fault", ["Loading"])
+    expect tab.texts(css(".preview .alert")) == ["It cancels the pass in Reversing."]
+    tab.type("Note on Loading", "Left the cab.")
+    tab.click("Save the attempt")
+    expect tab.texts(css(".past-attempt .alert"))
+      == ["This attempt canceled the pass in Reversing."]
   })
 }

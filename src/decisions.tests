@@ -83,6 +83,15 @@ test "a qualification can't be confirmed once a pass has expired" {
   })
 }
 
+test "a disabled trainee's qualification isn't confirmed" {
+  play(() => {
+    Mine { lead, ann_id, .. } = with_failed_section_removed()
+    lead.send(Server.people.set_disabled(ann_id, true))
+    expect lead.send(Server.decisions.confirm_qualification(ann_id)) fails e
+      and e.message == "This trainee's account has been disabled."
+  })
+}
+
 test "a section that's added is due for everyone but those who have qualified" {
   play(() => {
     (Mine { lead, sam, ann_id, .. }, (bo, bo_id)) = (open_mine(), invited("Bo"))

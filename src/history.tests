@@ -6,6 +6,7 @@ import ../share/plan { Terms }
 import ./attempts { Mine, assess, entries, open_mine }
 import ./main { play }
 import ./setup { section }
+import ./progress
 
 with scenarios, test_tabs
 
@@ -86,5 +87,17 @@ test "an attempt still names an earlier pass that it canceled, whatever becomes 
     change_loading(lead, each(:rename, :remove, :give_name_away))
     expect ann.open_tab("/").texts(css(".past-attempt .alert"))
       == ["This attempt canceled the pass in Loading."]
+  })
+}
+
+test "a retest under a section's new name doesn't rename it in an earlier attempt" {
+  play(() => {
+    Mine { lead, sam, ann, ann_id } = open_mine()
+    assess(sam, ann_id, "1p 2p 3p 4s 5n 6p")
+    rename(lead, 2, "Spotting")
+    wait(24h * 7)
+    assess(sam, ann_id, "2p 4s 5n")
+    expect ann.send(Server.progress.of_trainee(ann_id)).attempts.map(it => it.canceled)
+      == [["Spotting"], ["Loading"]]
   })
 }

@@ -83,6 +83,20 @@ test "the lead starts from the standard test, removes a section and moves anothe
   })
 }
 
+test "a section is saved as it was entered, and can be moved to the end" {
+  play(() => {
+    lead = lead_with_test()
+    added = Terms { name: "Parking", guidance: "Chocks the wheels.", pass_days: 9, cancels: [1, 4] }
+    changed = Terms { name: "Spotting", guidance: "Waits.", pass_days: 12, cancels: [3, 7] }
+    lead.send(Server.setup.add_section(added))
+    _ = lead.send(Server.setup.change_section(2, Edit.of(section(lead, 2).terms, changed)))
+    expect section(lead, 7).terms == added and section(lead, 2).terms == changed
+
+    lead.send(Server.setup.move_section(2, none))
+    expect lead.send(Server.setup.current()).sections.map(it => it.id) == [1, 3, 4, 5, 6, 7, 2]
+  })
+}
+
 test "a section can't be linked to itself, twice, or to one that has gone" {
   play(() => {
     lead = lead_with_test()
