@@ -8,6 +8,7 @@ The brief doesn't settle these. Each says what the program does today.
 3. **What sets the earliest date?** Two waits that the training lead chooses, one after an ordinary failure and one after a serious fault. They start at 2 and 7 days.
 4. **Do cancellations chain?** No. If a fault in Reversing cancels Loading, and one in Loading cancels Inspection, a fault in Reversing leaves Inspection alone.
 5. **Does the day of a pass count toward its length?** Yes. A 30-day pass from March 1 is valid through March 30.
+6. **Can an open attempt be saved once its trainee is disabled?** No, since they can't be assessed, and nor can it if they've been made staff. It stays open, to be abandoned, or saved when they're a current trainee again. So save a serious fault before disabling anyone over it.
 
 ## Rules that always hold
 
@@ -20,21 +21,25 @@ The brief doesn't settle these. Each says what the program does today.
 - A trainee sees only their own record, and can't tell what's in anyone else's.
 - Only the training lead changes the test.
 - An attempt has exactly the sections that have no valid pass on the day it's started: those that were never passed, were failed, have expired or were canceled.
-- No attempt starts before the trainee's earliest date.
+- No attempt starts before the trainee's earliest date, which comes from the lead's waits.
+- The pass that counts in a section is the latest one.
 - A serious fault cancels the passes in the sections that it's linked to, even those from the same attempt.
 - A trainee qualifies only when every section has a valid pass on the same day. Nobody qualifies on a test that has no sections.
+- A qualification comes from saving an attempt or from the lead's confirmation. Only striking out an attempt takes it away.
 - A trainee has one open attempt at most. Only the assessor who started it can save it, and it's saved once.
 - Nobody assesses themselves.
 - A saved attempt is never changed or removed. The training lead can strike one out, and it then stays on the record with her reason.
+- A change to the test doesn't alter how a past attempt reads, and a new section never gets a removed one's passes.
 
 ## Other rules that a user would notice
 - People join by invitation only. A trainee can be assessed before they accept. Until then, inviting them again sends a new link, and replaces their name.
-- Days begin and end in the mine's time zone, which the training lead sets. It's UTC until she does.
+- Days begin and end in the mine's time zone, which the training lead sets. It's UTC until she does. Moving it west can put today back a day, and a pass from the later date then isn't valid until that date comes round.
 - A test has up to 30 sections, with different names. A pass lasts from 1 to 730 days, and a wait from 0 to 90. The wait after a serious fault is never the shorter one.
 - A wait is fixed when its attempt is saved. An attempt with no failure or fault has no wait.
 - A pass that will expire before the earliest date is already shown in the next attempt.
 - An assessor may mark a section "Not tested", as when an attempt is stopped. It stays in the next attempt. At least one section needs a result, and a serious fault needs a note.
 - If an attempt is saved on a later day than it was started, its passes run from the day it was started, but qualifying and the wait go by the day it's saved.
+- A past attempt names each section as it stood then. An earlier pass that it canceled has the name under which that section was last marked.
 - An abandoned attempt leaves no trace on the record.
 - Only the latest attempt that still counts can be struck out, and not while another is open. That undoes its passes, its cancellations, its wait and any qualification.
 - Removing a section qualifies nobody by itself. If it leaves someone with every pass, the training lead confirms their qualification, which she can do while those passes are valid.

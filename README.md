@@ -18,23 +18,33 @@ Open http://127.0.0.1:8081 and sign in as that training lead. Under "The test", 
     stet test --thorough --scripts   # runs the tests, some of them in Chromium
 
 ## What's proved
-These hold for every change that the server can make, and are also checked as each one is saved (`State.rules` in src/state.stet).
-- A trainee qualifies only on a day when every section has a valid pass. Each of those was earned in an attempt that hasn't been struck out, and no failure or linked serious fault in that attempt or a later one has undone it.
+These hold for every change that the server can make, and are also checked as each one is saved (`State.rules` in src/state.stet). They say nothing of data that an earlier release saved.
+- A trainee qualifies only on a day when every section has a valid pass. Each of those is the latest that they earned in an attempt that hasn't been struck out, and no failure or linked serious fault in that attempt or a later one has undone it.
+- Saving the attempt that completes the passes qualifies them. Otherwise only the training lead can, between attempts. A qualification keeps its date until an attempt is struck out, which always ends it, and no attempt is open meanwhile.
 - A new attempt has exactly the sections with no valid pass, and doesn't start before the earliest date that the last one set.
+- That date is the day of saving, plus the lead's own wait for the attempt's worst mark.
 - Only the assessor who started an attempt can save it, and only once. Nobody can take it over, and only they or the training lead can abandon it.
-- A saved attempt is never changed or removed, except that the training lead can mark it as struck out.
-- Only staff change a record, and never their own. Only the training lead changes the test.
+- A saved attempt is never changed or removed, except that the training lead can mark the latest one that counts as struck out, while none is open.
+- Only staff change a record, and never their own. Only staff change a name, and the name of someone who has a record is never removed.
+- Only the training lead changes the test. It has up to 30 sections, each link leads to another of them, and a new section never takes an old one's id, by which it would get its passes.
 
-These are proved of the functions that decide them (share/marking.stet, src/record.stet and src/access.stet).
-- A sheet's outcomes are saved as they were entered, with the wait that the worst of them calls for, and the trainee qualifies if they then hold every pass.
-- A pass's last day is the last on which it's accepted.
-- The one function that opens a record for a query or a mutation refuses anyone but that trainee and the staff. The compiler checks that only it and the rules can look inside one.
+These are proved of the functions that decide them, for calls that don't panic.
+- **Trainees see only their own.** Whatever is put in someone else's record, each of the four queries that a trainee may use gives them the same reply or refusal (src/privacy.stet). Those are listed by hand, so a new one has to be added. The proof of the first screen begins just inside its query, and none says anything of timing, such as when an open page refreshes. The compiler also checks that only one function and the rules can look inside a record.
+- **The next attempt.** A trainee's page is sent their own standing in each section and their own earliest date (src/page_proofs.stet). A section that's been renewed isn't retested while the new pass lasts (src/record_proofs.stet).
+- **Which passes will expire.** The list for a day has each pass that's valid then, under the last day on which it's accepted, soonest first, with the size of an attempt on the day after (share/outlook.stet).
+- **The past.** No change to the test alters what's sent about past attempts (src/page_proofs.stet).
+- **Marking.** The marks and notes that are sent are the ones that are saved, on that trainee's record alone. A sheet's marks are accepted exactly when they cover its sections, have a result, and explain each serious fault. A record lets an attempt start whenever one is due and the wait is over (src/attempts.stet and src/record.stet).
+
+The proofs trust Stet's libraries to store the rows, and to say who is calling and with what role.
 
 ## What's only tested
 - Working out today's date at the mine, which all of the above rely on.
-- That nothing a trainee can ask for reveals another's record. A test compares their replies with and without it.
-- Everything that the page shows, including the list of passes that will expire, the chart, the roster and the results.
-- Editing the test, accounts and roles, and behavior through races, lost replies, crashes and restarts.
+- That the staff's own queries and mutations refuse a trainee. One test finds and tries every export, and another compares all of a trainee's replies with and without someone else's record.
+- That the page draws what it's sent, and asks for the right day's sections and expiries. Also the reason that's given for each retest, the marking sheet's preview, the chart, the roster and the results.
+- Finding the earlier passes that a past attempt is said to have canceled.
+- That only a current trainee is assessed, that an assessor can rename only an invitee, and that sections have different names.
+- That a valid request gets through the whole server, and that the lead's edits are saved as she entered them. src/model.tests compares the server with a plain model, through generated attempts, strikes, edits to the test and restarts.
+- Accounts and roles, and behavior through races, lost replies and crashes.
 
 ## The code
 share/ has the rules of marking, which both the server and the page use. src/ is the server: start at record.stet, state.stet and access.stet. site/src/ is the page. The .tests files are the tests.
