@@ -33,7 +33,7 @@ These are proved of the functions that decide them, for calls that don't panic.
 - **The next attempt.** A trainee's page is sent their own standing in each section and their own earliest date (src/page_proofs.stet). A section that's been renewed isn't retested while the new pass lasts (src/record_proofs.stet).
 - **Which passes will expire.** The list for a day has each pass that's valid then, under the last day on which it's accepted, soonest first, with the size of an attempt on the day after (share/outlook.stet).
 - **The past.** No change to the test alters what's sent about past attempts (src/page_proofs.stet).
-- **Marking.** The marks and notes that are sent are the ones that are saved, on that trainee's record alone. A sheet's marks are accepted exactly when they cover its sections, have a result, and explain each serious fault. A record lets an attempt start whenever one is due and the wait is over (src/attempts.stet and src/record.stet).
+- **Marking.** The marks and notes that are sent are the ones that are saved, on that trainee's record alone. A sheet's marks are accepted exactly when they cover its sections, have a result, and explain each serious fault. An unqualified trainee's record lets an attempt start whenever a section is due, none is open and the wait is over (src/attempts.stet and src/record.stet).
 
 The proofs trust Stet's libraries to store the rows, and to say who is calling and with what role.
 
