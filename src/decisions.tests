@@ -3,7 +3,7 @@ import calls { Seen }
 import test_tabs { css }
 import server/scenarios { wait }
 import ../share/plan { Terms }
-import ./attempts { Mine, assess, entries, open_mine }
+import ./attempts { Mine, assess, choose, entries, open_mine }
 import ./main { play }
 import ./people { invited }
 import ./progress { due, figures }
@@ -70,6 +70,27 @@ test "removing a section qualifies nobody until the lead confirms it" {
     tab = lead.open_tab("/trainees/{ann_id}")
     tab.click("Confirm the qualification")
     expect tab.is_visible("Qualified on March 1, 2027")
+  })
+}
+
+test "an attempt that goes wrong qualifies nobody, even in a section that has been removed" {
+  play(() => {
+    Mine { lead, sam, ann_id, .. } = open_mine()
+    assess(sam, ann_id, "1p 2p 3n 4p 5p 6p")
+    _ = sam.send(Server.attempts.start(ann_id))
+    lead.send(Server.setup.remove_section(Seen.of(section(lead, 3))))
+
+    tab = sam.open_tab("/trainees/{ann_id}")
+    choose(tab, each("Failure", "Serious fault"), ["Hauling"])
+    tab.type("Note on Hauling", "Ran the ramp in neutral.")
+    preview = tab.texts(css(".preview p"))
+    tab.click("Save the attempt")
+    expect lead.send(Server.progress.of_trainee(ann_id)).progress.stage == :holds_all
+    expect preview == [
+      "The test has changed, and every section that remains has a valid pass. The training lead will decide whether Ann qualifies.",
+    ]
+
+    expect lead.send(Server.decisions.confirm_qualification(ann_id)) succeeds
   })
 }
 
