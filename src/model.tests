@@ -89,7 +89,7 @@ fn Model.save(edit self, outcomes: [Outcome]) -> Bool {
   @saved_count += 1
   @positions.push(Position { number: @saved_count, last_days, retry_on: @today + days })
   @sheet = none
-  if @holds_all() { @qualified_on = @today }
+  if @holds_all() and outcomes.all(it => it is :passed | :not_tested) { @qualified_on = @today }
   true
 }
 

@@ -79,12 +79,22 @@ pub fn Change.qualifies_only_with_every_pass(self, test_plan: Plan) -> Bool {
   day == @today and outlook.qualifies_on(@now.lines(test_plan), day)
 }
 
-// Saving the attempt that completes the passes has to qualify them. The only other way is the
+// Nobody is sent out in a truck on the strength of a drive that went wrong.
+pub fn Change.qualifies_by_no_failed_attempt(self) -> Bool {
+  @now.qualified_on is none or not @saves_a_failure()
+}
+
+fn Change.saves_a_failure(self) -> Bool {
+  saved = @now.attempts.get(@was.attempts.size) else return false
+  saved.marks.any(it => it.outcome is :failed | :serious_fault)
+}
+
+// Saving a clean attempt that completes the passes has to qualify them. The only other way is the
 // lead's confirmation, between attempts.
 pub fn Change.qualifies_by_attempt_or_lead(self, test_plan: Plan) -> Bool {
   is_qualified = @now.qualified_on is not none
   if @now.attempts.size > @was.attempts.size {
-    return is_qualified == outlook.qualifies_on(@now.lines(test_plan), @today)
+    return @saves_a_failure() or is_qualified == outlook.qualifies_on(@now.lines(test_plan), @today)
   }
 
   not is_qualified or @was.qualified_on is not none or (roles.is_lead(@rank) and @was.sheet is none)

@@ -133,6 +133,11 @@ pub State is saved_state.Stored {
       tx.keeps_rule("qualifying takes a valid pass in every section on one day", qualifying)
     proved require kept_qualifying
 
+    clean = all_record_changes(before, after, tx, it => it.qualifies_by_no_failed_attempt())
+    kept_clean =
+      tx.keeps_rule("an attempt with a failure or a serious fault qualifies nobody", clean)
+    proved require kept_clean
+
     granting =
       all_record_changes(before, after, tx, it => it.qualifies_by_attempt_or_lead(after.plan))
     kept_granting =

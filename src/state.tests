@@ -222,6 +222,20 @@ test "a qualification comes from a saved attempt, or from the lead" {
   expect broken_rule("sam", assessor, 5, retesting(5), holding_every_pass()).contains("comes from")
 }
 
+test "an attempt with a failure or a serious fault qualifies nobody" {
+  // The sheet has a section that has since left the test.
+  parking = Section { id: 4, terms: Terms { name: "Parking" } }
+  var open = retesting(5), saved = holding_every_pass()
+  if edit open.sheet is some(sheet) { sheet.sections.push(parking) }
+  (outcome, retry_day) = each((Outcome.failed, 7), (Outcome.serious_fault, 12))
+  saved.attempts[1].marks.push(Mark { section: parking, outcome })
+  saved.attempts[1].retry_on = march(retry_day)
+  expect broken_rule("sam", assessor, 5, open, saved) == ""
+
+  saved.qualified_on = march(5)
+  expect broken_rule("sam", assessor, 5, open, saved).contains("qualifies nobody")
+}
+
 test "a qualification lasts until an attempt is struck out" {
   (qualified, rank) = (retested(5, 5, :passed), each(assessor, lead))
   redated = Record { ..qualified, qualified_on: march(6) }
