@@ -25,7 +25,7 @@ The brief doesn't settle these. Each says what the program does today.
 - The pass that counts in a section is the latest one.
 - A serious fault cancels the passes in the sections that it's linked to, even those from the same attempt.
 - A trainee qualifies only when every section has a valid pass on the same day. Nobody qualifies on a test that has no sections.
-- A qualification comes from saving an attempt or from the lead's confirmation. Only striking out an attempt takes it away.
+- A qualification comes from saving an attempt that has no failure or serious fault, or from the lead's confirmation. Only striking out an attempt takes it away.
 - A trainee has one open attempt at most. Only the assessor who started it can save it, and it's saved once.
 - Nobody assesses themselves.
 - A saved attempt is never changed or removed. The training lead can strike one out, and it then stays on the record with her reason.
@@ -42,5 +42,5 @@ The brief doesn't settle these. Each says what the program does today.
 - A past attempt names each section as it stood then. An earlier pass that it canceled has the name under which that section was last marked.
 - An abandoned attempt leaves no trace on the record.
 - Only the latest attempt that still counts can be struck out, and not while another is open. That undoes its passes, its cancellations, its wait and any qualification.
-- Removing a section qualifies nobody by itself. If it leaves someone with every pass, the training lead confirms their qualification, which she can do while those passes are valid.
+- Removing a section qualifies nobody by itself. If it leaves someone with every pass, the training lead confirms their qualification, which she can do while those passes are valid. That's also so if they fail the removed section in an attempt that was already open.
 - A disabled trainee is left off the roster and can't be assessed, and their record is kept. An invitation can't be deleted once an attempt has been started for that person.

@@ -121,6 +121,8 @@ pub fn fault_canceling(marks: [Mark], id: Int) -> Mark? {
   marks.first_where(it => it.outcome is :serious_fault and it.section.terms.cancels.has(id))
 }
 
+pub fn Outcome.is_failure_or_fault(self) -> Bool { self is :failed | :serious_fault }
+
 // How many days a trainee has to wait after an attempt with these marks.
 pub fn wait_after(marks: [Mark], waits: Waits) -> WaitDays {
   // Nobody is back in the truck sooner than any one of their marks allows.

@@ -158,13 +158,14 @@ pub fn Record.save(edit self, test_plan: Plan, take attempt: Attempt, today: Dat
   claim identical(@attempts[old @attempts.size], old attempt)
   claim every at in 0..old @attempts.size { identical(@attempts[at], (old @attempts)[at]) }
 
-  // They qualify exactly when they now hold every pass.
+  // They qualify exactly when nothing went wrong, and they now hold every pass.
+  spec is_clean = (old attempt).marks.all(it => it.outcome is :passed | :not_tested)
   claim @qualified_on
-    == if outlook.qualifies_on(@lines(test_plan), today) { some(today) } else { none }
+    == if is_clean and outlook.qualifies_on(@lines(test_plan), today) { some(today) } else { none }
 
   @attempts.push(attempt)
   @sheet = none
-  @qualified_on = if outlook.qualifies_on(@lines(test_plan), today) { today } else { none }
+  if outlook.attempt_qualifies(@lines(test_plan), attempt.marks, today) { @qualified_on = today }
 }
 
 fn marks_for(sections: [Section], entries: [Entry]) -> List<Mark> {

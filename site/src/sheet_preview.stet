@@ -19,8 +19,12 @@ pub view SheetPreview(progress: Progress, open: OpenAttempt, marks: List<Mark>) 
     }
     if marks.size < open.sections.size {
       <p class="muted">"{words.sections(open.sections.size - marks.size)} still to mark."</p>
-    } else if outlook.qualifies_on(@after, progress.today) {
+    } else if outlook.attempt_qualifies(@after, marks, progress.today) {
       <p class="alert success">"{progress.name} qualifies today."</p>
+    } else if outlook.qualifies_on(@after, progress.today) {
+      <p>
+        "The test has changed, and every section that remains has a valid pass. The training lead will decide whether {progress.name} qualifies."
+      </p>
     } else {
       <p>
         "The next attempt can be from "
