@@ -187,6 +187,24 @@ test "an open attempt isn't saved while its trainee is disabled, or once they're
   })
 }
 
+test "a serious fault still counts if its trainee is disabled before it's saved" {
+  play(() => {
+    Mine { lead, sam, ann_id, .. } = open_mine()
+    assess(sam, ann_id, "1p 2p 3p 4n 5p 6p")
+    sheet_id = sam.send(Server.attempts.start(ann_id))
+    if each(true, false) {
+      lead.send(Server.people.set_disabled(ann_id, true))
+    } else {
+      lead.send(Server.people.set_role(ann_id, :assessor))
+    }
+
+    expect sam.send(Server.attempts.save(ann_id, sheet_id, entries("4s"))) succeeds
+    shown = lead.send(Server.progress.of_trainee(ann_id))
+    expect shown.attempts[0].canceled == ["Loading", "Dumping"]
+    expect shown.progress.earliest_date == march(8)
+  })
+}
+
 test "an attempt is saved once, even if the server crashes or its disk fails" {
   play(() => {
     Mine { sam, ann, ann_id, .. } = open_mine()
