@@ -55,7 +55,8 @@ pub fn roster_ids(user: User) -> List<Text>? {
 }
 
 pub fn record_to_change(db: State, tx: Tx, trainee_id: Str) -> Record {
-  claim if succeeds { db.holds(trainee_id, result) and trainee_id != tx.user_id }
+  claim succeeds == (roles.is_staff(tx.role) and trainee_id != tx.user_id)
+  claim if succeeds { db.holds(trainee_id, result) }
 
   if trainee_id == tx.user_id { fail calls.forbidden("You can't assess yourself.") }
   read_record(db, tx.user_id, tx.role, trainee_id)

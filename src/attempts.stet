@@ -1,7 +1,8 @@
 // Starting an attempt, and saving or abandoning it.
 import server/backend { Staff, Tx }
 import ./access
-import ./record { Entry, Record }
+import ./record { Entry, Record, Sheet }
+import ./roles
 import ./state { State }
 
 // Returns the id of the attempt's sheet.
@@ -33,6 +34,18 @@ export mutation save(
     }
   }
 
+  // A failure or a serious fault is never lost to a refusal. Whatever has become of the trainee or
+  // the test, the assessor who has the attempt can save it.
+  claim every held: Record {
+    is_theirs = (old db).holds(trainee_id, held)
+      and trainee_id != old tx.user_id
+      and roles.is_staff(old tx.role)
+
+    if is_theirs and held.sheet is some(open) and open.id == sheet_id {
+      if open.assessor_id == old tx.user_id and reports_a_failure(open, entries) { succeeds }
+    }
+  }
+
   var changed = access.record_to_change(db, tx, trainee_id)
   sheet = changed.open_sheet(sheet_id)
   access.check_may_save(tx, sheet)
@@ -40,6 +53,13 @@ export mutation save(
   today = db.today(tx.now)
   changed.save(db.plan, sheet.marked(entries, db.plan.waits, today), today)
   db.put_record(trainee_id, changed)
+}
+
+// Whether these entries fill in the sheet, and have a failure or a serious fault.
+spec fn reports_a_failure(sheet: Sheet, entries: [Entry]) -> Bool {
+  entries.map(it => it.section_id) == sheet.sections.map(it => it.id)
+    and entries.all(it => it.outcome is not :serious_fault or not it.note.is_blank())
+    and entries.any(it => it.outcome is :failed | :serious_fault)
 }
 
 export mutation abandon(_: Staff, edit db: State, edit tx: Tx, trainee_id: Text, sheet_id: Text) {

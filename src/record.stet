@@ -124,6 +124,7 @@ fn Record.check_is_between_attempts(self) {
 
 // The id tells this attempt from a later one, for a screen that's out of date.
 pub fn Record.open_sheet(self, sheet_id: Str) -> Sheet {
+  claim succeeds == (@sheet is some(open) and open.id == sheet_id)
   claim if succeeds { @sheet is some(open) and identical(result, open) }
 
   if @sheet is some(sheet) and sheet.id == sheet_id { return sheet }
