@@ -8,7 +8,7 @@ The brief doesn't settle these. Each says what the program does today.
 3. **What sets the earliest date?** Two waits that the training lead chooses, one after an ordinary failure and one after a serious fault. They start at 2 and 7 days.
 4. **Do cancellations chain?** No. If a fault in Reversing cancels Loading, and one in Loading cancels Inspection, a fault in Reversing leaves Inspection alone.
 5. **Does the day of a pass count toward its length?** Yes. A 30-day pass from March 1 is valid through March 30.
-6. **Can an open attempt be saved once its trainee is disabled?** No, since they can't be assessed, and nor can it if they've been made staff. It stays open, to be abandoned, or saved when they're a current trainee again. So save a serious fault before disabling anyone over it.
+6. **Can an open attempt be saved once its trainee is disabled or made staff?** Only if it has a failure or a serious fault, which mustn't be lost and qualifies nobody. Any other stays open, to be abandoned, or saved when they're a current trainee again.
 
 ## Rules that always hold
 
@@ -43,4 +43,4 @@ The brief doesn't settle these. Each says what the program does today.
 - An abandoned attempt leaves no trace on the record.
 - Only the latest attempt that still counts can be struck out, and not while another is open. That undoes its passes, its cancellations, its wait and any qualification.
 - Removing a section qualifies nobody by itself. If it leaves someone with every pass, the training lead confirms their qualification, which she can do while those passes are valid. That's also so if they fail the removed section in an attempt that was already open.
-- A disabled trainee is left off the roster and can't be assessed, and their record is kept. An invitation can't be deleted once an attempt has been started for that person.
+- A disabled trainee is left off the roster, and can't start an attempt or qualify. Their record is kept, and opens from "People". An invitation can't be deleted once an attempt has been started for that person.

@@ -49,7 +49,12 @@ export mutation save(
   var changed = access.record_to_change(db, tx, trainee_id)
   sheet = changed.open_sheet(sheet_id)
   access.check_may_save(tx, sheet)
-  access.check_is_trainee(tx, trainee_id)
+
+  // A trainee may be disabled over the very fault that's on this sheet, which qualifies nobody.
+  if not entries.any(it => it.outcome.is_failure_or_fault()) {
+    access.check_is_trainee(tx, trainee_id)
+  }
+
   today = db.today(tx.now)
   changed.save(db.plan, sheet.marked(entries, db.plan.waits, today), today)
   db.put_record(trainee_id, changed)

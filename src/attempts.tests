@@ -169,7 +169,7 @@ test "only a current trainee can be assessed" {
   })
 }
 
-test "an open attempt isn't saved while its trainee is disabled, or once they're staff" {
+test "a sheet of passes isn't saved while its trainee is disabled, or once they're staff" {
   play(() => {
     Mine { lead, sam, ann_id, .. } = open_mine()
     sheet_id = sam.send(Server.attempts.start(ann_id))
