@@ -328,6 +328,24 @@ test "a sheet that's left overnight doesn't count a pass that has expired" with 
   })
 }
 
+test "passing every section qualifies, even if the time zone has just moved west" with test_tabs {
+  play(() => {
+    Mine { lead, sam, ann_id, .. } = open_mine()
+    wait(16h)  // It's March 2 in UTC, but still the evening of March 1 in Toronto.
+    _ = sam.send(Server.attempts.start(ann_id))
+    set_time_zone(lead, "America/Toronto")
+
+    tab = sam.open_tab("/trainees/{ann_id}")
+    choose(tab, "Pass", [
+      "Inspection", "Loading", "Hauling", "Reversing", "Dumping", "Emergency stop",
+    ])
+    preview = tab.texts(css(".preview p"))
+    tab.click("Save the attempt")
+    expect sam.send(Server.progress.of_trainee(ann_id)).progress.qualified_on == march(2)
+    expect preview == ["Ann qualifies today."]
+  })
+}
+
 test "the sheet names each section's links, and looks ahead to the end of the wait" with test_tabs {
   play(() => {
     Mine { sam, ann_id, .. } = open_mine()
