@@ -40,6 +40,18 @@ pub fn Change.saves_only_own_attempt(self) -> Bool {
     and saved.marks.map(mark => mark.section) == sheet.sections
 }
 
+// Otherwise it would be judged on a day when its own passes aren't valid yet.
+pub fn Change.keeps_dates_in_order(self) -> Bool {
+  saved = @now.attempts.get(@was.attempts.size) else return true
+  saved.started_on <= saved.saved_on
+}
+
+// The day that a save or a qualification goes by. It's today, unless the calendar has been put back
+// to before the open attempt began.
+fn Change.day(self) -> Date {
+  if @was.sheet is some(sheet) and sheet.started_on > @today { sheet.started_on } else { @today }
+}
+
 // This doesn't call `wait_after` or `days_after`, or a slip in one would be in the rule too.
 pub fn Change.sets_wait(self, waits: Waits) -> Bool {
   saved = @now.attempts.get(@was.attempts.size) else return true
@@ -51,7 +63,7 @@ pub fn Change.sets_wait(self, waits: Waits) -> Bool {
     0
   }
 
-  saved.saved_on == @today and time.days_between(@today, saved.retry_on) == days
+  saved.saved_on == @day() and time.days_between(@day(), saved.retry_on) == days
 }
 
 pub fn Change.respects_open_attempt(self) -> Bool {
@@ -76,7 +88,7 @@ pub fn Change.respects_wait(self) -> Bool {
 pub fn Change.qualifies_only_with_every_pass(self, test_plan: Plan) -> Bool {
   day = @now.qualified_on else return true
   if @was.qualified_on == day and @was.attempts == @now.attempts { return true }
-  day == @today and outlook.qualifies_on(@now.lines(test_plan), day)
+  day == @day() and outlook.qualifies_on(@now.lines(test_plan), day)
 }
 
 // Nobody is sent out in a truck on the strength of a drive that went wrong.
@@ -94,7 +106,7 @@ fn Change.saves_a_failure(self) -> Bool {
 pub fn Change.qualifies_by_attempt_or_lead(self, test_plan: Plan) -> Bool {
   is_qualified = @now.qualified_on is not none
   if @now.attempts.size > @was.attempts.size {
-    return @saves_a_failure() or is_qualified == outlook.qualifies_on(@now.lines(test_plan), @today)
+    return @saves_a_failure() or is_qualified == outlook.qualifies_on(@now.lines(test_plan), @day())
   }
 
   not is_qualified or @was.qualified_on is not none or (roles.is_lead(@rank) and @was.sheet is none)

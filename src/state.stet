@@ -109,6 +109,10 @@ pub State is saved_state.Stored {
       tx.keeps_rule("an attempt is saved once, by the assessor who started it", one_assessor)
     proved require kept_one_assessor
 
+    in_order = all_record_changes(before, after, tx, it => it.keeps_dates_in_order())
+    kept_in_order = tx.keeps_rule("no attempt is saved on a day before its start", in_order)
+    proved require kept_in_order
+
     leads_waits = all_record_changes(before, after, tx, it => it.sets_wait(before.plan.waits))
     kept_leads_waits =
       tx.keeps_rule("the lead's wait for an attempt's worst mark runs from its saving", leads_waits)

@@ -166,6 +166,22 @@ test "the lead's wait for an attempt's worst mark runs from its saving" {
   expect broken_rule("sam", assessor, 12, retesting(11), saved, waits: waits).contains("its saving")
 }
 
+test "no attempt is saved on a day before its start, even if the calendar is put back" {
+  expect broken_rule("sam", assessor, 4, retesting(5), retested(5, 5, each(:passed, :failed))) == ""
+
+  var backdated = retested(5, 5, :failed)
+  backdated.attempts[1] = Attempt {
+    ..backdated.attempts[1],
+    saved_on: march(4),
+    retry_on: march(6),
+  }
+
+  expect broken_rule("sam", assessor, 4, retesting(5), backdated).contains("before its start")
+
+  // The qualification can't be held back on the grounds that it's only the 4th.
+  expect broken_rule("sam", assessor, 4, retesting(5), holding_every_pass()).contains("comes from")
+}
+
 test "nobody takes over an open attempt" {
   var taken = failed_once()
   taken.start(small_plan(), "second", "lee", march(5))
