@@ -22,7 +22,7 @@ These hold for every change that the server can make, and are also checked as ea
 - A trainee qualifies only on a day when every section has a valid pass. Each of those is the latest that they earned in an attempt that hasn't been struck out, and no failure or linked serious fault in that attempt or a later one has undone it.
 - Saving the attempt that completes the passes qualifies them, unless it has a failure or a serious fault, in which case it never does. Otherwise only the training lead can, between attempts. A qualification keeps its date until an attempt is struck out, which always ends it, and no attempt is open meanwhile.
 - A new attempt has exactly the sections with no valid pass, and doesn't start before the earliest date that the last one set.
-- That date is the day of saving, plus the lead's own wait for the attempt's worst mark.
+- That date is the day of saving, plus the lead's own wait for the attempt's worst mark. The day of saving is today, or the attempt's first day if the calendar has been put back to before that.
 - Only the assessor who started an attempt can save it, and only once. Nobody can take it over, and only they or the training lead can abandon it.
 - A saved attempt is never changed or removed, except that the training lead can mark the latest one that counts as struck out, while none is open.
 - Only staff change a record, and never their own. Only staff change a name, and the name of someone who has a record is never removed.

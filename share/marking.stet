@@ -45,6 +45,10 @@ pub fn days_after(day: Date, count: Int) -> Date {
   day.plus_days(count) else panic("the calendar ends in 9999")
 }
 
+// The day that an attempt counts as saved. Today can be before its start, if the lead has since
+// moved the time zone west.
+pub fn saving_day(started_on: Date, today: Date) -> Date { max(started_on, today) }
+
 // Where a trainee stands in one section. A pass stays `passed` when it expires, since whether it's
 // valid depends on the day that's asked about.
 pub type Standing =

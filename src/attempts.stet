@@ -55,8 +55,7 @@ export mutation save(
     access.check_is_trainee(tx, trainee_id)
   }
 
-  today = db.today(tx.now)
-  changed.save(db.plan, sheet.marked(entries, db.plan.waits, today), today)
+  changed.save(db.plan, sheet.marked(entries, db.plan.waits, db.today(tx.now)))
   db.put_record(trainee_id, changed)
 }
 

@@ -143,17 +143,18 @@ pub fn Sheet.marked(self, entries: [Entry], waits: Waits, today: Date) -> Attemp
     result.assessor_id == @assessor_id
       and result.started_on == @started_on
       and result.marks.map(mark => mark.section) == @sections
-      and result.retry_on == days_after(today, marking.wait_after(result.marks, waits))
+      and result.retry_on == days_after(result.saved_on, marking.wait_after(result.marks, waits))
   }
 
   marks = marks_for(@sections, entries)
-  retry_on = days_after(today, marking.wait_after(marks, waits))
-  Attempt { assessor_id: @assessor_id, started_on: @started_on, saved_on: today, retry_on, marks }
+  saved_on = marking.saving_day(@started_on, today)
+  retry_on = days_after(saved_on, marking.wait_after(marks, waits))
+  Attempt { assessor_id: @assessor_id, started_on: @started_on, saved_on, retry_on, marks }
 }
 
-// Qualifying goes by today and not by the day that the attempt was started, so that leaving one
-// open can't keep an old pass alive.
-pub fn Record.save(edit self, test_plan: Plan, take attempt: Attempt, today: Date) {
+// Qualifying goes by the day that the attempt is saved and not the day that it was started, so that
+// leaving one open can't keep an old pass alive.
+pub fn Record.save(edit self, test_plan: Plan, take attempt: Attempt) {
   require @qualified_on is none  // `State.rules` never lets a qualified trainee have a sheet.
   claim @sheet is none and @attempts.size == old @attempts.size + 1
   claim identical(@attempts[old @attempts.size], old attempt)
@@ -161,12 +162,15 @@ pub fn Record.save(edit self, test_plan: Plan, take attempt: Attempt, today: Dat
 
   // They qualify exactly when nothing went wrong, and they now hold every pass.
   spec is_clean = (old attempt).marks.all(it => it.outcome is :passed | :not_tested)
+  spec day = (old attempt).saved_on
   claim @qualified_on
-    == if is_clean and outlook.qualifies_on(@lines(test_plan), today) { some(today) } else { none }
+    == if is_clean and outlook.qualifies_on(@lines(test_plan), day) { some(day) } else { none }
 
   @attempts.push(attempt)
   @sheet = none
-  if outlook.attempt_qualifies(@lines(test_plan), attempt.marks, today) { @qualified_on = today }
+  if outlook.attempt_qualifies(@lines(test_plan), attempt.marks, attempt.saved_on) {
+    @qualified_on = attempt.saved_on
+  }
 }
 
 fn marks_for(sections: [Section], entries: [Entry]) -> List<Mark> {

@@ -12,7 +12,7 @@ pub fn finish(edit record: Record, day: Date, outcomes: [Outcome]) {
     Entry { section_id: sheet.sections[at].id, outcome: outcomes[at], note: "Seen" }
   })
 
-  record.save(small_plan(), sheet.marked(entries, small_plan().waits, day), day)
+  record.save(small_plan(), sheet.marked(entries, small_plan().waits, day))
 }
 
 pub fn sit(edit record: Record, day: Date, outcomes: [Outcome]) {

@@ -8,7 +8,8 @@ import ./words
 pub view SheetPreview(progress: Progress, open: OpenAttempt, marks: List<Mark>) {
   live after = outlook.after_attempt(progress.lines, marks, open.started_on)
   live canceled = outlook.canceled_by(progress.lines, marks, open.started_on)
-  live retry_on = marking.days_after(progress.today, marking.wait_after(marks, progress.waits))
+  live saved_on = marking.saving_day(open.started_on, progress.today)
+  live retry_on = marking.days_after(@saved_on, marking.wait_after(marks, progress.waits))
 
   <h2>"If you save this"</h2>
   <div class="stack preview" role="status">
@@ -19,9 +20,9 @@ pub view SheetPreview(progress: Progress, open: OpenAttempt, marks: List<Mark>) 
     }
     if marks.size < open.sections.size {
       <p class="muted">"{words.sections(open.sections.size - marks.size)} still to mark."</p>
-    } else if outlook.attempt_qualifies(@after, marks, progress.today) {
+    } else if outlook.attempt_qualifies(@after, marks, @saved_on) {
       <p class="alert success">"{progress.name} qualifies today."</p>
-    } else if outlook.qualifies_on(@after, progress.today) {
+    } else if outlook.qualifies_on(@after, @saved_on) {
       <p>
         "The test has changed, and every section that remains has a valid pass. The training lead will decide whether {progress.name} qualifies."
       </p>
