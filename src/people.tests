@@ -104,3 +104,34 @@ test "an invitation can't rename someone who has joined, or demote an invitee" w
     expect lead.send(Server.people.list()) == everyone
   })
 }
+
+test "inviting someone at an invitee's address doesn't hand them that record" with scenarios {
+  play(() => {
+    Mine { lead, sam, .. } = open_mine()
+    sam.send(Server.people.invite("Bo Lund", "crew@example.com", :trainee))
+    assess(sam, id_of(sam, "crew"), "1p 2p 3p 4p 5p 6p")
+    (inviter, everyone) =
+      (if each(true, false) { sam } else { lead }, lead.send(Server.people.list()))
+    expect inviter.send(Server.people.invite("Cy", "Crew@example.com", :trainee)) fails e
+      and e.message.starts_with("That address was invited as Bo Lund, who has a record.")
+    expect lead.send(Server.people.list()) == everyone
+
+    // Bo can still be sent a new link.
+    since = checkpoint()
+    inviter.send(Server.people.invite("bo lund ", "crew@example.com", :trainee))
+    expect lead.send(Server.people.list()) == everyone
+    anonymous().send(Server.reset.set_password(mailed_code("crew", since), "a-password"))
+    expect signed_in("crew").send(Server.account.me()).name == "Bo Lund"
+  })
+}
+
+test "a second invitation corrects the name of an invitee who has no record" with scenarios {
+  play(() => {
+    Mine { sam, .. } = open_mine()
+    for name in ["Bob", "Bo"] {
+      sam.send(Server.people.invite(name, "bo@example.com", :trainee))
+    }
+
+    expect sam.send(Server.people.list()).filter(it => it.is_invited).map(it => it.name) == ["Bo"]
+  })
+}
