@@ -76,6 +76,16 @@ pub State is saved_state.Stored {
     kept_by_staff = tx.keeps_rule("only staff change a name", by_staff)
     proved require kept_by_staff
 
+    // The name is all that says whose passes these are.
+    renamed_by_lead = roles.is_lead(tx.role)
+      or names.all_changes(
+        before.names,
+        (id, old_name, name) => old_name is none or name == old_name or not records.has(id),
+      )
+    kept_renamed_by_lead =
+      tx.keeps_rule("only the training lead renames someone who has a record", renamed_by_lead)
+    proved require kept_renamed_by_lead
+
     // Nobody could open their record otherwise.
     named =
       names.all_changes(before.names, (id, _, name) => name is not none or not records.has(id))

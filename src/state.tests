@@ -34,6 +34,11 @@ test "a trainee can't change even their own name" {
   expect may_rename("lee", lead, "Bo") and not may_rename("ann", 0, "Bo")
 }
 
+test "only the training lead renames someone who has a record" {
+  expect may_rename("lee", lead, "Bo", has_record: true) and may_rename("sam", assessor, "Bo")
+  expect not may_rename("sam", assessor, "Bo", has_record: true)
+}
+
 test "someone who has a record is never removed" {
   expect may_rename("lee", lead, none) and not may_rename("lee", lead, none, has_record: true)
 }
