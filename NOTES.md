@@ -29,11 +29,12 @@ The brief doesn't settle these. Each says what the program does today.
 - A trainee has one open attempt at most. Only the assessor who started it can save it, and it's saved once.
 - No attempt is saved on a day before its start.
 - Nobody assesses themselves.
+- Only the training lead changes the name on a record.
 - A saved attempt is never changed or removed. The training lead can strike one out, and it then stays on the record with her reason.
 - A change to the test doesn't alter how a past attempt reads, and a new section never gets a removed one's passes.
 
 ## Other rules that a user would notice
-- People join by invitation only. A trainee can be assessed before they accept. Until then, inviting them again sends a new link, and replaces their name.
+- People join by invitation only. A trainee can be assessed before they accept. Until then, inviting them again sends a new link, and replaces their name. Once an attempt has been started for them, an invitation under a different name is refused.
 - Days begin and end in the mine's time zone, which the training lead sets. It's UTC until she does. Moving it west can put today back a day. An attempt that was started on the later date then counts as saved on that date too.
 - A test has up to 30 sections, with different names. A pass lasts from 1 to 730 days, and a wait from 0 to 90. The wait after a serious fault is never the shorter one.
 - A wait is fixed when its attempt is saved. An attempt with no failure or fault has no wait.

@@ -25,7 +25,7 @@ These hold for every change that the server can make, and are also checked as ea
 - That date is the day of saving, plus the lead's own wait for the attempt's worst mark. The day of saving is today, or the attempt's first day if the calendar has been put back to before that.
 - Only the assessor who started an attempt can save it, and only once. Nobody can take it over, and only they or the training lead can abandon it.
 - A saved attempt is never changed or removed, except that the training lead can mark the latest one that counts as struck out, while none is open.
-- Only staff change a record, and never their own. Only staff change a name, and the name of someone who has a record is never removed.
+- Only staff change a record, and never their own. Only staff change a name. Only the training lead changes that of someone who has a record, and it's never removed.
 - Only the training lead changes the test. It has up to 30 sections, each link leads to another of them, and a new section never takes an old one's id, by which it would get its passes.
 
 These are proved of the functions that decide them, for calls that don't panic.
@@ -42,7 +42,7 @@ The proofs trust Stet's libraries to store the rows, and to say who is calling a
 - That the staff's own queries and mutations refuse a trainee. One test finds and tries every export, and another compares all of a trainee's replies with and without someone else's record.
 - That the page draws what it's sent, and asks for the right day's sections and expiries. Also the reason that's given for each retest, the marking sheet's preview, the chart, the roster and the results.
 - Finding the earlier passes that a past attempt is said to have canceled.
-- That only a current trainee starts an attempt or qualifies, that an assessor can rename only an invitee, and that sections have different names.
+- That only a current trainee starts an attempt or qualifies, that an assessor can rename only an invitee, that the lead's own invitation doesn't rename a record, and that sections have different names.
 - That a valid request gets through the whole server, and that the lead's edits are saved as she entered them. src/model.tests compares the server with a plain model, through generated attempts, strikes, edits to the test and restarts.
 - Accounts and roles, and behavior through races, lost replies and crashes.
 

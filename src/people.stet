@@ -6,6 +6,7 @@
 // read what's private to them. People choose their own passwords, by a link that's mailed to them.
 import calls { Edit }
 import fields
+import unicode
 import server/backend { After, Staff, Tx }
 import server/members
 import server/password_reset
@@ -70,7 +71,20 @@ Invitation is backend.Change {
     if @role is not :trainee { access.check_lead(staff.role, "give roles") }
     member = password_reset.invite(edit tx, @email, members.as_staff(staff), database)
     members.set_role(edit tx, member.id, @role.rank(), members.as_staff(staff), database)
-    db.names.put(member.id, @name)
+    if db.records.has(member.id) and db.names.get(member.id) is some(saved_name) {
+      check_is_same_person(saved_name, @name)
+    } else {
+      db.names.put(member.id, @name)
+    }
+  }
+}
+
+// Otherwise a second person who's invited at one address would get the first's passes.
+fn check_is_same_person(saved_name: Str, invited_name: Str) {
+  if unicode.name_key(saved_name) != unicode.name_key(invited_name) {
+    fail calls.invalid(
+      "That address was invited as {saved_name}, who has a record. Use that name to send them a new link, or another address for someone else."
+    )
   }
 }
 
