@@ -64,6 +64,15 @@ test "the roster looks ahead to the earliest date, and warns of a pass's last se
   })
 }
 
+// A scene never puts a change between the query's two reads, though a server with several cores
+// does.
+test "the roster is still shown if an invitation is deleted as it's being read" {
+  var db = State {}
+  db.names.put("ann", "Ann")
+  screen = screen_for(backend.fake_user("ann"), db, Moment.epoch(), some(["ann", "deleted"]))
+  expect screen is :roster(roster) and roster.rows.map(it => it.name) == ["Ann"]
+}
+
 test "a new site says what's missing" {
   play(() => {
     tab = signed_in("admin").open_tab("/")
