@@ -6,6 +6,7 @@ import server/http
 import ../share/outlook { Line }
 import ./access
 import ./progress { Progress, Stage, TraineePage, page_of, progress_of }
+import ./roles
 import ./state { State, database }
 
 // A row's `lines` and dates describe the next attempt, so a qualified trainee has none of them.
@@ -34,6 +35,9 @@ export query first_screen(user: User, request: http.Request, now: Now) -> Home {
 
 // privacy.stet's proof begins here, so put any new logic here and not in the query.
 pub fn screen_for(user: User, db: State, now: Now, roster_ids: List<Text>?) -> Home {
+  // No one trainee keeps the staff from their roster, however out of date the ids are.
+  claim if roles.is_staff(user.role) and roster_ids is not none { succeeds }
+
   today = db.today(now)
   ids = roster_ids else return Home.own(page_of(user, db, today, user.id))
   rows = ids.map(id => roster_row(progress_of(user, db, today, id)))
