@@ -40,7 +40,9 @@ pub fn screen_for(user: User, db: State, now: Now, roster_ids: List<Text>?) -> H
 
   today = db.today(now)
   ids = roster_ids else return Home.own(page_of(user, db, today, user.id))
-  rows = ids.map(id => roster_row(progress_of(user, db, today, id)))
+
+  // The ids were read before `db`, so an invitation may have been deleted since.
+  rows = ids.filter(id => db.names.has(id)).map(id => roster_row(progress_of(user, db, today, id)))
   soonest_first =
     rows.sorted_by(it => (it.first_expiry is none, it.first_expiry else today, it.name))
   Home.roster(Roster { today, section_count: db.plan.sections.size, rows: soonest_first })
