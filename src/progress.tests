@@ -1,9 +1,12 @@
 // Scenes begin on Monday, March 1, 2027. setup.tests lists the test's sections.
+import calls { Edit }
 import test_tabs { BrowserTab, css }
 import server/scenarios { becomes_true, wait }
+import ../share/plan { Terms }
 import ./attempts { Mine, assess, open_mine }
 import ./main { play }
 import ./people { invited }
+import ./setup { section }
 
 with scenarios, test_tabs
 
@@ -81,6 +84,18 @@ test "the slider shows the attempt that a later date would bring" {
     lengths = tab.bounding_boxes(css(".bar, .wait")).map(it => (it.width / day_width).round())
     expect lengths == [60.0, 30.0, 21.0, 30.0, 14.0, 2.0]
     expect ((tab.bounding_box(css(".marker")).x - track.x) / day_width).ceil() == 15.0
+  })
+}
+
+test "the chart gives the year of a pass that lasts two" {
+  play(() => {
+    Mine { lead, sam, ann, ann_id } = open_mine()
+    terms = section(lead, 1).terms
+    _ = lead.send(Server.setup.change_section(1, Edit.of(terms, Terms { ..terms, pass_days: 730 })))
+    assess(sam, ann_id, "1p 2p 3f 4n 5n 6n")
+    tab = ann.open_tab("/")
+    expect tab.texts(css(".bar-row.passed small")) == ["through Feb 27, 2029", "through Mar 30"]
+    expect tab.texts(css(".scale small"))[1] == "Feb 28, 2029"
   })
 }
 
