@@ -2,7 +2,9 @@
 import calls { Edit }
 import test_tabs { BrowserTab, css }
 import server/scenarios { becomes_true, wait }
-import ../share/plan { Terms }
+import ../share/marking { days_after, march }
+import ../share/plan { PassDays, Terms }
+import ./account { signed_in }
 import ./attempts { Mine, assess, open_mine }
 import ./main { play }
 import ./people { invited }
@@ -96,6 +98,34 @@ test "the chart gives the year of a pass that lasts two" {
     tab = ann.open_tab("/")
     expect tab.texts(css(".bar-row.passed small")) == ["through Feb 27, 2029", "through Mar 30"]
     expect tab.texts(css(".scale small"))[1] == "Feb 28, 2029"
+  })
+}
+
+type DaysAway = Int where 0 <= it <= 400
+
+fn month_and_day(day: Date) -> Text { "{time.month_names[day.month - 1][..3]} {day.day}" }
+
+test "no date on a trainee's page is without its year, if it's 180 days off or more" (
+  pass_days: PassDays,
+  days_away: DaysAway,
+) {
+  set_time_limit(2m)
+  play(() => {
+    Mine { lead, sam, ann_id, .. } = open_mine()
+    terms = section(lead, 1).terms
+    _ = lead.send(Server.setup.change_section(1, Edit.of(terms, Terms { ..terms, pass_days })))
+    assess(sam, ann_id, "1p 2p 3f 4s 5n 6n")
+    wait(24h * days_away)
+    screen = signed_in("Ann").open_tab("/").screen()
+
+    // These are the attempt, the wait's end, today, the pass's last day and the chart's.
+    days = [0, 7, days_away, pass_days - 1, pass_days].map(it => days_after(march(1), it))
+    near = days.filter(it => time.days_between(days[2], it).abs() < 180).map(month_and_day)
+    for label in days.map(month_and_day).filter(it => not near.has(it)) {
+      for rest in screen.split_text(label).list()[1..] {
+        expect rest.starts_with(", 20") or rest[0].is_digit()  // "Mar 1" also begins "Mar 12".
+      }
+    }
   })
 }
 
