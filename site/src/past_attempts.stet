@@ -23,7 +23,7 @@ view AttemptCard(attempt: PastAttempt, progress: Progress) {
       <p class="muted">
         "{locale.date(attempt.started_on)}, with {attempt.assessor}"
         if attempt.saved_on != attempt.started_on {
-          ", saved on {words.short_date(attempt.saved_on)}"
+          ", saved on {words.short_date(attempt.saved_on, progress.today)}"
         }
       </p>
       if progress.strikable_number == attempt.number {

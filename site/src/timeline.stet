@@ -55,7 +55,7 @@ view Chart(progress: Progress, last_offset: Int) {
       <small>
         if @wait > 0 { "Today. The shaded days are the wait." } else { "Today" }
       </small>
-      <small>{words.short_date(days_after(@today, last_offset))}</small>
+      <small>{words.short_date(days_after(@today, last_offset), @today)}</small>
     </div>
     <p class="what-if" role="status">
       "On "
@@ -72,7 +72,7 @@ view Bar(line: Line, today: Date, day: Date, day_width: F64) {
     <div>
       <strong>{line.section.terms.name}</strong>
       if line.standing is :passed(pass) and pass.last_day() >= today {
-        <small>"through {words.short_date(pass.last_day())}"</small>
+        <small>"through {words.short_date(pass.last_day(), today)}"</small>
       } else {
         <small>"no pass"</small>
       }

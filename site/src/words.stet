@@ -11,14 +11,18 @@ pub fn passes_in(names: [Text]) -> Text {
   "the {if names.size == 1 { "pass" } else { "passes" }} in {locale.list(names)}"
 }
 
-// As in "Mar 4".
-pub fn short_date(day: Date) -> Text { locale.date(day, :month_and_day) }
-
-// As in "Thu, Mar 4". It has the year unless that's plain.
-pub fn date(day: Date, today: Date) -> Text {
-  is_near = time.days_between(today, day).abs() < 180
-  if is_near { "{locale.date(day, :short_weekday)}, {short_date(day)}" } else { locale.date(day) }
+// As in "Mar 4". It has the year unless that's plain.
+pub fn short_date(day: Date, today: Date) -> Text {
+  locale.date(day, if is_near(day, today) { :month_and_day } else { :medium })
 }
+
+// As in "Thu, Mar 4". A far-off date has its year in place of the weekday.
+pub fn date(day: Date, today: Date) -> Text {
+  short = short_date(day, today)
+  if is_near(day, today) { "{locale.date(day, :short_weekday)}, {short}" } else { short }
+}
+
+fn is_near(day: Date, today: Date) -> Bool { time.days_between(today, day).abs() < 180 }
 
 // This counts in days however far off it is, since "in 2 weeks" is too vague for a deadline.
 pub fn days_until(day: Date, today: Date) -> Text {
@@ -33,14 +37,14 @@ pub fn days_until(day: Date, today: Date) -> Text {
 pub fn standing(stands: Standing, day: Date, today: Date) -> Text {
   match stands {
     :untested => "Not tested yet"
-    :failed(on) => "Failed on {short_date(on)}"
-    :faulted(on) => "Serious fault on {short_date(on)}"
-    :canceled(on, by) => "Canceled by a serious fault in {by} on {short_date(on)}"
+    :failed(on) => "Failed on {short_date(on, today)}"
+    :faulted(on) => "Serious fault on {short_date(on, today)}"
+    :canceled(on, by) => "Canceled by a serious fault in {by} on {short_date(on, today)}"
     :passed(pass) => {
       last_day = pass.last_day()
       if last_day >= day { return "Valid through {date(last_day, today)}" }
-      if last_day >= today { return "Pass expires first, after {short_date(last_day)}" }
-      "Pass expired after {short_date(last_day)}"
+      if last_day >= today { return "Pass expires first, after {short_date(last_day, today)}" }
+      "Pass expired after {short_date(last_day, today)}"
     }
   }
 }
