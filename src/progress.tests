@@ -63,6 +63,20 @@ test "a pass that won't outlast the wait is already in the next attempt" {
   })
 }
 
+test "a pass that had already expired isn't put down to a later serious fault" {
+  play(() => {
+    Mine { sam, ann, ann_id, .. } = open_mine()
+    assess(sam, ann_id, "1p 2n 3p 4p 5p 6n")  // Reversing lasts through March 21.
+    wait(24h * 21)
+    assess(sam, ann_id, "2s 4n 6n")
+    tab = ann.open_tab("/")
+    expect tab.count(css(".past-attempt .alert")) == 0
+    expect reasons(tab)
+      == ["Serious fault on Mar 22", "Pass expired after Mar 21", "Not tested yet"]
+    expect tab.count(css(".due .sign.expired")) == 1
+  })
+}
+
 test "the slider shows the attempt that a later date would bring" {
   play(() => {
     Mine { sam, ann, ann_id, .. } = open_mine()
