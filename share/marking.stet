@@ -107,6 +107,18 @@ pub fn Standing.after(self, id: Int, marks: [Mark], day: Date) -> Standing {
     }
   }
 
+  // A fault is blamed exactly when it took away a pass that they had.
+  claim if self is not :canceled(_, _) {
+    is_failed = any mark in marks {
+      mark.section.id == id and mark.outcome is :failed | :serious_fault
+    }
+
+    (result is :canceled(_, _))
+      == (is_linked_to_fault(marks, id)
+        and not is_failed
+        and (@is_valid_on(day) or passes(marks, id)))
+  }
+
   if marks.any(it => it.is_result(id, :serious_fault)) { return :faulted(day) }
   if marks.any(it => it.is_result(id, :failed)) { return :failed(day) }
 

@@ -43,7 +43,10 @@ pub fn standing(stands: Standing, day: Date, today: Date) -> Text {
     :passed(pass) => {
       last_day = pass.last_day()
       if last_day >= day { return "Valid through {date(last_day, today)}" }
-      if last_day >= today { return "Pass expires first, after {short_date(last_day, today)}" }
+      if last_day >= today {
+        return "Pass expires first, after {short_date(last_day, today)}"
+      }
+
       "Pass expired after {short_date(last_day, today)}"
     }
   }
