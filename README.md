@@ -40,7 +40,7 @@ The proofs trust Stet's libraries to store the rows, and to say who is calling a
 ## What's only tested
 - Working out today's date at the mine, which all of the above rely on.
 - That the staff's own queries and mutations refuse a trainee. One test finds and tries every export, and another compares all of a trainee's replies with and without someone else's record.
-- That the page draws what it's sent, and asks for the right day's sections and expiries. Also the reason that's given for each retest, the marking sheet's preview, the chart, the roster and the results.
+- That the page draws what it's sent, and asks for the right day's sections and expiries. Also the reason that's given for each retest (though it's proved that a fault is blamed only for a pass that it took away), the marking sheet's preview, the chart, the roster and the results.
 - Finding the earlier passes that a past attempt is said to have canceled.
 - That only a current trainee starts an attempt or qualifies, that an assessor can rename only an invitee, that the lead's own invitation doesn't rename a record, and that sections have different names.
 - That a valid request gets through the whole server, and that the lead's edits are saved as she entered them. src/model.tests compares the server with a plain model, through generated attempts, strikes, edits to the test and restarts.

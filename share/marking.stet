@@ -57,6 +57,7 @@ pub type Standing =
   | failed(Date)
   | faulted(Date)
   | canceled(day: Date, by_section: Text)
+  | lapsed(Pass)  // It had already expired when a serious fault would have canceled it.
 
 pub fn Standing.is_valid_on(self, day: Date) -> Bool {
   claim result == (self is :passed(pass) and pass.is_valid_on(day))
@@ -128,6 +129,7 @@ pub fn Standing.after(self, id: Int, marks: [Mark], day: Date) -> Standing {
   }
 
   match (held, fault_canceling(marks, id)) {
+    (:passed(pass), some(_)) if not pass.is_valid_on(day) => :lapsed(pass)
     (:passed(_), some(fault)) => :canceled(day, fault.section.terms.name)
     else => held
   }

@@ -34,7 +34,7 @@ pub view CanceledIcon() {
 pub view StandingIcon(standing: Standing, day: Date) {
   match standing {
     :passed(pass) if pass.last_day() >= day => <OutcomeIcon outcome={:passed}/>
-    :passed(_) => <span class="sign expired"><Icon name={icons.hourglass}/></span>
+    :passed(_) | :lapsed(_) => <span class="sign expired"><Icon name={icons.hourglass}/></span>
     :failed(_) => <OutcomeIcon outcome={:failed}/>
     :faulted(_) => <OutcomeIcon outcome={:serious_fault}/>
     :canceled(_, _) => <CanceledIcon/>

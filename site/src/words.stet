@@ -40,6 +40,7 @@ pub fn standing(stands: Standing, day: Date, today: Date) -> Text {
     :failed(on) => "Failed on {short_date(on, today)}"
     :faulted(on) => "Serious fault on {short_date(on, today)}"
     :canceled(on, by) => "Canceled by a serious fault in {by} on {short_date(on, today)}"
+    :lapsed(pass) => "Pass expired after {short_date(pass.last_day(), today)}"
     :passed(pass) => {
       last_day = pass.last_day()
       if last_day >= day { return "Valid through {date(last_day, today)}" }
