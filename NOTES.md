@@ -9,13 +9,17 @@ The brief doesn't settle these. Each says what the program does today.
 4. **Do cancellations chain?** No. If a fault in Reversing cancels Loading, and one in Loading cancels Inspection, a fault in Reversing leaves Inspection alone.
 5. **Does the day of a pass count toward its length?** Yes. A 30-day pass from March 1 is valid through March 30.
 6. **Can an open attempt be saved once its trainee is disabled or made staff?** Only if it has a failure or a serious fault, which mustn't be lost and qualifies nobody. Any other stays open, to be abandoned, or saved when they're a current trainee again.
+7. **Should an attempt that runs past midnight count for the day it began?** No. Qualifying goes by the day it's saved, so a night shift that starts on a pass's last day and saves after midnight loses that pass. A few hours' grace is the alternative.
+8. **Should an abandoned attempt leave a trace?** It leaves none. So an assessor can drop a serious fault by abandoning the attempt, and one who leaves the staff before saving can't record it at all. The alternative is to keep each abandonment on the record, with who did it and why.
+9. **May an assessor enable a trainee whom the training lead disabled?** Yes. The alternative is to leave enabling to her.
+10. **What if an invitation went to the wrong address?** Once an attempt has been started, the address can't be changed or the invitation deleted, and whoever gets that mail can accept it and read the record. Staff can disable the account and invite the trainee afresh, with no passes. The alternative is to let the training lead correct an invitee's address.
 
 ## Rules that always hold
 
 | Who | May see | May do |
 |-|-|-|
 | Trainee | The test, and their own record | Change their password |
-| Assessor | The test, every trainee's record, the results by section, and the list of people | Start, save and abandon their own attempts. Invite and disable trainees |
+| Assessor | The test, every trainee's record, the results by section, and the list of people | Start, save and abandon their own attempts. Invite, disable and enable trainees |
 | Training lead | The same | All that an assessor may. Change the test, give roles, change names, abandon anyone's open attempt, strike out a saved one, and confirm a qualification |
 
 - A trainee sees only their own record, and can't tell what's in anyone else's.
@@ -28,6 +32,7 @@ The brief doesn't settle these. Each says what the program does today.
 - A qualification comes from saving an attempt that has no failure or serious fault, or from the lead's confirmation. Only striking out an attempt takes it away.
 - A trainee has one open attempt at most. Only the assessor who started it can save it, and it's saved once.
 - No attempt is saved on a day before its start.
+- A failure or a serious fault can be saved whatever has become of the trainee's account.
 - Nobody assesses themselves.
 - Only the training lead changes the name on a record.
 - A saved attempt is never changed or removed. The training lead can strike one out, and it then stays on the record with her reason.
