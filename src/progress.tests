@@ -165,3 +165,23 @@ test "a trainee can't open someone else's page" {
       and e.kind is :not_found
   })
 }
+
+test "the page of someone who is disabled, or now staff, says so and offers no start" {
+  play(() => {
+    Mine { lead, sam, ann_id, .. } = open_mine()
+    assess(sam, ann_id, "1p 2p 3p 4f 5p 6p")
+    lead.send(Server.people.set_disabled(ann_id, true))
+    wait(48h)
+    tab = sam.open_tab("/trainees/{ann_id}")
+    expect not tab.is_visible("Start the attempt") and not tab.has_text(css("main"), "Ready")
+    expect tab.has_text(css("main"), "This account is disabled")
+
+    lead.send(Server.people.set_disabled(ann_id, false))
+    expect becomes_true(5s, () => tab.is_visible("Ready") and tab.is_visible("Start the attempt"))
+    expect due(tab) == ["Reversing"] and not tab.has_text(css("main"), "This account")
+
+    lead.send(Server.people.set_role(ann_id, :assessor))
+    expect becomes_true(5s, () => tab.has_text(css("main"), "This account now belongs to staff"))
+    expect not tab.is_visible("Start the attempt") and not tab.has_text(css("main"), "Ready")
+  })
+}
