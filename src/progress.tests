@@ -1,14 +1,16 @@
 // Scenes begin on Monday, March 1, 2027. setup.tests lists the test's sections.
-import calls { Edit }
+import calls { Edit, Seen }
 import test_tabs { BrowserTab, css }
 import server/scenarios { becomes_true, wait }
 import ../share/marking { days_after, march }
 import ../share/plan { PassDays, Terms }
 import ./account { signed_in }
-import ./attempts { Mine, assess, open_mine }
+import ./attempts { Mine, assess, choose, entries, open_mine }
 import ./main { play }
 import ./people { invited }
+import ./roles { Role }
 import ./setup { section }
+import ./decisions
 
 with scenarios, test_tabs
 
@@ -183,5 +185,51 @@ test "the page of someone who is disabled, or now staff, says so and offers no s
     lead.send(Server.people.set_role(ann_id, :assessor))
     expect becomes_true(5s, () => tab.has_text(css("main"), "This account now belongs to staff"))
     expect not tab.is_visible("Start the attempt") and not tab.has_text(css("main"), "Ready")
+  })
+}
+
+// Ann has passed all but Reversing, and then this has happened.
+type Situation = due | waiting | being_assessed | holds_all | qualified
+
+fn bring_about(situation: Situation, mine: Mine) {
+  assess(mine.sam, mine.ann_id, "1p 2p 3p 4n 5p 6p")
+  match situation {
+    :due => {}
+    :waiting => assess(mine.sam, mine.ann_id, "4f")
+    :being_assessed => { _ = mine.sam.send(Server.attempts.start(mine.ann_id)) }
+    :holds_all => mine.lead.send(Server.setup.remove_section(Seen.of(section(mine.lead, 4))))
+    :qualified => assess(mine.sam, mine.ann_id, "4p")
+  }
+}
+
+test "a page promises just what the server then does, whatever has become of the account" {
+  set_time_limit(3m)
+  play(() => {
+    mine = open_mine()
+    Mine { lead, sam, ann_id, .. } = mine
+    situation = each(Situation.due, :waiting, :being_assessed, :holds_all, :qualified)
+    bring_about(situation, mine)
+    (role, is_disabled) = (each(Role.trainee, :assessor), each(false, true))
+    lead.send(Server.people.set_role(ann_id, role))
+    if is_disabled { lead.send(Server.people.set_disabled(ann_id, true)) }
+
+    viewer = if each(true, false) { sam } else { lead }
+    tab = viewer.open_tab("/trainees/{ann_id}")
+    if tab.is_visible("Save the attempt") { choose(tab, "Pass", ["Reversing"]) }
+    shown = tab.texts(css("main *"))
+    tab.close()
+    expect shown.has("Qualified on March 1, 2027") == (situation is :qualified)
+    expect shown.any(it => it.starts_with("This account")) == (is_disabled or role is :assessor)
+
+    starts = viewer.send(Server.attempts.start(ann_id)) succeeds
+    expect shown.has("Start the attempt") == starts and shown.has("Ready") == starts
+    if starts { return }
+
+    confirms = viewer.send(Server.decisions.confirm_qualification(ann_id)) succeeds
+    expect shown.has("Confirm the qualification") == confirms
+
+    sheet_id = viewer.send(Server.progress.of_trainee(ann_id)).progress.open?.sheet_id else "none"
+    saves = viewer.send(Server.attempts.save(ann_id, sheet_id, entries("4p"))) succeeds
+    expect shown.has("Ann qualifies today.") == saves
   })
 }
