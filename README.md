@@ -29,8 +29,9 @@ These hold for every change that the server can make, and are also checked as ea
 - Only the training lead changes the test. It has up to 30 sections, each link leads to another of them, and a new section never takes an old one's id, by which it would get its passes.
 
 These are proved of the functions that decide them, for calls that don't panic.
-- **Trainees see only their own.** Whatever is put in someone else's record, each of the four queries that a trainee may use gives them the same reply or refusal (src/privacy.stet). Those are listed by hand, so a new one has to be added. The proof of the first screen begins just inside its query, and none says anything of timing, such as when an open page refreshes. The compiler also checks that only one function and the rules can look inside a record.
+- **Trainees see only their own.** Whatever is put in someone else's record, each of the four queries that a trainee may use gives them the same reply or refusal (src/privacy.stet). Those are listed by hand, so a new one has to be added. The proofs of the first screen and of a trainee's page begin just inside their queries, after the accounts have been looked up, and none says anything of timing, such as when an open page refreshes. The compiler also checks that only one function and the rules can look inside a record.
 - **The next attempt.** A trainee's page is sent their own standing in each section and their own earliest date (src/page_proofs.stet). A section that's been renewed isn't retested while the new pass lasts (src/record_proofs.stet).
+- **Who can't be assessed.** The page of an account that's found to be disabled or staff is never sent "Ready", or leave to start or confirm (src/progress.stet). Looking the account up is only tested.
 - **Which passes will expire.** The list for a day has each pass that's valid then, under the last day on which it's accepted, soonest first, with the size of an attempt on the day after (share/outlook.stet).
 - **The past.** No change to the test alters what's sent about past attempts (src/page_proofs.stet).
 - **Marking.** The marks and notes that are sent are the ones that are saved, on that trainee's record alone. A sheet's marks are accepted exactly when they cover its sections, have a result, and explain each serious fault. If they have a failure or a serious fault, the attempt's assessor isn't refused for any other reason, as long as that person is still on the staff. An unqualified trainee's record lets an attempt start whenever a section is due, none is open and the wait is over (src/attempts.stet and src/record.stet).

@@ -2,6 +2,7 @@
 // don't test the user themselves.
 import calls
 import server/backend { Tx, User }
+import server/members { Member }
 import server/private_rows
 import ../share/plan { Plan }
 import ./record { Record, Sheet }
@@ -17,6 +18,21 @@ pub fn plan_to_change(db: State, tx: Tx) -> Plan {
 // `action` finishes the sentence that anyone else is shown.
 pub fn check_lead(rank: Int, action: Str) {
   if not roles.is_lead(rank) { fail calls.forbidden("Only the training lead can {action}.") }
+}
+
+// ## Accounts
+
+// What has become of someone's account. The roster, their page and the mutations all go by this.
+pub type Account = trainee | disabled | staff
+
+fn account_of(member: Member) -> Account {
+  claim (result is :trainee) == (not roles.is_staff(member.role) and not member.disabled)
+
+  if roles.is_staff(member.role) { :staff } else if member.disabled { :disabled } else { :trainee }
+}
+
+pub fn account_to_show(id: Str) -> Account {
+  account_of(database.members().get(id) else fail calls.not_found())
 }
 
 // ## Records
@@ -51,7 +67,7 @@ pub fn roster_ids(user: User) -> List<Text>? {
 
   if not roles.is_staff(user.role) { return none }
   everyone = database.members().list().items
-  everyone.filter(it => not roles.is_staff(it.role) and not it.disabled).map(it => it.id)
+  everyone.filter(it => account_of(it) is :trainee).map(it => it.id)
 }
 
 pub fn record_to_change(db: State, tx: Tx, trainee_id: Str) -> Record {
@@ -64,9 +80,10 @@ pub fn record_to_change(db: State, tx: Tx, trainee_id: Str) -> Record {
 
 pub fn check_is_trainee(tx: Tx, id: Str) {
   member = tx.members.get(id) else fail calls.not_found("There's no such trainee.")
-  if roles.is_staff(member.role) { fail calls.invalid("Only a trainee can be assessed.") }
-  if member.disabled {
-    fail calls.invalid("This trainee's account has been disabled.")
+  match account_of(member) {
+    :trainee => {}
+    :disabled => fail calls.invalid("This trainee's account has been disabled.")
+    :staff => fail calls.invalid("Only a trainee can be assessed.")
   }
 }
 

@@ -38,11 +38,14 @@ pub fn screen_for(user: User, db: State, now: Now, roster_ids: List<Text>?) -> H
   // No one trainee keeps the staff from their roster, however out of date the ids are.
   claim if roles.is_staff(user.role) and roster_ids is not none { succeeds }
 
+  // Whoever is signed in and has no roster is a current trainee.
+  ids = roster_ids else return Home.own(page_of(user, db, now, user.id, :trainee))
   today = db.today(now)
-  ids = roster_ids else return Home.own(page_of(user, db, today, user.id))
 
   // The ids were read before `db`, so an invitation may have been deleted since.
-  rows = ids.filter(id => db.names.has(id)).map(id => roster_row(progress_of(user, db, today, id)))
+  rows = ids
+    .filter(id => db.names.has(id))
+    .map(id => roster_row(progress_of(user, db, today, id, :trainee)))
   soonest_first =
     rows.sorted_by(it => (it.first_expiry is none, it.first_expiry else today, it.name))
   Home.roster(Roster { today, section_count: db.plan.sections.size, rows: soonest_first })

@@ -1,6 +1,7 @@
 // Proves that a trainee's page is given the right facts. Nothing calls this code.
 import server/backend { Now, User }
 import ../share/plan { Plan }
+import ./access { Account }
 import ./home
 import ./progress { Progress }
 import ./record { Record }
@@ -15,8 +16,15 @@ spec fn is_true_of(shown: Progress, saved: Record, db: State, now: Now) -> Bool 
     and shown.waits == db.plan.waits
 }
 
-pub proof fn a_page_is_that_trainees(user: User, db: State, now: Now, id: Text, saved: Record) {
-  claim if db.holds(id, saved) and progress.of_trainee(user, db, now, id) returns page {
+pub proof fn a_page_is_that_trainees(
+  user: User,
+  db: State,
+  now: Now,
+  id: Text,
+  account: Account,
+  saved: Record,
+) {
+  claim if db.holds(id, saved) and progress.page_of(user, db, now, id, account) returns page {
     is_true_of(page.progress, saved, db, now)
   }
 }
@@ -32,12 +40,13 @@ pub fn another_test_changes_no_past_attempt(
   edit db: State,
   now: Now,
   id: Text,
+  account: Account,
   other_plan: Plan,
 ) -> ProofOnly<Bool> fails nothing {
   claim result
 
-  before = some(progress.of_trainee(user, db, now, id).attempts) catch _ { none }
+  before = some(progress.page_of(user, db, now, id, account).attempts) catch _ { none }
   db.plan = other_plan
-  after = some(progress.of_trainee(user, db, now, id).attempts) catch _ { none }
+  after = some(progress.page_of(user, db, now, id, account).attempts) catch _ { none }
   proof_only(identical(before, after))
 }

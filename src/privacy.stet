@@ -2,6 +2,7 @@
 import calls { CallError }
 import error
 import server/backend { Now, User }
+import ./access { Account }
 import ./account { Me }
 import ./home { Home }
 import ./progress { TraineePage }
@@ -12,7 +13,7 @@ import ./state { State }
 import ../share/plan { Plan }
 
 // Each query that doesn't take `Staff`, with its parameters. Add a case for each new one.
-pub type Query = me | test_plan | first_screen | of_trainee(Text)
+pub type Query = me | test_plan | first_screen | of_trainee(Text, Account)
 
 type Reply =
   | me(Me)
@@ -28,7 +29,7 @@ fn reply_to(user: User, db: State, now: Now, asked: Query) -> Reply {
     :test_plan => :test_plan(setup.current(user, db))
     // `access.roster_ids` claims that a trainee has no roster.
     :first_screen => :first_screen(home.screen_for(user, db, now, none))
-    :of_trainee(id) => :of_trainee(progress.of_trainee(user, db, now, id))
+    :of_trainee(id, theirs) => :of_trainee(progress.page_of(user, db, now, id, theirs))
   }
 }
 

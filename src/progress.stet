@@ -1,13 +1,14 @@
 // One trainee's record, as they and the staff are shown it.
 import time { Date }
 import server/backend { Now, User }
+import server/http
 import ../share/outlook { Line }
 import ../share/plan { Section, Waits }
-import ./access
+import ./access { Account }
 import ./account { Names }
 import ./history { PastAttempt }
 import ./record { Record, Sheet }
-import ./state { State }
+import ./state { State, database }
 
 pub table Stage  | label: Str {
   being_assessed | "Being assessed"
@@ -16,6 +17,7 @@ pub table Stage  | label: Str {
   waiting        | "Waiting"
   no_test        | "No test yet"
   qualified      | "Qualified"
+  not_training   | "Not in training"
 }
 
 // Only those who may save or abandon the attempt are given its `sheet_id`.
@@ -31,6 +33,7 @@ pub data Progress {
   trainee_id: Text,
   name: Text,
   is_own: Bool,
+  account: Account,
   stage: Stage,
   today: Date,
   earliest_date: Date,
@@ -45,26 +48,51 @@ pub data Progress {
 
 pub data TraineePage { progress: Progress, attempts: List<PastAttempt> }
 
-export query of_trainee(user: User, db: State, now: Now, trainee_id: Text) -> TraineePage {
-  page_of(user, db, db.today(now), trainee_id)
+export query of_trainee(
+  user: User,
+  request: http.Request,
+  now: Now,
+  trainee_id: Text,
+) -> TraineePage {
+  their_account = access.account_to_show(trainee_id)
+  database.read(request, db => page_of(user, db, now, trainee_id, their_account))
 }
 
-pub fn page_of(user: User, db: State, today: Date, trainee_id: Str) -> TraineePage {
+// The proofs about a trainee's page begin here, so put any new logic here and not in the query.
+pub fn page_of(
+  user: User,
+  db: State,
+  now: Now,
+  trainee_id: Str,
+  their_account: Account,
+) -> TraineePage {
   TraineePage {
-    progress: progress_of(user, db, today, trainee_id),
+    progress: progress_of(user, db, db.today(now), trainee_id, their_account),
     attempts: history.past_attempts(db.names, access.record_to_show(db, user, trainee_id)),
   }
 }
 
-pub fn progress_of(user: User, db: State, today: Date, trainee_id: Str) -> Progress {
+pub fn progress_of(
+  user: User,
+  db: State,
+  today: Date,
+  trainee_id: Str,
+  their_account: Account,
+) -> Progress {
+  // Nobody fetches a truck for someone who can't be assessed.
+  claim if succeeds and their_account is not :trainee {
+    not result.may_start and not result.may_confirm and result.stage is not :ready
+  }
+
   saved = access.record_to_show(db, user, trainee_id)
   lines = saved.lines(db.plan)
-  stage = stage_of(saved, lines, today)
+  stage = stage_of(saved, lines, today, their_account)
   may_decide = access.may_decide(user.id, user.role, trainee_id)
   Progress {
     trainee_id,
     name: account.name_of(db.names, trainee_id),
     is_own: trainee_id == user.id,
+    account: their_account,
     stage,
     today,
     earliest_date: saved.earliest_date(today),
@@ -78,12 +106,13 @@ pub fn progress_of(user: User, db: State, today: Date, trainee_id: Str) -> Progr
   }
 }
 
-fn stage_of(saved: Record, lines: [Line], today: Date) -> Stage {
+fn stage_of(saved: Record, lines: [Line], today: Date, their_account: Account) -> Stage {
   // Nobody is shown as qualified unless that has been saved, under `State.rules`.
   claim (result is :qualified) == (saved.qualified_on is not none)
 
   if saved.qualified_on is not none { return :qualified }
   if saved.sheet is not none { return :being_assessed }
+  if their_account is not :trainee { return :not_training }
   if lines.is_empty() { return :no_test }
   if outlook.qualifies_on(lines, today) { return :holds_all }
   if saved.earliest_date(today) == today { :ready } else { :waiting }

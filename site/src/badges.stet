@@ -9,11 +9,11 @@ pub view StageBadge(stage: Stage) {
 }
 
 table stage_tone(stage: Stage) -> Literal {
-  :being_assessed      => "hue-4"
-  :holds_all           => "warning"
-  :ready               => "primary"
-  :waiting or :no_test => "neutral"
-  :qualified           => "success"
+  :being_assessed                       => "hue-4"
+  :holds_all                            => "warning"
+  :ready                                => "primary"
+  :waiting or :no_test or :not_training => "neutral"
+  :qualified                            => "success"
 }
 
 pub view OutcomeIcon(outcome: Outcome) {

@@ -26,9 +26,10 @@ fn is_expiring_soon(row: RosterRow, today: Date) -> Bool {
 }
 
 view RosterPage(roster: Roster) {
+  live stages = Stage.all.filter(it => it is not :not_training)
   live columns = [
     data_table.column("name", "Trainee"),
-    data_table.column("stage", "Status", options: Stage.all.map(it => FilterOption {
+    data_table.column("stage", "Status", options: @stages.map(it => FilterOption {
       value: it.name,
       label: it.label,
     })),

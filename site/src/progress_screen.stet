@@ -9,7 +9,7 @@ import ../../src/progress { Progress, TraineePage }
 import ./badges { StageBadge }
 import ./layout { Shell }
 import ./marking_sheet { MarkingSheet }
-import ./next_attempt { AttemptUnderWay, CostOfWaiting, NextAttempt }
+import ./next_attempt { AttemptUnderWay, CostOfWaiting, DueList, NextAttempt }
 import ./past_attempts { PastAttempts }
 import ./timeline { Timeline }
 import ./words
@@ -22,6 +22,7 @@ view TraineeScreen(id: Text) at "/trainees/{id}" in Shell {
 
 pub view ProgressPage(shown: TraineePage) {
   <Heading progress={shown.progress}/>
+  <AccountNotice progress={shown.progress}/>
   <Outlook progress={shown.progress}/>
   <PastAttempts attempts={shown.attempts} progress={shown.progress}/>
 }
@@ -34,6 +35,18 @@ view Heading(progress: Progress) {
     <div class="row page-title"><h1>{@heading}</h1><StageBadge stage={progress.stage}/></div>
     <AttemptButtons progress={progress}/>
   </header>
+}
+
+view AccountNotice(progress: Progress) {
+  match progress.account {
+    :trainee => {}
+    :disabled => <p class="alert warning">
+      "This account is disabled, so no attempt can be started."
+    </p>
+    :staff => <p class="alert warning">
+      "This account now belongs to staff, so no attempt can be started."
+    </p>
+  }
 }
 
 view Outlook(progress: Progress) {
@@ -49,6 +62,11 @@ view Outlook(progress: Progress) {
     <MarkingSheet progress={progress} open={open} sheet_id={sheet_id} key={sheet_id}/>
   } else if progress.stage is :holds_all {
     <AwaitingConfirmation progress={progress}/>
+  } else if progress.stage is :not_training {
+    <section class="card stack">
+      <h2>"Where they stand"</h2>
+      <DueList lines={progress.lines} day={progress.today} today={progress.today}/>
+    </section>
   } else if progress.stage is :no_test {
     <p class="empty">"The training lead hasn't set up the test yet."</p>
   } else {

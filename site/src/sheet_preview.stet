@@ -20,6 +20,11 @@ pub view SheetPreview(progress: Progress, open: OpenAttempt, marks: List<Mark>) 
     }
     if marks.size < open.sections.size {
       <p class="muted">"{words.sections(open.sections.size - marks.size)} still to mark."</p>
+    } else if progress.account is not :trainee
+        and not marks.any(it => it.outcome.is_failure_or_fault()) {
+      <p class="alert warning">
+        "{progress.name} isn't a current trainee, so only a sheet with a failure or a serious fault can be saved."
+      </p>
     } else if outlook.attempt_qualifies(@after, marks, @saved_on) {
       <p class="alert success">"{progress.name} qualifies today."</p>
     } else if outlook.qualifies_on(@after, @saved_on) {
