@@ -17,6 +17,7 @@ There are none.
 - No attempt starts before the trainee's earliest date, which comes from the lead's waits.
 - The pass that counts in a section is the latest one.
 - A serious fault cancels the passes in the sections that it's linked to, even those from the same attempt.
+- The reason for a retest names a serious fault that really canceled that pass.
 - A trainee qualifies only when every section has a valid pass on the date of their qualification. Nobody qualifies on a test that has no sections.
 - A qualification comes from saving an attempt that has no failure or serious fault, or from the lead's confirmation. Only striking out an attempt takes it away.
 - A trainee has one open attempt at most. Only the assessor who started it can save it, and it's saved once.

@@ -32,6 +32,7 @@ These are proved of the functions that decide them, for calls that don't panic.
 - **Trainees see only their own.** Whatever is put in someone else's record, each of the four queries that a trainee may use gives them the same reply or refusal (src/privacy.stet). Those are listed by hand, so a new one has to be added. The proofs of the first screen and of a trainee's page begin just inside their queries, after the accounts have been looked up, and none says anything of timing, such as when an open page refreshes. The compiler also checks that only one function and the rules can look inside a record.
 - **The next attempt.** A trainee's page is sent their own standing in each section and their own earliest date (src/page_proofs.stet). A section that's been renewed isn't retested while the new pass lasts (src/record_proofs.stet).
 - **Who can't be assessed.** The page of an account that's found to be disabled or staff is never sent "Ready", or leave to start or confirm (src/progress.stet). Looking the account up is only tested.
+- **Canceled passes.** A pass becomes "canceled" just when a linked serious fault finds it still valid. The reason names a fault that did so, and that attempt's day (share/marking.stet and src/record.stet).
 - **Which passes will expire.** The list for a day has each pass that's valid then, under the last day on which it's accepted, soonest first, with the size of an attempt on the day after (share/outlook.stet).
 - **The past.** No change to the test alters what's sent about past attempts (src/page_proofs.stet).
 - **Marking.** The marks and notes that are sent are the ones that are saved, on that trainee's record alone. A sheet's marks are accepted exactly when they cover its sections, have a result, and explain each serious fault. If they have a failure or a serious fault, the attempt's assessor isn't refused for any other reason, as long as that person is still on the staff. An unqualified trainee's record lets an attempt start whenever a section is due, none is open and the wait is over (src/attempts.stet and src/record.stet).
@@ -42,7 +43,7 @@ The proofs trust Stet's libraries to store the rows, and to say who is calling a
 - Working out today's date at the mine, which all of the above rely on.
 - That the staff's own queries and mutations refuse a trainee. One test finds and tries every export, and another compares all of a trainee's replies with and without someone else's record.
 - That the page draws what it's sent, and asks for the right day's sections and expiries. Also the marking sheet's preview, the chart, the roster and the results.
-- The reason that's given for each retest. It's proved only that a pass becomes "canceled" just when a linked serious fault finds it still valid.
+- The reason for a retest that's a failure, the section's own serious fault or an expiry.
 - Finding the earlier passes that a past attempt is said to have canceled.
 - That only a current trainee starts an attempt or qualifies, that an assessor can rename only an invitee, that the lead's own invitation doesn't rename a record, and that sections have different names.
 - That a valid request gets through the whole server, and that the lead's edits are saved as she entered them. src/model.tests compares the server with a plain model, through generated attempts, strikes, edits to the test and restarts.

@@ -83,6 +83,15 @@ pub spec fn is_linked_to_fault(marks: [Mark], id: Int) -> Bool {
   }
 }
 
+// Whether these marks have a serious fault, in a section of that name, that's linked to `id`.
+pub spec fn is_linked_to_fault_in(marks: [Mark], name: Str, id: Int) -> Bool {
+  any mark in marks {
+    mark.outcome is :serious_fault
+      and mark.section.terms.name == name
+      and mark.section.terms.cancels.has(id)
+  }
+}
+
 pub spec fn passes(marks: [Mark], id: Int) -> Bool {
   any mark in marks { mark.section.id == id and mark.outcome is :passed }
 }
@@ -118,6 +127,16 @@ pub fn Standing.after(self, id: Int, marks: [Mark], day: Date) -> Standing {
       == (is_linked_to_fault(marks, id)
         and not is_failed
         and (@is_valid_on(day) or passes(marks, id)))
+  }
+
+  // The fault that's named is one that took the pass away, and its day is this attempt's. An
+  // earlier reason only stays if no pass has been earned since.
+  claim if result is :canceled(on, name) {
+    if @is_valid_on(day) or passes(marks, id) {
+      on == day and is_linked_to_fault_in(marks, name, id)
+    } else {
+      result == self
+    }
   }
 
   if marks.any(it => it.is_result(id, :serious_fault)) { return :faulted(day) }

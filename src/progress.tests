@@ -79,6 +79,24 @@ test "a pass that had already expired isn't put down to a later serious fault" {
   })
 }
 
+test "with two serious faults, each canceled pass names the one that's linked to it" {
+  play(() => {
+    Mine { sam, ann, ann_id, .. } = open_mine()
+    assess(sam, ann_id, "1p 2p 3p 4s 5p 6s")
+    tab = ann.open_tab("/")
+    expect due(tab)
+      == ["Inspection", "Loading", "Hauling", "Reversing", "Dumping", "Emergency stop"]
+    expect reasons(tab) == [
+      "Canceled by a serious fault in Emergency stop on Mar 1",
+      "Canceled by a serious fault in Reversing on Mar 1",
+      "Canceled by a serious fault in Emergency stop on Mar 1",
+      "Serious fault on Mar 1",
+      "Canceled by a serious fault in Reversing on Mar 1",
+      "Serious fault on Mar 1",
+    ]
+  })
+}
+
 test "the slider shows the attempt that a later date would bring" {
   play(() => {
     Mine { sam, ann, ann_id, .. } = open_mine()

@@ -40,6 +40,15 @@ pub fn standing(attempts: [Attempt], id: Int) -> Standing {
     if passes(attempts[at].marks, id) and is_intact_from(attempts, at, id) { result is :passed(_) }
   }
 
+  // A reason names a linked serious fault, and its day. No pass has been earned since.
+  claim if result is :canceled(day, name) {
+    any at in 0..attempts.size {
+      attempts[at].started_on == day
+        and marking.is_linked_to_fault_in(attempts[at].marks, name, id)
+        and is_latest_pass(attempts, at, id)
+    }
+  }
+
   var so_far = Standing.untested
   for attempt in attempts { so_far = so_far.after(id, attempt.marks, attempt.started_on) }
   so_far
