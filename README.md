@@ -19,8 +19,9 @@ Open http://127.0.0.1:8081 and sign in as that training lead. Under "The test", 
 
 ## What's proved
 These hold for every change that the server can make, and are also checked as each one is saved (`State.rules` in src/state.stet). They say nothing of data that an earlier release saved.
-- A trainee qualifies only on a day when every section has a valid pass. Each of those is the latest that they earned in an attempt that hasn't been struck out, and no failure or linked serious fault in that attempt or a later one has undone it.
+- A trainee qualifies only if every section has a valid pass on the date of their qualification. Each of those is the latest that they earned in an attempt that hasn't been struck out, and no failure or linked serious fault in that attempt or a later one has undone it.
 - Saving the attempt that completes the passes qualifies them, unless it has a failure or a serious fault, in which case it never does. Otherwise only the training lead can, between attempts. A qualification keeps its date until an attempt is struck out, which always ends it, and no attempt is open meanwhile.
+- An attempt that's saved no more than 12 hours after its start is judged for qualifying on the day it was started, and the qualification has that date. One that's saved later, or that an earlier release started, is judged on the day of saving.
 - A new attempt has exactly the sections with no valid pass, and doesn't start before the earliest date that the last one set.
 - That date is the day of saving, plus the lead's own wait for the attempt's worst mark. The day of saving is today, or the attempt's first day if the calendar has been put back to before that.
 - Only the assessor who started an attempt can save it, and only once. Nobody can take it over, and only they or the training lead can abandon it.
@@ -30,7 +31,7 @@ These hold for every change that the server can make, and are also checked as ea
 
 These are proved of the functions that decide them, for calls that don't panic.
 - **Trainees see only their own.** Whatever is put in someone else's record, each of the four queries that a trainee may use gives them the same reply or refusal (src/privacy.stet). Those are listed by hand, so a new one has to be added. The proofs of the first screen and of a trainee's page begin just inside their queries, after the accounts have been looked up, and none says anything of timing, such as when an open page refreshes. The compiler also checks that only one function and the rules can look inside a record.
-- **The next attempt.** A trainee's page is sent their own standing in each section and their own earliest date (src/page_proofs.stet). A section that's been renewed isn't retested while the new pass lasts (src/record_proofs.stet).
+- **The next attempt.** A trainee's page is sent their own standing in each section, their own earliest date, and the day on which an open attempt would be judged (src/page_proofs.stet). A section that's been renewed isn't retested while the new pass lasts (src/record_proofs.stet).
 - **Who can't be assessed.** The page of an account that's found to be disabled or staff is never sent "Ready", or leave to start or confirm (src/progress.stet). Looking the account up is only tested.
 - **Canceled passes.** A pass becomes "canceled" just when a linked serious fault finds it still valid. The reason names a fault that did so, and that attempt's day (share/marking.stet and src/record.stet).
 - **Which passes will expire.** The list for a day has each pass that's valid then, under the last day on which it's accepted, soonest first, with the size of an attempt on the day after (share/outlook.stet).

@@ -49,6 +49,9 @@ pub fn days_after(day: Date, count: Int) -> Date {
 // moved the time zone west.
 pub fn saving_day(started_on: Date, today: Date) -> Date { max(started_on, today) }
 
+// An attempt that's saved within this many hours of its start is judged on the day it began.
+pub const shift_hours = 12
+
 // Where a trainee stands in one section. A pass stays `passed` when it expires, since whether it's
 // valid depends on the day that's asked about.
 pub type Standing =

@@ -22,7 +22,7 @@ pub fn qualifies_on(lines: [Line], day: Date) -> Bool {
   not lines.is_empty() and lines.all(it => it.standing.is_valid_on(day))
 }
 
-// Whether saving these marks on that day qualifies a trainee, if `lines` is where they leave them.
+// Whether these marks, judged on that day, qualify a trainee, if `lines` is where they leave them.
 // Every pass can be held despite a bad mark, if its section was removed while the attempt was open.
 pub fn attempt_qualifies(lines: [Line], marks: [Mark], day: Date) -> Bool {
   qualifies_on(lines, day) and not marks.any(it => it.outcome.is_failure_or_fault())

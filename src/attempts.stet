@@ -10,7 +10,7 @@ export mutation start(_: Staff, edit db: State, edit tx: Tx, trainee_id: Text) -
   var changed = access.record_to_change(db, tx, trainee_id)
   access.check_is_trainee(tx, trainee_id)
   sheet_id = tx.new_id()
-  changed.start(db.plan, sheet_id, tx.user_id, db.today(tx.now))
+  changed.start(db.plan, sheet_id, tx.user_id, db.today(tx.now), tx.now)
   db.put_record(trainee_id, changed)
   sheet_id
 }
@@ -55,7 +55,9 @@ export mutation save(
     access.check_is_trainee(tx, trainee_id)
   }
 
-  changed.save(db.plan, sheet.marked(entries, db.plan.waits, db.today(tx.now)))
+  today = db.today(tx.now)
+  attempt = sheet.marked(entries, db.plan.waits, today)
+  changed.save(db.plan, attempt, judged_on: sheet.judging_day(today, tx.now))
   db.put_record(trainee_id, changed)
 }
 

@@ -328,6 +328,63 @@ test "a sheet that's left overnight doesn't count a pass that has expired" with 
   })
 }
 
+// Emergency stop lasts through March 14, and Sam starts Ann's retest of Reversing at 23:00 that
+// day.
+fn start_night_shift(mine: Mine) -> Text {
+  assess(mine.sam, mine.ann_id, "1p 2p 3p 4f 5p 6p")
+  wait(24h * 13 + 14h)
+  mine.sam.send(Server.attempts.start(mine.ann_id))
+}
+
+test "a night shift qualifies on the day it began, through a restart too" with test_tabs {
+  play(() => {
+    mine = open_mine()
+    _ = start_night_shift(mine)
+    if each(false, true) {
+      kill()
+      start([])
+    }
+
+    wait(90m)
+    tab = mine.sam.open_tab("/trainees/{mine.ann_id}")
+    choose(tab, "Pass", ["Reversing"])
+    expect tab.has_text(css(".alert.warning"), "if you save it within 12 hours of its start.")
+    expect tab.texts(css(".preview p")) == ["Ann qualifies as of Sun, Mar 14."]
+    tab.click("Save the attempt")
+    expect tab.is_visible("Qualified on March 14, 2027")
+  })
+}
+
+test "the preview follows the clock past 12 hours, and the save agrees with it" with test_tabs {
+  play(() => {
+    mine = open_mine()
+    _ = start_night_shift(mine)
+    wait(11h + 59m)
+    tab = mine.sam.open_tab("/trainees/{mine.ann_id}")
+    choose(tab, "Pass", ["Reversing"])
+    expect tab.is_visible("Ann qualifies as of Sun, Mar 14.")
+
+    wait(2m)
+    expect tab.texts(css(".preview p")) == ["The next attempt can be from Mon, Mar 15, with:"]
+    expect tab.has_text(css(".alert.warning"), "any that have expired since then no longer count.")
+    tab.click("Save the attempt")
+    expect figures(tab)[..2] == ["Mon, Mar 15", "today"] and due(tab) == ["Emergency stop"]
+  })
+}
+
+test "a night shift's wait runs from the day it's saved" with test_tabs {
+  play(() => {
+    mine = open_mine()
+    _ = start_night_shift(mine)
+    wait(90m)
+    tab = mine.sam.open_tab("/trainees/{mine.ann_id}")
+    choose(tab, "Failure", ["Reversing"])
+    expect tab.texts(css(".preview p")) == ["The next attempt can be from Wed, Mar 17, with:"]
+    tab.click("Save the attempt")
+    expect figures(tab)[0] == "Wed, Mar 17" and due(tab) == ["Reversing", "Emergency stop"]
+  })
+}
+
 test "passing every section qualifies, even if the time zone has just moved west" with test_tabs {
   play(() => {
     Mine { lead, sam, ann_id, .. } = open_mine()

@@ -45,7 +45,7 @@ pub fn screen_for(user: User, db: State, now: Now, roster_ids: List<Text>?) -> H
   // The ids were read before `db`, so an invitation may have been deleted since.
   rows = ids
     .filter(id => db.names.has(id))
-    .map(id => roster_row(progress_of(user, db, today, id, :trainee)))
+    .map(id => roster_row(progress_of(user, db, today, now, id, :trainee)))
   soonest_first =
     rows.sorted_by(it => (it.first_expiry is none, it.first_expiry else today, it.name))
   Home.roster(Roster { today, section_count: db.plan.sections.size, rows: soonest_first })

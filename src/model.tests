@@ -23,7 +23,8 @@ type Step =
   | begin
   | save([Outcome; 3])
   | sit([Outcome; 3])
-  | sit_well(Few, Outcome)  // All but one section is passed.
+  | sit_well(Few, Outcome)      // All but one section is passed.
+  | pass_slowly(is_late: Bool)  // It's saved after 10 hours, or after 14.
   | abandon
   | strike
   | confirm
@@ -39,6 +40,8 @@ data Position { number: Int = 0, last_days: Map<Int, Int> = Map(), retry_on: Int
 
 data Model {
   today: Int = 1,
+  hour: Int = 9,
+  hours_open: Int = 0,  // Since the latest attempt was started.
   sections: List<Section> = [],
   next_id: Int = 1,
   waits: (Int, Int) = (2, 7),
@@ -52,7 +55,7 @@ fn Model.position(self) -> Position { @positions.last() else never }
 fn Model.last_day(self, id: Int) -> Int { @position().last_days.get(id) else 0 }
 fn Model.earliest(self) -> Int { max(@today, @position().retry_on) }
 fn Model.due(self, day: Int) -> List<Section> { @sections.filter(it => @last_day(it.id) < day) }
-fn Model.holds_all(self) -> Bool { not @sections.is_empty() and @due(@today).is_empty() }
+fn Model.holds_all(self, day: Int) -> Bool { not @sections.is_empty() and @due(day).is_empty() }
 fn Model.is_between_attempts(self) -> Bool { @sheet is none and @qualified_on is none }
 
 // Each of these returns whether it's allowed.
@@ -60,6 +63,7 @@ fn Model.begin(edit self) -> Bool {
   due = @due(@today)
   if not @is_between_attempts() or @earliest() > @today or due.is_empty() { return false }
   @sheet = (@today, due)
+  @hours_open = 0
   true
 }
 
@@ -89,7 +93,8 @@ fn Model.save(edit self, outcomes: [Outcome]) -> Bool {
   @saved_count += 1
   @positions.push(Position { number: @saved_count, last_days, retry_on: @today + days })
   @sheet = none
-  if @holds_all() and outcomes.all(it => it is :passed | :not_tested) { @qualified_on = @today }
+  day = if @hours_open <= 12 { started_on } else { @today }
+  if @holds_all(day) and outcomes.all(it => it is :passed | :not_tested) { @qualified_on = day }
   true
 }
 
@@ -101,7 +106,7 @@ fn Model.strike(edit self) -> Bool {
 }
 
 fn Model.confirm(edit self) -> Bool {
-  if not @is_between_attempts() or not @holds_all() { return false }
+  if not @is_between_attempts() or not @holds_all(@today) { return false }
   @qualified_on = @today
   true
 }
@@ -150,6 +155,13 @@ fn remove_section(mine: Mine, edit model: Model, at: Int) {
   for edit other in model.sections { other.terms.cancels.retain(it => it != id) }
 }
 
+fn pass_time(edit model: Model, hours: Int) {
+  wait(1h * hours)
+  model.today += (model.hour + hours) / 24
+  model.hour = (model.hour + hours) % 24
+  model.hours_open += hours
+}
+
 fn take_step(mine: Mine, edit model: Model, step: Step) {
   (id, count) = (mine.ann_id, model.sections.size)
   match step {
@@ -167,6 +179,11 @@ fn take_step(mine: Mine, edit model: Model, step: Step) {
         :passed
       }))
     }
+    :pass_slowly(is_late) => {
+      begin(mine, edit model)
+      pass_time(edit model, if is_late { 14 } else { 10 })
+      save(mine, edit model, [:passed, :passed, :passed])
+    }
     :abandon => {
       abandoning = Server.attempts.abandon(id, sheet_id(mine))
       expect (mine.sam.send(abandoning) succeeds) == (model.sheet.take() is not none)
@@ -177,10 +194,7 @@ fn take_step(mine: Mine, edit model: Model, step: Step) {
     }
     :confirm => expect (mine.lead.send(Server.decisions.confirm_qualification(id)) succeeds)
       == model.confirm()
-    :next_day => {
-      wait(24h)
-      model.today += 1
-    }
+    :next_day => pass_time(edit model, 24)
     :set_waits(one, other) => {
       model.waits = (min(one, other), max(one, other))
       set_waits(mine.lead, model.waits.0, model.waits.1)
@@ -229,6 +243,7 @@ test "the server agrees with a plain model, as the test and the calendar change"
       take_step(mine, edit model, step)
     }
 
+    pass_time(edit model, 10)  // In the evening, a slow attempt runs past midnight.
     var earlier = page(mine)
     for step in steps {
       take_step(mine, edit model, step)

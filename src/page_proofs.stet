@@ -13,6 +13,7 @@ spec fn is_true_of(shown: Progress, saved: Record, db: State, now: Now) -> Bool 
     and shown.lines == saved.lines(db.plan)
     and shown.earliest_date == saved.earliest_date(db.today(now))
     and shown.qualified_on == saved.qualified_on
+    and shown.open?.judged_on == saved.sheet.map(it => it.judging_day(db.today(now), now))
     and shown.waits == db.plan.waits
 }
 

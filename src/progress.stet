@@ -25,6 +25,7 @@ pub data OpenAttempt {
   sheet_id: Text?,
   assessor: Text,
   started_on: Date,
+  judged_on: Date,  // The day that qualifying would go by, if it were saved now.
   sections: List<Section>,
   may_save: Bool,
 }
@@ -67,7 +68,7 @@ pub fn page_of(
   their_account: Account,
 ) -> TraineePage {
   TraineePage {
-    progress: progress_of(user, db, db.today(now), trainee_id, their_account),
+    progress: progress_of(user, db, db.today(now), now, trainee_id, their_account),
     attempts: history.past_attempts(db.names, access.record_to_show(db, user, trainee_id)),
   }
 }
@@ -76,6 +77,7 @@ pub fn progress_of(
   user: User,
   db: State,
   today: Date,
+  now: Now,
   trainee_id: Str,
   their_account: Account,
 ) -> Progress {
@@ -99,7 +101,7 @@ pub fn progress_of(
     qualified_on: saved.qualified_on,
     lines,
     waits: db.plan.waits,
-    open: saved.sheet.map(sheet => open_attempt(user, db.names, sheet)),
+    open: saved.sheet.map(sheet => open_attempt(user, db.names, sheet, today, now)),
     may_start: stage is :ready and access.may_assess(user.id, user.role, trainee_id),
     may_confirm: stage is :holds_all and may_decide,
     strikable_number: if may_decide { saved.strikable_number() } else { none },
@@ -118,11 +120,12 @@ fn stage_of(saved: Record, lines: [Line], today: Date, their_account: Account) -
   if saved.earliest_date(today) == today { :ready } else { :waiting }
 }
 
-fn open_attempt(user: User, names: Names, sheet: Sheet) -> OpenAttempt {
+fn open_attempt(user: User, names: Names, sheet: Sheet, today: Date, now: Now) -> OpenAttempt {
   OpenAttempt {
     sheet_id: if access.may_abandon(user.id, user.role, sheet) { sheet.id } else { none },
     assessor: account.name_of(names, sheet.assessor_id),
     started_on: sheet.started_on,
+    judged_on: sheet.judging_day(today, now),
     sections: sheet.sections,
     may_save: access.may_save(user.id, sheet),
   }

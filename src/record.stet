@@ -9,7 +9,13 @@ import ../share/outlook { Line }
 import ../share/plan { Plan, Section, Waits }
 
 // An attempt that's open. It belongs to the assessor who started it.
-pub data Sheet { id: Text, assessor_id: Text, started_on: Date, sections: List<Section> }
+pub data Sheet {
+  id: Text,
+  assessor_id: Text,
+  started_on: Date,
+  sections: List<Section>,
+  started_at: Moment? = none,  // It's none if it was started by a release that kept only the day.
+}
 
 // What an assessor has entered for one of a sheet's sections.
 pub data Entry { key section_id: Int, outcome: Outcome, note: Note = "" }
@@ -104,7 +110,14 @@ pub fn Record.earliest_date(self, today: Date) -> Date {
   if latest.retry_on > today { latest.retry_on } else { today }
 }
 
-pub fn Record.start(edit self, test_plan: Plan, sheet_id: Str, assessor_id: Str, today: Date) {
+pub fn Record.start(
+  edit self,
+  test_plan: Plan,
+  sheet_id: Str,
+  assessor_id: Str,
+  today: Date,
+  now: Moment,
+) {
   // The rules would all hold if nobody could ever start, so this says exactly when they can.
   claim succeeds
     == (old @qualified_on is none
@@ -121,7 +134,7 @@ pub fn Record.start(edit self, test_plan: Plan, sheet_id: Str, assessor_id: Str,
 
   sections = @due_sections(test_plan, today)
   if sections.is_empty() { fail calls.invalid("There are no sections to test.") }
-  @sheet = Sheet { id: sheet_id, assessor_id, started_on: today, sections }
+  @sheet = Sheet { id: sheet_id, assessor_id, started_on: today, sections, started_at: now }
 }
 
 fn Record.check_is_between_attempts(self) {
@@ -161,9 +174,14 @@ pub fn Sheet.marked(self, entries: [Entry], waits: Waits, today: Date) -> Attemp
   Attempt { assessor_id: @assessor_id, started_on: @started_on, saved_on, retry_on, marks }
 }
 
-// Qualifying goes by the day that the attempt is saved and not the day that it was started, so that
-// leaving one open can't keep an old pass alive.
-pub fn Record.save(edit self, test_plan: Plan, take attempt: Attempt) {
+// The day that qualifying goes by, if this is saved now. A night shift counts for the day it began,
+// but leaving an attempt open any longer can't keep an old pass alive.
+pub fn Sheet.judging_day(self, today: Date, now: Moment) -> Date {
+  if @started_at is some(start) and now - start <= 1h * marking.shift_hours { return @started_on }
+  marking.saving_day(@started_on, today)
+}
+
+pub fn Record.save(edit self, test_plan: Plan, take attempt: Attempt, judged_on: Date) {
   require @qualified_on is none  // `State.rules` never lets a qualified trainee have a sheet.
   claim @sheet is none and @attempts.size == old @attempts.size + 1
   claim identical(@attempts[old @attempts.size], old attempt)
@@ -171,14 +189,17 @@ pub fn Record.save(edit self, test_plan: Plan, take attempt: Attempt) {
 
   // They qualify exactly when nothing went wrong, and they now hold every pass.
   spec is_clean = (old attempt).marks.all(it => it.outcome is :passed | :not_tested)
-  spec day = (old attempt).saved_on
   claim @qualified_on
-    == if is_clean and outlook.qualifies_on(@lines(test_plan), day) { some(day) } else { none }
+    == if is_clean and outlook.qualifies_on(@lines(test_plan), judged_on) {
+      some(judged_on)
+    } else {
+      none
+    }
 
   @attempts.push(attempt)
   @sheet = none
-  if outlook.attempt_qualifies(@lines(test_plan), attempt.marks, attempt.saved_on) {
-    @qualified_on = attempt.saved_on
+  if outlook.attempt_qualifies(@lines(test_plan), attempt.marks, judged_on) {
+    @qualified_on = judged_on
   }
 }
 

@@ -5,18 +5,29 @@ pub fn small_plan() -> Plan {
   Plan { sections: [inspection, loading, reversing], next_id: 4 }
 }
 
+// Starts an attempt for Sam, that long after the day began.
+pub fn begin(
+  edit record: Record,
+  day: Date,
+  test_plan: Plan = small_plan(),
+  time_of_day: Duration = 0s,
+) {
+  record.start(test_plan, "sheet", "sam", day, day.start_of_day() + time_of_day)
+}
+
 // Saves the open attempt. Its sections get these outcomes, in order.
-pub fn finish(edit record: Record, day: Date, outcomes: [Outcome]) {
+pub fn finish(edit record: Record, day: Date, outcomes: [Outcome], time_of_day: Duration = 0s) {
   sheet = copy (record.sheet else never)
   entries = List.filled_by(outcomes.size, at => {
     Entry { section_id: sheet.sections[at].id, outcome: outcomes[at], note: "Seen" }
   })
 
-  record.save(small_plan(), sheet.marked(entries, small_plan().waits, day))
+  judged_on = sheet.judging_day(day, day.start_of_day() + time_of_day)
+  record.save(small_plan(), sheet.marked(entries, small_plan().waits, day), judged_on)
 }
 
 pub fn sit(edit record: Record, day: Date, outcomes: [Outcome]) {
-  record.start(small_plan(), "sheet", "sam", day)
+  begin(edit record, day)
   finish(edit record, day, outcomes)
 }
 
@@ -39,17 +50,40 @@ test "a retest has what was failed, and then whatever goes stale" {
 test "an attempt that's left open doesn't keep an old pass alive" {
   var record = Record {}
   sit(edit record, march(1), [:passed, :passed, :failed])
-  record.start(small_plan(), "sheet", "sam", march(10))
+  begin(edit record, march(10))
   finish(edit record, march(11), [:passed])
   expect record.qualified_on is none and due(record, march(11)) == [2]
   expect due(record, march(20)) == [2, 3]
+}
+
+// Loading lasts through March 10, and the retest starts at 23:00 that day.
+pub fn on_night_shift() -> Record {
+  var record = Record {}
+  sit(edit record, march(1), [:passed, :passed, :failed])
+  begin(edit record, march(10), time_of_day: 23h)
+  record
+}
+
+test "an attempt counts for the day it began for 12 hours, and not a moment more" {
+  var in_time = on_night_shift(), late = on_night_shift()
+  finish(edit in_time, march(11), [:passed], time_of_day: each(0s, 11h))
+  finish(edit late, march(11), [:passed], time_of_day: 11h + 1ms)
+  expect in_time.qualified_on == march(10) and in_time.attempts[1].saved_on == march(11)
+  expect late.qualified_on is none
+}
+
+test "an attempt whose time of starting wasn't kept is judged on the day it's saved" {
+  var record = on_night_shift()
+  if edit record.sheet is some(sheet) { sheet.started_at = none }
+  finish(edit record, march(11), [:passed], time_of_day: 30m)
+  expect record.qualified_on is none
 }
 
 test "a renewal takes the place of an expired pass, with the length that it was earned under" {
   var record = Record {}, shorter = small_plan()
   sit(edit record, march(1), [:passed, :passed, :failed])
   shorter.sections[1].terms.pass_days = 3
-  record.start(shorter, "sheet", "sam", march(11))
+  begin(edit record, march(11), test_plan: shorter)
   finish(edit record, march(11), [:passed, :not_tested])
   expect due(record, march(13)) == [3] and due(record, march(14)) == [2, 3]
 }

@@ -13,6 +13,7 @@ pub data Change {
   user_id: Text,
   rank: Int,
   today: Date,
+  made_at: Moment,
 }
 
 pub fn Change.is_by_other_staff(self) -> Bool { roles.is_staff(@rank) and @user_id != @trainee_id }
@@ -46,10 +47,21 @@ pub fn Change.keeps_dates_in_order(self) -> Bool {
   saved.started_on <= saved.saved_on
 }
 
-// The day that a save or a qualification goes by. It's today, unless the calendar has been put back
-// to before the open attempt began.
+// The day that a save goes by. It's today, unless the calendar has been put back to before the open
+// attempt began.
 fn Change.day(self) -> Date {
   if @was.sheet is some(sheet) and sheet.started_on > @today { sheet.started_on } else { @today }
+}
+
+// The day that a qualification goes by. This doesn't call `Sheet.judging_day`, or a slip in that
+// would be in the rules too.
+fn Change.qualifying_day(self) -> Date {
+  sheet = @was.sheet else return @today
+  if sheet.started_at is some(start) and @made_at - start <= 12h {
+    sheet.started_on
+  } else {
+    @day()
+  }
 }
 
 // This doesn't call `wait_after` or `days_after`, or a slip in one would be in the rule too.
@@ -77,6 +89,7 @@ pub fn Change.starts_only_what_is_due(self, test_plan: Plan) -> Bool {
   sheet = @now.sheet else return true
   sheet.assessor_id == @user_id
     and sheet.started_on == @today
+    and sheet.started_at == @made_at
     and sheet.sections == @was.due_sections(test_plan, @today)
 }
 
@@ -88,7 +101,7 @@ pub fn Change.respects_wait(self) -> Bool {
 pub fn Change.qualifies_only_with_every_pass(self, test_plan: Plan) -> Bool {
   day = @now.qualified_on else return true
   if @was.qualified_on == day and @was.attempts == @now.attempts { return true }
-  day == @day() and outlook.qualifies_on(@now.lines(test_plan), day)
+  day == @qualifying_day() and outlook.qualifies_on(@now.lines(test_plan), day)
 }
 
 // Nobody is sent out in a truck on the strength of a drive that went wrong.
@@ -106,7 +119,8 @@ fn Change.saves_a_failure(self) -> Bool {
 pub fn Change.qualifies_by_attempt_or_lead(self, test_plan: Plan) -> Bool {
   is_qualified = @now.qualified_on is not none
   if @now.attempts.size > @was.attempts.size {
-    return @saves_a_failure() or is_qualified == outlook.qualifies_on(@now.lines(test_plan), @day())
+    return @saves_a_failure()
+      or is_qualified == outlook.qualifies_on(@now.lines(test_plan), @qualifying_day())
   }
 
   not is_qualified or @was.qualified_on is not none or (roles.is_lead(@rank) and @was.sheet is none)

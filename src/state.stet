@@ -186,6 +186,14 @@ fn all_record_changes(
     now = (new_row else return false).read(reader) else return false
     was = if old_row is some(row) { copy (row.read(reader) else return false) } else { Record {} }
     today = before.today(tx.now)
-    rule(Change { trainee_id, was, now, user_id: tx.user_id, rank: tx.role, today })
+    rule(Change {
+      trainee_id,
+      was,
+      now,
+      user_id: tx.user_id,
+      rank: tx.role,
+      today,
+      made_at: tx.now,
+    })
   })
 }

@@ -2,7 +2,7 @@
 // would notice if a rule were weakened or removed.
 import ../share/marking { Mark, Outcome, loading, march }
 import ../share/plan { Section, Terms, Waits }
-import ./record { Attempt, Strike, finish, sit, small_plan }
+import ./record { Attempt, Sheet, Strike, begin, finish, on_night_shift, sit, small_plan }
 
 // Returns whether the rules let `user_id` make this edit.
 fn is_allowed(user_id: Str, role: Int = 0, make_edit: fn(edit State)) -> Bool {
@@ -97,10 +97,12 @@ fn broken_rule(
   was: Record,
   now: Record,
   waits: Waits = Waits {},
+  time_of_day: Duration = 0s,
 ) -> Text {
   var before = State { plan: Plan { ..small_plan(), waits } }
   before.put_record("ann", was)
-  var after = copy before, tx = saved_state.fake_tx(user_id, march(day).start_of_day(), rank)
+  var after = copy before
+  var tx = saved_state.fake_tx(user_id, march(day).start_of_day() + time_of_day, rank)
   after.put_record("ann", now)
   saved_state.run_rules(before, after, edit tx)
   if tx.broken_rule is some(rule) { "{rule.text()}" } else { "" }
@@ -115,7 +117,7 @@ fn failed_once() -> Record {
 
 fn retesting(day: Int) -> Record {
   var ann = failed_once()
-  ann.start(small_plan(), "second", "sam", march(day))
+  begin(edit ann, march(day))
   ann
 }
 
@@ -189,7 +191,7 @@ test "no attempt is saved on a day before its start, even if the calendar is put
 
 test "nobody takes over an open attempt" {
   var taken = failed_once()
-  taken.start(small_plan(), "second", "lee", march(5))
+  taken.start(small_plan(), "second", "lee", march(5), march(5).start_of_day())
   expect broken_rule("lee", lead, 5, retesting(5), failed_once()) == ""
   expect broken_rule("lee", lead, 5, retesting(5), taken).contains("takes over")
   expect broken_rule("kim", assessor, 5, retesting(5), failed_once()).contains("takes over")
@@ -205,7 +207,10 @@ test "an attempt has exactly the sections with no valid pass" {
 
 test "no attempt starts before its earliest date" {
   var early = retesting(3)
-  if edit early.sheet is some(sheet) { sheet.started_on = march(2) }
+  if edit early.sheet is some(sheet) {
+    sheet = Sheet { ..sheet, started_on: march(2), started_at: march(2).start_of_day() }
+  }
+
   expect broken_rule("sam", assessor, 3, failed_once(), retesting(3)) == ""
   expect broken_rule("sam", assessor, 2, failed_once(), early).contains("earliest date")
 }
@@ -214,6 +219,22 @@ test "qualifying takes a valid pass in every section on one day" {
   expect broken_rule("sam", assessor, 10, retesting(10), retested(10, 10, :passed)) == ""
   stale = Record { ..retested(10, 11, :passed), qualified_on: march(each(10, 11)) }
   expect broken_rule("sam", assessor, 11, retesting(10), stale).contains("qualifying")
+}
+
+test "a night shift qualifies on the day it began, if it's saved within 12 hours" {
+  var qualified = on_night_shift()
+  finish(edit qualified, march(11), [:passed])
+  (open, held_back) = (on_night_shift(), Record { ..qualified, qualified_on: none })
+  expect broken_rule("sam", assessor, 11, open, qualified, time_of_day: 11h) == ""
+  expect broken_rule("sam", assessor, 11, open, held_back, time_of_day: 11h).contains("comes from")
+  expect broken_rule("sam", assessor, 11, open, qualified, time_of_day: 11h + 1ms)
+    .contains("qualifying")
+  expect broken_rule("sam", assessor, 11, open, held_back, time_of_day: 11h + 1ms) == ""
+}
+
+test "an attempt keeps the true time of its start" {
+  expect broken_rule("sam", assessor, 10, failed_once(), on_night_shift(), time_of_day: 23h) == ""
+  expect broken_rule("sam", assessor, 10, failed_once(), on_night_shift(), time_of_day: 9h) != ""
 }
 
 test "only the lead strikes an attempt out, in her own name, and its qualification goes too" {
@@ -266,7 +287,7 @@ test "a qualification lasts until an attempt is struck out" {
 
 test "a qualified trainee has no open attempt" {
   var retaking = holding_every_pass()
-  retaking.start(small_plan(), "third", "sam", march(11))
+  begin(edit retaking, march(11))
   retaking.qualified_on = march(5)
   expect broken_rule("sam", assessor, 11, retested(5, 5, :passed), retaking).contains("no open")
 }

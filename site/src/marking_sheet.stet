@@ -33,7 +33,12 @@ pub view MarkingSheet(progress: Progress, open: OpenAttempt, sheet_id: Text) {
     <div class="stack">
       if open.started_on < progress.today {
         <p class="alert warning">
-          "You started this on {words.date(open.started_on, progress.today)}. Its passes will run from that day, and any that have expired since then no longer count."
+          "You started this on {words.date(open.started_on, progress.today)}. Its passes will run from that day, and "
+          if open.judged_on == open.started_on {
+            "qualifying goes by that day too, if you save it within {marking.shift_hours} hours of its start."
+          } else {
+            "any that have expired since then no longer count."
+          }
         </p>
       }
       for at, section in open.sections {

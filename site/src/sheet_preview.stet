@@ -25,8 +25,13 @@ pub view SheetPreview(progress: Progress, open: OpenAttempt, marks: List<Mark>) 
       <p class="alert warning">
         "{progress.name} isn't a current trainee, so only a sheet with a failure or a serious fault can be saved."
       </p>
-    } else if outlook.attempt_qualifies(@after, marks, @saved_on) {
-      <p class="alert success">"{progress.name} qualifies today."</p>
+    } else if outlook.attempt_qualifies(@after, marks, open.judged_on) {
+      day = if open.judged_on < progress.today {
+        "as of {words.date(open.judged_on, progress.today)}"
+      } else {
+        "today"
+      }
+      <p class="alert success">"{progress.name} qualifies {day}."</p>
     } else if outlook.qualifies_on(@after, @saved_on) {
       <p>
         "The test has changed, and every section that remains has a valid pass. The training lead will decide whether {progress.name} qualifies."
