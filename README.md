@@ -25,6 +25,7 @@ These hold for every change that the server can make, and are also checked as ea
 - A new attempt has exactly the sections with no valid pass, and doesn't start before the earliest date that the last one set.
 - That date is the day of saving, plus the lead's own wait for the attempt's worst mark. The day of saving is today, or the attempt's first day if the calendar has been put back to before that.
 - Only the assessor who started an attempt can save it, and only once. Nobody can take it over, and only they or the training lead can abandon it.
+- An attempt stays open until it's on the record, as saved or as abandoned. An abandoned one keeps its sections, who started and who abandoned it, the two days, a reason, and its place among the saved ones. It's never changed or removed, and abandoning changes no saved attempt or qualification, and so no pass or wait.
 - A saved attempt is never changed or removed, except that the training lead can mark the latest one that counts as struck out, while none is open.
 - Only staff change a record, and never their own. Only staff change a name. Only the training lead changes that of someone who has a record, and it's never removed.
 - Only the training lead changes the test. It has up to 30 sections, each link leads to another of them, and a new section never takes an old one's id, by which it would get its passes.
@@ -35,7 +36,7 @@ These are proved of the functions that decide them, for calls that don't panic.
 - **Who can't be assessed.** The page of an account that's found to be disabled or staff is never sent "Ready", or leave to start or confirm (src/progress.stet). Looking the account up is only tested.
 - **Canceled passes.** A pass becomes "canceled" just when a linked serious fault finds it still valid. The reason names a fault that did so, and that attempt's day (share/marking.stet and src/record.stet).
 - **Which passes will expire.** The list for a day has each pass that's valid then, under the last day on which it's accepted, soonest first, with the size of an attempt on the day after (share/outlook.stet).
-- **The past.** No change to the test alters what's sent about past attempts (src/page_proofs.stet).
+- **The past.** No change to the test alters what's sent about past attempts, saved or abandoned (src/page_proofs.stet).
 - **Marking.** The marks and notes that are sent are the ones that are saved, on that trainee's record alone. A sheet's marks are accepted exactly when they cover its sections, have a result, and explain each serious fault. If they have a failure or a serious fault, the attempt's assessor isn't refused for any other reason, as long as that person is still on the staff. An unqualified trainee's record lets an attempt start whenever a section is due, none is open and the wait is over (src/attempts.stet and src/record.stet).
 
 The proofs trust Stet's libraries to store the rows, and to say who is calling and with what role.
@@ -45,9 +46,10 @@ The proofs trust Stet's libraries to store the rows, and to say who is calling a
 - That the staff's own queries and mutations refuse a trainee. One test finds and tries every export, and another compares all of a trainee's replies with and without someone else's record.
 - That the page draws what it's sent, and asks for the right day's sections and expiries. Also the marking sheet's preview, the chart, the roster and the results.
 - The reason for a retest that's a failure, the section's own serious fault or an expiry.
+- That the reason that was typed for abandoning is the one that's saved, and that an abandoned attempt is shown as it was saved, in order, and left out of the results.
 - Finding the earlier passes that a past attempt is said to have canceled.
 - That only a current trainee starts an attempt or qualifies, that an assessor can rename only an invitee, that the lead's own invitation doesn't rename a record, and that sections have different names.
-- That a valid request gets through the whole server, and that the lead's edits are saved as she entered them. src/model.tests compares the server with a plain model, through generated attempts, strikes, edits to the test and restarts.
+- That a valid request gets through the whole server, and that the lead's edits are saved as she entered them. src/model.tests compares the server with a plain model, through generated attempts, night shifts, abandonings, strikes, edits to the test and restarts.
 - Accounts and roles, and behavior through races, lost replies and crashes.
 
 ## The code

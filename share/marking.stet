@@ -45,8 +45,8 @@ pub fn days_after(day: Date, count: Int) -> Date {
   day.plus_days(count) else panic("the calendar ends in 9999")
 }
 
-// The day that an attempt counts as saved. Today can be before its start, if the lead has since
-// moved the time zone west.
+// The day that an attempt counts as saved or abandoned. Today can be before its start, if the lead
+// has since moved the time zone west.
 pub fn saving_day(started_on: Date, today: Date) -> Date { max(started_on, today) }
 
 // An attempt that's saved within this many hours of its start is judged on the day it began.

@@ -38,20 +38,26 @@ test "only staff can tell what a member's email address is" with scenarios {
 
     expect set_time_zone(bo, "UTC") fails _
     expect bo.send(Server.attempts.save("any", "any", [])) fails e and e.kind is :forbidden
+    expect bo.send(Server.attempts.abandon("any", "any", "Why")) fails e and e.kind is :forbidden
+    expect bo.send(Server.decisions.strike_out("any", 1, "Why")) fails e and e.kind is :forbidden
   })
 }
 
-test "a trainee can't tell whether another has been assessed" with scenarios {
+test "a trainee can't tell whether another has been assessed, or had an attempt abandoned"
+    with scenarios {
   set_time_limit(5m)
   two_worlds.run(play, worlds => {
     (mine, (bo, bo_id)) = (open_mine(), invited("Bo"))
     assess(mine.sam, bo_id, "1p 2p 3p 4f 5p 6p")
     _ = worlds.secretly(owner: mine.sam, outsiders: [bo, anonymous()], () => {
+      sheet_id = mine.sam.send(Server.attempts.start(mine.ann_id))
+      mine.sam.send(Server.attempts.abandon(mine.ann_id, sheet_id, "Truck broke down."))
       assess(mine.sam, mine.ann_id, "1p 2p 3p 4s 5n 6n")
       mine.sam.post_call(Server.progress.of_trainee(mine.ann_id))
     })
 
-    expect bo.send(Server.attempts.abandon(mine.ann_id, "any")) fails e and e.kind is :forbidden
+    expect bo.send(Server.attempts.abandon(mine.ann_id, "any", "Why")) fails e
+      and e.kind is :forbidden
   })
 }
 

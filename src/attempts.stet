@@ -1,7 +1,7 @@
 // Starting an attempt, and saving or abandoning it.
 import server/backend { Staff, Tx }
 import ./access
-import ./record { Entry, Record, Sheet }
+import ./record { Entry, Reason, Record, Sheet }
 import ./roles
 import ./state { State }
 
@@ -68,9 +68,16 @@ spec fn reports_a_failure(sheet: Sheet, entries: [Entry]) -> Bool {
     and entries.any(it => it.outcome is :failed | :serious_fault)
 }
 
-export mutation abandon(_: Staff, edit db: State, edit tx: Tx, trainee_id: Text, sheet_id: Text) {
+export mutation abandon(
+  _: Staff,
+  edit db: State,
+  edit tx: Tx,
+  trainee_id: Text,
+  sheet_id: Text,
+  reason: Reason,
+) {
   var changed = access.record_to_change(db, tx, trainee_id)
   access.check_may_abandon(tx, changed.open_sheet(sheet_id))
-  changed.sheet = none
+  changed.abandon(sheet_id, tx.user_id, db.today(tx.now), reason)
   db.put_record(trainee_id, changed)
 }

@@ -58,12 +58,13 @@ test "if a save and the lead's abandoning cross, one wins, and the record agrees
       were_done = tasks.map_index(2, at => if at == 0 {
         sam.send(Server.attempts.save(ann_id, sheet_id, entries("1p 2p 3p 4s 5p 6p"))) succeeds
       } else {
-        lead.send(Server.attempts.abandon(ann_id, sheet_id)) succeeds
+        lead.send(Server.attempts.abandon(ann_id, sheet_id, "Shift over")) succeeds
       })
 
       shown = ann.send(Server.progress.of_trainee(ann_id))
       expect were_done[0] != were_done[1] and shown.progress.open is none
-      expect shown.attempts.size == if were_done[0] { 1 } else { 0 }
+      expect (shown.attempts.size, shown.abandoned.size)
+        == if were_done[0] { (1, 0) } else { (0, 1) }
     })
   })
 }
@@ -73,7 +74,7 @@ test "only its assessor saves an attempt, though the lead can abandon it" {
     (Mine { lead, sam, ann, ann_id }, (kim, _)) = (open_mine(), invited("Kim", :assessor))
     sheet_id = sam.send(Server.attempts.start(ann_id))
     saving = Server.attempts.save(ann_id, sheet_id, entries("1p 2p 3p 4p 5p 6p"))
-    abandoning = Server.attempts.abandon(ann_id, sheet_id)
+    abandoning = Server.attempts.abandon(ann_id, sheet_id, "Shift over")
     expect lead.send(saving) fails e
       and e.message == "Only the assessor who started this attempt can save it."
     expect kim.send(abandoning) fails e and e.kind is :forbidden
@@ -232,7 +233,7 @@ test "an assessor who has left or been demoted loses their open attempt and the 
       and e.kind is :signed_out | :not_found
     expect kim.send(Server.attempts.save(ann_id, sheet_id, entries("1p 2p 3p 4p 5p 6p"))) fails e
       and e.kind is :signed_out | :forbidden
-    lead.send(Server.attempts.abandon(ann_id, sheet_id))
+    lead.send(Server.attempts.abandon(ann_id, sheet_id, "Kim has left."))
     assess(lead, ann_id, "1p 2p 3p 4p 5p 6p")
   })
 }
@@ -306,6 +307,7 @@ test "the slower of two assessors is told who has the attempt" with test_tabs {
 
     leads = lead.open_tab("/trainees/{ann_id}")
     leads.click("Abandon the attempt")
+    leads.type("Reason", "Sam went home.")
     leads.click("Abandon")
     expect becomes_true(10s, () => sams.is_visible("Start the attempt"))
     expect figures(sams)[2] == "6 of 6"

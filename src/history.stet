@@ -1,4 +1,4 @@
-// A trainee's saved attempts, as they're shown. None of it comes from the test as it is today.
+// A trainee's past attempts, as they're shown. None of it comes from the test as it is today.
 import time { Date }
 import ../share/marking { Mark, Outcome }
 import ./account { Names }
@@ -22,6 +22,29 @@ pub data PastAttempt {
   marks: List<PastMark>,
   canceled: List<Text>,  // The sections whose passes it canceled.
   strike: PastStrike?,
+}
+
+pub data AbandonedAttempt {
+  after_number: Int,  // The saved attempt that it came after, or 0.
+  assessor: Text,
+  started_on: Date,
+  sections: List<Text>,
+  abandoned_by: Text,
+  abandoned_on: Date,
+  reason: Text,
+}
+
+// The newest comes first.
+pub fn abandoned_attempts(names: Names, saved: Record) -> List<AbandonedAttempt> {
+  saved.abandoned.reversed().map(entry => AbandonedAttempt {
+    after_number: entry.saved_before,
+    assessor: account.name_of(names, entry.sheet.assessor_id),
+    started_on: entry.sheet.started_on,
+    sections: entry.sheet.sections.map(it => Text(it.terms.name)),
+    abandoned_by: account.name_of(names, entry.staff_id),
+    abandoned_on: entry.day,
+    reason: entry.reason,
+  })
 }
 
 // The newest comes first.

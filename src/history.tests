@@ -1,12 +1,14 @@
 // Scenes begin on Monday, March 1, 2027. setup.tests lists the test's sections.
 import calls { Edit, Seen }
-import test_tabs { css }
-import server/scenarios { TestClient, wait }
+import test_tabs { BrowserTab, css }
+import server/scenarios { TestClient, kill, start, wait }
 import ../share/plan { Terms }
 import ./attempts { Mine, assess, entries, open_mine }
 import ./main { play }
 import ./setup { section }
-import ./progress
+import ./progress { due, figures }
+import ./decisions
+import ./results
 
 with scenarios, test_tabs
 
@@ -99,5 +101,109 @@ test "a retest under a section's new name doesn't rename it in an earlier attemp
     assess(sam, ann_id, "2p 4s 5n")
     expect ann.send(Server.progress.of_trainee(ann_id)).attempts.map(it => it.canceled)
       == [["Spotting"], ["Loading"]]
+  })
+}
+
+// ## Abandoned attempts
+
+fn headings(tab: BrowserTab) -> List<Text> { tab.texts(css(".past-attempt h3")) }
+fn abandoned_text(tab: BrowserTab) -> List<Text> { tab.texts(css(".abandoned p")) }
+
+const broken_down: List<Text> = [
+  "Mar 3, 2027, started by Sam",
+  "It was to test Reversing.",
+  "Abandoned by Training lead on Mar 3, 2027: Truck broke down.",
+]
+
+// Ann failed Reversing on March 1, and Sam starts her retest on the 3rd.
+fn start_retest(mine: Mine) -> Text {
+  assess(mine.sam, mine.ann_id, "1p 2p 3p 4f 5p 6p")
+  wait(48h)
+  mine.sam.send(Server.attempts.start(mine.ann_id))
+}
+
+test "an abandoned attempt stays on the record with its reason, and counts for nothing" {
+  play(() => {
+    mine = open_mine()
+    Mine { lead, sam, ann, ann_id } = mine
+    _ = start_retest(mine)
+    results = sam.send(Server.results.by_section())
+    tab = lead.open_tab("/trainees/{ann_id}")
+    tab.click("Abandon the attempt")
+    tab.type("Reason", "  ")
+    tab.click("Abandon")
+    expect tab.is_visible("Give a reason, in up to 500 characters.")
+    expect ann.send(Server.progress.of_trainee(ann_id)).progress.stage is :being_assessed
+
+    tab.type("Reason", "Truck broke down.")
+    tab.click("Abandon")
+    for seen in [tab, sam.open_tab("/trainees/{ann_id}"), ann.open_tab("/")] {
+      expect abandoned_text(seen) == broken_down and seen.is_visible("Ready")
+      expect due(seen) == ["Reversing"] and figures(seen)[1] == "today"
+    }
+
+    expect sam.send(Server.results.by_section()) == results
+    assess(sam, ann_id, "4p")
+    expect headings(ann.open_tab("/")) == ["Attempt 2", "Abandoned attempt", "Attempt 1"]
+  })
+}
+
+test "the server itself refuses a reason that's blank or too long" {
+  play(() => {
+    mine = open_mine()
+    sheet_id = start_retest(mine)
+    for (reason, is_accepted) in [
+      ("", false),
+      (" ", false),
+      ("é".repeat(501), false),
+      ("é".repeat(500), true),
+    ] {
+      body = `{"trainee_id":"`
+        + mine.ann_id
+        + `","sheet_id":"`
+        + sheet_id
+        + `","reason":"`
+        + reason
+        + `"}`
+      expect (mine.sam.post("/_calls/attempts/abandon", body).status() < 300) == is_accepted
+    }
+  })
+}
+
+test "the attempt before an abandoned one can be struck out, which leaves that as it was" {
+  play(() => {
+    mine = open_mine()
+    Mine { lead, ann, ann_id, .. } = mine
+    lead.send(Server.attempts.abandon(ann_id, start_retest(mine), "Truck broke down."))
+    lead.send(Server.decisions.strike_out(ann_id, 1, "Wrong trainee"))
+    rename(lead, 4, "Backing up")
+    if each(false, true) {
+      kill()
+      start([])
+    }
+
+    tab = lead.open_tab("/trainees/{ann_id}")
+    expect due(tab).size == 6 and abandoned_text(tab) == broken_down
+    expect not tab.is_visible("Strike out…") and abandoned_text(ann.open_tab("/")) == broken_down
+  })
+}
+
+test "attempts that were abandoned before any was saved are shown, newest first" {
+  play(() => {
+    Mine { sam, ann, ann_id, .. } = open_mine()
+    for reason in ["Rain", "Fog"] {
+      sheet_id = sam.send(Server.attempts.start(ann_id))
+      wait(24h)
+      sam.send(Server.attempts.abandon(ann_id, sheet_id, reason))
+    }
+
+    tab = ann.open_tab("/")
+    expect tab.texts(css(".abandoned .muted, .abandoned .alert")) == [
+      "Mar 2, 2027, started by Sam", "Abandoned by Sam on Mar 3, 2027: Fog",
+      "Mar 1, 2027, started by Sam", "Abandoned by Sam on Mar 2, 2027: Rain",
+    ]
+
+    assess(sam, ann_id, "1p 2p 3p 4f 5p 6p")
+    expect headings(ann.open_tab("/")) == ["Attempt 1", "Abandoned attempt", "Abandoned attempt"]
   })
 }

@@ -1,6 +1,7 @@
 // Plays generated steps on the real server and on a plain model of NOTES.md, and compares what the
 // trainee is told after each. The model counts days of March, and calls none of the app's code.
 import calls { Edit, Seen }
+import time { Date }
 import server/scenarios { kill, start, wait }
 import ../share/marking { Outcome, march }
 import ../share/outlook
@@ -38,6 +39,9 @@ type Step =
 // What a saved attempt leaves. `last_days` has the last day of each pass, by its section's id.
 data Position { number: Int = 0, last_days: Map<Int, Int> = Map(), retry_on: Int = 1 }
 
+// An abandoned attempt.
+data Dropped { after_number: Int, started_on: Date, names: List<Text>, day: Date }
+
 data Model {
   today: Int = 1,
   hour: Int = 9,
@@ -47,6 +51,7 @@ data Model {
   waits: (Int, Int) = (2, 7),
   sheet: (Int, List<Section>)? = none,
   saved_count: Int = 0,
+  abandoned: List<Dropped> = [],
   positions: List<Position> = [Position {}],  // One more for each attempt that counts.
   qualified_on: Int? = none,
 }
@@ -95,6 +100,19 @@ fn Model.save(edit self, outcomes: [Outcome]) -> Bool {
   @sheet = none
   day = if @hours_open <= 12 { started_on } else { @today }
   if @holds_all(day) and outcomes.all(it => it is :passed | :not_tested) { @qualified_on = day }
+  true
+}
+
+fn Model.abandon(edit self) -> Bool {
+  (started_on, tested) = @sheet.take() else return false
+  names = tested.map(it => Text(it.terms.name))
+  @abandoned.push(Dropped {
+    after_number: @saved_count,
+    started_on: march(started_on),
+    names,
+    day: march(@today),
+  })
+
   true
 }
 
@@ -185,8 +203,8 @@ fn take_step(mine: Mine, edit model: Model, step: Step) {
       save(mine, edit model, [:passed, :passed, :passed])
     }
     :abandon => {
-      abandoning = Server.attempts.abandon(id, sheet_id(mine))
-      expect (mine.sam.send(abandoning) succeeds) == (model.sheet.take() is not none)
+      abandoning = Server.attempts.abandon(id, sheet_id(mine), "Rain")
+      expect (mine.sam.send(abandoning) succeeds) == model.abandon()
     }
     :strike => {
       striking = Server.decisions.strike_out(id, model.position().number, "A slip")
@@ -224,6 +242,13 @@ fn compare(shown: TraineePage, model: Model) {
     expect expiries.filter(it => it.last_day == march(day)).flat_map(it => copy it.names)
       == ending.map(it => Text(it.terms.name))
   }
+
+  expect model.abandoned.reversed() == shown.abandoned.map(it => Dropped {
+    after_number: it.after_number,
+    started_on: it.started_on,
+    names: it.sections,
+    day: it.abandoned_on,
+  })
 
   expect shown.attempts.size == model.saved_count
   expect shown.attempts.filter(it => it.strike is none).map(it => it.number).reversed()

@@ -2,8 +2,9 @@
 import server/backend { Now, User }
 import ../share/plan { Plan }
 import ./access { Account }
+import ./history { AbandonedAttempt, PastAttempt }
 import ./home
-import ./progress { Progress }
+import ./progress { Progress, TraineePage }
 import ./record { Record }
 import ./state { State }
 
@@ -36,6 +37,10 @@ pub proof fn a_first_screen_is_their_own(user: User, db: State, now: Now, saved:
   }
 }
 
+fn past_of(page: TraineePage) -> (List<PastAttempt>, List<AbandonedAttempt>) {
+  (page.attempts, page.abandoned)
+}
+
 pub fn another_test_changes_no_past_attempt(
   user: User,
   edit db: State,
@@ -46,8 +51,8 @@ pub fn another_test_changes_no_past_attempt(
 ) -> ProofOnly<Bool> fails nothing {
   claim result
 
-  before = some(progress.page_of(user, db, now, id, account).attempts) catch _ { none }
+  before = some(past_of(progress.page_of(user, db, now, id, account))) catch _ { none }
   db.plan = other_plan
-  after = some(progress.page_of(user, db, now, id, account).attempts) catch _ { none }
+  after = some(past_of(progress.page_of(user, db, now, id, account))) catch _ { none }
   proof_only(identical(before, after))
 }

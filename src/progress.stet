@@ -6,7 +6,7 @@ import ../share/outlook { Line }
 import ../share/plan { Section, Waits }
 import ./access { Account }
 import ./account { Names }
-import ./history { PastAttempt }
+import ./history { AbandonedAttempt, PastAttempt }
 import ./record { Record, Sheet }
 import ./state { State, database }
 
@@ -47,7 +47,11 @@ pub data Progress {
   strikable_number: Int?,  // The attempt that this user may strike out.
 }
 
-pub data TraineePage { progress: Progress, attempts: List<PastAttempt> }
+pub data TraineePage {
+  progress: Progress,
+  attempts: List<PastAttempt>,
+  abandoned: List<AbandonedAttempt>,
+}
 
 export query of_trainee(
   user: User,
@@ -67,9 +71,11 @@ pub fn page_of(
   trainee_id: Str,
   their_account: Account,
 ) -> TraineePage {
+  saved = access.record_to_show(db, user, trainee_id)
   TraineePage {
     progress: progress_of(user, db, db.today(now), now, trainee_id, their_account),
-    attempts: history.past_attempts(db.names, access.record_to_show(db, user, trainee_id)),
+    attempts: history.past_attempts(db.names, saved),
+    abandoned: history.abandoned_attempts(db.names, saved),
   }
 }
 

@@ -34,7 +34,22 @@ pub data Attempt {
   strike: Strike? = none,
 }
 
-pub data Record { attempts: List<Attempt> = [], sheet: Sheet? = none, qualified_on: Date? = none }
+// An attempt that was abandoned. It's kept apart from the saved ones, so it has no number, can't be
+// struck out, and counts for nothing.
+pub data Abandonment {
+  sheet: Sheet,
+  saved_before: Int,  // How many attempts had been saved by then, which places it among them.
+  staff_id: Text,
+  day: Date,
+  reason: Reason,
+}
+
+pub data Record {
+  attempts: List<Attempt> = [],
+  sheet: Sheet? = none,
+  qualified_on: Date? = none,
+  abandoned: List<Abandonment> = [],
+}
 
 // Where these attempts, oldest first, leave a trainee in the section `id`.
 pub fn standing(attempts: [Attempt], id: Int) -> Standing {
@@ -201,6 +216,22 @@ pub fn Record.save(edit self, test_plan: Plan, take attempt: Attempt, judged_on:
   if outlook.attempt_qualifies(@lines(test_plan), attempt.marks, judged_on) {
     @qualified_on = judged_on
   }
+}
+
+pub fn Record.abandon(edit self, sheet_id: Str, staff_id: Str, today: Date, reason: Reason) {
+  claim succeeds == (old @sheet is some(open) and open.id == sheet_id)
+
+  // Passes, waits and a qualification all come from the fields that this leaves alone.
+  claim if succeeds {
+    identical(self, Record { ..old self, sheet: none, abandoned: @abandoned })
+  }
+
+  claim if succeeds { @abandoned.last()?.reason == reason }
+
+  sheet = @open_sheet(sheet_id)
+  day = marking.saving_day(sheet.started_on, today)
+  @abandoned.push(Abandonment { sheet, saved_before: @attempts.size, staff_id, day, reason })
+  @sheet = none
 }
 
 fn marks_for(sections: [Section], entries: [Entry]) -> List<Mark> {

@@ -47,8 +47,8 @@ pub fn Change.keeps_dates_in_order(self) -> Bool {
   saved.started_on <= saved.saved_on
 }
 
-// The day that a save goes by. It's today, unless the calendar has been put back to before the open
-// attempt began.
+// The day that saving or abandoning goes by. It's today, unless the calendar has been put back to
+// before the open attempt began.
 fn Change.day(self) -> Date {
   if @was.sheet is some(sheet) and sheet.started_on > @today { sheet.started_on } else { @today }
 }
@@ -82,6 +82,28 @@ pub fn Change.respects_open_attempt(self) -> Bool {
   sheet = @was.sheet else return true
   if @now.sheet is some(kept) { return kept == sheet }
   sheet.assessor_id == @user_id or roles.is_lead(@rank)
+}
+
+// Nobody can see a serious fault and then leave no sign of the drive. A sheet that's closed adds
+// one entry to the record, and nothing else adds any.
+pub fn Change.accounts_for_each_attempt(self) -> Bool {
+  closed = if @was.sheet is not none and @now.sheet != @was.sheet { 1 } else { 0 }
+  @now.attempts.size + @now.abandoned.size == @was.attempts.size + @was.abandoned.size + closed
+}
+
+pub fn Change.keeps_abandoned_attempts(self) -> Bool {
+  @now.abandoned.size >= @was.abandoned.size
+    and every at in 0..@was.abandoned.size { @now.abandoned[at] == @was.abandoned[at] }
+}
+
+pub fn Change.records_abandoning_truly(self) -> Bool {
+  entry = @now.abandoned.get(@was.abandoned.size) else return true
+  @was.sheet == entry.sheet
+    and entry.saved_before == @was.attempts.size
+    and entry.staff_id == @user_id
+    and entry.day == @day()
+    and @now.attempts == @was.attempts
+    and @now.qualified_on == @was.qualified_on
 }
 
 pub fn Change.starts_only_what_is_due(self, test_plan: Plan) -> Bool {

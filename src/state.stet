@@ -170,6 +170,19 @@ pub State is saved_state.Stored {
     kept_strikes =
       tx.keeps_rule("only the latest attempt is struck out, and not while one is open", strikes)
     proved require kept_strikes
+
+    abandoned = all_record_changes(before, after, tx, it => it.keeps_abandoned_attempts())
+    kept_abandoned = tx.keeps_rule("an abandoned attempt is never changed or removed", abandoned)
+    proved require kept_abandoned
+
+    accounted = all_record_changes(before, after, tx, it => it.accounts_for_each_attempt())
+    kept_accounted = tx.keeps_rule("an attempt stays open until it's on the record", accounted)
+    proved require kept_accounted
+
+    truthful = all_record_changes(before, after, tx, it => it.records_abandoning_truly())
+    kept_truthful =
+      tx.keeps_rule("abandoning is recorded as it happened, and does no more", truthful)
+    proved require kept_truthful
   }
 }
 

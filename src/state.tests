@@ -192,9 +192,47 @@ test "no attempt is saved on a day before its start, even if the calendar is put
 test "nobody takes over an open attempt" {
   var taken = failed_once()
   taken.start(small_plan(), "second", "lee", march(5), march(5).start_of_day())
-  expect broken_rule("lee", lead, 5, retesting(5), failed_once()) == ""
+  expect broken_rule("lee", lead, 5, retesting(5), abandoned_by("lee")) == ""
   expect broken_rule("lee", lead, 5, retesting(5), taken).contains("takes over")
-  expect broken_rule("kim", assessor, 5, retesting(5), failed_once()).contains("takes over")
+  expect broken_rule("kim", assessor, 5, retesting(5), abandoned_by("kim")).contains("takes over")
+}
+
+// Ann's retest was started and abandoned on March 5.
+fn abandoned_by(staff_id: Str) -> Record {
+  var ann = retesting(5)
+  ann.abandon("sheet", staff_id, march(5), "Truck broke down.")
+  ann
+}
+
+test "an attempt stays open until it's on the record" {
+  expect broken_rule("lee", lead, 5, retesting(5), failed_once()).contains("stays open until")
+
+  still_open = Record { ..abandoned_by("lee"), sheet: retesting(5).sheet }
+  expect broken_rule("lee", lead, 5, retesting(5), still_open).contains("stays open until")
+}
+
+test "an abandoned attempt is never changed or removed" {
+  var reworded = abandoned_by("lee")
+  reworded.abandoned[0].reason = "Rain"
+  for now in [reworded, failed_once()] {
+    expect broken_rule("lee", lead, 5, abandoned_by("lee"), now)
+      .contains("abandoned attempt is never")
+  }
+}
+
+test "abandoning is recorded as it happened" {
+  var wrong = abandoned_by("sam")
+  expect broken_rule("sam", assessor, each(4, 5), retesting(5), wrong) == ""
+
+  edit entry = wrong.abandoned[0]
+  match each(0..4) {
+    0 => entry.staff_id = "lee"
+    1 => entry.day = march(6)
+    2 => entry.saved_before = 0
+    else => entry.sheet.sections = [loading]
+  }
+
+  expect broken_rule("sam", assessor, 5, retesting(5), wrong).contains("as it happened")
 }
 
 test "an attempt has exactly the sections with no valid pass" {

@@ -1,18 +1,41 @@
-// The attempts that have been saved, with each mark and the assessor's notes.
+// The attempts that have been saved, with each mark and note, and those that were abandoned.
 import locale
 import widgets/dialog
 import ../../src/decisions
-import ../../src/history { PastAttempt, PastMark }
+import ../../src/history { AbandonedAttempt, PastAttempt, PastMark }
 import ../../src/progress { Progress }
 import ./badges { CanceledIcon, OutcomeIcon }
 import ./words
 
-pub view PastAttempts(attempts: List<PastAttempt>, progress: Progress) {
-  if not attempts.is_empty() {
+pub view PastAttempts(
+  attempts: List<PastAttempt>,
+  abandoned: List<AbandonedAttempt>,
+  progress: Progress,
+) {
+  if not attempts.is_empty() or not abandoned.is_empty() {
     <section class="stack">
       <h2>"Past attempts"</h2>
-      for attempt in attempts { <AttemptCard attempt={attempt} progress={progress}/> }
+      for attempt in attempts {
+        <AbandonedCards abandoned={abandoned} after_number={attempt.number}/>
+        <AttemptCard attempt={attempt} progress={progress}/>
+      }
+      <AbandonedCards abandoned={abandoned} after_number={0}/>
     </section>
+  }
+}
+
+view AbandonedCards(abandoned: List<AbandonedAttempt>, after_number: Int) {
+  for at, attempt in abandoned.filter(it => it.after_number == after_number) key at {
+    <article class="card stack past-attempt abandoned">
+      <header class="row">
+        <h3>"Abandoned attempt"</h3>
+        <p class="muted">"{locale.date(attempt.started_on)}, started by {attempt.assessor}"</p>
+      </header>
+      <p>"It was to test {locale.list(attempt.sections)}."</p>
+      <p class="alert">
+        "Abandoned by {attempt.abandoned_by} on {locale.date(attempt.abandoned_on)}: {attempt.reason}"
+      </p>
+    </article>
   }
 }
 

@@ -24,7 +24,7 @@ pub view ProgressPage(shown: TraineePage) {
   <Heading progress={shown.progress}/>
   <AccountNotice progress={shown.progress}/>
   <Outlook progress={shown.progress}/>
-  <PastAttempts attempts={shown.attempts} progress={shown.progress}/>
+  <PastAttempts attempts={shown.attempts} abandoned={shown.abandoned} progress={shown.progress}/>
 }
 
 view Heading(progress: Progress) {
@@ -113,21 +113,27 @@ view AttemptButtons(progress: Progress) {
     </button>
   }
   if progress.open?.sheet_id is some(sheet_id) {
-    <button
-      on.click={
-        detail =
-          "Nothing will be recorded. If anything was tested, the attempt should be saved instead."
-        if await dialog.confirm(
-          "Abandon this attempt?",
-          detail,
-          accept: "Abandon",
-          is_destructive: true,
-        ) {
-          await Server.attempts.abandon(@id, sheet_id)
-        }
-      }
-    >
-      "Abandon the attempt"
-    </button>
+    <AbandonButton trainee_id={@id} sheet_id={sheet_id} key={sheet_id}/>
+  }
+}
+
+view AbandonButton(trainee_id: Text, sheet_id: Text) {
+  var is_asking = false
+
+  <button on.click={@is_asking = true}>"Abandon the attempt"</button>
+  if @is_asking {
+    <dialog.Dialog aria-label="Abandon this attempt" on.close={@is_asking = false}>
+      <form on.submit={await Server.attempts.abandon(trainee_id, sheet_id, form)}>
+        <h2>"Abandon this attempt?"</h2>
+        <p>
+          "No marks are kept, so if anything was tested, the attempt should be saved instead. It stays on the record with your name and reason, which the trainee can read, and this can't be undone."
+        </p>
+        <div><label>"Reason" <textarea name="reason" required autofocus></textarea></label></div>
+        <footer>
+          <button type="button" on.click={@is_asking = false}>"Cancel"</button>
+          <button class="danger">"Abandon"</button>
+        </footer>
+      </form>
+    </dialog.Dialog>
   }
 }
