@@ -38,6 +38,7 @@ These are proved of the functions that decide them, for calls that don't panic.
 - **Which passes will expire.** The list for a day has each pass that's valid then, under the last day on which it's accepted, soonest first, with the size of an attempt on the day after (share/outlook.stet).
 - **The past.** No change to the test alters what's sent about past attempts, saved or abandoned (src/page_proofs.stet).
 - **Marking.** The marks and notes that are sent are the ones that are saved, on that trainee's record alone. A sheet's marks are accepted exactly when they cover its sections, have a result, and explain each serious fault. If they have a failure or a serious fault, the attempt's assessor isn't refused for any other reason, as long as that person is still on the staff. An unqualified trainee's record lets an attempt start whenever a section is due, none is open and the wait is over (src/attempts.stet and src/record.stet).
+- **Accounts.** Only the training lead enables an account (src/people.stet). The compiler checks that no other code does (src/main.stet).
 
 The proofs trust Stet's libraries to store the rows, and to say who is calling and with what role.
 

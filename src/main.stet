@@ -10,6 +10,7 @@ import server/compression
 import server/config
 import server/earlier_pages
 import server/http
+import server/members
 import server/private_rows
 import server/saved_state
 import ./access
@@ -21,6 +22,9 @@ import ./state { database }
 
 // Only these can look inside a trainee's record.
 claim never uses private_rows.read_as except [access.read_record, state.State.rules]
+
+// That has its own claim about who may.
+claim never uses members.enable except [people.set_disabled]
 
 fn main() {
   system.private_file_modes()  // so that this machine's other users can't read what it saves

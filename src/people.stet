@@ -119,9 +119,12 @@ export mutation set_disabled(
   id: Text,
   is_disabled: Bool,
 ) {
+  claim before members.enable { roles.is_lead(staff.role) }
+
   if is_disabled {
     members.disable(edit tx, id, members.as_staff(staff), database)
   } else {
+    access.check_lead(staff.role, "enable an account")
     members.enable(edit tx, id, members.as_staff(staff), database)
   }
 }

@@ -62,6 +62,43 @@ test "a lead can disable another, even the first, but not themselves" with scena
   })
 }
 
+test "an assessor can disable a trainee, but only the lead enables them" with scenarios, test_tabs {
+  play(() => {
+    Mine { lead, sam, ann_id, .. } = open_mine()
+    has_record = each(true, false)
+    if has_record { assess(sam, ann_id, "1p 2p 3p 4f 5p 6p") }
+    sams = sam.open_tab("/people")
+    sams.click("Actions for ann@example.com")
+    sams.click("Disable")
+    expect sams.is_visible("Actions for ann@example.com") == has_record
+    if has_record {
+      sams.click("Actions for ann@example.com")
+      expect sams.is_visible("See their record") and not sams.is_visible("Enable")
+    }
+
+    expect sam.send(Server.people.set_disabled(ann_id, false)) fails e
+      and e.message == "Only the training lead can enable an account."
+
+    leads = lead.open_tab("/people")
+    expect leads.is_visible("Disabled")
+    leads.click("Actions for ann@example.com")
+    leads.click("Enable")
+    expect signed_in("Ann").send(Server.account.me()).name == "Ann"
+  })
+}
+
+test "inviting a disabled invitee again doesn't enable them" with scenarios {
+  play(() => {
+    Mine { lead, sam, .. } = open_mine()
+    inviting = Server.people.invite("Bo", "bo@example.com", :trainee)
+    sam.send(inviting)
+    lead.send(Server.people.set_disabled(id_of(lead, "bo"), true))
+    everyone = lead.send(Server.people.list())
+    expect sam.send(inviting) fails _
+    expect lead.send(Server.people.list()) == everyone
+  })
+}
+
 test "only the lead changes names, including her own" with scenarios, test_tabs {
   play(() => {
     Mine { lead, sam, ann_id, .. } = open_mine()

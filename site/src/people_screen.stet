@@ -79,7 +79,10 @@ view PersonMenu(person: Person, is_lead: Bool, on.rename) {
     }
   }
 
-  if not (person.may_change or is_lead) { return }
+  // An assessor can only read a disabled trainee's record, or delete their invitation.
+  has_actions = not person.is_disabled or person.has_record or person.is_invited
+
+  if not (is_lead or (person.may_change and has_actions)) { return }
 
   <Menu class="ghost icon" aria-label="Actions for {person.email}">
     view label() { <Icon name={icons.ellipsis}/> }
@@ -91,9 +94,11 @@ view PersonMenu(person: Person, is_lead: Bool, on.rename) {
       for role in Role.all.filter(it => is_lead and it != person.role) key role {
         <MenuItem on.click={give_role(role)}>"Make {role.label.lower_ascii()}"</MenuItem>
       }
-      <MenuItem on.click={await Server.people.set_disabled(person.id, not person.is_disabled)}>
-        if person.is_disabled { "Enable" } else { "Disable" }
-      </MenuItem>
+      if is_lead or not person.is_disabled {
+        <MenuItem on.click={await Server.people.set_disabled(person.id, not person.is_disabled)}>
+          if person.is_disabled { "Enable" } else { "Disable" }
+        </MenuItem>
+      }
       if person.is_invited and not person.has_record {
         <MenuItem on.click={await Server.people.withdraw(person.id)}>
           "Delete the invitation"
