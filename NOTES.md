@@ -1,7 +1,10 @@
 # Notes
 
 ## Open questions
-There are none.
+Each says what the program does today.
+
+1. **Should a disabled invitee be sent a link when their address is corrected?** They aren't, since a disabled account's link can't work, and enabling them doesn't send one either. The form says so, and staff invite them again once they're enabled. The alternative is to send a link whenever an invitee is enabled.
+2. **May an assessor delete the invitation of someone who is disabled?** Yes, if they have no record. The assessor can then invite that address again, as a new account, which comes close to enabling them. The alternative is to leave that deletion to the training lead.
 
 ## Rules that always hold
 

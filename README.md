@@ -6,13 +6,15 @@ A web app for a mine's haul truck test, which retests only what's needed. Each a
 - **Assessors** see who is ready and whose passes are running out. Starting an attempt makes it theirs, and its marking sheet shows what will follow before they save it.
 - **Trainees** see the sections in their next attempt and why, its earliest date, and which passes they'd lose by waiting.
 
-NOTES.md has the rules, and the questions that the brief left open.
+NOTES.md has the rules, and the questions that are still open.
 
 ## Starting it
 
     ADMIN_EMAIL=you@example.com ADMIN_PASSWORD=choose-a-password stet run --watch
 
 Open http://127.0.0.1:8081 and sign in as that training lead. Under "The test", add sections or start from the typical six, and set the mine's time zone. Then invite assessors and trainees under "People". With no mail settings, each invitation's link is printed. This needs Node 22.15 or later, as do the tests.
+
+If an invitation goes to the wrong address, the training lead can correct it under "People", **but only until it's accepted.** After that nobody can change the address, so if a stranger has accepted, disable that account and invite the trainee afresh, with no passes. Whoever gets the new link gets the account, so a lead could send it to herself.
 
     stet prove --thorough            # proves the claims
     stet test --thorough --scripts   # runs the tests, some of them in Chromium
@@ -38,9 +40,9 @@ These are proved of the functions that decide them, for calls that don't panic.
 - **Which passes will expire.** The list for a day has each pass that's valid then, under the last day on which it's accepted, soonest first, with the size of an attempt on the day after (share/outlook.stet).
 - **The past.** No change to the test alters what's sent about past attempts, saved or abandoned (src/page_proofs.stet).
 - **Marking.** The marks and notes that are sent are the ones that are saved, on that trainee's record alone. A sheet's marks are accepted exactly when they cover its sections, have a result, and explain each serious fault. If they have a failure or a serious fault, the attempt's assessor isn't refused for any other reason, as long as that person is still on the staff. An unqualified trainee's record lets an attempt start whenever a section is due, none is open and the wait is over (src/attempts.stet and src/record.stet).
-- **Accounts.** Only the training lead enables an account (src/people.stet). The compiler checks that no other code does (src/main.stet).
+- **Accounts.** Only the training lead enables an account or changes an address, and never the address of someone who has accepted their invitation (src/people.stet). The compiler checks that no other code does either (src/main.stet).
 
-The proofs trust Stet's libraries to store the rows, and to say who is calling and with what role.
+The proofs trust Stet's libraries to store the rows, and to say who is calling and with what role, and who has accepted an invitation.
 
 ## What's only tested
 - Working out today's date at the mine, which all of the above rely on.
@@ -51,7 +53,8 @@ The proofs trust Stet's libraries to store the rows, and to say who is calling a
 - Finding the earlier passes that a past attempt is said to have canceled.
 - That only a current trainee starts an attempt or qualifies, that an assessor can rename only an invitee, that the lead's own invitation doesn't rename a record, and that sections have different names.
 - That a valid request gets through the whole server, and that the lead's edits are saved as she entered them. src/model.tests compares the server with a plain model, through generated attempts, night shifts, abandonings, strikes, edits to the test and restarts.
-- Accounts and roles, and behavior through races, lost replies and crashes.
+- That correcting an address ends the old links, sends a new one, refuses a malformed or taken address, and leaves the rest of the account alone.
+- The rest of accounts and roles, and behavior through races, lost replies and crashes.
 
 ## The code
 share/ has the rules of marking, which both the server and the page use. src/ is the server: start at record.stet, state.stet and access.stet. site/src/ is the page. The .tests files are the tests.

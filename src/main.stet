@@ -23,8 +23,10 @@ import ./state { database }
 // Only these can look inside a trainee's record.
 claim never uses private_rows.read_as except [access.read_record, state.State.rules]
 
-// That has its own claim about who may.
+// Each of these has its own claim about who may. A member's name is their address.
 claim never uses members.enable except [people.set_disabled]
+claim never uses members.set_name except [people.readdress]
+claim never uses members.change_name
 
 fn main() {
   system.private_file_modes()  // so that this machine's other users can't read what it saves

@@ -2,8 +2,9 @@
 // leads can also demote or disable each other. Nobody can change their own, so a lead is always
 // left.
 //
-// Nothing here sets a password or an address, since whoever can do that can sign in as anyone, and
-// read what's private to them. People choose their own passwords, by a link that's mailed to them.
+// Nothing here sets a password, or the address of an account that's been accepted, since whoever
+// can do that can sign in as anyone. People choose their own passwords, by a link that's mailed to
+// them.
 import calls { Edit }
 import fields
 import unicode
@@ -86,6 +87,39 @@ fn check_is_same_person(saved_name: Str, invited_name: Str) {
       "That address was invited as {saved_name}, who has a record. Use that name to send them a new link, or another address for someone else."
     )
   }
+}
+
+// For an invitation that went to the wrong address. Like `invite`, it checks the mail settings
+// first.
+export mutation correct_address(_: Staff, id: Text, change: Edit<Text>) -> After<Correction, Text> {
+  account_mail.check_can_send()
+  After(Correction { id, change })
+}
+
+data Correction { id: Text, change: Edit<Text> }
+
+Correction is backend.Change {
+  fn save(self, _: Staff, edit _db: State, edit tx: Tx) -> Text { readdress(edit tx, @id, @change) }
+}
+
+// Changing the address ends every link to the old one, even one whose mail is still queued.
+pub fn readdress(edit tx: Tx, id: Str, change: Edit<Text>) -> Text {
+  // Nobody can take over an account that's been accepted.
+  claim before members.set_name(_, changed_id) {
+    roles.is_lead(old tx.role) and (old tx).members.get(changed_id)?.invited == true
+  }
+
+  access.check_lead(tx.role, "correct an address")
+  member = tx.members.get(id) else fail calls.not_found("That invitation has been deleted.")
+  if not member.invited {
+    fail calls.invalid("They've accepted their invitation, so their address can't be changed.")
+  }
+
+  // `as_staff` wouldn't cover someone who was invited as a training lead.
+  email = change.over(member.name)
+  members.set_name(edit tx, id, email, members.allowed_by_app(), database)
+  password_reset.queue_code(edit tx, id, database)
+  email
 }
 
 // Removes someone who hasn't accepted, which ends their link and frees their address.

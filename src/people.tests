@@ -1,9 +1,11 @@
+import tasks
 import test_tabs { css, open_tab }
-import server/scenarios { TestClient, anonymous, checkpoint }
+import server/scenarios { TestClient, anonymous, checkpoint, wait }
 import ./account { mailed_code, signed_in }
 import ./attempts { Mine, assess, open_mine }
 import ./main { play }
 import ./people
+import ./progress
 import ./reset
 import ./roles { Role }
 
@@ -170,5 +172,146 @@ test "a second invitation corrects the name of an invitee who has no record" wit
     }
 
     expect sam.send(Server.people.list()).filter(it => it.is_invited).map(it => it.name) == ["Bo"]
+  })
+}
+
+// ## A wrong address
+
+// Bo is invited at b0@example.com. This returns his id, and the code that the stranger was sent.
+fn mistyped(lead: TestClient, role: Role = :trainee) -> (Text, Text) {
+  since = checkpoint()
+  lead.send(Server.people.invite("Bo", "b0@example.com", role))
+  (id_of(lead, "b0"), mailed_code("b0", since))
+}
+
+fn correct(staff: TestClient, id: Str, from: Text = "b0@example.com", to: Text = "bo@example.com") {
+  _ = staff.send(Server.people.correct_address(id, Edit.of(from, to)))
+}
+
+fn accept(code: Str) {
+  anonymous().send(Server.reset.set_password(code, "a-password"))
+}
+
+test "the lead corrects an invitee's address, and their record goes with it"
+    with scenarios, test_tabs {
+  play(() => {
+    Mine { lead, sam, .. } = open_mine()
+    (bo_id, old_code) = mistyped(lead)
+    assess(sam, bo_id, "1p 2p 3p 4f 5p 6p")
+    expect correct(sam, bo_id) fails e
+      and e.message == "Only the training lead can correct an address."
+    sams = sam.open_tab("/people")
+    sams.click("Actions for b0@example.com")
+    expect not sams.is_visible("Correct the address…")
+    sams.close()
+
+    (tab, since) = (lead.open_tab("/people"), checkpoint())
+    tab.click("Actions for b0@example.com")
+    tab.click("Correct the address…")
+    tab.type("Email for Bo", "ann@example.com")
+    tab.click("Save")
+    expect tab.has_text(css("dialog"), "already has an account")
+    tab.type("Email for Bo", "bo@example.com")
+    tab.click("Save")
+    expect tab.is_visible("The address has been corrected.")
+    expect accept(old_code) fails _
+
+    accept(mailed_code("bo", since))
+    shown = signed_in("bo").send(Server.progress.of_trainee(bo_id)).progress
+    expect shown.name == "Bo" and shown.lines.count(it => it.standing is :passed(_)) == 5
+    expect correct(lead, bo_id, from: "bo@example.com", to: "b0@example.com") fails e
+      and e.message == "They've accepted their invitation, so their address can't be changed."
+
+    tab.reload()
+    tab.click("Actions for bo@example.com")
+    expect not tab.is_visible("Correct the address…")
+  })
+}
+
+test "an address that's malformed or someone else's is refused, and nothing changes"
+    with scenarios {
+  play(() => {
+    Mine { lead, .. } = open_mine()
+    lead.send(Server.people.invite("Cy", "cy@example.com", :trainee))
+    (bo_id, old_code) = mistyped(lead)
+    everyone = lead.send(Server.people.list())
+    for email in [
+      "", "bo", "bo@", "b o@example.com", "ann@example.com", "ANN@example.com", "cy@example.com",
+    ] {
+      expect correct(lead, bo_id, to: email) fails e and e.kind is :invalid
+    }
+
+    expect correct(lead, "nobody") fails e and e.kind is :not_found
+    expect lead.send(Server.people.list()) == everyone
+    expect accept(old_code) succeeds
+  })
+}
+
+test "after a correction, only the new address can ask for a link" with scenarios {
+  play(() => {
+    lead = signed_in("admin")
+    (bo_id, _) = mistyped(lead)
+    wait(1h)
+    asked = checkpoint()
+    anonymous().send(Server.reset.send_link("b0@example.com"))
+    reset_code = mailed_code("b0", asked)
+    correct(lead, bo_id)
+    expect accept(reset_code) fails _
+
+    wait(1h)
+    since = checkpoint()
+    for email in ["b0@example.com", "bo@example.com"] {
+      anonymous().send(Server.reset.send_link(email))
+    }
+
+    wait(1h - 1m)
+    expect since.outgoing_calls("MAIL b0@example.com").is_empty()
+    expect accept(mailed_code("bo", since)) succeeds
+  })
+}
+
+test "a correction keeps an invitee's role, even a lead's, and keeps them disabled" with scenarios {
+  play(() => {
+    (lead, role) = (signed_in("admin"), each(Role.trainee, :assessor, :lead))
+    (bo_id, old_code) = mistyped(lead, role: role)
+    is_disabled = each(false, true)
+    if is_disabled { lead.send(Server.people.set_disabled(bo_id, true)) }
+    (everyone, since) = (lead.send(Server.people.list()), checkpoint())
+    correct(lead, bo_id)
+    expect lead.send(Server.people.list()) == everyone.map(it => if it.id == bo_id {
+      Person { ..it, email: "bo@example.com" }
+    } else {
+      it
+    })
+
+    if is_disabled {
+      wait(1m)
+      expect since.outgoing_calls("MAIL").is_empty()
+      lead.send(Server.people.set_disabled(bo_id, false))
+      lead.send(Server.people.invite("Bo", "bo@example.com", role))
+    }
+
+    expect accept(old_code) fails _
+    accept(mailed_code("bo", since))
+    expect signed_in("bo").send(Server.account.me()).role == role and id_of(lead, "bo") == bo_id
+  })
+}
+
+test "if a correction and the stranger's accepting cross, only one of them happens" with scenarios {
+  play(() => {
+    lead = signed_in("admin")
+    (bo_id, old_code) = mistyped(lead)
+    simulate(only: [], () => {
+      were_done = tasks.map_index(2, at => if at == 0 {
+        correct(lead, bo_id) succeeds
+      } else {
+        accept(old_code) succeeds
+      })
+
+      bo = lead.send(Server.people.list()).first_where(it => it.id == bo_id) else never
+      expect were_done[0] != were_done[1]
+      expect (bo.email, bo.is_invited)
+        == if were_done[0] { ("bo@example.com", true) } else { ("b0@example.com", false) }
+    })
   })
 }

@@ -1,4 +1,4 @@
-// The forms for inviting someone and for correcting a name.
+// The forms for inviting someone and for correcting a name or an address.
 import editing { Draft }
 import widgets/dialog
 import widgets/toasts
@@ -51,6 +51,43 @@ pub view RenameDialog(person: Person, on.close) {
     >
       <h2>"Rename"</h2>
       <Field label="Name for {person.email}" value={edit @draft} required autofocus/>
+      <footer>
+        <button type="button" on.click={on.close()}>"Cancel"</button>
+        <button class="primary">"Save"</button>
+      </footer>
+    </form>
+  </dialog.Dialog>
+}
+
+pub view AddressDialog(person: Person, on.close) {
+  var draft = Draft.of(person.email)
+
+  <dialog.Dialog aria-label="Correct the address" on.close={on.close()}>
+    <form
+      edits={edit @draft}
+      key={person.id}
+      on.submit={
+        await Server.people.correct_address(person.id, form)
+        toasts.show("The address has been corrected.", kind: :success)
+        on.close()
+      }
+    >
+      <h2>"Correct the address"</h2>
+      <Field
+        label="Email for {person.name}"
+        type="email"
+        value={edit @draft}
+        required
+        autocomplete="off"
+        autofocus
+      />
+      <p class="muted">
+        if person.is_disabled {
+          "The account stays disabled, so no link is sent. To send one, enable it and invite them again."
+        } else {
+          "Every link to the old address stops working, and a new one goes to this address."
+        }
+      </p>
       <footer>
         <button type="button" on.click={on.close()}>"Cancel"</button>
         <button class="primary">"Save"</button>

@@ -8,12 +8,13 @@ import ../../src/account
 import ../../src/people { Person }
 import ../../src/roles { Role }
 import ./layout { Shell }
-import ./people_forms { InviteDialog, RenameDialog }
+import ./people_forms { AddressDialog, InviteDialog, RenameDialog }
 
 view PeopleScreen(edit inviting: Bool = false) at "/people" in Shell {
   live everyone = await Server.people.list()
   live me = await Server.account.me()
   var renaming_id: Text? = none
+  var correcting_id: Text? = none
   live columns = [
     data_table.column("name", "Name"),
     data_table.column("email", "Email"),
@@ -46,6 +47,7 @@ view PeopleScreen(edit inviting: Bool = false) at "/people" in Shell {
           person={person}
           is_lead={@me.is_lead}
           on.rename={@renaming_id = person.id}
+          on.correct={@correcting_id = person.id}
         />
       }
     }
@@ -55,6 +57,9 @@ view PeopleScreen(edit inviting: Bool = false) at "/people" in Shell {
   }
   if @everyone.first_where(it => @renaming_id == it.id) is some(person) {
     <RenameDialog person={person} on.close={@renaming_id = none}/>
+  }
+  if @everyone.first_where(it => @correcting_id == it.id) is some(person) {
+    <AddressDialog person={person} on.close={@correcting_id = none}/>
   }
 }
 
@@ -68,7 +73,7 @@ view AccountStatus(person: Person) {
   }
 }
 
-view PersonMenu(person: Person, is_lead: Bool, on.rename) {
+view PersonMenu(person: Person, is_lead: Bool, on.rename, on.correct) {
   // Staff can read every record, so a slip of the hand shouldn't make someone staff.
   action give_role(role: Role) {
     skip if running
@@ -90,6 +95,9 @@ view PersonMenu(person: Person, is_lead: Bool, on.rename) {
       <MenuLink href="/trainees/{person.id}">"See their record"</MenuLink>
     }
     if is_lead { <MenuItem on.click={on.rename()}>"Rename…"</MenuItem> }
+    if is_lead and person.is_invited {
+      <MenuItem on.click={on.correct()}>"Correct the address…"</MenuItem>
+    }
     if person.may_change {
       for role in Role.all.filter(it => is_lead and it != person.role) key role {
         <MenuItem on.click={give_role(role)}>"Make {role.label.lower_ascii()}"</MenuItem>
