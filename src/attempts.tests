@@ -426,6 +426,24 @@ test "the sheet names each section's links, and looks ahead to the end of the wa
   })
 }
 
+test "a disabled trainee's sheet says which marks can still be saved" with test_tabs {
+  play(() => {
+    Mine { lead, sam, ann_id, .. } = open_mine()
+    assess(sam, ann_id, "1p 2p 3p 4n 5p 6p")
+    _ = sam.send(Server.attempts.start(ann_id))
+    lead.send(Server.people.set_disabled(ann_id, true))
+    tab = sam.open_tab("/trainees/{ann_id}")
+    choose(tab, "Pass", ["Reversing"])
+    expect tab.texts(css(".preview p")) == [
+      "Ann isn't a current trainee, so only a sheet with a failure or a serious fault can be saved.",
+    ]
+
+    choose(tab, "Failure", ["Reversing"])
+    tab.click("Save the attempt")
+    expect tab.texts(css(".past-attempt h3")) == ["Attempt 2", "Attempt 1"]
+  })
+}
+
 test "the sheet looks ahead by the lead's own waits" with test_tabs {
   play(() => {
     Mine { lead, sam, ann_id, .. } = open_mine()

@@ -195,6 +195,11 @@ test "the page of someone who is disabled, or now staff, says so and offers no s
     tab = sam.open_tab("/trainees/{ann_id}")
     expect not tab.is_visible("Start the attempt") and not tab.has_text(css("main"), "Ready")
     expect tab.has_text(css("main"), "This account is disabled")
+    expect tab.is_visible("Not in training") and not tab.is_visible("Next attempt")
+    expect reasons(tab) == [
+      "Valid through Thu, Apr 29", "Valid through Tue, Mar 30", "Valid through Wed, Apr 14",
+      "Failed on Mar 1", "Valid through Tue, Mar 30", "Valid through Sun, Mar 14",
+    ]
 
     lead.send(Server.people.set_disabled(ann_id, false))
     expect becomes_true(5s, () => tab.is_visible("Ready") and tab.is_visible("Start the attempt"))
