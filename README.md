@@ -35,14 +35,14 @@ These hold for every change that the server can make, and are also checked as ea
 These are proved of the functions that decide them, for calls that don't panic.
 - **Trainees see only their own.** Whatever is put in someone else's record, each of the four queries that a trainee may use gives them the same reply or refusal (src/privacy.stet). Those are listed by hand, so a new one has to be added. The proofs of the first screen and of a trainee's page begin just inside their queries, after the accounts have been looked up, and none says anything of timing, such as when an open page refreshes. The compiler also checks that only one function and the rules can look inside a record.
 - **The next attempt.** A trainee's page is sent their own standing in each section, their own earliest date, and the day on which an open attempt would be judged (src/page_proofs.stet). A section that's been renewed isn't retested while the new pass lasts (src/record_proofs.stet).
-- **Who can't be assessed.** The page of an account that's found to be disabled or staff is never sent "Ready", or leave to start or confirm (src/progress.stet). Looking the account up is only tested.
+- **Who can't be assessed.** Once an account is found to be disabled or staff, its page is never told that they're ready, or to offer starting or confirming (src/progress.stet). Looking the account up is only tested, and so is that a current trainee's page does offer those.
 - **Canceled passes.** A pass becomes "canceled" just when a linked serious fault finds it still valid. The reason names a fault that did so, and that attempt's day (share/marking.stet and src/record.stet).
 - **Which passes will expire.** The list for a day has each pass that's valid then, under the last day on which it's accepted, soonest first, with the size of an attempt on the day after (share/outlook.stet).
 - **The past.** No change to the test alters what's sent about past attempts, saved or abandoned (src/page_proofs.stet).
 - **Marking.** The marks and notes that are sent are the ones that are saved, on that trainee's record alone. A sheet's marks are accepted exactly when they cover its sections, have a result, and explain each serious fault. If they have a failure or a serious fault, the attempt's assessor isn't refused for any other reason, as long as that person is still on the staff. An unqualified trainee's record lets an attempt start whenever a section is due, none is open and the wait is over (src/attempts.stet and src/record.stet).
 - **Accounts.** Only the training lead enables an account or changes an address, and never the address of someone who has accepted their invitation (src/people.stet). The compiler checks that no other code does either (src/main.stet).
 
-The proofs trust Stet's libraries to store the rows, and to say who is calling and with what role, and who has accepted an invitation.
+The proofs trust Stet's libraries to store the rows, and to say who is calling, with what role, and who has accepted an invitation.
 
 ## What's only tested
 - Working out today's date at the mine, which all of the above rely on.

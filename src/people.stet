@@ -115,8 +115,9 @@ pub fn readdress(edit tx: Tx, id: Str, change: Edit<Text>) -> Text {
     fail calls.invalid("They've accepted their invitation, so their address can't be changed.")
   }
 
-  // `as_staff` wouldn't cover someone who was invited as a training lead.
   email = change.over(member.name)
+
+  // `as_staff` wouldn't cover someone who was invited as a training lead.
   members.set_name(edit tx, id, email, members.allowed_by_app(), database)
   password_reset.queue_code(edit tx, id, database)
   email

@@ -183,6 +183,10 @@ test "a trainee can't open someone else's page" {
     (Mine { ann_id, .. }, (bo, _)) = (open_mine(), invited("Bo"))
     expect bo.send(Server.progress.of_trainee(each(ann_id, "nobody"))) fails e
       and e.kind is :not_found
+
+    // Nor can they tell which ids are in use.
+    replies = [ann_id, "nobody"].map(id => bo.post_call(Server.progress.of_trainee(id)).body)
+    expect replies[0] == replies[1]
   })
 }
 
