@@ -3,18 +3,19 @@
 ## Open questions
 Each says what the program does today.
 
-1. **Should a disabled invitee be sent a link when their address is corrected?** They aren't, since a disabled account's link can't work, and enabling them doesn't send one either. The form says so, and staff invite them again once they're enabled. The alternative is to send a link whenever an invitee is enabled.
-2. **May an assessor delete the invitation of someone who is disabled?** Yes, if they have no record. The assessor can then invite that address again, as a new account, which comes close to enabling them. The alternative is to leave that deletion to the training lead.
+1. **May a fault be reported on a member of staff who was never a trainee?** Yes. Nothing says who used to be one, and a trainee can be made staff before their first attempt. The alternative is to refuse a report on staff who have no record.
+2. **Does "Qualification withdrawn" stay if the attempt that it rested on is struck out?** Yes, until they qualify again or the reports against it are struck out too, since they may have been driving on it. The alternative is to drop it with the attempt.
+3. **Which date holds if the lead confirms a new qualification, and then strikes out the report that withdrew the old one?** The old one's, as if the report hadn't been made. This can only come up if she has removed the reported sections from the test. The alternative is to keep the newer date.
 
 ## Rules that always hold
 
 | Who | May see | May do |
 |-|-|-|
 | Trainee | The test, and their own record | Change their password |
-| Assessor | The test, every trainee's record, the results by section, and the list of people | Start, save and abandon their own attempts. Invite and disable trainees |
-| Training lead | The same | All that an assessor may. Change the test, give roles, change names, enable an account, correct an invitee's address, abandon anyone's open attempt, strike out a saved one, and confirm a qualification |
+| Assessor | The test, every trainee's record, the results by section, and the list of people | Start, save and abandon their own attempts. Report a serious fault. Invite and disable trainees |
+| Training lead | The same | All that an assessor may. Change the test, give roles, change names, enable an account, correct an invitee's address, abandon anyone's open attempt, strike out a saved one or a report, and confirm a qualification |
 
-- A trainee sees only their own record, and can't tell what's in anyone else's.
+- A trainee sees only their own record, reports included, and can't tell what's in anyone else's.
 - Only the training lead changes the test.
 - An attempt has exactly the sections that have no valid pass on the day it's started: those that were never passed, were failed, have expired or were canceled.
 - No attempt starts before the trainee's earliest date, which comes from the lead's waits.
@@ -22,22 +23,26 @@ Each says what the program does today.
 - A serious fault cancels the passes in the sections that it's linked to, even those from the same attempt.
 - The reason for a retest names a serious fault that really canceled that pass.
 - A trainee qualifies only when every section has a valid pass on the date of their qualification. Nobody qualifies on a test that has no sections.
-- A qualification comes from saving an attempt that has no failure or serious fault, or from the lead's confirmation. Only striking out an attempt takes it away.
+- A qualification comes from saving an attempt that has no failure or serious fault, or from the lead's confirmation. Only striking out an attempt, or a report of a serious fault, takes it away.
+- While a report stands, no earlier qualification is in force, and no pass from an attempt that was started before it counts in its section or the linked ones.
+- An attempt qualifies nobody if a report that was made while it was open still stands when it's saved.
+- Saving an attempt never shortens a report's wait.
+- A report is never changed or removed. Only the training lead can strike one out, and it then stays on the record with her reason. That gives no new qualification.
 - A trainee has one open attempt at most. Only the assessor who started it can save it, and it's saved once.
 - Every attempt that's started is open, or on the record for good as saved or abandoned. Those that were abandoned before reasons were asked for left no trace.
 - Nobody changes, removes or strikes out an abandoned attempt. It changes no pass, wait or qualification.
 - No attempt is saved or abandoned on a day before its start.
-- A failure or a serious fault can be saved whatever has become of the trainee's account.
-- Nobody assesses themselves.
+- A failure or a serious fault can be saved, and a serious fault reported, whatever has become of the trainee's account.
+- Nobody assesses or reports on themselves.
 - Only the training lead changes the name on a record.
 - Only the training lead enables a disabled account.
 - Only the training lead corrects an address, and nobody can once its invitation has been accepted.
 - A saved attempt is never changed or removed. The training lead can strike one out, and it then stays on the record with her reason.
-- A change to the test doesn't alter how a past attempt reads, and a new section never gets a removed one's passes.
+- A change to the test doesn't alter how a past attempt or a report reads, or what either canceled, and a new section never gets a removed one's passes.
 
 ## Other rules that a user would notice
-- People join by invitation only. A trainee can be assessed before they accept. Until then, inviting them again sends a new link, and replaces their name. Once an attempt has been started for them, an invitation under a different name is refused.
-- An invitee's address is corrected under "People", whether or not they have a record. Every link to the old address stops working at once, and a new one goes to the new address. Their name, role and record stay, and so does being disabled. An address that's malformed or someone else's is refused.
+- People join by invitation only. A trainee can be assessed before they accept. Until then, inviting them again sends a new link, and replaces their name. Once they have a record, which begins with a started attempt or a report, an invitation under a different name is refused.
+- An invitee's address is corrected under "People", whether or not they have a record. Every link to the old address stops working at once, and a new one goes to the new address. Their name, role and record stay, and so does being disabled. A disabled invitee is sent no link, so staff invite them again once they're enabled. An address that's malformed or someone else's is refused.
 - Days begin and end in the mine's time zone, which the training lead sets. It's UTC until she does. Moving it west can put today back a day. An attempt that was started on the later date then counts as saved or abandoned on that date too.
 - A test has up to 30 sections, with different names. A pass lasts from 1 to 730 days, and a wait from 0 to 90. The wait after a serious fault is never the shorter one.
 - The day of a pass counts toward its length, so a 30-day pass from March 1 is valid through March 30.
@@ -50,9 +55,18 @@ Each says what the program does today.
 - An assessor may mark a section "Not tested", as when an attempt is stopped. It stays in the next attempt. At least one section needs a result, and a serious fault needs a note.
 - An attempt's passes run from the day it was started. If it's saved no more than 12 hours after its start, it's judged for qualifying on that day too, and the qualification has that date. Otherwise it's judged on the day it's saved, as is one that was already open when this rule came in. The marking sheet's preview does the same.
 - A past attempt names each section as it stood then. An earlier pass that it canceled has the name under which that section was last marked.
-- Abandoning an attempt needs a reason, of up to 500 characters and not blank. The record keeps its sections, who started it and on what day, and who abandoned it, on what day and why. That's shown in order among the past attempts. It has no number, isn't counted in the results, and doesn't keep the lead from striking out the latest saved attempt.
-- Only the latest attempt that still counts can be struck out, and not while another is open. That undoes its passes, its cancellations, its wait and any qualification.
+- Abandoning an attempt needs a reason, of up to 500 characters and not blank. The record keeps its sections, who started it and on what day, and who abandoned it, on what day and why. That's shown in order among the past attempts. It has no number, isn't counted in the results, and doesn't keep the lead from striking out the latest saved attempt or a report. The device of whoever abandons it drops its unsaved marks.
+- Only the latest attempt that still counts can be struck out, and not while another is open. That undoes its passes, its cancellations, its wait and any qualification. Reports don't prevent it, and are left standing.
+- Staff can report a serious fault in any section of the test at any time, with a note of up to 500 characters that isn't blank. The form first shows what the trainee will lose, and leaves a half-filled sheet as it was.
+- A report is dated today and counts at once. It takes the passes in its section, and in those that it's linked to at that moment, with the same reasons as a marked serious fault. The earliest date becomes today plus the wait after a serious fault, unless it's already later.
+- An attempt that's open at a report keeps its sections and its assessor. Its passes in the reported and linked sections are canceled too, and its preview says so. Abandoning it leaves the report standing.
+- A report withdraws a qualification, and the driver qualifies again by the usual rules, so expired passes are retested too. Until then, their page and the roster say "Qualification withdrawn" beside their status, and the roster can be narrowed to those people. The withdrawn qualification stays on the record, with both dates.
+- A report is shown among the past attempts, after those that were started before it. It has no number, and gives its section, day, author and note, and what it took away. That includes a pass that it cancels later, in an attempt that was open or because an earlier report has been struck out.
+- The results count the standing reports in each section, apart from the marks and pass rates.
+- A report can't be struck out while an attempt that was started after it is open or still counts. Once it is, passes and the earliest date are as if it hadn't been made. A qualification returns with its old date, whatever has become of the test, unless another report stands against it or an attempt that it rested on has been struck out.
+- If striking out a report leaves someone with every pass and no qualification, the training lead can confirm one. The page of someone with a struck-out report doesn't put that down to a change in the test.
 - Removing a section qualifies nobody by itself. If it leaves someone with every pass, the training lead confirms their qualification, which she can do while those passes are valid. That's also so if they fail the removed section in an attempt that was already open.
 - Once a trainee is disabled or made staff, their open attempt can be saved only if it has a failure or a serious fault. Any other stays open, to be abandoned, or saved when they're a current trainee again.
 - The page of someone who is disabled or now staff says so, and offers neither starting nor confirming. It still shows a qualification or an open attempt. Otherwise it says "Not in training", and shows where they stand in each section in place of a next attempt.
-- A disabled trainee is left off the roster, and can't start an attempt or qualify. Their record is kept, and opens from "People". An invitation can't be deleted once an attempt has been started for that person.
+- A disabled trainee is left off the roster, and can't start an attempt or qualify. Their record is kept, and opens from "People". An invitation can't be deleted once that person has a record. Until then an assessor can delete it, even if they're disabled.
+- The roster names each section beside its icon. A trainee's name stays in view as their marking sheet scrolls, and a date isn't split across lines.
