@@ -29,6 +29,10 @@ pub fn Pass.is_valid_on(self, day: Date) -> Bool {
   first <= day.day_number() <= first + @days - 1
 }
 
+pub fn Pass.has_expired_by(self, day: Date) -> Bool {
+  day.day_number() - @earned_on.day_number() >= @days
+}
+
 pub fn Pass.last_day(self) -> Date {
   // The date that a trainee is told is the very last on which the pass is accepted.
   claim @is_valid_on(result)
@@ -159,6 +163,25 @@ pub fn Standing.after(self, id: Int, marks: [Mark], day: Date) -> Standing {
 
 pub fn fault_canceling(marks: [Mark], id: Int) -> Mark? {
   marks.first_where(it => it.outcome is :serious_fault and it.section.terms.cancels.has(id))
+}
+
+// A serious fault that was reported by itself. Like a mark, it keeps its section as it stood.
+pub data Fault { section: Section, day: Date }
+
+pub spec fn reaches(fault: Fault, id: Int) -> Bool {
+  fault.section.id == id or fault.section.terms.cancels.has(id)
+}
+
+// Where they stand in the section `id` after a reported fault. This cancels a pass that isn't valid
+// yet too, as one can be if the lead has moved the time zone west.
+pub fn Standing.after_fault(self, id: Int, fault: Fault) -> Standing {
+  if fault.section.id == id { return :faulted(fault.day) }
+  if not fault.section.terms.cancels.has(id) { return self }
+  match self {
+    :passed(pass) if pass.has_expired_by(fault.day) => :lapsed(pass)
+    :passed(_) => :canceled(fault.day, fault.section.terms.name)
+    else => self
+  }
 }
 
 pub fn Outcome.is_failure_or_fault(self) -> Bool { self is :failed | :serious_fault }

@@ -1,6 +1,6 @@
 // What a trainee's standing in each section means for the days ahead.
 import time { Date }
-import ./marking { Mark, Pass, Standing, days_after, is_linked_to_fault, passes }
+import ./marking { Fault, Mark, Pass, Standing, days_after, is_linked_to_fault, passes }
 import ./plan { Section }
 
 // One section of the test, and where a trainee stands in it.
@@ -24,8 +24,11 @@ pub fn qualifies_on(lines: [Line], day: Date) -> Bool {
 
 // Whether these marks, judged on that day, qualify a trainee, if `lines` is where they leave them.
 // Every pass can be held despite a bad mark, if its section was removed while the attempt was open.
-pub fn attempt_qualifies(lines: [Line], marks: [Mark], day: Date) -> Bool {
-  qualifies_on(lines, day) and not marks.any(it => it.outcome.is_failure_or_fault())
+// `reported` has the faults that were reported meanwhile.
+pub fn attempt_qualifies(lines: [Line], marks: [Mark], reported: [Fault], day: Date) -> Bool {
+  qualifies_on(lines, day)
+    and reported.is_empty()
+    and not marks.any(it => it.outcome.is_failure_or_fault())
 }
 
 pub fn after_attempt(lines: [Line], marks: [Mark], day: Date) -> List<Line> {

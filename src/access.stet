@@ -74,7 +74,10 @@ pub fn record_to_change(db: State, tx: Tx, trainee_id: Str) -> Record {
   claim succeeds == (roles.is_staff(tx.role) and trainee_id != tx.user_id)
   claim if succeeds { db.holds(trainee_id, result) }
 
-  if trainee_id == tx.user_id { fail calls.forbidden("You can't assess yourself.") }
+  if trainee_id == tx.user_id {
+    fail calls.forbidden("You can't assess or report on yourself.")
+  }
+
   read_record(db, tx.user_id, tx.role, trainee_id)
 }
 

@@ -8,9 +8,10 @@ import ./attempts { assess, open_mine }
 import ./main { play }
 import ./people { invited }
 import ./record { Entry }
-import ./setup { lead_with_test, section, set_time_zone }
+import ./setup { lead_with_test, section, set_time_zone, set_waits }
 import ./progress
 import ./decisions
+import ./reports
 
 // This fails if a user can see or change what's another's, or use what's only for staff. It finds
 // each export by itself. What's meant for everyone is listed as shared.
@@ -40,10 +41,11 @@ test "only staff can tell what a member's email address is" with scenarios {
     expect bo.send(Server.attempts.save("any", "any", [])) fails e and e.kind is :forbidden
     expect bo.send(Server.attempts.abandon("any", "any", "Why")) fails e and e.kind is :forbidden
     expect bo.send(Server.decisions.strike_out("any", 1, "Why")) fails e and e.kind is :forbidden
+    expect bo.send(Server.reports.add("any", 1, "Why")) fails e and e.kind is :forbidden
   })
 }
 
-test "a trainee can't tell whether another has been assessed, or had an attempt abandoned"
+test "a trainee can't tell whether another has been assessed, reported, or had an attempt abandoned"
     with scenarios {
   set_time_limit(5m)
   two_worlds.run(play, worlds => {
@@ -53,17 +55,19 @@ test "a trainee can't tell whether another has been assessed, or had an attempt 
       sheet_id = mine.sam.send(Server.attempts.start(mine.ann_id))
       mine.sam.send(Server.attempts.abandon(mine.ann_id, sheet_id, "Truck broke down."))
       assess(mine.sam, mine.ann_id, "1p 2p 3p 4s 5n 6n")
+      mine.sam.send(Server.reports.add(mine.ann_id, 3, "Ran the ramp in neutral."))
       mine.sam.post_call(Server.progress.of_trainee(mine.ann_id))
     })
 
     expect bo.send(Server.attempts.abandon(mine.ann_id, "any", "Why")) fails e
       and e.kind is :forbidden
+    expect bo.send(Server.reports.add(mine.ann_id, 3, "Why")) fails e and e.kind is :forbidden
   })
 }
 
 fn play_with_test(scene: fn()) {
   play(() => {
-    _ = lead_with_test()
+    set_waits(lead_with_test(), 0, 0)  // Otherwise a report would keep any attempt from starting.
     scene()
   })
 }
@@ -74,7 +78,7 @@ const only_for_leads = """
   /_calls/people/list /_calls/people/invite /_calls/people/withdraw /_calls/people/set_disabled
   /_calls/setup/current /_calls/setup/time_zones
   /_calls/attempts/start /_calls/attempts/save /_calls/attempts/abandon /_calls/progress/*
-  /_calls/home/* /_calls/results/*
+  /_calls/home/* /_calls/results/* /_calls/reports/add
   """
 
 // This is called for each of two users, on one server. If the test can't make an export work, it
@@ -92,6 +96,7 @@ fn set_up_users(name: Str) -> Customer {
       "/_calls/people/*",
       "/_calls/attempts/*",
       "/_calls/decisions/*",
+      "/_calls/reports/*",
       "/_calls/results/*",
       "/_calls/setup/* except /_calls/setup/current",
     ],

@@ -2,6 +2,7 @@
 import time { Date }
 import server/backend { Now, User }
 import server/http
+import ../share/marking { Fault }
 import ../share/outlook { Line }
 import ../share/plan { Section, Waits }
 import ./access { Account }
@@ -27,6 +28,7 @@ pub data OpenAttempt {
   started_on: Date,
   judged_on: Date,  // The day that qualifying would go by, if it were saved now.
   sections: List<Section>,
+  reported: List<Fault>,  // The faults that have been reported since it was started.
   may_save: Bool,
 }
 
@@ -107,7 +109,7 @@ pub fn progress_of(
     qualified_on: saved.qualified_on,
     lines,
     waits: db.plan.waits,
-    open: saved.sheet.map(sheet => open_attempt(user, db.names, sheet, today, now)),
+    open: saved.sheet.map(sheet => open_attempt(user, db.names, saved, sheet, today, now)),
     may_start: stage is :ready and access.may_assess(user.id, user.role, trainee_id),
     may_confirm: stage is :holds_all and may_decide,
     strikable_number: if may_decide { saved.strikable_number() } else { none },
@@ -126,13 +128,21 @@ fn stage_of(saved: Record, lines: [Line], today: Date, their_account: Account) -
   if saved.earliest_date(today) == today { :ready } else { :waiting }
 }
 
-fn open_attempt(user: User, names: Names, sheet: Sheet, today: Date, now: Now) -> OpenAttempt {
+fn open_attempt(
+  user: User,
+  names: Names,
+  saved: Record,
+  sheet: Sheet,
+  today: Date,
+  now: Now,
+) -> OpenAttempt {
   OpenAttempt {
     sheet_id: if access.may_abandon(user.id, user.role, sheet) { sheet.id } else { none },
     assessor: account.name_of(names, sheet.assessor_id),
     started_on: sheet.started_on,
     judged_on: sheet.judging_day(today, now),
     sections: sheet.sections,
+    reported: saved.faults_since(sheet.reports_before),
     may_save: access.may_save(user.id, sheet),
   }
 }

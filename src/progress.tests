@@ -16,7 +16,7 @@ with scenarios, test_tabs
 
 pub fn figures(tab: BrowserTab) -> List<Text> { tab.texts(css(".figures dd")) }
 pub fn due(tab: BrowserTab) -> List<Text> { tab.texts(css(".due strong")) }
-fn reasons(tab: BrowserTab) -> List<Text> { tab.texts(css(".due small")) }
+pub fn reasons(tab: BrowserTab) -> List<Text> { tab.texts(css(".due small")) }
 
 test "a first attempt has every section, and can be today" {
   play(() => {

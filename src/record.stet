@@ -1,10 +1,10 @@
 // One trainee's record, and each way that it can change. Passes aren't saved, but are worked out
-// from the attempts, so the two can't disagree.
-part record_proofs
+// from the attempts and reports, so they can't disagree.
+part record_proofs, record_reports
 
 import calls
 import time { Date }
-import ../share/marking { Mark, Note, Outcome, Standing, days_after, earns, passes, undoes }
+import ../share/marking { Fault, Mark, Note, Outcome, Standing, days_after, earns, passes, undoes }
 import ../share/outlook { Line }
 import ../share/plan { Plan, Section, Waits }
 
@@ -15,6 +15,7 @@ pub data Sheet {
   started_on: Date,
   sections: List<Section>,
   started_at: Moment? = none,  // It's none if it was started by a release that kept only the day.
+  reports_before: Size = 0,    // How many reports had been made when it was started.
 }
 
 // What an assessor has entered for one of a sheet's sections.
@@ -32,7 +33,11 @@ pub data Attempt {
   retry_on: Date,  // The earliest date for the next attempt.
   marks: List<Mark>,
   strike: Strike? = none,
+  reports_before: Size = 0,  // How many reports had been made when it was started.
+  reports_during: Size = 0,  // How many more were made while it was open.
 }
+
+pub fn Attempt.reports_at_save(self) -> Int { @reports_before + @reports_during }
 
 // An attempt that was abandoned. It's kept apart from the saved ones, so it has no number, can't be
 // struck out, and counts for nothing.
@@ -49,16 +54,19 @@ pub data Record {
   sheet: Sheet? = none,
   qualified_on: Date? = none,
   abandoned: List<Abandonment> = [],
+  reports: List<Report> = [],
 }
 
-// Where these attempts, oldest first, leave a trainee in the section `id`.
-pub fn standing(attempts: [Attempt], id: Int) -> Standing {
+// Where these attempts and reports, oldest first, leave a trainee in the section `id`.
+pub fn standing(attempts: [Attempt], reports: [Report], id: Int) -> Standing {
   // The pass is the latest that was earned, and nothing in that attempt or since has undone it.
-  claim if result is :passed(pass) { is_earned(attempts, id, pass) }
+  claim if result is :passed(pass) { is_earned(attempts, reports, id, pass) }
 
   // Nobody loses a pass that nothing has undone.
   claim every at in 0..attempts.size {
-    if passes(attempts[at].marks, id) and is_intact_from(attempts, at, id) { result is :passed(_) }
+    if passes(attempts[at].marks, id) and is_intact_from(attempts, reports, at, id) {
+      result is :passed(_)
+    }
   }
 
   // A reason names a linked serious fault, and its day. No pass has been earned since.
@@ -68,17 +76,26 @@ pub fn standing(attempts: [Attempt], id: Int) -> Standing {
         and marking.is_linked_to_fault_in(attempts[at].marks, name, id)
         and is_latest_pass(attempts, at, id)
     }
+      or any at in 0..reports.size {
+        is_to_blame(reports[at], day, name, id) and cancels_latest_pass(attempts, at, id)
+      }
   }
 
-  var so_far = Standing.untested
-  for attempt in attempts { so_far = so_far.after(id, attempt.marks, attempt.started_on) }
-  so_far
+  // A report that's made during an attempt is applied twice: at once, and to that attempt's passes.
+  var so_far = Standing.untested, since: Size = 0
+  for attempt in attempts {
+    so_far = after_reports(so_far, reports, since, attempt.reports_at_save(), id)
+    so_far = so_far.after(id, attempt.marks, attempt.started_on)
+    since = attempt.reports_before
+  }
+
+  after_reports(so_far, reports, since, reports.size, id)
 }
 
-spec fn is_earned(attempts: [Attempt], id: Int, pass: marking.Pass) -> Bool {
+spec fn is_earned(attempts: [Attempt], reports: [Report], id: Int, pass: marking.Pass) -> Bool {
   any at in 0..attempts.size {
     earns(attempts[at].marks, attempts[at].started_on, id, pass)
-      and is_intact_from(attempts, at, id)
+      and is_intact_from(attempts, reports, at, id)
       and is_latest_pass(attempts, at, id)
   }
 }
@@ -87,31 +104,43 @@ spec fn is_latest_pass(attempts: [Attempt], from: Int, id: Int) -> Bool {
   every at in 0..attempts.size { at <= from or not passes(attempts[at].marks, id) }
 }
 
-spec fn is_intact_from(attempts: [Attempt], from: Int, id: Int) -> Bool {
-  every at in 0..attempts.size { at < from or not undoes(attempts[at].marks, id) }
+// Whether the report at that position came after the start of the latest attempt with a pass.
+spec fn cancels_latest_pass(attempts: [Attempt], report_at: Int, id: Int) -> Bool {
+  any at in 0..attempts.size {
+    attempts[at].reports_before <= report_at and is_latest_pass(attempts, at, id)
+  }
+}
+
+spec fn is_intact_from(attempts: [Attempt], reports: [Report], from: Int, id: Int) -> Bool {
+  every at in 0..attempts.size {
+    at < from
+      or (not undoes(attempts[at].marks, id)
+        and not is_reported(reports, attempts[at].reports_before, reports.size, id))
+  }
 }
 
 // The attempts that haven't been struck out.
 pub fn counted(attempts: [Attempt]) -> List<Attempt> { attempts.filter(it => it.strike is none) }
 
 pub fn Record.lines(self, test_plan: Plan) -> List<Line> {
-  lines_after(@attempts, test_plan.sections)
+  lines_after(@attempts, @reports, test_plan.sections)
 }
 
-fn lines_after(attempts: [Attempt], sections: [Section]) -> List<Line> {
+fn lines_after(attempts: [Attempt], reports: [Report], sections: [Section]) -> List<Line> {
   that_count = counted(attempts)
-  sections.map(section => Line { section, standing: standing(that_count, section.id) })
+  sections.map(section => Line { section, standing: standing(that_count, reports, section.id) })
 }
 
 // The sections whose passes the attempt at that position canceled, each as it stood when it was
-// last marked. This goes by the attempts alone, since the test may have changed since.
+// last marked. This goes by the record alone, since the test may have changed since.
 pub fn Record.canceled_in(self, at: Size) -> List<Section> {
   var marked = Map<Int, Section>()
   for attempt in @attempts[..at + 1] {
     for mark in attempt.marks { marked[mark.section.id] = mark.section }
   }
 
-  lines_before = lines_after(@attempts[..at], marked.values())
+  reported = @reports[..@attempts[at].reports_at_save()]
+  lines_before = lines_after(@attempts[..at], reported, marked.values())
   outlook.canceled_by(lines_before, @attempts[at].marks, @attempts[at].started_on)
 }
 
@@ -121,8 +150,12 @@ pub fn Record.due_sections(self, test_plan: Plan, day: Date) -> List<Section> {
 
 // The first day, from today on, on which an attempt may start.
 pub fn Record.earliest_date(self, today: Date) -> Date {
-  latest = @attempts.last_where(it => it.strike is none) else return today
-  if latest.retry_on > today { latest.retry_on } else { today }
+  var earliest = max(today, @attempts.last_where(it => it.strike is none)?.retry_on else today)
+  for report in @reports {
+    if report.strike is none and report.retry_on > earliest { earliest = report.retry_on }
+  }
+
+  earliest
 }
 
 pub fn Record.start(
@@ -149,7 +182,14 @@ pub fn Record.start(
 
   sections = @due_sections(test_plan, today)
   if sections.is_empty() { fail calls.invalid("There are no sections to test.") }
-  @sheet = Sheet { id: sheet_id, assessor_id, started_on: today, sections, started_at: now }
+  @sheet = Sheet {
+    id: sheet_id,
+    assessor_id,
+    started_on: today,
+    sections,
+    started_at: now,
+    reports_before: @reports.size,
+  }
 }
 
 fn Record.check_is_between_attempts(self) {
@@ -179,6 +219,7 @@ pub fn Sheet.marked(self, entries: [Entry], waits: Waits, today: Date) -> Attemp
   claim if succeeds {
     result.assessor_id == @assessor_id
       and result.started_on == @started_on
+      and result.reports_before == @reports_before
       and result.marks.map(mark => mark.section) == @sections
       and result.retry_on == days_after(result.saved_on, marking.wait_after(result.marks, waits))
   }
@@ -186,7 +227,14 @@ pub fn Sheet.marked(self, entries: [Entry], waits: Waits, today: Date) -> Attemp
   marks = marks_for(@sections, entries)
   saved_on = marking.saving_day(@started_on, today)
   retry_on = days_after(saved_on, marking.wait_after(marks, waits))
-  Attempt { assessor_id: @assessor_id, started_on: @started_on, saved_on, retry_on, marks }
+  Attempt {
+    assessor_id: @assessor_id,
+    started_on: @started_on,
+    saved_on,
+    retry_on,
+    marks,
+    reports_before: @reports_before,
+  }
 }
 
 // The day that qualifying goes by, if this is saved now. A night shift counts for the day it began,
@@ -199,11 +247,18 @@ pub fn Sheet.judging_day(self, today: Date, now: Moment) -> Date {
 pub fn Record.save(edit self, test_plan: Plan, take attempt: Attempt, judged_on: Date) {
   require @qualified_on is none  // `State.rules` never lets a qualified trainee have a sheet.
   claim @sheet is none and @attempts.size == old @attempts.size + 1
-  claim identical(@attempts[old @attempts.size], old attempt)
+  claim identical(@reports, old @reports)
+  claim @attempts.last() is some(saved)
+    and identical(saved, Attempt { ..old attempt, reports_during: saved.reports_during })
+    and saved.reports_at_save() == @reports.size
   claim every at in 0..old @attempts.size { identical(@attempts[at], (old @attempts)[at]) }
 
   // They qualify exactly when nothing went wrong, and they now hold every pass.
   spec is_clean = (old attempt).marks.all(it => it.outcome is :passed | :not_tested)
+    and every at, report in old @reports {
+      at < (old attempt).reports_before or report.strike is not none
+    }
+
   claim @qualified_on
     == if is_clean and outlook.qualifies_on(@lines(test_plan), judged_on) {
       some(judged_on)
@@ -211,9 +266,11 @@ pub fn Record.save(edit self, test_plan: Plan, take attempt: Attempt, judged_on:
       none
     }
 
+  attempt.reports_during = @reports.size - attempt.reports_before
   @attempts.push(attempt)
   @sheet = none
-  if outlook.attempt_qualifies(@lines(test_plan), attempt.marks, judged_on) {
+  faults = @faults_since(attempt.reports_before)
+  if outlook.attempt_qualifies(@lines(test_plan), attempt.marks, faults, judged_on) {
     @qualified_on = judged_on
   }
 }
@@ -259,7 +316,11 @@ fn marks_for(sections: [Section], entries: [Entry]) -> List<Mark> {
 // The number of the only attempt that can be struck out. Each attempt's sections came from those
 // before it, so an earlier one can't go while a later one counts or is open.
 pub fn Record.strikable_number(self) -> Int? {
-  if @sheet is not none { return none }
+  if @sheet is none { @latest_number() } else { none }
+}
+
+// The number of the latest attempt that counts.
+fn Record.latest_number(self) -> Int? {
   (try @attempts.find_last_where(it => it.strike is none)) + 1
 }
 

@@ -9,8 +9,8 @@ spec fn not_struck(saved: Record) -> [Attempt] { saved.attempts.filter(it => it.
 pub proof fn nobody_qualifies_unproven(saved: Record, test_plan: Plan, day: Date) {
   claim if outlook.qualifies_on(saved.lines(test_plan), day) {
     test_plan.sections.size > 0 and every section in test_plan.sections {
-      standing(not_struck(saved), section.id) is :passed(pass)
-        and is_earned(not_struck(saved), section.id, pass)
+      standing(not_struck(saved), saved.reports, section.id) is :passed(pass)
+        and is_earned(not_struck(saved), saved.reports, section.id, pass)
         and 0 <= day.day_number() - pass.earned_on.day_number() < pass.days
     }
   }
@@ -19,11 +19,12 @@ pub proof fn nobody_qualifies_unproven(saved: Record, test_plan: Plan, day: Date
 pub proof fn only_what_is_needed_is_retested(saved: Record, test_plan: Plan, day: Date) {
   spec due = saved.due_sections(test_plan, day)
   claim every section in due {
-    test_plan.sections.has(section) and not standing(not_struck(saved), section.id).is_valid_on(day)
+    test_plan.sections.has(section)
+      and not standing(not_struck(saved), saved.reports, section.id).is_valid_on(day)
   }
 
   claim every section in test_plan.sections {
-    due.has(section) or standing(not_struck(saved), section.id).is_valid_on(day)
+    due.has(section) or standing(not_struck(saved), saved.reports, section.id).is_valid_on(day)
   }
 }
 
@@ -40,7 +41,7 @@ pub proof fn a_renewed_pass_is_not_retested(saved: Record, test_plan: Plan, id: 
     if passes(attempt.marks, id)
         and is_fresh
         and is_latest_pass(attempts, at, id)
-        and is_intact_from(attempts, at, id) {
+        and is_intact_from(attempts, saved.reports, at, id) {
       every section in saved.due_sections(test_plan, day) { section.id != id }
     }
   }
@@ -50,21 +51,30 @@ pub proof fn a_renewed_pass_is_not_retested(saved: Record, test_plan: Plan, id: 
 pub proof fn each_section_has_its_own_standing(saved: Record, test_plan: Plan) {
   claim saved.lines(test_plan) == test_plan.sections.map(section => Line {
     section,
-    standing: standing(not_struck(saved), section.id),
+    standing: standing(not_struck(saved), saved.reports, section.id),
   })
 }
 
-pub proof fn the_latest_attempt_sets_the_earliest_date(saved: Record, today: Date) {
+// The earliest date is today, unless the latest attempt or a report that stands has set a later
+// one.
+pub proof fn the_longest_wait_sets_the_earliest_date(saved: Record, today: Date) {
   spec earliest = saved.earliest_date(today)
-  claim if saved.attempts.all(it => it.strike is not none) { earliest == today }
+  claim earliest >= today
+  claim every report in saved.reports { report.strike is not none or earliest >= report.retry_on }
   claim every at, attempt in saved.attempts {
-    is_last = every later in at + 1..saved.attempts.size {
-      saved.attempts[later].strike is not none
-    }
+    not is_latest_to_count(saved.attempts, at) or earliest >= attempt.retry_on
+  }
 
-    if attempt.strike is none and is_last {
-      earliest == if attempt.retry_on > today { attempt.retry_on } else { today }
+  claim earliest == today
+    or (any report in saved.reports { report.strike is none and earliest == report.retry_on })
+    or any at, attempt in saved.attempts {
+      is_latest_to_count(saved.attempts, at) and earliest == attempt.retry_on
     }
+}
+
+spec fn is_latest_to_count(attempts: [Attempt], at: Int) -> Bool {
+  every other in 0..attempts.size {
+    other < at or (attempts[other].strike is none) == (other == at)
   }
 }
 

@@ -2,7 +2,7 @@
 import time { Date }
 import ../share/outlook
 import ../share/plan { Plan, Waits }
-import ./record { Attempt, Record }
+import ./record { Attempt, Record, Report, Withdrawal }
 import ./roles
 
 // A record before and after a change, and who made that and when.
@@ -38,6 +38,8 @@ pub fn Change.saves_only_own_attempt(self) -> Bool {
     and sheet.assessor_id == @user_id
     and saved.assessor_id == @user_id
     and saved.started_on == sheet.started_on
+    and saved.reports_before == sheet.reports_before
+    and saved.reports_before + saved.reports_during == @now.reports.size
     and saved.marks.map(mark => mark.section) == sheet.sections
 }
 
@@ -112,6 +114,7 @@ pub fn Change.starts_only_what_is_due(self, test_plan: Plan) -> Bool {
   sheet.assessor_id == @user_id
     and sheet.started_on == @today
     and sheet.started_at == @made_at
+    and sheet.reports_before == @was.reports.size
     and sheet.sections == @was.due_sections(test_plan, @today)
 }
 
@@ -131,9 +134,11 @@ pub fn Change.qualifies_by_no_failed_attempt(self) -> Bool {
   @now.qualified_on is none or not @saves_a_failure()
 }
 
+// A fault that was reported while the attempt was open counts as one of its own.
 fn Change.saves_a_failure(self) -> Bool {
   saved = @now.attempts.get(@was.attempts.size) else return false
   saved.marks.any(it => it.outcome is :failed | :serious_fault)
+    or any at, report in @now.reports { at >= saved.reports_before and report.strike is none }
 }
 
 // Saving a clean attempt that completes the passes has to qualify them. The only other way is the
@@ -148,8 +153,10 @@ pub fn Change.qualifies_by_attempt_or_lead(self, test_plan: Plan) -> Bool {
   not is_qualified or @was.qualified_on is not none or (roles.is_lead(@rank) and @was.sheet is none)
 }
 
-// A qualification keeps its date until an attempt is struck out, which always ends it.
+// A qualification keeps its date until an attempt is struck out or a fault is reported, which
+// always ends it.
 pub fn Change.keeps_qualification(self) -> Bool {
+  if @now.reports.size > @was.reports.size { return @now.qualified_on is none }
   if any at in 0..@now.attempts.size { @strikes_out(at) } { return @now.qualified_on is none }
   @was.qualified_on is none or @now.qualified_on == @was.qualified_on
 }
@@ -172,4 +179,43 @@ pub fn Change.strikes_only_the_latest(self) -> Bool {
 
 fn Change.strikes_out(self, at: Int) -> Bool {
   @was.attempts.get(at)?.strike is none and @now.attempts.get(at)?.strike is not none
+}
+
+// ## Reports
+
+pub fn Change.keeps_reports(self) -> Bool {
+  @now.reports.size >= @was.reports.size
+    and every at in 0..@was.reports.size { @now.reports[at] == @was.reports[at] }
+}
+
+// A report goes by the test as it stands, and leaves every attempt as it was, even an open one.
+pub fn Change.records_report_truly(self, test_plan: Plan) -> Bool {
+  report = @now.reports.get(@was.reports.size) else return true
+  @now.reports.size - 1 == @was.reports.size
+    and report.staff_id == @user_id
+    and report.strike is none
+    and report.fault.day == @today
+    and test_plan.sections.has(report.fault.section)
+    and time.days_between(@today, report.retry_on) == test_plan.waits.after_serious_fault
+    and @withdraws_truly(report.against)
+    and @now.attempts == @was.attempts
+    and @now.sheet == @was.sheet
+}
+
+// A qualification that's withdrawn goes on the record, and none goes there that wasn't held.
+fn Change.withdraws_truly(self, against: Withdrawal?) -> Bool {
+  if @was.qualified_on is none {
+    return against is none or @was.reports.any(it => it.against == against)
+  }
+
+  against is some(withdrawal)
+    and withdrawal.qualified_on == @was.qualified_on
+    and withdrawal.withdrawn_on == @today
+    and withdrawal.reports_before == @was.reports.size
+    and @rests_on_latest_attempt(withdrawal)
+}
+
+fn Change.rests_on_latest_attempt(self, withdrawal: Withdrawal) -> Bool {
+  @was.attempts.find_last_where(it => it.strike is none) is some(at)
+    and withdrawal.attempt_number == at + 1
 }

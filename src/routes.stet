@@ -8,6 +8,7 @@ import ./decisions
 import ./home
 import ./people
 import ./progress
+import ./reports
 import ./reset
 import ./results
 import ./setup
@@ -28,6 +29,7 @@ pub fn add(edit router: backend.Router) {
   home.add_routes(edit router)
   people.add_routes(edit router)
   progress.add_routes(edit router)
+  reports.add_routes(edit router)
   reset.add_routes(edit router)
   results.add_routes(edit router)
   setup.add_routes(edit router)

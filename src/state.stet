@@ -159,7 +159,10 @@ pub State is saved_state.Stored {
     proved require kept_granting
 
     lasting = all_record_changes(before, after, tx, it => it.keeps_qualification())
-    kept_lasting = tx.keeps_rule("a qualification lasts until an attempt is struck out", lasting)
+    kept_lasting = tx.keeps_rule(
+      "a qualification lasts until an attempt is struck out or a fault is reported",
+      lasting,
+    )
     proved require kept_lasting
 
     finished = all_record_changes(before, after, tx, it => it.leaves_the_qualified_alone())
@@ -183,6 +186,14 @@ pub State is saved_state.Stored {
     kept_truthful =
       tx.keeps_rule("abandoning is recorded as it happened, and does no more", truthful)
     proved require kept_truthful
+
+    reports = all_record_changes(before, after, tx, it => it.keeps_reports())
+    kept_reports = tx.keeps_rule("a report is never changed or removed", reports)
+    proved require kept_reports
+
+    reporting = all_record_changes(before, after, tx, it => it.records_report_truly(before.plan))
+    kept_reporting = tx.keeps_rule("a report is recorded as it was made", reporting)
+    proved require kept_reporting
   }
 }
 

@@ -2,7 +2,9 @@
 // would notice if a rule were weakened or removed.
 import ../share/marking { Mark, Outcome, loading, march }
 import ../share/plan { Section, Terms, Waits }
-import ./record { Attempt, Sheet, Strike, begin, finish, on_night_shift, sit, small_plan }
+import ./record {
+  Attempt, Sheet, Strike, Withdrawal, begin, finish, on_night_shift, sit, small_plan,
+}
 
 // Returns whether the rules let `user_id` make this edit.
 fn is_allowed(user_id: Str, role: Int = 0, make_edit: fn(edit State)) -> Bool {
@@ -364,4 +366,78 @@ test "striking out an attempt ends a qualification, even if every pass is still 
   confirmed.attempts.push(Attempt { ..confirmed.attempts[1], marks: [] })
   renewed = Record { ..struck_out(confirmed, [3]), qualified_on: march(6) }
   expect broken_rule("lee", lead, 6, confirmed, renewed).contains("lasts until")
+}
+
+// ## Reports
+
+// Kim reports a fault in Loading on March 6.
+fn reported(saved: Record) -> Record {
+  var ann = copy saved
+  ann.report(small_plan(), 2, "kim", march(6), "Left the cab.")
+  ann
+}
+
+test "a report is never changed or removed" {
+  was = reported(failed_once())
+  var reworded = copy was
+  reworded.reports[0].note = "Nothing much"
+  for now in [reworded, failed_once()] {
+    expect broken_rule("lee", lead, 6, was, now).contains("a report is never")
+  }
+}
+
+test "a report is recorded as it was made, with the qualification that it withdraws" {
+  qualified = retested(5, 5, :passed)
+  var wrong = reported(qualified)
+  expect broken_rule("kim", assessor, 6, qualified, wrong) == ""
+
+  edit report = wrong.reports[0]
+  withdrawal = copy (report.against else never)
+  match each(0..10) {
+    0 => report.staff_id = "sam"
+    1 => report.fault.day = march(5)
+    2 => report.fault.section.terms.cancels = []
+    3 => report.retry_on = march(12)
+    4 => report.strike = Strike { lead_id: "kim", day: march(6), reason: "A slip" }
+    5 => report.against = none
+    6 => report.against = Withdrawal { ..withdrawal, qualified_on: march(1) }
+    7 => report.against = Withdrawal { ..withdrawal, withdrawn_on: march(5) }
+    8 => report.against = Withdrawal { ..withdrawal, attempt_number: 1 }
+    else => report.against = Withdrawal { ..withdrawal, reports_before: 1 }
+  }
+
+  expect broken_rule("kim", assessor, 6, qualified, wrong).contains("as it was made")
+}
+
+test "a report ends a qualification, and can't make one up" {
+  qualified = retested(5, 5, :passed)
+  kept = Record { ..reported(qualified), qualified_on: march(5) }
+  expect broken_rule("kim", assessor, 6, qualified, kept).contains("a fault is reported")
+  expect broken_rule("kim", assessor, 6, holding_every_pass(), reported(qualified))
+    .contains("as it was made")
+}
+
+test "an attempt can't pass itself off as started after a report" {
+  open = reported(retesting(6))
+  var saved = copy open, ahead = retesting(6)
+  finish(edit saved, march(6), [:passed])
+  expect broken_rule("sam", assessor, 6, open, saved) == ""
+
+  saved.attempts[1] = Attempt { ..saved.attempts[1], reports_before: each(0, 1), reports_during: 0 }
+  expect broken_rule("sam", assessor, 6, open, saved).contains("saved once")
+
+  if edit ahead.sheet is some(sheet) { sheet.reports_before = 1 }
+  expect broken_rule("sam", assessor, 6, failed_once(), ahead).contains("exactly the sections")
+}
+
+test "an attempt with a report qualifies nobody, even if it leaves every pass" {
+  var with_parking = small_plan(), open = retesting(6)
+  with_parking.sections.push(Section { id: 4, terms: Terms { name: "Parking" } })
+  open.report(with_parking, 4, "kim", march(6), "Rolled away.")
+  var saved = copy open
+  finish(edit saved, march(6), [:passed])
+  expect saved.qualified_on is none and broken_rule("sam", assessor, 6, open, saved) == ""
+
+  saved.qualified_on = march(6)
+  expect broken_rule("sam", assessor, 6, open, saved).contains("qualifies nobody")
 }

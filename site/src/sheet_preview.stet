@@ -25,7 +25,7 @@ pub view SheetPreview(progress: Progress, open: OpenAttempt, marks: List<Mark>) 
       <p class="alert warning">
         "{progress.name} isn't a current trainee, so only a sheet with a failure or a serious fault can be saved."
       </p>
-    } else if outlook.attempt_qualifies(@after, marks, open.judged_on) {
+    } else if outlook.attempt_qualifies(@after, marks, open.reported, open.judged_on) {
       day = if open.judged_on < progress.today {
         "as of {words.date(open.judged_on, progress.today)}"
       } else {

@@ -1,0 +1,98 @@
+// Serious faults that are reported by themselves, whenever they happen. Each attempt keeps how many
+// reports came before it, since dates can't put the events of one day in order.
+part of record
+
+pub type FaultNote = Text
+  where not it.is_blank() and it.char_count() <= 500, "Say what happened, in up to 500 characters."
+
+// A qualification that a report has withdrawn.
+pub data Withdrawal {
+  qualified_on: Date,
+  withdrawn_on: Date,
+  // The latest attempt that it rested on, which is the first to be struck out.
+  attempt_number: Int,
+  reports_before: Int,  // Every report after these stands against it.
+}
+
+pub data Report {
+  fault: Fault,
+  staff_id: Text,
+  note: FaultNote,
+  retry_on: Date,        // The earliest date for the next attempt.
+  against: Withdrawal?,  // The qualification that it withdrew, or found already withdrawn.
+  strike: Strike? = none,
+}
+
+// Whether a report that stands, of those at these positions, takes away a pass in that section.
+spec fn is_reported(reports: [Report], from: Int, to: Int, id: Int) -> Bool {
+  any at in 0..reports.size {
+    from <= at < to and reports[at].strike is none and marking.reaches(reports[at].fault, id)
+  }
+}
+
+spec fn is_to_blame(report: Report, day: Date, name: Str, id: Int) -> Bool {
+  report.strike is none
+    and report.fault.day == day
+    and report.fault.section.terms.name == name
+    and report.fault.section.terms.cancels.has(id)
+}
+
+// Where the reports at these positions leave a trainee in the section `id`.
+fn after_reports(before: Standing, reports: [Report], from: Size, to: Int, id: Int) -> Standing {
+  var so_far = before
+  for at in from..min(to, reports.size) {
+    if reports[at].strike is none { so_far = so_far.after_fault(id, reports[at].fault) }
+  }
+
+  so_far
+}
+
+// The faults that have been reported since that many were, and haven't been struck out.
+pub fn Record.faults_since(self, reports_before: Size) -> List<Fault> {
+  @reports[reports_before..].filter(it => it.strike is none).map(it => it.fault)
+}
+
+pub fn Record.report(
+  edit self,
+  test_plan: Plan,
+  section_id: Int,
+  staff_id: Str,
+  today: Date,
+  note: FaultNote,
+) {
+  section = test_plan.sections.first_where(it => it.id == section_id)
+    else fail calls.invalid("That section has been removed from the test.", field: "section_id")
+
+  @reports.push(Report {
+    fault: Fault { section, day: today },
+    staff_id,
+    note,
+    retry_on: days_after(today, test_plan.waits.after_serious_fault),
+    against: @at_stake(today),
+  })
+
+  @qualified_on = none
+}
+
+// The qualification that a report would stand against, if it were made today.
+fn Record.at_stake(self, today: Date) -> Withdrawal? {
+  if @qualified_on is some(qualified_on) {
+    return Withdrawal {
+      qualified_on,
+      withdrawn_on: today,
+      attempt_number: @latest_number() else panic("a qualification rests on an attempt"),
+      reports_before: @reports.size,
+    }
+  }
+
+  @standing_withdrawals().last_where(it => @attempts[it.attempt_number - 1].strike is none)
+}
+
+fn Record.standing_withdrawals(self) -> List<Withdrawal> {
+  @reports.filter(it => it.strike is none).filter_map(it => it.against)
+}
+
+// The qualification that they've lost to a report, until they qualify again.
+pub fn Record.withdrawal(self) -> Withdrawal? {
+  if @qualified_on is none { @standing_withdrawals().last() } else { none }
+}

@@ -1,0 +1,161 @@
+// Scenes begin on Monday, March 1, 2027. setup.tests lists the test's sections.
+import calls { Seen }
+import tasks
+import test_tabs { css }
+import server/scenarios { TestClient, wait }
+import ../share/marking { march }
+import ./attempts { Mine, assess, entries, open_mine }
+import ./main { play }
+import ./people { invited }
+import ./progress { TraineePage, due, figures, reasons }
+import ./setup { section, set_time_zone, set_waits }
+import ./home
+
+with scenarios, test_tabs
+
+pub fn report(staff: TestClient, trainee_id: Str, section_id: Int) {
+  staff.send(Server.reports.add(trainee_id, section_id, "Backed into the windrow."))
+}
+
+pub fn anns_page(mine: Mine) -> TraineePage {
+  mine.lead.send(Server.progress.of_trainee(mine.ann_id))
+}
+
+test "a report never shortens a wait, or replaces the reason for a pass that's already gone" {
+  play(() => {
+    (Mine { lead, sam, ann, ann_id }, (kim, _)) = (open_mine(), invited("Kim", :assessor))
+    assess(sam, ann_id, "1p 2s 3p 4p 5p 6p")
+    set_waits(lead, 1, 3)
+    wait(24h)
+    report(kim, ann_id, 5)
+    tab = ann.open_tab("/")
+    expect due(tab) == ["Loading", "Reversing", "Dumping"] and figures(tab)[0] == "Mon, Mar 8"
+    expect reasons(tab) == [
+      "Serious fault on Mar 1",
+      "Canceled by a serious fault in Loading on Mar 1",
+      "Serious fault on Mar 2",
+    ]
+
+    tab.close()
+    wait(24h * 5)
+    report(kim, ann_id, 3)
+    later = ann.open_tab("/")
+    expect due(later) == ["Loading", "Hauling", "Reversing", "Dumping"]
+    expect figures(later)[0] == "Wed, Mar 10"
+  })
+}
+
+// Ann failed Reversing on March 1. Sam starts her retest at 23:00 on March 14, and Kim reports a
+// fault in Dumping at 00:15. Returns the sheet's id at 00:30.
+pub fn report_on_night_shift(mine: Mine) -> Text {
+  assess(mine.sam, mine.ann_id, "1p 2p 3p 4f 5p 6p")
+  wait(24h * 13 + 14h)
+  sheet_id = mine.sam.send(Server.attempts.start(mine.ann_id))
+  wait(75m)
+  report(invited("Kim", :assessor).0, mine.ann_id, 5)
+  wait(15m)
+  sheet_id
+}
+
+test "a report outlasts the attempt that was open, however that ends" {
+  play(() => {
+    mine = open_mine()
+    Mine { sam, ann, ann_id, .. } = mine
+    sheet_id = report_on_night_shift(mine)
+    (marks, reason) = each(
+      ("4p", "Canceled by a serious fault in Dumping on Mar 15"),
+      ("4f", "Failed on Mar 14"),
+      ("", "Failed on Mar 1"),
+    )
+
+    if marks.is_empty() {
+      sam.send(Server.attempts.abandon(ann_id, sheet_id, "Shift over"))
+    } else {
+      sam.send(Server.attempts.save(ann_id, sheet_id, entries(marks)))
+    }
+
+    tab = ann.open_tab("/")
+    expect due(tab) == ["Reversing", "Dumping", "Emergency stop"] and reasons(tab)[0] == reason
+    expect figures(tab)[0] == "Mon, Mar 22"
+    tab.close()
+
+    wait(24h * 6)
+    expect sam.send(Server.attempts.start(ann_id)) fails e and e.message.contains("March 22")
+    wait(24h)
+    assess(sam, ann_id, "4p 5p 6p")
+    expect anns_page(mine).progress.qualified_on == march(22)
+  })
+}
+
+test "a report is refused if its note or section is wrong, or it isn't from other staff" {
+  play(() => {
+    (mine, (bo, _), (kim, kim_id)) = (open_mine(), invited("Bo"), invited("Kim", :assessor))
+    Mine { lead, sam, ann, ann_id } = mine
+    lead.send(Server.setup.remove_section(Seen.of(section(lead, 3))))
+    before = anns_page(mine)
+    with_note = `{"section_id":1,"trainee_id":"` + ann_id + `","note":"`
+    for note in ["", " ", "é".repeat(501)] {
+      expect sam.post("/_calls/reports/add", with_note + note + `"}`).status() is 400..=499
+    }
+
+    expect report(sam, ann_id, 3) fails e and e.message.contains("has been removed")
+    expect report(each(ann, bo), ann_id, 1) fails e and e.kind is :forbidden
+    expect report(kim, kim_id, 1) fails e and e.message.contains("yourself")
+    expect report(sam, "nobody", 1) fails e and e.kind is :not_found
+    expect anns_page(mine) == before
+    expect sam.post("/_calls/reports/add", with_note + "é".repeat(500) + `"}`).status() < 300
+  })
+}
+
+test "a report counts before any attempt, even on someone who is disabled or now staff" {
+  play(() => {
+    (mine, (bo, _)) = (open_mine(), invited("Bo"))
+    Mine { lead, sam, ann_id, .. } = mine
+    bos_screen = bo.send(Server.home.first_screen())
+    if each(true, false) {
+      lead.send(Server.people.set_disabled(ann_id, true))
+      report(sam, ann_id, 1)
+      lead.send(Server.people.set_disabled(ann_id, false))
+    } else {
+      lead.send(Server.people.set_role(ann_id, :assessor))
+      report(sam, ann_id, 1)
+      lead.send(Server.people.set_role(ann_id, :trainee))
+    }
+
+    tab = sam.open_tab("/trainees/{ann_id}")
+    expect figures(tab)[..3] == ["Mon, Mar 8", "in 7 days", "6 of 6"]
+    expect bo.send(Server.home.first_screen()) == bos_screen
+  })
+}
+
+test "a report cancels a pass from tomorrow, if the time zone has just moved west" {
+  play(() => {
+    Mine { lead, sam, ann, ann_id } = open_mine()
+    wait(16h)  // It's March 2 in UTC, but still the evening of March 1 in Toronto.
+    assess(sam, ann_id, "1p 2p 3p 4p 5p 6p")
+    set_time_zone(lead, "America/Toronto")
+    report(sam, ann_id, 2)
+    expect reasons(ann.open_tab("/"))
+      == ["Serious fault on Mar 1", "Canceled by a serious fault in Loading on Mar 1"]
+  })
+}
+
+test "if two reports cross a qualifying save, all three count, and nobody is left qualified" {
+  play(() => {
+    mine = open_mine()
+    Mine { lead, sam, ann_id, .. } = mine
+    sheet_id = sam.send(Server.attempts.start(ann_id))
+    simulate(only: [], () => {
+      _ = tasks.map_index(3, at => match at {
+        0 => sam.send(Server.attempts.save(ann_id, sheet_id, entries("1p 2p 3p 4p 5p 6p")))
+        1 => report(lead, ann_id, 2)
+        else => report(sam, ann_id, 3)
+      })
+
+      shown = anns_page(mine).progress
+      expect shown.qualified_on is none and shown.earliest_date == march(8)
+      expect shown.lines.filter(it => it.standing is :passed(_)).map(it => it.section.id)
+        == [1, 5, 6]
+    })
+  })
+}
