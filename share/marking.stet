@@ -168,8 +168,10 @@ pub fn fault_canceling(marks: [Mark], id: Int) -> Mark? {
 // A serious fault that was reported by itself. Like a mark, it keeps its section as it stood.
 pub data Fault { section: Section, day: Date }
 
-pub spec fn reaches(fault: Fault, id: Int) -> Bool {
-  fault.section.id == id or fault.section.terms.cancels.has(id)
+pub fn Fault.reaches(self, id: Int) -> Bool { @section.id == id or @section.terms.cancels.has(id) }
+
+pub fn Standing.has_pass_to_lose(self, day: Date) -> Bool {
+  self is :passed(pass) and not pass.has_expired_by(day)
 }
 
 // Where they stand in the section `id` after a reported fault. This cancels a pass that isn't valid

@@ -104,7 +104,8 @@ fieldset[name=code] { display: contents }
 .past-marks li > div { display: grid; line-height: 1.3 }
 .past-marks small { color: var(--muted-foreground) }
 .past-marks q { margin-top: .25rem; white-space: pre-line }
-.past-attempt .alert, .abandoned p { overflow-wrap: anywhere }
+.past-attempt .alert, .abandoned p, .report { overflow-wrap: anywhere }
+.report q { white-space: pre-line }
 .struck :is(h3, .past-marks strong) { text-decoration: line-through }
 .struck .sign { --tone: var(--muted-foreground) }
 

@@ -5,9 +5,11 @@ import server/scenarios { TestClient, kill, start, wait }
 import ../share/plan { Terms }
 import ./attempts { Mine, assess, entries, open_mine }
 import ./main { play }
-import ./setup { section }
-import ./progress { due, figures }
+import ./people { invited }
+import ./setup { section, set_waits }
+import ./progress { due, figures, reasons }
 import ./decisions
+import ./reports { report, report_on_night_shift }
 import ./results
 
 with scenarios, test_tabs
@@ -205,5 +207,93 @@ test "attempts that were abandoned before any was saved are shown, newest first"
 
     assess(sam, ann_id, "1p 2p 3p 4f 5p 6p")
     expect headings(ann.open_tab("/")) == ["Attempt 1", "Abandoned attempt", "Abandoned attempt"]
+  })
+}
+
+// ## Reports
+
+pub fn report_text(tab: BrowserTab) -> List<Text> { tab.texts(css(".report :is(h3, p, q)")) }
+
+const left_the_cab: List<Text> = [
+  "Serious fault in Loading",
+  "Mar 20, 2027, reported by Kim",
+  "Left the cab.",
+  "This report took away the passes in Loading and Reversing. It stands against the qualification of Mar 1, 2027, withdrawn on Mar 20, 2027.",
+]
+
+test "a withdrawn qualification and its report stay on the record, whatever becomes of the test" {
+  play(() => {
+    (Mine { lead, sam, ann, ann_id }, (kim, _)) = (open_mine(), invited("Kim", :assessor))
+    assess(sam, ann_id, "1p 2p 3p 4p 5p 6p")
+    wait(24h * 19)
+    kim.send(Server.reports.add(ann_id, 2, "Left the cab."))
+    tab = ann.open_tab("/")
+    expect tab.texts(css(".page-title .badge")) == ["Waiting", "Qualification withdrawn"]
+    expect due(tab) == ["Loading", "Reversing", "Emergency stop"]
+    expect figures(tab)[0] == "Sat, Mar 27" and report_text(tab) == left_the_cab
+    tab.close()
+
+    unlinked = Edit.of(section(lead, 2).terms, Terms { name: "Spotting" })
+    _ = lead.send(Server.setup.change_section(2, unlinked))
+    rename(lead, 4, "Backing up")
+    wait(24h * 7)
+    later = ann.open_tab("/")
+    expect later.texts(css(".page-title .badge")) == ["Ready", "Qualification withdrawn"]
+    expect reasons(later)[1] == "Canceled by a serious fault in Loading on Mar 20"
+
+    assess(sam, ann_id, "2p 4p 6p")
+    later.reload()
+    expect later.is_visible("Qualified on March 27, 2027") and report_text(later) == left_the_cab
+    expect later.texts(css(".page-title .badge")) == ["Qualified"]
+  })
+}
+
+test "a pass that's saved after a report is shown as canceled, and as taken by that report" {
+  play(() => {
+    mine = open_mine()
+    sheet_id = report_on_night_shift(mine)
+    tab = mine.ann.open_tab("/")
+    expect report_text(tab)[3] == "This report took away the pass in Dumping."
+
+    mine.sam.send(Server.attempts.save(mine.ann_id, sheet_id, entries("4p")))
+    tab.reload()
+    expect report_text(tab)[3] == "This report took away the passes in Reversing and Dumping."
+    expect tab.texts(css(".past-marks small"))
+      == ["Pass, then canceled", "Pass", "Pass", "Pass", "Failure", "Pass", "Pass"]
+    expect tab.count(css(".past-attempt .alert")) == 1
+  })
+}
+
+test "a marked fault isn't blamed for a pass that a report had already taken" {
+  play(() => {
+    Mine { sam, ann, ann_id, .. } = open_mine()
+    assess(sam, ann_id, "1p 2p 3p 4p 5n 6p")
+    sheet_id = sam.send(Server.attempts.start(ann_id))
+    report(sam, ann_id, 2)
+    sam.send(Server.attempts.save(ann_id, sheet_id, entries("5s")))
+    tab = ann.open_tab("/")
+    expect reasons(tab)[1] == "Canceled by a serious fault in Loading on Mar 1"
+    expect tab.texts(css(".past-attempt .alert"))
+      == ["This report took away the passes in Loading and Reversing."]
+  })
+}
+
+test "reports are in order among the attempts, even on one day, and have no number" {
+  play(() => {
+    Mine { lead, sam, ann, ann_id } = open_mine()
+    set_waits(lead, 0, 0)
+    report(sam, ann_id, 1)
+    expect report_text(ann.open_tab("/"))[3] == "This report took away no passes."
+
+    assess(sam, ann_id, "1p 2p 3p 4p 5p 6n")
+    sheet_id = sam.send(Server.attempts.start(ann_id))
+    report(sam, ann_id, 3)
+    sam.send(Server.attempts.abandon(ann_id, sheet_id, "Rain"))
+    sam.send(Server.attempts.abandon(ann_id, sam.send(Server.attempts.start(ann_id)), "Fog"))
+    assess(sam, ann_id, "3p 6p")
+    expect headings(ann.open_tab("/")) == [
+      "Attempt 2", "Abandoned attempt", "Serious fault in Hauling", "Abandoned attempt",
+      "Attempt 1", "Serious fault in Inspection",
+    ]
   })
 }

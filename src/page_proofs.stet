@@ -2,7 +2,7 @@
 import server/backend { Now, User }
 import ../share/plan { Plan }
 import ./access { Account }
-import ./history { AbandonedAttempt, PastAttempt }
+import ./history { AbandonedAttempt, PastAttempt, PastReport }
 import ./home
 import ./progress { Progress, TraineePage }
 import ./record { Record }
@@ -37,8 +37,8 @@ pub proof fn a_first_screen_is_their_own(user: User, db: State, now: Now, saved:
   }
 }
 
-fn past_of(page: TraineePage) -> (List<PastAttempt>, List<AbandonedAttempt>) {
-  (page.attempts, page.abandoned)
+fn past_of(page: TraineePage) -> (List<PastAttempt>, List<AbandonedAttempt>, List<PastReport>) {
+  (page.attempts, page.abandoned, page.reports)
 }
 
 pub fn another_test_changes_no_past_attempt(

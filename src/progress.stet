@@ -7,7 +7,7 @@ import ../share/outlook { Line }
 import ../share/plan { Section, Waits }
 import ./access { Account }
 import ./account { Names }
-import ./history { AbandonedAttempt, PastAttempt }
+import ./history { AbandonedAttempt, PastAttempt, PastReport, PastWithdrawal }
 import ./record { Record, Sheet }
 import ./state { State, database }
 
@@ -41,6 +41,7 @@ pub data Progress {
   today: Date,
   earliest_date: Date,
   qualified_on: Date?,
+  withdrawal: PastWithdrawal?,  // The qualification that they've lost, until they qualify again.
   lines: List<Line>,
   waits: Waits,
   open: OpenAttempt?,
@@ -53,6 +54,7 @@ pub data TraineePage {
   progress: Progress,
   attempts: List<PastAttempt>,
   abandoned: List<AbandonedAttempt>,
+  reports: List<PastReport>,
 }
 
 export query of_trainee(
@@ -78,6 +80,7 @@ pub fn page_of(
     progress: progress_of(user, db, db.today(now), now, trainee_id, their_account),
     attempts: history.past_attempts(db.names, saved),
     abandoned: history.abandoned_attempts(db.names, saved),
+    reports: history.past_reports(db.names, saved),
   }
 }
 
@@ -107,6 +110,7 @@ pub fn progress_of(
     today,
     earliest_date: saved.earliest_date(today),
     qualified_on: saved.qualified_on,
+    withdrawal: saved.withdrawal().map(history.past_withdrawal),
     lines,
     waits: db.plan.waits,
     open: saved.sheet.map(sheet => open_attempt(user, db.names, saved, sheet, today, now)),

@@ -14,19 +14,23 @@ pub data Withdrawal {
   reports_before: Int,  // Every report after these stands against it.
 }
 
+// A reported section or a linked one, as it stood at the report.
+pub data Reached { id: Int, name: Text, had_pass: Bool }
+
 pub data Report {
   fault: Fault,
   staff_id: Text,
   note: FaultNote,
-  retry_on: Date,        // The earliest date for the next attempt.
-  against: Withdrawal?,  // The qualification that it withdrew, or found already withdrawn.
+  retry_on: Date,          // The earliest date for the next attempt.
+  reached: List<Reached>,  // This is only for showing what it took away.
+  against: Withdrawal?,    // The qualification that it withdrew, or found already withdrawn.
   strike: Strike? = none,
 }
 
 // Whether a report that stands, of those at these positions, takes away a pass in that section.
 spec fn is_reported(reports: [Report], from: Int, to: Int, id: Int) -> Bool {
   any at in 0..reports.size {
-    from <= at < to and reports[at].strike is none and marking.reaches(reports[at].fault, id)
+    from <= at < to and reports[at].strike is none and reports[at].fault.reaches(id)
   }
 }
 
@@ -49,7 +53,15 @@ fn after_reports(before: Standing, reports: [Report], from: Size, to: Int, id: I
 
 // The faults that have been reported since that many were, and haven't been struck out.
 pub fn Record.faults_since(self, reports_before: Size) -> List<Fault> {
-  @reports[reports_before..].filter(it => it.strike is none).map(it => it.fault)
+  standing_faults(@reports[reports_before..])
+}
+
+pub fn Record.faults_during(self, attempt: Attempt) -> List<Fault> {
+  standing_faults(@reports[attempt.reports_before..attempt.reports_at_save()])
+}
+
+fn standing_faults(reports: [Report]) -> List<Fault> {
+  reports.filter(it => it.strike is none).map(it => it.fault)
 }
 
 pub fn Record.report(
@@ -63,8 +75,16 @@ pub fn Record.report(
   section = test_plan.sections.first_where(it => it.id == section_id)
     else fail calls.invalid("That section has been removed from the test.", field: "section_id")
 
+  fault = Fault { section, day: today }
+  reached = @lines(test_plan).filter(it => fault.reaches(it.section.id)).map(it => Reached {
+    id: it.section.id,
+    name: it.section.terms.name,
+    had_pass: it.standing.has_pass_to_lose(today),
+  })
+
   @reports.push(Report {
-    fault: Fault { section, day: today },
+    fault,
+    reached,
     staff_id,
     note,
     retry_on: days_after(today, test_plan.waits.after_serious_fault),
@@ -72,6 +92,20 @@ pub fn Record.report(
   })
 
   @qualified_on = none
+}
+
+// The sections whose passes the report at that position took away. While it stands it can take
+// more: those from an attempt that was open, and those that a strike would otherwise have given
+// back.
+pub fn Record.taken_by(self, at: Size) -> List<Text> {
+  Report { fault, reached, strike, .. } = @reports[at]
+  earlier = @attempts.filter(it => it.strike is none and it.reports_before <= at)
+  reached
+    .filter(
+      it => it.had_pass
+        or (strike is none and standing(earlier, @reports[..at], it.id).has_pass_to_lose(fault.day))
+    )
+    .map(it => it.name)
 }
 
 // The qualification that a report would stand against, if it were made today.

@@ -8,6 +8,8 @@ pub view StageBadge(stage: Stage) {
   <span class="badge {stage_tone(stage)}">{stage.label}</span>
 }
 
+pub view WithdrawnBadge() { <span class="badge danger">"Qualification withdrawn"</span> }
+
 table stage_tone(stage: Stage) -> Literal {
   :being_assessed                       => "hue-4"
   :holds_all                            => "warning"

@@ -1,31 +1,69 @@
-// The attempts that have been saved, with each mark and note, and those that were abandoned.
+// The attempts that have been saved, with each mark and note, those that were abandoned, and the
+// serious faults that have been reported.
 import locale
 import widgets/dialog
 import ../../src/decisions
-import ../../src/history { AbandonedAttempt, PastAttempt, PastMark }
-import ../../src/progress { Progress }
+import ../../src/history { AbandonedAttempt, PastAttempt, PastMark, PastReport, PastStrike }
+import ../../src/progress { Progress, TraineePage }
 import ./badges { CanceledIcon, OutcomeIcon }
 import ./words
 
-pub view PastAttempts(
-  attempts: List<PastAttempt>,
-  abandoned: List<AbandonedAttempt>,
-  progress: Progress,
-) {
-  if not attempts.is_empty() or not abandoned.is_empty() {
+pub view PastAttempts(shown: TraineePage) {
+  if not (shown.attempts.is_empty() and shown.abandoned.is_empty() and shown.reports.is_empty()) {
     <section class="stack">
       <h2>"Past attempts"</h2>
-      for attempt in attempts {
-        <AbandonedCards abandoned={abandoned} after_number={attempt.number}/>
-        <AttemptCard attempt={attempt} progress={progress}/>
+      for report in shown.reports {
+        <AttemptsAfter report_number={report.number} shown={shown}/>
+        <ReportCard report={report}/>
       }
-      <AbandonedCards abandoned={abandoned} after_number={0}/>
+      <AttemptsAfter report_number={0} shown={shown}/>
     </section>
   }
 }
 
-view AbandonedCards(abandoned: List<AbandonedAttempt>, after_number: Int) {
-  for at, attempt in abandoned.filter(it => it.after_number == after_number) key at {
+// The attempts that were started between that report and the next.
+view AttemptsAfter(report_number: Int, shown: TraineePage) {
+  live attempts = shown.attempts.filter(it => it.after_report == report_number)
+  live abandoned = shown.abandoned.filter(it => it.after_report == report_number)
+
+  for attempt in @attempts {
+    <AbandonedCards abandoned={@abandoned.filter(it => it.after_number == attempt.number)}/>
+    <AttemptCard attempt={attempt} progress={shown.progress}/>
+  }
+  <AbandonedCards
+    abandoned={@abandoned.filter(it => @attempts.all(saved => it.after_number < saved.number))}
+  />
+}
+
+view ReportCard(report: PastReport) {
+  live is_struck = report.strike is not none
+
+  <article class="card stack past-attempt report" class.struck={@is_struck}>
+    <header class="row">
+      <h3>"Serious fault in {report.section}"</h3>
+      <p class="muted">"{locale.date(report.day)}, reported by {report.author}"</p>
+    </header>
+    <q>{report.note}</q>
+    <p class={if @is_struck { "muted" } else { "alert danger" }}>
+      if report.taken.is_empty() {
+        "This report took away no passes."
+      } else {
+        "This report took away {words.passes_in(report.taken)}."
+      }
+      if report.against is some(lost) {
+        " It {if @is_struck { "stood" } else { "stands" }} against the qualification of {locale.date(lost.qualified_on)}, withdrawn on {locale.date(lost.withdrawn_on)}."
+      }
+    </p>
+    if report.strike is some(strike) { <StrikeNotice strike={strike}/> }
+  </article>
+}
+
+view StrikeNotice(strike: PastStrike) {
+  <p class="alert">"Struck out by {strike.lead} on {locale.date(strike.day)}: {strike.reason}"</p>
+}
+
+view AbandonedCards(abandoned: List<AbandonedAttempt>) {
+  for at, attempt in abandoned key at {
     <article class="card stack past-attempt abandoned">
       <header class="row">
         <h3>"Abandoned attempt"</h3>
@@ -57,9 +95,7 @@ view AttemptCard(attempt: PastAttempt, progress: Progress) {
       for mark in attempt.marks { <MarkItem mark={mark}/> }
     </ul>
     if attempt.strike is some(strike) {
-      <p class="alert">
-        "Struck out by {strike.lead} on {locale.date(strike.day)}: {strike.reason}"
-      </p>
+      <StrikeNotice strike={strike}/>
     } else if not attempt.canceled.is_empty() {
       <p class="alert danger">"This attempt canceled {words.passes_in(attempt.canceled)}."</p>
     }

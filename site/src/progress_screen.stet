@@ -6,7 +6,7 @@ import ../../share/outlook
 import ../../src/attempts
 import ../../src/decisions
 import ../../src/progress { Progress, TraineePage }
-import ./badges { StageBadge }
+import ./badges { StageBadge, WithdrawnBadge }
 import ./layout { Shell }
 import ./marking_sheet { MarkingSheet }
 import ./next_attempt { AttemptUnderWay, CostOfWaiting, DueList, NextAttempt }
@@ -23,8 +23,13 @@ view TraineeScreen(id: Text) at "/trainees/{id}" in Shell {
 pub view ProgressPage(shown: TraineePage) {
   <Heading progress={shown.progress}/>
   <AccountNotice progress={shown.progress}/>
+  if shown.progress.withdrawal is some(lost) {
+    <p class="alert danger">
+      "The qualification of {locale.date(lost.qualified_on)} was withdrawn on {locale.date(lost.withdrawn_on)}, when a serious fault was reported."
+    </p>
+  }
   <Outlook progress={shown.progress}/>
-  <PastAttempts attempts={shown.attempts} abandoned={shown.abandoned} progress={shown.progress}/>
+  <PastAttempts shown={shown}/>
 }
 
 view Heading(progress: Progress) {
@@ -32,7 +37,11 @@ view Heading(progress: Progress) {
 
   <title>{@heading}</title>
   <header id="trainee-heading">
-    <div class="row page-title"><h1>{@heading}</h1><StageBadge stage={progress.stage}/></div>
+    <div class="row page-title">
+      <h1>{@heading}</h1>
+      <StageBadge stage={progress.stage}/>
+      if progress.withdrawal is not none { <WithdrawnBadge/> }
+    </div>
     <AttemptButtons progress={progress}/>
   </header>
 }
