@@ -35,6 +35,14 @@ pub fn after_attempt(lines: [Line], marks: [Mark], day: Date) -> List<Line> {
   lines.map(it => Line { ..it, standing: it.standing.after(it.section.id, marks, day) })
 }
 
+pub fn after_faults(lines: [Line], faults: [Fault]) -> List<Line> {
+  lines.map(line => {
+    var standing = line.standing
+    for fault in faults { standing = standing.after_fault(line.section.id, fault) }
+    Line { ..line, standing }
+  })
+}
+
 // The sections whose passes, old or new, these marks cancel.
 pub fn canceled_by(lines: [Line], marks: [Mark], day: Date) -> List<Section> {
   claim every section in result { is_linked_to_fault(marks, section.id) }

@@ -72,11 +72,8 @@ test "an assessor can disable a trainee, but only the lead enables them" with sc
     sams = sam.open_tab("/people")
     sams.click("Actions for ann@example.com")
     sams.click("Disable")
-    expect sams.is_visible("Actions for ann@example.com") == has_record
-    if has_record {
-      sams.click("Actions for ann@example.com")
-      expect sams.is_visible("See their record") and not sams.is_visible("Enable")
-    }
+    sams.click("Actions for ann@example.com")
+    expect sams.is_visible("See their record") and not sams.is_visible("Enable")
 
     expect sam.send(Server.people.set_disabled(ann_id, false)) fails e
       and e.message == "Only the training lead can enable an account."

@@ -46,6 +46,7 @@ pub data Progress {
   waits: Waits,
   open: OpenAttempt?,
   may_start: Bool,
+  may_report: Bool,
   may_confirm: Bool,
   strikable_number: Int?,  // The attempt that this user may strike out.
 }
@@ -100,6 +101,7 @@ pub fn progress_of(
   saved = access.record_to_show(db, user, trainee_id)
   lines = saved.lines(db.plan)
   stage = stage_of(saved, lines, today, their_account)
+  may_assess = access.may_assess(user.id, user.role, trainee_id)
   may_decide = access.may_decide(user.id, user.role, trainee_id)
   Progress {
     trainee_id,
@@ -114,7 +116,8 @@ pub fn progress_of(
     lines,
     waits: db.plan.waits,
     open: saved.sheet.map(sheet => open_attempt(user, db.names, saved, sheet, today, now)),
-    may_start: stage is :ready and access.may_assess(user.id, user.role, trainee_id),
+    may_start: stage is :ready and may_assess,
+    may_report: may_assess and not lines.is_empty(),
     may_confirm: stage is :holds_all and may_decide,
     strikable_number: if may_decide { saved.strikable_number() } else { none },
   }

@@ -1,10 +1,10 @@
 // Scenes begin on Monday, March 1, 2027. setup.tests lists the test's sections.
 import calls { Seen }
 import tasks
-import test_tabs { css }
-import server/scenarios { TestClient, wait }
+import test_tabs { BrowserTab, css }
+import server/scenarios { TestClient, becomes_true, wait }
 import ../share/marking { march }
-import ./attempts { Mine, assess, entries, open_mine }
+import ./attempts { Mine, assess, choose, entries, open_mine }
 import ./main { play }
 import ./people { invited }
 import ./progress { TraineePage, due, figures, reasons }
@@ -157,5 +157,117 @@ test "if two reports cross a qualifying save, all three count, and nobody is lef
       expect shown.lines.filter(it => it.standing is :passed(_)).map(it => it.section.id)
         == [1, 5, 6]
     })
+  })
+}
+
+// ## Through the page
+
+// Opens the form, and returns what it says would be lost.
+fn choose_section(tab: BrowserTab, section_name: Str) -> List<Text> {
+  tab.click("Report a serious fault")
+  expect tab.texts(css(".losses p")).is_empty()
+  tab.type("Section", section_name)
+  tab.texts(css(".losses p"))
+}
+
+fn send(tab: BrowserTab, note: Str) {
+  tab.type("What happened", note)
+  tab.click("Send the report")
+}
+
+test "a fault that's reported from a sheet keeps its marks, and shows in its preview" {
+  play(() => {
+    mine = open_mine()
+    Mine { sam, ann, ann_id, .. } = mine
+    assess(sam, ann_id, "1p 2p 3f 4p 5p 6p")
+    wait(48h)
+    tab = sam.open_tab("/trainees/{ann_id}")
+    tab.click("Start the attempt")
+    choose(tab, "Pass", ["Hauling"])
+    expect choose_section(tab, "Reversing") == [
+      "Ann will lose the passes in Loading, Reversing, and Dumping.",
+      "The attempt that's open won't qualify them.",
+      "The next attempt can be from Wed, Mar 10.",
+    ]
+
+    send(tab, "Backed into the windrow.")
+    expect tab.is_checked("Hauling: Pass") and not tab.is_visible("Send the report")
+    expect tab.texts(css(".preview p")) == [
+      "A serious fault has been reported in Reversing, so this attempt can't qualify Ann.",
+      "The next attempt can be from Wed, Mar 10, with:",
+    ]
+
+    previewed = (due(tab), reasons(tab))
+    tab.click("Save the attempt")
+    tab.close()
+    anns = ann.open_tab("/")
+    expect due(anns) == ["Loading", "Reversing", "Dumping"] and figures(anns)[0] == "Wed, Mar 10"
+    expect reasons(anns)[0] == "Canceled by a serious fault in Reversing on Mar 3"
+    expect (due(anns), reasons(anns)) == previewed and not anns.is_visible("Report a serious fault")
+    anns.close()
+
+    wait(24h * 7)
+    assess(sam, ann_id, "2p 4p 5p")
+    expect anns_page(mine).progress.qualified_on == march(10)
+    expect anns_page(mine).attempts[0].number == 3
+  })
+}
+
+test "the preview cancels the sheet's own pass, when someone else reports a linked fault" {
+  play(() => {
+    Mine { lead, sam, ann_id, .. } = open_mine()
+    assess(sam, ann_id, "1p 2p 3p 4n 5p 6p")
+    tab = sam.open_tab("/trainees/{ann_id}")
+    tab.click("Start the attempt")
+    choose(tab, "Pass", ["Reversing"])
+    leads = lead.open_tab("/trainees/{ann_id}")
+    expect choose_section(leads, "Dumping")[1].ends_with("in Reversing will be canceled.")
+    send(leads, "Drove off with the body up.")
+    expect becomes_true(5s, () => due(tab) == ["Reversing", "Dumping"])
+    expect tab.texts(css(".preview .alert")) == [
+      "A serious fault has been reported in Dumping, so this attempt can't qualify Ann. That also cancels the pass in Reversing.",
+    ]
+  })
+}
+
+test "the form says what a driver will lose, needs a note, and sends one report" {
+  play(() => {
+    mine = open_mine()
+    assess(mine.sam, mine.ann_id, "1p 2p 3p 4p 5p 6p")
+    (days, loss) = each(
+      (19, "Ann will lose the passes in Loading and Reversing, and their qualification."),
+      (21, "Ann will lose the pass in Loading, and their qualification."),
+    )
+
+    wait(24h * days)
+    tab = mine.sam.open_tab("/trainees/{mine.ann_id}")
+    expect choose_section(tab, "Loading")[0] == loss
+    send(tab, "  ")
+    expect tab.is_visible("Say what happened, in up to 500 characters.")
+
+    tab.set_network(:lost_reply(1))
+    send(tab, "Left the cab.")
+    wait(45s)
+    expect tab.is_visible("Qualification withdrawn")
+    expect anns_page(mine).reports.map(it => (it.section, it.note))
+      == [("Loading", "Left the cab.")]
+  })
+}
+
+test "an assessor can reach the form for someone who is off the roster, and has no record" {
+  play(() => {
+    Mine { lead, sam, ann_id, .. } = open_mine()
+    if each(true, false) {
+      lead.send(Server.people.set_disabled(ann_id, true))
+    } else {
+      lead.send(Server.people.set_role(ann_id, :assessor))
+    }
+
+    tab = sam.open_tab("/people")
+    tab.click("Actions for ann@example.com")
+    tab.click("See their record")
+    expect choose_section(tab, "Inspection")[0] == "Ann has no pass that this would take away."
+    send(tab, "Skipped the brake test.")
+    expect tab.is_visible("Serious fault in Inspection")
   })
 }

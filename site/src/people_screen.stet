@@ -84,16 +84,10 @@ view PersonMenu(person: Person, is_lead: Bool, on.rename, on.correct) {
     }
   }
 
-  // An assessor can only read a disabled trainee's record, or delete their invitation.
-  has_actions = not person.is_disabled or person.has_record or person.is_invited
-
-  if not (is_lead or (person.may_change and has_actions)) { return }
-
   <Menu class="ghost icon" aria-label="Actions for {person.email}">
     view label() { <Icon name={icons.ellipsis}/> }
-    if person.has_record {
-      <MenuLink href="/trainees/{person.id}">"See their record"</MenuLink>
-    }
+    // For those who are off the roster, this is the only way to the form for reporting a fault.
+    <MenuLink href="/trainees/{person.id}">"See their record"</MenuLink>
     if is_lead { <MenuItem on.click={on.rename()}>"Rename…"</MenuItem> }
     if is_lead and person.is_invited {
       <MenuItem on.click={on.correct()}>"Correct the address…"</MenuItem>

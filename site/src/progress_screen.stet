@@ -11,6 +11,7 @@ import ./layout { Shell }
 import ./marking_sheet { MarkingSheet }
 import ./next_attempt { AttemptUnderWay, CostOfWaiting, DueList, NextAttempt }
 import ./past_attempts { PastAttempts }
+import ./report_form { ReportButton }
 import ./timeline { Timeline }
 import ./words
 
@@ -115,6 +116,7 @@ view AwaitingConfirmation(progress: Progress) {
 view AttemptButtons(progress: Progress) {
   live id = progress.trainee_id
 
+  if progress.may_report { <ReportButton progress={progress}/> }
   if progress.may_start {
     <button class="primary" on.click={_ = await Server.attempts.start(@id)}>
       <Icon name={icons.clipboard_pen}/>

@@ -1,18 +1,24 @@
 // What saving a sheet would mean, worked out by the same rules that the server will use.
-import ../../share/marking { Mark }
+import locale
+import ../../share/marking { Fault, Mark }
 import ../../share/outlook
 import ../../src/progress { OpenAttempt, Progress }
 import ./next_attempt { DueList }
 import ./words
 
 pub view SheetPreview(progress: Progress, open: OpenAttempt, marks: List<Mark>) {
-  live after = outlook.after_attempt(progress.lines, marks, open.started_on)
+  live marked = outlook.after_attempt(progress.lines, marks, open.started_on)
+  live after = outlook.after_faults(@marked, open.reported)
   live canceled = outlook.canceled_by(progress.lines, marks, open.started_on)
   live saved_on = marking.saving_day(open.started_on, progress.today)
-  live retry_on = marking.days_after(@saved_on, marking.wait_after(marks, progress.waits))
+  live wait_ends = marking.days_after(@saved_on, marking.wait_after(marks, progress.waits))
+  live retry_on = max(@wait_ends, progress.earliest_date)  // A report's wait may be the longer.
 
   <h2>"If you save this"</h2>
   <div class="stack preview" role="status">
+    if not open.reported.is_empty() {
+      <ReportedMeanwhile name={progress.name} faults={open.reported} marks={marks}/>
+    }
     if not @canceled.is_empty() {
       <p class="alert danger">
         "It cancels {words.passes_in(@canceled.map(it => Text(it.terms.name)))}."
@@ -45,4 +51,16 @@ pub view SheetPreview(progress: Progress, open: OpenAttempt, marks: List<Mark>) 
       <DueList lines={outlook.due_on(@after, @retry_on)} day={@retry_on} today={progress.today}/>
     }
   </div>
+}
+
+view ReportedMeanwhile(name: Text, faults: List<Fault>, marks: List<Mark>) {
+  live sections = Set.of(faults.map(it => Text(it.section.terms.name)))
+  live canceled = marks
+    .filter(mark => mark.outcome is :passed and faults.any(it => it.reaches(mark.section.id)))
+    .map(mark => Text(mark.section.terms.name))
+
+  <p class="alert danger">
+    "A serious fault has been reported in {locale.list(@sections.keys())}, so this attempt can't qualify {name}."
+    if not @canceled.is_empty() { " That also cancels {words.passes_in(@canceled)}." }
+  </p>
 }
