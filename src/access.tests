@@ -41,6 +41,8 @@ test "only staff can tell what a member's email address is" with scenarios {
     expect bo.send(Server.attempts.save("any", "any", [])) fails e and e.kind is :forbidden
     expect bo.send(Server.attempts.abandon("any", "any", "Why")) fails e and e.kind is :forbidden
     expect bo.send(Server.decisions.strike_out("any", 1, "Why")) fails e and e.kind is :forbidden
+    expect bo.send(Server.decisions.strike_out_report("any", 1, "Why")) fails e
+      and e.kind is :forbidden
     expect bo.send(Server.reports.add("any", 1, "Why")) fails e and e.kind is :forbidden
   })
 }
@@ -105,19 +107,31 @@ fn set_up_users(name: Str) -> Customer {
   }
 }
 
-// Leaves a trainee qualified by the lead's confirmation, after they've failed only a section that
-// she then removes. The test's own calls may have changed the other sections.
+// Leaves a trainee qualified by the lead's confirmation, after they've had a serious fault in one
+// section and missed another, both of which she then removes. The test's own calls may have changed
+// the other sections.
 fn qualify_by_confirmation(lead: TestClient, assessor: TestClient, trainee_id: Str) {
   extra_id = lead.send(Server.setup.current()).next_id
   lead.send(Server.setup.add_section(Terms { name: "Parking" }))
+  lead.send(Server.setup.add_section(Terms { name: "Refueling" }))
   sheet_id = assessor.send(Server.attempts.start(trainee_id))
   open = assessor.send(Server.progress.of_trainee(trainee_id)).progress.open else never
   entries = open.sections.map(it => Entry {
     section_id: it.id,
-    outcome: if it.id == extra_id { :failed } else { :passed },
+    outcome: if it.id == extra_id {
+      :serious_fault
+    } else if it.id > extra_id {
+      :not_tested
+    } else {
+      :passed
+    },
+    note: "Seen",
   })
 
   assessor.send(Server.attempts.save(trainee_id, sheet_id, entries))
-  lead.send(Server.setup.remove_section(Seen.of(section(lead, extra_id))))
+  for id in [extra_id, extra_id + 1] {
+    lead.send(Server.setup.remove_section(Seen.of(section(lead, id))))
+  }
+
   lead.send(Server.decisions.confirm_qualification(trainee_id))
 }

@@ -1,12 +1,15 @@
 // Scenes begin on Monday, March 1, 2027. setup.tests lists the test's sections.
 import calls { Seen }
 import test_tabs { css }
-import server/scenarios { wait }
+import server/scenarios { kill, start, wait }
+import ../share/marking { march }
 import ../share/plan { Terms }
 import ./attempts { Mine, assess, choose, entries, open_mine }
+import ./history { report_text }
 import ./main { play }
 import ./people { invited }
-import ./progress { due, figures }
+import ./progress { due, figures, reasons }
+import ./reports { anns_page, report }
 import ./setup { section }
 
 with scenarios, test_tabs
@@ -126,5 +129,173 @@ test "a section that's added is due for everyone but those who have qualified" {
     tab.close()  // An open tab would ask for news all through the 20 days.
     wait(24h * 20)
     expect lead.send(Server.progress.of_trainee(ann_id)).progress.stage is :qualified
+  })
+}
+
+// ## Striking out a report
+
+fn strike_report(mine: Mine, number: Int) {
+  mine.lead.send(Server.decisions.strike_out_report(mine.ann_id, number, "Mistake {number}"))
+}
+
+// Ann failed Hauling on March 1. Sam starts her retest on the 3rd, reports a fault in Reversing,
+// and then saves a pass.
+fn report_in_retest(mine: Mine, before_saving: fn()) {
+  assess(mine.sam, mine.ann_id, "1p 2p 3f 4p 5p 6p")
+  wait(48h)
+  sheet_id = mine.sam.send(Server.attempts.start(mine.ann_id))
+  report(mine.sam, mine.ann_id, 4)
+  before_saving()
+  mine.sam.send(Server.attempts.save(mine.ann_id, sheet_id, entries("3p")))
+}
+
+test "striking out a report gives back the passes, and leaves qualifying to the lead" {
+  play(() => {
+    mine = open_mine()
+    report_in_retest(mine, () => {})
+    wait(24h)
+    expect not mine.sam.open_tab("/trainees/{mine.ann_id}").is_visible("Strike out the report…")
+
+    tab = mine.lead.open_tab("/trainees/{mine.ann_id}")
+    tab.click("Strike out the report…")
+    tab.type("Reason", "That was Bo's truck.")
+    tab.click("Strike it out")
+    expect tab.texts(css(".page-title .badge")) == ["To be confirmed"]
+    expect tab.texts(css(".next-attempt p")) == [
+      "Every section has a valid pass. The training lead has to confirm the qualification by Sun, Mar 14.",
+    ]
+
+    expect report_text(tab)[4] == "Struck out by Training lead on Mar 4, 2027: That was Bo's truck."
+    expect not tab.is_visible("Strike out the report…") and strike_report(mine, 1) fails _
+    tab.click("Confirm the qualification")
+    expect tab.is_visible("Qualified on March 4, 2027")
+  })
+}
+
+test "an attempt qualifies if its report is struck out before it's saved" {
+  play(() => {
+    mine = open_mine()
+    report_in_retest(mine, () => strike_report(mine, 1))
+    expect anns_page(mine).progress.qualified_on == march(3)
+  })
+}
+
+test "a report can't be struck out while a later attempt is open or counts" {
+  play(() => {
+    mine = open_mine()
+    Mine { lead, sam, ann_id, .. } = mine
+    report_in_retest(mine, () => {})
+    wait(24h * 7)
+    sheet_id = sam.send(Server.attempts.start(ann_id))
+    is_saved = each(true, false)
+    if is_saved {
+      sam.send(Server.attempts.save(ann_id, sheet_id, entries("2p 4p 5p")))
+    }
+
+    for number in [0, 1, 2] {
+      expect strike_report(mine, number) fails e and e.kind is :invalid
+    }
+
+    expect not lead.open_tab("/trainees/{ann_id}").is_visible("Strike out the report…")
+
+    if is_saved {
+      lead.send(Server.decisions.strike_out(ann_id, 3, "Wrong trainee"))
+    } else {
+      sam.send(Server.attempts.abandon(ann_id, sheet_id, "Rain"))
+    }
+
+    expect strike_report(mine, 1) succeeds
+  })
+}
+
+// Ann qualified on March 1. On the 5th, Sam reports a fault in Hauling, and Kim one in Loading.
+fn reported_twice() -> Mine {
+  mine = open_mine()
+  assess(mine.sam, mine.ann_id, "1p 2p 3p 4p 5p 6p")
+  wait(24h * 4)
+  report(mine.sam, mine.ann_id, 3)
+  report(invited("Kim", :assessor).0, mine.ann_id, 2)
+  mine
+}
+
+test "a qualification returns with its old date, once every report against it is struck out" {
+  play(() => {
+    mine = reported_twice()
+    expect mine.sam.send(Server.decisions.strike_out_report(mine.ann_id, 1, "Mine")) fails e
+      and e.message == "Only the training lead can strike out a report."
+
+    strike_report(mine, 1)
+    tab = mine.ann.open_tab("/")
+    expect tab.is_visible("Qualification withdrawn") and due(tab) == ["Loading", "Reversing"]
+    expect figures(tab)[0] == "Fri, Mar 12"
+    tab.close()
+
+    mine.lead.send(Server.setup.add_section(Terms { name: "Parking" }))
+    strike_report(mine, 2)
+    if each(false, true) {
+      kill()
+      start([])
+    }
+
+    later = mine.ann.open_tab("/")
+    expect later.is_visible("Qualified on March 1, 2027")
+    expect later.texts(css(".page-title .badge")) == ["Qualified"]
+    expect later.texts(css(".report.struck :is(h3, .alert)")) == [
+      "Serious fault in Loading",
+      "Struck out by Training lead on Mar 5, 2027: Mistake 2",
+      "Serious fault in Hauling",
+      "Struck out by Training lead on Mar 5, 2027: Mistake 1",
+    ]
+  })
+}
+
+test "a qualification doesn't return once its attempt has been struck out" {
+  play(() => {
+    mine = reported_twice()
+    mine.lead.send(Server.decisions.strike_out(mine.ann_id, 1, "Wrong trainee"))
+    tab = mine.ann.open_tab("/")
+    expect tab.is_visible("Qualification withdrawn") and figures(tab)[0] == "Fri, Mar 12"
+    expect report_text(tab)[3]
+      .starts_with("This report took away the passes in Loading and Reversing.")
+
+    strike_report(mine, 1)
+    strike_report(mine, 2)
+    tab.reload()
+    expect figures(tab)[..3] == ["Fri, Mar 5", "today", "6 of 6"]
+    expect tab.texts(css(".page-title .badge")) == ["Ready"]
+  })
+}
+
+test "when the first of two reports is struck out, the second takes the passes that they share" {
+  play(() => {
+    mine = reported_twice()
+    report(mine.sam, mine.ann_id, 5)
+    expect anns_page(mine).reports[0].taken == ["Dumping"]
+
+    strike_report(mine, 2)
+    expect anns_page(mine).reports[0].taken == ["Reversing", "Dumping"]
+    expect reasons(mine.ann.open_tab("/"))[1] == "Canceled by a serious fault in Dumping on Mar 5"
+  })
+}
+
+test "of two withdrawn qualifications, the one that returns is the one whose attempts count" {
+  play(() => {
+    mine = reported_twice()
+    wait(24h * 7)
+    assess(mine.sam, mine.ann_id, "2p 3p 4p")
+    report(mine.sam, mine.ann_id, 1)
+    if each(true, false) {
+      strike_report(mine, 3)
+      expect anns_page(mine).progress.qualified_on == march(12)
+      return
+    }
+
+    mine.lead.send(Server.decisions.strike_out(mine.ann_id, 2, "Wrong trainee"))
+    for number in [2, 1, 3] {
+      expect anns_page(mine).progress.withdrawal is not none
+      strike_report(mine, number)
+    }
+
+    expect anns_page(mine).progress.qualified_on == march(1)
   })
 }

@@ -46,6 +46,7 @@ pub data PastReport {
   note: Text,
   taken: List<Text>,  // The sections whose passes it took away.
   against: PastWithdrawal?,
+  is_strikable: Bool,
   strike: PastStrike?,
 }
 
@@ -64,6 +65,7 @@ fn past_report(names: Names, saved: Record, at: Size) -> PastReport {
     note: report.note,
     taken: saved.taken_by(at),
     against: report.against.map(past_withdrawal),
+    is_strikable: saved.may_strike_report(at + 1),
     strike: report.strike.map(it => past_strike(names, it)),
   }
 }

@@ -48,6 +48,7 @@ pub data Progress {
   may_start: Bool,
   may_report: Bool,
   may_confirm: Bool,
+  may_strike_reports: Bool,
   strikable_number: Int?,  // The attempt that this user may strike out.
 }
 
@@ -119,6 +120,7 @@ pub fn progress_of(
     may_start: stage is :ready and may_assess,
     may_report: may_assess and not lines.is_empty(),
     may_confirm: stage is :holds_all and may_decide,
+    may_strike_reports: may_decide,
     strikable_number: if may_decide { saved.strikable_number() } else { none },
   }
 }

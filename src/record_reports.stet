@@ -130,3 +130,32 @@ fn Record.standing_withdrawals(self) -> List<Withdrawal> {
 pub fn Record.withdrawal(self) -> Withdrawal? {
   if @qualified_on is none { @standing_withdrawals().last() } else { none }
 }
+
+// Reports are numbered from 1. An attempt's sections came from the reports before it, so none of
+// those can go while it counts or is open.
+pub fn Record.may_strike_report(self, number: Int) -> Bool {
+  1 <= number <= @reports.size
+    and @reports[number - 1].strike is none
+    and (@sheet?.reports_before else 0) < number
+    and @attempts.all(it => it.strike is not none or it.reports_before < number)
+}
+
+pub fn Record.strike_out_report(edit self, number: Int, strike: Strike) {
+  if not @may_strike_report(number) {
+    fail calls.invalid(
+      "A report can be struck out once, and not while an attempt that was started after it is open or still counts."
+    )
+  }
+
+  @reports[number - 1].strike = strike
+  if @reports.filter_map(it => it.against).first_where(it => @is_restored(it)) is some(withdrawal) {
+    @qualified_on = withdrawal.qualified_on
+  }
+}
+
+// Whether nothing is left of what has happened since this qualification, and all that it rested on
+// still counts.
+fn Record.is_restored(self, withdrawal: Withdrawal) -> Bool {
+  @strikable_number() == withdrawal.attempt_number
+    and @reports[withdrawal.reports_before..].all(it => it.strike is not none)
+}

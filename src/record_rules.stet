@@ -125,6 +125,7 @@ pub fn Change.respects_wait(self) -> Bool {
 // An earlier qualification only stands while the attempts that earned it do.
 pub fn Change.qualifies_only_with_every_pass(self, test_plan: Plan) -> Bool {
   day = @now.qualified_on else return true
+  if @strikes_out_a_report() { return true }
   if @was.qualified_on == day and @was.attempts == @now.attempts { return true }
   day == @qualifying_day() and outlook.qualifies_on(@now.lines(test_plan), day)
 }
@@ -158,7 +159,7 @@ pub fn Change.qualifies_by_attempt_or_lead(self, test_plan: Plan) -> Bool {
 pub fn Change.keeps_qualification(self) -> Bool {
   if @now.reports.size > @was.reports.size { return @now.qualified_on is none }
   if any at in 0..@now.attempts.size { @strikes_out(at) } { return @now.qualified_on is none }
-  @was.qualified_on is none or @now.qualified_on == @was.qualified_on
+  @was.qualified_on is none or @strikes_out_a_report() or @now.qualified_on == @was.qualified_on
 }
 
 pub fn Change.leaves_the_qualified_alone(self) -> Bool {
@@ -184,8 +185,54 @@ fn Change.strikes_out(self, at: Int) -> Bool {
 // ## Reports
 
 pub fn Change.keeps_reports(self) -> Bool {
-  @now.reports.size >= @was.reports.size
-    and every at in 0..@was.reports.size { @now.reports[at] == @was.reports[at] }
+  @now.reports.size >= @was.reports.size and every at in 0..@was.reports.size {
+    @report_is_kept_or_struck(@was.reports[at], @now.reports[at])
+  }
+}
+
+fn Change.report_is_kept_or_struck(self, was: Report, now: Report) -> Bool {
+  is_struck_by_lead =
+    roles.is_lead(@rank) and now.strike?.lead_id == @user_id and now.strike?.day == @today
+  now == was or (is_struck_by_lead and was == Report { ..now, strike: none })
+}
+
+fn Change.strikes_out_report(self, at: Int) -> Bool {
+  @was.reports[at].strike is none and @now.reports.get(at)?.strike is not none
+}
+
+fn Change.strikes_out_a_report(self) -> Bool {
+  any at in 0..@was.reports.size { @strikes_out_report(at) }
+}
+
+// Each attempt's sections came from the reports before it.
+pub fn Change.strikes_only_unused_reports(self) -> Bool {
+  every at in 0..@was.reports.size {
+    not @strikes_out_report(at)
+      or (@now.attempts == @was.attempts
+        and @now.sheet == @was.sheet
+        and (@was.sheet?.reports_before else 0) <= at
+        and @was.attempts.all(it => it.strike is not none or it.reports_before <= at))
+  }
+}
+
+// Striking out a report brings back a qualification that has nothing left against it, and otherwise
+// gives and takes none. The rules on qualifying afresh leave that change to this one.
+pub fn Change.restores_only_what_was_withdrawn(self) -> Bool {
+  if not @strikes_out_a_report() { return true }
+  if @now.reports.all(it => not @is_cleared(it.against)) {
+    return @now.qualified_on == @was.qualified_on
+  }
+
+  @now.reports.any(it => @is_cleared(it.against) and it.against?.qualified_on == @now.qualified_on)
+}
+
+fn Change.is_cleared(self, against: Withdrawal?) -> Bool {
+  against is some(withdrawal)
+    and @was.sheet is none
+    and @rests_on_latest_attempt(withdrawal)
+    and every at, report in @now.reports {
+      at < withdrawal.reports_before or report.strike is not none
+    }
 }
 
 // A report goes by the test as it stands, and leaves every attempt as it was, even an open one.

@@ -194,6 +194,16 @@ pub State is saved_state.Stored {
     reporting = all_record_changes(before, after, tx, it => it.records_report_truly(before.plan))
     kept_reporting = tx.keeps_rule("a report is recorded as it was made", reporting)
     proved require kept_reporting
+
+    unused = all_record_changes(before, after, tx, it => it.strikes_only_unused_reports())
+    kept_unused =
+      tx.keeps_rule("no report is struck out while a later attempt is open or counts", unused)
+    proved require kept_unused
+
+    restoring = all_record_changes(before, after, tx, it => it.restores_only_what_was_withdrawn())
+    kept_restoring =
+      tx.keeps_rule("a qualification returns just when nothing stands against it", restoring)
+    proved require kept_restoring
   }
 }
 

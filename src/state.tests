@@ -386,6 +386,51 @@ test "a report is never changed or removed" {
   }
 }
 
+// Strikes out that report on March 6, whether or not that's allowed, and does no more.
+fn without_report(saved: Record, number: Int, qualified_on: Date? = none) -> Record {
+  var ann = Record { ..saved, qualified_on }
+  ann.reports[number - 1].strike = Strike { lead_id: "lee", day: march(6), reason: "A slip" }
+  ann
+}
+
+test "only the lead strikes out a report, in her own name, on the day that it says" {
+  was = reported(failed_once())
+  struck = without_report(was, 1)
+  expect broken_rule("lee", lead, 6, was, struck) == ""
+  (user_id, rank, day) = each(("lee", assessor, 6), ("max", lead, 6), ("lee", lead, 7))
+  expect broken_rule(user_id, rank, day, was, struck).contains("a report is never")
+  expect broken_rule("lee", lead, 6, struck, was).contains("a report is never")
+}
+
+test "no report is struck out while a later attempt is open or counts" {
+  var was = reported(retested(5, 5, :failed))
+  begin(edit was, march(13))
+  if each(true, false) { finish(edit was, march(13), [:failed, :failed, :failed]) }
+  expect broken_rule("lee", lead, 6, was, without_report(was, 1)).contains("a later attempt")
+
+  during = reported(retesting(6))
+  expect broken_rule("lee", lead, 6, during, without_report(during, 1)) == ""
+}
+
+test "a qualification returns with its old date, just when nothing stands against it" {
+  once = reported(retested(5, 5, :passed))
+  expect broken_rule("lee", lead, 6, once, without_report(once, 1, march(5))) == ""
+  for day in [none, some(march(6))] {
+    expect broken_rule("lee", lead, 6, once, without_report(once, 1, day)).contains("returns just")
+  }
+
+  (was, number) = each(
+    (reported(once), 1),
+    (reported(once), 2),
+    (struck_out(once, [2]), 1),
+    (reported(holding_every_pass()), 1),
+  )
+
+  expect broken_rule("lee", lead, 6, was, without_report(was, number)) == ""
+  expect broken_rule("lee", lead, 6, was, without_report(was, number, march(5)))
+    .contains("returns just")
+}
+
 test "a report is recorded as it was made, with the qualification that it withdraws" {
   qualified = retested(5, 5, :passed)
   var wrong = reported(qualified)

@@ -5,6 +5,7 @@ import widgets/dialog
 import ../../src/decisions
 import ../../src/history { AbandonedAttempt, PastAttempt, PastMark, PastReport, PastStrike }
 import ../../src/progress { Progress, TraineePage }
+import ../../src/record { Reason }
 import ./badges { CanceledIcon, OutcomeIcon }
 import ./words
 
@@ -14,7 +15,7 @@ pub view PastAttempts(shown: TraineePage) {
       <h2>"Past attempts"</h2>
       for report in shown.reports {
         <AttemptsAfter report_number={report.number} shown={shown}/>
-        <ReportCard report={report}/>
+        <ReportCard report={report} progress={shown.progress}/>
       }
       <AttemptsAfter report_number={0} shown={shown}/>
     </section>
@@ -35,13 +36,24 @@ view AttemptsAfter(report_number: Int, shown: TraineePage) {
   />
 }
 
-view ReportCard(report: PastReport) {
+view ReportCard(report: PastReport, progress: Progress) {
   live is_struck = report.strike is not none
 
   <article class="card stack past-attempt report" class.struck={@is_struck}>
     <header class="row">
       <h3>"Serious fault in {report.section}"</h3>
       <p class="muted">"{locale.date(report.day)}, reported by {report.author}"</p>
+      if progress.may_strike_reports and report.is_strikable {
+        <StrikeButton
+          label="Strike out the report…"
+          what="this report"
+          on.strike={
+            await Server.decisions.strike_out_report(progress.trainee_id, report.number, value)
+          }
+        >
+          "This is for a fault in {report.section} that was reported wrongly. Passes and the earliest date will be as if it hadn't been, and a qualification that it withdrew may return."
+        </StrikeButton>
+      }
     </header>
     <q>{report.note}</q>
     <p class={if @is_struck { "muted" } else { "alert danger" }}>
@@ -88,7 +100,13 @@ view AttemptCard(attempt: PastAttempt, progress: Progress) {
         }
       </p>
       if progress.strikable_number == attempt.number {
-        <StrikeButton trainee_id={progress.trainee_id} number={attempt.number}/>
+        <StrikeButton
+          label="Strike out…"
+          what="attempt {attempt.number}"
+          on.strike={await Server.decisions.strike_out(progress.trainee_id, attempt.number, value)}
+        >
+          "This is for an attempt that was recorded wrongly. Its passes, cancellations and wait stop counting, and so does any qualification."
+        </StrikeButton>
       }
     </header>
     <ul class="past-marks">
@@ -115,16 +133,19 @@ view MarkItem(mark: PastMark) {
   </li>
 }
 
-view StrikeButton(trainee_id: Text, number: Int) {
+view StrikeButton(label: Text, what: Text, children: view(), on.strike: Reason) {
   var is_asking = false
 
-  <button class="ghost small end" on.click={@is_asking = true}>"Strike out…"</button>
+  fn strike(reason: Reason) { await on.strike(reason) }
+
+  <button class="ghost small end" on.click={@is_asking = true}>{label}</button>
   if @is_asking {
-    <dialog.Dialog aria-label="Strike out attempt {number}" on.close={@is_asking = false}>
-      <form on.submit={await Server.decisions.strike_out(trainee_id, number, form)}>
-        <h2>"Strike out attempt {number}?"</h2>
+    <dialog.Dialog aria-label="Strike out {what}" on.close={@is_asking = false}>
+      <form on.submit={await strike(form)}>
+        <h2>"Strike out {what}?"</h2>
         <p>
-          "This is for an attempt that was recorded wrongly. Its passes, cancellations and wait stop counting, and so does any qualification. It stays on the record with your reason, and this can't be undone."
+          children()
+          " It stays on the record with your reason, and this can't be undone."
         </p>
         <div><label>"Reason" <textarea name="reason" required autofocus></textarea></label></div>
         <footer>

@@ -29,7 +29,10 @@ pub view ProgressPage(shown: TraineePage) {
       "The qualification of {locale.date(lost.qualified_on)} was withdrawn on {locale.date(lost.withdrawn_on)}, when a serious fault was reported."
     </p>
   }
-  <Outlook progress={shown.progress}/>
+  <Outlook
+    progress={shown.progress}
+    has_struck_report={shown.reports.any(it => it.strike is not none)}
+  />
   <PastAttempts shown={shown}/>
 }
 
@@ -59,7 +62,7 @@ view AccountNotice(progress: Progress) {
   }
 }
 
-view Outlook(progress: Progress) {
+view Outlook(progress: Progress, has_struck_report: Bool) {
   if progress.qualified_on is some(day) {
     <div class="qualified">
       <Icon name={icons.badge_check}/>
@@ -71,7 +74,7 @@ view Outlook(progress: Progress) {
   } else if progress.open is some(open) and open.may_save and open.sheet_id is some(sheet_id) {
     <MarkingSheet progress={progress} open={open} sheet_id={sheet_id} key={sheet_id}/>
   } else if progress.stage is :holds_all {
-    <AwaitingConfirmation progress={progress}/>
+    <AwaitingConfirmation progress={progress} has_struck_report={has_struck_report}/>
   } else if progress.stage is :not_training {
     <section class="card stack">
       <h2>"Where they stand"</h2>
@@ -92,11 +95,16 @@ view Outlook(progress: Progress) {
   }
 }
 
-view AwaitingConfirmation(progress: Progress) {
+view AwaitingConfirmation(progress: Progress, has_struck_report: Bool) {
   <section class="card stack next-attempt">
     <h2>"There's nothing left to test"</h2>
     <p>
-      "The test has changed, and every section that remains has a valid pass. The training lead has to confirm the qualification"
+      if has_struck_report {
+        "Every section has a valid pass."
+      } else {
+        "The test has changed, and every section that remains has a valid pass."
+      }
+      " The training lead has to confirm the qualification"
       if outlook.expiries_from(progress.lines, progress.today).first() is some(first) {
         " by {words.date(first.last_day, progress.today)}"
       }
