@@ -14,6 +14,7 @@ import ./progress { TraineePage }
 import ./record { Entry }
 import ./setup { section, set_waits }
 import ./decisions
+import ./reports
 
 with scenarios
 
@@ -28,6 +29,8 @@ type Step =
   | pass_slowly(is_late: Bool)  // It's saved after 10 hours, or after 14.
   | abandon
   | strike
+  | report(Few)
+  | strike_report(from_last: Few)
   | confirm
   | next_day
   | set_waits(Few, Few)
@@ -36,8 +39,17 @@ type Step =
   | remove_section(Few)
   | restart
 
-// What a saved attempt leaves. `last_days` has the last day of each pass, by its section's id.
-data Position { number: Int = 0, last_days: Map<Int, Int> = Map(), retry_on: Int = 1 }
+// A tick counts the steps, which puts one day's events in order. A pass has that of its attempt's
+// start.
+data Held { last_day: Int, tick: Int }
+
+// What a saved attempt leaves, if there were no reports. Its passes are by their section's id.
+data Position { number: Int = 0, tick: Int = 0, passes: Map<Int, Held> = Map(), retry_on: Int = 1 }
+
+data Reported { tick: Int, ids: List<Int>, retry_on: Int, is_on_driver: Bool, stands: Bool = true }
+
+// It's kept until the attempt with that number is struck out.
+data Qualification { day: Int, tick: Int, number: Int }
 
 // An abandoned attempt.
 data Dropped { after_number: Int, started_on: Date, names: List<Text>, day: Date }
@@ -45,6 +57,8 @@ data Dropped { after_number: Int, started_on: Date, names: List<Text>, day: Date
 data Model {
   today: Int = 1,
   hour: Int = 9,
+  tick: Int = 0,
+  start_tick: Int = 0,  // That of the latest attempt to be started.
   hours_open: Int = 0,  // Since the latest attempt was started.
   sections: List<Section> = [],
   next_id: Int = 1,
@@ -53,15 +67,36 @@ data Model {
   saved_count: Int = 0,
   abandoned: List<Dropped> = [],
   positions: List<Position> = [Position {}],  // One more for each attempt that counts.
-  qualified_on: Int? = none,
+  reports: List<Reported> = [],
+  qualifications: List<Qualification> = [],
 }
 
 fn Model.position(self) -> Position { @positions.last() else never }
-fn Model.last_day(self, id: Int) -> Int { @position().last_days.get(id) else 0 }
-fn Model.earliest(self) -> Int { max(@today, @position().retry_on) }
+
+fn Model.reports_after(self, tick: Int) -> List<Reported> {
+  @reports.filter(it => it.stands and it.tick > tick)
+}
+
+fn Model.last_day(self, id: Int) -> Int {
+  held = copy (@position().passes.get(id) else return 0)
+  if @reports_after(held.tick).any(it => it.ids.has(id)) { 0 } else { held.last_day }
+}
+
+fn Model.earliest(self) -> Int {
+  max(max(@today, @position().retry_on), @reports_after(0).map(it => it.retry_on).max() else 0)
+}
+
+fn Model.qualified_on(self) -> Int? {
+  @qualifications.first_where(it => @reports_after(it.tick).is_empty())?.day
+}
+
+fn Model.qualify(edit self, day: Int) {
+  @qualifications.push(Qualification { day, tick: @tick, number: @position().number })
+}
+
 fn Model.due(self, day: Int) -> List<Section> { @sections.filter(it => @last_day(it.id) < day) }
 fn Model.holds_all(self, day: Int) -> Bool { not @sections.is_empty() and @due(day).is_empty() }
-fn Model.is_between_attempts(self) -> Bool { @sheet is none and @qualified_on is none }
+fn Model.is_between_attempts(self) -> Bool { @sheet is none and @qualified_on() is none }
 
 // Each of these returns whether it's allowed.
 fn Model.begin(edit self) -> Bool {
@@ -69,6 +104,7 @@ fn Model.begin(edit self) -> Bool {
   if not @is_between_attempts() or @earliest() > @today or due.is_empty() { return false }
   @sheet = (@today, due)
   @hours_open = 0
+  @start_tick = @tick
   true
 }
 
@@ -76,14 +112,16 @@ fn Model.save(edit self, outcomes: [Outcome]) -> Bool {
   (started_on, tested) = copy (@sheet else return false)
   if outcomes.all(it => it is :not_tested) { return false }
 
-  var last_days = @position().last_days
+  var passes = @position().passes
   for at, part in tested {
-    if outcomes[at] is :passed { last_days[part.id] = started_on + part.terms.pass_days - 1 }
+    if outcomes[at] is :passed {
+      passes[part.id] = Held { last_day: started_on + part.terms.pass_days - 1, tick: @start_tick }
+    }
   }
 
   for at, part in tested {
     if outcomes[at] is :serious_fault {
-      for id in part.terms.cancels { last_days[id] = 0 }
+      for id in part.terms.cancels { _ = passes.swap_remove(id) }
     }
   }
 
@@ -96,10 +134,18 @@ fn Model.save(edit self, outcomes: [Outcome]) -> Bool {
   }
 
   @saved_count += 1
-  @positions.push(Position { number: @saved_count, last_days, retry_on: @today + days })
+  @positions.push(Position {
+    number: @saved_count,
+    tick: @start_tick,
+    passes,
+    retry_on: @today + days,
+  })
+
   @sheet = none
   day = if @hours_open <= 12 { started_on } else { @today }
-  if @holds_all(day) and outcomes.all(it => it is :passed | :not_tested) { @qualified_on = day }
+  is_clean =
+    outcomes.all(it => it is :passed | :not_tested) and @reports_after(@start_tick).is_empty()
+  if @holds_all(day) and is_clean { @qualify(day) }
   true
 }
 
@@ -118,14 +164,31 @@ fn Model.abandon(edit self) -> Bool {
 
 fn Model.strike(edit self) -> Bool {
   if @sheet is not none or @positions.size == 1 { return false }
-  _ = @positions.pop()
-  @qualified_on = none
+  struck = @positions.pop() else never
+  @qualifications.retain(it => it.number != struck.number)
+  true
+}
+
+fn Model.report(edit self, part: Section) {
+  @reports.push(Reported {
+    tick: @tick,
+    ids: part.terms.cancels + [part.id],
+    retry_on: @today + @waits.1,
+    is_on_driver: not @qualifications.is_empty(),
+  })
+}
+
+fn Model.strike_report(edit self, at: Int) -> Bool {
+  report = copy (@reports.get(at) else return false)
+  latest_start = if @sheet is none { @position().tick } else { @start_tick }
+  if not report.stands or latest_start > report.tick { return false }
+  @reports[at].stands = false
   true
 }
 
 fn Model.confirm(edit self) -> Bool {
   if not @is_between_attempts() or not @holds_all(@today) { return false }
-  @qualified_on = @today
+  @qualify(@today)
   true
 }
 
@@ -182,6 +245,7 @@ fn pass_time(edit model: Model, hours: Int) {
 
 fn take_step(mine: Mine, edit model: Model, step: Step) {
   (id, count) = (mine.ann_id, model.sections.size)
+  model.tick += 1
   match step {
     :begin => begin(mine, edit model)
     :save(outcomes) => save(mine, edit model, outcomes)
@@ -210,6 +274,16 @@ fn take_step(mine: Mine, edit model: Model, step: Step) {
       striking = Server.decisions.strike_out(id, model.position().number, "A slip")
       expect (mine.lead.send(striking) succeeds) == model.strike()
     }
+    :report(at) => if count > 0 {
+      part = copy model.sections[at % count]
+      mine.sam.send(Server.reports.add(id, part.id, "Seen"))
+      model.report(part)
+    }
+    :strike_report(from_last) => {
+      at = model.reports.size - 1 - from_last % max(1, model.reports.size)
+      striking = Server.decisions.strike_out_report(id, at + 1, "A slip")
+      expect (mine.lead.send(striking) succeeds) == model.strike_report(at)
+    }
     :confirm => expect (mine.lead.send(Server.decisions.confirm_qualification(id)) succeeds)
       == model.confirm()
     :next_day => pass_time(edit model, 24)
@@ -232,7 +306,10 @@ fn take_step(mine: Mine, edit model: Model, step: Step) {
 fn compare(shown: TraineePage, model: Model) {
   (told, earliest) = (shown.progress, model.earliest())
   expect told.earliest_date == march(earliest)
-  expect told.qualified_on == model.qualified_on.map(day => march(day))
+  expect told.qualified_on == model.qualified_on().map(day => march(day))
+  expect (told.withdrawal is not none)
+    == (model.qualified_on() is none and model.reports_after(0).any(it => it.is_on_driver))
+  expect shown.reports.map(it => it.strike is none).reversed() == model.reports.map(it => it.stands)
   expect told.open?.sections == model.sheet?.1
   expect outlook.due_on(told.lines, told.earliest_date).map(it => it.section) == model.due(earliest)
 
@@ -255,10 +332,7 @@ fn compare(shown: TraineePage, model: Model) {
     == model.positions[1..].map(it => it.number)
 }
 
-test "the server agrees with a plain model, as the test and the calendar change" (
-  steps: [Step; 24],
-) {
-  set_time_limit(3m)
+fn play_in_both(steps: [Step]) {
   play(() => {
     (lead, (sam, _), (ann, ann_id)) =
       (signed_in("admin"), invited("Sam", :assessor), invited("Ann"))
@@ -275,12 +349,54 @@ test "the server agrees with a plain model, as the test and the calendar change"
       shown = page(mine)
       compare(shown, model)
 
-      // Only being struck out changes how an attempt reads.
+      // How an attempt reads changes only if it's struck out, or a report from while it was open.
       for attempt in shown.attempts.filter(it => it.strike is none) {
-        expect attempt.number > earlier.attempts.size or earlier.attempts.has(attempt)
+        expect attempt.number > earlier.attempts.size
+          or earlier.attempts.has(attempt)
+          or (step is :strike_report(_) and attempt.number == model.position().number)
+      }
+
+      if step is :add_section
+          | :rewrite_section(..)
+          | :remove_section(_)
+          | :set_waits(..)
+          | :next_day
+          | :restart {
+        expect shown.reports == earlier.reports
       }
 
       earlier = shown
     }
   })
+}
+
+test "the server agrees with a plain model, as the test and the calendar change" (
+  steps: [Step; 24],
+) {
+  set_time_limit(3m)
+  play_in_both(steps)
+}
+
+// Among all the steps, several reports and strikes seldom meet a qualification.
+type Turn = pass | begin | report(Few) | strike_report(Few) | strike | confirm | remove_section
+
+test "the server agrees with the model, as reports are made and struck out" (turns: [Turn; 24]) {
+  set_time_limit(3m)
+  steps = turns.map(turn => match turn {
+    :pass => Step.sit([:passed, :passed, :passed])
+    :begin => :begin
+    :report(at) => :report(at)
+    :strike_report(from_last) => :strike_report(from_last)
+    :strike => :strike
+    :confirm => :confirm
+    :remove_section => :remove_section(0)
+  })
+
+  opening: List<Step> = [
+    :add_section,
+    :add_section,
+    :set_waits(0, 0),
+    :sit([:passed, :passed, :passed]),
+  ]
+  play_in_both(opening + steps)
 }
