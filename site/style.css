@@ -73,6 +73,7 @@ fieldset[name=code] { display: contents }
 .pass-strip .sign { width: 1.5rem; height: 1.5rem }
 .pass-strip svg { width: .875rem; height: .875rem }
 .stats { margin-bottom: 2rem }
+.withdrawn { margin-top: .25rem }
 .expiring { color: var(--warning); font-weight: 650 }
 
 /* The marking sheet, whose targets are big enough for a tablet in a truck's cab. */

@@ -16,6 +16,7 @@ pub data RosterRow {
   stage: Stage,
   assessor: Text?,
   qualified_on: Date?,
+  is_withdrawn: Bool,
   lines: List<Line> = [],
   due_count: Int? = none,
   earliest_date: Date? = none,
@@ -53,7 +54,15 @@ pub fn screen_for(user: User, db: State, now: Now, roster_ids: List<Text>?) -> H
 
 fn roster_row(trainee: Progress) -> RosterRow {
   Progress { name, stage, qualified_on, lines, earliest_date, open, .. } = trainee
-  row = RosterRow { id: trainee.trainee_id, name, stage, assessor: open?.assessor, qualified_on }
+  row = RosterRow {
+    id: trainee.trainee_id,
+    name,
+    stage,
+    assessor: open?.assessor,
+    qualified_on,
+    is_withdrawn: trainee.withdrawal is not none,
+  }
+
   if stage is :qualified | :no_test { return row }
 
   RosterRow {

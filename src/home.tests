@@ -4,6 +4,7 @@ import ./account { signed_in }
 import ./attempts { Mine, assess, open_mine }
 import ./main { play }
 import ./people { invited }
+import ./reports { report }
 
 with scenarios, test_tabs
 
@@ -61,6 +62,31 @@ test "the roster looks ahead to the earliest date, and warns of a pass's last se
       expect later.texts(css(".stats dd"))[2] == losing_a_pass
       later.close()
     }
+  })
+}
+
+test "the roster says whose qualification has been withdrawn, and can be narrowed to them" {
+  play(() => {
+    Mine { sam, ann_id, .. } = open_mine()
+    [bo, cy, di] = ["Bo", "Cy", "Di"].map(name => invited(name).1) else never
+    for id in [ann_id, bo, cy] { assess(sam, id, "1p 2p 3p 4p 5p 6p") }
+    report(sam, bo, 1)
+    wait(24h * 19)
+    report(sam, ann_id, 2)
+    report(sam, di, 2)
+    tab = sam.open_tab("/")
+    expect tab.texts(css(".row-link")) == ["Bo", "Ann", "Di", "Cy"]
+    expect column(tab, 2) == [
+      "Ready Qualification withdrawn",
+      "Waiting Qualification withdrawn",
+      "Waiting",
+      "Qualified Mar 1, 2027",
+    ]
+
+    expect tab.texts(css(".stats dd"))[3] == "1"
+    tab.click("Filter by Qualification")
+    tab.click(css("label", showing: "Qualification withdrawn"))
+    expect tab.texts(css(".row-link")) == ["Bo", "Ann"]
   })
 }
 

@@ -1,7 +1,7 @@
 // How each section has gone across all trainees, which shows the staff where to train harder.
 import fields
 import server/backend { Staff, User }
-import ../share/marking { Mark }
+import ../share/marking { Fault, Mark }
 import ../share/plan { Section }
 import ./access
 import ./record
@@ -14,6 +14,7 @@ pub data SectionResults {
   failures: Int,
   serious_faults: Int,
   pass_percent: Int?,
+  reports: Int,  // Those that stand. They aren't marks, so they're in none of the other figures.
 }
 
 pub SectionResults is fields.Fields
@@ -27,8 +28,9 @@ pub data Results {
 }
 
 export query by_section(staff: Staff, db: State) -> Results {
-  var totals = Results {}, marks = List<Mark>()
+  var totals = Results {}, marks = List<Mark>(), reported = List<Fault>()
   for saved in access.all_records(db, User.of_staff(staff)) {
+    reported.append(saved.faults_since(0))
     for at, attempt in record.counted(saved.attempts) {
       totals.attempts += 1
       marks.extend(attempt.marks)
@@ -39,10 +41,13 @@ export query by_section(staff: Staff, db: State) -> Results {
     }
   }
 
-  Results { ..totals, sections: db.plan.sections.map(section => section_results(section, marks)) }
+  Results {
+    ..totals,
+    sections: db.plan.sections.map(section => section_results(section, marks, reported)),
+  }
 }
 
-fn section_results(section: Section, marks: [Mark]) -> SectionResults {
+fn section_results(section: Section, marks: [Mark], reported: [Fault]) -> SectionResults {
   outcomes = marks.filter(it => it.section.id == section.id).map(it => it.outcome)
   (passes, tested) =
     (outcomes.count(it => it is :passed), outcomes.count(it => it is not :not_tested))
@@ -53,5 +58,6 @@ fn section_results(section: Section, marks: [Mark]) -> SectionResults {
     failures: outcomes.count(it => it is :failed),
     serious_faults: outcomes.count(it => it is :serious_fault),
     pass_percent: if tested > 0 { (passes * 100 + tested / 2) / tested } else { none },
+    reports: reported.count(it => it.section.id == section.id),
   }
 }

@@ -3,6 +3,7 @@ import server/scenarios { wait }
 import ./attempts { Mine, assess, open_mine }
 import ./main { play }
 import ./people { invited }
+import ./reports { report }
 import ./decisions
 
 with scenarios, test_tabs
@@ -36,5 +37,21 @@ test "the results count each mark once, and leave out what was struck out or not
       (later.bounding_boxes(css(".shares"))[0], later.bounding_boxes(css("td:has(.shares)"))[0])
     expect bar.x + bar.width <= cell.x + cell.width  // Cutting it off would hide the failures.
     expect ann.send(Server.results.by_section()) fails e and e.kind is :forbidden
+  })
+}
+
+test "the results count the reports that stand, apart from the marks and pass rates" {
+  play(() => {
+    (Mine { lead, sam, ann_id, .. }, (_, bo_id)) = (open_mine(), invited("Bo"))
+    assess(sam, ann_id, "1p 2p 3p 4p 5p 6p")
+    for section_id in [2, 3, 5] { report(sam, ann_id, section_id) }
+    report(sam, bo_id, 5)
+    lead.send(Server.decisions.strike_out_report(ann_id, 2, "Wrong trainee"))
+
+    tab = sam.open_tab("/results")
+    expect tab.texts(css(".stats dd")) == ["1", "0", "–"]
+    expect tab.texts(css("tbody td:nth-child(5)")) == List.filled(6, "0")
+    expect tab.texts(css("tbody td:nth-child(6)")) == List.filled(6, "100%")
+    expect tab.texts(css("tbody td:nth-child(7)")) == ["0", "1", "0", "0", "2", "0"]
   })
 }

@@ -5,7 +5,7 @@ import time { Date }
 import extra/data_table { DataTable, FilterOption }
 import ../../src/home { Roster, RosterRow }
 import ../../src/progress { Stage }
-import ./badges { StageBadge, StandingIcon }
+import ./badges { StageBadge, StandingIcon, WithdrawnBadge }
 import ./layout { Shell }
 import ./progress_screen { ProgressPage }
 import ./words
@@ -25,6 +25,8 @@ fn is_expiring_soon(row: RosterRow, today: Date) -> Bool {
   row.first_expiry is some(day) and time.days_between(today, day) < soon_days
 }
 
+const withdrawn = FilterOption { value: "true", label: "Qualification withdrawn" }
+
 view RosterPage(roster: Roster) {
   live stages = Stage.all.filter(it => it is not :not_training)
   live columns = [
@@ -37,6 +39,7 @@ view RosterPage(roster: Roster) {
     data_table.column("due_count", "To take"),
     data_table.column("earliest_date", "Earliest date"),
     data_table.column("first_expiry", "Keeps every pass through"),
+    data_table.column("is_withdrawn", "Qualification", options: [withdrawn], hidden: true),
   ]
   live table = data_table.table(roster.rows, row => row.id, @columns, default_sort: "stage")
 
@@ -81,7 +84,9 @@ view RosterCell(row: RosterRow, field: Text, roster: Roster) {
       <StageBadge stage={row.stage}/>
       if row.assessor is some(name) { <small class="muted">" by {name}"</small> }
       if row.qualified_on is some(day) { <small class="muted">" {locale.date(day)}"</small> }
+      if row.is_withdrawn { <div class="withdrawn">" " <WithdrawnBadge/></div> }
     }
+    "is_withdrawn" => if row.is_withdrawn { "Withdrawn" }
     "passes" => if not row.lines.is_empty() { <PassStrip row={row} today={@today}/> }
     "due_count" => if row.due_count is some(count) { "{count} of {roster.section_count}" }
     "earliest_date" => if row.earliest_date is some(day) {

@@ -12,6 +12,7 @@ view ResultsScreen() at "/results" in Shell {
     data_table.column("failures", "Failures"),
     data_table.column("serious_faults", "Serious faults"),
     data_table.column("pass_percent", "Pass rate"),
+    data_table.column("reports", "Reported faults"),
   ]
   live table = data_table.table(@totals.sections, row => "{row.id}", @columns, is_paged: false)
 
@@ -19,7 +20,7 @@ view ResultsScreen() at "/results" in Shell {
   <header>
     <hgroup>
       <h1>"Results"</h1>
-      <p>"The marks that assessors gave, in every attempt that hasn't been struck out."</p>
+      <p>"The marks that assessors gave, in every attempt that hasn't been struck out. Reported faults are counted apart from those."</p>
     </hgroup>
   </header>
   <dl class="stats">
