@@ -68,12 +68,15 @@ fieldset[name=code] { display: contents }
 .qualified h2 { font-size: 1.5rem; color: inherit }
 
 /* The roster */
-.pass-strip { position: relative; z-index: 1; display: inline-flex; flex-wrap: wrap; gap: 3px; vertical-align: middle }
-.pass-strip > span { display: flex }
-.pass-strip .sign { width: 1.5rem; height: 1.5rem }
+.pass-strips { display: grid; grid-template-columns: auto minmax(0, 1fr); gap: .375rem .625rem; padding-block: .375rem; text-align: start }
+.pass-strips > small { line-height: 1.25rem; white-space: nowrap }
+.pass-strip { display: flex; flex-wrap: wrap; gap: .25rem .75rem; font-size: .8125rem; font-weight: 600 }
+.pass-strip.held { font-weight: 400; color: var(--muted-foreground) }
+.pass-strip > span { position: relative; z-index: 1; display: flex; align-items: center; gap: .25rem; overflow-wrap: anywhere }
+.pass-strip .sign { width: 1.25rem; height: 1.25rem }
 .pass-strip svg { width: .875rem; height: .875rem }
 .stats { margin-bottom: 2rem }
-.withdrawn { margin-top: .25rem }
+.withdrawn { margin: .25rem 0 0 -.4375rem }
 .expiring { color: var(--warning); font-weight: 650 }
 
 /* The marking sheet, whose targets are big enough for a tablet in a truck's cab. */

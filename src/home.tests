@@ -40,6 +40,11 @@ test "the roster shows where each current trainee stands, the most pressing firs
     expect tab.count(css("tbody tr:nth-child(4) .sign.canceled")) == 2
     expect tab.count(css("tbody tr:nth-child(4) .sign.passed")) == 2
 
+    expect tab.texts(css("tbody tr:nth-child(4) .pass-strips :is(small, [role=img])")) == [
+      "To take", "Loading", "Hauling", "Reversing", "Dumping", "Passed", "Inspection",
+      "Emergency stop",
+    ]
+
     tab.click("Bo")
     expect tab.texts(css(".due strong")) == ["Hauling"]
   })

@@ -35,7 +35,7 @@ view RosterPage(roster: Roster) {
       value: it.name,
       label: it.label,
     })),
-    data_table.column("passes", "Sections", has_data: false),
+    data_table.column("passes", "Sections", cell_class: "wrap", has_data: false),
     data_table.column("due_count", "To take"),
     data_table.column("earliest_date", "Earliest date"),
     data_table.column("first_expiry", "Keeps every pass through"),
@@ -98,16 +98,24 @@ view RosterCell(row: RosterRow, field: Text, roster: Roster) {
   }
 }
 
-// A sign for each section, as it will stand at the next attempt.
+// Each section's sign and name, as it will stand at the next attempt.
 view PassStrip(row: RosterRow, today: Date) {
   live day = row.earliest_date else today
 
-  <span class="pass-strip">
-    for line in row.lines key line.section.id {
-      label = "{line.section.terms.name}: {words.standing(line.standing, @day, today)}"
-      <span role="img" aria-label={label} data-tip={label}>
-        <StandingIcon standing={line.standing} day={@day}/>
+  <div class="pass-strips">
+    for is_held in [false, true] {
+      lines = row.lines.filter(it => it.standing.is_valid_on(@day) == is_held)
+      if lines.is_empty() { continue }
+      <small class="muted">if is_held { "Passed" } else { "To take" }</small>
+      <span class="pass-strip" class.held={is_held}>
+        for line in lines key line.section.id {
+          label = "{line.section.terms.name}: {words.standing(line.standing, @day, today)}"
+          <span role="img" aria-label={label} data-tip={label}>
+            <StandingIcon standing={line.standing} day={@day}/>
+            {line.section.terms.name}
+          </span>
+        }
       </span>
     }
-  </span>
+  </div>
 }
