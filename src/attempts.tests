@@ -4,7 +4,7 @@ import server/scenarios { TestClient, anonymous, becomes_true, kill, start, wait
 import ../share/marking { Outcome, march }
 import ./main { play }
 import ./people { invited }
-import ./progress { due, figures }
+import ./progress { due, figures, says }
 import ./setup { lead_with_test, set_time_zone, set_waits }
 import ./home
 
@@ -257,7 +257,7 @@ test "an assessor marks an attempt, and sees what will follow before saving it" 
     expect tab.count(css(".field-error")) == 1
 
     choose(tab, "Failure", ["Emergency stop"])
-    expect tab.is_visible("The next attempt can be from Mon, Mar 8, with:")
+    expect says(tab, "The next attempt can be from Mon, Mar 8, with:")
     expect due(tab) == ["Loading", "Reversing", "Dumping", "Emergency stop"]
     tab.click("Save the attempt")
     expect tab.texts(css(".section-marks:nth-child(4) .field-error"))
@@ -284,7 +284,7 @@ test "marks last through a reload, and are saved once whatever the network does"
     tab.set_network(each(:lost_request(1), :lost_reply(1), :repeat(5s)))
     tab.click("Save the attempt")
     wait(45s)
-    expect tab.is_visible("Qualified on March 1, 2027")
+    expect says(tab, "Qualified on March 1, 2027")
     expect not tab.has_text(css("body"), "already been saved")
   })
 }
@@ -300,7 +300,7 @@ test "the slower of two assessors is told who has the attempt" with test_tabs {
     for tab in [kims, ann.open_tab("/")] {
       expect becomes_true(
         10s,
-        () => tab.is_visible("Sam started it on Mon, Mar 1, and only they can save it."),
+        () => says(tab, "Sam started it on Mon, Mar 1, and only they can save it."),
       )
       expect not tab.is_visible("Save the attempt") and not tab.is_visible("Abandon the attempt")
     }
@@ -323,7 +323,7 @@ test "a sheet that's left overnight doesn't count a pass that has expired" with 
     wait(24h)
     tab = sam.open_tab("/trainees/{ann_id}")
     choose(tab, "Pass", ["Hauling"])
-    expect tab.has_text(css(".alert.warning"), "You started this on Sun, Mar 14.")
+    expect tab.texts(css(".alert.warning"))[0].starts_with("You started this on Sun, Mar 14.")
     expect due(tab) == ["Emergency stop"]
     tab.click("Save the attempt")
     expect figures(tab) == ["Mon, Mar 15", "today", "1 of 6", "5 passes carry over"]
@@ -353,7 +353,7 @@ test "a night shift qualifies on the day it began, through a restart too" with t
     expect tab.has_text(css(".alert.warning"), "if you save it within 12 hours of its start.")
     expect tab.texts(css(".preview p")) == ["Ann qualifies as of Sun, Mar 14."]
     tab.click("Save the attempt")
-    expect tab.is_visible("Qualified on March 14, 2027")
+    expect says(tab, "Qualified on March 14, 2027")
   })
 }
 
@@ -364,7 +364,7 @@ test "the preview follows the clock past 12 hours, and the save agrees with it" 
     wait(11h + 59m)
     tab = mine.sam.open_tab("/trainees/{mine.ann_id}")
     choose(tab, "Pass", ["Reversing"])
-    expect tab.is_visible("Ann qualifies as of Sun, Mar 14.")
+    expect says(tab, "Ann qualifies as of Sun, Mar 14.")
 
     wait(2m)
     expect tab.texts(css(".preview p")) == ["The next attempt can be from Mon, Mar 15, with:"]

@@ -8,7 +8,7 @@ import ./attempts { Mine, assess, choose, entries, open_mine }
 import ./history { report_text }
 import ./main { play }
 import ./people { invited }
-import ./progress { due, figures, reasons }
+import ./progress { due, figures, reasons, says }
 import ./reports { anns_page, report }
 import ./setup { section }
 
@@ -66,13 +66,14 @@ test "removing a section qualifies nobody until the lead confirms it" {
   play(() => {
     Mine { lead, sam, ann, ann_id } = with_failed_section_removed()
     expect ann.open_tab("/")
-      .has_text(css("main"), "has to confirm the qualification by Sun, Mar 14.")
+      .texts(css("main"))[0]
+      .contains("has to confirm the qualification by Sun, Mar 14.")
     expect not sam.open_tab("/trainees/{ann_id}").is_visible("Confirm the qualification")
     expect sam.send(Server.decisions.confirm_qualification(ann_id)) fails e and e.kind is :forbidden
 
     tab = lead.open_tab("/trainees/{ann_id}")
     tab.click("Confirm the qualification")
-    expect tab.is_visible("Qualified on March 1, 2027")
+    expect says(tab, "Qualified on March 1, 2027")
   })
 }
 
@@ -168,7 +169,7 @@ test "striking out a report gives back the passes, and leaves qualifying to the 
     expect report_text(tab)[4] == "Struck out by Training lead on Mar 4, 2027: That was Bo's truck."
     expect not tab.is_visible("Strike out the report…") and strike_report(mine, 1) fails _
     tab.click("Confirm the qualification")
-    expect tab.is_visible("Qualified on March 4, 2027")
+    expect says(tab, "Qualified on March 4, 2027")
   })
 }
 
@@ -238,7 +239,7 @@ test "a qualification returns with its old date, once every report against it is
     }
 
     later = mine.ann.open_tab("/")
-    expect later.is_visible("Qualified on March 1, 2027")
+    expect says(later, "Qualified on March 1, 2027")
     expect later.texts(css(".page-title .badge")) == ["Qualified"]
     expect later.texts(css(".report.struck :is(h3, .alert)")) == [
       "Serious fault in Loading",

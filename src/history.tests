@@ -7,7 +7,7 @@ import ./attempts { Mine, assess, entries, open_mine }
 import ./main { play }
 import ./people { invited }
 import ./setup { section, set_waits }
-import ./progress { due, figures, reasons }
+import ./progress { due, figures, reasons, says }
 import ./decisions
 import ./reports { report, report_on_night_shift }
 import ./results
@@ -243,7 +243,7 @@ test "a withdrawn qualification and its report stay on the record, whatever beco
 
     assess(sam, ann_id, "2p 4p 6p")
     later.reload()
-    expect later.is_visible("Qualified on March 27, 2027") and report_text(later) == left_the_cab
+    expect says(later, "Qualified on March 27, 2027") and report_text(later) == left_the_cab
     expect later.texts(css(".page-title .badge")) == ["Qualified"]
   })
 }

@@ -11,12 +11,16 @@ import ./people { invited }
 import ./roles { Role }
 import ./setup { section }
 import ./decisions
+import ./reports
 
 with scenarios, test_tabs
 
 pub fn figures(tab: BrowserTab) -> List<Text> { tab.texts(css(".figures dd")) }
 pub fn due(tab: BrowserTab) -> List<Text> { tab.texts(css(".due strong")) }
 pub fn reasons(tab: BrowserTab) -> List<Text> { tab.texts(css(".due small")) }
+
+// For a sentence with a date, whose no-break spaces `is_visible` wouldn't take for ordinary ones.
+pub fn says(tab: BrowserTab, sentence: Text) -> Bool { tab.texts(css("h2, p")).has(sentence) }
 
 test "a first attempt has every section, and can be today" {
   play(() => {
@@ -150,7 +154,7 @@ test "no date on a trainee's page is without its year, if it's 180 days off or m
     _ = lead.send(Server.setup.change_section(1, Edit.of(terms, Terms { ..terms, pass_days })))
     assess(sam, ann_id, "1p 2p 3f 4s 5n 6n")
     wait(24h * days_away)
-    screen = signed_in("Ann").open_tab("/").screen()
+    screen = signed_in("Ann").open_tab("/").screen().replace("\u{a0}", " ")
 
     // These are the attempt, the wait's end, today, the pass's last day and the chart's.
     days = [0, 7, days_away, pass_days - 1, pass_days].map(it => days_after(march(1), it))
@@ -160,6 +164,21 @@ test "no date on a trainee's page is without its year, if it's 180 days off or m
         expect rest.starts_with(", 20") or rest[0].is_digit()  // "Mar 1" also begins "Mar 12".
       }
     }
+  })
+}
+
+test "no date on a trainee's page can break between its month and its day" {
+  play(() => {
+    Mine { lead, sam, ann, ann_id } = open_mine()
+    assess(sam, ann_id, "1p 2p 3p 4p 5p 6p")
+    expect not ann.open_tab("/").screen().contains("March ")
+
+    sam.send(Server.reports.add(ann_id, 4, "Backed into the windrow."))
+    sam.send(Server.reports.add(ann_id, 1, "Skipped the brake test."))
+    lead.send(Server.decisions.strike_out_report(ann_id, 2, "Wrong trainee"))
+    screen = ann.open_tab("/").screen()
+    expect screen.contains("Canceled by a serious fault in Reversing on Mar\u{a0}1")
+    expect not screen.contains("Mar ") and not screen.contains("Apr ")
   })
 }
 
@@ -174,7 +193,7 @@ test "a page that's left open follows the calendar and the assessor" {
     expect reasons(tab) == ["Failed on Mar 1", "Pass expired after Mar 14"]
 
     assess(sam, ann_id, "3p 6p")
-    expect becomes_true(5s, () => tab.is_visible("Qualified on March 15, 2027"))
+    expect becomes_true(5s, () => says(tab, "Qualified on March 15, 2027"))
   })
 }
 

@@ -83,7 +83,7 @@ view RosterCell(row: RosterRow, field: Text, roster: Roster) {
     "stage" => {
       <StageBadge stage={row.stage}/>
       if row.assessor is some(name) { <small class="muted">" by {name}"</small> }
-      if row.qualified_on is some(day) { <small class="muted">" {locale.date(day)}"</small> }
+      if row.qualified_on is some(day) { <small class="muted">" {words.full_date(day)}"</small> }
       if row.is_withdrawn { <div class="withdrawn">" " <WithdrawnBadge/></div> }
     }
     "is_withdrawn" => if row.is_withdrawn { "Withdrawn" }
@@ -106,7 +106,9 @@ view PassStrip(row: RosterRow, today: Date) {
     for is_held in [false, true] {
       lines = row.lines.filter(it => it.standing.is_valid_on(@day) == is_held)
       if lines.is_empty() { continue }
-      <small class="muted">if is_held { "Passed" } else { "To take" }</small>
+      <small class="muted">
+        if is_held { "Passed" } else { "To take" }
+      </small>
       <span class="pass-strip" class.held={is_held}>
         for line in lines key line.section.id {
           label = "{line.section.terms.name}: {words.standing(line.standing, @day, today)}"

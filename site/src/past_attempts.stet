@@ -42,7 +42,7 @@ view ReportCard(report: PastReport, progress: Progress) {
   <article class="card stack past-attempt report" class.struck={@is_struck}>
     <header class="row">
       <h3>"Serious fault in {report.section}"</h3>
-      <p class="muted">"{locale.date(report.day)}, reported by {report.author}"</p>
+      <p class="muted">"{words.full_date(report.day)}, reported by {report.author}"</p>
       if progress.may_strike_reports and report.is_strikable {
         <StrikeButton
           label="Strike out the report…"
@@ -63,7 +63,7 @@ view ReportCard(report: PastReport, progress: Progress) {
         "This report took away {words.passes_in(report.taken)}."
       }
       if report.against is some(lost) {
-        " It {if @is_struck { "stood" } else { "stands" }} against the qualification of {locale.date(lost.qualified_on)}, withdrawn on {locale.date(lost.withdrawn_on)}."
+        " It {if @is_struck { "stood" } else { "stands" }} against the qualification of {words.full_date(lost.qualified_on)}, withdrawn on {words.full_date(lost.withdrawn_on)}."
       }
     </p>
     if report.strike is some(strike) { <StrikeNotice strike={strike}/> }
@@ -71,7 +71,9 @@ view ReportCard(report: PastReport, progress: Progress) {
 }
 
 view StrikeNotice(strike: PastStrike) {
-  <p class="alert">"Struck out by {strike.lead} on {locale.date(strike.day)}: {strike.reason}"</p>
+  <p class="alert">
+    "Struck out by {strike.lead} on {words.full_date(strike.day)}: {strike.reason}"
+  </p>
 }
 
 view AbandonedCards(abandoned: List<AbandonedAttempt>) {
@@ -79,11 +81,11 @@ view AbandonedCards(abandoned: List<AbandonedAttempt>) {
     <article class="card stack past-attempt abandoned">
       <header class="row">
         <h3>"Abandoned attempt"</h3>
-        <p class="muted">"{locale.date(attempt.started_on)}, started by {attempt.assessor}"</p>
+        <p class="muted">"{words.full_date(attempt.started_on)}, started by {attempt.assessor}"</p>
       </header>
       <p>"It was to test {locale.list(attempt.sections)}."</p>
       <p class="alert">
-        "Abandoned by {attempt.abandoned_by} on {locale.date(attempt.abandoned_on)}: {attempt.reason}"
+        "Abandoned by {attempt.abandoned_by} on {words.full_date(attempt.abandoned_on)}: {attempt.reason}"
       </p>
     </article>
   }
@@ -94,7 +96,7 @@ view AttemptCard(attempt: PastAttempt, progress: Progress) {
     <header class="row">
       <h3>"Attempt {attempt.number}"</h3>
       <p class="muted">
-        "{locale.date(attempt.started_on)}, with {attempt.assessor}"
+        "{words.full_date(attempt.started_on)}, with {attempt.assessor}"
         if attempt.saved_on != attempt.started_on {
           ", saved on {words.short_date(attempt.saved_on, progress.today)}"
         }

@@ -1,6 +1,5 @@
 // One trainee's page, which is their own first screen and which staff open from the roster.
 import icons { Icon }
-import locale
 import widgets/dialog
 import ../../share/outlook
 import ../../src/attempts
@@ -26,7 +25,7 @@ pub view ProgressPage(shown: TraineePage) {
   <AccountNotice progress={shown.progress}/>
   if shown.progress.withdrawal is some(lost) {
     <p class="alert danger">
-      "The qualification of {locale.date(lost.qualified_on)} was withdrawn on {locale.date(lost.withdrawn_on)}, when a serious fault was reported."
+      "The qualification of {words.full_date(lost.qualified_on)} was withdrawn on {words.full_date(lost.withdrawn_on)}, when a serious fault was reported."
     </p>
   }
   <Outlook
@@ -67,7 +66,7 @@ view Outlook(progress: Progress, has_struck_report: Bool) {
     <div class="qualified">
       <Icon name={icons.badge_check}/>
       <div>
-        <h2>"Qualified on {locale.date(day, :long)}"</h2>
+        <h2>"Qualified on {words.long_date(day)}"</h2>
         <p>"Every section had a valid pass on that day."</p>
       </div>
     </div>

@@ -20,7 +20,9 @@ view ResultsScreen() at "/results" in Shell {
   <header>
     <hgroup>
       <h1>"Results"</h1>
-      <p>"The marks that assessors gave, in every attempt that hasn't been struck out. Reported faults are counted apart from those."</p>
+      <p>
+        "The marks that assessors gave, in every attempt that hasn't been struck out. Reported faults are counted apart from those."
+      </p>
     </hgroup>
   </header>
   <dl class="stats">

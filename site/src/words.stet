@@ -13,13 +13,22 @@ pub fn passes_in(names: [Text]) -> Text {
 
 // As in "Mar 4". It has the year unless that's plain.
 pub fn short_date(day: Date, today: Date) -> Text {
-  locale.date(day, if is_near(day, today) { :month_and_day } else { :medium })
+  if is_near(day, today) { unbroken(locale.date(day, :month_and_day)) } else { full_date(day) }
 }
+
+// As in "Mar 4, 2027".
+pub fn full_date(day: Date) -> Text { unbroken(locale.date(day)) }
+
+// As in "March 4, 2027". In a heading on a phone, the year may have to go on the next line.
+pub fn long_date(day: Date) -> Text { unbroken(locale.date(day, :long)).replace(",\u{a0}", ", ") }
+
+// A line is never broken at these spaces.
+fn unbroken(text: Str) -> Text { text.replace(" ", "\u{a0}") }
 
 // As in "Thu, Mar 4". A far-off date has its year in place of the weekday.
 pub fn date(day: Date, today: Date) -> Text {
   short = short_date(day, today)
-  if is_near(day, today) { "{locale.date(day, :short_weekday)}, {short}" } else { short }
+  if is_near(day, today) { unbroken("{locale.date(day, :short_weekday)}, {short}") } else { short }
 }
 
 fn is_near(day: Date, today: Date) -> Bool { time.days_between(today, day).abs() < 180 }
