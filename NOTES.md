@@ -55,7 +55,7 @@ Each says what the program does today.
 - An assessor may mark a section "Not tested", as when an attempt is stopped. It stays in the next attempt. At least one section needs a result, and a serious fault needs a note.
 - An attempt's passes run from the day it was started. If it's saved no more than 12 hours after its start, it's judged for qualifying on that day too, and the qualification has that date. Otherwise it's judged on the day it's saved, as is one that was already open when this rule came in. The marking sheet's preview does the same.
 - A past attempt names each section as it stood then. An earlier pass that it canceled has the name under which that section was last marked.
-- Abandoning an attempt needs a reason, of up to 500 characters and not blank. The record keeps its sections, who started it and on what day, and who abandoned it, on what day and why. That's shown in order among the past attempts. It has no number, isn't counted in the results, and doesn't keep the lead from striking out the latest saved attempt or a report. The device of whoever abandons it drops its unsaved marks.
+- Abandoning an attempt needs a reason, of up to 500 characters and not blank. The record keeps its sections, who started it and on what day, and who abandoned it, on what day and why. That's shown in order among the past attempts. It has no number, isn't counted in the results, and doesn't keep the lead from striking out the latest saved attempt or a report. The devices of whoever abandons it drop its unsaved marks. If that's the lead, its assessor can still read theirs.
 - Only the latest attempt that still counts can be struck out, and not while another is open. That undoes its passes, its cancellations, its wait and any qualification. Reports don't prevent it, and are left standing.
 - Staff can report a serious fault in any section of the test at any time, with a note of up to 500 characters that isn't blank. The form first shows what the trainee will lose, and leaves a half-filled sheet as it was.
 - A report is dated today and counts at once. It takes the passes in its section, and in those that it's linked to at that moment, with the same reasons as a marked serious fault. The earliest date becomes today plus the wait after a serious fault, unless it's already later.

@@ -314,6 +314,40 @@ test "the slower of two assessors is told who has the attempt" with test_tabs {
   })
 }
 
+fn offers_unsaved_marks(tab: BrowserTab) -> Bool { tab.has_text(css("body"), "hasn't been saved") }
+
+test "an assessor who abandons an attempt isn't then offered its marks" with test_tabs {
+  play(() => {
+    Mine { sam, ann_id, .. } = open_mine()
+    tab = sam.open_tab("/trainees/{ann_id}")
+    tab.click("Start the attempt")
+    choose(tab, "Pass", ["Inspection", "Loading"])
+    tab.type("Note on Loading", "Smooth.")
+    other = sam.open_tab("/trainees/{ann_id}")
+    choose(other, "Failure", ["Hauling"])
+    tab.click("Abandon the attempt")
+    tab.type("Reason", "Rain")
+    tab.set_network(each(:ok, :lost_reply(1)))
+    tab.click("Abandon")
+    wait(45s)
+    expect not offers_unsaved_marks(tab) and not offers_unsaved_marks(other)
+
+    tab.reload()
+    expect not offers_unsaved_marks(tab) and tab.stored_keys(:unsent).is_empty()
+  })
+}
+
+test "an assessor can still read their marks if the lead abandons the attempt" with test_tabs {
+  play(() => {
+    Mine { lead, sam, ann_id, .. } = open_mine()
+    sheet_id = sam.send(Server.attempts.start(ann_id))
+    tab = sam.open_tab("/trainees/{ann_id}")
+    choose(tab, "Serious fault", ["Loading"])
+    lead.send(Server.attempts.abandon(ann_id, sheet_id, "Shift over"))
+    expect becomes_true(5s, () => offers_unsaved_marks(tab))
+  })
+}
+
 test "a sheet that's left overnight doesn't count a pass that has expired" with test_tabs {
   play(() => {
     Mine { sam, ann_id, .. } = open_mine()

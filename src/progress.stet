@@ -57,6 +57,7 @@ pub data TraineePage {
   attempts: List<PastAttempt>,
   abandoned: List<AbandonedAttempt>,
   reports: List<PastReport>,
+  dropped_sheet_ids: List<Text>,  // Those of the attempts that this user abandoned.
 }
 
 export query of_trainee(
@@ -83,6 +84,7 @@ pub fn page_of(
     attempts: history.past_attempts(db.names, saved),
     abandoned: history.abandoned_attempts(db.names, saved),
     reports: history.past_reports(db.names, saved),
+    dropped_sheet_ids: saved.abandoned.filter(it => it.staff_id == user.id).map(it => it.sheet.id),
   }
 }
 

@@ -54,6 +54,18 @@ pub view MarkingSheet(progress: Progress, open: OpenAttempt, sheet_id: Text) {
   </form>
 }
 
+// Erases what this device has kept of those sheets. Going by the record covers other tabs, and an
+// abandoning whose reply was lost.
+pub view DropMarks(sheet_ids: List<Text>) {
+  live stale = drafts.all.filter(draft => sheet_ids.any(id => draft.place.contains(id)))
+
+  task erase {
+    restart on @stale
+
+    for draft in @stale { drafts.discard(draft) }
+  }
+}
+
 fn chosen_marks(sections: [Section], outcomes: [Outcome?]) -> List<Mark> {
   var marks = List<Mark>()
   for at, section in sections {

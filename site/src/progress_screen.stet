@@ -7,7 +7,7 @@ import ../../src/decisions
 import ../../src/progress { Progress, TraineePage }
 import ./badges { StageBadge, WithdrawnBadge }
 import ./layout { Shell }
-import ./marking_sheet { MarkingSheet }
+import ./marking_sheet { DropMarks, MarkingSheet }
 import ./next_attempt { AttemptUnderWay, CostOfWaiting, DueList, NextAttempt }
 import ./past_attempts { PastAttempts }
 import ./report_form { ReportButton }
@@ -33,6 +33,7 @@ pub view ProgressPage(shown: TraineePage) {
     has_struck_report={shown.reports.any(it => it.strike is not none)}
   />
   <PastAttempts shown={shown}/>
+  <DropMarks sheet_ids={shown.dropped_sheet_ids}/>
 }
 
 view Heading(progress: Progress) {
