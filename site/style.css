@@ -80,8 +80,10 @@ fieldset[name=code] { display: contents }
 .expiring { color: var(--warning); font-weight: 650 }
 
 /* The marking sheet, whose targets are big enough for a tablet in a truck's cab. */
+.sheet-name { position: sticky; top: 3.25rem; z-index: 2; max-width: none; padding: .5rem 1rem; overflow: hidden; border-radius: var(--radius); background: var(--hi-vis); color: #1c1917; font-size: 1rem; text-overflow: ellipsis; white-space: nowrap }
 .marking { display: grid; grid-template-columns: minmax(0, 1fr) 21rem; gap: 1.25rem; align-items: start; max-width: none }
-.marking > aside { position: sticky; top: 4.5rem; max-height: calc(100dvh - 6rem); overflow-y: auto; border-top: 4px solid var(--hi-vis) }
+.marking :is(input, textarea) { scroll-margin-top: 7rem }
+.marking > aside { position: sticky; top: 6.5rem; max-height: calc(100dvh - 8rem); overflow-y: auto; border-top: 4px solid var(--hi-vis) }
 .marking > aside > * { flex: none }
 .marking > aside > button { width: 100%; min-height: 2.75rem }
 .section-marks { --gap: .75rem; overflow-wrap: anywhere }

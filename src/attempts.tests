@@ -314,6 +314,20 @@ test "the slower of two assessors is told who has the attempt" with test_tabs {
   })
 }
 
+test "the trainee's name stays in view as the sheet scrolls" with test_tabs {
+  play(() => {
+    Mine { sam, ann_id, .. } = open_mine()
+    tab = sam.open_tab("/trainees/{ann_id}")
+    tab.resize(each(390, 800, 1280), 700)
+    tab.click("Start the attempt")
+    choose(tab, "Pass", ["Emergency stop"])
+    (name, top_bar) =
+      (tab.bounding_box(css(".sheet-name")), tab.bounding_box(css(".shell > header")))
+    expect tab.bounding_box(css("h1")).y < 0.0 and tab.texts(css(".sheet-name")) == ["Marking Ann"]
+    expect 0.0 <= name.y < 100.0 and not name.overlaps(top_bar)
+  })
+}
+
 fn offers_unsaved_marks(tab: BrowserTab) -> Bool { tab.has_text(css("body"), "hasn't been saved") }
 
 test "an assessor who abandons an attempt isn't then offered its marks" with test_tabs {

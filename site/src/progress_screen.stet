@@ -72,7 +72,10 @@ view Outlook(progress: Progress, has_struck_report: Bool) {
       </div>
     </div>
   } else if progress.open is some(open) and open.may_save and open.sheet_id is some(sheet_id) {
-    <MarkingSheet progress={progress} open={open} sheet_id={sheet_id} key={sheet_id}/>
+    <div class="stack">
+      <p class="sheet-name">"Marking " <strong>{progress.name}</strong></p>
+      <MarkingSheet progress={progress} open={open} sheet_id={sheet_id} key={sheet_id}/>
+    </div>
   } else if progress.stage is :holds_all {
     <AwaitingConfirmation progress={progress} has_struck_report={has_struck_report}/>
   } else if progress.stage is :not_training {
