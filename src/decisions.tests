@@ -166,7 +166,11 @@ test "striking out a report gives back the passes, and leaves qualifying to the 
       "Every section has a valid pass. The training lead has to confirm the qualification by Sun, Mar 14.",
     ]
 
-    expect report_text(tab)[4] == "Struck out by Training lead on Mar 4, 2027: That was Bo's truck."
+    expect report_text(tab)[3..] == [
+      "Until it was struck out, this report took away the passes in Loading, Reversing, and Dumping.",
+      "Struck out by Training lead on Mar 4, 2027: That was Bo's truck.",
+    ]
+
     expect not tab.is_visible("Strike out the report…") and strike_report(mine, 1) fails _
     tab.click("Confirm the qualification")
     expect says(tab, "Qualified on March 4, 2027")

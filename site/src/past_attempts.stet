@@ -57,11 +57,9 @@ view ReportCard(report: PastReport, progress: Progress) {
     </header>
     <q>{report.note}</q>
     <p class={if @is_struck { "muted" } else { "alert danger" }}>
-      if report.taken.is_empty() {
-        "This report took away no passes."
-      } else {
-        "This report took away {words.passes_in(report.taken)}."
-      }
+      if @is_struck { "Until it was struck out, this" } else { "This" }
+      " report took away "
+      if report.taken.is_empty() { "no passes." } else { "{words.passes_in(report.taken)}." }
       if report.against is some(lost) {
         " It {if @is_struck { "stood" } else { "stands" }} against the qualification of {words.full_date(lost.qualified_on)}, withdrawn on {words.full_date(lost.withdrawn_on)}."
       }
