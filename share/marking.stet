@@ -177,6 +177,19 @@ pub fn Standing.has_pass_to_lose(self, day: Date) -> Bool {
 // Where they stand in the section `id` after a reported fault. This cancels a pass that isn't valid
 // yet too, as one can be if the lead has moved the time zone west.
 pub fn Standing.after_fault(self, id: Int, fault: Fault) -> Standing {
+  claim if fault.reaches(id) { result is not :passed(_) } else { result == self }
+
+  // It's blamed exactly when it took away a linked pass that hadn't expired.
+  spec takes_pass = fault.section.id != id
+    and fault.reaches(id)
+    and self is :passed(pass)
+    and fault.day.day_number() < pass.earned_on.day_number() + pass.days
+  claim if takes_pass {
+    result == :canceled(fault.day, fault.section.terms.name)
+  } else {
+    result is not :canceled(_, _) or result == self
+  }
+
   if fault.section.id == id { return :faulted(fault.day) }
   if not fault.section.terms.cancels.has(id) { return self }
   match self {

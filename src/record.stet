@@ -64,26 +64,38 @@ pub fn standing(attempts: [Attempt], reports: [Report], id: Int) -> Standing {
 
   // Nobody loses a pass that nothing has undone.
   claim every at in 0..attempts.size {
-    if passes(attempts[at].marks, id) and is_intact_from(attempts, reports, at, id) {
+    if passes(attempts[at].marks, id) and is_intact_from(attempts, reports, reports.size, at, id) {
       result is :passed(_)
     }
   }
 
   // A reason names a linked serious fault, and its day. No pass has been earned since.
-  claim if result is :canceled(day, name) {
-    any at in 0..attempts.size {
-      attempts[at].started_on == day
-        and marking.is_linked_to_fault_in(attempts[at].marks, name, id)
-        and is_latest_pass(attempts, at, id)
-    }
-      or any at in 0..reports.size {
-        is_to_blame(reports[at], day, name, id) and cancels_latest_pass(attempts, at, id)
-      }
-  }
+  claim if result is :canceled(day, name) { is_true_reason(attempts, reports, id, day, name) }
 
   // A report that's made during an attempt is applied twice: at once, and to that attempt's passes.
   var so_far = Standing.untested, since: Size = 0
-  for attempt in attempts {
+  for done, attempt in attempts {
+    invariant if done == 0 {
+      so_far is :untested
+    } else {
+      since == attempts[done - 1].reports_before
+    }
+
+    invariant if so_far is :passed(pass) {
+      is_earned_by(attempts[..done], reports, since, id, pass)
+    }
+
+    invariant every at in 0..done {
+      if passes(attempts[at].marks, id)
+          and is_intact_from(attempts[..done], reports, reports.size, at, id) {
+        so_far is :passed(_)
+      }
+    }
+
+    invariant if so_far is :canceled(day, name) {
+      is_true_reason(attempts[..done], reports, id, day, name)
+    }
+
     so_far = after_reports(so_far, reports, since, attempt.reports_at_save(), id)
     so_far = so_far.after(id, attempt.marks, attempt.started_on)
     since = attempt.reports_before
@@ -93,9 +105,20 @@ pub fn standing(attempts: [Attempt], reports: [Report], id: Int) -> Standing {
 }
 
 spec fn is_earned(attempts: [Attempt], reports: [Report], id: Int, pass: marking.Pass) -> Bool {
+  is_earned_by(attempts, reports, reports.size, id, pass)
+}
+
+// The same, if only the first `count` reports are looked at.
+spec fn is_earned_by(
+  attempts: [Attempt],
+  reports: [Report],
+  count: Int,
+  id: Int,
+  pass: marking.Pass,
+) -> Bool {
   any at in 0..attempts.size {
     earns(attempts[at].marks, attempts[at].started_on, id, pass)
-      and is_intact_from(attempts, reports, at, id)
+      and is_intact_from(attempts, reports, count, at, id)
       and is_latest_pass(attempts, at, id)
   }
 }
@@ -104,18 +127,36 @@ spec fn is_latest_pass(attempts: [Attempt], from: Int, id: Int) -> Bool {
   every at in 0..attempts.size { at <= from or not passes(attempts[at].marks, id) }
 }
 
-// Whether the report at that position came after the start of the latest attempt with a pass.
-spec fn cancels_latest_pass(attempts: [Attempt], report_at: Int, id: Int) -> Bool {
-  any at in 0..attempts.size {
-    attempts[at].reports_before <= report_at and is_latest_pass(attempts, at, id)
-  }
-}
-
-spec fn is_intact_from(attempts: [Attempt], reports: [Report], from: Int, id: Int) -> Bool {
+// Whether that attempt, and each since, has left the section alone. So has each of the first
+// `count` reports that was made after one of them was started.
+spec fn is_intact_from(
+  attempts: [Attempt],
+  reports: [Report],
+  count: Int,
+  from: Int,
+  id: Int,
+) -> Bool {
   every at in 0..attempts.size {
     at < from
       or (not undoes(attempts[at].marks, id)
-        and not is_reported(reports, attempts[at].reports_before, reports.size, id))
+        and not is_reported(reports, attempts[at].reports_before, count, id))
+  }
+}
+
+// Whether such a fault was marked in an attempt, or reported after its start, and no later attempt
+// has a pass.
+spec fn is_true_reason(
+  attempts: [Attempt],
+  reports: [Report],
+  id: Int,
+  day: Date,
+  name: Str,
+) -> Bool {
+  any at in 0..attempts.size {
+    is_marked =
+      attempts[at].started_on == day and marking.is_linked_to_fault_in(attempts[at].marks, name, id)
+    is_latest_pass(attempts, at, id)
+      and (is_marked or is_to_blame(reports, attempts[at].reports_before, id, day, name))
   }
 }
 
@@ -150,12 +191,9 @@ pub fn Record.due_sections(self, test_plan: Plan, day: Date) -> List<Section> {
 
 // The first day, from today on, on which an attempt may start.
 pub fn Record.earliest_date(self, today: Date) -> Date {
-  var earliest = max(today, @attempts.last_where(it => it.strike is none)?.retry_on else today)
-  for report in @reports {
-    if report.strike is none and report.retry_on > earliest { earliest = report.retry_on }
-  }
-
-  earliest
+  earliest = after_report_waits(@reports, today)
+  latest = @attempts.last_where(it => it.strike is none) else return earliest
+  if latest.retry_on > earliest { latest.retry_on } else { earliest }
 }
 
 pub fn Record.start(

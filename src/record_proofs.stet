@@ -16,6 +16,21 @@ pub proof fn nobody_qualifies_unproven(saved: Record, test_plan: Plan, day: Date
   }
 }
 
+// The harm is a driver who is seen to be unsafe, and is trusted on the strength of an older drive.
+pub proof fn no_earlier_pass_outlasts_a_report(saved: Record, id: Int) {
+  spec attempts = not_struck(saved)
+  claim every at, report in saved.reports {
+    section = report.fault.section
+    if report.strike is none
+        and (section.id == id or section.terms.cancels.has(id))
+        and standing(attempts, saved.reports, id) is :passed(pass) {
+      any attempt in attempts {
+        attempt.reports_before > at and earns(attempt.marks, attempt.started_on, id, pass)
+      }
+    }
+  }
+}
+
 pub proof fn only_what_is_needed_is_retested(saved: Record, test_plan: Plan, day: Date) {
   spec due = saved.due_sections(test_plan, day)
   claim every section in due {
@@ -41,7 +56,7 @@ pub proof fn a_renewed_pass_is_not_retested(saved: Record, test_plan: Plan, id: 
     if passes(attempt.marks, id)
         and is_fresh
         and is_latest_pass(attempts, at, id)
-        and is_intact_from(attempts, saved.reports, at, id) {
+        and is_intact_from(attempts, saved.reports, saved.reports.size, at, id) {
       every section in saved.due_sections(test_plan, day) { section.id != id }
     }
   }

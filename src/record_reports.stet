@@ -34,21 +34,46 @@ spec fn is_reported(reports: [Report], from: Int, to: Int, id: Int) -> Bool {
   }
 }
 
-spec fn is_to_blame(report: Report, day: Date, name: Str, id: Int) -> Bool {
-  report.strike is none
-    and report.fault.day == day
-    and report.fault.section.terms.name == name
-    and report.fault.section.terms.cancels.has(id)
+// Whether a report that stands, from that position on, has this day and name and is linked to `id`.
+spec fn is_to_blame(reports: [Report], from: Int, id: Int, day: Date, name: Str) -> Bool {
+  any at in 0..reports.size {
+    fault = reports[at].fault
+    at >= from
+      and reports[at].strike is none
+      and fault.day == day
+      and fault.section.terms.name == name
+      and fault.section.terms.cancels.has(id)
+  }
 }
 
 // Where the reports at these positions leave a trainee in the section `id`.
 fn after_reports(before: Standing, reports: [Report], from: Size, to: Int, id: Int) -> Standing {
+  claim if is_reported(reports, from, to, id) { result is not :passed(_) } else { result == before }
+  claim if result is :canceled(day, name) and result != before {
+    before is :passed(_) and is_to_blame(reports, from, id, day, name)
+  }
+
   var so_far = before
   for at in from..min(to, reports.size) {
     if reports[at].strike is none { so_far = so_far.after_fault(id, reports[at].fault) }
   }
 
   so_far
+}
+
+// The first day, from today on, on which no report that stands keeps a trainee waiting.
+fn after_report_waits(reports: [Report], today: Date) -> Date {
+  claim result >= today
+  claim every report in reports { report.strike is not none or result >= report.retry_on }
+  claim result == today
+    or any report in reports { report.strike is none and result == report.retry_on }
+
+  var earliest = today
+  for report in reports {
+    if report.strike is none and report.retry_on > earliest { earliest = report.retry_on }
+  }
+
+  earliest
 }
 
 // The faults that have been reported since that many were, and haven't been struck out.
@@ -72,6 +97,13 @@ pub fn Record.report(
   today: Date,
   note: FaultNote,
 ) {
+  claim succeeds == test_plan.sections.any(it => it.id == section_id)
+  claim if succeeds {
+    @reports.last() is some(report)
+      and report.fault.section.id == section_id
+      and report.note == note
+  }
+
   section = test_plan.sections.first_where(it => it.id == section_id)
     else fail calls.invalid("That section has been removed from the test.", field: "section_id")
 
@@ -141,6 +173,23 @@ pub fn Record.may_strike_report(self, number: Int) -> Bool {
 }
 
 pub fn Record.strike_out_report(edit self, number: Int, strike: Strike) {
+  require @qualified_on is none or @sheet is none  // `State.rules` sees to that.
+
+  // The rules would all hold if no report could be struck out, so this says exactly which can.
+  claim succeeds
+    == (1 <= number <= old @reports.size
+      and (old @reports)[number - 1].strike is none
+      and (if old @sheet is some(open) { open.reports_before < number })
+      and every attempt in old @attempts {
+        attempt.strike is not none or attempt.reports_before < number
+      })
+
+  claim if succeeds {
+    @reports.size == old @reports.size and every at, was in old @reports {
+      @reports[at] == if at == number - 1 { Report { ..was, strike } } else { was }
+    }
+  }
+
   if not @may_strike_report(number) {
     fail calls.invalid(
       "A report can be struck out once, and not while an attempt that was started after it is open or still counts."
@@ -148,14 +197,15 @@ pub fn Record.strike_out_report(edit self, number: Int, strike: Strike) {
   }
 
   @reports[number - 1].strike = strike
-  if @reports.filter_map(it => it.against).first_where(it => @is_restored(it)) is some(withdrawal) {
-    @qualified_on = withdrawal.qualified_on
+  if @reports.first_where(it => @is_restored(it.against)) is some(report) {
+    @qualified_on = report.against?.qualified_on
   }
 }
 
 // Whether nothing is left of what has happened since this qualification, and all that it rested on
 // still counts.
-fn Record.is_restored(self, withdrawal: Withdrawal) -> Bool {
+fn Record.is_restored(self, against: Withdrawal?) -> Bool {
+  withdrawal = against else return false
   @strikable_number() == withdrawal.attempt_number
-    and @reports[withdrawal.reports_before..].all(it => it.strike is not none)
+    and every at, report in @reports { at < withdrawal.reports_before or report.strike is not none }
 }

@@ -2,7 +2,8 @@
 import calls
 import server/backend { Staff, Tx }
 import ./access
-import ./record { FaultNote }
+import ./record { FaultNote, Record }
+import ./roles
 import ./state { State }
 
 // This doesn't look at the account, since a driver may be disabled over this very fault.
@@ -14,6 +15,24 @@ export mutation add(
   section_id: Int,
   note: FaultNote,
 ) {
+  // A fault is never lost to a refusal, whatever has become of the trainee or their attempts.
+  claim succeeds
+    == (roles.is_staff(old tx.role)
+      and trainee_id != old tx.user_id
+      and (old db).names.has(trainee_id)
+      and (old db).plan.sections.any(it => it.id == section_id))
+
+  // `State.rules` can't see the request, so this says that it's this fault that's saved.
+  claim if succeeds {
+    db.records.differs_only_at(old db.records, trainee_id) and every saved: Record {
+      if db.holds(trainee_id, saved) {
+        saved.reports.last() is some(report)
+          and report.fault.section.id == section_id
+          and report.note == note
+      }
+    }
+  }
+
   var changed = access.record_to_change(db, tx, trainee_id)
   if not db.names.has(trainee_id) { fail calls.not_found("There's no such trainee.") }
   changed.report(db.plan, section_id, tx.user_id, db.today(tx.now), note)
