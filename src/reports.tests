@@ -191,7 +191,9 @@ test "a fault that's reported from a sheet keeps its marks, and shows in its pre
     ]
 
     send(tab, "Backed into the windrow.")
-    expect tab.is_checked("Hauling: Pass") and not tab.is_visible("Send the report")
+    expect not tab.is_visible("Send the report") and not tab.has_text(css("body"), "You typed")
+    if each(false, true) { tab.reload() }
+    expect tab.is_checked("Hauling: Pass")
     expect tab.texts(css(".preview p")) == [
       "A serious fault has been reported in Reversing, so this attempt can't qualify Ann.",
       "The next attempt can be from Wed, Mar 10, with:",
