@@ -68,5 +68,5 @@ Each says what the program does today.
 - Removing a section qualifies nobody by itself. If it leaves someone with every pass, the training lead confirms their qualification, which she can do while those passes are valid. That's also so if they fail the removed section in an attempt that was already open.
 - Once a trainee is disabled or made staff, their open attempt can be saved only if it has a failure or a serious fault. Any other stays open, to be abandoned, or saved when they're a current trainee again.
 - The page of someone who is disabled or now staff says so, and offers neither starting nor confirming. It still shows a qualification or an open attempt. Otherwise it says "Not in training", and shows where they stand in each section in place of a next attempt.
-- A disabled trainee is left off the roster, and can't start an attempt or qualify. Their record is kept, and opens from "People". An invitation can't be deleted once that person has a record. Until then an assessor can delete it, even if they're disabled.
+- A disabled trainee is left off the roster, and can't start an attempt or qualify. Their record is kept. Staff can open anyone's page from "People", even with no record, to report a fault. An invitation can't be deleted once that person has a record. Until then an assessor can delete it, even if they're disabled.
 - The roster names each section beside its icon. A trainee's name stays in view as their marking sheet scrolls, and a date isn't split across lines.
