@@ -3,9 +3,8 @@
 ## Open questions
 Each says what the program does today.
 
-1. **May a fault be reported on a member of staff who was never a trainee?** Yes. Nothing says who used to be one, and a trainee can be made staff before their first attempt. The alternative is to refuse a report on staff who have no record.
-2. **Does "Qualification withdrawn" stay if the attempt that it rested on is struck out?** Yes, until they qualify again or the reports against it are struck out too, since they may have been driving on it. The alternative is to drop it with the attempt.
-3. **Which date holds if the lead confirms a new qualification, and then strikes out the report that withdrew the old one?** The old one's, as if the report hadn't been made. This can only come up if she has removed the reported sections from the test. The alternative is to keep the newer date.
+1. **Does a report cancel a pass that was earned after the day of the fault, but before the report was entered?** Yes, and it withdraws such a qualification too, since no pass from an attempt that was started before a report may outlast it. So a pass from March 7 can read "Canceled by a serious fault in Reversing on Mar 6". The alternative is to let the later drive stand.
+2. **What does the reported section itself read, if a fault on a later day has already put it in the retest?** It keeps that reason, whether the later fault was reported or marked. Otherwise it reads "Serious fault on" the report's day, as it does for a report that's dated today. The alternative is to give the report's day always.
 
 ## Rules that always hold
 
@@ -24,9 +23,11 @@ Each says what the program does today.
 - The reason for a retest names a serious fault that really canceled that pass.
 - A trainee qualifies only when every section has a valid pass on the date of their qualification. Nobody qualifies on a test that has no sections.
 - A qualification comes from saving an attempt that has no failure or serious fault, or from the lead's confirmation. Only striking out an attempt, or a report of a serious fault, takes it away.
-- While a report stands, no earlier qualification is in force, and no pass from an attempt that was started before it counts in its section or the linked ones.
+- While a report stands, no earlier qualification is in force, and no pass from an attempt that was started before it was entered counts in its section or the linked ones.
 - An attempt qualifies nobody if a report that was made while it was open still stands when it's saved.
 - Saving an attempt never shortens a report's wait.
+- A report's day is never after the day it was entered, or more than 7 days before. Neither day ever changes.
+- A report never brings an earliest date forward.
 - A report is never changed or removed. Only the training lead can strike one out, and it then stays on the record with her reason. That gives no new qualification.
 - A trainee has one open attempt at most. Only the assessor who started it can save it, and it's saved once.
 - Every attempt that's started is open, or on the record for good as saved or abandoned. Those that were abandoned before reasons were asked for left no trace.
@@ -57,13 +58,16 @@ Each says what the program does today.
 - A past attempt names each section as it stood then. An earlier pass that it canceled has the name under which that section was last marked.
 - Abandoning an attempt needs a reason, of up to 500 characters and not blank. The record keeps its sections, who started it and on what day, and who abandoned it, on what day and why. That's shown in order among the past attempts. It has no number, isn't counted in the results, and doesn't keep the lead from striking out the latest saved attempt or a report. The devices of whoever abandons it drop its unsaved marks. If that's the lead, its assessor can still read theirs.
 - Only the latest attempt that still counts can be struck out, and not while another is open. That undoes its passes, its cancellations, its wait and any qualification. Reports don't prevent it, and are left standing.
-- Staff can report a serious fault in any section of the test at any time, with a note of up to 500 characters that isn't blank. The form first shows what the trainee will lose, and leaves a half-filled sheet as it was.
-- A report is dated today and counts at once. It takes the passes in its section, and in those that it's linked to at that moment, with the same reasons as a marked serious fault. The earliest date becomes today plus the wait after a serious fault, unless it's already later.
-- An attempt that's open at a report keeps its sections and its assessor. Its passes in the reported and linked sections are canceled too, and its preview says so. Abandoning it leaves the report standing.
-- A report withdraws a qualification, and the driver qualifies again by the usual rules, so expired passes are retested too. Until then, their page and the roster say "Qualification withdrawn" beside their status, and the roster can be narrowed to those people. The withdrawn qualification stays on the record, with both dates.
-- A report is shown among the past attempts, after those that were started before it. It has no number, and gives its section, day, author and note, and what it took away. That includes a pass that it cancels later, in an attempt that was open or because an earlier report has been struck out.
+- Staff can report a serious fault in any section of the test at any time, with a note of up to 500 characters that isn't blank. It can be on any other member of staff, whether or not they were ever a trainee. The form leaves a half-filled sheet as it was.
+- The form's day starts as today at the mine when the form is opened, and stays if midnight passes. A day that can't be accepted saves nothing, and the form says why and keeps what was typed. A request that gives no day is dated today.
+- The form first shows, for the chosen day, what the trainee will lose, and the next attempt's date and sections. If an attempt is open, it says that saving it may change those.
+- A report counts at once, from the day of the fault. It takes the passes in its section and the linked ones, with the same reasons as a marked serious fault on that day. The earliest date becomes that day plus the wait after a serious fault, unless it's already later. The links and the wait are those that stand when it's entered.
+- A linked pass that was valid on the day of the fault reads as canceled, even if it has expired since, or a later fault has found it expired. One that an earlier report has already taken keeps its reason.
+- An attempt that's open at a report keeps its sections and its assessor. Its passes in the reported and linked sections are canceled too, and its preview says so. Abandoning it leaves the report standing. "Attempt under way" says that it can't qualify them, and gives the earliest date for the next, or says that the wait is already over.
+- A report withdraws a qualification, and the driver qualifies again by the usual rules, so expired passes are retested too. Until then, their page and the roster say "Qualification withdrawn" beside their status, and the roster can be narrowed to those people. That stays even if the attempt that it rested on is struck out, until the reports are too. The withdrawn qualification stays on the record, with its own date and the day that the report was entered.
+- A report is shown among the past attempts, after those that were started before it was entered. It has no number, and gives its section, day, author and note, the day of entry if that differs, and what it took away. That includes a pass that it cancels later, in an attempt that was open or because an earlier report has been struck out.
 - The results count the standing reports in each section, apart from the marks and pass rates.
-- A report can't be struck out while an attempt that was started after it is open or still counts. Once it is, passes and the earliest date are as if it hadn't been made. A qualification returns with its old date, whatever has become of the test, unless another report stands against it or an attempt that it rested on has been struck out.
+- A report can't be struck out while an attempt that was started after it is open or still counts. Once it is, passes and the earliest date are as if it hadn't been made. A qualification returns with its old date, whatever has become of the test, unless another report stands against it or an attempt that it rested on has been struck out. That date holds even if the lead has confirmed a newer qualification meanwhile.
 - If striking out a report leaves someone with every pass and no qualification, the training lead can confirm one. The page of someone with a struck-out report doesn't put that down to a change in the test.
 - Removing a section qualifies nobody by itself. If it leaves someone with every pass, the training lead confirms their qualification, which she can do while those passes are valid. That's also so if they fail the removed section in an attempt that was already open.
 - Once a trainee is disabled or made staff, their open attempt can be saved only if it has a failure or a serious fault. Any other stays open, to be abandoned, or saved when they're a current trainee again.
