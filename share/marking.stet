@@ -165,8 +165,18 @@ pub fn fault_canceling(marks: [Mark], id: Int) -> Mark? {
   marks.first_where(it => it.outcome is :serious_fault and it.section.terms.cancels.has(id))
 }
 
+pub const max_days_late = 7
+
+// How long after a fault its report is entered.
+pub type DaysLate = Int where 0 <= it <= max_days_late
+
+// This is none if a fault on that day can't be reported today.
+pub fn lateness(day: Date, today: Date) -> DaysLate? { DaysLate.of(time.days_between(day, today)) }
+
 // A serious fault that was reported by itself. Like a mark, it keeps its section as it stood.
-pub data Fault { section: Section, day: Date }
+pub data Fault { section: Section, day: Date, days_late: DaysLate = 0 }
+
+pub fn Fault.entered_on(self) -> Date { days_after(@day, @days_late) }
 
 pub fn Fault.reaches(self, id: Int) -> Bool { @section.id == id or @section.terms.cancels.has(id) }
 

@@ -42,6 +42,7 @@ pub data PastReport {
   key number: Int,  // Reports are counted from 1, apart from the attempts. This isn't shown.
   section: Text,
   day: Date,
+  entered_on: Date,
   author: Text,
   note: Text,
   taken: List<Text>,  // The sections whose passes it took away.
@@ -61,6 +62,7 @@ fn past_report(names: Names, saved: Record, at: Size) -> PastReport {
     number: at + 1,
     section: report.fault.section.terms.name,
     day: report.fault.day,
+    entered_on: report.fault.entered_on(),
     author: account.name_of(names, report.staff_id),
     note: report.note,
     taken: saved.taken_by(at),

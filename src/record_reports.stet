@@ -94,24 +94,33 @@ pub fn Record.report(
   test_plan: Plan,
   section_id: Int,
   staff_id: Str,
+  day: Date,
   today: Date,
   note: FaultNote,
 ) {
-  claim succeeds == test_plan.sections.any(it => it.id == section_id)
+  claim succeeds
+    == (test_plan.sections.any(it => it.id == section_id)
+      and 0 <= today.day_number() - day.day_number() <= 7)
   claim if succeeds {
     @reports.last() is some(report)
       and report.fault.section.id == section_id
+      and report.fault.day == day
       and report.note == note
   }
 
   section = test_plan.sections.first_where(it => it.id == section_id)
     else fail calls.invalid("That section has been removed from the test.", field: "section_id")
 
-  fault = Fault { section, day: today }
+  days_late = marking.lateness(day, today) else fail calls.invalid(
+    "The day of the fault has to be today, or up to {marking.max_days_late} days earlier.",
+    field: "day",
+  )
+
+  fault = Fault { section, day, days_late }
   reached = @lines(test_plan).filter(it => fault.reaches(it.section.id)).map(it => Reached {
     id: it.section.id,
     name: it.section.terms.name,
-    had_pass: it.standing.has_pass_to_lose(today),
+    had_pass: it.standing.has_pass_to_lose(day),
   })
 
   @reports.push(Report {
@@ -119,7 +128,7 @@ pub fn Record.report(
     reached,
     staff_id,
     note,
-    retry_on: days_after(today, test_plan.waits.after_serious_fault),
+    retry_on: days_after(day, test_plan.waits.after_serious_fault),
     against: @at_stake(today),
   })
 

@@ -241,12 +241,18 @@ pub fn Change.records_report_truly(self, test_plan: Plan) -> Bool {
   @now.reports.size - 1 == @was.reports.size
     and report.staff_id == @user_id
     and report.strike is none
-    and report.fault.day == @today
+    and time.days_between(report.fault.day, @today) == report.fault.days_late
     and test_plan.sections.has(report.fault.section)
-    and time.days_between(@today, report.retry_on) == test_plan.waits.after_serious_fault
+    and time.days_between(report.fault.day, report.retry_on) == test_plan.waits.after_serious_fault
     and @withdraws_truly(report.against)
     and @now.attempts == @was.attempts
     and @now.sheet == @was.sheet
+}
+
+// This doesn't go by `DaysLate`, or a slip in that would be in the rule too.
+pub fn Change.dates_report_in_time(self) -> Bool {
+  report = @now.reports.get(@was.reports.size) else return true
+  0 <= time.days_between(report.fault.day, @today) <= 7
 }
 
 // A qualification that's withdrawn goes on the record, and none goes there that wasn't held.

@@ -1,20 +1,28 @@
 // Scenes begin on Monday, March 1, 2027. setup.tests lists the test's sections.
-import calls { Seen }
+import calls { Edit, Seen }
 import tasks
 import test_tabs { BrowserTab, css }
-import server/scenarios { TestClient, becomes_true, wait }
+import server/scenarios { TestClient, becomes_true, kill, start, wait }
 import ../share/marking { march }
+import ../share/plan { Terms }
 import ./attempts { Mine, assess, choose, entries, open_mine }
+import ./history { report_text }
 import ./main { play }
 import ./people { invited }
-import ./progress { TraineePage, due, figures, reasons }
+import ./progress { TraineePage, due, figures, reasons, says }
 import ./setup { section, set_time_zone, set_waits }
+import ./decisions
 import ./home
 
 with scenarios, test_tabs
 
 pub fn report(staff: TestClient, trainee_id: Str, section_id: Int) {
   staff.send(Server.reports.add(trainee_id, section_id, "Backed into the windrow."))
+}
+
+// Reports a fault on that day of March.
+fn report_dated(staff: TestClient, trainee_id: Str, section_id: Int, day: Int) {
+  staff.send(Server.reports.add(trainee_id, section_id, "Left the cab.", day: march(day)))
 }
 
 pub fn anns_page(mine: Mine) -> TraineePage {
@@ -157,6 +165,95 @@ test "if two reports cross a qualifying save, all three count, and nobody is lef
       expect shown.lines.filter(it => it.standing is :passed(_)).map(it => it.section.id)
         == [1, 5, 6]
     })
+  })
+}
+
+// ## The day of the fault
+
+test "a day that's after today, or more than 7 days back, is refused and changes nothing" {
+  play(() => {
+    mine = open_mine()
+    Mine { sam, ann, ann_id, .. } = mine
+    assess(sam, ann_id, "1p 2p 3f 4p 5p 6p")
+    wait(24h * 11)
+    before = anns_page(mine)
+    with_day = `{"section_id":1,"note":"Seen","trainee_id":"` + ann_id + `","day":"`
+    for day in ["2027-03-04", "2027-03-13", "0001-01-01", "9999-12-31", "2027-02-30", ""] {
+      expect sam.post("/_calls/reports/add", with_day + day + `"}`).status() is 400..=499
+    }
+
+    expect anns_page(mine) == before
+    expect sam.post("/_calls/reports/add", with_day + `2027-03-05"}`).status() < 300
+    tab = ann.open_tab("/")
+    expect tab.texts(css(".page-title .badge")) == ["Ready"] and figures(tab)[0] == "Fri, Mar 12"
+    expect due(tab) == ["Inspection", "Hauling"]
+  })
+}
+
+test "a late report has the wait and links of its entry, and never brings the date forward" {
+  play(() => {
+    Mine { lead, sam, ann, ann_id } = open_mine()
+    assess(sam, ann_id, "1p 2s 3p 4p 5p 6p")
+    wait(24h * 4)
+    set_waits(lead, 1, 3)
+    wait(24h)
+    report_dated(sam, ann_id, 1, 3)
+    tab = ann.open_tab("/")
+    expect due(tab) == ["Inspection", "Loading", "Reversing"] and figures(tab)[0] == "Mon, Mar 8"
+
+    terms = section(lead, 3).terms
+    _ = lead.send(Server.setup.change_section(3, Edit.of(terms, Terms { ..terms, cancels: [5] })))
+    set_waits(lead, 1, 9)
+    report_dated(sam, ann_id, 3, 2)
+    tab.reload()
+    expect figures(tab)[0] == "Thu, Mar 11"
+    expect reasons(tab).last() == "Canceled by a serious fault in Hauling on Mar 2"
+  })
+}
+
+test "a late report goes by the day of the fault, and its withdrawal by the day of entry" {
+  play(() => {
+    (Mine { lead, sam, ann, ann_id }, (kim, _)) = (open_mine(), invited("Kim", :assessor))
+    assess(sam, ann_id, "1p 2p 3p 4p 5p 6p")
+    wait(24h * 23)
+    (day, earliest, reason, taken) = each(
+      (
+        20,
+        "Sat, Mar 27",
+        "Canceled by a serious fault in Loading on Mar 20",
+        "passes in Loading and Reversing",
+      ),
+      (22, "Mon, Mar 29", "Pass expired after Mar 21", "pass in Loading"),
+    )
+
+    report_dated(kim, ann_id, 2, day)
+    tab = ann.open_tab("/")
+    expect due(tab) == ["Loading", "Reversing", "Emergency stop"] and figures(tab)[0] == earliest
+    expect reasons(tab)[..2] == ["Serious fault on Mar {day}", reason]
+    expect report_text(tab)[3]
+      == "This report took away the {taken}. It stands against the qualification of Mar 1, 2027, withdrawn on Mar 24, 2027."
+    tab.close()
+
+    lead.send(Server.decisions.strike_out_report(ann_id, 1, "Wrong trainee"))
+    kill()
+    start([])
+    later = ann.open_tab("/")
+    expect says(later, "Qualified on March 1, 2027")
+    expect report_text(later)[1] == "Mar {day}, 2027, reported by Kim on Mar 24, 2027"
+  })
+}
+
+test "a late report takes a pass and a qualification that came after the fault" {
+  play(() => {
+    mine = open_mine()
+    wait(24h * 6)
+    assess(mine.sam, mine.ann_id, "1p 2p 3p 4p 5p 6p")
+    wait(24h)
+    report_dated(mine.sam, mine.ann_id, 2, 6)
+    tab = mine.ann.open_tab("/")
+    expect tab.texts(css(".page-title .badge")) == ["Waiting", "Qualification withdrawn"]
+    expect reasons(tab)
+      == ["Serious fault on Mar 6", "Canceled by a serious fault in Loading on Mar 6"]
   })
 }
 

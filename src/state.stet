@@ -191,6 +191,10 @@ pub State is saved_state.Stored {
     kept_reports = tx.keeps_rule("a report is never changed or removed", reports)
     proved require kept_reports
 
+    in_time = all_record_changes(before, after, tx, it => it.dates_report_in_time())
+    kept_in_time = tx.keeps_rule("a report's day is today, or up to 7 days earlier", in_time)
+    proved require kept_in_time
+
     reporting = all_record_changes(before, after, tx, it => it.records_report_truly(before.plan))
     kept_reporting = tx.keeps_rule("a report is recorded as it was made", reporting)
     proved require kept_reporting

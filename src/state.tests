@@ -370,10 +370,10 @@ test "striking out an attempt ends a qualification, even if every pass is still 
 
 // ## Reports
 
-// Kim reports a fault in Loading on March 6.
-fn reported(saved: Record) -> Record {
+// On March 6, Kim reports a fault in Loading on that day of March.
+fn reported(saved: Record, day: Int = 6) -> Record {
   var ann = copy saved
-  ann.report(small_plan(), 2, "kim", march(6), "Left the cab.")
+  ann.report(small_plan(), 2, "kim", march(day), march(6), "Left the cab.")
   ann
 }
 
@@ -384,6 +384,40 @@ test "a report is never changed or removed" {
   for now in [reworded, failed_once()] {
     expect broken_rule("lee", lead, 6, was, now).contains("a report is never")
   }
+}
+
+test "neither of a report's days ever changes, even as it's struck out" {
+  was = reported(failed_once(), day: 4)
+  var now = if each(true, false) { without_report(was, 1) } else { copy was }
+  if each(true, false) {
+    now.reports[0].fault.day = march(5)
+  } else {
+    now.reports[0].fault.days_late = 1
+  }
+
+  expect broken_rule("lee", lead, 6, was, now).contains("a report is never")
+}
+
+test "a report's day is today, or up to 7 days earlier" {
+  var ann = Record {}
+  ann.report(small_plan(), 2, "kim", march(2), march(9), "Left the cab.")
+  expect broken_rule("kim", assessor, 9, Record {}, ann) == ""
+  expect broken_rule("kim", assessor, each(1, 10), Record {}, ann).contains("up to 7 days")
+}
+
+test "a late report's wait runs from the fault, and its withdrawal from the day of entry" {
+  qualified = retested(5, 5, :passed)
+  var wrong = reported(qualified, day: 4)
+  expect broken_rule("kim", assessor, 6, qualified, wrong) == ""
+
+  edit report = wrong.reports[0]
+  match each(0..3) {
+    0 => report.retry_on = march(13)
+    1 => report.fault.days_late = 0
+    else => report.against = Withdrawal { ..(report.against else never), withdrawn_on: march(4) }
+  }
+
+  expect broken_rule("kim", assessor, 6, qualified, wrong).contains("as it was made")
 }
 
 // Strikes out that report on March 6, whether or not that's allowed, and does no more.
@@ -478,7 +512,7 @@ test "an attempt can't pass itself off as started after a report" {
 test "an attempt with a report qualifies nobody, even if it leaves every pass" {
   var with_parking = small_plan(), open = retesting(6)
   with_parking.sections.push(Section { id: 4, terms: Terms { name: "Parking" } })
-  open.report(with_parking, 4, "kim", march(6), "Rolled away.")
+  open.report(with_parking, 4, "kim", march(6), march(6), "Rolled away.")
   var saved = copy open
   finish(edit saved, march(6), [:passed])
   expect saved.qualified_on is none and broken_rule("sam", assessor, 6, open, saved) == ""

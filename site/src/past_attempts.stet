@@ -42,7 +42,10 @@ view ReportCard(report: PastReport, progress: Progress) {
   <article class="card stack past-attempt report" class.struck={@is_struck}>
     <header class="row">
       <h3>"Serious fault in {report.section}"</h3>
-      <p class="muted">"{words.full_date(report.day)}, reported by {report.author}"</p>
+      <p class="muted">
+        "{words.full_date(report.day)}, reported by {report.author}"
+        if report.entered_on != report.day { " on {words.full_date(report.entered_on)}" }
+      </p>
       if progress.may_strike_reports and report.is_strikable {
         <StrikeButton
           label="Strike out the report…"
