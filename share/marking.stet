@@ -180,19 +180,29 @@ pub fn Fault.entered_on(self) -> Date { days_after(@day, @days_late) }
 
 pub fn Fault.reaches(self, id: Int) -> Bool { @section.id == id or @section.terms.cancels.has(id) }
 
-pub fn Standing.has_pass_to_lose(self, day: Date) -> Bool {
-  self is :passed(pass) and not pass.has_expired_by(day)
+// Whether it came before something that's already on the record for that day. One that's dated
+// today never did, even if the lead has just moved the time zone west.
+fn Fault.came_before(self, day: Date) -> Bool { @days_late > 0 and @day < day }
+
+// Whether there's a pass that hadn't expired on the day of this fault, and that nothing has taken.
+pub fn Standing.has_pass_to_lose(self, fault: Fault) -> Bool {
+  match self {
+    :passed(pass) => not pass.has_expired_by(fault.day)
+    :lapsed(pass) => fault.came_before(days_after(pass.earned_on, pass.days))
+    else => false
+  }
 }
 
-// Where they stand in the section `id` after a reported fault. This cancels a pass that isn't valid
-// yet too, as one can be if the lead has moved the time zone west.
+// Where they stand in the section `id` after a reported fault. This also cancels a pass from a
+// later day, since its assessor didn't know of the fault.
 pub fn Standing.after_fault(self, id: Int, fault: Fault) -> Standing {
   claim if fault.reaches(id) { result is not :passed(_) } else { result == self }
 
-  // It's blamed exactly when it took away a linked pass that hadn't expired.
+  // It's blamed exactly when it took away a linked pass that hadn't expired by its day.
   spec takes_pass = fault.section.id != id
     and fault.reaches(id)
-    and self is :passed(pass)
+    and self is :passed(pass) | :lapsed(pass)
+    and (self is :passed(_) or fault.days_late > 0)
     and fault.day.day_number() < pass.earned_on.day_number() + pass.days
   claim if takes_pass {
     result == :canceled(fault.day, fault.section.terms.name)
@@ -200,13 +210,19 @@ pub fn Standing.after_fault(self, id: Int, fault: Fault) -> Standing {
     result is not :canceled(_, _) or result == self
   }
 
-  if fault.section.id == id { return :faulted(fault.day) }
-  if not fault.section.terms.cancels.has(id) { return self }
-  match self {
-    :passed(pass) if pass.has_expired_by(fault.day) => :lapsed(pass)
-    :passed(_) => :canceled(fault.day, fault.section.terms.name)
-    else => self
+  // A pass that has already been taken keeps its reason, unless this is the section's latest fault.
+  claim if self is :faulted(day) | :canceled(day, _) {
+    fault.section.id == id and (fault.days_late == 0 or fault.day >= day) or result == self
   }
+
+  if fault.section.id == id {
+    has_later_fault = self is :faulted(day) | :canceled(day, _) and fault.came_before(day)
+    return if has_later_fault { self } else { :faulted(fault.day) }
+  }
+
+  if not fault.section.terms.cancels.has(id) { return self }
+  if @has_pass_to_lose(fault) { return :canceled(fault.day, fault.section.terms.name) }
+  if self is :passed(pass) { :lapsed(pass) } else { self }
 }
 
 pub fn Outcome.is_failure_or_fault(self) -> Bool { self is :failed | :serious_fault }

@@ -50,6 +50,13 @@ test "a section with no pass keeps its own reason for a retest" {
   expect Standing.untested.after(reversing.id, marks, march(5)) == :faulted(march(5))
 }
 
+test "a fault that's dated today comes last, even if the calendar has been put back" {
+  fault = Fault { section: reversing, day: march(10) }
+  lapsed = Standing.lapsed(Pass { earned_on: march(1), days: 10 })
+  expect lapsed.after_fault(loading.id, fault) == lapsed
+  expect Standing.faulted(march(11)).after_fault(reversing.id, fault) == :faulted(march(10))
+}
+
 test "the worst mark sets the wait" {
   waits = Waits { after_failure: 3, after_serious_fault: 9 }
   expect wait_after([mark(loading, :passed), mark(reversing, :not_tested)], waits) == 0

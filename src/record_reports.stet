@@ -50,7 +50,7 @@ spec fn is_to_blame(reports: [Report], from: Int, id: Int, day: Date, name: Str)
 fn after_reports(before: Standing, reports: [Report], from: Size, to: Int, id: Int) -> Standing {
   claim if is_reported(reports, from, to, id) { result is not :passed(_) } else { result == before }
   claim if result is :canceled(day, name) and result != before {
-    before is :passed(_) and is_to_blame(reports, from, id, day, name)
+    before is :passed(_) | :lapsed(_) and is_to_blame(reports, from, id, day, name)
   }
 
   var so_far = before
@@ -120,7 +120,7 @@ pub fn Record.report(
   reached = @lines(test_plan).filter(it => fault.reaches(it.section.id)).map(it => Reached {
     id: it.section.id,
     name: it.section.terms.name,
-    had_pass: it.standing.has_pass_to_lose(day),
+    had_pass: it.standing.has_pass_to_lose(fault),
   })
 
   @reports.push(Report {
@@ -144,7 +144,7 @@ pub fn Record.taken_by(self, at: Size) -> List<Text> {
   reached
     .filter(
       it => it.had_pass
-        or (strike is none and standing(earlier, @reports[..at], it.id).has_pass_to_lose(fault.day))
+        or (strike is none and standing(earlier, @reports[..at], it.id).has_pass_to_lose(fault))
     )
     .map(it => it.name)
 }

@@ -257,6 +257,42 @@ test "a late report takes a pass and a qualification that came after the fault" 
   })
 }
 
+test "a late report cancels a pass that a later fault found expired, but not one that it took" {
+  play(() => {
+    mine = open_mine()
+    Mine { sam, ann, ann_id, .. } = mine
+    assess(sam, ann_id, "1p 2p 3p 4p 5p 6p")
+    wait(24h * 23)
+    (first_day, reason, taken) = each(
+      (21, "Canceled by a serious fault in Loading on Mar 21", "Dumping"),
+      (22, "Canceled by a serious fault in Dumping on Mar 20", "Reversing Dumping"),
+    )
+
+    report_dated(sam, ann_id, 2, first_day)
+    report_dated(sam, ann_id, 5, 20)
+    expect reasons(ann.open_tab("/"))[1] == reason
+    expect anns_page(mine).reports[0].taken.join(" ") == taken
+  })
+}
+
+test "a late report in a section doesn't replace the reason that a later fault gave it" {
+  play(() => {
+    Mine { sam, ann, ann_id, .. } = open_mine()
+    assess(sam, ann_id, "1p 2p 3p 4p 5p 6p")
+    wait(24h * 7)
+    report_dated(sam, ann_id, 2, 6)
+    for section_id in [2, 4] { report_dated(sam, ann_id, section_id, 5) }
+    expect reasons(ann.open_tab("/")) == [
+      "Serious fault on Mar 6",
+      "Canceled by a serious fault in Loading on Mar 6",
+      "Canceled by a serious fault in Reversing on Mar 5",
+    ]
+
+    report_dated(sam, ann_id, 4, 6)
+    expect reasons(ann.open_tab("/"))[1] == "Serious fault on Mar 6"
+  })
+}
+
 // ## Through the page
 
 // Opens the form, and returns what it says would be lost.

@@ -61,7 +61,7 @@ view Losses(progress: Progress, section: Section) {
   live today = progress.today
   live fault = Fault { section, day: @today }
   live lost = progress.lines
-    .filter(it => @fault.reaches(it.section.id) and it.standing.has_pass_to_lose(@today))
+    .filter(it => @fault.reaches(it.section.id) and it.standing.has_pass_to_lose(@fault))
     .map(it => Text(it.section.terms.name))
   live wait_ends = marking.days_after(@today, progress.waits.after_serious_fault)
 
