@@ -406,3 +406,103 @@ test "an assessor can reach the form for someone who is off the roster, and has 
     expect tab.is_visible("Serious fault in Inspection")
   })
 }
+
+// Sets the day of the fault, and returns what the form then says.
+fn choose_day(tab: BrowserTab, day: Str) -> List<Text> {
+  tab.type("Day of the fault", day)
+  tab.texts(css(".losses p"))
+}
+
+test "the form goes by the chosen day, and so do the trainee's page and the record" {
+  play(() => {
+    (Mine { sam, ann, ann_id, .. }, (kim, _)) = (open_mine(), invited("Kim", :assessor))
+    assess(sam, ann_id, "1p 2p 3f 4p 5p 6p")
+    wait(24h * 7)
+    tab = kim.open_tab("/trainees/{ann_id}")
+    expect choose_section(tab, "Reversing")[1] == "The next attempt can be from Mon, Mar 15."
+    expect choose_day(tab, "2027-03-06")[1] == "The next attempt can be from Sat, Mar 13."
+
+    send(tab, "Backed into the windrow.")
+    anns = ann.open_tab("/")
+    expect due(anns) == ["Loading", "Hauling", "Reversing", "Dumping"]
+    expect figures(anns)[0] == "Sat, Mar 13"
+    expect reasons(anns)[0] == "Canceled by a serious fault in Reversing on Mar 6"
+    expect report_text(anns)[1] == "Mar 6, 2027, reported by Kim on Mar 8, 2027"
+  })
+}
+
+test "the form counts a pass as lost if it was valid on the chosen day" {
+  play(() => {
+    Mine { sam, ann_id, .. } = open_mine()
+    assess(sam, ann_id, "1p 2p 3p 4p 5p 6p")
+    wait(24h * 23)
+    tab = sam.open_tab("/trainees/{ann_id}")
+    _ = choose_section(tab, "Loading")
+    expect choose_day(tab, "2027-03-22")[0]
+      == "Ann will lose the pass in Loading, and their qualification."
+    expect choose_day(tab, "2027-03-21")[0]
+      == "Ann will lose the passes in Loading and Reversing, and their qualification."
+  })
+}
+
+const wrong_day = "The day of the fault has to be today, or up to 7 days earlier."
+
+test "the form says why a day is refused, and keeps what was typed" {
+  play(() => {
+    mine = open_mine()
+    assess(mine.sam, mine.ann_id, "1p 2p 3f 4p 5p 6p")
+    wait(24h * 11)
+    before = anns_page(mine)
+    tab = mine.sam.open_tab("/trainees/{mine.ann_id}")
+    _ = choose_section(tab, "Inspection")
+    tab.type("What happened", "Skipped the brake test.")
+    for day in ["2027-03-04", "2027-03-13", "9999-12-31", ""] {
+      expect choose_day(tab, day) == ["Choose a day from Fri, Mar 5 to Fri, Mar 12."]
+      tab.click("Send the report")
+      expect tab.is_visible(if day.is_empty() { "This is required." } else { wrong_day })
+      expect tab.value("Day of the fault") == day and anns_page(mine) == before
+    }
+
+    expect choose_day(tab, "2027-03-05")[1] == "The next attempt can be from Fri, Mar 12."
+    tab.click("Send the report")
+    expect report_text(tab)[..3] == [
+      "Serious fault in Inspection",
+      "Mar 5, 2027, reported by Sam on Mar 12, 2027",
+      "Skipped the brake test.",
+    ]
+  })
+}
+
+test "the form's day, and how far back it can go, are the mine's" {
+  play(() => {
+    Mine { lead, sam, ann_id, .. } = open_mine()
+    set_time_zone(lead, "Australia/Perth")
+    wait(24h * 7 + 14h)  // It's 23:00 on March 8 in UTC.
+    tab = sam.open_tab("/trainees/{ann_id}")
+    _ = choose_section(tab, "Loading")
+    expect tab.value("Day of the fault") == "2027-03-09"
+
+    _ = choose_day(tab, "2027-03-01")
+    send(tab, "Left the cab.")
+    expect tab.is_visible(wrong_day)
+
+    _ = choose_day(tab, "2027-03-02")
+    tab.click("Send the report")
+    expect figures(tab)[..3] == ["Tue, Mar 9", "today", "6 of 6"]
+  })
+}
+
+test "a form that's open at midnight keeps its day, and the next one starts on the new day" {
+  play(() => {
+    Mine { sam, ann_id, .. } = open_mine()
+    wait(14h + 59m)
+    tab = sam.open_tab("/trainees/{ann_id}")
+    _ = choose_section(tab, "Loading")
+    wait(90s)
+    send(tab, "Left the cab.")
+    expect report_text(tab)[1] == "Mar 1, 2027, reported by Sam on Mar 2, 2027"
+
+    _ = choose_section(tab, "Loading")
+    expect tab.value("Day of the fault") == "2027-03-02"
+  })
+}

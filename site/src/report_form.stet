@@ -1,10 +1,10 @@
 // The form on which staff report a serious fault. It's a dialog, so a marking sheet keeps its
 // marks.
 import locale
+import time { Date }
 import widgets/dialog
 import widgets/toasts
 import ../../share/marking { Fault }
-import ../../share/plan { Section }
 import ../../src/progress { Progress }
 import ../../src/reports
 import ./words
@@ -20,7 +20,9 @@ pub view ReportButton(progress: Progress) {
 
 view ReportDialog(progress: Progress, on.close) {
   var section_id: Int? = none
+  var day: Date? = progress.today
   live chosen = progress.lines.first_where(it => @section_id == it.section.id)?.section
+  live first_day = marking.days_after(progress.today, -marking.max_days_late)
 
   <dialog.Dialog aria-label="Report a serious fault by {progress.name}" on.close={on.close()}>
     <form
@@ -42,8 +44,22 @@ view ReportDialog(progress: Progress, on.close) {
           </select>
         </label>
       </div>
+      <div>
+        <label>
+          "Day of the fault"
+          <input type="date" name="day" required value={edit @day}/>
+        </label>
+      </div>
       <div class="stack losses" role="status">
-        if @chosen is some(section) { <Losses progress={progress} section={section}/> }
+        if @day is some(day) and marking.lateness(day, progress.today) is some(days_late) {
+          if @chosen is some(section) {
+            <Losses progress={progress} fault={Fault { section, day, days_late }}/>
+          }
+        } else {
+          <p class="muted">
+            "Choose a day from {words.date(@first_day, progress.today)} to {words.date(progress.today, progress.today)}."
+          </p>
+        }
       </div>
       <div><label>"What happened" <textarea name="note" required></textarea></label></div>
       <small class="muted">
@@ -57,13 +73,12 @@ view ReportDialog(progress: Progress, on.close) {
   </dialog.Dialog>
 }
 
-view Losses(progress: Progress, section: Section) {
+view Losses(progress: Progress, fault: Fault) {
   live today = progress.today
-  live fault = Fault { section, day: @today }
   live lost = progress.lines
-    .filter(it => @fault.reaches(it.section.id) and it.standing.has_pass_to_lose(@fault))
+    .filter(it => fault.reaches(it.section.id) and it.standing.has_pass_to_lose(fault))
     .map(it => Text(it.section.terms.name))
-  live wait_ends = marking.days_after(@today, progress.waits.after_serious_fault)
+  live wait_ends = marking.days_after(fault.day, progress.waits.after_serious_fault)
 
   <p class="alert danger">
     match (@lost.is_empty(), progress.qualified_on is not none) {
@@ -77,7 +92,7 @@ view Losses(progress: Progress, section: Section) {
     }
   </p>
   if progress.open is some(open) {
-    reached = open.sections.filter(it => @fault.reaches(it.id)).map(it => Text(it.terms.name))
+    reached = open.sections.filter(it => fault.reaches(it.id)).map(it => Text(it.terms.name))
     <p>
       "The attempt that's open won't qualify them."
       if not reached.is_empty() {
