@@ -5,6 +5,7 @@ import test_tabs { BrowserTab, css }
 import server/scenarios { TestClient, becomes_true, kill, start, wait }
 import ../share/marking { march }
 import ../share/plan { Terms }
+import ./account { signed_in }
 import ./attempts { Mine, assess, choose, entries, open_mine }
 import ./history { report_text }
 import ./main { play }
@@ -320,7 +321,7 @@ test "a fault that's reported from a sheet keeps its marks, and shows in its pre
     expect choose_section(tab, "Reversing") == [
       "Ann will lose the passes in Loading, Reversing, and Dumping.",
       "The attempt that's open won't qualify them.",
-      "The next attempt can be from Wed, Mar 10.",
+      "The next attempt can be from Wed, Mar 10, with Loading, Hauling, Reversing, and Dumping. Saving the open attempt may change that.",
     ]
 
     send(tab, "Backed into the windrow.")
@@ -419,8 +420,10 @@ test "the form goes by the chosen day, and so do the trainee's page and the reco
     assess(sam, ann_id, "1p 2p 3f 4p 5p 6p")
     wait(24h * 7)
     tab = kim.open_tab("/trainees/{ann_id}")
-    expect choose_section(tab, "Reversing")[1] == "The next attempt can be from Mon, Mar 15."
-    expect choose_day(tab, "2027-03-06")[1] == "The next attempt can be from Sat, Mar 13."
+    expect choose_section(tab, "Reversing")[1]
+      == "The next attempt can be from Mon, Mar 15, with Loading, Hauling, Reversing, Dumping, and Emergency stop."
+    expect choose_day(tab, "2027-03-06")[1]
+      == "The next attempt can be from Sat, Mar 13, with Loading, Hauling, Reversing, and Dumping."
 
     send(tab, "Backed into the windrow.")
     anns = ann.open_tab("/")
@@ -463,7 +466,8 @@ test "the form says why a day is refused, and keeps what was typed" {
       expect tab.value("Day of the fault") == day and anns_page(mine) == before
     }
 
-    expect choose_day(tab, "2027-03-05")[1] == "The next attempt can be from Fri, Mar 12."
+    expect choose_day(tab, "2027-03-05")[1]
+      == "The next attempt can be from Fri, Mar 12, with Inspection and Hauling."
     tab.click("Send the report")
     expect report_text(tab)[..3] == [
       "Serious fault in Inspection",
@@ -504,5 +508,33 @@ test "a form that's open at midnight keeps its day, and the next one starts on t
 
     _ = choose_section(tab, "Loading")
     expect tab.value("Day of the fault") == "2027-03-02"
+  })
+}
+
+test "the form says that a driver who qualified long ago has to retake every section" {
+  play(() => {
+    Mine { sam, ann_id, .. } = open_mine()
+    assess(sam, ann_id, "1p 2p 3p 4p 5p 6p")
+    wait(24h * 100)
+    tab = signed_in("sam").open_tab("/trainees/{ann_id}")  // His old session has ended.
+    expect choose_section(tab, "Reversing") == [
+      "Ann will lose their qualification.",
+      "The next attempt can be from Wed, Jun 16, with every section: Inspection, Loading, Hauling, Reversing, Dumping, and Emergency stop.",
+    ]
+
+    send(tab, "Backed into the windrow.")
+    expect report_text(tab)[1] == "Jun 9, 2027, reported by Sam"
+    expect figures(tab)[..3] == ["Wed, Jun 16", "in 7 days", "6 of 6"]
+  })
+}
+
+test "the form names the sections that are due when a longer wait ends" {
+  play(() => {
+    Mine { lead, sam, ann_id, .. } = open_mine()
+    set_waits(lead, 2, 14)
+    assess(sam, ann_id, "1p 2p 3s 4p 5p 6p")
+    set_waits(lead, 1, 3)
+    expect choose_section(sam.open_tab("/trainees/{ann_id}"), "Inspection")[1]
+      == "The next attempt can be from Mon, Mar 15, with Inspection, Hauling, and Emergency stop."
   })
 }

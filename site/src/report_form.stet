@@ -5,6 +5,7 @@ import time { Date }
 import widgets/dialog
 import widgets/toasts
 import ../../share/marking { Fault }
+import ../../share/outlook
 import ../../src/progress { Progress }
 import ../../src/reports
 import ./words
@@ -79,6 +80,9 @@ view Losses(progress: Progress, fault: Fault) {
     .filter(it => fault.reaches(it.section.id) and it.standing.has_pass_to_lose(fault))
     .map(it => Text(it.section.terms.name))
   live wait_ends = marking.days_after(fault.day, progress.waits.after_serious_fault)
+  live retry_on = max(@wait_ends, progress.earliest_date)
+  live due = outlook.due_on(outlook.after_faults(progress.lines, [fault]), @retry_on)
+    .map(it => Text(it.section.terms.name))
 
   <p class="alert danger">
     match (@lost.is_empty(), progress.qualified_on is not none) {
@@ -101,6 +105,9 @@ view Losses(progress: Progress, fault: Fault) {
     </p>
   }
   <p>
-    "The next attempt can be from {words.date(max(@wait_ends, progress.earliest_date), @today)}."
+    "The next attempt can be from {words.date(@retry_on, @today)}, with "
+    if @due.size == progress.lines.size { "every section: " }
+    "{locale.list(@due)}."
+    if progress.open is not none { " Saving the open attempt may change that." }
   </p>
 }
