@@ -538,3 +538,45 @@ test "the form names the sections that are due when a longer wait ends" {
       == "The next attempt can be from Mon, Mar 15, with Inspection, Hauling, and Emergency stop."
   })
 }
+
+fn warning_under_way(reader: TestClient, trainee_id: Str) -> List<Text> {
+  tab = reader.open_tab("/trainees/{trainee_id}")
+  expect tab.is_visible("Attempt under way")
+  tab.texts(css(".under-way .alert"))
+}
+
+test "an attempt under way says that it can't qualify, until its report is struck out" {
+  play(() => {
+    (Mine { lead, sam, ann, ann_id }, (kim, _)) = (open_mine(), invited("Kim", :assessor))
+    assess(sam, ann_id, "1p 2p 3f 4p 5p 6p")
+    wait(48h)
+    _ = sam.send(Server.attempts.start(ann_id))
+    report_dated(kim, ann_id, 4, 3)
+    (reader, whom) = if each(true, false) { (ann, "you") } else { (kim, "Ann") }
+    expect warning_under_way(reader, ann_id) == [
+      "A serious fault has been reported in Reversing, so this attempt can't qualify {whom}. The next attempt can't start before Wed, Mar 10.",
+    ]
+
+    lead.send(Server.decisions.strike_out_report(ann_id, 1, "Wrong trainee"))
+    expect warning_under_way(reader, ann_id).is_empty()
+  })
+}
+
+test "an attempt under way can't qualify even if the fault came before it, and the wait is over" {
+  play(() => {
+    mine = open_mine()
+    Mine { sam, ann, ann_id, .. } = mine
+    report(sam, ann_id, 1)
+    wait(24h * 9)
+    sheet_id = sam.send(Server.attempts.start(ann_id))
+    expect warning_under_way(ann, ann_id).is_empty()
+
+    report_dated(sam, ann_id, 3, 3)
+    expect warning_under_way(ann, ann_id) == [
+      "A serious fault has been reported in Hauling, so this attempt can't qualify you. The wait before the next attempt is already over.",
+    ]
+
+    sam.send(Server.attempts.save(ann_id, sheet_id, entries("1p 2p 3p 4p 5p 6p")))
+    expect anns_page(mine).progress.qualified_on is none and due(ann.open_tab("/")) == ["Hauling"]
+  })
+}

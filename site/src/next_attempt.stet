@@ -36,6 +36,16 @@ pub view AttemptUnderWay(progress: Progress, open: OpenAttempt) {
     <p>
       "{open.assessor} started it on {words.date(open.started_on, progress.today)}, and only they can save it."
     </p>
+    if not open.reported.is_empty() {
+      <p class="alert danger">
+        {words.cannot_qualify(if progress.is_own { "you" } else { progress.name }, open.reported)}
+        if progress.earliest_date > progress.today {
+          " The next attempt can't start before {words.date(progress.earliest_date, progress.today)}."
+        } else {
+          " The wait before the next attempt is already over."
+        }
+      </p>
+    }
     <ul class="list due">
       for section in open.sections { <li><strong>{section.terms.name}</strong></li> }
     </ul>

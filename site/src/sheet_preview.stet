@@ -1,5 +1,4 @@
 // What saving a sheet would mean, worked out by the same rules that the server will use.
-import locale
 import ../../share/marking { Fault, Mark }
 import ../../share/outlook
 import ../../src/progress { OpenAttempt, Progress }
@@ -54,13 +53,12 @@ pub view SheetPreview(progress: Progress, open: OpenAttempt, marks: List<Mark>) 
 }
 
 view ReportedMeanwhile(name: Text, faults: List<Fault>, marks: List<Mark>) {
-  live sections = Set.of(faults.map(it => Text(it.section.terms.name)))
   live canceled = marks
     .filter(mark => mark.outcome is :passed and faults.any(it => it.reaches(mark.section.id)))
     .map(mark => Text(mark.section.terms.name))
 
   <p class="alert danger">
-    "A serious fault has been reported in {locale.list(@sections.keys())}, so this attempt can't qualify {name}."
+    {words.cannot_qualify(name, faults)}
     if not @canceled.is_empty() { " That also cancels {words.passes_in(@canceled)}." }
   </p>
 }

@@ -1,7 +1,7 @@
 // Phrases that several screens use.
 import locale
 import time { Date }
-import ../../share/marking { Standing }
+import ../../share/marking { Fault, Standing }
 
 pub fn days(count: Int) -> Text { count.with_noun("day", "days") }
 pub fn sections(count: Int) -> Text { count.with_noun("section", "sections") }
@@ -9,6 +9,12 @@ pub fn sections(count: Int) -> Text { count.with_noun("section", "sections") }
 // As in "the passes in Loading and Dumping".
 pub fn passes_in(names: [Text]) -> Text {
   "the {if names.size == 1 { "pass" } else { "passes" }} in {locale.list(names)}"
+}
+
+// What these faults, which were reported during an attempt, mean for it.
+pub fn cannot_qualify(whom: Str, faults: [Fault]) -> Text {
+  names = Set.of(faults.map(it => Text(it.section.terms.name))).keys()
+  "A serious fault has been reported in {locale.list(names)}, so this attempt can't qualify {whom}."
 }
 
 // As in "Mar 4". It has the year unless that's plain.
