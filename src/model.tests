@@ -4,7 +4,7 @@ import calls { Edit, Seen }
 import time { Date }
 import server/scenarios { kill, start, wait }
 import ../share/marking { Outcome, march }
-import ../share/outlook
+import ../share/outlook { Line }
 import ../share/plan { Section, Terms }
 import ./account { signed_in }
 import ./attempts { Mine }
@@ -19,6 +19,7 @@ import ./reports
 with scenarios
 
 type Few = Int where 0 <= it <= 3
+type DaysBack = Int where -1 <= it <= 8
 
 // A section is chosen by its position, and its outcome by its id. Each wraps around.
 type Step =
@@ -30,6 +31,7 @@ type Step =
   | abandon
   | strike
   | report(Few)
+  | report_late(Few, DaysBack)
   | strike_report(from_last: Few)
   | confirm
   | next_day
@@ -46,7 +48,15 @@ data Held { last_day: Int, tick: Int }
 // What a saved attempt leaves, if there were no reports. Its passes are by their section's id.
 data Position { number: Int = 0, tick: Int = 0, passes: Map<Int, Held> = Map(), retry_on: Int = 1 }
 
-data Reported { tick: Int, ids: List<Int>, retry_on: Int, is_on_driver: Bool, stands: Bool = true }
+data Reported {
+  tick: Int,
+  day: Int,
+  entered_on: Int,
+  ids: List<Int>,  // Its own section comes last.
+  retry_on: Int,
+  is_on_driver: Bool,
+  stands: Bool = true,
+}
 
 // It's kept until the attempt with that number is struck out.
 data Qualification { day: Int, tick: Int, number: Int }
@@ -169,13 +179,18 @@ fn Model.strike(edit self) -> Bool {
   true
 }
 
-fn Model.report(edit self, part: Section) {
+fn Model.report(edit self, part: Section, day: Int) -> Bool {
+  if day > @today or day < @today - 7 { return false }
   @reports.push(Reported {
     tick: @tick,
+    day,
+    entered_on: @today,
     ids: part.terms.cancels + [part.id],
-    retry_on: @today + @waits.1,
+    retry_on: day + @waits.1,
     is_on_driver: not @qualifications.is_empty(),
   })
+
+  true
 }
 
 fn Model.strike_report(edit self, at: Int) -> Bool {
@@ -193,6 +208,9 @@ fn Model.confirm(edit self) -> Bool {
 }
 
 // ## Taking each step in both
+
+// A fault can be in February, whose last day is 0.
+fn date_of(day: Int) -> Date { march(1).plus_days(day - 1) else never }
 
 fn page(mine: Mine) -> TraineePage { mine.ann.send(Server.progress.of_trainee(mine.ann_id)) }
 
@@ -277,7 +295,12 @@ fn take_step(mine: Mine, edit model: Model, step: Step) {
     :report(at) => if count > 0 {
       part = copy model.sections[at % count]
       mine.sam.send(Server.reports.add(id, part.id, "Seen"))
-      model.report(part)
+      expect model.report(part, model.today)
+    }
+    :report_late(at, days_back) => if count > 0 {
+      (part, day) = (copy model.sections[at % count], model.today - days_back)
+      reporting = Server.reports.add(id, part.id, "Seen", day: date_of(day))
+      expect (mine.sam.send(reporting) succeeds) == model.report(part, day)
     }
     :strike_report(from_last) => {
       at = model.reports.size - 1 - from_last % max(1, model.reports.size)
@@ -303,6 +326,20 @@ fn take_step(mine: Mine, edit model: Model, step: Step) {
   }
 }
 
+// A pass from the latest attempt is canceled by the first linked report whose fault came before it
+// expired. A report in the pass's own section gives another reason.
+fn compare_canceled(lines: [Line], model: Model) {
+  for line in lines {
+    id = line.section.id
+    held = copy (model.position().passes.get(id) else continue)
+    reaching = model.reports_after(held.tick).filter(it => it.ids.has(id))
+    if held.tick != model.position().tick or reaching.any(it => it.ids.last() == id) { continue }
+    canceled_on = if line.standing is :canceled(day, _) { some(day) } else { none }
+    expect canceled_on
+      == reaching.first_where(it => it.day <= held.last_day).map(it => date_of(it.day))
+  }
+}
+
 fn compare(shown: TraineePage, model: Model) {
   (told, earliest) = (shown.progress, model.earliest())
   expect told.earliest_date == march(earliest)
@@ -310,6 +347,9 @@ fn compare(shown: TraineePage, model: Model) {
   expect (told.withdrawal is not none)
     == (model.qualified_on() is none and model.reports_after(0).any(it => it.is_on_driver))
   expect shown.reports.map(it => it.strike is none).reversed() == model.reports.map(it => it.stands)
+  expect shown.reports.map(it => (it.day, it.entered_on)).reversed()
+    == model.reports.map(it => (date_of(it.day), march(it.entered_on)))
+  compare_canceled(told.lines, model)
   expect told.open?.sections == model.sheet?.1
   expect outlook.due_on(told.lines, told.earliest_date).map(it => it.section) == model.due(earliest)
 
@@ -399,4 +439,23 @@ test "the server agrees with the model, as reports are made and struck out" (tur
     :sit([:passed, :passed, :passed]),
   ]
   play_in_both(opening + steps)
+}
+
+// Nor do late reports often meet passes that have only just expired.
+test "the server agrees with the model, as faults are reported out of order" (
+  reported: [(Few, DaysBack); 5],
+  struck: Few,
+) {
+  set_time_limit(3m)
+  opening: List<Step> = [
+    :rewrite_section(at: 2, extra_days: 3, link: 0),
+    :set_waits(0, 3),
+    :sit([:passed, :passed, :passed]),
+    :next_day,
+    :next_day,
+  ]
+
+  // The second and third sections are both linked to the first.
+  reporting = reported.flat_map(((at, back)) => [Step.next_day, :report_late(1 + at % 2, back)])
+  play_in_both(opening + reporting + [:strike_report(struck)])
 }
