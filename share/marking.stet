@@ -180,15 +180,15 @@ pub fn Fault.entered_on(self) -> Date { days_after(@day, @days_late) }
 
 pub fn Fault.reaches(self, id: Int) -> Bool { @section.id == id or @section.terms.cancels.has(id) }
 
-// Whether it came before something that's already on the record for that day. One that's dated
-// today never did, even if the lead has just moved the time zone west.
-fn Fault.came_before(self, day: Date) -> Bool { @days_late > 0 and @day < day }
+// Only a late report can be of a fault that came before one that's already on the record. Any other
+// comes last, even if the lead has just moved the time zone west.
+fn Fault.is_late(self) -> Bool { @days_late > 0 }
 
 // Whether there's a pass that hadn't expired on the day of this fault, and that nothing has taken.
 pub fn Standing.has_pass_to_lose(self, fault: Fault) -> Bool {
   match self {
     :passed(pass) => not pass.has_expired_by(fault.day)
-    :lapsed(pass) => fault.came_before(days_after(pass.earned_on, pass.days))
+    :lapsed(pass) => fault.is_late() and not pass.has_expired_by(fault.day)
     else => false
   }
 }
@@ -216,8 +216,8 @@ pub fn Standing.after_fault(self, id: Int, fault: Fault) -> Standing {
   }
 
   if fault.section.id == id {
-    has_later_fault = self is :faulted(day) | :canceled(day, _) and fault.came_before(day)
-    return if has_later_fault { self } else { :faulted(fault.day) }
+    has_later_fault = self is :faulted(day) | :canceled(day, _) and day > fault.day
+    return if fault.is_late() and has_later_fault { self } else { :faulted(fault.day) }
   }
 
   if not fault.section.terms.cancels.has(id) { return self }

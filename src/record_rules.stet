@@ -255,6 +255,11 @@ pub fn Change.dates_report_in_time(self) -> Bool {
   0 <= time.days_between(report.fault.day, @today) <= 7
 }
 
+// The harm is a trainee who is back in the truck sooner because of a fault.
+pub fn Change.report_shortens_no_wait(self) -> Bool {
+  @now.reports.size <= @was.reports.size or @now.earliest_date(@today) >= @was.earliest_date(@today)
+}
+
 // A qualification that's withdrawn goes on the record, and none goes there that wasn't held.
 fn Change.withdraws_truly(self, against: Withdrawal?) -> Bool {
   if @was.qualified_on is none {

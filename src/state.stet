@@ -199,6 +199,10 @@ pub State is saved_state.Stored {
     kept_reporting = tx.keeps_rule("a report is recorded as it was made", reporting)
     proved require kept_reporting
 
+    no_sooner = all_record_changes(before, after, tx, it => it.report_shortens_no_wait())
+    kept_no_sooner = tx.keeps_rule("a report never brings an earliest date forward", no_sooner)
+    proved require kept_no_sooner
+
     unused = all_record_changes(before, after, tx, it => it.strikes_only_unused_reports())
     kept_unused =
       tx.keeps_rule("no report is struck out while a later attempt is open or counts", unused)

@@ -420,6 +420,14 @@ test "a late report's wait runs from the fault, and its withdrawal from the day 
   expect broken_rule("kim", assessor, 6, qualified, wrong).contains("as it was made")
 }
 
+test "a report never brings an earliest date forward" {
+  was = reported(failed_once())
+  var now = reported(was, day: 1)
+  now.reports[1].staff_id = "lee"
+  expect broken_rule("lee", lead, 6, was, now) == ""
+  expect broken_rule("lee", lead, 6, was, without_report(now, 1)).contains("date forward")
+}
+
 // Strikes out that report on March 6, whether or not that's allowed, and does no more.
 fn without_report(saved: Record, number: Int, qualified_on: Date? = none) -> Record {
   var ann = Record { ..saved, qualified_on }
