@@ -10,7 +10,7 @@
 .who { display: flex; align-items: center; gap: .5rem; color: inherit; text-decoration: none }
 td .who { padding-block: .25rem }
 .short-form { max-width: 26rem }
-dialog form, .preview, .what-if { overflow-wrap: anywhere }
+dialog form, .preview, .under-way, .what-if { overflow-wrap: anywhere }
 
 .refusal { display: grid; justify-items: center; gap: 1.25rem; padding: 12vh 1rem; text-align: center }
 .doorway { max-width: 28rem; padding-top: 10vh }
