@@ -3,7 +3,7 @@
 A web app for a mine's haul truck test, which retests only what's needed. Each attempt is built from the sections that were failed, have expired, or were canceled by a serious fault.
 
 - **The training lead** lays out the sections, how long each pass lasts, what a serious fault in each one cancels, and the waits between attempts.
-- **Assessors** see who is ready and whose passes are running out. Starting an attempt makes it theirs, and its marking sheet shows what will follow before they save it. They and the lead can also report a serious fault at any time, which takes away passes and withdraws a qualification.
+- **Assessors** see who is ready and whose passes are running out. Starting an attempt makes it theirs, and its marking sheet shows what will follow before they save it. They and the lead can also report a serious fault at any time, dated up to 7 days back, which takes away passes and withdraws a qualification.
 - **Trainees** see the sections in their next attempt and why, its earliest date, and which passes they'd lose by waiting.
 
 NOTES.md has the rules, and the questions that are still open.
@@ -21,10 +21,11 @@ If an invitation goes to the wrong address, the training lead can correct it und
 
 ## What's proved
 These hold for every change that the server can make, and are also checked as each one is saved (`State.rules` in src/state.stet). They say nothing of data that an earlier release saved.
-- A trainee qualifies only if every section has a valid pass on the date of their qualification. Each of those is the latest that they earned in an attempt that hasn't been struck out. No failure or linked serious fault in that attempt or a later one has undone it, and nor has a standing report that was made after that attempt's start. A qualification that returns isn't judged again.
+- A trainee qualifies only if every section has a valid pass on the date of their qualification. Each of those is the latest that they earned in an attempt that hasn't been struck out. No failure or linked serious fault in that attempt or a later one has undone it, and nor has a standing report that was entered after that attempt's start. A qualification that returns isn't judged again.
 - Saving the attempt that completes the passes qualifies them, unless it has a failure or a serious fault, or a report from while it was open still stands, in which case it never does. Otherwise only the training lead can, between attempts. A qualification lasts until an attempt is struck out or a fault is reported, which always ends it, and no attempt is open meanwhile. Its date changes only if an older one returns.
-- A report keeps its author, today's date, its section and links as they stand, and the lead's wait after a serious fault. It changes no attempt, open or saved. A qualification that it withdraws goes on the record with both dates.
-- A report is never changed or removed, except that the training lead can mark one as struck out, while no attempt that was started after it is open or counts.
+- A report's day is never after the day it's entered, or more than 7 days before. It keeps both days, its author, and its section and links as they stand. Its wait is the lead's wait after a serious fault, and runs from the day of the fault. It changes no attempt, open or saved. A qualification that it withdraws goes on the record with its own date and the day of entry.
+- A report never brings the earliest date forward.
+- A report is never changed or removed, and nor is either of its days, except that the training lead can mark one as struck out, while no attempt that was started after it is open or counts.
 - Striking out a report brings back a withdrawn qualification, with its old date, exactly when every report since it has been struck out, its last attempt is the latest that counts, and none is open. Otherwise it gives and takes none.
 - An attempt that's saved no more than 12 hours after its start is judged for qualifying on the day it was started, and the qualification has that date. One that's saved later, or that an earlier release started, is judged on the day of saving.
 - A new attempt has exactly the sections with no valid pass, and doesn't start before the earliest date that the last one, or any standing report, has set.
@@ -39,8 +40,8 @@ These are proved of the functions that decide them, for calls that don't panic.
 - **Trainees see only their own.** Whatever is put in someone else's record, each of the four queries that a trainee may use gives them the same reply or refusal (src/privacy.stet). Those are listed by hand, so a new one has to be added. The proofs of the first screen and of a trainee's page begin just inside their queries, after the accounts have been looked up, and none says anything of timing, such as when an open page refreshes. The compiler also checks that only one function and the rules can look inside a record.
 - **The next attempt.** A trainee's page is sent their own standing in each section, their own earliest date, and the day on which an open attempt would be judged (src/page_proofs.stet). A section that's been renewed isn't retested while the new pass lasts (src/record_proofs.stet).
 - **Who can't be assessed.** Once an account is found to be disabled or staff, its page is never told that they're ready, or to offer starting or confirming (src/progress.stet). Looking the account up is only tested, and so is that a current trainee's page does offer those.
-- **Canceled passes.** A pass becomes "canceled" just when a linked serious fault, marked or reported, finds it unexpired. The reason names a linked fault and its day, and no attempt that was started after that fault has a pass in the section (share/marking.stet and src/record.stet).
-- **Reports.** While one stands, no pass from an attempt that was started before it counts in its section or the linked ones. One that's struck out takes no pass and sets no wait (src/record.stet and src/record_proofs.stet). A report with a valid note is accepted exactly when it's from staff, about someone else who exists, in a section of the test. That section and note are saved, on that record alone (src/reports.stet). The record lets any standing report be struck out unless a later attempt is open or counts (src/record_reports.stet).
+- **Canceled passes.** A pass becomes "canceled" just when a linked serious fault, marked or reported, finds it unexpired on the day of the fault. If another fault has already found it expired, only a late report can cancel it. A further report of a linked fault leaves a canceled pass's reason alone. The reason names a linked fault and its day, and no attempt that was started after that fault was recorded has a pass in the section (share/marking.stet and src/record.stet).
+- **Reports.** While one stands, no pass from an attempt that was started before it was entered counts in its section or the linked ones. One that's struck out takes no pass and sets no wait (src/record.stet and src/record_proofs.stet). A report with a valid note is accepted exactly when it's from staff, about someone else who exists, in a section of the test, and dated today or up to 7 days earlier. That section, day and note are saved, on that record alone (src/reports.stet). The record lets any standing report be struck out unless a later attempt is open or counts (src/record_reports.stet).
 - **Which passes will expire.** The list for a day has each pass that's valid then, under the last day on which it's accepted, soonest first, with the size of an attempt on the day after (share/outlook.stet).
 - **The past.** No change to the test alters what's sent about past attempts, saved or abandoned, or about reports (src/page_proofs.stet).
 - **Marking.** The marks and notes that are sent are the ones that are saved, on that trainee's record alone. A sheet's marks are accepted exactly when they cover its sections, have a result, and explain each serious fault. If they have a failure or a serious fault, the attempt's assessor isn't refused for any other reason, as long as that person is still on the staff. An unqualified trainee's record lets an attempt start whenever a section is due, none is open and the wait is over (src/attempts.stet and src/record.stet).
@@ -51,13 +52,13 @@ The proofs trust Stet's libraries to store the rows, and to say who is calling, 
 ## What's only tested
 - Working out today's date at the mine, which all of the above rely on.
 - That the staff's own queries and mutations refuse a trainee. One test finds and tries every export, and another compares all of a trainee's replies with and without someone else's record.
-- That the page draws what it's sent, and asks for the right day's sections and expiries. Also the marking sheet's preview, what the report form says will be lost, the chart, the roster and the results.
+- That the page draws what it's sent, and asks for the right day's sections and expiries. Also the marking sheet's preview, what the report form says will follow, what "Attempt under way" says of a report, the chart, the roster and the results.
 - The reason for a retest that's a failure, the section's own serious fault or an expiry.
 - That the reason that was typed for abandoning is the one that's saved, and that an abandoned attempt is shown as it was saved, in order, and left out of the results.
-- Finding the earlier passes that a past attempt is said to have canceled, and those that a report is said to have taken. Also a report's place among the attempts, and when a page says "Qualification withdrawn".
+- Finding the earlier passes that a past attempt is said to have canceled, and those that a report is said to have taken. Also a report's place among the attempts, that its two days are shown as they were saved, and when a page says "Qualification withdrawn".
 - That a device drops the marks of an attempt that its user abandoned.
 - That only a current trainee starts an attempt or qualifies, that an assessor can rename only an invitee, that the lead's own invitation doesn't rename a record, and that sections have different names.
-- That a valid request gets through the whole server, and that the lead's edits are saved as she entered them. src/model.tests compares the server with a plain model, through generated attempts, night shifts, abandonings, reports, strikes, edits to the test and restarts.
+- That a valid request gets through the whole server, and that the lead's edits are saved as she entered them. src/model.tests compares the server with a plain model, through generated attempts, night shifts, abandonings, reports on the day and late, strikes, edits to the test and restarts.
 - That correcting an address ends the old links, sends a new one, refuses a malformed or taken address, and leaves the rest of the account alone.
 - The rest of accounts and roles, and behavior through races, lost replies and crashes.
 
