@@ -1,10 +1,7 @@
 # Notes
 
 ## Open questions
-Each says what the program does today.
-
-1. **Does a report cancel a pass that was earned after the day of the fault, but before the report was entered?** Yes, and it withdraws such a qualification too, since no pass from an attempt that was started before a report may outlast it. So a pass from March 7 can read "Canceled by a serious fault in Reversing on Mar 6". The alternative is to let the later drive stand.
-2. **What does the reported section itself read, if a fault on a later day has already put it in the retest?** It keeps that reason, whether the later fault was reported or marked. Otherwise it reads "Serious fault on" the report's day, as it does for a report that's dated today. The alternative is to give the report's day always.
+There are none.
 
 ## Rules that always hold
 
@@ -62,6 +59,8 @@ Each says what the program does today.
 - The form's day starts as today at the mine when the form is opened, and stays if midnight passes. A day that can't be accepted saves nothing, and the form says why and keeps what was typed. A request that gives no day is dated today.
 - The form first shows, for the chosen day, what the trainee will lose, and the next attempt's date and sections. If an attempt is open, it says that saving it may change those.
 - A report counts at once, from the day of the fault. It takes the passes in its section and the linked ones, with the same reasons as a marked serious fault on that day. The earliest date becomes that day plus the wait after a serious fault, unless it's already later. The links and the wait are those that stand when it's entered.
+- A late report also takes a pass, and withdraws a qualification, that was earned after the day of the fault.
+- The reported section reads "Serious fault on" the report's day. If the report is late, and a fault on a later day has already put that section in the retest, it keeps that reason, whether the later fault was reported or marked.
 - A linked pass that was valid on the day of the fault reads as canceled, even if it has expired since, or a later fault has found it expired. One that an earlier report has already taken keeps its reason.
 - An attempt that's open at a report keeps its sections and its assessor. Its passes in the reported and linked sections are canceled too, and its preview says so. Abandoning it leaves the report standing. "Attempt under way" says that it can't qualify them, and gives the earliest date for the next, or says that the wait is already over.
 - A report withdraws a qualification, and the driver qualifies again by the usual rules, so expired passes are retested too. Until then, their page and the roster say "Qualification withdrawn" beside their status, and the roster can be narrowed to those people. That stays even if the attempt that it rested on is struck out, until the reports are too. The withdrawn qualification stays on the record, with its own date and the day that the report was entered.
