@@ -511,6 +511,66 @@ test "a form that's open at midnight keeps its day, and the next one starts on t
   })
 }
 
+test "a form that's opened with no connection doesn't take its day from an old page" {
+  play(() => {
+    mine = open_mine()
+    assess(mine.sam, mine.ann_id, "1p 2p 3f 4p 5p 6p")
+    tab = mine.sam.open_tab("/trainees/{mine.ann_id}")
+    tab.hide()
+    wait(24h * 3)
+    tab.set_network(:offline)
+    tab.show()
+    tab.click("Report a serious fault")
+    is_sent_offline = each(false, true)
+    if not is_sent_offline {
+      wait(5s)
+      tab.set_network(:ok)
+      wait(1m)
+    }
+
+    tab.type("Section", "Reversing")
+    send(tab, "Backed into the windrow.")
+    wait(5s)
+    tab.set_network(:ok)
+    wait(1m)
+    expect anns_page(mine).reports.map(it => it.day) == []
+    expect tab.is_visible("This is required.") and tab.value("Day of the fault") == ""
+    expect tab.texts(css(".losses p")) == ["Choose a day from Thu, Feb 25 to Thu, Mar 4."]
+    expect tab.value("Section") == "4" and tab.value("What happened") == "Backed into the windrow."
+
+    _ = choose_day(tab, "2027-03-04")
+    tab.click("Send the report")
+    expect report_text(tab)[1] == "Mar 4, 2027, reported by Sam"
+    expect figures(tab)[0] == "Thu, Mar 11"
+  })
+}
+
+fn day_notice(tab: BrowserTab) -> List<Text> { tab.texts(css(".day-notice p")) }
+
+test "the form says when its day isn't today, whether midnight has passed or it was chosen" {
+  play(() => {
+    Mine { sam, ann_id, .. } = open_mine()
+    assess(sam, ann_id, "1p 2p 3f 4p 5p 6p")
+    wait(24h * 3 + 14h + 50m)
+    tab = sam.open_tab("/trainees/{ann_id}")
+    _ = choose_section(tab, "Reversing")
+    expect day_notice(tab).is_empty()
+
+    wait(20m)
+    expect tab.value("Day of the fault") == "2027-03-04"
+    expect day_notice(tab) == ["Thu, Mar 4 isn't today."]
+
+    _ = choose_day(tab, "2027-03-05")
+    expect day_notice(tab).is_empty()
+
+    _ = choose_day(tab, "2027-03-04")
+    expect day_notice(tab) == ["Thu, Mar 4 isn't today."]
+
+    send(tab, "Backed into the windrow.")
+    expect figures(tab)[0] == "Thu, Mar 11"
+  })
+}
+
 test "the form says that a driver who qualified long ago has to retake every section" {
   play(() => {
     Mine { sam, ann_id, .. } = open_mine()
