@@ -2,7 +2,7 @@
 import calls { Edit, Seen }
 import tasks
 import test_tabs { BrowserTab, css }
-import server/scenarios { TestClient, becomes_true, kill, start, wait }
+import server/scenarios { TestClient, becomes_true, kill, move_clock, start, wait }
 import ../share/marking { march }
 import ../share/plan { Terms }
 import ./account { signed_in }
@@ -542,6 +542,54 @@ test "a form that's opened with no connection doesn't take its day from an old p
     tab.click("Send the report")
     expect report_text(tab)[1] == "Mar 4, 2027, reported by Sam"
     expect figures(tab)[0] == "Thu, Mar 11"
+  })
+}
+
+type Connection = working | offline | silent | slow
+
+// Sam has had the form open once on March 1. He comes back to that tab just as March 2 has begun.
+fn return_after_midnight(mine: Mine, connection: Connection) -> BrowserTab {
+  tab = mine.sam.open_tab("/trainees/{mine.ann_id}")
+  tab.click("Report a serious fault")
+  tab.click("Cancel")
+  if connection is :silent {
+    tab.set_network(:hold_streams)
+    move_clock(15h)
+    return tab
+  }
+
+  tab.hide()
+  wait(15h)
+  if connection is :offline { tab.set_network(:offline) }
+  if connection is :slow { tab.set_network(:late_reply(20s), only: "/_calls/") }
+  tab.show()
+  tab
+}
+
+// The harm is a wait that's cut short by a day that nobody chose.
+test "a day that's left alone is the one on which the form was opened, or nothing is saved" {
+  set_time_limit(3m)
+  play(() => {
+    (mine, connection) = (open_mine(), each(Connection.all))
+    tab = return_after_midnight(mine, connection)
+    tab.click("Report a serious fault")
+    if each(none, some(1s), some(10s)) is some(until_mended) {
+      wait(until_mended)
+      tab.set_network(:ok)
+      wait(5s)
+    }
+
+    tab.type("Section", "Reversing")
+    send(tab, "Backed into the windrow.")
+    tab.set_network(:ok)
+    wait(25s)
+    days = anns_page(mine).reports.map(it => it.day)
+    if days.is_empty() {
+      expect connection is :offline | :slow and tab.value("Section") == "4"
+      expect tab.value("What happened") == "Backed into the windrow."
+    } else {
+      expect days == [march(2)]
+    }
   })
 }
 
