@@ -24,6 +24,7 @@ There are none.
 - An attempt qualifies nobody if a report that was made while it was open still stands when it's saved.
 - Saving an attempt never shortens a report's wait.
 - A report's day is never after the day it was entered, or more than 7 days before. Neither day ever changes.
+- A report whose day was left alone is never dated before the day on which its form was opened.
 - A report never brings an earliest date forward.
 - A report is never changed or removed. Only the training lead can strike one out, and it then stays on the record with her reason. That gives no new qualification.
 - A trainee has one open attempt at most. Only the assessor who started it can save it, and it's saved once.
@@ -56,7 +57,7 @@ There are none.
 - Abandoning an attempt needs a reason, of up to 500 characters and not blank. The record keeps its sections, who started it and on what day, and who abandoned it, on what day and why. That's shown in order among the past attempts. It has no number, isn't counted in the results, and doesn't keep the lead from striking out the latest saved attempt or a report. The devices of whoever abandons it drop its unsaved marks. If that's the lead, its assessor can still read theirs.
 - Only the latest attempt that still counts can be struck out, and not while another is open. That undoes its passes, its cancellations, its wait and any qualification. Reports don't prevent it, and are left standing.
 - Staff can report a serious fault in any section of the test at any time, with a note of up to 500 characters that isn't blank. It can be on any other member of staff, whether or not they were ever a trainee. The form leaves a half-filled sheet as it was.
-- The form's day starts as today at the mine when the form is opened, and stays if midnight passes. A day that can't be accepted saves nothing, and the form says why and keeps what was typed. A request that gives no day is dated today.
+- The form's day starts as today at the mine when the form is opened, and stays if midnight passes. If the server can't be reached then, the day is left blank and the form asks for it, even once the connection is back. The form says whenever its day isn't today. A day that can't be accepted saves nothing, and the form says why and keeps what was typed. A request that gives no day is dated today.
 - The form first shows, for the chosen day, what the trainee will lose, and the next attempt's date and sections. If an attempt is open, it says that saving it may change those.
 - A report counts at once, from the day of the fault. It takes the passes in its section and the linked ones, with the same reasons as a marked serious fault on that day. The earliest date becomes that day plus the wait after a serious fault, unless it's already later. The links and the wait are those that stand when it's entered.
 - A late report also takes a pass, and withdraws a qualification, that was earned after the day of the fault.

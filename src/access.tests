@@ -80,7 +80,7 @@ const only_for_leads = """
   /_calls/people/list /_calls/people/invite /_calls/people/withdraw /_calls/people/set_disabled
   /_calls/setup/current /_calls/setup/time_zones
   /_calls/attempts/start /_calls/attempts/save /_calls/attempts/abandon /_calls/progress/*
-  /_calls/home/* /_calls/results/* /_calls/reports/add
+  /_calls/home/* /_calls/results/* /_calls/reports/add /_calls/reports/day_at_mine
   """
 
 // This is called for each of two users, on one server. If the test can't make an export work, it

@@ -1,11 +1,14 @@
 // Reporting a serious fault, whether or not its section is on a marking sheet.
 import calls
 import time { Date }
-import server/backend { Staff, Tx }
+import server/backend { Now, Staff, Tx }
 import ./access
 import ./record { FaultNote, Record }
 import ./roles
 import ./state { State }
+
+// The form asks for this as it opens, since the page around it may be days out of date.
+export query day_at_mine(_: Staff, db: State, now: Now) -> Date { db.today(now) }
 
 // This doesn't look at the account, since a driver may be disabled over this very fault.
 export mutation add(

@@ -2,7 +2,7 @@
 import calls { Edit, Seen }
 import tasks
 import test_tabs { BrowserTab, css }
-import server/scenarios { TestClient, becomes_true, kill, move_clock, start, wait }
+import server/scenarios { TestClient, becomes_true, kill, start, wait }
 import ../share/marking { march }
 import ../share/plan { Terms }
 import ./account { signed_in }
@@ -511,6 +511,11 @@ test "a form that's open at midnight keeps its day, and the next one starts on t
   })
 }
 
+fn day_notice(tab: BrowserTab) -> List<Text> { tab.texts(css(".day-notice p")) }
+
+const day_in_doubt =
+  "Today's date couldn't be checked when this form was opened, so give the day of the fault."
+
 test "a form that's opened with no connection doesn't take its day from an old page" {
   play(() => {
     mine = open_mine()
@@ -535,6 +540,7 @@ test "a form that's opened with no connection doesn't take its day from an old p
     wait(1m)
     expect anns_page(mine).reports.map(it => it.day) == []
     expect tab.is_visible("This is required.") and tab.value("Day of the fault") == ""
+    expect day_notice(tab) == [day_in_doubt]
     expect tab.texts(css(".losses p")) == ["Choose a day from Thu, Feb 25 to Thu, Mar 4."]
     expect tab.value("Section") == "4" and tab.value("What happened") == "Backed into the windrow."
 
@@ -545,23 +551,22 @@ test "a form that's opened with no connection doesn't take its day from an old p
   })
 }
 
-type Connection = working | offline | silent | slow
+type Connection = working | offline | lossy | slow
 
 // Sam has had the form open once on March 1. He comes back to that tab just as March 2 has begun.
 fn return_after_midnight(mine: Mine, connection: Connection) -> BrowserTab {
   tab = mine.sam.open_tab("/trainees/{mine.ann_id}")
   tab.click("Report a serious fault")
   tab.click("Cancel")
-  if connection is :silent {
-    tab.set_network(:hold_streams)
-    move_clock(15h)
-    return tab
-  }
-
   tab.hide()
   wait(15h)
-  if connection is :offline { tab.set_network(:offline) }
-  if connection is :slow { tab.set_network(:late_reply(20s), only: "/_calls/") }
+  match connection {
+    :working => {}
+    :offline => tab.set_network(:offline)
+    :lossy => tab.set_network(:lost_reply(6), only: "/_calls/")
+    :slow => tab.set_network(:late_reply(20s), only: "/_calls/reports/")
+  }
+
   tab.show()
   tab
 }
@@ -585,7 +590,7 @@ test "a day that's left alone is the one on which the form was opened, or nothin
     wait(25s)
     days = anns_page(mine).reports.map(it => it.day)
     if days.is_empty() {
-      expect connection is :offline | :slow and tab.value("Section") == "4"
+      expect connection is not :working and tab.value("Section") == "4"
       expect tab.value("What happened") == "Backed into the windrow."
     } else {
       expect days == [march(2)]
@@ -593,7 +598,22 @@ test "a day that's left alone is the one on which the form was opened, or nothin
   })
 }
 
-fn day_notice(tab: BrowserTab) -> List<Text> { tab.texts(css(".day-notice p")) }
+test "a day that's given with no connection is kept, and the old page's isn't offered" {
+  play(() => {
+    tab = return_after_midnight(open_mine(), :offline)
+    _ = choose_section(tab, "Reversing")
+    wait(5s)
+    expect day_notice(tab) == [day_in_doubt] and tab.texts(css(".losses p")).is_empty()
+
+    _ = choose_day(tab, "2027-02-28")
+    expect day_notice(tab) == ["Sun, Feb 28 isn't today."]
+
+    _ = choose_day(tab, "2027-03-01")
+    tab.set_network(:ok)
+    wait(5s)
+    expect day_notice(tab) == ["Mon, Mar 1 isn't today."]
+  })
+}
 
 test "the form says when its day isn't today, whether midnight has passed or it was chosen" {
   play(() => {

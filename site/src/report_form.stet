@@ -21,9 +21,20 @@ pub view ReportButton(progress: Progress) {
 
 view ReportDialog(progress: Progress, on.close) {
   var section_id: Int? = none
-  var day: Date? = progress.today
+  var day: Date? = none
+  var is_day_in_doubt = false
+  live today = Server.reports.day_at_mine()  // It's none until the server has answered.
   live chosen = progress.lines.first_where(it => @section_id == it.section.id)?.section
-  live first_day = marking.days_after(progress.today, -marking.max_days_late)
+
+  // This isn't tried again, since midnight may have passed by the time that the connection is back.
+  task fill_in_day {
+    opened_on = await Server.reports.day_at_mine() catch _ {
+      @is_day_in_doubt = true
+      return
+    }
+
+    if @day is none { @day = opened_on }
+  }
 
   <dialog.Dialog aria-label="Report a serious fault by {progress.name}" on.close={on.close()}>
     <form
@@ -51,14 +62,24 @@ view ReportDialog(progress: Progress, on.close) {
           <input type="date" name="day" required value={edit @day}/>
         </label>
       </div>
+      <div class="day-notice" role="status">
+        <DayNotice
+          day={@day}
+          today={@today}
+          last_known={progress.today}
+          is_in_doubt={@is_day_in_doubt}
+        />
+      </div>
       <div class="stack losses" role="status">
-        if @day is some(day) and marking.lateness(day, progress.today) is some(days_late) {
+        if @day is some(day)
+            and marking.lateness(day, @today else progress.today) is some(days_late) {
           if @chosen is some(section) {
             <Losses progress={progress} fault={Fault { section, day, days_late }}/>
           }
-        } else {
+        } else if @today is some(today) {
+          first_day = marking.days_after(today, -marking.max_days_late)
           <p class="muted">
-            "Choose a day from {words.date(@first_day, progress.today)} to {words.date(progress.today, progress.today)}."
+            "Choose a day from {words.date(first_day, today)} to {words.date(today, today)}."
           </p>
         }
       </div>
@@ -72,6 +93,20 @@ view ReportDialog(progress: Progress, on.close) {
       </footer>
     </form>
   </dialog.Dialog>
+}
+
+// While `today` isn't known, it may be any day from `last_known` on.
+view DayNotice(day: Date?, today: Date?, last_known: Date, is_in_doubt: Bool) {
+  if day is some(chosen) {
+    is_another_day = if today is some(known) { chosen != known } else { chosen < last_known }
+    if is_another_day {
+      <p class="alert warning">"{words.date(chosen, last_known)} isn't today."</p>
+    }
+  } else if is_in_doubt {
+    <p class="alert warning">
+      "Today's date couldn't be checked when this form was opened, so give the day of the fault."
+    </p>
+  }
 }
 
 view Losses(progress: Progress, fault: Fault) {
