@@ -3,6 +3,7 @@ import test_tabs { css, open_tab }
 import server/scenarios { TestClient, anonymous, checkpoint, wait }
 import ./account { mailed_code, signed_in }
 import ./attempts { Mine, assess, open_mine }
+import ./home
 import ./main { play }
 import ./people
 import ./progress
@@ -310,5 +311,45 @@ test "if a correction and the stranger's accepting cross, only one of them happe
       expect (bo.email, bo.is_invited)
         == if were_done[0] { ("bo@example.com", true) } else { ("b0@example.com", false) }
     })
+  })
+}
+
+// ## Two trainees with one name
+
+// What staff read where a trainee is named: on the roster, their page, their sheet and the form.
+fn namings(staff: TestClient, id: Str) -> List<Text> {
+  tab = staff.open_tab("/")
+  tab.resize(360, 740)
+  on_roster = tab.texts(css(`.who:has([href="/trainees/` + id + `"]) :is(a, small)`)).join(" ")
+  tab.visit("/trainees/{id}")
+  on_page = tab.texts(css("#trainee-heading :is(h1, .address)")).join(" ")
+  on_sheet = tab.texts(css(".sheet-name > *")).join(" ")
+  tab.click("Report a serious fault")
+  on_form = tab.texts(css("dialog hgroup > *")).join(" ")
+  tab.close()
+  [on_roster, on_page, on_sheet, on_form]
+}
+
+fn anns_namings(email: Str) -> List<Text> {
+  ["Ann {email}", "Ann {email}", "Marking Ann {email}", "Report a serious fault by Ann {email}"]
+}
+
+test "two trainees named Ann are told apart by address, and neither sees the other's"
+    with scenarios, test_tabs {
+  play(() => {
+    Mine { lead, sam, ann, ann_id } = open_mine()
+    _ = sam.send(Server.attempts.start(ann_id))
+    before = ann.send(Server.home.first_screen())
+    sam.send(Server.people.invite("Ann", "ann2@example.com", :trainee))
+    other_id = id_of(sam, "ann2")
+    _ = sam.send(Server.attempts.start(other_id))
+    expect namings(sam, ann_id) == anns_namings("ann@example.com")
+    expect namings(sam, other_id) == anns_namings("ann2@example.com")
+    expect ann.send(Server.home.first_screen()) == before
+
+    correct(lead, other_id, from: "ann2@example.com", to: "ann3@example.com")
+    expect namings(sam, other_id) == anns_namings("ann3@example.com")
+    expect ann.send(Server.home.first_screen()) == before
+    expect ann.send(Server.progress.of_trainee(other_id)) fails e and e.kind is :not_found
   })
 }
