@@ -353,3 +353,31 @@ test "two trainees named Ann are told apart by address, and neither sees the oth
     expect ann.send(Server.progress.of_trainee(other_id)) fails e and e.kind is :not_found
   })
 }
+
+// The harm is a mark or a report for the wrong person. This goes by no class, so it also covers a
+// heading that's added later.
+test "whatever has become of a trainee, each part of a screen that names them has their address"
+    with scenarios, test_tabs {
+  play(() => {
+    Mine { lead, sam, .. } = open_mine()
+    (id, _) = mistyped(lead)
+    match each(0..7) {
+      0 => {}
+      1 => assess(sam, id, "1p 2p 3f 4p 5p 6p")
+      2 => assess(sam, id, "1p 2p 3p 4p 5p 6p")
+      3 => _ = sam.send(Server.attempts.start(id))
+      4 => _ = lead.send(Server.attempts.start(id))
+      5 => lead.send(Server.people.set_disabled(id, true))
+      else => lead.send(Server.people.set_role(id, :assessor))
+    }
+
+    tab = sam.open_tab("/")
+    var parts = tab.texts(css("tbody tr"))
+    tab.visit("/trainees/{id}")
+    parts += tab.texts(css("main header, main p:has(strong)"))
+    tab.click("Report a serious fault")
+    parts += tab.texts(css("dialog"))
+    naming = parts.filter(it => it.contains("Bo"))
+    expect naming.size >= 2 and naming.filter(it => not it.contains("b0@example.com")) == []
+  })
+}
