@@ -11,7 +11,7 @@ There are none.
 | Assessor | The test, every trainee's record, the results by section, and the list of people | Start, save and abandon their own attempts. Report a serious fault. Invite and disable trainees |
 | Training lead | The same | All that an assessor may. Change the test, give roles, change names, enable an account, correct an invitee's address, abandon anyone's open attempt, strike out a saved one or a report, and confirm a qualification |
 
-- A trainee sees only their own record, reports included, and can't tell what's in anyone else's.
+- A trainee sees only their own record, reports included, and can't tell what's in anyone else's. They see nobody else's address.
 - Only the training lead changes the test.
 - An attempt has exactly the sections that have no valid pass on the day it's started: those that were never passed, were failed, have expired or were canceled.
 - No attempt starts before the trainee's earliest date, which comes from the lead's waits.
@@ -73,4 +73,5 @@ There are none.
 - Once a trainee is disabled or made staff, their open attempt can be saved only if it has a failure or a serious fault. Any other stays open, to be abandoned, or saved when they're a current trainee again.
 - The page of someone who is disabled or now staff says so, and offers neither starting nor confirming. It still shows a qualification or an open attempt. Otherwise it says "Not in training", and shows where they stand in each section in place of a next attempt.
 - A disabled trainee is left off the roster, and can't start an attempt or qualify. Their record is kept. Staff can open anyone's page from "People", even with no record, to report a fault. An invitation can't be deleted once that person has a record. Until then an assessor can delete it, even if they're disabled.
-- The roster names each section beside its icon. A trainee's name stays in view as their marking sheet scrolls, and a date isn't split across lines.
+- The roster names each section beside its icon. A trainee's name and address stay in view as their marking sheet scrolls, and a date isn't split across lines.
+- Staff see a trainee's email address with their name on the roster, their page, the marking sheet and the report form. The roster can be searched by it.

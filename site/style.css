@@ -8,7 +8,8 @@
 .brand-mark { display: inline-grid; place-items: center; width: 2rem; height: 2rem; border-radius: var(--radius); background: var(--hi-vis); color: #1c1917 }
 .brand-mark svg { color: inherit }
 .who { display: flex; align-items: center; gap: .5rem; color: inherit; text-decoration: none }
-td .who { padding-block: .25rem }
+td .who { min-width: 12rem; padding-block: .25rem; overflow-wrap: anywhere }
+.address { display: block; color: var(--muted-foreground); font-size: .875rem; font-weight: 400; overflow-wrap: anywhere }
 .short-form { max-width: 26rem }
 dialog form, .preview, .under-way, .what-if { overflow-wrap: anywhere }
 
@@ -49,6 +50,7 @@ fieldset[name=code] { display: contents }
 /* A trainee's page */
 #trainee-heading { scroll-margin-top: 6rem }
 .page-title { flex: 1 1 auto; overflow-wrap: anywhere }
+.page-title > .address { flex-basis: 100% }
 .outlook { --gap: 1.25rem }
 .next-attempt, .under-way { border-top: 4px solid var(--hi-vis) }
 .figures { display: grid; grid-template-columns: 1fr 1fr; gap: 1rem; margin: 0 }
@@ -81,9 +83,11 @@ fieldset[name=code] { display: contents }
 .expiring { color: var(--warning); font-weight: 650 }
 
 /* The marking sheet, whose targets are big enough for a tablet in a truck's cab. */
-.sheet-name { position: sticky; top: 3.25rem; z-index: 2; max-width: none; padding: .5rem 1rem; overflow: hidden; border-radius: var(--radius); background: var(--hi-vis); color: #1c1917; font-size: 1rem; text-overflow: ellipsis; white-space: nowrap }
+.sheet-name { position: sticky; top: 3.25rem; z-index: 2; display: flex; flex-wrap: wrap; align-items: baseline; gap: 0 .75rem; max-width: none; padding: .5rem 1rem; border-radius: var(--radius); background: var(--hi-vis); color: #1c1917; font-size: 1rem }
+.sheet-name > span { overflow: hidden; text-overflow: ellipsis; white-space: nowrap }
+.sheet-name > .address { color: inherit }
 .marking { display: grid; grid-template-columns: minmax(0, 1fr) 21rem; gap: 1.25rem; align-items: start; max-width: none }
-.marking :is(input, textarea) { scroll-margin-top: 7rem }
+.marking :is(input, textarea) { scroll-margin-top: 9rem }
 .marking > aside { position: sticky; top: 6.5rem; max-height: calc(100dvh - 8rem); overflow-y: auto; border-top: 4px solid var(--hi-vis) }
 .marking > aside > * { flex: none }
 .marking > aside > button { width: 100%; min-height: 2.75rem }

@@ -31,8 +31,20 @@ fn account_of(member: Member) -> Account {
   if roles.is_staff(member.role) { :staff } else if member.disabled { :disabled } else { :trainee }
 }
 
-pub fn account_to_show(id: Str) -> Account {
-  account_of(database.members().get(id) else fail calls.not_found())
+// What a page needs from someone's account. A trainee's own first screen doesn't look up `email`.
+pub data Profile { id: Text, account: Account, email: Text? = none }
+
+fn profile_of(member: Member) -> Profile {
+  Profile { id: member.id, account: account_of(member), email: member.name }
+}
+
+pub fn profile_to_show(id: Str) -> Profile {
+  profile_of(database.members().get(id) else fail calls.not_found())
+}
+
+// Staff need it, since two trainees may have one name.
+pub fn address_to_show(user: User, whose: Profile) -> Text? {
+  if roles.is_staff(user.role) { whose.email } else { none }
 }
 
 // ## Records
@@ -62,12 +74,12 @@ pub fn all_records(db: State, user: User) -> List<Record> {
 }
 
 // The current trainees, or none for someone who may only see their own record.
-pub fn roster_ids(user: User) -> List<Text>? {
+pub fn roster_profiles(user: User) -> List<Profile>? {
   claim if succeeds { (result is not none) == roles.is_staff(user.role) }
 
   if not roles.is_staff(user.role) { return none }
   everyone = database.members().list().items
-  everyone.filter(it => account_of(it) is :trainee).map(it => it.id)
+  everyone.filter(it => account_of(it) is :trainee).map(profile_of)
 }
 
 pub fn record_to_change(db: State, tx: Tx, trainee_id: Str) -> Record {

@@ -314,7 +314,7 @@ test "the slower of two assessors is told who has the attempt" with test_tabs {
   })
 }
 
-test "the trainee's name stays in view as the sheet scrolls" with test_tabs {
+test "the trainee's name and address stay in view as the sheet scrolls" with test_tabs {
   play(() => {
     Mine { sam, ann_id, .. } = open_mine()
     tab = sam.open_tab("/trainees/{ann_id}")
@@ -323,7 +323,8 @@ test "the trainee's name stays in view as the sheet scrolls" with test_tabs {
     choose(tab, "Pass", ["Emergency stop"])
     (name, top_bar) =
       (tab.bounding_box(css(".sheet-name")), tab.bounding_box(css(".shell > header")))
-    expect tab.bounding_box(css("h1")).y < 0.0 and tab.texts(css(".sheet-name")) == ["Marking Ann"]
+    expect tab.bounding_box(css("h1")).y < 0.0
+    expect tab.texts(css(".sheet-name > *")) == ["Marking Ann", "ann@example.com"]
     expect 0.0 <= name.y < 100.0 and not name.overlaps(top_bar)
   })
 }

@@ -4,7 +4,7 @@ import time { Date }
 import server/backend { Now, User }
 import server/http
 import ../share/outlook { Line }
-import ./access
+import ./access { Profile }
 import ./progress { Progress, Stage, TraineePage, page_of, progress_of }
 import ./roles
 import ./state { State, database }
@@ -13,6 +13,7 @@ import ./state { State, database }
 pub data RosterRow {
   id: Text,
   name: Text,
+  email: Text?,
   stage: Stage,
   assessor: Text?,
   qualified_on: Date?,
@@ -30,33 +31,35 @@ pub data Roster { today: Date, section_count: Int, rows: List<RosterRow> }
 pub type Home = own(TraineePage) | roster(Roster)
 
 export query first_screen(user: User, request: http.Request, now: Now) -> Home {
-  roster_ids = access.roster_ids(user)
-  database.read(request, db => screen_for(user, db, now, roster_ids))
+  profiles = access.roster_profiles(user)
+  database.read(request, db => screen_for(user, db, now, profiles))
 }
 
 // privacy.stet's proof begins here, so put any new logic here and not in the query.
-pub fn screen_for(user: User, db: State, now: Now, roster_ids: List<Text>?) -> Home {
-  // No one trainee keeps the staff from their roster, however out of date the ids are.
-  claim if roles.is_staff(user.role) and roster_ids is not none { succeeds }
+pub fn screen_for(user: User, db: State, now: Now, profiles: List<Profile>?) -> Home {
+  // No one trainee keeps the staff from their roster, however out of date the profiles are.
+  claim if roles.is_staff(user.role) and profiles is not none { succeeds }
 
   // Whoever is signed in and has no roster is a current trainee.
-  ids = roster_ids else return Home.own(page_of(user, db, now, user.id, :trainee))
+  trainees = profiles
+    else return Home.own(page_of(user, db, now, Profile { id: user.id, account: :trainee }))
   today = db.today(now)
 
-  // The ids were read before `db`, so an invitation may have been deleted since.
-  rows = ids
-    .filter(id => db.names.has(id))
-    .map(id => roster_row(progress_of(user, db, today, now, id, :trainee)))
+  // The profiles were read before `db`, so an invitation may have been deleted since.
+  rows = trainees
+    .filter(it => db.names.has(it.id))
+    .map(it => roster_row(progress_of(user, db, today, now, it)))
   soonest_first =
     rows.sorted_by(it => (it.first_expiry is none, it.first_expiry else today, it.name))
   Home.roster(Roster { today, section_count: db.plan.sections.size, rows: soonest_first })
 }
 
 fn roster_row(trainee: Progress) -> RosterRow {
-  Progress { name, stage, qualified_on, lines, earliest_date, open, .. } = trainee
+  Progress { name, email, stage, qualified_on, lines, earliest_date, open, .. } = trainee
   row = RosterRow {
     id: trainee.trainee_id,
     name,
+    email,
     stage,
     assessor: open?.assessor,
     qualified_on,

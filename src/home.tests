@@ -1,5 +1,5 @@
 import test_tabs { BrowserTab, css }
-import server/scenarios { wait }
+import server/scenarios { becomes_true, wait }
 import ./account { signed_in }
 import ./attempts { Mine, assess, open_mine }
 import ./main { play }
@@ -47,6 +47,14 @@ test "the roster shows where each current trainee stands, the most pressing firs
 
     tab.click("Bo")
     expect tab.texts(css(".due strong")) == ["Hauling"]
+  })
+}
+
+test "the roster can be searched by address" {
+  play(() => {
+    tab = busy_mine().sam.open_tab("/")
+    tab.type(css("[type=search]"), "cy@example")
+    expect becomes_true(2s, () => tab.texts(css(".row-link")) == ["Cy"])
   })
 }
 
@@ -100,7 +108,8 @@ test "the roster says whose qualification has been withdrawn, and can be narrowe
 test "the roster is still shown if an invitation is deleted as it's being read" {
   var db = State {}
   db.names.put("ann", "Ann")
-  screen = screen_for(backend.fake_user("ann"), db, Moment.epoch(), some(["ann", "deleted"]))
+  profiles = ["ann", "deleted"].map(id => Profile { id, account: :trainee })
+  screen = screen_for(backend.fake_user("ann"), db, Moment.epoch(), some(profiles))
   expect screen is :roster(roster) and roster.rows.map(it => it.name) == ["Ann"]
 }
 

@@ -1,11 +1,12 @@
 // Proves that a trainee's page is given the right facts. Nothing calls this code.
 import server/backend { Now, User }
 import ../share/plan { Plan }
-import ./access { Account }
+import ./access { Profile }
 import ./history { AbandonedAttempt, PastAttempt, PastReport }
 import ./home
 import ./progress { Progress, TraineePage }
 import ./record { Record }
+import ./roles
 import ./state { State }
 
 // The page works out the next attempt and the expiries from these, by share/outlook.stet.
@@ -22,12 +23,12 @@ pub proof fn a_page_is_that_trainees(
   user: User,
   db: State,
   now: Now,
-  id: Text,
-  account: Account,
+  whose: Profile,
   saved: Record,
 ) {
-  claim if db.holds(id, saved) and progress.page_of(user, db, now, id, account) returns page {
+  claim if db.holds(whose.id, saved) and progress.page_of(user, db, now, whose) returns page {
     is_true_of(page.progress, saved, db, now)
+      and (not roles.is_staff(user.role) or page.progress.email == whose.email)
   }
 }
 
@@ -45,14 +46,13 @@ pub fn another_test_changes_no_past_attempt(
   user: User,
   edit db: State,
   now: Now,
-  id: Text,
-  account: Account,
+  whose: Profile,
   other_plan: Plan,
 ) -> ProofOnly<Bool> fails nothing {
   claim result
 
-  before = some(past_of(progress.page_of(user, db, now, id, account))) catch _ { none }
+  before = some(past_of(progress.page_of(user, db, now, whose))) catch _ { none }
   db.plan = other_plan
-  after = some(past_of(progress.page_of(user, db, now, id, account))) catch _ { none }
+  after = some(past_of(progress.page_of(user, db, now, whose))) catch _ { none }
   proof_only(identical(before, after))
 }

@@ -381,3 +381,22 @@ test "whatever has become of a trainee, each part of a screen that names them ha
     expect naming.size >= 2 and naming.filter(it => not it.contains("b0@example.com")) == []
   })
 }
+
+test "a long address is shown whole on a phone" with scenarios, test_tabs {
+  play(() => {
+    (sam, local_part) = (open_mine().sam, "m".repeat(60))
+    sam.send(Server.people.invite("W".repeat(100), "{local_part}@example.com", :trainee))
+    id = id_of(sam, local_part)
+    _ = sam.send(Server.attempts.start(id))
+    tab = sam.open_tab("/")
+    tab.resize(360, 740)
+    var boxes = tab.bounding_boxes(css(".address"))
+    tab.visit("/trainees/{id}")
+    tab.click("Report a serious fault")
+    boxes += tab.bounding_boxes(css(".address"))
+    expect boxes.size == 5 and boxes.all(it => it.x >= 0.0 and it.x + it.width <= 360.0)
+    for place in [".page-title", ".sheet-name", "dialog"] {
+      expect not tab.overflows_horizontally(css("{place} .address"))
+    }
+  })
+}

@@ -1,8 +1,9 @@
-// Proves that a trainee is told nothing about anyone else's record. Nothing calls this code.
+// Proves that a trainee is told nothing about anyone else's record or address. Nothing calls this
+// code.
 import calls { CallError }
 import error
 import server/backend { Now, User }
-import ./access { Account }
+import ./access { Profile }
 import ./account { Me }
 import ./home { Home }
 import ./progress { TraineePage }
@@ -13,7 +14,7 @@ import ./state { State }
 import ../share/plan { Plan }
 
 // Each query that doesn't take `Staff`, with its parameters. Add a case for each new one.
-pub type Query = me | test_plan | first_screen | of_trainee(Text, Account)
+pub type Query = me | test_plan | first_screen | of_trainee(Profile)
 
 type Reply =
   | me(Me)
@@ -27,9 +28,9 @@ fn reply_to(user: User, db: State, now: Now, asked: Query) -> Reply {
   match asked {
     :me => :me(account.me(user, db))
     :test_plan => :test_plan(setup.current(user, db))
-    // `access.roster_ids` claims that a trainee has no roster.
+    // `access.roster_profiles` claims that a trainee has no roster.
     :first_screen => :first_screen(home.screen_for(user, db, now, none))
-    :of_trainee(id, theirs) => :of_trainee(progress.page_of(user, db, now, id, theirs))
+    :of_trainee(whose) => :of_trainee(progress.page_of(user, db, now, whose))
   }
 }
 
@@ -60,4 +61,19 @@ pub fn another_record_changes_no_reply(
   db.put_record(other_id, other_record)
   after = reply_or_refusal(user, db, now, asked)
   proof_only(identical(before, after))
+}
+
+// Of those queries, only this one is given an address.
+pub proof fn an_address_changes_no_reply(
+  user: User,
+  db: State,
+  now: Now,
+  whose: Profile,
+  email: Text?,
+) {
+  claim user.role >= Role.assessor.rank()
+    or identical(
+      reply_or_refusal(user, db, now, :of_trainee(whose)),
+      reply_or_refusal(user, db, now, :of_trainee(Profile { ..whose, email })),
+    )
 }

@@ -5,7 +5,7 @@ import server/http
 import ../share/marking { Fault }
 import ../share/outlook { Line }
 import ../share/plan { Section, Waits }
-import ./access { Account }
+import ./access { Account, Profile }
 import ./account { Names }
 import ./history { AbandonedAttempt, PastAttempt, PastReport, PastWithdrawal }
 import ./record { Record, Sheet }
@@ -35,6 +35,7 @@ pub data OpenAttempt {
 pub data Progress {
   trainee_id: Text,
   name: Text,
+  email: Text?,  // Only staff are sent it.
   is_own: Bool,
   account: Account,
   stage: Stage,
@@ -66,21 +67,15 @@ export query of_trainee(
   now: Now,
   trainee_id: Text,
 ) -> TraineePage {
-  their_account = access.account_to_show(trainee_id)
-  database.read(request, db => page_of(user, db, now, trainee_id, their_account))
+  whose = access.profile_to_show(trainee_id)
+  database.read(request, db => page_of(user, db, now, whose))
 }
 
 // The proofs about a trainee's page begin here, so put any new logic here and not in the query.
-pub fn page_of(
-  user: User,
-  db: State,
-  now: Now,
-  trainee_id: Str,
-  their_account: Account,
-) -> TraineePage {
-  saved = access.record_to_show(db, user, trainee_id)
+pub fn page_of(user: User, db: State, now: Now, whose: Profile) -> TraineePage {
+  saved = access.record_to_show(db, user, whose.id)
   TraineePage {
-    progress: progress_of(user, db, db.today(now), now, trainee_id, their_account),
+    progress: progress_of(user, db, db.today(now), now, whose),
     attempts: history.past_attempts(db.names, saved),
     abandoned: history.abandoned_attempts(db.names, saved),
     reports: history.past_reports(db.names, saved),
@@ -88,29 +83,24 @@ pub fn page_of(
   }
 }
 
-pub fn progress_of(
-  user: User,
-  db: State,
-  today: Date,
-  now: Now,
-  trainee_id: Str,
-  their_account: Account,
-) -> Progress {
+pub fn progress_of(user: User, db: State, today: Date, now: Now, whose: Profile) -> Progress {
   // Nobody fetches a truck for someone who can't be assessed.
-  claim if succeeds and their_account is not :trainee {
+  claim if succeeds and whose.account is not :trainee {
     not result.may_start and not result.may_confirm and result.stage is not :ready
   }
 
+  trainee_id = whose.id
   saved = access.record_to_show(db, user, trainee_id)
   lines = saved.lines(db.plan)
-  stage = stage_of(saved, lines, today, their_account)
+  stage = stage_of(saved, lines, today, whose.account)
   may_assess = access.may_assess(user.id, user.role, trainee_id)
   may_decide = access.may_decide(user.id, user.role, trainee_id)
   Progress {
     trainee_id,
     name: account.name_of(db.names, trainee_id),
+    email: access.address_to_show(user, whose),
     is_own: trainee_id == user.id,
-    account: their_account,
+    account: whose.account,
     stage,
     today,
     earliest_date: saved.earliest_date(today),

@@ -8,6 +8,11 @@ pub view StageBadge(stage: Stage) {
   <span class="badge {stage_tone(stage)}">{stage.label}</span>
 }
 
+// It goes with a trainee's name, which another may share.
+pub view Address(email: Text?) {
+  if email is some(address) { <small class="address">{address}</small> }
+}
+
 pub view WithdrawnBadge() { <span class="badge danger">"Qualification withdrawn"</span> }
 
 table stage_tone(stage: Stage) -> Literal {

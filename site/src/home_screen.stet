@@ -5,7 +5,7 @@ import time { Date }
 import extra/data_table { DataTable, FilterOption }
 import ../../src/home { Roster, RosterRow }
 import ../../src/progress { Stage }
-import ./badges { StageBadge, StandingIcon, WithdrawnBadge }
+import ./badges { Address, StageBadge, StandingIcon, WithdrawnBadge }
 import ./layout { Shell }
 import ./progress_screen { ProgressPage }
 import ./words
@@ -30,7 +30,7 @@ const withdrawn = FilterOption { value: "true", label: "Qualification withdrawn"
 view RosterPage(roster: Roster) {
   live stages = Stage.all.filter(it => it is not :not_training)
   live columns = [
-    data_table.column("name", "Trainee"),
+    data_table.column("name", "Trainee", cell_class: "wrap", also_shows: ["email"]),
     data_table.column("stage", "Status", options: @stages.map(it => FilterOption {
       value: it.name,
       label: it.label,
@@ -78,7 +78,11 @@ view RosterCell(row: RosterRow, field: Text, roster: Roster) {
 
   match field {
     "name" => <span class="who">
-      <Avatar name={row.name}/><a class="row-link" href="/trainees/{row.id}">{row.name}</a>
+      <Avatar name={row.name}/>
+      <span>
+        <a class="row-link" href="/trainees/{row.id}">{row.name}</a>
+        <Address email={row.email}/>
+      </span>
     </span>
     "stage" => {
       <StageBadge stage={row.stage}/>

@@ -5,7 +5,7 @@ import ../../share/outlook
 import ../../src/attempts
 import ../../src/decisions
 import ../../src/progress { Progress, TraineePage }
-import ./badges { StageBadge, WithdrawnBadge }
+import ./badges { Address, StageBadge, WithdrawnBadge }
 import ./layout { Shell }
 import ./marking_sheet { DropMarks, MarkingSheet }
 import ./next_attempt { AttemptUnderWay, CostOfWaiting, DueList, NextAttempt }
@@ -45,6 +45,7 @@ view Heading(progress: Progress) {
       <h1>{@heading}</h1>
       <StageBadge stage={progress.stage}/>
       if progress.withdrawal is not none { <WithdrawnBadge/> }
+      <Address email={progress.email}/>
     </div>
     <AttemptButtons progress={progress}/>
   </header>
@@ -73,7 +74,10 @@ view Outlook(progress: Progress, has_struck_report: Bool) {
     </div>
   } else if progress.open is some(open) and open.may_save and open.sheet_id is some(sheet_id) {
     <div class="stack">
-      <p class="sheet-name">"Marking " <strong>{progress.name}</strong></p>
+      <p class="sheet-name">
+        <span>"Marking " <strong>{progress.name}</strong></span>
+        <Address email={progress.email}/>
+      </p>
       <MarkingSheet progress={progress} open={open} sheet_id={sheet_id} key={sheet_id}/>
     </div>
   } else if progress.stage is :holds_all {

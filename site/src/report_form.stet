@@ -8,6 +8,7 @@ import ../../share/marking { Fault }
 import ../../share/outlook
 import ../../src/progress { Progress }
 import ../../src/reports
+import ./badges { Address }
 import ./words
 
 pub view ReportButton(progress: Progress) {
@@ -44,7 +45,10 @@ view ReportDialog(progress: Progress, on.close) {
         await on.close()
       }
     >
-      <h2>"Report a serious fault by {progress.name}"</h2>
+      <hgroup>
+        <h2>"Report a serious fault by {progress.name}"</h2>
+        <Address email={progress.email}/>
+      </hgroup>
       <div>
         <label>
           "Section"
