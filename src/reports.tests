@@ -448,6 +448,53 @@ test "the form counts a pass as lost if it was valid on the chosen day" {
   })
 }
 
+const later_pass =
+  "The later pass in Reversing goes because the fault wasn't yet known when it was earned."
+
+test "a pass that was earned after the fault is said to go because that wasn't yet known" {
+  play(() => {
+    (Mine { sam, ann, ann_id, .. }, (kim, _)) = (open_mine(), invited("Kim", :assessor))
+    assess(sam, ann_id, "1p 2p 3p 4f 5p 6p")
+    wait(48h)
+    assess(sam, ann_id, "4p")
+    wait(48h)
+    by_reversing = "Canceled by a serious fault in Reversing on Mar 2"
+    (section_name, day, earliest, expected): (Str, Int, Str, List<Text>) = each(
+      (
+        "Loading",
+        2,
+        "Tue, Mar 9",
+        [
+          "Serious fault on Mar 2",
+          "Canceled by a serious fault in Loading on Mar 2, reported on Mar 5",
+        ],
+      ),
+      (
+        "Loading",
+        4,
+        "Thu, Mar 11",
+        ["Serious fault on Mar 4", "Canceled by a serious fault in Loading on Mar 4"],
+      ),
+      (
+        "Reversing",
+        2,
+        "Tue, Mar 9",
+        [by_reversing, "Serious fault on Mar 2, reported on Mar 5", by_reversing],
+      ),
+    )
+
+    tab = kim.open_tab("/trainees/{ann_id}")
+    _ = choose_section(tab, section_name)
+    on_form = choose_day(tab, "2027-03-0{day}")
+    send(tab, "Left the cab.")
+    anns = ann.open_tab("/")
+    expect reasons(anns) == expected and figures(anns)[0] == earliest
+    for told in [on_form.join(" "), report_text(anns)[3]] {
+      expect if day == 2 { told.contains(later_pass) } else { not told.contains("later") }
+    }
+  })
+}
+
 const wrong_day = "The day of the fault has to be today, or up to 7 days earlier."
 
 test "the form says why a day is refused, and keeps what was typed" {
