@@ -495,6 +495,41 @@ test "a pass that was earned after the fault is said to go because that wasn't y
   })
 }
 
+// When the reports come, for an Ann who passes Reversing in a retest that's started on March 3.
+type Timing = during_retest | afterward | during_next_attempt
+
+// The harm is a pass that seems to have gone before it was earned, with nothing to say why.
+test "a reason gives the day of the report just when its fault came before the pass" {
+  play(() => {
+    Mine { sam, ann, ann_id, .. } = open_mine()
+    timing = each(Timing.all)
+    assess(sam, ann_id, "1p 2p 3n 4f 5p 6p")
+    wait(48h)
+    var sheet_id = sam.send(Server.attempts.start(ann_id))
+    if timing is not :during_retest {
+      sam.send(Server.attempts.save(ann_id, sheet_id, entries("3n 4p")))
+    }
+
+    wait(48h)
+    if timing is :during_next_attempt { sheet_id = sam.send(Server.attempts.start(ann_id)) }
+    report_dated(sam, ann_id, each(2, 4), each(2, 3))
+    if each(true, false) { report_dated(sam, ann_id, 4, 2) }
+    if timing is not :afterward {
+      marks = if timing is :during_retest { "3p 4p" } else { "3p" }
+      sam.send(Server.attempts.save(ann_id, sheet_id, entries(marks)))
+    }
+
+    tab = ann.open_tab("/")
+    for at, reason in reasons(tab) {
+      is_before_pass = due(tab)[at] == "Reversing" and reason.contains("on Mar 2")
+      expect reason.ends_with(", reported on Mar 5") == is_before_pass
+    }
+
+    is_explained = report_text(tab).any(it => it.contains(later_pass))
+    expect is_explained == reasons(tab).any(it => it.contains("reported on"))
+  })
+}
+
 const wrong_day = "The day of the fault has to be today, or up to 7 days earlier."
 
 test "the form says why a day is refused, and keeps what was typed" {
