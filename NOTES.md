@@ -60,7 +60,7 @@ There are none.
 - The form's day starts as today at the mine when the form is opened, and stays if midnight passes. If the server can't be reached then, the day is left blank and the form asks for it, even once the connection is back. The form says whenever its day isn't today. A day that can't be accepted saves nothing, and the form says why and keeps what was typed. A request that gives no day is dated today.
 - The form first shows, for the chosen day, what the trainee will lose, and the next attempt's date and sections. If an attempt is open, it says that saving it may change those.
 - A report counts at once, from the day of the fault. It takes the passes in its section and the linked ones, with the same reasons as a marked serious fault on that day. The earliest date becomes that day plus the wait after a serious fault, unless it's already later. The links and the wait are those that stand when it's entered.
-- A late report also takes a pass, and withdraws a qualification, that was earned after the day of the fault.
+- A late report also takes a pass, and withdraws a qualification, that was earned after the day of the fault. That section's reason then adds the day of entry, as in "Serious fault on Mar 2, reported on Mar 5", and the form and the record say that the pass goes because the fault wasn't yet known. A pass counts as earned on the day its attempt was started.
 - The reported section reads "Serious fault on" the report's day. If the report is late, and a fault on a later day has already put that section in the retest, it keeps that reason, whether the later fault was reported or marked.
 - A linked pass that was valid on the day of the fault reads as canceled, even if it has expired since, or a later fault has found it expired. One that an earlier report has already taken keeps its reason.
 - An attempt that's open at a report keeps its sections and its assessor. Its passes in the reported and linked sections are canceled too, and its preview says so. Abandoning it leaves the report standing. "Attempt under way" says that it can't qualify them, and gives the earliest date for the next, or says that the wait is already over.

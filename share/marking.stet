@@ -56,14 +56,17 @@ pub fn saving_day(started_on: Date, today: Date) -> Date { max(started_on, today
 // An attempt that's saved within this many hours of its start is judged on the day it began.
 pub const shift_hours = 12
 
+// A pass that was earned after a fault, and lost once that was reported.
+pub data LaterPass { earned_on: Date, reported_on: Date }
+
 // Where a trainee stands in one section. A pass stays `passed` when it expires, since whether it's
 // valid depends on the day that's asked about.
 pub type Standing =
   | untested
   | passed(Pass)
   | failed(Date)
-  | faulted(Date)
-  | canceled(day: Date, by_section: Text)
+  | faulted(day: Date, later_pass: LaterPass?)
+  | canceled(day: Date, by_section: Text, later_pass: LaterPass?)
   | lapsed(Pass)  // It had already expired when a serious fault would have canceled it.
 
 pub fn Standing.is_valid_on(self, day: Date) -> Bool {
@@ -125,12 +128,12 @@ pub fn Standing.after(self, id: Int, marks: [Mark], day: Date) -> Standing {
   }
 
   // A fault is blamed exactly when it took away a pass that they had.
-  claim if self is not :canceled(_, _) {
+  claim if self is not :canceled(..) {
     is_failed = any mark in marks {
       mark.section.id == id and mark.outcome is :failed | :serious_fault
     }
 
-    (result is :canceled(_, _))
+    (result is :canceled(..))
       == (is_linked_to_fault(marks, id)
         and not is_failed
         and (@is_valid_on(day) or passes(marks, id)))
@@ -138,15 +141,15 @@ pub fn Standing.after(self, id: Int, marks: [Mark], day: Date) -> Standing {
 
   // The fault that's named is one that took the pass away, and its day is this attempt's. An
   // earlier reason only stays if no pass has been earned since.
-  claim if result is :canceled(on, name) {
+  claim if result is :canceled(on, name, later_pass) {
     if @is_valid_on(day) or passes(marks, id) {
-      on == day and is_linked_to_fault_in(marks, name, id)
+      on == day and later_pass is none and is_linked_to_fault_in(marks, name, id)
     } else {
       result == self
     }
   }
 
-  if marks.any(it => it.is_result(id, :serious_fault)) { return :faulted(day) }
+  if marks.any(it => it.is_result(id, :serious_fault)) { return :faulted(day, none) }
   if marks.any(it => it.is_result(id, :failed)) { return :failed(day) }
 
   held: Standing = match marks.first_where(it => it.is_result(id, :passed)) {
@@ -156,7 +159,7 @@ pub fn Standing.after(self, id: Int, marks: [Mark], day: Date) -> Standing {
 
   match (held, fault_canceling(marks, id)) {
     (:passed(pass), some(_)) if not pass.is_valid_on(day) => :lapsed(pass)
-    (:passed(_), some(fault)) => :canceled(day, fault.section.terms.name)
+    (:passed(_), some(fault)) => :canceled(day, fault.section.terms.name, none)
     else => held
   }
 }
@@ -184,6 +187,9 @@ pub fn Fault.reaches(self, id: Int) -> Bool { @section.id == id or @section.term
 // comes last, even if the lead has just moved the time zone west.
 fn Fault.is_late(self) -> Bool { @days_late > 0 }
 
+// Whether an attempt that was started on that day came after this fault, and before it was known.
+pub fn Fault.was_unknown_on(self, day: Date) -> Bool { @is_late() and day > @day }
+
 // Whether there's a pass that hadn't expired on the day of this fault, and that nothing has taken.
 pub fn Standing.has_pass_to_lose(self, fault: Fault) -> Bool {
   match self {
@@ -191,6 +197,22 @@ pub fn Standing.has_pass_to_lose(self, fault: Fault) -> Bool {
     :lapsed(pass) => fault.is_late() and not pass.has_expired_by(fault.day)
     else => false
   }
+}
+
+pub fn Standing.has_later_pass_to_lose(self, fault: Fault) -> Bool {
+  @has_pass_to_lose(fault) and @later_pass(fault) is not none
+}
+
+// The pass that they hold or have lost here, if it was earned after this fault.
+fn Standing.later_pass(self, fault: Fault) -> LaterPass? {
+  earned_on = match self {
+    :passed(pass) | :lapsed(pass) => pass.earned_on
+    :faulted(_, lost) | :canceled(_, _, lost) => try lost?.earned_on
+    :untested | :failed(_) => return none
+  }
+
+  if not fault.was_unknown_on(earned_on) { return none }
+  LaterPass { earned_on, reported_on: fault.entered_on() }
 }
 
 // Where they stand in the section `id` after a reported fault. This also cancels a pass from a
@@ -205,23 +227,39 @@ pub fn Standing.after_fault(self, id: Int, fault: Fault) -> Standing {
     and (self is :passed(_) or fault.days_late > 0)
     and fault.day.day_number() < pass.earned_on.day_number() + pass.days
   claim if takes_pass {
-    result == :canceled(fault.day, fault.section.terms.name)
+    result is :canceled(day, name, _) and day == fault.day and name == fault.section.terms.name
   } else {
-    result is not :canceled(_, _) or result == self
+    result is not :canceled(..) or result == self
+  }
+
+  // A reason has the day of entry exactly when a late report took a pass from after its fault.
+  claim if self is :passed(pass) | :lapsed(pass)
+      and result is :faulted(_, lost) | :canceled(_, _, lost) {
+    match lost {
+      some(later) => fault.days_late > 0
+        and pass.earned_on > fault.day
+        and later.reported_on.day_number() == fault.day.day_number() + fault.days_late
+      none => fault.days_late == 0 or pass.earned_on <= fault.day
+    }
   }
 
   // A pass that has already been taken keeps its reason, unless this is the section's latest fault.
-  claim if self is :faulted(day) | :canceled(day, _) {
+  claim if self is :faulted(day, _) | :canceled(day, ..) {
     fault.section.id == id and (fault.days_late == 0 or fault.day >= day) or result == self
   }
 
   if fault.section.id == id {
-    has_later_fault = self is :faulted(day) | :canceled(day, _) and day > fault.day
-    return if fault.is_late() and has_later_fault { self } else { :faulted(fault.day) }
+    has_later_fault = self is :faulted(day, _) | :canceled(day, ..) and day > fault.day
+    is_repeated = self is :faulted(day, _) and day == fault.day
+    if is_repeated or (fault.is_late() and has_later_fault) { return self }
+    return :faulted(fault.day, @later_pass(fault))
   }
 
   if not fault.section.terms.cancels.has(id) { return self }
-  if @has_pass_to_lose(fault) { return :canceled(fault.day, fault.section.terms.name) }
+  if @has_pass_to_lose(fault) {
+    return :canceled(fault.day, fault.section.terms.name, @later_pass(fault))
+  }
+
   if self is :passed(pass) { :lapsed(pass) } else { self }
 }
 

@@ -45,7 +45,8 @@ pub data PastReport {
   entered_on: Date,
   author: Text,
   note: Text,
-  taken: List<Text>,  // The sections whose passes it took away.
+  taken: List<Text>,        // The sections whose passes it took away.
+  taken_later: List<Text>,  // Those of them that were passed after the day of the fault.
   against: PastWithdrawal?,
   is_strikable: Bool,
   strike: PastStrike?,
@@ -57,7 +58,7 @@ pub fn past_reports(names: Names, saved: Record) -> List<PastReport> {
 }
 
 fn past_report(names: Names, saved: Record, at: Size) -> PastReport {
-  report = saved.reports[at]
+  (report, taken) = (saved.reports[at], saved.taken_by(at))
   PastReport {
     number: at + 1,
     section: report.fault.section.terms.name,
@@ -65,7 +66,8 @@ fn past_report(names: Names, saved: Record, at: Size) -> PastReport {
     entered_on: report.fault.entered_on(),
     author: account.name_of(names, report.staff_id),
     note: report.note,
-    taken: saved.taken_by(at),
+    taken: taken.map(it => it.section),
+    taken_later: taken.filter(it => it.is_later).map(it => it.section),
     against: report.against.map(past_withdrawal),
     is_strikable: saved.may_strike_report(at + 1),
     strike: report.strike.map(it => past_strike(names, it)),

@@ -43,7 +43,7 @@ type Step =
 
 // A tick counts the steps, which puts one day's events in order. A pass has that of its attempt's
 // start.
-data Held { last_day: Int, tick: Int }
+data Held { earned_on: Int, last_day: Int, tick: Int }
 
 // What a saved attempt leaves, if there were no reports. Its passes are by their section's id.
 data Position { number: Int = 0, tick: Int = 0, passes: Map<Int, Held> = Map(), retry_on: Int = 1 }
@@ -125,7 +125,11 @@ fn Model.save(edit self, outcomes: [Outcome]) -> Bool {
   var passes = @position().passes
   for at, part in tested {
     if outcomes[at] is :passed {
-      passes[part.id] = Held { last_day: started_on + part.terms.pass_days - 1, tick: @start_tick }
+      passes[part.id] = Held {
+        earned_on: started_on,
+        last_day: started_on + part.terms.pass_days - 1,
+        tick: @start_tick,
+      }
     }
   }
 
@@ -327,16 +331,28 @@ fn take_step(mine: Mine, edit model: Model, step: Step) {
 }
 
 // A pass from the latest attempt is canceled by the first linked report whose fault came before it
-// expired. A report in the pass's own section gives another reason.
+// expired. A report in the pass's own section gives another reason. The reason has the day of
+// entry if the pass came after the fault.
 fn compare_canceled(lines: [Line], model: Model) {
   for line in lines {
     id = line.section.id
     held = copy (model.position().passes.get(id) else continue)
     reaching = model.reports_after(held.tick).filter(it => it.ids.has(id))
     if held.tick != model.position().tick or reaching.any(it => it.ids.last() == id) { continue }
-    canceled_on = if line.standing is :canceled(day, _) { some(day) } else { none }
-    expect canceled_on
-      == reaching.first_where(it => it.day <= held.last_day).map(it => date_of(it.day))
+    days = if line.standing is :canceled(day, _, lost) {
+      some((day, lost?.reported_on))
+    } else {
+      none
+    }
+
+    expect days == reaching
+      .first_where(it => it.day <= held.last_day)
+      .map(
+        it => (
+          date_of(it.day),
+          if it.day < held.earned_on { some(march(it.entered_on)) } else { none },
+        )
+      )
   }
 }
 

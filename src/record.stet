@@ -70,7 +70,7 @@ pub fn standing(attempts: [Attempt], reports: [Report], id: Int) -> Standing {
   }
 
   // A reason names a linked serious fault, and its day. No pass has been earned since.
-  claim if result is :canceled(day, name) { is_true_reason(attempts, reports, id, day, name) }
+  claim if result is :canceled(day, name, _) { is_true_reason(attempts, reports, id, day, name) }
 
   // A report that's made during an attempt is applied twice: at once, and to that attempt's passes.
   var so_far = Standing.untested, since: Size = 0
@@ -92,7 +92,7 @@ pub fn standing(attempts: [Attempt], reports: [Report], id: Int) -> Standing {
       }
     }
 
-    invariant if so_far is :canceled(day, name) {
+    invariant if so_far is :canceled(day, name, _) {
       is_true_reason(attempts[..done], reports, id, day, name)
     }
 

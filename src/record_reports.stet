@@ -15,7 +15,10 @@ pub data Withdrawal {
 }
 
 // A reported section or a linked one, as it stood at the report.
-pub data Reached { id: Int, name: Text, had_pass: Bool }
+pub data Reached { id: Int, name: Text, had_pass: Bool, had_later_pass: Bool = false }
+
+// A pass that a report took away. It's a later one if it was earned after the day of the fault.
+pub data Taken { section: Text, is_later: Bool }
 
 pub data Report {
   fault: Fault,
@@ -49,7 +52,7 @@ spec fn is_to_blame(reports: [Report], from: Int, id: Int, day: Date, name: Str)
 // Where the reports at these positions leave a trainee in the section `id`.
 fn after_reports(before: Standing, reports: [Report], from: Size, to: Int, id: Int) -> Standing {
   claim if is_reported(reports, from, to, id) { result is not :passed(_) } else { result == before }
-  claim if result is :canceled(day, name) and result != before {
+  claim if result is :canceled(day, name, _) and result != before {
     before is :passed(_) | :lapsed(_) and is_to_blame(reports, from, id, day, name)
   }
 
@@ -121,6 +124,7 @@ pub fn Record.report(
     id: it.section.id,
     name: it.section.terms.name,
     had_pass: it.standing.has_pass_to_lose(fault),
+    had_later_pass: it.standing.has_later_pass_to_lose(fault),
   })
 
   @reports.push(Report {
@@ -135,18 +139,19 @@ pub fn Record.report(
   @qualified_on = none
 }
 
-// The sections whose passes the report at that position took away. While it stands it can take
-// more: those from an attempt that was open, and those that a strike would otherwise have given
-// back.
-pub fn Record.taken_by(self, at: Size) -> List<Text> {
+// The passes that the report at that position took away. While it stands it can take more: those
+// from an attempt that was open, and those that a strike would otherwise have given back.
+pub fn Record.taken_by(self, at: Size) -> List<Taken> {
   Report { fault, reached, strike, .. } = @reports[at]
   earlier = @attempts.filter(it => it.strike is none and it.reports_before <= at)
-  reached
-    .filter(
-      it => it.had_pass
-        or (strike is none and standing(earlier, @reports[..at], it.id).has_pass_to_lose(fault))
-    )
-    .map(it => it.name)
+  reached.filter_map(it => {
+    held = if strike is none { standing(earlier, @reports[..at], it.id) } else { Standing.untested }
+    if not it.had_pass and not held.has_pass_to_lose(fault) { return none }
+    some(Taken {
+      section: it.name,
+      is_later: it.had_later_pass or held.has_later_pass_to_lose(fault),
+    })
+  })
 }
 
 // The qualification that a report would stand against, if it were made today.

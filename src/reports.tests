@@ -253,8 +253,23 @@ test "a late report takes a pass and a qualification that came after the fault" 
     report_dated(mine.sam, mine.ann_id, 2, 6)
     tab = mine.ann.open_tab("/")
     expect tab.texts(css(".page-title .badge")) == ["Waiting", "Qualification withdrawn"]
-    expect reasons(tab)
-      == ["Serious fault on Mar 6", "Canceled by a serious fault in Loading on Mar 6"]
+    expect reasons(tab) == [
+      "Serious fault on Mar 6, reported on Mar 8",
+      "Canceled by a serious fault in Loading on Mar 6, reported on Mar 8",
+    ]
+
+    // The record goes on saying why, whatever is struck out.
+    mine.lead.send(Server.decisions.strike_out(mine.ann_id, 1, "Wrong trainee"))
+    if each(true, false) {
+      tab.reload()
+      expect report_text(tab)[3].contains(
+        "The later passes in Loading and Reversing go because the fault wasn't yet known when they were earned."
+      )
+    } else {
+      mine.lead.send(Server.decisions.strike_out_report(mine.ann_id, 1, "Wrong trainee"))
+      tab.reload()
+      expect report_text(tab)[3].contains("Loading and Reversing went because")
+    }
   })
 }
 
@@ -527,6 +542,20 @@ test "a reason gives the day of the report just when its fault came before the p
 
     is_explained = report_text(tab).any(it => it.contains(later_pass))
     expect is_explained == reasons(tab).any(it => it.contains("reported on"))
+  })
+}
+
+test "the form says why an open attempt's pass will go, if the fault came before its start" {
+  play(() => {
+    Mine { lead, sam, ann_id, .. } = open_mine()
+    wait(48h)
+    _ = sam.send(Server.attempts.start(ann_id))
+    wait(24h)
+    tab = lead.open_tab("/trainees/{ann_id}")
+    _ = choose_section(tab, "Hauling")
+    expect choose_day(tab, "2027-03-03")[1].ends_with("in Hauling will be canceled.")
+    expect choose_day(tab, "2027-03-02")[1]
+      .ends_with("will be canceled, because the fault wasn't yet known when it was started.")
   })
 }
 

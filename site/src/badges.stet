@@ -43,8 +43,8 @@ pub view StandingIcon(standing: Standing, day: Date) {
     :passed(pass) if pass.last_day() >= day => <OutcomeIcon outcome={:passed}/>
     :passed(_) | :lapsed(_) => <span class="sign expired"><Icon name={icons.hourglass}/></span>
     :failed(_) => <OutcomeIcon outcome={:failed}/>
-    :faulted(_) => <OutcomeIcon outcome={:serious_fault}/>
-    :canceled(_, _) => <CanceledIcon/>
+    :faulted(..) => <OutcomeIcon outcome={:serious_fault}/>
+    :canceled(..) => <CanceledIcon/>
     :untested => <OutcomeIcon outcome={:not_tested}/>
   }
 }

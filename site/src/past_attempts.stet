@@ -63,6 +63,9 @@ view ReportCard(report: PastReport, progress: Progress) {
       if @is_struck { "Until it was struck out, this" } else { "This" }
       " report took away "
       if report.taken.is_empty() { "no passes." } else { "{words.passes_in(report.taken)}." }
+      if not report.taken_later.is_empty() {
+        " {words.why_later_passes_go(report.taken_later, is_over: @is_struck)}"
+      }
       if report.against is some(lost) {
         " It {if @is_struck { "stood" } else { "stands" }} against the qualification of {words.full_date(lost.qualified_on)}, withdrawn on {words.full_date(lost.withdrawn_on)}."
       }

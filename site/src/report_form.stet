@@ -115,8 +115,12 @@ view DayNotice(day: Date?, today: Date?, last_known: Date, is_in_doubt: Bool) {
 
 view Losses(progress: Progress, fault: Fault) {
   live today = progress.today
-  live lost = progress.lines
-    .filter(it => fault.reaches(it.section.id) and it.standing.has_pass_to_lose(fault))
+  live losing = progress.lines.filter(
+    it => fault.reaches(it.section.id) and it.standing.has_pass_to_lose(fault)
+  )
+  live lost = @losing.map(it => Text(it.section.terms.name))
+  live lost_later = @losing
+    .filter(it => it.standing.has_later_pass_to_lose(fault))
     .map(it => Text(it.section.terms.name))
   live wait_ends = marking.days_after(fault.day, progress.waits.after_serious_fault)
   live retry_on = max(@wait_ends, progress.earliest_date)
@@ -134,12 +138,17 @@ view Losses(progress: Progress, fault: Fault) {
       ) => "{progress.name} will lose {words.passes_in(@lost)}, and their qualification."
     }
   </p>
+  if not @lost_later.is_empty() { <p>{words.why_later_passes_go(@lost_later)}</p> }
   if progress.open is some(open) {
     reached = open.sections.filter(it => fault.reaches(it.id)).map(it => Text(it.terms.name))
     <p>
       "The attempt that's open won't qualify them."
       if not reached.is_empty() {
-        " Any pass that it gives in {locale.list(reached)} will be canceled."
+        " Any pass that it gives in {locale.list(reached)} will be canceled"
+        if fault.was_unknown_on(open.started_on) {
+          ", because the fault wasn't yet known when it was started"
+        }
+        "."
       }
     </p>
   }

@@ -1,7 +1,7 @@
 // Phrases that several screens use.
 import locale
 import time { Date }
-import ../../share/marking { Fault, Standing }
+import ../../share/marking { Fault, LaterPass, Standing }
 
 pub fn days(count: Int) -> Text { count.with_noun("day", "days") }
 pub fn sections(count: Int) -> Text { count.with_noun("section", "sections") }
@@ -9,6 +9,17 @@ pub fn sections(count: Int) -> Text { count.with_noun("section", "sections") }
 // As in "the passes in Loading and Dumping".
 pub fn passes_in(names: [Text]) -> Text {
   "the {if names.size == 1 { "pass" } else { "passes" }} in {locale.list(names)}"
+}
+
+// Why a report takes the passes in these sections, though they came after its fault.
+pub fn why_later_passes_go(names: [Text], is_over: Bool = false) -> Text {
+  (noun, verb, when) = if names.size == 1 {
+    ("pass", "goes", "it was")
+  } else {
+    ("passes", "go", "they were")
+  }
+
+  "The later {noun} in {locale.list(names)} {if is_over { "went" } else { verb }} because the fault wasn't yet known when {when} earned."
 }
 
 // What these faults, which were reported during an attempt, mean for it.
@@ -53,8 +64,9 @@ pub fn standing(stands: Standing, day: Date, today: Date) -> Text {
   match stands {
     :untested => "Not tested yet"
     :failed(on) => "Failed on {short_date(on, today)}"
-    :faulted(on) => "Serious fault on {short_date(on, today)}"
-    :canceled(on, by) => "Canceled by a serious fault in {by} on {short_date(on, today)}"
+    :faulted(on, lost) => "Serious fault on {fault_days(on, lost, today)}"
+    :canceled(on, by, lost) =>
+      "Canceled by a serious fault in {by} on {fault_days(on, lost, today)}"
     :lapsed(pass) => "Pass expired after {short_date(pass.last_day(), today)}"
     :passed(pass) => {
       last_day = pass.last_day()
@@ -66,4 +78,10 @@ pub fn standing(stands: Standing, day: Date, today: Date) -> Text {
       "Pass expired after {short_date(last_day, today)}"
     }
   }
+}
+
+// Without the day of the report, a later pass would seem to have gone before it was earned.
+fn fault_days(day: Date, lost: LaterPass?, today: Date) -> Text {
+  later = lost else return short_date(day, today)
+  "{short_date(day, today)}, reported on {short_date(later.reported_on, today)}"
 }
