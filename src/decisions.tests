@@ -304,3 +304,57 @@ test "of two withdrawn qualifications, the one that returns is the one whose att
     expect anns_page(mine).progress.qualified_on == march(1)
   })
 }
+
+// What each report's card says that it took, newest first.
+fn losses(mine: Mine) -> List<Text> {
+  tab = mine.ann.open_tab("/")
+  sentences = tab.texts(css(".report q + p")).map(it => Text(it.cut('.').0))
+  tab.close()
+  sentences
+}
+
+const until_struck = "Until it was struck out, this report took away"
+
+test "a struck-out report still names the passes that it took from an open attempt" {
+  play(() => {
+    (mine, (kim, _)) = (open_mine(), invited("Kim", :assessor))
+    Mine { lead, sam, ann_id, .. } = mine
+    sheet_id = sam.send(Server.attempts.start(ann_id))
+    report(kim, ann_id, 4)
+    saving = Server.attempts.save(ann_id, sheet_id, entries("1p 2p 3p 4p 5p 6p"))
+    if each(false, true) {
+      strike_report(mine, 1)
+      expect losses(mine) == ["{until_struck} no passes"]
+      sam.send(saving)
+      expect losses(mine) == ["{until_struck} no passes"]
+      return
+    }
+
+    sam.send(saving)
+    strike_report(mine, 1)
+    all_three = "{until_struck} the passes in Loading, Reversing, and Dumping"
+    expect losses(mine) == [all_three]
+
+    kill()
+    start([])
+    expect losses(mine) == [all_three]
+
+    lead.send(Server.decisions.strike_out(ann_id, 1, "Wrong trainee"))
+    expect losses(mine) == [all_three]
+  })
+}
+
+test "a struck-out report still names the passes that it took over from an earlier one" {
+  play(() => {
+    mine = open_mine()
+    assess(mine.sam, mine.ann_id, "1p 2p 3p 4p 5p 6p")
+    for section_id in [2, 4] { report(mine.sam, mine.ann_id, section_id) }
+    for number in [1, 2] { strike_report(mine, number) }
+    expect losses(mine) == [
+      "{until_struck} the passes in Loading, Reversing, and Dumping",
+      "{until_struck} the passes in Loading and Reversing",
+    ]
+
+    expect anns_page(mine).progress.qualified_on == march(1)
+  })
+}
