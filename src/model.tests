@@ -412,6 +412,12 @@ fn play_in_both(steps: [Step]) {
           or (step is :strike_report(_) and attempt.number == model.position().number)
       }
 
+      // A report that's struck out names the passes that it named just before.
+      for report in shown.reports.filter(it => it.strike is not none) {
+        was = earlier.reports.first_where(it => it.number == report.number) else never
+        expect (report.taken, report.taken_later) == (was.taken, was.taken_later)
+      }
+
       if step is :add_section
           | :rewrite_section(..)
           | :remove_section(_)

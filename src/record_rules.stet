@@ -196,6 +196,13 @@ fn Change.report_is_kept_or_struck(self, was: Report, now: Report) -> Bool {
   now == was or (is_struck_by_lead and was == Report { ..now, strike: none })
 }
 
+// The harm is a record that rewrites why someone was held back.
+pub fn Change.keeps_what_struck_reports_took(self) -> Bool {
+  every at in 0..@was.reports.size {
+    @now.reports.get(at)?.strike is none or @now.taken_by(at) == @was.taken_by(at)
+  }
+}
+
 fn Change.strikes_out_report(self, at: Int) -> Bool {
   @was.reports[at].strike is none and @now.reports.get(at)?.strike is not none
 }

@@ -212,6 +212,10 @@ pub State is saved_state.Stored {
     kept_restoring =
       tx.keeps_rule("a qualification returns just when nothing stands against it", restoring)
     proved require kept_restoring
+
+    taken = all_record_changes(before, after, tx, it => it.keeps_what_struck_reports_took())
+    kept_taken = tx.keeps_rule("a struck-out report names the same passes for good", taken)
+    proved require kept_taken
   }
 }
 
