@@ -27,6 +27,7 @@ There are none.
 - A report whose day was left alone is never dated before the day on which its form was opened.
 - A report never brings an earliest date forward.
 - A report is never changed or removed. Only the training lead can strike one out, and it then stays on the record with her reason. That gives no new qualification.
+- Striking out a report never changes which passes it's said to have taken.
 - A trainee has one open attempt at most. Only the assessor who started it can save it, and it's saved once.
 - Every attempt that's started is open, or on the record for good as saved or abandoned. Those that were abandoned before reasons were asked for left no trace.
 - Nobody changes, removes or strikes out an abandoned attempt. It changes no pass, wait or qualification.
@@ -65,7 +66,7 @@ There are none.
 - A linked pass that was valid on the day of the fault reads as canceled, even if it has expired since, or a later fault has found it expired. One that an earlier report has already taken keeps its reason.
 - An attempt that's open at a report keeps its sections and its assessor. Its passes in the reported and linked sections are canceled too, and its preview says so. Abandoning it leaves the report standing. "Attempt under way" says that it can't qualify them, and gives the earliest date for the next, or says that the wait is already over.
 - A report withdraws a qualification, and the driver qualifies again by the usual rules, so expired passes are retested too. Until then, their page and the roster say "Qualification withdrawn" beside their status, and the roster can be narrowed to those people. That stays even if the attempt that it rested on is struck out, until the reports are too. The withdrawn qualification stays on the record, with its own date and the day that the report was entered.
-- A report is shown among the past attempts, after those that were started before it was entered. It has no number, and gives its section, day, author and note, the day of entry if that differs, and what it took away. That includes a pass that it cancels later, in an attempt that was open or because an earlier report has been struck out.
+- A report is shown among the past attempts, after those that were started before it was entered. It has no number, and gives its section, day, author and note, the day of entry if that differs, and what it took away. That includes a pass that it cancels later, in an attempt that was open or because an earlier report has been struck out. One that an earlier release struck out names only the passes that it took as it was entered.
 - The results count the standing reports in each section, apart from the marks and pass rates.
 - A report can't be struck out while an attempt that was started after it is open or still counts. Once it is, passes and the earliest date are as if it hadn't been made. A qualification returns with its old date, whatever has become of the test, unless another report stands against it or an attempt that it rested on has been struck out. That date holds even if the lead has confirmed a newer qualification meanwhile.
 - If striking out a report leaves someone with every pass and no qualification, the training lead can confirm one. The page of someone with a struck-out report doesn't put that down to a change in the test.

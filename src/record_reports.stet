@@ -28,6 +28,7 @@ pub data Report {
   reached: List<Reached>,  // This is only for showing what it took away.
   against: Withdrawal?,    // The qualification that it withdrew, or found already withdrawn.
   strike: Strike? = none,
+  taken_when_struck: List<Taken>? = none,  // It's none if an earlier release struck it out.
 }
 
 // Whether a report that stands, of those at these positions, takes away a pass in that section.
@@ -139,18 +140,24 @@ pub fn Record.report(
   @qualified_on = none
 }
 
-// The passes that the report at that position took away. While it stands it can take more: those
-// from an attempt that was open, and those that a strike would otherwise have given back.
+// The passes that the report at that position took away.
 pub fn Record.taken_by(self, at: Size) -> List<Taken> {
-  Report { fault, reached, strike, .. } = @reports[at]
+  Report { reached, strike, taken_when_struck, .. } = @reports[at]
+  if strike is none { return @taken_so_far(at) }
+  taken_when_struck
+    else reached.filter(it => it.had_pass).map(it => Taken { section: it.name, is_later: false })
+}
+
+// While a report stands it can take more passes: those from an attempt that was open, and those
+// that a strike would otherwise have given back.
+fn Record.taken_so_far(self, at: Size) -> List<Taken> {
+  Report { fault, reached, .. } = @reports[at]
   earlier = @attempts.filter(it => it.strike is none and it.reports_before <= at)
   reached.filter_map(it => {
-    held = if strike is none { standing(earlier, @reports[..at], it.id) } else { Standing.untested }
+    held = standing(earlier, @reports[..at], it.id)
     if not it.had_pass and not held.has_pass_to_lose(fault) { return none }
-    some(Taken {
-      section: it.name,
-      is_later: it.had_later_pass or held.has_later_pass_to_lose(fault),
-    })
+    is_later = it.had_later_pass or held.has_later_pass_to_lose(fault)
+    some(Taken { section: it.name, is_later })
   })
 }
 
@@ -200,7 +207,12 @@ pub fn Record.strike_out_report(edit self, number: Int, strike: Strike) {
 
   claim if succeeds {
     @reports.size == old @reports.size and every at, was in old @reports {
-      @reports[at] == if at == number - 1 { Report { ..was, strike } } else { was }
+      @reports[at]
+        == if at == number - 1 {
+          Report { ..was, strike, taken_when_struck: (old self).taken_by(at) }
+        } else {
+          was
+        }
     }
   }
 
@@ -210,6 +222,7 @@ pub fn Record.strike_out_report(edit self, number: Int, strike: Strike) {
     )
   }
 
+  @reports[number - 1].taken_when_struck = @taken_by(number - 1)
   @reports[number - 1].strike = strike
   if @reports.first_where(it => @is_restored(it.against)) is some(report) {
     @qualified_on = report.against?.qualified_on

@@ -193,7 +193,8 @@ pub fn Change.keeps_reports(self) -> Bool {
 fn Change.report_is_kept_or_struck(self, was: Report, now: Report) -> Bool {
   is_struck_by_lead =
     roles.is_lead(@rank) and now.strike?.lead_id == @user_id and now.strike?.day == @today
-  now == was or (is_struck_by_lead and was == Report { ..now, strike: none })
+  unstruck = Report { ..now, strike: none, taken_when_struck: was.taken_when_struck }
+  now == was or (is_struck_by_lead and was == unstruck)
 }
 
 // The harm is a record that rewrites why someone was held back.
