@@ -1,10 +1,13 @@
+import calls { Seen }
 import test_tabs { BrowserTab, css }
 import server/scenarios { becomes_true, wait }
+import ../share/marking { march }
 import ./account { signed_in }
-import ./attempts { Mine, assess, open_mine }
+import ./attempts { Mine, assess, entries, open_mine }
 import ./main { play }
 import ./people { invited }
-import ./reports { report }
+import ./reports { anns_page, report }
+import ./setup { section }
 
 with scenarios, test_tabs
 
@@ -75,6 +78,61 @@ test "the roster looks ahead to the earliest date, and warns of a pass's last se
       expect later.texts(css(".stats dd"))[2] == losing_a_pass
       later.close()
     }
+  })
+}
+
+// The only row's groups of sections, each as its label and then its names, and last its count.
+fn sections_shown(mine: Mine) -> List<Text> {
+  tab = mine.lead.open_tab("/")
+  groups = tab.texts(css(".pass-strips > *")).chunks(2).list().map(it => it.join(": "))
+  shown = groups + column(tab, 4)
+  tab.close()
+  shown
+}
+
+test "during an attempt, the roster shows apart the sections that a report has undone" {
+  play(() => {
+    (mine, (kim, _)) = (open_mine(), invited("Kim", :assessor))
+    assess(mine.sam, mine.ann_id, "1p 2p 3f 4p 5p 6p")
+    wait(48h)
+    _ = mine.sam.send(Server.attempts.start(mine.ann_id))
+    report(kim, mine.ann_id, 4)
+    expect sections_shown(mine) == [
+      "To take: Hauling",
+      "No valid pass: Loading Reversing Dumping",
+      "Passed: Inspection Emergency stop",
+      "1 of 6",
+    ]
+  })
+}
+
+test "during a night shift, the roster shows apart a pass that expired at midnight" {
+  play(() => {
+    mine = open_mine()
+    Mine { sam, ann_id, .. } = mine
+    assess(sam, ann_id, "1p 2p 3f 4p 5p 6p")
+    wait(24h * 13 + 14h)
+    sheet_id = sam.send(Server.attempts.start(ann_id))
+    wait(2h)
+    expect sections_shown(mine) == [
+      "To take: Hauling",
+      "No valid pass: Emergency stop",
+      "Passed: Inspection Loading Reversing Dumping",
+      "1 of 6",
+    ]
+
+    sam.send(Server.attempts.save(ann_id, sheet_id, entries("3p")))
+    expect anns_page(mine).progress.qualified_on == march(14)
+  })
+}
+
+test "the roster doesn't count a section that has been removed during the attempt" {
+  play(() => {
+    mine = open_mine()
+    _ = mine.sam.send(Server.attempts.start(mine.ann_id))
+    mine.lead.send(Server.setup.remove_section(Seen.of(section(mine.lead, 3))))
+    expect sections_shown(mine)
+      == ["To take: Inspection Loading Reversing Dumping Emergency stop", "5 of 5"]
   })
 }
 
