@@ -2,6 +2,7 @@ import calls { Seen }
 import test_tabs { BrowserTab, css }
 import server/scenarios { becomes_true, wait }
 import ../share/marking { march }
+import ../share/plan { Terms }
 import ./account { signed_in }
 import ./attempts { Mine, assess, entries, open_mine }
 import ./main { play }
@@ -133,6 +134,51 @@ test "the roster doesn't count a section that has been removed during the attemp
     mine.lead.send(Server.setup.remove_section(Seen.of(section(mine.lead, 3))))
     expect sections_shown(mine)
       == ["To take: Inspection Loading Reversing Dumping Emergency stop", "5 of 5"]
+  })
+}
+
+type Upset = fault | expiry | new_section | due_section_removed | passed_section_removed
+
+fn upset(mine: Mine, what: Upset) {
+  match what {
+    :fault => report(mine.sam, mine.ann_id, 4)
+    :expiry => wait(24h * 12)
+    :new_section => mine.lead.send(Server.setup.add_section(Terms { name: "Parking" }))
+    :due_section_removed =>
+      mine.lead.send(Server.setup.remove_section(Seen.of(section(mine.lead, 3))))
+    :passed_section_removed =>
+      mine.lead.send(Server.setup.remove_section(Seen.of(section(mine.lead, 1))))
+  }
+}
+
+// The harm is a row that contradicts itself, or the trainee's own page.
+test "whatever has happened, a row has each section once, and counts the ones that it names" {
+  play(() => {
+    (mine, first) = (open_mine(), each(Upset.all))
+    assess(mine.sam, mine.ann_id, "1p 2p 3f 4p 5f 6p")
+    wait(48h)
+    if each(true, false) { _ = mine.sam.send(Server.attempts.start(mine.ann_id)) }
+    for what in Set.of([first, each(Upset.all)]) { upset(mine, what) }
+
+    told = anns_page(mine).progress
+    var to_take = List<Text>(), apart = List<Text>(), passed = List<Text>()
+    for line in told.lines {
+      (id, name) = (line.section.id, Text(line.section.terms.name))
+      is_held =
+        line.standing.is_valid_on(if told.open is none { told.earliest_date } else { told.today })
+      if told.open.map(open => open.sections.any(it => it.id == id)) else (not is_held) {
+        to_take.push(name)
+      } else if is_held {
+        passed.push(name)
+      } else {
+        apart.push(name)
+      }
+    }
+
+    groups = [("To take", to_take), ("No valid pass", apart), ("Passed", passed)]
+      .filter(((_, names)) => not names.is_empty())
+      .map(((label, names)) => "{label}: {names.join(" ")}")
+    expect sections_shown(mine) == groups + ["{to_take.size} of {told.lines.size}"]
   })
 }
 
