@@ -74,5 +74,6 @@ There are none.
 - Once a trainee is disabled or made staff, their open attempt can be saved only if it has a failure or a serious fault. Any other stays open, to be abandoned, or saved when they're a current trainee again.
 - The page of someone who is disabled or now staff says so, and offers neither starting nor confirming. It still shows a qualification or an open attempt. Otherwise it says "Not in training", and shows where they stand in each section in place of a next attempt.
 - A disabled trainee is left off the roster, and can't start an attempt or qualify. Their record is kept. Staff can open anyone's page from "People", even with no record, to report a fault. An invitation can't be deleted once that person has a record. Until then an assessor can delete it, even if they're disabled.
+- While an attempt is open, the roster's "To take" names and counts its sections that are still in the test. Any other section is under "Passed" if it has a valid pass today, and otherwise under "No valid pass". If the time zone has put today before the attempt's start, that goes by the day of its start.
 - The roster names each section beside its icon. A trainee's name and address stay in view as their marking sheet scrolls, and a date isn't split across lines.
 - Staff see a trainee's email address with their name on the roster, their page, the marking sheet and the report form. The roster can be searched by it.

@@ -74,7 +74,7 @@ fieldset[name=code] { display: contents }
 .pass-strips { display: grid; grid-template-columns: auto minmax(0, 1fr); gap: .375rem .625rem; padding-block: .375rem; text-align: start }
 .pass-strips > small { line-height: 1.25rem; white-space: nowrap }
 .pass-strip { display: flex; flex-wrap: wrap; gap: .25rem .75rem; font-size: .8125rem; font-weight: 600 }
-.pass-strip.held { font-weight: 400; color: var(--muted-foreground) }
+.pass-strip.quiet { font-weight: 400; color: var(--muted-foreground) }
 .pass-strip > span { position: relative; z-index: 1; display: flex; align-items: center; gap: .25rem; overflow-wrap: anywhere }
 .pass-strip .sign { width: 1.25rem; height: 1.25rem }
 .pass-strip svg { width: .875rem; height: .875rem }

@@ -3,13 +3,19 @@ import fields
 import time { Date }
 import server/backend { Now, User }
 import server/http
+import ../share/marking
 import ../share/outlook { Line }
 import ./access { Profile }
 import ./progress { Progress, Stage, TraineePage, page_of, progress_of }
 import ./roles
 import ./state { State, database }
 
-// A row's `lines` and dates describe the next attempt, so a qualified trainee has none of them.
+// The test's sections as they stand on `day`, for the attempt that's open or else the next. Those
+// that are `apart` have no valid pass, but aren't in the open attempt.
+pub data Groups { day: Date, to_take: List<Line>, apart: List<Line>, passed: List<Line> }
+
+// A row's `sections` and dates describe an attempt to come, so a qualified trainee has none of
+// them.
 pub data RosterRow {
   id: Text,
   name: Text,
@@ -18,7 +24,7 @@ pub data RosterRow {
   assessor: Text?,
   qualified_on: Date?,
   is_withdrawn: Bool,
-  lines: List<Line> = [],
+  sections: Groups? = none,
   due_count: Int? = none,
   earliest_date: Date? = none,
   first_expiry: Date? = none,
@@ -55,6 +61,8 @@ pub fn screen_for(user: User, db: State, now: Now, profiles: List<Profile>?) -> 
 }
 
 fn roster_row(trainee: Progress) -> RosterRow {
+  claim result.due_count == result.sections?.to_take.size
+
   Progress { name, email, stage, qualified_on, lines, earliest_date, open, .. } = trainee
   row = RosterRow {
     id: trainee.trainee_id,
@@ -68,11 +76,46 @@ fn roster_row(trainee: Progress) -> RosterRow {
 
   if stage is :qualified | :no_test { return row }
 
+  sections = groups_of(trainee)
   RosterRow {
     ..row,
-    lines,
-    due_count: open?.sections.size else outlook.due_on(lines, earliest_date).size,
+    sections,
+    due_count: sections.to_take.size,
     earliest_date: if stage is :ready | :waiting { earliest_date } else { none },
     first_expiry: outlook.expiries_from(lines, earliest_date).first()?.last_day,
+  }
+}
+
+fn groups_of(trainee: Progress) -> Groups {
+  // Every section is shown once, and none as passed without a valid pass.
+  claim every line in trainee.lines {
+    groups = [result.to_take.has(line), result.apart.has(line), result.passed.has(line)]
+    groups == [true, false, false]
+      or groups == [false, true, false]
+      or groups == [false, false, true]
+  }
+
+  claim every line in result.passed { line.standing.is_valid_on(result.day) }
+  claim every line in result.apart { not line.standing.is_valid_on(result.day) }
+
+  // An open attempt keeps its sections, whatever has happened since its start.
+  claim if trainee.open is some(open) {
+    result.to_take
+      == trainee.lines.filter(line => open.sections.any(it => it.id == line.section.id))
+  }
+
+  Progress { lines, today, earliest_date, .. } = trainee
+  day = trainee.open.map(it => marking.saving_day(it.started_on, today)) else earliest_date
+  to_take = match trainee.open {
+    some(open) => lines.filter(line => open.sections.any(it => it.id == line.section.id))
+    none => outlook.due_on(lines, day)
+  }
+
+  others = lines.filter(it => not to_take.has(it))
+  Groups {
+    day,
+    to_take,
+    apart: others.filter(it => not it.standing.is_valid_on(day)),
+    passed: others.filter(it => it.standing.is_valid_on(day)),
   }
 }

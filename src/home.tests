@@ -8,7 +8,7 @@ import ./attempts { Mine, assess, entries, open_mine }
 import ./main { play }
 import ./people { invited }
 import ./reports { anns_page, report }
-import ./setup { section }
+import ./setup { section, set_time_zone }
 
 with scenarios, test_tabs
 
@@ -134,6 +134,21 @@ test "the roster doesn't count a section that has been removed during the attemp
     mine.lead.send(Server.setup.remove_section(Seen.of(section(mine.lead, 3))))
     expect sections_shown(mine)
       == ["To take: Inspection Loading Reversing Dumping Emergency stop", "5 of 5"]
+  })
+}
+
+test "an open attempt's row goes by the day it was started, if the time zone has moved west" {
+  play(() => {
+    mine = open_mine()
+    wait(16h)  // It's March 2 in UTC, but still the evening of March 1 in Toronto.
+    assess(mine.sam, mine.ann_id, "1p 2p 3n 4p 5p 6p")
+    _ = mine.sam.send(Server.attempts.start(mine.ann_id))
+    set_time_zone(mine.lead, "America/Toronto")
+    expect sections_shown(mine) == [
+      "To take: Hauling",
+      "Passed: Inspection Loading Reversing Dumping Emergency stop",
+      "1 of 6",
+    ]
   })
 }
 

@@ -3,7 +3,8 @@ import avatar { Avatar }
 import locale
 import time { Date }
 import extra/data_table { DataTable, FilterOption }
-import ../../src/home { Roster, RosterRow }
+import ../../share/outlook { Line }
+import ../../src/home { Groups, Roster, RosterRow }
 import ../../src/progress { Stage }
 import ./badges { Address, StageBadge, StandingIcon, WithdrawnBadge }
 import ./layout { Shell }
@@ -91,7 +92,7 @@ view RosterCell(row: RosterRow, field: Text, roster: Roster) {
       if row.is_withdrawn { <div class="withdrawn">" " <WithdrawnBadge/></div> }
     }
     "is_withdrawn" => if row.is_withdrawn { "Withdrawn" }
-    "passes" => if not row.lines.is_empty() { <PassStrip row={row} today={@today}/> }
+    "passes" => if row.sections is some(groups) { <PassStrips groups={groups} today={@today}/> }
     "due_count" => if row.due_count is some(count) { "{count} of {roster.section_count}" }
     "earliest_date" => if row.earliest_date is some(day) {
       if day == @today { "Today" } else { {words.date(day, @today)} }
@@ -102,26 +103,28 @@ view RosterCell(row: RosterRow, field: Text, roster: Roster) {
   }
 }
 
-// Each section's sign and name, as it will stand at the next attempt.
-view PassStrip(row: RosterRow, today: Date) {
-  live day = row.earliest_date else today
+view PassStrips(groups: Groups, today: Date) {
+  live day = groups.day
 
   <div class="pass-strips">
-    for is_held in [false, true] {
-      lines = row.lines.filter(it => it.standing.is_valid_on(@day) == is_held)
-      if lines.is_empty() { continue }
-      <small class="muted">
-        if is_held { "Passed" } else { "To take" }
-      </small>
-      <span class="pass-strip" class.held={is_held}>
-        for line in lines key line.section.id {
-          label = "{line.section.terms.name}: {words.standing(line.standing, @day, today)}"
-          <span role="img" aria-label={label} data-tip={label}>
-            <StandingIcon standing={line.standing} day={@day}/>
-            {line.section.terms.name}
-          </span>
-        }
-      </span>
-    }
+    <PassStrip title="To take" lines={groups.to_take} day={@day} today={today}/>
+    <PassStrip title="No valid pass" lines={groups.apart} day={@day} today={today} is_quiet/>
+    <PassStrip title="Passed" lines={groups.passed} day={@day} today={today} is_quiet/>
   </div>
+}
+
+// Each section's sign and name, as it stands on `day`.
+view PassStrip(title: Str, lines: List<Line>, day: Date, today: Date, is_quiet: Bool = false) {
+  if not lines.is_empty() {
+    <small class="muted">{title}</small>
+    <span class="pass-strip" class.quiet={is_quiet}>
+      for line in lines key line.section.id {
+        label = "{line.section.terms.name}: {words.standing(line.standing, day, today)}"
+        <span role="img" aria-label={label} data-tip={label}>
+          <StandingIcon standing={line.standing} day={day}/>
+          {line.section.terms.name}
+        </span>
+      }
+    </span>
+  }
 }
