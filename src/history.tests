@@ -3,7 +3,7 @@ import calls { Edit, Seen }
 import test_tabs { BrowserTab, css }
 import server/scenarios { TestClient, kill, start, wait }
 import ../share/plan { Terms }
-import ./attempts { Mine, assess, entries, open_mine }
+import ./attempts { Mine, assess, choose, entries, open_mine }
 import ./main { play }
 import ./people { invited }
 import ./setup { section, set_waits }
@@ -295,5 +295,34 @@ test "reports are in order among the attempts, even on one day, and have no numb
       "Attempt 2", "Abandoned attempt", "Serious fault in Hauling", "Abandoned attempt",
       "Attempt 1", "Serious fault in Inspection",
     ]
+  })
+}
+
+test "a report after midnight doesn't hide what a night shift's own fault canceled" {
+  play(() => {
+    Mine { lead, sam, ann, ann_id } = open_mine()
+    assess(sam, ann_id, "1p 2p 3p 4p 5f 6p")  // Reversing lasts through March 21.
+    wait(24h * 20 + 14h)
+    _ = sam.send(Server.attempts.start(ann_id))
+    wait(2h)
+    (section_id, reason) =
+      each((2, "Canceled by a serious fault in Dumping on Mar 21"), (4, "Serious fault on Mar 22"))
+
+    report(lead, ann_id, section_id)
+    sheet = sam.open_tab("/trainees/{ann_id}")
+    choose(sheet, "Serious fault", ["Dumping"])
+    choose(sheet, "Pass", ["Emergency stop"])
+    sheet.type("Note on Dumping", "Drove off with the body up.")
+    previewed = (sheet.texts(css(".preview .alert")).last() else "", reasons(sheet))
+    sheet.click("Save the attempt")
+
+    tab = ann.open_tab("/")
+    expect due(tab) == ["Loading", "Reversing", "Dumping"] and figures(tab)[0] == "Mon, Mar 29"
+    expect reasons(tab)[1] == reason
+    expect tab.texts(css(".past-attempt .alert")) == [
+      "This report took away the pass in Loading.",
+      "This attempt canceled the pass in Reversing.",
+    ]
+    expect previewed == ("It cancels the pass in Reversing.", reasons(tab))
   })
 }
