@@ -1,4 +1,5 @@
 import ../share/marking { inspection, loading, march, reversing }
+import ./standard_test
 
 // Inspection lasts 20 days, and the others 10. The waits are 2 and 7 days.
 pub fn small_plan() -> Plan {
@@ -141,5 +142,42 @@ test "a record agrees with a plain model" (visits: List<Visit>) {
     is_qualified = days_left.all(left => left > 0)
     expect record.qualified_on == if is_qualified { some(today) } else { none }
     if is_qualified { return }
+  }
+}
+
+type SectionId = Int where 1 <= it <= 6
+type DaysBack = Int where 0 <= it <= 2
+
+// The harm is a pass that a serious fault took, with nothing on the record to say so.
+test "a pass that an attempt would cancel is put down to it, or to a report, but never both" (
+  reported: [(SectionId, DaysBack); 2],
+) {
+  test_plan = Plan { sections: standard_test.sections(1), next_id: 7 }
+  var quiet = Record {}
+  begin(edit quiet, march(1), test_plan: test_plan)
+  finish(edit quiet, march(1), [:passed, :passed, :passed, :passed, :failed, :passed])
+  start = each(20, 21)  // Reversing lasts through March 21.
+  begin(edit quiet, march(start), test_plan: test_plan)
+
+  var record = copy quiet
+  today = start + each(0, 1)
+  for (id, days_back) in reported {
+    record.report(test_plan, id, "lee", march(today - days_back), march(today), "Seen")
+  }
+
+  finish(edit quiet, march(today), [:serious_fault, :serious_fault])
+  finish(edit record, march(today), [:serious_fault, :serious_fault])
+  first = each(0, 1)  // The first report that stands.
+  if first == 1 {
+    record.strike_out_report(1, Strike { lead_id: "lee", day: march(today), reason: "A slip" })
+  }
+
+  taken = [first, 1].flat_map(at => record.taken_by(at)).map(it => it.section)
+  left = quiet.canceled_in(1).filter(it => not taken.has(it.terms.name))
+  expect record.canceled_in(1) == left
+
+  // A report in the section itself gives it another reason.
+  for section in left.filter(it => reported[first..].all(((id, _)) => id != it.id)) {
+    expect record.lines(test_plan)[section.id - 1] == quiet.lines(test_plan)[section.id - 1]
   }
 }
