@@ -63,7 +63,7 @@ There are none.
 - A report counts at once, from the day of the fault. It takes the passes in its section and the linked ones, with the same reasons as a marked serious fault on that day. The earliest date becomes that day plus the wait after a serious fault, unless it's already later. The links and the wait are those that stand when it's entered.
 - A late report also takes a pass, and withdraws a qualification, that was earned after the day of the fault. That section's reason then adds the day of entry, as in "Serious fault on Mar 2, reported on Mar 5", and the form and the record say that the pass goes because the fault wasn't yet known. A pass counts as earned on the day its attempt was started.
 - The reported section reads "Serious fault on" the report's day. If the report is late, and a fault on a later day has already put that section in the retest, it keeps that reason, whether the later fault was reported or marked.
-- A linked pass that was valid on the day of the fault reads as canceled, even if it has expired since, or a later fault has found it expired. One that an earlier report has already taken keeps its reason.
+- A linked pass that was valid on the day of the fault reads as canceled, even if it has expired since, or a later fault has found it expired. One that an earlier report has already taken keeps its reason. That goes for a marked fault too, so an attempt is said to have canceled such a pass unless a report from while it was open took it first.
 - An attempt that's open at a report keeps its sections and its assessor. Its passes in the reported and linked sections are canceled too, and its preview says so. Abandoning it leaves the report standing. "Attempt under way" says that it can't qualify them, and gives the earliest date for the next, or says that the wait is already over.
 - A report withdraws a qualification, and the driver qualifies again by the usual rules, so expired passes are retested too. Until then, their page and the roster say "Qualification withdrawn" beside their status, and the roster can be narrowed to those people. That stays even if the attempt that it rested on is struck out, until the reports are too. The withdrawn qualification stays on the record, with its own date and the day that the report was entered.
 - A report is shown among the past attempts, after those that were started before it was entered. It has no number, and gives its section, day, author and note, the day of entry if that differs, and what it took away. That includes a pass that it cancels later, in an attempt that was open or because an earlier report has been struck out. One that an earlier release struck out names only the passes that it took as it was entered.

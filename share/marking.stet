@@ -78,6 +78,12 @@ pub fn Standing.is_valid_on(self, day: Date) -> Bool {
   }
 }
 
+// Whether a fault that's marked on that day finds a pass. A report from a later day may have been
+// entered while the attempt was open, and have found it expired.
+spec fn Standing.had_pass_on(self, day: Date) -> Bool {
+  self is :passed(pass) | :lapsed(pass) and pass.is_valid_on(day)
+}
+
 // Whether these marks take away a pass in that section: by a failure or a serious fault in it, or
 // by a serious fault in one that's linked to it.
 pub spec fn undoes(marks: [Mark], id: Int) -> Bool {
@@ -136,13 +142,13 @@ pub fn Standing.after(self, id: Int, marks: [Mark], day: Date) -> Standing {
     (result is :canceled(..))
       == (is_linked_to_fault(marks, id)
         and not is_failed
-        and (@is_valid_on(day) or passes(marks, id)))
+        and (@had_pass_on(day) or passes(marks, id)))
   }
 
   // The fault that's named is one that took the pass away, and its day is this attempt's. An
   // earlier reason only stays if no pass has been earned since.
   claim if result is :canceled(on, name, later_pass) {
-    if @is_valid_on(day) or passes(marks, id) {
+    if @had_pass_on(day) or passes(marks, id) {
       on == day and later_pass is none and is_linked_to_fault_in(marks, name, id)
     } else {
       result == self
@@ -158,8 +164,9 @@ pub fn Standing.after(self, id: Int, marks: [Mark], day: Date) -> Standing {
   }
 
   match (held, fault_canceling(marks, id)) {
-    (:passed(pass), some(_)) if not pass.is_valid_on(day) => :lapsed(pass)
-    (:passed(_), some(fault)) => :canceled(day, fault.section.terms.name, none)
+    (:passed(pass) | :lapsed(pass), some(fault)) if pass.is_valid_on(day) =>
+      :canceled(day, fault.section.terms.name, none)
+    (:passed(pass), some(_)) => :lapsed(pass)
     else => held
   }
 }

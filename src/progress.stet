@@ -6,7 +6,7 @@ import ../share/marking { Fault }
 import ../share/outlook { Line }
 import ../share/plan { Section, Waits }
 import ./access { Account, Profile }
-import ./account { Names }
+import ./account
 import ./history { AbandonedAttempt, PastAttempt, PastReport, PastWithdrawal }
 import ./record { Record, Sheet }
 import ./state { State, database }
@@ -28,7 +28,8 @@ pub data OpenAttempt {
   started_on: Date,
   judged_on: Date,  // The day that qualifying would go by, if it were saved now.
   sections: List<Section>,
-  reported: List<Fault>,  // The faults that have been reported since it was started.
+  reported: List<Fault>,   // The faults that have been reported since it was started.
+  cancelable: List<Line>,  // What its own serious faults would find to cancel.
   may_save: Bool,
 }
 
@@ -108,7 +109,7 @@ pub fn progress_of(user: User, db: State, today: Date, now: Now, whose: Profile)
     withdrawal: saved.withdrawal().map(history.past_withdrawal),
     lines,
     waits: db.plan.waits,
-    open: saved.sheet.map(sheet => open_attempt(user, db.names, saved, sheet, today, now)),
+    open: saved.sheet.map(sheet => open_attempt(user, db, saved, sheet, today, now)),
     may_start: stage is :ready and may_assess,
     may_report: may_assess and not lines.is_empty(),
     may_confirm: stage is :holds_all and may_decide,
@@ -131,7 +132,7 @@ fn stage_of(saved: Record, lines: [Line], today: Date, their_account: Account) -
 
 fn open_attempt(
   user: User,
-  names: Names,
+  db: State,
   saved: Record,
   sheet: Sheet,
   today: Date,
@@ -139,11 +140,12 @@ fn open_attempt(
 ) -> OpenAttempt {
   OpenAttempt {
     sheet_id: if access.may_abandon(user.id, user.role, sheet) { sheet.id } else { none },
-    assessor: account.name_of(names, sheet.assessor_id),
+    assessor: account.name_of(db.names, sheet.assessor_id),
     started_on: sheet.started_on,
     judged_on: sheet.judging_day(today, now),
     sections: sheet.sections,
     reported: saved.faults_since(sheet.reports_before),
+    cancelable: saved.cancelable_by(sheet, db.plan),
     may_save: access.may_save(user.id, sheet),
   }
 }

@@ -180,9 +180,16 @@ pub fn Record.canceled_in(self, at: Size) -> List<Section> {
     for mark in attempt.marks { marked[mark.section.id] = mark.section }
   }
 
-  reported = @reports[..@attempts[at].reports_at_save()]
-  lines_before = lines_after(@attempts[..at], reported, marked.values())
-  outlook.canceled_by(lines_before, @attempts[at].marks, @attempts[at].started_on)
+  attempt = @attempts[at]
+  at_start = lines_after(@attempts[..at], @reports[..attempt.reports_before], marked.values())
+  cancelable = less_taken(at_start, @faults_during(attempt))
+  outlook.canceled_by(cancelable, attempt.marks, attempt.started_on)
+}
+
+// What the open attempt's own serious faults would find to cancel.
+pub fn Record.cancelable_by(self, sheet: Sheet, test_plan: Plan) -> List<Line> {
+  at_start = lines_after(@attempts, @reports[..sheet.reports_before], test_plan.sections)
+  less_taken(at_start, @faults_since(sheet.reports_before))
 }
 
 pub fn Record.due_sections(self, test_plan: Plan, day: Date) -> List<Section> {

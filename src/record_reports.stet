@@ -93,6 +93,21 @@ fn standing_faults(reports: [Report]) -> List<Fault> {
   reports.filter(it => it.strike is none).map(it => it.fault)
 }
 
+// Where a trainee stood at an attempt's start, less the passes that were taken by these faults,
+// which were reported during it. A report that found a pass expired leaves it to the attempt.
+fn less_taken(at_start: [Line], faults: [Fault]) -> List<Line> {
+  at_start.map(line => {
+    var so_far = line.standing
+    for fault in faults {
+      is_taken = fault.reaches(line.section.id) and so_far.has_pass_to_lose(fault)
+      so_far = so_far.after_fault(line.section.id, fault)
+      if is_taken { return Line { ..line, standing: so_far } }
+    }
+
+    line
+  })
+}
+
 pub fn Record.report(
   edit self,
   test_plan: Plan,
@@ -153,10 +168,19 @@ pub fn Record.taken_by(self, at: Size) -> List<Taken> {
 fn Record.taken_so_far(self, at: Size) -> List<Taken> {
   Report { fault, reached, .. } = @reports[at]
   earlier = @attempts.filter(it => it.strike is none and it.reports_before <= at)
+
+  // A report that's made during an attempt meets the passes from before it, and then its own.
+  saved_count = earlier.count(it => it.reports_at_save() <= at)
+  counts: List<Size> = if saved_count < earlier.size {
+    [saved_count, earlier.size]
+  } else {
+    [saved_count]
+  }
+
   reached.filter_map(it => {
-    held = standing(earlier, @reports[..at], it.id)
-    if not it.had_pass and not held.has_pass_to_lose(fault) { return none }
-    is_later = it.had_later_pass or held.has_later_pass_to_lose(fault)
+    met = counts.map(count => standing(earlier[..count], @reports[..at], it.id))
+    if not it.had_pass and not met.any(held => held.has_pass_to_lose(fault)) { return none }
+    is_later = it.had_later_pass or met.any(held => held.has_later_pass_to_lose(fault))
     some(Taken { section: it.name, is_later })
   })
 }
