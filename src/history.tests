@@ -6,7 +6,7 @@ import ../share/plan { Terms }
 import ./attempts { Mine, assess, choose, entries, open_mine }
 import ./main { play }
 import ./people { invited }
-import ./setup { section, set_waits }
+import ./setup { section, set_time_zone, set_waits }
 import ./progress { due, figures, reasons, says }
 import ./decisions
 import ./reports { report, report_on_night_shift }
@@ -324,5 +324,28 @@ test "a report after midnight doesn't hide what a night shift's own fault cancel
       "This attempt canceled the pass in Reversing.",
     ]
     expect previewed == ("It cancels the pass in Reversing.", reasons(tab))
+  })
+}
+
+test "a withdrawal isn't dated before its qualification, if the time zone has moved west" {
+  play(() => {
+    Mine { lead, sam, ann, ann_id } = open_mine()
+    set_time_zone(lead, "Pacific/Kiritimati")
+    wait(3h)
+    assess(sam, ann_id, "1p 2p 3p 4p 5p 6p")
+    set_time_zone(lead, "Pacific/Honolulu")
+    sams = sam.open_tab("/trainees/{ann_id}")
+    sams.click("Report a serious fault")
+    sams.type("Section", "Reversing")
+    sams.type("What happened", "Backed into the windrow.")
+    sams.click("Send the report")
+
+    tab = ann.open_tab("/")
+    expect tab.texts(css("main > .alert")) == [
+      "The qualification of Mar 2, 2027 was withdrawn on Mar 2, 2027, when a serious fault was reported.",
+    ]
+
+    expect report_text(tab)[3].ends_with("qualification of Mar 2, 2027, withdrawn on Mar 2, 2027.")
+    expect report_text(tab)[1] == "Mar 1, 2027, reported by Sam" and figures(tab)[0] == "Mon, Mar 8"
   })
 }
