@@ -37,6 +37,7 @@ pub data AbandonedAttempt {
 }
 
 pub data PastWithdrawal { qualified_on: Date, withdrawn_on: Date }
+  where qualified_on <= withdrawn_on
 
 pub data PastReport {
   key number: Int,  // Reports are counted from 1, apart from the attempts. This isn't shown.
