@@ -1,7 +1,9 @@
 # Notes
 
 ## Open questions
-There are none.
+Each says what the program does today.
+
+1. **Should a strike be dated like a withdrawal, if the time zone has just moved west?** It has the day on which it was made, so an attempt from March 2 can read "Struck out on Mar 1". The alternative is to show the date of what it strikes out, if that's later.
 
 ## Rules that always hold
 
@@ -65,7 +67,7 @@ There are none.
 - The reported section reads "Serious fault on" the report's day. If the report is late, and a fault on a later day has already put that section in the retest, it keeps that reason, whether the later fault was reported or marked.
 - A linked pass that was valid on the day of the fault reads as canceled, even if it has expired since, or a later fault has found it expired. One that an earlier report has already taken keeps its reason. That goes for a marked fault too, so an attempt is said to have canceled such a pass unless a report from while it was open took it first.
 - An attempt that's open at a report keeps its sections and its assessor. Its passes in the reported and linked sections are canceled too, and its preview says so. Abandoning it leaves the report standing. "Attempt under way" says that it can't qualify them, and gives the earliest date for the next, or says that the wait is already over.
-- A report withdraws a qualification, and the driver qualifies again by the usual rules, so expired passes are retested too. Until then, their page and the roster say "Qualification withdrawn" beside their status, and the roster can be narrowed to those people. That stays even if the attempt that it rested on is struck out, until the reports are too. The withdrawn qualification stays on the record, with its own date and the day that the report was entered.
+- A report withdraws a qualification, and the driver qualifies again by the usual rules, so expired passes are retested too. Until then, their page and the roster say "Qualification withdrawn" beside their status, and the roster can be narrowed to those people. That stays even if the attempt that it rested on is struck out, until the reports are too. The withdrawn qualification stays on the record, with its own date and the day that the report was entered. If the time zone has put that day first, the withdrawal is shown with the qualification's date, and the report keeps its own days and its wait.
 - A report is shown among the past attempts, after those that were started before it was entered. It has no number, and gives its section, day, author and note, the day of entry if that differs, and what it took away. That includes a pass that it cancels later, in an attempt that was open or because an earlier report has been struck out. One that an earlier release struck out names only the passes that it took as it was entered.
 - The results count the standing reports in each section, apart from the marks and pass rates.
 - A report can't be struck out while an attempt that was started after it is open or still counts. Once it is, passes and the earliest date are as if it hadn't been made. A qualification returns with its old date, whatever has become of the test, unless another report stands against it or an attempt that it rested on has been struck out. That date holds even if the lead has confirmed a newer qualification meanwhile.

@@ -75,8 +75,12 @@ fn past_report(names: Names, saved: Record, at: Size) -> PastReport {
   }
 }
 
+// The day of entry can be before the qualification, if the lead has moved the time zone west.
 pub fn past_withdrawal(withdrawal: Withdrawal) -> PastWithdrawal {
-  PastWithdrawal { qualified_on: withdrawal.qualified_on, withdrawn_on: withdrawal.withdrawn_on }
+  claim never panics
+
+  Withdrawal { qualified_on, withdrawn_on, .. } = withdrawal
+  PastWithdrawal { qualified_on, withdrawn_on: max(qualified_on, withdrawn_on) }
 }
 
 fn past_strike(names: Names, strike: Strike) -> PastStrike {

@@ -8,7 +8,7 @@ pub type FaultNote = Text
 // A qualification that a report has withdrawn.
 pub data Withdrawal {
   qualified_on: Date,
-  withdrawn_on: Date,
+  withdrawn_on: Date,  // The day that the report was entered.
   // The latest attempt that it rested on, which is the first to be struck out.
   attempt_number: Int,
   reports_before: Int,  // Every report after these stands against it.
