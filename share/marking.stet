@@ -56,8 +56,8 @@ pub fn saving_day(started_on: Date, today: Date) -> Date { max(started_on, today
 // An attempt that's saved within this many hours of its start is judged on the day it began.
 pub const shift_hours = 12
 
-// A pass that was earned after a fault, and lost once that was reported.
-pub data LaterPass { earned_on: Date, reported_on: Date }
+// A pass that was earned after a fault, and lost when that was reported so many days late.
+pub data LaterPass { earned_on: Date, days_late: DaysLate }
 
 // Where a trainee stands in one section. A pass stays `passed` when it expires, since whether it's
 // valid depends on the day that's asked about.
@@ -219,7 +219,7 @@ fn Standing.later_pass(self, fault: Fault) -> LaterPass? {
   }
 
   if not fault.was_unknown_on(earned_on) { return none }
-  LaterPass { earned_on, reported_on: fault.entered_on() }
+  LaterPass { earned_on, days_late: fault.days_late }
 }
 
 // Where they stand in the section `id` after a reported fault. This also cancels a pass from a
@@ -243,9 +243,8 @@ pub fn Standing.after_fault(self, id: Int, fault: Fault) -> Standing {
   claim if self is :passed(pass) | :lapsed(pass)
       and result is :faulted(_, lost) | :canceled(_, _, lost) {
     match lost {
-      some(later) => fault.days_late > 0
-        and pass.earned_on > fault.day
-        and later.reported_on.day_number() == fault.day.day_number() + fault.days_late
+      some(later) =>
+        fault.days_late > 0 and pass.earned_on > fault.day and later.days_late == fault.days_late
       none => fault.days_late == 0 or pass.earned_on <= fault.day
     }
   }

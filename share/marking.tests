@@ -63,7 +63,7 @@ test "a fault that's dated today comes last, even if the calendar has been put b
 test "a second report of the same fault leaves the day of the first" {
   fault = Fault { section: reversing, day: march(2), days_late: 3 }
   once = passed(3, 10).after_fault(reversing.id, fault)
-  expect once == :faulted(march(2), LaterPass { earned_on: march(3), reported_on: march(5) })
+  expect once == :faulted(march(2), LaterPass { earned_on: march(3), days_late: 3 })
   expect once.after_fault(reversing.id, Fault { ..fault, days_late: 4 }) == once
 }
 

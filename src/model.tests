@@ -340,7 +340,7 @@ fn compare_canceled(lines: [Line], model: Model) {
     reaching = model.reports_after(held.tick).filter(it => it.ids.has(id))
     if held.tick != model.position().tick or reaching.any(it => it.ids.last() == id) { continue }
     days = if line.standing is :canceled(day, _, lost) {
-      some((day, lost?.reported_on))
+      some((day, lost?.days_late))
     } else {
       none
     }
@@ -350,7 +350,7 @@ fn compare_canceled(lines: [Line], model: Model) {
       .map(
         it => (
           date_of(it.day),
-          if it.day < held.earned_on { some(march(it.entered_on)) } else { none },
+          if it.day < held.earned_on { some(it.entered_on - it.day) } else { none },
         )
       )
   }

@@ -64,16 +64,18 @@ pub fn another_record_changes_no_reply(
 }
 
 // Of those queries, only this one is given an address.
-pub proof fn an_address_changes_no_reply(
+pub fn an_address_changes_no_reply(
   user: User,
   db: State,
   now: Now,
   whose: Profile,
   email: Text?,
-) {
-  claim user.role >= Role.assessor.rank()
-    or identical(
-      reply_or_refusal(user, db, now, :of_trainee(whose)),
-      reply_or_refusal(user, db, now, :of_trainee(Profile { ..whose, email })),
-    )
+) -> ProofOnly<Bool> fails nothing {
+  claim result
+
+  if user.role >= Role.assessor.rank() { return proof_only(true) }
+
+  before = reply_or_refusal(user, db, now, :of_trainee(whose))
+  after = reply_or_refusal(user, db, now, :of_trainee(Profile { ..whose, email }))
+  proof_only(identical(before, after))
 }

@@ -83,5 +83,6 @@ pub fn standing(stands: Standing, day: Date, today: Date) -> Text {
 // Without the day of the report, a later pass would seem to have gone before it was earned.
 fn fault_days(day: Date, lost: LaterPass?, today: Date) -> Text {
   later = lost else return short_date(day, today)
-  "{short_date(day, today)}, reported on {short_date(later.reported_on, today)}"
+  reported_on = marking.days_after(day, later.days_late)
+  "{short_date(day, today)}, reported on {short_date(reported_on, today)}"
 }
