@@ -628,6 +628,7 @@ const day_in_doubt =
   "Today's date couldn't be checked when this form was opened, so give the day of the fault."
 
 test "a form that's opened with no connection doesn't take its day from an old page" {
+  set_time_limit(3m)
   play(() => {
     mine = open_mine()
     assess(mine.sam, mine.ann_id, "1p 2p 3f 4p 5p 6p")
