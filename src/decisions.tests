@@ -10,7 +10,7 @@ import ./main { play }
 import ./people { invited }
 import ./progress { due, figures, reasons, says }
 import ./reports { anns_page, report }
-import ./setup { section }
+import ./setup { section, set_time_zone }
 
 with scenarios, test_tabs
 
@@ -51,6 +51,44 @@ test "only the lead strikes out, and only the latest attempt, which takes back a
     _ = sam.send(Server.attempts.start(ann_id))
     expect lead.send(Server.decisions.strike_out(ann_id, 1, "Oops")) fails e
       and e.message.contains("not while another is open")
+  })
+}
+
+test "striking out needs a reason, and its dialog can be canceled" {
+  play(() => {
+    mine = open_mine()
+    assess(mine.sam, mine.ann_id, "1p 2p 3f 4p 5p 6p")
+    report(mine.sam, mine.ann_id, 1)
+    before = anns_page(mine)
+    tab = mine.lead.open_tab("/trainees/{mine.ann_id}")
+    for (button, question) in [
+      ("Strike out…", "Strike out attempt 1?"),
+      ("Strike out the report…", "Strike out this report?"),
+    ] {
+      tab.click(button)
+      tab.type("Reason", "  ")
+      tab.click("Strike it out")
+      expect tab.is_visible("Give a reason, in up to 500 characters.")
+      expect tab.texts(css("dialog h2")) == [question]
+
+      tab.click("Cancel")
+      expect not tab.is_visible(question) and anns_page(mine) == before
+    }
+  })
+}
+
+test "a strike keeps the day on which it was made, if the time zone has moved west" {
+  play(() => {
+    Mine { lead, sam, ann, ann_id } = open_mine()
+    set_time_zone(lead, "Pacific/Kiritimati")
+    wait(3h)
+    assess(sam, ann_id, "1p 2p 3p 4p 5p 6p")
+    set_time_zone(lead, "Pacific/Honolulu")
+    lead.send(Server.decisions.strike_out(ann_id, 1, "Wrong trainee"))
+    tab = ann.open_tab("/")
+    expect tab.texts(css(".past-attempt p"))
+      == ["Mar 2, 2027, with Sam", "Struck out by Training lead on Mar 1, 2027: Wrong trainee"]
+    expect figures(tab)[..3] == ["Mon, Mar 1", "today", "6 of 6"]
   })
 }
 

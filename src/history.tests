@@ -2,6 +2,7 @@
 import calls { Edit, Seen }
 import test_tabs { BrowserTab, css }
 import server/scenarios { TestClient, kill, start, wait }
+import ../share/marking { march }
 import ../share/plan { Terms }
 import ./attempts { Mine, assess, choose, entries, open_mine }
 import ./main { play }
@@ -347,5 +348,98 @@ test "a withdrawal isn't dated before its qualification, if the time zone has mo
 
     expect report_text(tab)[3].ends_with("qualification of Mar 2, 2027, withdrawn on Mar 2, 2027.")
     expect report_text(tab)[1] == "Mar 1, 2027, reported by Sam" and figures(tab)[0] == "Mon, Mar 8"
+  })
+}
+
+// ## What a report took
+
+fn marks_shown(tab: BrowserTab) -> List<Text> { tab.texts(css(".past-marks small")) }
+
+// What each report's card says that it took, newest first.
+fn report_losses(tab: BrowserTab) -> List<Text> { tab.texts(css(".report q + p")) }
+
+test "of two reports during an attempt, the second takes only what the first has left" {
+  play(() => {
+    (Mine { sam, ann, ann_id, .. }, (kim, _)) = (open_mine(), invited("Kim", :assessor))
+    _ = sam.send(Server.attempts.start(ann_id))
+    for section_id in [2, 5] { report(kim, ann_id, section_id) }
+    sheet = sam.open_tab("/trainees/{ann_id}")
+    choose(sheet, "Pass", [
+      "Inspection", "Loading", "Hauling", "Reversing", "Dumping", "Emergency stop",
+    ])
+    expect sheet.texts(css(".preview .alert")) == [
+      "A serious fault has been reported in Loading and Dumping, so this attempt can't qualify Ann. That also cancels the passes in Loading, Reversing, and Dumping.",
+    ]
+
+    sheet.click("Save the attempt")
+    tab = ann.open_tab("/")
+    expect report_losses(tab) == [
+      "This report took away the pass in Dumping.",
+      "This report took away the passes in Loading and Reversing.",
+    ]
+
+    expect due(tab) == ["Loading", "Reversing", "Dumping"] and figures(tab)[0] == "Mon, Mar 8"
+    expect reasons(tab)[1] == "Canceled by a serious fault in Loading on Mar 1"
+  })
+}
+
+test "a report doesn't take a pass in a section that had been removed from the test" {
+  play(() => {
+    Mine { lead, sam, ann, ann_id } = open_mine()
+    sheet_id = sam.send(Server.attempts.start(ann_id))
+    lead.send(Server.setup.remove_section(Seen.of(section(lead, 2))))
+    report(lead, ann_id, 4)
+    sam.send(Server.attempts.save(ann_id, sheet_id, entries("1p 2p 3p 4p 5p 6p")))
+    tab = ann.open_tab("/")
+    expect report_losses(tab) == ["This report took away the passes in Reversing and Dumping."]
+    expect marks_shown(tab)
+      == ["Pass", "Pass", "Pass", "Pass, then canceled", "Pass, then canceled", "Pass"]
+    expect due(tab) == ["Reversing", "Dumping"]
+    expect figures(tab)[..3] == ["Mon, Mar 8", "in 7 days", "2 of 5"]
+  })
+}
+
+test "a report takes a pass that striking out an attempt would have given back" {
+  play(() => {
+    Mine { lead, sam, ann, ann_id } = open_mine()
+    assess(sam, ann_id, "1p 2p 3p 4p 5n 6p")
+    assess(sam, ann_id, "5s")
+    wait(24h)
+    report(sam, ann_id, 2)
+    tab = ann.open_tab("/")
+    expect report_losses(tab) == ["This report took away the pass in Loading."]
+
+    lead.send(Server.decisions.strike_out(ann_id, 2, "Wrong trainee"))
+    tab.reload()
+    expect report_losses(tab) == ["This report took away the passes in Loading and Reversing."]
+    expect due(tab) == ["Loading", "Reversing", "Dumping"] and figures(tab)[0] == "Tue, Mar 9"
+    expect reasons(tab)[1..]
+      == ["Canceled by a serious fault in Loading on Mar 2", "Not tested yet"]
+  })
+}
+
+test "a late report during an attempt takes later passes, and says so once it's struck out" {
+  play(() => {
+    Mine { lead, sam, ann, ann_id } = open_mine()
+    wait(48h)
+    sheet_id = sam.send(Server.attempts.start(ann_id))
+    wait(24h)
+    lead.send(Server.reports.add(ann_id, 5, "Left the cab.", day: march(2)))
+    sam.send(Server.attempts.save(ann_id, sheet_id, entries("1p 2p 3p 4p 5p 6p")))
+    tab = ann.open_tab("/")
+    expect due(tab) == ["Reversing", "Dumping"] and figures(tab)[0] == "Tue, Mar 9"
+    expect reasons(tab) == [
+      "Canceled by a serious fault in Dumping on Mar 2, reported on Mar 4",
+      "Serious fault on Mar 2, reported on Mar 4",
+    ]
+
+    lead.send(Server.decisions.strike_out_report(ann_id, 1, "Wrong trainee"))
+    tab.reload()
+    expect report_losses(tab) == [
+      "Until it was struck out, this report took away the passes in Reversing and Dumping. The later passes in Reversing and Dumping went because the fault wasn't yet known when they were earned.",
+    ]
+
+    expect tab.texts(css(".page-title .badge")) == ["To be confirmed"]
+    expect tab.texts(css(".next-attempt p"))[0].ends_with("the qualification by Tue, Mar 16.")
   })
 }
