@@ -197,17 +197,30 @@ fn Fault.is_late(self) -> Bool { @days_late > 0 }
 // Whether an attempt that was started on that day came after this fault, and before it was known.
 pub fn Fault.was_unknown_on(self, day: Date) -> Bool { @is_late() and day > @day }
 
-// Whether there's a pass that hadn't expired on the day of this fault, and that nothing has taken.
-pub fn Standing.has_pass_to_lose(self, fault: Fault) -> Bool {
-  match self {
+// What a reported fault takes in one section. A later pass was earned after the day of the fault,
+// and goes because that wasn't yet known.
+pub type Taken = nothing | pass | later_pass
+
+// A report can take an old pass and a new one in the same section. If either is a later pass, the
+// record has to say so.
+pub table Taken.plus(self, other: Taken) -> Taken {
+  :later_pass | _           => :later_pass
+  _           | :later_pass => :later_pass
+  :nothing    | :nothing    => :nothing
+  _           | _           => :pass
+}
+
+// What this fault takes from a trainee who stands so in the section `id`. The record, the report
+// form and the reasons for a retest all go by this.
+pub fn Standing.loss_to(self, id: Int, fault: Fault) -> Taken {
+  has_pass = match self {
     :passed(pass) => not pass.has_expired_by(fault.day)
     :lapsed(pass) => fault.is_late() and not pass.has_expired_by(fault.day)
     else => false
   }
-}
 
-pub fn Standing.has_later_pass_to_lose(self, fault: Fault) -> Bool {
-  @has_pass_to_lose(fault) and @later_pass(fault) is not none
+  if not has_pass or not fault.reaches(id) { return :nothing }
+  if @later_pass(fault) is none { :pass } else { :later_pass }
 }
 
 // The pass that they hold or have lost here, if it was earned after this fault.
@@ -262,7 +275,7 @@ pub fn Standing.after_fault(self, id: Int, fault: Fault) -> Standing {
   }
 
   if not fault.section.terms.cancels.has(id) { return self }
-  if @has_pass_to_lose(fault) {
+  if @loss_to(id, fault) is not :nothing {
     return :canceled(fault.day, fault.section.terms.name, @later_pass(fault))
   }
 

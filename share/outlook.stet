@@ -1,6 +1,6 @@
 // What a trainee's standing in each section means for the days ahead.
 import time { Date }
-import ./marking { Fault, Mark, Pass, Standing, days_after, is_linked_to_fault, passes }
+import ./marking { Fault, Mark, Pass, Standing, Taken, days_after, is_linked_to_fault, passes }
 import ./plan { Section }
 
 // One section of the test, and where a trainee stands in it.
@@ -41,6 +41,22 @@ pub fn after_faults(lines: [Line], faults: [Fault]) -> List<Line> {
     for fault in faults { standing = standing.after_fault(line.section.id, fault) }
     Line { ..line, standing }
   })
+}
+
+// A reported section or a linked one, under its name at the time, and what the report takes there.
+pub data Reached { id: Int, name: Text, taken: Taken }
+
+pub fn reached_by(lines: [Line], fault: Fault) -> List<Reached> {
+  lines.filter(it => fault.reaches(it.section.id)).map(it => Reached {
+    id: it.section.id,
+    name: it.section.terms.name,
+    taken: it.standing.loss_to(it.section.id, fault),
+  })
+}
+
+// Those of these sections in which a pass is taken.
+pub fn losses(reached: [Reached]) -> List<Reached> {
+  reached.filter(it => it.taken is not :nothing)
 }
 
 // The sections whose passes, old or new, these marks cancel.

@@ -313,10 +313,10 @@ test "when the first of two reports is struck out, the second takes the passes t
   play(() => {
     mine = reported_twice()
     report(mine.sam, mine.ann_id, 5)
-    expect anns_page(mine).reports[0].taken == ["Dumping"]
+    expect anns_page(mine).reports[0].losses.map(it => it.name) == ["Dumping"]
 
     strike_report(mine, 2)
-    expect anns_page(mine).reports[0].taken == ["Reversing", "Dumping"]
+    expect anns_page(mine).reports[0].losses.map(it => it.name) == ["Reversing", "Dumping"]
     expect reasons(mine.ann.open_tab("/"))[1] == "Canceled by a serious fault in Dumping on Mar 5"
   })
 }

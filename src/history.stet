@@ -1,6 +1,7 @@
 // A trainee's past attempts and reports, as they're shown. None of it comes from today's test.
 import time { Date }
 import ../share/marking { Fault, Mark, Outcome }
+import ../share/outlook { Reached }
 import ./account { Names }
 import ./record { Record, Strike, Withdrawal }
 
@@ -46,8 +47,7 @@ pub data PastReport {
   entered_on: Date,
   author: Text,
   note: Text,
-  taken: List<Text>,        // The sections whose passes it took away.
-  taken_later: List<Text>,  // Those of them that were passed after the day of the fault.
+  losses: List<Reached>,  // The sections in which it took a pass.
   against: PastWithdrawal?,
   is_strikable: Bool,
   strike: PastStrike?,
@@ -59,7 +59,7 @@ pub fn past_reports(names: Names, saved: Record) -> List<PastReport> {
 }
 
 fn past_report(names: Names, saved: Record, at: Size) -> PastReport {
-  (report, taken) = (saved.reports[at], saved.taken_by(at))
+  report = saved.reports[at]
   PastReport {
     number: at + 1,
     section: report.fault.section.terms.name,
@@ -67,8 +67,7 @@ fn past_report(names: Names, saved: Record, at: Size) -> PastReport {
     entered_on: report.fault.entered_on(),
     author: account.name_of(names, report.staff_id),
     note: report.note,
-    taken: taken.map(it => it.section),
-    taken_later: taken.filter(it => it.is_later).map(it => it.section),
+    losses: outlook.losses(saved.reached_by(at)),
     against: report.against.map(past_withdrawal),
     is_strikable: saved.may_strike_report(at + 1),
     strike: report.strike.map(it => past_strike(names, it)),

@@ -415,7 +415,7 @@ fn play_in_both(steps: [Step]) {
       // A report that's struck out names the passes that it named just before.
       for report in shown.reports.filter(it => it.strike is not none) {
         was = earlier.reports.first_where(it => it.number == report.number) else never
-        expect (report.taken, report.taken_later) == (was.taken, was.taken_later)
+        expect report.losses == was.losses
       }
 
       if step is :add_section

@@ -1,11 +1,14 @@
 // One trainee's record, and each way that it can change. Passes aren't saved, but are worked out
 // from the attempts and reports, so they can't disagree.
-part record_proofs, record_reports
+part record_proofs, record_reports, record_upgrades
 
 import calls
 import time { Date }
-import ../share/marking { Fault, Mark, Note, Outcome, Standing, days_after, earns, passes, undoes }
-import ../share/outlook { Line }
+import server/store
+import ../share/marking {
+  Fault, Mark, Note, Outcome, Standing, Taken, days_after, earns, passes, undoes,
+}
+import ../share/outlook { Line, Reached }
 import ../share/plan { Plan, Section, Waits }
 
 // An attempt that's open. It belongs to the assessor who started it.

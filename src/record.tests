@@ -172,7 +172,7 @@ test "a pass that an attempt would cancel is put down to it, or to a report, but
     record.strike_out_report(1, Strike { lead_id: "lee", day: march(today), reason: "A slip" })
   }
 
-  taken = [first, 1].flat_map(at => record.taken_by(at)).map(it => it.section)
+  taken = [first, 1].flat_map(at => outlook.losses(record.reached_by(at))).map(it => it.name)
   left = quiet.canceled_in(1).filter(it => not taken.has(it.terms.name))
   expect record.canceled_in(1) == left
 

@@ -14,21 +14,14 @@ pub data Withdrawal {
   reports_before: Int,  // Every report after these stands against it.
 }
 
-// A reported section or a linked one, as it stood at the report.
-pub data Reached { id: Int, name: Text, had_pass: Bool, had_later_pass: Bool = false }
-
-// A pass that a report took away. It's a later one if it was earned after the day of the fault.
-pub data Taken { section: Text, is_later: Bool }
-
 pub data Report {
   fault: Fault,
   staff_id: Text,
   note: FaultNote,
   retry_on: Date,          // The earliest date for the next attempt.
-  reached: List<Reached>,  // This is only for showing what it took away.
+  reached: List<Reached>,  // What it had taken when it was entered, or else when it was struck out.
   against: Withdrawal?,    // The qualification that it withdrew, or found already withdrawn.
   strike: Strike? = none,
-  taken_when_struck: List<Taken>? = none,  // It's none if an earlier release struck it out.
 }
 
 // Whether a report that stands, of those at these positions, takes away a pass in that section.
@@ -99,7 +92,7 @@ fn less_taken(at_start: [Line], faults: [Fault]) -> List<Line> {
   at_start.map(line => {
     var so_far = line.standing
     for fault in faults {
-      is_taken = fault.reaches(line.section.id) and so_far.has_pass_to_lose(fault)
+      is_taken = so_far.loss_to(line.section.id, fault) is not :nothing
       so_far = so_far.after_fault(line.section.id, fault)
       if is_taken { return Line { ..line, standing: so_far } }
     }
@@ -136,16 +129,9 @@ pub fn Record.report(
   )
 
   fault = Fault { section, day, days_late }
-  reached = @lines(test_plan).filter(it => fault.reaches(it.section.id)).map(it => Reached {
-    id: it.section.id,
-    name: it.section.terms.name,
-    had_pass: it.standing.has_pass_to_lose(fault),
-    had_later_pass: it.standing.has_later_pass_to_lose(fault),
-  })
-
   @reports.push(Report {
     fault,
-    reached,
+    reached: outlook.reached_by(@lines(test_plan), fault),
     staff_id,
     note,
     retry_on: days_after(day, test_plan.waits.after_serious_fault),
@@ -155,33 +141,29 @@ pub fn Record.report(
   @qualified_on = none
 }
 
-// The passes that the report at that position took away.
-pub fn Record.taken_by(self, at: Size) -> List<Taken> {
-  Report { reached, strike, taken_when_struck, .. } = @reports[at]
-  if strike is none { return @taken_so_far(at) }
-  taken_when_struck
-    else reached.filter(it => it.had_pass).map(it => Taken { section: it.name, is_later: false })
+// What the report at that position has taken. Until it's struck out, it can take more than it did
+// at first: the passes of an attempt that was open, and those that a strike would have given back.
+pub fn Record.reached_by(self, at: Size) -> List<Reached> {
+  Report { fault, reached, strike, .. } = @reports[at]
+  if strike is not none { return reached }
+
+  started = @attempts.filter(it => it.strike is none and it.reports_before <= at)
+  saved = started[..started.count(it => it.reports_at_save() <= at)]
+  at_entry = with_losses(reached, fault, saved, @reports[..at])
+  was_open = saved.size < started.size
+  if was_open { with_losses(at_entry, fault, started, @reports[..at]) } else { at_entry }
 }
 
-// While a report stands it can take more passes: those from an attempt that was open, and those
-// that a strike would otherwise have given back.
-fn Record.taken_so_far(self, at: Size) -> List<Taken> {
-  Report { fault, reached, .. } = @reports[at]
-  earlier = @attempts.filter(it => it.strike is none and it.reports_before <= at)
-
-  // A report that's made during an attempt meets the passes from before it, and then its own.
-  saved_count = earlier.count(it => it.reports_at_save() <= at)
-  counts: List<Size> = if saved_count < earlier.size {
-    [saved_count, earlier.size]
-  } else {
-    [saved_count]
-  }
-
-  reached.filter_map(it => {
-    met = counts.map(count => standing(earlier[..count], @reports[..at], it.id))
-    if not it.had_pass and not met.any(held => held.has_pass_to_lose(fault)) { return none }
-    is_later = it.had_later_pass or met.any(held => held.has_later_pass_to_lose(fault))
-    some(Taken { section: it.name, is_later })
+// Adds what the fault takes of the passes that these attempts and reports leave.
+fn with_losses(
+  reached: [Reached],
+  fault: Fault,
+  attempts: [Attempt],
+  reports: [Report],
+) -> List<Reached> {
+  reached.map(it => {
+    taken = standing(attempts, reports, it.id).loss_to(it.id, fault)
+    Reached { ..it, taken: it.taken.plus(taken) }
   })
 }
 
@@ -233,7 +215,7 @@ pub fn Record.strike_out_report(edit self, number: Int, strike: Strike) {
     @reports.size == old @reports.size and every at, was in old @reports {
       @reports[at]
         == if at == number - 1 {
-          Report { ..was, strike, taken_when_struck: (old self).taken_by(at) }
+          Report { ..was, strike, reached: (old self).reached_by(at) }
         } else {
           was
         }
@@ -246,7 +228,7 @@ pub fn Record.strike_out_report(edit self, number: Int, strike: Strike) {
     )
   }
 
-  @reports[number - 1].taken_when_struck = @taken_by(number - 1)
+  @reports[number - 1].reached = @reached_by(number - 1)
   @reports[number - 1].strike = strike
   if @reports.first_where(it => @is_restored(it.against)) is some(report) {
     @qualified_on = report.against?.qualified_on

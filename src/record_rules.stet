@@ -190,17 +190,18 @@ pub fn Change.keeps_reports(self) -> Bool {
   }
 }
 
+// A strike also saves what the report has taken, which the next rule checks.
 fn Change.report_is_kept_or_struck(self, was: Report, now: Report) -> Bool {
   is_struck_by_lead =
     roles.is_lead(@rank) and now.strike?.lead_id == @user_id and now.strike?.day == @today
-  unstruck = Report { ..now, strike: none, taken_when_struck: was.taken_when_struck }
+  unstruck = Report { ..now, strike: none, reached: was.reached }
   now == was or (is_struck_by_lead and was == unstruck)
 }
 
 // The harm is a record that rewrites why someone was held back.
 pub fn Change.keeps_what_struck_reports_took(self) -> Bool {
   every at in 0..@was.reports.size {
-    @now.reports.get(at)?.strike is none or @now.taken_by(at) == @was.taken_by(at)
+    @now.reports.get(at)?.strike is none or @now.reached_by(at) == @was.reached_by(at)
   }
 }
 

@@ -287,7 +287,7 @@ test "a late report cancels a pass that a later fault found expired, but not one
     report_dated(sam, ann_id, 2, first_day)
     report_dated(sam, ann_id, 5, 20)
     expect reasons(ann.open_tab("/"))[1] == reason
-    expect anns_page(mine).reports[0].taken.join(" ") == taken
+    expect anns_page(mine).reports[0].losses.map(it => it.name).join(" ") == taken
   })
 }
 

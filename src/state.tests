@@ -431,7 +431,7 @@ test "a report never brings an earliest date forward" {
 // Strikes out that report on March 6, whether or not that's allowed, and does no more.
 fn without_report(saved: Record, number: Int, qualified_on: Date? = none) -> Record {
   var ann = Record { ..saved, qualified_on }
-  ann.reports[number - 1].taken_when_struck = saved.taken_by(number - 1)
+  ann.reports[number - 1].reached = saved.reached_by(number - 1)
   ann.reports[number - 1].strike = Strike { lead_id: "lee", day: march(6), reason: "A slip" }
   ann
 }
@@ -448,15 +448,16 @@ test "only the lead strikes out a report, in her own name, on the day that it sa
 test "a struck-out report names the same passes for good" {
   was = reported(failed_once())
   var wrong = without_report(was, 1)
-  wrong.reports[0].taken_when_struck = some([])
+  edit reached = wrong.reports[0].reached
+  match each(0..4) {
+    0 => reached = []
+    1 => reached[0].taken = each(:nothing, :later_pass)
+    2 => reached[0].name = "Parking"
+    else => reached[0].id = 3
+  }
+
   expect broken_rule("lee", lead, 6, was, wrong).contains("same passes for good")
   expect broken_rule("lee", lead, 6, without_report(was, 1), wrong).contains("a report is never")
-}
-
-test "a report that an earlier release struck out names the passes that it took at once" {
-  var ann = without_report(reported(failed_once()), 1)
-  ann.reports[0].taken_when_struck = none
-  expect ann.taken_by(0).map(it => it.section) == ["Inspection", "Loading"]
 }
 
 test "no report is struck out while a later attempt is open or counts" {

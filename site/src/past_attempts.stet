@@ -62,10 +62,8 @@ view ReportCard(report: PastReport, progress: Progress) {
     <p class={if @is_struck { "muted" } else { "alert danger" }}>
       if @is_struck { "Until it was struck out, this" } else { "This" }
       " report took away "
-      if report.taken.is_empty() { "no passes." } else { "{words.passes_in(report.taken)}." }
-      if not report.taken_later.is_empty() {
-        " {words.why_later_passes_go(report.taken_later, is_over: @is_struck)}"
-      }
+      if report.losses.is_empty() { "no passes." } else { "{words.passes_lost(report.losses)}." }
+      if words.why_later_passes_go(report.losses, is_over: @is_struck) is some(why) { " {why}" }
       if report.against is some(lost) {
         " It {if @is_struck { "stood" } else { "stands" }} against the qualification of {words.full_date(lost.qualified_on)}, withdrawn on {words.full_date(lost.withdrawn_on)}."
       }

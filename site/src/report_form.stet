@@ -115,30 +115,23 @@ view DayNotice(day: Date?, today: Date?, last_known: Date, is_in_doubt: Bool) {
 
 view Losses(progress: Progress, fault: Fault) {
   live today = progress.today
-  live losing = progress.lines.filter(
-    it => fault.reaches(it.section.id) and it.standing.has_pass_to_lose(fault)
-  )
-  live lost = @losing.map(it => Text(it.section.terms.name))
-  live lost_later = @losing
-    .filter(it => it.standing.has_later_pass_to_lose(fault))
-    .map(it => Text(it.section.terms.name))
+  live losses = outlook.losses(outlook.reached_by(progress.lines, fault))
   live wait_ends = marking.days_after(fault.day, progress.waits.after_serious_fault)
   live retry_on = max(@wait_ends, progress.earliest_date)
   live due = outlook.due_on(outlook.after_faults(progress.lines, [fault]), @retry_on)
     .map(it => Text(it.section.terms.name))
 
   <p class="alert danger">
-    match (@lost.is_empty(), progress.qualified_on is not none) {
-      (true, false) => "{progress.name} has no pass that this would take away."
-      (true, true) => "{progress.name} will lose their qualification."
-      (false, false) => "{progress.name} will lose {words.passes_in(@lost)}."
-      (
-        false,
-        true,
-      ) => "{progress.name} will lose {words.passes_in(@lost)}, and their qualification."
+    if not @losses.is_empty() {
+      "{progress.name} will lose {words.passes_lost(@losses)}"
+      if progress.qualified_on is none { "." } else { ", and their qualification." }
+    } else if progress.qualified_on is not none {
+      "{progress.name} will lose their qualification."
+    } else {
+      "{progress.name} has no pass that this would take away."
     }
   </p>
-  if not @lost_later.is_empty() { <p>{words.why_later_passes_go(@lost_later)}</p> }
+  if words.why_later_passes_go(@losses) is some(why) { <p>{why}</p> }
   if progress.open is some(open) {
     reached = open.sections.filter(it => fault.reaches(it.id)).map(it => Text(it.terms.name))
     <p>

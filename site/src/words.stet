@@ -2,6 +2,7 @@
 import locale
 import time { Date }
 import ../../share/marking { Fault, LaterPass, Standing }
+import ../../share/outlook { Reached }
 
 pub fn days(count: Int) -> Text { count.with_noun("day", "days") }
 pub fn sections(count: Int) -> Text { count.with_noun("section", "sections") }
@@ -11,8 +12,13 @@ pub fn passes_in(names: [Text]) -> Text {
   "the {if names.size == 1 { "pass" } else { "passes" }} in {locale.list(names)}"
 }
 
-// Why a report takes the passes in these sections, though they came after its fault.
-pub fn why_later_passes_go(names: [Text], is_over: Bool = false) -> Text {
+pub fn passes_lost(losses: [Reached]) -> Text { passes_in(losses.map(it => it.name)) }
+
+// Why a report takes those of these passes that came after its fault, or none if none did.
+pub fn why_later_passes_go(losses: [Reached], is_over: Bool = false) -> Text? {
+  names = losses.filter(it => it.taken is :later_pass).map(it => it.name)
+  if names.is_empty() { return none }
+
   (noun, verb, when) = if names.size == 1 {
     ("pass", "goes", "it was")
   } else {
