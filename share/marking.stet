@@ -190,11 +190,16 @@ pub fn Fault.entered_on(self) -> Date { days_after(@day, @days_late) }
 
 pub fn Fault.reaches(self, id: Int) -> Bool { @section.id == id or @section.terms.cancels.has(id) }
 
+// Whether this is a pass that's canceled by a fault that was reported during its attempt.
+pub fn Mark.is_canceled_by(self, reported: [Fault]) -> Bool {
+  @outcome is :passed and reported.any(it => it.reaches(@section.id))
+}
+
 // Only a late report can be of a fault that came before one that's already on the record. Any other
 // comes last, even if the lead has just moved the time zone west.
 fn Fault.is_late(self) -> Bool { @days_late > 0 }
 
-// Whether an attempt that was started on that day came after this fault, and before it was known.
+// Whether what happened on that day came after this fault, and before it was known.
 pub fn Fault.was_unknown_on(self, day: Date) -> Bool { @is_late() and day > @day }
 
 // What a reported fault takes in one section. A later pass was earned after the day of the fault,
@@ -235,6 +240,16 @@ fn Standing.later_pass(self, fault: Fault) -> LaterPass? {
   LaterPass { earned_on, days_late: fault.days_late }
 }
 
+// Whether this stays the reason when a fault is reported in its own section. The latest fault gives
+// the reason, and of one day's faults in the section, the first to be recorded.
+fn Standing.outranks(self, fault: Fault) -> Bool {
+  match self {
+    :faulted(day, _) => day == fault.day or fault.was_unknown_on(day)
+    :canceled(day, ..) => fault.was_unknown_on(day)
+    else => false
+  }
+}
+
 // Where they stand in the section `id` after a reported fault. This also cancels a pass from a
 // later day, since its assessor didn't know of the fault.
 pub fn Standing.after_fault(self, id: Int, fault: Fault) -> Standing {
@@ -268,9 +283,7 @@ pub fn Standing.after_fault(self, id: Int, fault: Fault) -> Standing {
   }
 
   if fault.section.id == id {
-    has_later_fault = self is :faulted(day, _) | :canceled(day, ..) and day > fault.day
-    is_repeated = self is :faulted(day, _) and day == fault.day
-    if is_repeated or (fault.is_late() and has_later_fault) { return self }
+    if @outranks(fault) { return self }
     return :faulted(fault.day, @later_pass(fault))
   }
 

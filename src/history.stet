@@ -137,8 +137,7 @@ fn past_mark(mark: Mark, all_marks: [Mark], reported: [Fault]) -> PastMark {
     name: mark.section.terms.name,
     outcome: mark.outcome,
     note: mark.note,
-    is_canceled: mark.outcome is :passed
-      and (marking.fault_canceling(all_marks, id) is not none
-        or reported.any(it => it.reaches(id))),
+    is_canceled: mark.is_canceled_by(reported)
+      or (mark.outcome is :passed and marking.fault_canceling(all_marks, id) is not none),
   }
 }

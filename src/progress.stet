@@ -145,7 +145,9 @@ fn open_attempt(
     judged_on: sheet.judging_day(today, now),
     sections: sheet.sections,
     reported: saved.faults_since(sheet.reports_before),
-    cancelable: saved.cancelable_by(sheet, db.plan),
+    cancelable: record.cancelable(
+      saved.attempts, saved.reports, sheet.reports_before, db.plan.sections,
+    ),
     may_save: access.may_save(user.id, sheet),
   }
 }

@@ -184,15 +184,33 @@ pub fn Record.canceled_in(self, at: Size) -> List<Section> {
   }
 
   attempt = @attempts[at]
-  at_start = lines_after(@attempts[..at], @reports[..attempt.reports_before], marked.values())
-  cancelable = less_taken(at_start, @faults_during(attempt))
-  outlook.canceled_by(cancelable, attempt.marks, attempt.started_on)
+  reports = @reports[..attempt.reports_at_save()]
+  found = cancelable(@attempts[..at], reports, attempt.reports_before, marked.values())
+  outlook.canceled_by(found, attempt.marks, attempt.started_on)
 }
 
-// What the open attempt's own serious faults would find to cancel.
-pub fn Record.cancelable_by(self, sheet: Sheet, test_plan: Plan) -> List<Line> {
-  at_start = lines_after(@attempts, @reports[..sheet.reports_before], test_plan.sections)
-  less_taken(at_start, @faults_since(sheet.reports_before))
+// What an attempt's own serious faults find to cancel. That's where the earlier attempts and the
+// first `reports_before` reports left a trainee, less the passes that the other reports took.
+pub fn cancelable(
+  earlier: [Attempt],
+  reports: [Report],
+  reports_before: Size,
+  sections: [Section],
+) -> List<Line> {
+  during = standing_faults(reports[reports_before..])
+  lines_after(earlier, reports[..reports_before], sections).map(it => less_taken(it, during))
+}
+
+// A report that only finds a pass expired leaves it to the attempt, whose day may be earlier.
+fn less_taken(line: Line, faults: [Fault]) -> Line {
+  var so_far = line.standing
+  for fault in faults {
+    taken = so_far.loss_to(line.section.id, fault)
+    so_far = so_far.after_fault(line.section.id, fault)
+    if taken is not :nothing { return Line { ..line, standing: so_far } }
+  }
+
+  line
 }
 
 pub fn Record.due_sections(self, test_plan: Plan, day: Date) -> List<Section> {

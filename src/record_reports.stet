@@ -86,21 +86,6 @@ fn standing_faults(reports: [Report]) -> List<Fault> {
   reports.filter(it => it.strike is none).map(it => it.fault)
 }
 
-// Where a trainee stood at an attempt's start, less the passes that were taken by these faults,
-// which were reported during it. A report that found a pass expired leaves it to the attempt.
-fn less_taken(at_start: [Line], faults: [Fault]) -> List<Line> {
-  at_start.map(line => {
-    var so_far = line.standing
-    for fault in faults {
-      is_taken = so_far.loss_to(line.section.id, fault) is not :nothing
-      so_far = so_far.after_fault(line.section.id, fault)
-      if is_taken { return Line { ..line, standing: so_far } }
-    }
-
-    line
-  })
-}
-
 pub fn Record.report(
   edit self,
   test_plan: Plan,

@@ -53,9 +53,8 @@ pub view SheetPreview(progress: Progress, open: OpenAttempt, marks: List<Mark>) 
 }
 
 view ReportedMeanwhile(name: Text, faults: List<Fault>, marks: List<Mark>) {
-  live canceled = marks
-    .filter(mark => mark.outcome is :passed and faults.any(it => it.reaches(mark.section.id)))
-    .map(mark => Text(mark.section.terms.name))
+  live canceled =
+    marks.filter(it => it.is_canceled_by(faults)).map(it => Text(it.section.terms.name))
 
   <p class="alert danger">
     {words.cannot_qualify(name, faults)}
