@@ -1,4 +1,4 @@
-import ./marking { inspection, loading, march, passed, reversing }
+import ./samples { inspection, loading, march, passed, reversing }
 
 fn lines_of(standings: [Standing; 3]) -> List<Line> {
   sections = [inspection, loading, reversing]

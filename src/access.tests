@@ -3,15 +3,17 @@ import server/access_test { Customer }
 import server/scenarios { TestClient, anonymous }
 import server/two_worlds
 import ../share/plan { Terms }
-import ./account { joined, signed_in }
-import ./attempts { assess, open_mine }
-import ./main { play }
-import ./people { invited }
-import ./record { Entry }
-import ./setup { lead_with_test, section, set_time_zone, set_waits }
-import ./progress
+import ./attempts
 import ./decisions
+import ./main { play }
+import ./people
+import ./progress
+import ./record { Entry }
 import ./reports
+import ./scenes {
+  assess, invited, lead_with_test, open_mine, section, set_time_zone, set_waits, signed_in,
+}
+import ./setup
 
 // This fails if a user can see or change what's another's, or use what's only for staff. It finds
 // each export by itself. What's meant for everyone is listed as shared.
@@ -86,7 +88,8 @@ const only_for_leads = """
 // This is called for each of two users, on one server. If the test can't make an export work, it
 // prints a line to add here, and a release waits for that.
 fn set_up_users(name: Str) -> Customer {
-  ((user, user_id), signed_out, admin) = (invited(name), joined("old-{name}"), signed_in("admin"))
+  ((user, user_id), signed_out, admin) =
+    (invited(name), invited("old-{name}").0, signed_in("admin"))
   expect signed_out.post("/_calls/sign_out", "").status() == 204
   ((clerk, _), (leaver, leaver_id)) =
     (invited("clerk-{name}", :assessor), invited("left-{name}", :assessor))

@@ -1,36 +1,15 @@
 import tasks
 import test_tabs { BrowserTab, css }
-import server/scenarios { TestClient, anonymous, becomes_true, kill, start, wait }
-import ../share/marking { Outcome, march }
-import ./main { play }
-import ./people { invited }
-import ./progress { due, figures, says }
-import ./setup { lead_with_test, set_time_zone, set_waits }
+import server/scenarios { anonymous, becomes_true, kill, start, wait }
+import ../share/samples { march }
 import ./home
+import ./main { play }
+import ./people
+import ./progress
+import ./scenes { Mine, assess, entries, invited, open_mine, set_time_zone, set_waits }
+import ./screens { choose, due, figures, says }
 
 with scenarios
-
-pub data Mine { lead: TestClient, sam: TestClient, ann: TestClient, ann_id: Text }
-
-// The standard test (see setup.tests), with Sam to assess and Ann to train.
-pub fn open_mine() -> Mine {
-  (lead, (sam, _), (ann, ann_id)) = (lead_with_test(), invited("Sam", :assessor), invited("Ann"))
-  Mine { lead, sam, ann, ann_id }
-}
-
-// Each section is written as its id and then p, f, s or n for its outcome, as in "1p 2f".
-pub fn entries(marks: Str) -> List<Entry> {
-  marks.split(' ').list().map(mark => {
-    outcome = Outcome.all.first_where(it => it.name.starts_with(mark[1..])) else never
-    note = if outcome is :serious_fault { "Lost sight of the spotter." } else { "" }
-    Entry { section_id: mark[..1].to_int() else never, outcome, note }
-  })
-}
-
-pub fn assess(assessor: TestClient, trainee_id: Str, marks: Str) {
-  sheet_id = assessor.send(Server.attempts.start(trainee_id))
-  assessor.send(Server.attempts.save(trainee_id, sheet_id, entries(marks)))
-}
 
 test "of several assessors who start an attempt at once, one gets it, and only they can save it" {
   play(() => {
@@ -239,10 +218,6 @@ test "an assessor who has left or been demoted loses their open attempt and the 
 }
 
 // ## Through the page
-
-pub fn choose(tab: BrowserTab, outcome: Str, sections: [Str]) {
-  for section in sections { tab.click("{section}: {outcome}") }
-}
 
 test "an assessor marks an attempt, and sees what will follow before saving it" with test_tabs {
   play(() => {

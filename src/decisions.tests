@@ -1,16 +1,17 @@
-// Scenes begin on Monday, March 1, 2027. setup.tests lists the test's sections.
 import calls { Seen }
 import test_tabs { css }
 import server/scenarios { kill, start, wait }
-import ../share/marking { march }
 import ../share/plan { Terms }
-import ./attempts { Mine, assess, choose, entries, open_mine }
-import ./history { report_text }
+import ../share/samples { march }
+import ./attempts
 import ./main { play }
-import ./people { invited }
-import ./progress { due, figures, reasons, says }
-import ./reports { anns_page, report }
-import ./setup { section, set_time_zone }
+import ./people
+import ./progress
+import ./scenes {
+  Mine, anns_page, assess, entries, invited, open_mine, report, section, set_time_zone,
+}
+import ./screens { choose, due, figures, reasons, report_text, says }
+import ./setup
 
 with scenarios, test_tabs
 

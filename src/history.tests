@@ -1,17 +1,20 @@
-// Scenes begin on Monday, March 1, 2027. setup.tests lists the test's sections.
 import calls { Edit, Seen }
 import test_tabs { BrowserTab, css }
 import server/scenarios { TestClient, kill, start, wait }
-import ../share/marking { march }
 import ../share/plan { Terms }
-import ./attempts { Mine, assess, choose, entries, open_mine }
-import ./main { play }
-import ./people { invited }
-import ./setup { section, set_time_zone, set_waits }
-import ./progress { due, figures, reasons, says }
+import ../share/samples { march }
+import ./attempts
 import ./decisions
-import ./reports { report, report_on_night_shift }
+import ./main { play }
+import ./progress
+import ./reports
 import ./results
+import ./scenes {
+  Mine, assess, entries, invited, open_mine, report, report_on_night_shift, section, set_time_zone,
+  set_waits,
+}
+import ./screens { choose, due, figures, reasons, report_losses, report_text, says }
+import ./setup
 
 with scenarios, test_tabs
 
@@ -213,8 +216,6 @@ test "attempts that were abandoned before any was saved are shown, newest first"
 
 // ## Reports
 
-pub fn report_text(tab: BrowserTab) -> List<Text> { tab.texts(css(".report :is(h3, p, q)")) }
-
 const left_the_cab: List<Text> = [
   "Serious fault in Loading",
   "Mar 20, 2027, reported by Kim",
@@ -354,9 +355,6 @@ test "a withdrawal isn't dated before its qualification, if the time zone has mo
 // ## What a report took
 
 fn marks_shown(tab: BrowserTab) -> List<Text> { tab.texts(css(".past-marks small")) }
-
-// What each report's card says that it took, newest first.
-fn report_losses(tab: BrowserTab) -> List<Text> { tab.texts(css(".report q + p")) }
 
 test "of two reports during an attempt, the second takes only what the first has left" {
   play(() => {

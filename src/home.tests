@@ -1,30 +1,17 @@
 import calls { Seen }
 import test_tabs { BrowserTab, css }
 import server/scenarios { becomes_true, wait }
-import ../share/marking { march }
 import ../share/plan { Terms }
-import ./account { signed_in }
-import ./attempts { Mine, assess, entries, open_mine }
+import ../share/samples { march }
+import ./attempts
 import ./main { play }
-import ./people { invited }
-import ./reports { anns_page, report }
-import ./setup { section, set_time_zone }
+import ./scenes {
+  Mine, anns_page, assess, busy_mine, entries, invited, open_mine, report, section, set_time_zone,
+  signed_in,
+}
+import ./setup
 
 with scenarios, test_tabs
-
-// A class on March 9, with someone at each stage. Flo has left.
-pub fn busy_mine() -> Mine {
-  mine = open_mine()
-  [bo, cy, di, _, flo] = ["Bo", "Cy", "Di", "Ed", "Flo"].map(name => invited(name).1) else never
-  assess(mine.sam, bo, "1p 2p 3f 4p 5p 6p")
-  assess(mine.sam, cy, "1p 2p 3p 4p 5p 6p")
-  assess(mine.sam, di, "1f 2p 3p 4p 5p 6f")
-  mine.lead.send(Server.people.set_disabled(flo, true))
-  wait(24h * 8)
-  assess(mine.sam, mine.ann_id, "1p 2p 3f 4s 5p 6p")
-  _ = mine.sam.send(Server.attempts.start(di))
-  mine
-}
 
 fn column(tab: BrowserTab, number: Int) -> List<Text> {
   tab.texts(css("tbody tr > :nth-child({number})"))

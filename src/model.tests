@@ -3,18 +3,18 @@
 import calls { Edit, Seen }
 import time { Date }
 import server/scenarios { kill, start, wait }
-import ../share/marking { Outcome, march }
+import ../share/marking { Outcome }
 import ../share/outlook { Line }
 import ../share/plan { Section, Terms }
-import ./account { signed_in }
-import ./attempts { Mine }
+import ../share/samples { march }
+import ./attempts
+import ./decisions
 import ./main { play }
-import ./people { invited }
 import ./progress { TraineePage }
 import ./record { Entry }
-import ./setup { section, set_waits }
-import ./decisions
 import ./reports
+import ./scenes { Mine, invited, section, set_waits, signed_in }
+import ./setup
 
 with scenarios
 

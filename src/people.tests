@@ -1,27 +1,14 @@
 import tasks
-import test_tabs { css, open_tab }
+import test_tabs { css }
 import server/scenarios { TestClient, anonymous, checkpoint, wait }
-import ./account { mailed_code, signed_in }
-import ./attempts { Mine, assess, open_mine }
+import ./account
+import ./attempts
 import ./home
 import ./main { play }
-import ./people
 import ./progress
 import ./reset
 import ./roles { Role }
-
-// Returns someone whom the training lead has invited, and their account's id.
-pub fn invited(name: Str, role: Role = :trainee) -> (TestClient, Text) {
-  (admin, since) = (signed_in("admin"), checkpoint())
-  admin.send(Server.people.invite(name, "{name.lower_ascii()}@example.com", role))
-  anonymous().send(Server.reset.set_password(mailed_code(name, since), "a-password"))
-  (signed_in(name), id_of(admin, name))
-}
-
-fn id_of(staff: TestClient, name: Str) -> Text {
-  (everyone, email) = (staff.send(Server.people.list()), "{name.lower_ascii()}@example.com")
-  copy (everyone.first_where(it => it.email == email) else panic("not listed")).id
-}
+import ./scenes { Mine, assess, id_of, invited, mailed_code, open_mine, signed_in }
 
 test "the lead invites an assessor, demotes them, and disables them" with scenarios, test_tabs {
   play(() => {

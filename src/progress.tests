@@ -1,26 +1,20 @@
-// Scenes begin on Monday, March 1, 2027. setup.tests lists the test's sections.
 import calls { Edit, Seen }
-import test_tabs { BrowserTab, css }
+import test_tabs { css }
 import server/scenarios { becomes_true, wait }
-import ../share/marking { days_after, march }
+import ../share/marking { days_after }
 import ../share/plan { PassDays, Terms }
-import ./account { signed_in }
-import ./attempts { Mine, assess, choose, entries, open_mine }
-import ./main { play }
-import ./people { invited }
-import ./roles { Role }
-import ./setup { section }
+import ../share/samples { march }
+import ./attempts
 import ./decisions
+import ./main { play }
+import ./people
 import ./reports
+import ./roles { Role }
+import ./scenes { Mine, assess, entries, invited, open_mine, section, signed_in }
+import ./screens { choose, due, figures, reasons, says }
+import ./setup
 
 with scenarios, test_tabs
-
-pub fn figures(tab: BrowserTab) -> List<Text> { tab.texts(css(".figures dd")) }
-pub fn due(tab: BrowserTab) -> List<Text> { tab.texts(css(".due strong")) }
-pub fn reasons(tab: BrowserTab) -> List<Text> { tab.texts(css(".due small")) }
-
-// For a sentence with a date, whose no-break spaces `is_visible` wouldn't take for ordinary ones.
-pub fn says(tab: BrowserTab, sentence: Text) -> Bool { tab.texts(css("h2, p")).has(sentence) }
 
 test "a first attempt has every section, and can be today" {
   play(() => {

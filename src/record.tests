@@ -1,4 +1,4 @@
-import ../share/marking { inspection, loading, march, reversing }
+import ../share/samples { inspection, loading, march, reversing }
 import ./standard_test
 
 // Inspection lasts 20 days, and the others 10. The waits are 2 and 7 days.

@@ -1,5 +1,5 @@
 import bytes
-import ../share/marking { march, reversing }
+import ../share/samples { march, reversing }
 
 // A late report in Reversing, as a release before version 2 entered it.
 fn entered() -> ReportV1 {

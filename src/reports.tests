@@ -1,34 +1,22 @@
-// Scenes begin on Monday, March 1, 2027. setup.tests lists the test's sections.
 import calls { Edit, Seen }
 import tasks
 import test_tabs { BrowserTab, css }
 import server/scenarios { TestClient, becomes_true, kill, start, wait }
-import ../share/marking { march }
 import ../share/plan { Terms }
-import ./account { signed_in }
-import ./attempts { Mine, assess, choose, entries, open_mine }
-import ./history { report_text }
-import ./main { play }
-import ./people { invited }
-import ./progress { TraineePage, due, figures, reasons, says }
-import ./setup { section, set_time_zone, set_waits }
+import ../share/samples { march }
+import ./attempts
 import ./decisions
 import ./home
+import ./main { play }
+import ./people
+import ./scenes {
+  Mine, anns_page, assess, entries, invited, open_mine, report, report_dated, report_on_night_shift,
+  section, set_time_zone, set_waits, signed_in,
+}
+import ./screens { choose, due, figures, reasons, report_text, says }
+import ./setup
 
 with scenarios, test_tabs
-
-pub fn report(staff: TestClient, trainee_id: Str, section_id: Int) {
-  staff.send(Server.reports.add(trainee_id, section_id, "Backed into the windrow."))
-}
-
-// Reports a fault on that day of March.
-fn report_dated(staff: TestClient, trainee_id: Str, section_id: Int, day: Int) {
-  staff.send(Server.reports.add(trainee_id, section_id, "Left the cab.", day: march(day)))
-}
-
-pub fn anns_page(mine: Mine) -> TraineePage {
-  mine.lead.send(Server.progress.of_trainee(mine.ann_id))
-}
 
 test "a report never shortens a wait, or replaces the reason for a pass that's already gone" {
   play(() => {
@@ -52,18 +40,6 @@ test "a report never shortens a wait, or replaces the reason for a pass that's a
     expect due(later) == ["Loading", "Hauling", "Reversing", "Dumping"]
     expect figures(later)[0] == "Wed, Mar 10"
   })
-}
-
-// Ann failed Reversing on March 1. Sam starts her retest at 23:00 on March 14, and Kim reports a
-// fault in Dumping at 00:15. Returns the sheet's id at 00:30.
-pub fn report_on_night_shift(mine: Mine) -> Text {
-  assess(mine.sam, mine.ann_id, "1p 2p 3p 4f 5p 6p")
-  wait(24h * 13 + 14h)
-  sheet_id = mine.sam.send(Server.attempts.start(mine.ann_id))
-  wait(75m)
-  report(invited("Kim", :assessor).0, mine.ann_id, 5)
-  wait(15m)
-  sheet_id
 }
 
 test "a report outlasts the attempt that was open, however that ends" {

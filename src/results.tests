@@ -1,10 +1,8 @@
 import test_tabs { css }
 import server/scenarios { wait }
-import ./attempts { Mine, assess, open_mine }
-import ./main { play }
-import ./people { invited }
-import ./reports { report }
 import ./decisions
+import ./main { play }
+import ./scenes { Mine, assess, invited, open_mine, report }
 
 with scenarios, test_tabs
 

@@ -1,42 +1,9 @@
 import test_tabs { css, role }
-import server/scenarios { TestClient }
-import ./account { joined, signed_in }
+import server/scenarios
 import ./main { play }
-import ./people { invited }
+import ./scenes { invited, lead_with_test, section, set_time_zone, signed_in }
 
 with scenarios
-
-// Signs the training lead in, and has her set up the standard test:
-//
-//     id  section         days  a serious fault cancels
-//     1   Inspection      60
-//     2   Loading         30    Reversing
-//     3   Hauling         45
-//     4   Reversing       21    Loading, Dumping
-//     5   Dumping         30    Reversing
-//     6   Emergency stop  14    Inspection, Hauling
-pub fn lead_with_test() -> TestClient {
-  lead = signed_in("admin")
-  lead.send(Server.setup.add_standard_sections())
-  lead
-}
-
-pub fn section(reader: TestClient, id: Int) -> Section {
-  reader.send(Server.setup.current()).sections.first_where(it => it.id == id) else never
-}
-
-pub fn set_waits(lead: TestClient, after_failure: Int, after_serious_fault: Int) {
-  was = lead.send(Server.setup.current()).waits
-  _ = lead.send(Server.setup.change_waits(Edit.of(was, Waits {
-    after_failure,
-    after_serious_fault,
-  })))
-}
-
-pub fn set_time_zone(lead: TestClient, name: Text) {
-  was = lead.send(Server.setup.current()).time_zone
-  _ = lead.send(Server.setup.change_time_zone(Edit.of(some(was), some(name))))
-}
 
 test "the lead adds and edits sections, and a trainee reads them" with test_tabs {
   play(() => {
@@ -55,7 +22,7 @@ test "the lead adds and edits sections, and a trainee reads them" with test_tabs
     tab.type("Days that a pass lasts", "1")
     tab.click("Save")
 
-    trainee = joined("ann").open_tab("/test")
+    trainee = invited("ann").0.open_tab("/test")
     expect trainee.texts(css("h3")) == ["Loading", "Reversing"]
     expect trainee.texts(css(".pass-length")) == ["30 days", "1 day"]
     expect trainee.texts(css(".links")) == ["No other section", "Loading"]
@@ -157,7 +124,7 @@ test "the lead sets the waits, and is warned of a pass that one outlasts" with t
     expect tab.texts(css(".alert.warning"))
       == ["A pass in Reversing and Emergency stop won't outlast the wait after a serious fault."]
 
-    expect joined("ann").open_tab("/test").texts(css(".stats dd")) == ["8 days", "21 days"]
+    expect invited("ann").0.open_tab("/test").texts(css(".stats dd")) == ["8 days", "21 days"]
   })
 }
 

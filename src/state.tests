@@ -1,7 +1,8 @@
 // These tests break each rule in `State.rules` on purpose. The mutations never do, so nothing else
 // would notice if a rule were weakened or removed.
-import ../share/marking { Mark, Outcome, loading, march }
+import ../share/marking { Mark, Outcome }
 import ../share/plan { Section, Terms, Waits }
+import ../share/samples { loading, march }
 import ./record {
   Attempt, Sheet, Strike, Withdrawal, begin, finish, on_night_shift, sit, small_plan,
 }
