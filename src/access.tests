@@ -1,4 +1,3 @@
-import calls { Seen }
 import server/access_test { Customer }
 import server/scenarios { TestClient, anonymous }
 import server/two_worlds
@@ -11,7 +10,7 @@ import ./progress
 import ./record { Entry }
 import ./reports
 import ./scenes {
-  assess, invited, lead_with_test, open_mine, section, set_time_zone, set_waits, signed_in,
+  assess, invited, lead_with_test, open_mine, remove_section, set_time_zone, set_waits, signed_in,
 }
 import ./setup
 
@@ -132,9 +131,7 @@ fn qualify_by_confirmation(lead: TestClient, assessor: TestClient, trainee_id: S
   })
 
   assessor.send(Server.attempts.save(trainee_id, sheet_id, entries))
-  for id in [extra_id, extra_id + 1] {
-    lead.send(Server.setup.remove_section(Seen.of(section(lead, id))))
-  }
+  for id in [extra_id, extra_id + 1] { remove_section(lead, id) }
 
   lead.send(Server.decisions.confirm_qualification(trainee_id))
 }

@@ -6,7 +6,9 @@ import ./home
 import ./main { play }
 import ./people
 import ./progress
-import ./scenes { Mine, assess, entries, invited, open_mine, set_time_zone, set_waits }
+import ./scenes {
+  Mine, assess, entries, invited, open_mine, set_time_zone, set_waits, start_night_shift,
+}
 import ./screens { choose, due, figures, says }
 
 with scenarios
@@ -352,14 +354,6 @@ test "a sheet that's left overnight doesn't count a pass that has expired" with 
     tab.click("Save the attempt")
     expect figures(tab) == ["Mon, Mar 15", "today", "1 of 6", "5 passes carry over"]
   })
-}
-
-// Emergency stop lasts through March 14, and Sam starts Ann's retest of Reversing at 23:00 that
-// day.
-fn start_night_shift(mine: Mine) -> Text {
-  assess(mine.sam, mine.ann_id, "1p 2p 3p 4f 5p 6p")
-  wait(24h * 13 + 14h)
-  mine.sam.send(Server.attempts.start(mine.ann_id))
 }
 
 test "a night shift qualifies on the day it began, through a restart too" with test_tabs {

@@ -1,4 +1,3 @@
-import calls { Seen }
 import test_tabs { css }
 import server/scenarios { kill, start, wait }
 import ../share/plan { Terms }
@@ -8,9 +7,10 @@ import ./main { play }
 import ./people
 import ./progress
 import ./scenes {
-  Mine, anns_page, assess, entries, invited, open_mine, report, section, set_time_zone,
+  Mine, anns_page, assess, entries, invited, open_mine, remove_section, report, set_time_zone,
+  start_retest,
 }
-import ./screens { choose, due, figures, reasons, report_text, says }
+import ./screens { choose, due, figures, reasons, report_losses, report_text, says }
 import ./setup
 
 with scenarios, test_tabs
@@ -97,7 +97,7 @@ test "a strike keeps the day on which it was made, if the time zone has moved we
 fn with_failed_section_removed() -> Mine {
   mine = open_mine()
   assess(mine.sam, mine.ann_id, "1p 2p 3f 4p 5p 6p")
-  mine.lead.send(Server.setup.remove_section(Seen.of(section(mine.lead, 3))))
+  remove_section(mine.lead, 3)
   mine
 }
 
@@ -121,7 +121,7 @@ test "an attempt that goes wrong qualifies nobody, even in a section that has be
     Mine { lead, sam, ann_id, .. } = open_mine()
     assess(sam, ann_id, "1p 2p 3n 4p 5p 6p")
     _ = sam.send(Server.attempts.start(ann_id))
-    lead.send(Server.setup.remove_section(Seen.of(section(lead, 3))))
+    remove_section(lead, 3)
 
     tab = sam.open_tab("/trainees/{ann_id}")
     choose(tab, each("Failure", "Serious fault"), ["Hauling"])
@@ -181,9 +181,7 @@ fn strike_report(mine: Mine, number: Int) {
 // Ann failed Hauling on March 1. Sam starts her retest on the 3rd, reports a fault in Reversing,
 // and then saves a pass.
 fn report_in_retest(mine: Mine, before_saving: fn()) {
-  assess(mine.sam, mine.ann_id, "1p 2p 3f 4p 5p 6p")
-  wait(48h)
-  sheet_id = mine.sam.send(Server.attempts.start(mine.ann_id))
+  sheet_id = start_retest(mine, "1p 2p 3f 4p 5p 6p")
   report(mine.sam, mine.ann_id, 4)
   before_saving()
   mine.sam.send(Server.attempts.save(mine.ann_id, sheet_id, entries("3p")))
@@ -344,10 +342,10 @@ test "of two withdrawn qualifications, the one that returns is the one whose att
   })
 }
 
-// What each report's card says that it took, newest first.
+// The first sentence of what each report took, newest first.
 fn losses(mine: Mine) -> List<Text> {
   tab = mine.ann.open_tab("/")
-  sentences = tab.texts(css(".report q + p")).map(it => Text(it.cut('.').0))
+  sentences = report_losses(tab).map(it => Text(it.cut('.').0))
   tab.close()
   sentences
 }

@@ -1,4 +1,3 @@
-import calls { Edit, Seen }
 import test_tabs { BrowserTab, css }
 import server/scenarios { TestClient, kill, start, wait }
 import ../share/plan { Terms }
@@ -10,8 +9,8 @@ import ./progress
 import ./reports
 import ./results
 import ./scenes {
-  Mine, assess, entries, invited, open_mine, report, report_on_night_shift, section, set_time_zone,
-  set_waits,
+  Mine, assess, change_section, entries, invited, open_mine, remove_section, report,
+  report_on_night_shift, set_time_zone, set_waits, start_retest,
 }
 import ./screens { choose, due, figures, reasons, report_losses, report_text, says }
 import ./setup
@@ -28,8 +27,7 @@ test "a trainee reads each attempt as it was marked, newest first" {
     lead.send(Server.attempts.save(ann_id, sheet_id, entries("4s 5p")))
 
     // A later change to the test doesn't rewrite them.
-    unlinked = Edit.of(section(lead, 4).terms, Terms { name: "Backing up" })
-    _ = lead.send(Server.setup.change_section(4, unlinked))
+    change_section(lead, 4, terms => terms = Terms { name: "Backing up" })
 
     tab = ann.open_tab("/")
     expect tab.texts(css(".past-attempt header > *")) == [
@@ -55,8 +53,7 @@ test "a trainee reads each attempt as it was marked, newest first" {
 }
 
 fn rename(lead: TestClient, id: Int, name: Text) {
-  terms = section(lead, id).terms
-  _ = lead.send(Server.setup.change_section(id, Edit.of(terms, Terms { ..terms, name })))
+  change_section(lead, id, terms => terms.name = name)
 }
 
 type PlanChange = rename | remove | give_name_away | move
@@ -64,7 +61,7 @@ type PlanChange = rename | remove | give_name_away | move
 fn change_loading(lead: TestClient, change: PlanChange) {
   match change {
     :rename => rename(lead, 2, "Spotting")
-    :remove => lead.send(Server.setup.remove_section(Seen.of(section(lead, 2))))
+    :remove => remove_section(lead, 2)
     :give_name_away => {
       rename(lead, 2, "Spotting")
       rename(lead, 1, "Loading")
@@ -121,18 +118,11 @@ const broken_down: List<Text> = [
   "Abandoned by Training lead on Mar 3, 2027: Truck broke down.",
 ]
 
-// Ann failed Reversing on March 1, and Sam starts her retest on the 3rd.
-fn start_retest(mine: Mine) -> Text {
-  assess(mine.sam, mine.ann_id, "1p 2p 3p 4f 5p 6p")
-  wait(48h)
-  mine.sam.send(Server.attempts.start(mine.ann_id))
-}
-
 test "an abandoned attempt stays on the record with its reason, and counts for nothing" {
   play(() => {
     mine = open_mine()
     Mine { lead, sam, ann, ann_id } = mine
-    _ = start_retest(mine)
+    _ = start_retest(mine, "1p 2p 3p 4f 5p 6p")
     results = sam.send(Server.results.by_section())
     tab = lead.open_tab("/trainees/{ann_id}")
     tab.click("Abandon the attempt")
@@ -157,7 +147,7 @@ test "an abandoned attempt stays on the record with its reason, and counts for n
 test "the server itself refuses a reason that's blank or too long" {
   play(() => {
     mine = open_mine()
-    sheet_id = start_retest(mine)
+    sheet_id = start_retest(mine, "1p 2p 3p 4f 5p 6p")
     for (reason, is_accepted) in [
       ("", false),
       (" ", false),
@@ -180,7 +170,9 @@ test "the attempt before an abandoned one can be struck out, which leaves that a
   play(() => {
     mine = open_mine()
     Mine { lead, ann, ann_id, .. } = mine
-    lead.send(Server.attempts.abandon(ann_id, start_retest(mine), "Truck broke down."))
+    lead.send(
+      Server.attempts.abandon(ann_id, start_retest(mine, "1p 2p 3p 4f 5p 6p"), "Truck broke down.")
+    )
     lead.send(Server.decisions.strike_out(ann_id, 1, "Wrong trainee"))
     rename(lead, 4, "Backing up")
     if each(false, true) {
@@ -235,8 +227,7 @@ test "a withdrawn qualification and its report stay on the record, whatever beco
     expect figures(tab)[0] == "Sat, Mar 27" and report_text(tab) == left_the_cab
     tab.close()
 
-    unlinked = Edit.of(section(lead, 2).terms, Terms { name: "Spotting" })
-    _ = lead.send(Server.setup.change_section(2, unlinked))
+    change_section(lead, 2, terms => terms = Terms { name: "Spotting" })  // It has no links.
     rename(lead, 4, "Backing up")
     wait(24h * 7)
     later = ann.open_tab("/")
@@ -302,10 +293,11 @@ test "reports are in order among the attempts, even on one day, and have no numb
 
 test "a report after midnight doesn't hide what a night shift's own fault canceled" {
   play(() => {
-    Mine { lead, sam, ann, ann_id } = open_mine()
-    assess(sam, ann_id, "1p 2p 3p 4p 5f 6p")  // Reversing lasts through March 21.
-    wait(24h * 20 + 14h)
-    _ = sam.send(Server.attempts.start(ann_id))
+    mine = open_mine()
+    Mine { lead, sam, ann, ann_id } = mine
+
+    // It's 23:00 on March 21, the last day of Reversing.
+    _ = start_retest(mine, "1p 2p 3p 4p 5f 6p", after: 24h * 20 + 14h)
     wait(2h)
     (section_id, reason) =
       each((2, "Canceled by a serious fault in Dumping on Mar 21"), (4, "Serious fault on Mar 22"))
@@ -385,7 +377,7 @@ test "a report doesn't take a pass in a section that had been removed from the t
   play(() => {
     Mine { lead, sam, ann, ann_id } = open_mine()
     sheet_id = sam.send(Server.attempts.start(ann_id))
-    lead.send(Server.setup.remove_section(Seen.of(section(lead, 2))))
+    remove_section(lead, 2)
     report(lead, ann_id, 4)
     sam.send(Server.attempts.save(ann_id, sheet_id, entries("1p 2p 3p 4p 5p 6p")))
     tab = ann.open_tab("/")

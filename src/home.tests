@@ -1,4 +1,3 @@
-import calls { Seen }
 import test_tabs { BrowserTab, css }
 import server/scenarios { becomes_true, wait }
 import ../share/plan { Terms }
@@ -6,8 +5,8 @@ import ../share/samples { march }
 import ./attempts
 import ./main { play }
 import ./scenes {
-  Mine, anns_page, assess, busy_mine, entries, invited, open_mine, report, section, set_time_zone,
-  signed_in,
+  Mine, anns_page, assess, busy_mine, entries, invited, open_mine, remove_section, report,
+  set_time_zone, signed_in, start_retest,
 }
 import ./setup
 
@@ -81,9 +80,7 @@ fn sections_shown(mine: Mine) -> List<Text> {
 test "during an attempt, the roster shows apart the sections that a report has undone" {
   play(() => {
     (mine, (kim, _)) = (open_mine(), invited("Kim", :assessor))
-    assess(mine.sam, mine.ann_id, "1p 2p 3f 4p 5p 6p")
-    wait(48h)
-    _ = mine.sam.send(Server.attempts.start(mine.ann_id))
+    _ = start_retest(mine, "1p 2p 3f 4p 5p 6p")
     report(kim, mine.ann_id, 4)
     expect sections_shown(mine) == [
       "To take: Hauling",
@@ -98,9 +95,7 @@ test "during a night shift, the roster shows apart a pass that expired at midnig
   play(() => {
     mine = open_mine()
     Mine { sam, ann_id, .. } = mine
-    assess(sam, ann_id, "1p 2p 3f 4p 5p 6p")
-    wait(24h * 13 + 14h)
-    sheet_id = sam.send(Server.attempts.start(ann_id))
+    sheet_id = start_retest(mine, "1p 2p 3f 4p 5p 6p", after: 24h * 13 + 14h)
     wait(2h)
     expect sections_shown(mine) == [
       "To take: Hauling",
@@ -118,7 +113,7 @@ test "the roster doesn't count a section that has been removed during the attemp
   play(() => {
     mine = open_mine()
     _ = mine.sam.send(Server.attempts.start(mine.ann_id))
-    mine.lead.send(Server.setup.remove_section(Seen.of(section(mine.lead, 3))))
+    remove_section(mine.lead, 3)
     expect sections_shown(mine)
       == ["To take: Inspection Loading Reversing Dumping Emergency stop", "5 of 5"]
   })
@@ -146,10 +141,8 @@ fn upset(mine: Mine, what: Upset) {
     :fault => report(mine.sam, mine.ann_id, 4)
     :expiry => wait(24h * 12)
     :new_section => mine.lead.send(Server.setup.add_section(Terms { name: "Parking" }))
-    :due_section_removed =>
-      mine.lead.send(Server.setup.remove_section(Seen.of(section(mine.lead, 3))))
-    :passed_section_removed =>
-      mine.lead.send(Server.setup.remove_section(Seen.of(section(mine.lead, 1))))
+    :due_section_removed => remove_section(mine.lead, 3)
+    :passed_section_removed => remove_section(mine.lead, 1)
   }
 }
 

@@ -1,6 +1,6 @@
 // Plays generated steps on the real server and on a plain model of NOTES.md, and compares what the
 // trainee is told after each. The model counts days of March, and calls none of the app's code.
-import calls { Edit, Seen }
+import calls { Edit }
 import time { Date }
 import server/scenarios { kill, start, wait }
 import ../share/marking { Outcome }
@@ -13,7 +13,7 @@ import ./main { play }
 import ./progress { TraineePage }
 import ./record { Entry }
 import ./reports
-import ./scenes { Mine, invited, section, set_waits, signed_in }
+import ./scenes { Mine, invited, remove_section, set_waits, signed_in }
 import ./setup
 
 with scenarios
@@ -252,9 +252,9 @@ fn rewrite_section(mine: Mine, edit model: Model, at: Int, pass_days: Int, link:
   model.sections[at].terms = terms
 }
 
-fn remove_section(mine: Mine, edit model: Model, at: Int) {
+fn drop_section(mine: Mine, edit model: Model, at: Int) {
   id = model.sections.remove(at).id
-  mine.lead.send(Server.setup.remove_section(Seen.of(section(mine.lead, id))))
+  remove_section(mine.lead, id)
   for edit other in model.sections { other.terms.cancels.retain(it => it != id) }
 }
 
@@ -322,7 +322,7 @@ fn take_step(mine: Mine, edit model: Model, step: Step) {
     :rewrite_section(at, extra_days, link) => if count > 0 {
       rewrite_section(mine, edit model, at % count, 1 + extra_days, link % count)
     }
-    :remove_section(at) => if count > 0 { remove_section(mine, edit model, at % count) }
+    :remove_section(at) => if count > 0 { drop_section(mine, edit model, at % count) }
     :restart => {
       kill()
       start([])

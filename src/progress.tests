@@ -1,8 +1,7 @@
-import calls { Edit, Seen }
 import test_tabs { css }
 import server/scenarios { becomes_true, wait }
 import ../share/marking { days_after }
-import ../share/plan { PassDays, Terms }
+import ../share/plan { PassDays }
 import ../share/samples { march }
 import ./attempts
 import ./decisions
@@ -10,9 +9,10 @@ import ./main { play }
 import ./people
 import ./reports
 import ./roles { Role }
-import ./scenes { Mine, assess, entries, invited, open_mine, section, signed_in }
+import ./scenes {
+  Mine, assess, change_section, entries, invited, open_mine, remove_section, signed_in,
+}
 import ./screens { choose, due, figures, reasons, says }
-import ./setup
 
 with scenarios, test_tabs
 
@@ -124,8 +124,7 @@ test "the slider shows the attempt that a later date would bring" {
 test "the chart gives the year of a pass that lasts two" {
   play(() => {
     Mine { lead, sam, ann, ann_id } = open_mine()
-    terms = section(lead, 1).terms
-    _ = lead.send(Server.setup.change_section(1, Edit.of(terms, Terms { ..terms, pass_days: 730 })))
+    change_section(lead, 1, terms => terms.pass_days = 730)
     assess(sam, ann_id, "1p 2p 3f 4n 5n 6n")
     tab = ann.open_tab("/")
     expect tab.texts(css(".bar-row.passed small")) == ["through Feb 27, 2029", "through Mar 30"]
@@ -144,8 +143,7 @@ test "no date on a trainee's page is without its year, if it's 180 days off or m
   set_time_limit(2m)
   play(() => {
     Mine { lead, sam, ann_id, .. } = open_mine()
-    terms = section(lead, 1).terms
-    _ = lead.send(Server.setup.change_section(1, Edit.of(terms, Terms { ..terms, pass_days })))
+    change_section(lead, 1, terms => terms.pass_days = pass_days)
     assess(sam, ann_id, "1p 2p 3f 4s 5n 6n")
     wait(24h * days_away)
     screen = signed_in("Ann").open_tab("/").screen().replace("\u{a0}", " ")
@@ -237,7 +235,7 @@ fn bring_about(situation: Situation, mine: Mine) {
     :due => {}
     :waiting => assess(mine.sam, mine.ann_id, "4f")
     :being_assessed => { _ = mine.sam.send(Server.attempts.start(mine.ann_id)) }
-    :holds_all => mine.lead.send(Server.setup.remove_section(Seen.of(section(mine.lead, 4))))
+    :holds_all => remove_section(mine.lead, 4)
     :qualified => assess(mine.sam, mine.ann_id, "4p")
   }
 }

@@ -1,8 +1,6 @@
-import calls { Edit, Seen }
 import tasks
 import test_tabs { BrowserTab, css }
 import server/scenarios { TestClient, becomes_true, kill, start, wait }
-import ../share/plan { Terms }
 import ../share/samples { march }
 import ./attempts
 import ./decisions
@@ -10,11 +8,10 @@ import ./home
 import ./main { play }
 import ./people
 import ./scenes {
-  Mine, anns_page, assess, entries, invited, open_mine, report, report_dated, report_on_night_shift,
-  section, set_time_zone, set_waits, signed_in,
+  Mine, anns_page, assess, change_section, entries, invited, open_mine, remove_section, report,
+  report_dated, report_on_night_shift, set_time_zone, set_waits, signed_in, start_retest,
 }
 import ./screens { choose, due, figures, reasons, report_text, says }
-import ./setup
 
 with scenarios, test_tabs
 
@@ -76,7 +73,7 @@ test "a report is refused if its note or section is wrong, or it isn't from othe
   play(() => {
     (mine, (bo, _), (kim, kim_id)) = (open_mine(), invited("Bo"), invited("Kim", :assessor))
     Mine { lead, sam, ann, ann_id } = mine
-    lead.send(Server.setup.remove_section(Seen.of(section(lead, 3))))
+    remove_section(lead, 3)
     before = anns_page(mine)
     with_note = `{"section_id":1,"trainee_id":"` + ann_id + `","note":"`
     for note in ["", " ", "é".repeat(501)] {
@@ -178,8 +175,7 @@ test "a late report has the wait and links of its entry, and never brings the da
     tab = ann.open_tab("/")
     expect due(tab) == ["Inspection", "Loading", "Reversing"] and figures(tab)[0] == "Mon, Mar 8"
 
-    terms = section(lead, 3).terms
-    _ = lead.send(Server.setup.change_section(3, Edit.of(terms, Terms { ..terms, cancels: [5] })))
+    change_section(lead, 3, terms => terms.cancels = [5])
     set_waits(lead, 1, 9)
     report_dated(sam, ann_id, 3, 2)
     tab.reload()
@@ -763,10 +759,9 @@ fn warning_under_way(reader: TestClient, trainee_id: Str) -> List<Text> {
 
 test "an attempt under way says that it can't qualify, until its report is struck out" {
   play(() => {
-    (Mine { lead, sam, ann, ann_id }, (kim, _)) = (open_mine(), invited("Kim", :assessor))
-    assess(sam, ann_id, "1p 2p 3f 4p 5p 6p")
-    wait(48h)
-    _ = sam.send(Server.attempts.start(ann_id))
+    (mine, (kim, _)) = (open_mine(), invited("Kim", :assessor))
+    Mine { lead, ann, ann_id, .. } = mine
+    _ = start_retest(mine, "1p 2p 3f 4p 5p 6p")
     report_dated(kim, ann_id, 4, 3)
     (reader, whom) = if each(true, false) { (ann, "you") } else { (kim, "Ann") }
     expect warning_under_way(reader, ann_id) == [

@@ -3,12 +3,12 @@
 //
 // `Server.FILE.NAME(…)` makes the call that the page would. A client's `send` sends it and returns
 // the result, or fails as it would on the page. `post_call` returns the whole reply.
-import calls { Edit }
+import calls { Edit, Seen }
 import server/scenarios {
   Checkpoint, TestClient, anonymous, as_user, becomes_true, checkpoint, last_as_reply, wait,
 }
 import ../share/marking { Outcome }
-import ../share/plan { Section, Waits }
+import ../share/plan { Section, Terms, Waits }
 import ../share/samples { march }
 import ./account
 import ./attempts
@@ -71,6 +71,17 @@ pub fn section(reader: TestClient, id: Int) -> Section {
   reader.send(Server.setup.current()).sections.first_where(it => it.id == id) else never
 }
 
+pub fn change_section(lead: TestClient, id: Int, change: fn(edit Terms)) {
+  was = section(lead, id).terms
+  var terms = copy was
+  change(edit terms)
+  _ = lead.send(Server.setup.change_section(id, Edit.of(was, terms)))
+}
+
+pub fn remove_section(lead: TestClient, id: Int) {
+  lead.send(Server.setup.remove_section(Seen.of(section(lead, id))))
+}
+
 pub fn set_waits(lead: TestClient, after_failure: Int, after_serious_fault: Int) {
   was = lead.send(Server.setup.current()).waits
   _ = lead.send(Server.setup.change_waits(Edit.of(was, Waits {
@@ -126,6 +137,19 @@ pub fn assess(assessor: TestClient, trainee_id: Str, marks: Str) {
   assessor.send(Server.attempts.save(trainee_id, sheet_id, entries(marks)))
 }
 
+// Ann gets these marks on March 1, and Sam starts her retest that much later. Returns its sheet's
+// id.
+pub fn start_retest(mine: Mine, first_marks: Str, after: Duration = 48h) -> Text {
+  assess(mine.sam, mine.ann_id, first_marks)
+  wait(after)
+  mine.sam.send(Server.attempts.start(mine.ann_id))
+}
+
+// Sam starts Ann's retest of Reversing at 23:00 on March 14, the last day of her Emergency stop.
+pub fn start_night_shift(mine: Mine) -> Text {
+  start_retest(mine, "1p 2p 3p 4f 5p 6p", after: 24h * 13 + 14h)
+}
+
 pub fn report(staff: TestClient, trainee_id: Str, section_id: Int) {
   staff.send(Server.reports.add(trainee_id, section_id, "Backed into the windrow."))
 }
@@ -135,12 +159,9 @@ pub fn report_dated(staff: TestClient, trainee_id: Str, section_id: Int, day: In
   staff.send(Server.reports.add(trainee_id, section_id, "Left the cab.", day: march(day)))
 }
 
-// Ann failed Reversing on March 1. Sam starts her retest at 23:00 on March 14, and Kim reports a
-// fault in Dumping at 00:15. Returns the sheet's id at 00:30.
+// Kim reports a fault in Dumping at 00:15 on that night shift. Returns the sheet's id at 00:30.
 pub fn report_on_night_shift(mine: Mine) -> Text {
-  assess(mine.sam, mine.ann_id, "1p 2p 3p 4f 5p 6p")
-  wait(24h * 13 + 14h)
-  sheet_id = mine.sam.send(Server.attempts.start(mine.ann_id))
+  sheet_id = start_night_shift(mine)
   wait(75m)
   report(invited("Kim", :assessor).0, mine.ann_id, 5)
   wait(15m)

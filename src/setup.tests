@@ -1,7 +1,7 @@
 import test_tabs { css, role }
 import server/scenarios
 import ./main { play }
-import ./scenes { invited, lead_with_test, section, set_time_zone, signed_in }
+import ./scenes { invited, lead_with_test, remove_section, section, set_time_zone, signed_in }
 
 with scenarios
 
@@ -83,7 +83,7 @@ test "a screen that's out of date can't overwrite or remove a section" {
     expect lead.send(Server.setup.remove_section(Seen.of(seen))) fails e
       and e.code == "changed_elsewhere"
 
-    lead.send(Server.setup.remove_section(Seen.of(section(lead, 1))))
+    remove_section(lead, 1)
     expect lead.send(Server.setup.move_section(1, none)) fails e
       and e.message == "That section has been removed from the test."
   })
