@@ -1,5 +1,5 @@
 import test_tabs { css }
-import server/scenarios { becomes_true, wait }
+import server/scenarios { TestClient, becomes_true, wait }
 import ../share/marking { days_after }
 import ../share/plan { PassDays }
 import ../share/samples { march }
@@ -10,7 +10,8 @@ import ./people
 import ./reports
 import ./roles { Role }
 import ./scenes {
-  Mine, assess, change_section, entries, invited, open_mine, remove_section, signed_in,
+  Mine, anns_page, assess, change_section, entries, invited, open_mine, remove_section, report,
+  report_dated, signed_in, start_retest,
 }
 import ./screens { choose, due, figures, reasons, says }
 
@@ -269,5 +270,48 @@ test "a page promises just what the server then does, whatever has become of the
     sheet_id = viewer.send(Server.progress.of_trainee(ann_id)).progress.open?.sheet_id else "none"
     saves = viewer.send(Server.attempts.save(ann_id, sheet_id, entries("4p"))) succeeds
     expect shown.has("Ann qualifies today.") == saves
+  })
+}
+
+// ## A report during an attempt
+
+fn warning_under_way(reader: TestClient, trainee_id: Str) -> List<Text> {
+  tab = reader.open_tab("/trainees/{trainee_id}")
+  expect tab.is_visible("Attempt under way")
+  tab.texts(css(".under-way .alert"))
+}
+
+test "an attempt under way says that it can't qualify, until its report is struck out" {
+  play(() => {
+    (mine, (kim, _)) = (open_mine(), invited("Kim", :assessor))
+    Mine { lead, ann, ann_id, .. } = mine
+    _ = start_retest(mine, "1p 2p 3f 4p 5p 6p")
+    report_dated(kim, ann_id, 4, 3)
+    (reader, whom) = if each(true, false) { (ann, "you") } else { (kim, "Ann") }
+    expect warning_under_way(reader, ann_id) == [
+      "A serious fault has been reported in Reversing, so this attempt can't qualify {whom}. The next attempt can't start before Wed, Mar 10.",
+    ]
+
+    lead.send(Server.decisions.strike_out_report(ann_id, 1, "Wrong trainee"))
+    expect warning_under_way(reader, ann_id).is_empty()
+  })
+}
+
+test "an attempt under way can't qualify even if the fault came before it, and the wait is over" {
+  play(() => {
+    mine = open_mine()
+    Mine { sam, ann, ann_id, .. } = mine
+    report(sam, ann_id, 1)
+    wait(24h * 9)
+    sheet_id = sam.send(Server.attempts.start(ann_id))
+    expect warning_under_way(ann, ann_id).is_empty()
+
+    report_dated(sam, ann_id, 3, 3)
+    expect warning_under_way(ann, ann_id) == [
+      "A serious fault has been reported in Hauling, so this attempt can't qualify you. The wait before the next attempt is already over.",
+    ]
+
+    sam.send(Server.attempts.save(ann_id, sheet_id, entries("1p 2p 3p 4p 5p 6p")))
+    expect anns_page(mine).progress.qualified_on is none and due(ann.open_tab("/")) == ["Hauling"]
   })
 }

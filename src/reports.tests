@@ -1,6 +1,7 @@
+// The server's rules on reports. The form has report_form.tests and report_form_day.tests.
 import tasks
-import test_tabs { BrowserTab, css }
-import server/scenarios { TestClient, becomes_true, kill, start, wait }
+import test_tabs { css }
+import server/scenarios { kill, start, wait }
 import ../share/samples { march }
 import ./attempts
 import ./decisions
@@ -9,9 +10,9 @@ import ./main { play }
 import ./people
 import ./scenes {
   Mine, anns_page, assess, change_section, entries, invited, open_mine, remove_section, report,
-  report_dated, report_on_night_shift, set_time_zone, set_waits, signed_in, start_retest,
+  report_dated, report_on_night_shift, set_time_zone, set_waits,
 }
-import ./screens { choose, due, figures, reasons, report_text, says }
+import ./screens { due, figures, later_pass, reasons, report_text, says }
 
 with scenarios, test_tabs
 
@@ -281,207 +282,6 @@ test "a late report in a section doesn't replace the reason that a later fault g
   })
 }
 
-// ## Through the page
-
-// Opens the form, and returns what it says would be lost.
-fn choose_section(tab: BrowserTab, section_name: Str) -> List<Text> {
-  tab.click("Report a serious fault")
-  expect tab.texts(css(".losses p")).is_empty()
-  tab.type("Section", section_name)
-  tab.texts(css(".losses p"))
-}
-
-fn send(tab: BrowserTab, note: Str) {
-  tab.type("What happened", note)
-  tab.click("Send the report")
-}
-
-test "a fault that's reported from a sheet keeps its marks, and shows in its preview" {
-  play(() => {
-    mine = open_mine()
-    Mine { sam, ann, ann_id, .. } = mine
-    assess(sam, ann_id, "1p 2p 3f 4p 5p 6p")
-    wait(48h)
-    tab = sam.open_tab("/trainees/{ann_id}")
-    tab.click("Start the attempt")
-    choose(tab, "Pass", ["Hauling"])
-    expect choose_section(tab, "Reversing") == [
-      "Ann will lose the passes in Loading, Reversing, and Dumping.",
-      "The attempt that's open won't qualify them.",
-      "The next attempt can be from Wed, Mar 10, with Loading, Hauling, Reversing, and Dumping. Saving the open attempt may change that.",
-    ]
-
-    send(tab, "Backed into the windrow.")
-    expect not tab.is_visible("Send the report") and not tab.has_text(css("body"), "You typed")
-    if each(false, true) { tab.reload() }
-    expect tab.is_checked("Hauling: Pass")
-    expect tab.texts(css(".preview p")) == [
-      "A serious fault has been reported in Reversing, so this attempt can't qualify Ann.",
-      "The next attempt can be from Wed, Mar 10, with:",
-    ]
-
-    previewed = (due(tab), reasons(tab))
-    tab.click("Save the attempt")
-    tab.close()
-    anns = ann.open_tab("/")
-    expect due(anns) == ["Loading", "Reversing", "Dumping"] and figures(anns)[0] == "Wed, Mar 10"
-    expect reasons(anns)[0] == "Canceled by a serious fault in Reversing on Mar 3"
-    expect (due(anns), reasons(anns)) == previewed and not anns.is_visible("Report a serious fault")
-    anns.close()
-
-    wait(24h * 7)
-    assess(sam, ann_id, "2p 4p 5p")
-    expect anns_page(mine).progress.qualified_on == march(10)
-    expect anns_page(mine).attempts[0].number == 3
-  })
-}
-
-test "the preview cancels the sheet's own pass, when someone else reports a linked fault" {
-  play(() => {
-    Mine { lead, sam, ann_id, .. } = open_mine()
-    assess(sam, ann_id, "1p 2p 3p 4n 5p 6p")
-    tab = sam.open_tab("/trainees/{ann_id}")
-    tab.click("Start the attempt")
-    choose(tab, "Pass", ["Reversing"])
-    leads = lead.open_tab("/trainees/{ann_id}")
-    expect choose_section(leads, "Dumping")[1].ends_with("in Reversing will be canceled.")
-    send(leads, "Drove off with the body up.")
-    expect becomes_true(5s, () => due(tab) == ["Reversing", "Dumping"])
-    expect tab.texts(css(".preview .alert")) == [
-      "A serious fault has been reported in Dumping, so this attempt can't qualify Ann. That also cancels the pass in Reversing.",
-    ]
-  })
-}
-
-test "the form says what a driver will lose, needs a note, and sends one report" {
-  play(() => {
-    mine = open_mine()
-    assess(mine.sam, mine.ann_id, "1p 2p 3p 4p 5p 6p")
-    (days, loss) = each(
-      (19, "Ann will lose the passes in Loading and Reversing, and their qualification."),
-      (21, "Ann will lose the pass in Loading, and their qualification."),
-    )
-
-    wait(24h * days)
-    tab = mine.sam.open_tab("/trainees/{mine.ann_id}")
-    expect choose_section(tab, "Loading")[0] == loss
-    send(tab, "  ")
-    expect tab.is_visible("Say what happened, in up to 500 characters.")
-
-    tab.set_network(:lost_reply(1))
-    send(tab, "Left the cab.")
-    wait(45s)
-    expect tab.is_visible("Qualification withdrawn")
-    expect anns_page(mine).reports.map(it => (it.section, it.note))
-      == [("Loading", "Left the cab.")]
-  })
-}
-
-test "an assessor can reach the form for someone who is off the roster, and has no record" {
-  play(() => {
-    Mine { lead, sam, ann_id, .. } = open_mine()
-    if each(true, false) {
-      lead.send(Server.people.set_disabled(ann_id, true))
-    } else {
-      lead.send(Server.people.set_role(ann_id, :assessor))
-    }
-
-    tab = sam.open_tab("/people")
-    tab.click("Actions for ann@example.com")
-    tab.click("See their record")
-    expect choose_section(tab, "Inspection")[0] == "Ann has no pass that this would take away."
-    send(tab, "Skipped the brake test.")
-    expect tab.is_visible("Serious fault in Inspection")
-  })
-}
-
-// Sets the day of the fault, and returns what the form then says.
-fn choose_day(tab: BrowserTab, day: Str) -> List<Text> {
-  tab.type("Day of the fault", day)
-  tab.texts(css(".losses p"))
-}
-
-test "the form goes by the chosen day, and so do the trainee's page and the record" {
-  play(() => {
-    (Mine { sam, ann, ann_id, .. }, (kim, _)) = (open_mine(), invited("Kim", :assessor))
-    assess(sam, ann_id, "1p 2p 3f 4p 5p 6p")
-    wait(24h * 7)
-    tab = kim.open_tab("/trainees/{ann_id}")
-    expect choose_section(tab, "Reversing")[1]
-      == "The next attempt can be from Mon, Mar 15, with Loading, Hauling, Reversing, Dumping, and Emergency stop."
-    expect choose_day(tab, "2027-03-06")[1]
-      == "The next attempt can be from Sat, Mar 13, with Loading, Hauling, Reversing, and Dumping."
-
-    send(tab, "Backed into the windrow.")
-    anns = ann.open_tab("/")
-    expect due(anns) == ["Loading", "Hauling", "Reversing", "Dumping"]
-    expect figures(anns)[0] == "Sat, Mar 13"
-    expect reasons(anns)[0] == "Canceled by a serious fault in Reversing on Mar 6"
-    expect report_text(anns)[1] == "Mar 6, 2027, reported by Kim on Mar 8, 2027"
-  })
-}
-
-test "the form counts a pass as lost if it was valid on the chosen day" {
-  play(() => {
-    Mine { sam, ann_id, .. } = open_mine()
-    assess(sam, ann_id, "1p 2p 3p 4p 5p 6p")
-    wait(24h * 23)
-    tab = sam.open_tab("/trainees/{ann_id}")
-    _ = choose_section(tab, "Loading")
-    expect choose_day(tab, "2027-03-22")[0]
-      == "Ann will lose the pass in Loading, and their qualification."
-    expect choose_day(tab, "2027-03-21")[0]
-      == "Ann will lose the passes in Loading and Reversing, and their qualification."
-  })
-}
-
-const later_pass =
-  "The later pass in Reversing goes because the fault wasn't yet known when it was earned."
-
-test "a pass that was earned after the fault is said to go because that wasn't yet known" {
-  play(() => {
-    (Mine { sam, ann, ann_id, .. }, (kim, _)) = (open_mine(), invited("Kim", :assessor))
-    assess(sam, ann_id, "1p 2p 3p 4f 5p 6p")
-    wait(48h)
-    assess(sam, ann_id, "4p")
-    wait(48h)
-    by_reversing = "Canceled by a serious fault in Reversing on Mar 2"
-    (section_name, day, earliest, expected): (Str, Int, Str, List<Text>) = each(
-      (
-        "Loading",
-        2,
-        "Tue, Mar 9",
-        [
-          "Serious fault on Mar 2",
-          "Canceled by a serious fault in Loading on Mar 2, reported on Mar 5",
-        ],
-      ),
-      (
-        "Loading",
-        4,
-        "Thu, Mar 11",
-        ["Serious fault on Mar 4", "Canceled by a serious fault in Loading on Mar 4"],
-      ),
-      (
-        "Reversing",
-        2,
-        "Tue, Mar 9",
-        [by_reversing, "Serious fault on Mar 2, reported on Mar 5", by_reversing],
-      ),
-    )
-
-    tab = kim.open_tab("/trainees/{ann_id}")
-    _ = choose_section(tab, section_name)
-    on_form = choose_day(tab, "2027-03-0{day}")
-    send(tab, "Left the cab.")
-    anns = ann.open_tab("/")
-    expect reasons(anns) == expected and figures(anns)[0] == earliest
-    for told in [on_form.join(" "), report_text(anns)[3]] {
-      expect if day == 2 { told.contains(later_pass) } else { not told.contains("later") }
-    }
-  })
-}
-
 // When the reports come, for an Ann who passes Reversing in a retest that's started on March 3.
 type Timing = during_retest | afterward | during_next_attempt
 
@@ -514,280 +314,5 @@ test "a reason gives the day of the report just when its fault came before the p
 
     is_explained = report_text(tab).any(it => it.contains(later_pass))
     expect is_explained == reasons(tab).any(it => it.contains("reported on"))
-  })
-}
-
-test "the form says why an open attempt's pass will go, if the fault came before its start" {
-  play(() => {
-    Mine { lead, sam, ann_id, .. } = open_mine()
-    wait(48h)
-    _ = sam.send(Server.attempts.start(ann_id))
-    wait(24h)
-    tab = lead.open_tab("/trainees/{ann_id}")
-    _ = choose_section(tab, "Hauling")
-    expect choose_day(tab, "2027-03-03")[1].ends_with("in Hauling will be canceled.")
-    expect choose_day(tab, "2027-03-02")[1]
-      .ends_with("will be canceled, because the fault wasn't yet known when it was started.")
-  })
-}
-
-const wrong_day = "The day of the fault has to be today, or up to 7 days earlier."
-
-test "the form says why a day is refused, and keeps what was typed" {
-  play(() => {
-    mine = open_mine()
-    assess(mine.sam, mine.ann_id, "1p 2p 3f 4p 5p 6p")
-    wait(24h * 11)
-    before = anns_page(mine)
-    tab = mine.sam.open_tab("/trainees/{mine.ann_id}")
-    _ = choose_section(tab, "Inspection")
-    tab.type("What happened", "Skipped the brake test.")
-    for day in ["2027-03-04", "2027-03-13", "9999-12-31", ""] {
-      expect choose_day(tab, day) == ["Choose a day from Fri, Mar 5 to Fri, Mar 12."]
-      tab.click("Send the report")
-      expect tab.is_visible(if day.is_empty() { "This is required." } else { wrong_day })
-      expect tab.value("Day of the fault") == day and anns_page(mine) == before
-    }
-
-    expect choose_day(tab, "2027-03-05")[1]
-      == "The next attempt can be from Fri, Mar 12, with Inspection and Hauling."
-    tab.click("Send the report")
-    expect report_text(tab)[..3] == [
-      "Serious fault in Inspection",
-      "Mar 5, 2027, reported by Sam on Mar 12, 2027",
-      "Skipped the brake test.",
-    ]
-  })
-}
-
-test "the form's day, and how far back it can go, are the mine's" {
-  play(() => {
-    Mine { lead, sam, ann_id, .. } = open_mine()
-    set_time_zone(lead, "Australia/Perth")
-    wait(24h * 7 + 14h)  // It's 23:00 on March 8 in UTC.
-    tab = sam.open_tab("/trainees/{ann_id}")
-    _ = choose_section(tab, "Loading")
-    expect tab.value("Day of the fault") == "2027-03-09"
-
-    _ = choose_day(tab, "2027-03-01")
-    send(tab, "Left the cab.")
-    expect tab.is_visible(wrong_day)
-
-    _ = choose_day(tab, "2027-03-02")
-    tab.click("Send the report")
-    expect figures(tab)[..3] == ["Tue, Mar 9", "today", "6 of 6"]
-  })
-}
-
-test "a form that's open at midnight keeps its day, and the next one starts on the new day" {
-  play(() => {
-    Mine { sam, ann_id, .. } = open_mine()
-    wait(14h + 59m)
-    tab = sam.open_tab("/trainees/{ann_id}")
-    _ = choose_section(tab, "Loading")
-    wait(90s)
-    send(tab, "Left the cab.")
-    expect report_text(tab)[1] == "Mar 1, 2027, reported by Sam on Mar 2, 2027"
-
-    _ = choose_section(tab, "Loading")
-    expect tab.value("Day of the fault") == "2027-03-02"
-  })
-}
-
-fn day_notice(tab: BrowserTab) -> List<Text> { tab.texts(css(".day-notice p")) }
-
-const day_in_doubt =
-  "Today's date couldn't be checked when this form was opened, so give the day of the fault."
-
-test "a form that's opened with no connection doesn't take its day from an old page" {
-  set_time_limit(3m)
-  play(() => {
-    mine = open_mine()
-    assess(mine.sam, mine.ann_id, "1p 2p 3f 4p 5p 6p")
-    tab = mine.sam.open_tab("/trainees/{mine.ann_id}")
-    tab.hide()
-    wait(24h * 3)
-    tab.set_network(:offline)
-    tab.show()
-    tab.click("Report a serious fault")
-    is_sent_offline = each(false, true)
-    if not is_sent_offline {
-      wait(5s)
-      tab.set_network(:ok)
-      wait(1m)
-    }
-
-    tab.type("Section", "Reversing")
-    send(tab, "Backed into the windrow.")
-    wait(5s)
-    tab.set_network(:ok)
-    wait(1m)
-    expect anns_page(mine).reports.map(it => it.day) == []
-    expect tab.is_visible("This is required.") and tab.value("Day of the fault") == ""
-    expect day_notice(tab) == [day_in_doubt]
-    expect tab.texts(css(".losses p")) == ["Choose a day from Thu, Feb 25 to Thu, Mar 4."]
-    expect tab.value("Section") == "4" and tab.value("What happened") == "Backed into the windrow."
-
-    _ = choose_day(tab, "2027-03-04")
-    tab.click("Send the report")
-    expect report_text(tab)[1] == "Mar 4, 2027, reported by Sam"
-    expect figures(tab)[0] == "Thu, Mar 11"
-  })
-}
-
-type Connection = working | offline | lossy | slow
-
-// Sam has had the form open once on March 1. He comes back to that tab just as March 2 has begun.
-fn return_after_midnight(mine: Mine, connection: Connection) -> BrowserTab {
-  tab = mine.sam.open_tab("/trainees/{mine.ann_id}")
-  tab.click("Report a serious fault")
-  tab.click("Cancel")
-  tab.hide()
-  wait(15h)
-  match connection {
-    :working => {}
-    :offline => tab.set_network(:offline)
-    :lossy => tab.set_network(:lost_reply(6), only: "/_calls/")
-    :slow => tab.set_network(:late_reply(20s), only: "/_calls/reports/")
-  }
-
-  tab.show()
-  tab
-}
-
-// The harm is a wait that's cut short by a day that nobody chose.
-test "a day that's left alone is the one on which the form was opened, or nothing is saved" {
-  set_time_limit(3m)
-  play(() => {
-    (mine, connection) = (open_mine(), each(Connection.all))
-    tab = return_after_midnight(mine, connection)
-    tab.click("Report a serious fault")
-    if each(none, some(1s), some(10s)) is some(until_mended) {
-      wait(until_mended)
-      tab.set_network(:ok)
-      wait(5s)
-    }
-
-    tab.type("Section", "Reversing")
-    send(tab, "Backed into the windrow.")
-    tab.set_network(:ok)
-    wait(25s)
-    days = anns_page(mine).reports.map(it => it.day)
-    if days.is_empty() {
-      expect connection is not :working and tab.value("Section") == "4"
-      expect tab.value("What happened") == "Backed into the windrow."
-    } else {
-      expect days == [march(2)]
-    }
-  })
-}
-
-test "a day that's given with no connection is kept, and the old page's isn't offered" {
-  play(() => {
-    tab = return_after_midnight(open_mine(), :offline)
-    _ = choose_section(tab, "Reversing")
-    wait(5s)
-    expect day_notice(tab) == [day_in_doubt] and tab.texts(css(".losses p")).is_empty()
-
-    _ = choose_day(tab, "2027-02-28")
-    expect day_notice(tab) == ["Sun, Feb 28 isn't today."]
-
-    _ = choose_day(tab, "2027-03-01")
-    tab.set_network(:ok)
-    wait(5s)
-    expect day_notice(tab) == ["Mon, Mar 1 isn't today."]
-  })
-}
-
-test "the form says when its day isn't today, whether midnight has passed or it was chosen" {
-  play(() => {
-    Mine { sam, ann_id, .. } = open_mine()
-    assess(sam, ann_id, "1p 2p 3f 4p 5p 6p")
-    wait(24h * 3 + 14h + 50m)
-    tab = sam.open_tab("/trainees/{ann_id}")
-    _ = choose_section(tab, "Reversing")
-    expect day_notice(tab).is_empty()
-
-    wait(20m)
-    expect tab.value("Day of the fault") == "2027-03-04"
-    expect day_notice(tab) == ["Thu, Mar 4 isn't today."]
-
-    _ = choose_day(tab, "2027-03-05")
-    expect day_notice(tab).is_empty()
-
-    _ = choose_day(tab, "2027-03-04")
-    expect day_notice(tab) == ["Thu, Mar 4 isn't today."]
-
-    send(tab, "Backed into the windrow.")
-    expect figures(tab)[0] == "Thu, Mar 11"
-  })
-}
-
-test "the form says that a driver who qualified long ago has to retake every section" {
-  play(() => {
-    Mine { sam, ann_id, .. } = open_mine()
-    assess(sam, ann_id, "1p 2p 3p 4p 5p 6p")
-    wait(24h * 100)
-    tab = signed_in("sam").open_tab("/trainees/{ann_id}")  // His old session has ended.
-    expect choose_section(tab, "Reversing") == [
-      "Ann will lose their qualification.",
-      "The next attempt can be from Wed, Jun 16, with every section: Inspection, Loading, Hauling, Reversing, Dumping, and Emergency stop.",
-    ]
-
-    send(tab, "Backed into the windrow.")
-    expect report_text(tab)[1] == "Jun 9, 2027, reported by Sam"
-    expect figures(tab)[..3] == ["Wed, Jun 16", "in 7 days", "6 of 6"]
-  })
-}
-
-test "the form names the sections that are due when a longer wait ends" {
-  play(() => {
-    Mine { lead, sam, ann_id, .. } = open_mine()
-    set_waits(lead, 2, 14)
-    assess(sam, ann_id, "1p 2p 3s 4p 5p 6p")
-    set_waits(lead, 1, 3)
-    expect choose_section(sam.open_tab("/trainees/{ann_id}"), "Inspection")[1]
-      == "The next attempt can be from Mon, Mar 15, with Inspection, Hauling, and Emergency stop."
-  })
-}
-
-fn warning_under_way(reader: TestClient, trainee_id: Str) -> List<Text> {
-  tab = reader.open_tab("/trainees/{trainee_id}")
-  expect tab.is_visible("Attempt under way")
-  tab.texts(css(".under-way .alert"))
-}
-
-test "an attempt under way says that it can't qualify, until its report is struck out" {
-  play(() => {
-    (mine, (kim, _)) = (open_mine(), invited("Kim", :assessor))
-    Mine { lead, ann, ann_id, .. } = mine
-    _ = start_retest(mine, "1p 2p 3f 4p 5p 6p")
-    report_dated(kim, ann_id, 4, 3)
-    (reader, whom) = if each(true, false) { (ann, "you") } else { (kim, "Ann") }
-    expect warning_under_way(reader, ann_id) == [
-      "A serious fault has been reported in Reversing, so this attempt can't qualify {whom}. The next attempt can't start before Wed, Mar 10.",
-    ]
-
-    lead.send(Server.decisions.strike_out_report(ann_id, 1, "Wrong trainee"))
-    expect warning_under_way(reader, ann_id).is_empty()
-  })
-}
-
-test "an attempt under way can't qualify even if the fault came before it, and the wait is over" {
-  play(() => {
-    mine = open_mine()
-    Mine { sam, ann, ann_id, .. } = mine
-    report(sam, ann_id, 1)
-    wait(24h * 9)
-    sheet_id = sam.send(Server.attempts.start(ann_id))
-    expect warning_under_way(ann, ann_id).is_empty()
-
-    report_dated(sam, ann_id, 3, 3)
-    expect warning_under_way(ann, ann_id) == [
-      "A serious fault has been reported in Hauling, so this attempt can't qualify you. The wait before the next attempt is already over.",
-    ]
-
-    sam.send(Server.attempts.save(ann_id, sheet_id, entries("1p 2p 3p 4p 5p 6p")))
-    expect anns_page(mine).progress.qualified_on is none and due(ann.open_tab("/")) == ["Hauling"]
   })
 }

@@ -3,9 +3,7 @@
 import ../share/marking { Mark, Outcome }
 import ../share/plan { Section, Terms, Waits }
 import ../share/samples { loading, march }
-import ./record {
-  Attempt, Sheet, Strike, Withdrawal, begin, finish, on_night_shift, sit, small_plan,
-}
+import ./record { Attempt, Sheet, Strike, Withdrawal, begin, finish, on_night_shift, sit, small_plan }
 
 // Returns whether the rules let `user_id` make this edit.
 fn is_allowed(user_id: Str, role: Int = 0, make_edit: fn(edit State)) -> Bool {
