@@ -3,59 +3,74 @@
 import ../share/marking { Mark, Outcome }
 import ../share/plan { Section, Terms, Waits }
 import ../share/samples { loading, march }
-import ./record { Attempt, Sheet, Strike, Withdrawal, begin, finish, on_night_shift, sit, small_plan }
+import ./record {
+  Attempt, Sheet, Strike, Withdrawal, begin, finish, on_night_shift, sit, small_plan,
+}
 
-// Returns whether the rules let `user_id` make this edit.
-fn is_allowed(user_id: Str, role: Int = 0, make_edit: fn(edit State)) -> Bool {
-  before = State {}
-  var after = copy before, tx = saved_state.fake_tx(user_id, Moment.epoch(), role)
+const trainee = Role.trainee.rank()
+const assessor = Role.assessor.rank()
+const lead = Role.lead.rank()
+
+// Returns the first rule that's broken if this person makes this edit, or "" if none is.
+fn broken_by(
+  user_id: Str,
+  rank: Int,
+  before: State,
+  make_edit: fn(edit State),
+  made_at: Moment = Moment.epoch(),
+) -> Text {
+  var after = copy before, tx = saved_state.fake_tx(user_id, made_at, rank)
   make_edit(edit after)
   saved_state.run_rules(before, after, edit tx)
-  tx.broken_rule is none  // It's an Error, whose text() is the rule's message, or else its name.
+  if tx.broken_rule is some(rule) { "{rule.text()}" } else { "" }
 }
+
+// ## Names
+
+fn with_ann(has_record: Bool = false) -> State {
+  var db = State {}
+  db.names.put("ann", "Ann")
+  if has_record { db.put_record("ann", Record {}) }
+  db
+}
+
+fn add_ann(edit db: State) { db.names.put("ann", "Ann") }
+fn rename_ann(edit db: State) { db.names.put("ann", "Bo") }
+fn remove_ann(edit db: State) { db.names.remove("ann") }
 
 test "only staff can set someone else's name" {
-  expect is_allowed("ann", current => current.names.put("ann", "Ann"))
-  expect not is_allowed("bo", current => current.names.put("ann", "Ann"))
-  expect is_allowed("bo", Role.assessor.rank(), current => current.names.put("ann", "Ann"))
-}
-
-// Returns whether `user_id` may rename Ann, or with none remove her, once she has joined.
-fn may_rename(user_id: Str, role: Int, name: UserName?, has_record: Bool = false) -> Bool {
-  var before = State {}, tx = saved_state.fake_tx(user_id, Moment.epoch(), role)
-  before.names.put("ann", "Ann")
-  if has_record { before.put_record("ann", Record {}) }
-  var after = copy before
-  if name is some(new_name) { after.names.put("ann", new_name) } else { after.names.remove("ann") }
-  saved_state.run_rules(before, after, edit tx)
-  tx.broken_rule is none
+  expect broken_by("ann", trainee, State {}, add_ann) == ""
+  expect broken_by("bo", trainee, State {}, add_ann).contains("only staff change a name")
+  expect broken_by("bo", assessor, State {}, add_ann) == ""
 }
 
 test "a trainee can't change even their own name" {
-  expect may_rename("lee", lead, "Bo") and not may_rename("ann", 0, "Bo")
+  expect broken_by("lee", lead, with_ann(), rename_ann) == ""
+  expect broken_by("ann", trainee, with_ann(), rename_ann).contains("only staff change a name")
 }
 
 test "only the training lead renames someone who has a record" {
-  expect may_rename("lee", lead, "Bo", has_record: true) and may_rename("sam", assessor, "Bo")
-  expect not may_rename("sam", assessor, "Bo", has_record: true)
+  expect broken_by("lee", lead, with_ann(has_record: true), rename_ann) == ""
+  expect broken_by("sam", assessor, with_ann(), rename_ann) == ""
+  expect broken_by("sam", assessor, with_ann(has_record: true), rename_ann).contains("lead renames")
 }
 
 test "someone who has a record is never removed" {
-  expect may_rename("lee", lead, none) and not may_rename("lee", lead, none, has_record: true)
+  expect broken_by("lee", lead, with_ann(), remove_ann) == ""
+  expect broken_by("lee", lead, with_ann(has_record: true), remove_ann).contains("never removed")
 }
 
+// ## The test
+
 test "only the training lead changes the test" {
-  expect is_allowed("lee", Role.lead.rank(), current => current.plan.next_id += 1)
-  expect not is_allowed("sam", each(0, Role.assessor.rank()), current => current.plan.next_id += 1)
+  expect broken_by("lee", lead, State {}, db => db.plan.next_id += 1) == ""
+  expect broken_by("sam", each(trainee, assessor), State {}, db => db.plan.next_id += 1)
+    .contains("lead changes the test")
 }
 
 // Whether the lead may make this edit to the three-section test.
 fn is_allowed_plan(make_edit: fn(edit Plan)) -> Bool {
-  before = State { plan: small_plan() }
-  var after = copy before, tx = saved_state.fake_tx("lee", Moment.epoch(), Role.lead.rank())
-  make_edit(edit after.plan)
-  saved_state.run_rules(before, after, edit tx)
-  tx.broken_rule is none
+  broken_by("lee", lead, State { plan: small_plan() }, db => make_edit(edit db.plan)) == ""
 }
 
 fn add_sections(edit draft: Plan, first_id: Int, count: Int) {
@@ -86,11 +101,7 @@ test "a test has up to 30 sections, and each link leads to another of them" {
 
 // ## Records
 
-const assessor = Role.assessor.rank()
-const lead = Role.lead.rank()
-
-// Returns the first rule that's broken if this person changes Ann's record from `was` to `now` on
-// that day of March, or "" if none is.
+// The first rule that's broken if this person changes Ann's record on that day of March.
 fn broken_rule(
   user_id: Str,
   rank: Int,
@@ -102,11 +113,8 @@ fn broken_rule(
 ) -> Text {
   var before = State { plan: Plan { ..small_plan(), waits } }
   before.put_record("ann", was)
-  var after = copy before
-  var tx = saved_state.fake_tx(user_id, march(day).start_of_day() + time_of_day, rank)
-  after.put_record("ann", now)
-  saved_state.run_rules(before, after, edit tx)
-  if tx.broken_rule is some(rule) { "{rule.text()}" } else { "" }
+  made_at = march(day).start_of_day() + time_of_day
+  broken_by(user_id, rank, before, db => db.put_record("ann", now), made_at: made_at)
 }
 
 // Ann failed Reversing on March 1. She may try again from the 3rd, and Loading lasts to the 10th.
@@ -130,7 +138,7 @@ fn retested(started: Int, saved: Int, outcome: Outcome) -> Record {
 
 test "only staff change a record, and never their own" {
   expect broken_rule("sam", assessor, 5, failed_once(), retesting(5)) == ""
-  expect broken_rule("sam", 0, 5, failed_once(), retesting(5)).contains("only staff change")
+  expect broken_rule("sam", trainee, 5, failed_once(), retesting(5)).contains("only staff change")
   expect broken_rule("ann", lead, 5, retesting(5), failed_once()).contains("never their own")
 }
 
