@@ -9,7 +9,9 @@ import ./people
 import ./progress
 import ./record { Entry }
 import ./reports
-import ./scenes { assess, invited, lead_with_test, open_mine, remove_section, set_time_zone, set_waits, signed_in }
+import ./scenes {
+  assess, invited, lead_with_test, open_mine, remove_section, set_time_zone, set_waits, signed_in,
+}
 import ./setup
 
 // This fails if a user can see or change what's another's, or use what's only for staff. It finds

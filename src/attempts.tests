@@ -6,7 +6,9 @@ import ./home
 import ./main { play }
 import ./people
 import ./progress
-import ./scenes { Mine, assess, entries, invited, open_mine, set_time_zone, set_waits, start_night_shift }
+import ./scenes {
+  Mine, assess, entries, invited, open_mine, set_time_zone, set_waits, start_night_shift,
+}
 import ./screens { choose, due, figures, says }
 
 with scenarios

@@ -6,7 +6,10 @@ import ./attempts
 import ./main { play }
 import ./people
 import ./progress
-import ./scenes { Mine, anns_page, assess, entries, invited, open_mine, remove_section, report, set_time_zone, start_retest }
+import ./scenes {
+  Mine, anns_page, assess, entries, invited, open_mine, remove_section, report, set_time_zone,
+  start_retest,
+}
 import ./screens { choose, due, figures, reasons, report_losses, report_text, says }
 import ./setup
 

@@ -8,7 +8,10 @@ import ./main { play }
 import ./progress
 import ./reports
 import ./results
-import ./scenes { Mine, assess, change_section, entries, invited, open_mine, remove_section, report, report_on_night_shift, set_time_zone, set_waits, start_retest }
+import ./scenes {
+  Mine, assess, change_section, entries, invited, open_mine, remove_section, report,
+  report_on_night_shift, set_time_zone, set_waits, start_retest,
+}
 import ./screens { choose, due, figures, reasons, report_losses, report_text, says }
 import ./setup
 

@@ -4,7 +4,10 @@ import ../share/plan { Terms }
 import ../share/samples { march }
 import ./attempts
 import ./main { play }
-import ./scenes { Mine, anns_page, assess, busy_mine, entries, invited, open_mine, remove_section, report, set_time_zone, signed_in, start_retest }
+import ./scenes {
+  Mine, anns_page, assess, busy_mine, entries, invited, open_mine, remove_section, report,
+  set_time_zone, signed_in, start_retest,
+}
 import ./setup
 
 with scenarios, test_tabs

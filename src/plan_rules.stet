@@ -1,4 +1,4 @@
-// The tests that `State.rules` makes of each change to the test.
+// The checks that state_rules.stet makes of each change to the test.
 import ../share/plan { Plan, Section }
 
 // Passes and links go by a section's id. So a new section that took the id of one that was removed
