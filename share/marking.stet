@@ -49,9 +49,9 @@ pub fn days_after(day: Date, count: Int) -> Date {
   day.plus_days(count) else panic("the calendar ends in 9999")
 }
 
-// The day that an attempt counts as saved or abandoned. Today can be before its start, if the lead
-// has since moved the time zone west.
-pub fn saving_day(started_on: Date, today: Date) -> Date { max(started_on, today) }
+// The day that an open attempt goes by: for saving it, abandoning it, or showing it on the roster.
+// That's today, unless the lead has moved the time zone west to before its start.
+pub fn today_for_attempt(started_on: Date, today: Date) -> Date { max(started_on, today) }
 
 // An attempt that's saved within this many hours of its start is judged on the day it began.
 pub const shift_hours = 12

@@ -42,7 +42,7 @@ export mutation save(
       and roles.is_staff(old tx.role)
 
     if is_theirs and held.sheet is some(open) and open.id == sheet_id {
-      if open.assessor_id == old tx.user_id and reports_a_failure(open, entries) { succeeds }
+      if open.assessor_id == old tx.user_id and marks_a_failure_or_fault(open, entries) { succeeds }
     }
   }
 
@@ -62,7 +62,7 @@ export mutation save(
 }
 
 // Whether these entries fill in the sheet, and have a failure or a serious fault.
-spec fn reports_a_failure(sheet: Sheet, entries: [Entry]) -> Bool {
+spec fn marks_a_failure_or_fault(sheet: Sheet, entries: [Entry]) -> Bool {
   entries.map(it => it.section_id) == sheet.sections.map(it => it.id)
     and entries.all(it => it.outcome is not :serious_fault or not it.note.is_blank())
     and entries.any(it => it.outcome is :failed | :serious_fault)

@@ -105,7 +105,7 @@ fn groups_of(trainee: Progress) -> Groups {
   }
 
   Progress { lines, today, earliest_date, .. } = trainee
-  day = trainee.open.map(it => marking.saving_day(it.started_on, today)) else earliest_date
+  day = trainee.open.map(it => marking.today_for_attempt(it.started_on, today)) else earliest_date
   to_take = match trainee.open {
     some(open) => lines.filter(line => open.sections.any(it => it.id == line.section.id))
     none => outlook.due_on(lines, day)

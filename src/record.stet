@@ -197,7 +197,7 @@ pub fn cancelable(
   reports_before: Size,
   sections: [Section],
 ) -> List<Line> {
-  during = standing_faults(reports[reports_before..])
+  during = unstruck_faults(reports[reports_before..])
   lines_after(earlier, reports[..reports_before], sections).map(it => less_taken(it, during))
 }
 
@@ -291,7 +291,7 @@ pub fn Sheet.marked(self, entries: [Entry], waits: Waits, today: Date) -> Attemp
   }
 
   marks = marks_for(@sections, entries)
-  saved_on = marking.saving_day(@started_on, today)
+  saved_on = marking.today_for_attempt(@started_on, today)
   retry_on = days_after(saved_on, marking.wait_after(marks, waits))
   Attempt {
     assessor_id: @assessor_id,
@@ -307,7 +307,7 @@ pub fn Sheet.marked(self, entries: [Entry], waits: Waits, today: Date) -> Attemp
 // but leaving an attempt open any longer can't keep an old pass alive.
 pub fn Sheet.judging_day(self, today: Date, now: Moment) -> Date {
   if @started_at is some(start) and now - start <= 1h * marking.shift_hours { return @started_on }
-  marking.saving_day(@started_on, today)
+  marking.today_for_attempt(@started_on, today)
 }
 
 pub fn Record.save(edit self, test_plan: Plan, take attempt: Attempt, judged_on: Date) {
@@ -352,7 +352,7 @@ pub fn Record.abandon(edit self, sheet_id: Str, staff_id: Str, today: Date, reas
   claim if succeeds { @abandoned.last()?.reason == reason }
 
   sheet = @open_sheet(sheet_id)
-  day = marking.saving_day(sheet.started_on, today)
+  day = marking.today_for_attempt(sheet.started_on, today)
   @abandoned.push(Abandonment { sheet, saved_before: @attempts.size, staff_id, day, reason })
   @sheet = none
 }

@@ -75,14 +75,14 @@ fn after_report_waits(reports: [Report], today: Date) -> Date {
 
 // The faults that have been reported since that many were, and haven't been struck out.
 pub fn Record.faults_since(self, reports_before: Size) -> List<Fault> {
-  standing_faults(@reports[reports_before..])
+  unstruck_faults(@reports[reports_before..])
 }
 
 pub fn Record.faults_during(self, attempt: Attempt) -> List<Fault> {
-  standing_faults(@reports[attempt.reports_before..attempt.reports_at_save()])
+  unstruck_faults(@reports[attempt.reports_before..attempt.reports_at_save()])
 }
 
-fn standing_faults(reports: [Report]) -> List<Fault> {
+fn unstruck_faults(reports: [Report]) -> List<Fault> {
   reports.filter(it => it.strike is none).map(it => it.fault)
 }
 
@@ -163,16 +163,16 @@ fn Record.at_stake(self, today: Date) -> Withdrawal? {
     }
   }
 
-  @standing_withdrawals().last_where(it => @attempts[it.attempt_number - 1].strike is none)
+  @unstruck_withdrawals().last_where(it => @attempts[it.attempt_number - 1].strike is none)
 }
 
-fn Record.standing_withdrawals(self) -> List<Withdrawal> {
+fn Record.unstruck_withdrawals(self) -> List<Withdrawal> {
   @reports.filter(it => it.strike is none).filter_map(it => it.against)
 }
 
 // The qualification that they've lost to a report, until they qualify again.
 pub fn Record.withdrawal(self) -> Withdrawal? {
-  if @qualified_on is none { @standing_withdrawals().last() } else { none }
+  if @qualified_on is none { @unstruck_withdrawals().last() } else { none }
 }
 
 // Reports are numbered from 1. An attempt's sections came from the reports before it, so none of

@@ -129,12 +129,12 @@ fn Change.qualifying_day(self) -> Date {
 }
 
 // Nobody is sent out in a truck on the strength of a drive that went wrong.
-pub fn Change.qualifies_by_no_failed_attempt(self) -> Bool {
-  @now.qualified_on is none or not @saves_a_failure()
+pub fn Change.qualifies_only_by_a_clean_attempt(self) -> Bool {
+  @now.qualified_on is none or not @saves_an_unclean_attempt()
 }
 
-// A fault that was reported while the attempt was open counts as one of its own.
-fn Change.saves_a_failure(self) -> Bool {
+// A clean attempt has no failure, no serious fault, and no report that stands from while it was open.
+fn Change.saves_an_unclean_attempt(self) -> Bool {
   saved = @now.attempts.get(@was.attempts.size) else return false
   saved.marks.any(it => it.outcome is :failed | :serious_fault)
     or any at, report in @now.reports { at >= saved.reports_before and report.strike is none }
@@ -145,7 +145,7 @@ fn Change.saves_a_failure(self) -> Bool {
 pub fn Change.qualifies_by_attempt_or_lead(self, test_plan: Plan) -> Bool {
   is_qualified = @now.qualified_on is not none
   if @now.attempts.size > @was.attempts.size {
-    return @saves_a_failure()
+    return @saves_an_unclean_attempt()
       or is_qualified == outlook.qualifies_on(@now.lines(test_plan), @qualifying_day())
   }
 

@@ -19,7 +19,7 @@ pub type UserName = Text
   where not it.is_blank() and it.char_count() <= 100, "Enter a name of up to 100 characters."
 
 pub type State {
-  // By user id. Show these to others, and not email addresses.
+  // By user id. Two people may share a name, so staff are shown a trainee's address with it.
   pub names: store.Table<Text, UserName> = store.Table(),
   pub plan: Plan = Plan {},
   pub records: store.Table<Text, Private<Record>> = store.Table(),  // by the trainee's id

@@ -16,7 +16,7 @@ fn keep_rules_on_names(before: State, after: State, edit tx: saved_state.Tx) {
   )
   proved require is_by_staff
 
-  // The name is all that says whose passes these are.
+  // Staff find a trainee by name, so another could pass a record off as someone else's.
   is_by_lead = tx.keeps_rule(
     "only the training lead renames someone who has a record",
     roles.is_lead(tx.role)
@@ -127,7 +127,7 @@ fn keep_rules_on_qualifying(records: RecordChanges, edit tx: saved_state.Tx) {
 
   is_by_clean_attempt = tx.keeps_rule(
     "an attempt with a failure or a serious fault qualifies nobody",
-    records.all(Change.qualifies_by_no_failed_attempt),
+    records.all(Change.qualifies_only_by_a_clean_attempt),
   )
   proved require is_by_clean_attempt
 

@@ -9,7 +9,7 @@ pub view SheetPreview(progress: Progress, open: OpenAttempt, marks: List<Mark>) 
   live marked = outlook.after_attempt(progress.lines, marks, open.started_on)
   live after = outlook.after_faults(@marked, open.reported)
   live canceled = outlook.canceled_by(open.cancelable, marks, open.started_on)
-  live saved_on = marking.saving_day(open.started_on, progress.today)
+  live saved_on = marking.today_for_attempt(open.started_on, progress.today)
   live wait_ends = marking.days_after(@saved_on, marking.wait_after(marks, progress.waits))
   live retry_on = max(@wait_ends, progress.earliest_date)  // A report's wait may be the longer.
 
