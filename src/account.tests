@@ -1,12 +1,8 @@
 import test_tabs { css, open_tab }
-import server/scenarios { Reply, anonymous, checkpoint }
+import server/scenarios { anonymous }
 import ./main { play }
-import ./scenes { invited, mailed_code }
+import ./scenes { invited }
 import ./screens { sign_in_by_form }
-
-fn post_join(name: Str, code: Text?) -> Reply {
-  anonymous().post_call(Server.account.join(name, "{name}@example.com", "a-password", code))
-}
 
 test "signing in takes the right password, which its owner can change" with scenarios, test_tabs {
   play(() => {
@@ -22,24 +18,17 @@ test "signing in takes the right password, which its owner can change" with scen
   })
 }
 
-test "nobody joins without the code that was mailed to their address" with scenarios {
-  play(() => {
-    since = checkpoint()
-    _ = post_join("ann", none)
-    code = if anyone_may_join { mailed_code("ann", since) } else { "" }
-    refusal = if anyone_may_join { "That code is wrong" } else { "You need an invitation" }
-    expect post_join("bo", code).contains(refusal)
-    expect anonymous().send(Server.account.sign_in("bo@example.com", "a-password")) fails _
-  })
-}
-
 test "a visitor is told to ask for an invitation, and can't join" with scenarios, test_tabs {
   play(() => {
     tab = open_tab("/")
     expect tab.is_visible("New here? Ask an assessor or the training lead to invite you.")
     expect tab.texts(css("button, a")) == ["Sign in", "Forgot your password?"]
 
-    reply = post_join("ann", each(none, some("123456")))
-    expect reply.status() == 403 and reply.text_at("message") == "You need an invitation to join."
+    for code in [none, some(""), some("123456")] {
+      reply = anonymous().post_call(Server.account.join("Bo", "bo@example.com", "a-password", code))
+      expect reply.status() == 403 and reply.text_at("message") == "You need an invitation to join."
+    }
+
+    expect anonymous().send(Server.account.sign_in("bo@example.com", "a-password")) fails _
   })
 }

@@ -84,8 +84,8 @@ pub fn page_of(user: User, db: State, now: Now, whose: Profile) -> TraineePage {
   }
 }
 
-// `today` is `db.today(now)`, which loads the time zone, so the roster works it out once for all its
-// rows. `now` says how long an attempt has been open.
+// `today` is `db.today(now)`, which loads the time zone, so the roster works it out once for all
+// its rows. `now` says how long an attempt has been open.
 pub fn progress_of(user: User, db: State, today: Date, now: Now, whose: Profile) -> Progress {
   // Nobody fetches a truck for someone who can't be assessed.
   claim if succeeds and whose.account is not :trainee {

@@ -133,7 +133,8 @@ pub fn Change.qualifies_only_by_a_clean_attempt(self) -> Bool {
   @now.qualified_on is none or not @saves_an_unclean_attempt()
 }
 
-// A clean attempt has no failure, no serious fault, and no report that stands from while it was open.
+// A clean attempt has no failure, no serious fault, and no report that stands from while it was
+// open.
 fn Change.saves_an_unclean_attempt(self) -> Bool {
   saved = @now.attempts.get(@was.attempts.size) else return false
   saved.marks.any(it => it.outcome is :failed | :serious_fault)

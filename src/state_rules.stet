@@ -8,7 +8,7 @@ part of state
 fn keep_rules_on_names(before: State, after: State, edit tx: saved_state.Tx) {
   State { names, records, .. } = after
 
-  // Someone who joins gives their own name, but can't change it.
+  // A trainee can't change even their own name, once they have one.
   is_by_staff = tx.keeps_rule(
     "only staff change a name",
     roles.is_staff(tx.role)
