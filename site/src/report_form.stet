@@ -20,21 +20,28 @@ pub view ReportButton(progress: Progress) {
   }
 }
 
+// The date at the mine. Until the server has given it, `day` is the page's own, which may be days
+// behind. That will do for a preview, but it's never offered as the day of the fault.
+type Today { day: Date, is_from_server: Bool }
+
+fn Today.is_known_to_differ_from(self, other: Date) -> Bool {
+  if @is_from_server { other != @day } else { other < @day }
+}
+
 view ReportDialog(progress: Progress, on.close) {
   var section_id: Int? = none
   var day: Date? = none
-  var is_day_in_doubt = false
-  live today = Server.reports.day_at_mine()  // It's none until the server has answered.
+  var opened_unanswered = false
+  live answer = Server.reports.day_at_mine()  // This follows the calendar while the form is open.
+  live today = Today { day: @answer else progress.today, is_from_server: @answer is not none }
   live chosen = progress.lines.first_where(it => @section_id == it.section.id)?.section
 
-  // This isn't tried again, since midnight may have passed by the time that the connection is back.
+  // Only the first try gives the day on which the form was opened. By a later one, midnight may
+  // have passed.
   task fill_in_day {
-    opened_on = await Server.reports.day_at_mine() catch _ {
-      @is_day_in_doubt = true
-      return
-    }
-
-    if @day is none { @day = opened_on }
+    await until @answer is not none or @answer.failure is not none
+    @opened_unanswered = @answer is none
+    if @day is none { @day = @answer }
   }
 
   <dialog.Dialog aria-label="Report a serious fault by {progress.name}" on.close={on.close()}>
@@ -67,24 +74,21 @@ view ReportDialog(progress: Progress, on.close) {
         </label>
       </div>
       <div class="day-notice" role="status">
-        <DayNotice
-          day={@day}
-          today={@today}
-          last_known={progress.today}
-          is_in_doubt={@is_day_in_doubt}
-        />
+        if @day is some(day) and @today.is_known_to_differ_from(day) {
+          <p class="alert warning">"{words.date(day, @today.day)} isn't today."</p>
+        } else if @day is none and @opened_unanswered {
+          <p class="alert warning">
+            "Today's date couldn't be checked when this form was opened, so give the day of the fault."
+          </p>
+        }
       </div>
       <div class="stack losses" role="status">
-        if @day is some(day)
-            and marking.lateness(day, @today else progress.today) is some(days_late) {
+        if @day is some(day) and marking.lateness(day, @today.day) is some(days_late) {
           if @chosen is some(section) {
             <Losses progress={progress} fault={Fault { section, day, days_late }}/>
           }
-        } else if @today is some(today) {
-          first_day = marking.days_after(today, -marking.max_days_late)
-          <p class="muted">
-            "Choose a day from {words.date(first_day, today)} to {words.date(today, today)}."
-          </p>
+        } else if @today.is_from_server {
+          <DaysAllowed today={@today.day}/>
         }
       </div>
       <div><label>"What happened" <textarea name="note" required></textarea></label></div>
@@ -99,22 +103,15 @@ view ReportDialog(progress: Progress, on.close) {
   </dialog.Dialog>
 }
 
-// While `today` isn't known, it may be any day from `last_known` on.
-view DayNotice(day: Date?, today: Date?, last_known: Date, is_in_doubt: Bool) {
-  if day is some(chosen) {
-    is_another_day = if today is some(known) { chosen != known } else { chosen < last_known }
-    if is_another_day {
-      <p class="alert warning">"{words.date(chosen, last_known)} isn't today."</p>
-    }
-  } else if is_in_doubt {
-    <p class="alert warning">
-      "Today's date couldn't be checked when this form was opened, so give the day of the fault."
-    </p>
-  }
+view DaysAllowed(today: Date) {
+  live first_day = marking.days_after(today, -marking.max_days_late)
+
+  <p class="muted">
+    "Choose a day from {words.date(@first_day, today)} to {words.date(today, today)}."
+  </p>
 }
 
 view Losses(progress: Progress, fault: Fault) {
-  live today = progress.today
   live losses = outlook.losses(outlook.reached_by(progress.lines, fault))
   live wait_ends = marking.days_after(fault.day, progress.waits.after_serious_fault)
   live retry_on = max(@wait_ends, progress.earliest_date)
@@ -146,7 +143,7 @@ view Losses(progress: Progress, fault: Fault) {
     </p>
   }
   <p>
-    "The next attempt can be from {words.date(@retry_on, @today)}, with "
+    "The next attempt can be from {words.date(@retry_on, progress.today)}, with "
     if @due.size == progress.lines.size { "every section: " }
     "{locale.list(@due)}."
     if progress.open is not none { " Saving the open attempt may change that." }
