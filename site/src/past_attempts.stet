@@ -1,12 +1,12 @@
 // The attempts that have been saved, with each mark and note, those that were abandoned, and the
 // serious faults that have been reported.
 import locale
-import widgets/dialog
 import ../../src/decisions
 import ../../src/history { AbandonedAttempt, PastAttempt, PastMark, PastReport, PastStrike }
 import ../../src/progress { Progress, TraineePage }
 import ../../src/record { Reason }
 import ./badges { CanceledIcon, OutcomeIcon }
+import ./reason_button { ReasonButton }
 import ./words
 
 pub view PastAttempts(shown: TraineePage) {
@@ -138,25 +138,14 @@ view MarkItem(mark: PastMark) {
 }
 
 view StrikeButton(label: Text, what: Text, children: view(), on.strike: Reason) {
-  var is_asking = false
-
-  fn strike(reason: Reason) { await on.strike(reason) }
-
-  <button class="ghost small end" on.click={@is_asking = true}>{label}</button>
-  if @is_asking {
-    <dialog.Dialog aria-label="Strike out {what}" on.close={@is_asking = false}>
-      <form on.submit={await strike(form)}>
-        <h2>"Strike out {what}?"</h2>
-        <p>
-          children()
-          " It stays on the record with your reason, and this can't be undone."
-        </p>
-        <div><label>"Reason" <textarea name="reason" required autofocus></textarea></label></div>
-        <footer>
-          <button type="button" on.click={@is_asking = false}>"Cancel"</button>
-          <button class="danger">"Strike it out"</button>
-        </footer>
-      </form>
-    </dialog.Dialog>
-  }
+  <ReasonButton
+    class="ghost small end"
+    label={label}
+    question="Strike out {what}"
+    accept="Strike it out"
+    on.accept={await on.strike(value)}
+  >
+    children()
+    " It stays on the record with your reason, and this can't be undone."
+  </ReasonButton>
 }

@@ -1,6 +1,5 @@
 // One trainee's page, which is their own first screen and which staff open from the roster.
 import icons { Icon }
-import widgets/dialog
 import ../../share/outlook
 import ../../src/attempts
 import ../../src/decisions
@@ -10,6 +9,7 @@ import ./layout { Shell }
 import ./marking_sheet { DropMarks, MarkingSheet }
 import ./next_attempt { AttemptUnderWay, CostOfWaiting, DueList, NextAttempt }
 import ./past_attempts { PastAttempts }
+import ./reason_button { ReasonButton }
 import ./report_form { ReportButton }
 import ./timeline { Timeline }
 import ./words
@@ -139,27 +139,14 @@ view AttemptButtons(progress: Progress) {
     </button>
   }
   if progress.open?.sheet_id is some(sheet_id) {
-    <AbandonButton trainee_id={@id} sheet_id={sheet_id} key={sheet_id}/>
-  }
-}
-
-view AbandonButton(trainee_id: Text, sheet_id: Text) {
-  var is_asking = false
-
-  <button on.click={@is_asking = true}>"Abandon the attempt"</button>
-  if @is_asking {
-    <dialog.Dialog aria-label="Abandon this attempt" on.close={@is_asking = false}>
-      <form on.submit={await Server.attempts.abandon(trainee_id, sheet_id, form)}>
-        <h2>"Abandon this attempt?"</h2>
-        <p>
-          "No marks are kept, so if anything was tested, the attempt should be saved instead. It stays on the record with your name and reason, which the trainee can read, and this can't be undone."
-        </p>
-        <div><label>"Reason" <textarea name="reason" required autofocus></textarea></label></div>
-        <footer>
-          <button type="button" on.click={@is_asking = false}>"Cancel"</button>
-          <button class="danger">"Abandon"</button>
-        </footer>
-      </form>
-    </dialog.Dialog>
+    <ReasonButton
+      key={sheet_id}
+      label="Abandon the attempt"
+      question="Abandon this attempt"
+      accept="Abandon"
+      on.accept={await Server.attempts.abandon(@id, sheet_id, value)}
+    >
+      "No marks are kept, so if anything was tested, the attempt should be saved instead. It stays on the record with your name and reason, which the trainee can read, and this can't be undone."
+    </ReasonButton>
   }
 }
