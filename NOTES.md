@@ -42,7 +42,7 @@ No question about the spec is open. An attempt or a report *counts* until the tr
 **The test and its days**
 - A test has up to 30 sections, with different names. A pass lasts from 1 to 730 days, counting the day its attempt was started, so a 30-day pass from March 1 is valid through March 30.
 - An attempt goes by the pass lengths and links as they stood at its start. Cancellations don't chain from one link to the next.
-- There's one wait after a failure, and one that's no shorter after a serious fault. Each is from 0 to 90 days, and they start as 2 and 7. An attempt's wait is fixed when it's saved, and runs from that day.
+- There's one wait after a failure, and one that's no shorter after a serious fault. Each is from 0 to 90 days, and they start as 2 and 7. An attempt's wait is fixed when it's saved, and runs from that day. One with neither mark has no wait.
 - A pass that will expire before the earliest date is already shown in the next attempt.
 - Days are those of the mine's time zone, which is UTC until the lead sets it. Moving it west can put today back a day. An open attempt is then saved, abandoned and shown on the roster as of the day of its start, and a withdrawal is shown with its qualification's date. A report keeps its own days and wait, and a strike keeps the day on which it was made.
 
@@ -68,7 +68,7 @@ No question about the spec is open. An attempt or a report *counts* until the tr
 - The form shows what the trainee will lose, and their next attempt, which saving an open one may change. Its day starts as today when it's opened, and stays past midnight. If the server can't be reached then, the day is left blank and asked for. The form says when its day isn't today, and keeps what was typed if it's refused. A request with no day is dated today.
 
 **People and the roster**
-- A trainee can be assessed before they accept their invitation. Inviting them again sends a new link and replaces their name, and an assessor can delete the invitation, even a disabled one. Once they have a record, which begins with a started attempt or a report, it can't be deleted, or sent under another name.
+- People join only by invitation, and a trainee can be assessed before they accept their invitation. Inviting them again sends a new link and replaces their name, and an assessor can delete the invitation, even a disabled one. Once they have a record, which begins with a started attempt or a report, it can't be deleted, or sent under another name.
 - Correcting an invitee's address ends the old links, sends a new one unless they're disabled, and changes nothing else. An address that's malformed or someone else's is refused.
 - Someone who is disabled or now staff keeps their record, but is off the roster, and can't start an attempt or qualify. Their open attempt can be saved only with a failure or a serious fault. Staff reach their page from "People". It says what has become of the account, and unless they're qualified or being assessed, it shows "Not in training" and where they stand.
 - The roster names each trainee's sections. While an attempt is open, "To take" has and counts its sections that are still in the test. Each other section is under "Passed" or "No valid pass".
