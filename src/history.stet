@@ -55,10 +55,11 @@ pub data PastReport {
 
 // The newest comes first.
 pub fn past_reports(names: Names, saved: Record) -> List<PastReport> {
-  List.filled_by(saved.reports.size, at => past_report(names, saved, at)).reversed()
+  reached = saved.reached_by_each()
+  List.filled_by(reached.size, at => past_report(names, saved, at, reached[at])).reversed()
 }
 
-fn past_report(names: Names, saved: Record, at: Size) -> PastReport {
+fn past_report(names: Names, saved: Record, at: Size, reached: [Reached]) -> PastReport {
   report = saved.reports[at]
   PastReport {
     number: at + 1,
@@ -67,7 +68,7 @@ fn past_report(names: Names, saved: Record, at: Size) -> PastReport {
     entered_on: report.fault.entered_on(),
     author: account.name_of(names, report.staff_id),
     note: report.note,
-    losses: outlook.losses(saved.reached_by(at)),
+    losses: outlook.losses(reached),
     against: report.against.map(past_withdrawal),
     is_strikable: saved.may_strike_report(at + 1),
     strike: report.strike.map(it => past_strike(names, it)),

@@ -126,17 +126,33 @@ pub fn Record.report(
   @qualified_on = none
 }
 
-// What the report at that position has taken. Until it's struck out, it can take more than it did
-// at first: the passes of an attempt that was open, and those that a strike would have given back.
+// What the report at that position has taken. A strike has settled that for good.
 pub fn Record.reached_by(self, at: Size) -> List<Reached> {
-  Report { fault, reached, strike, .. } = @reports[at]
-  if strike is not none { return reached }
+  if @reports[at].strike is not none { return @reports[at].reached }
+  reached_so_far(counted(@attempts), @reports, at)
+}
 
-  started = @attempts.filter(it => it.strike is none and it.reports_before <= at)
-  saved = started[..started.count(it => it.reports_at_save() <= at)]
-  at_entry = with_losses(reached, fault, saved, @reports[..at])
+// The same for every report, without copying the attempts that count for each one.
+pub fn Record.reached_by_each(self) -> List<List<Reached>> {
+  that_count = counted(@attempts)
+  List.filled_by(@reports.size, at => {
+    if @reports[at].strike is none {
+      reached_so_far(that_count, @reports, at)
+    } else {
+      @reached_by(at)
+    }
+  })
+}
+
+// A report that stands can take more than it did at first: the passes of an attempt that was open,
+// and those that a strike would have given back.
+fn reached_so_far(attempts: [Attempt], reports: [Report], at: Size) -> List<Reached> {
+  Report { fault, reached, .. } = reports[at]
+  saved = attempts[..attempts.count(it => it.reports_at_save() <= at)]
+  started = attempts[..attempts.count(it => it.reports_before <= at)]
+  at_entry = with_losses(reached, fault, saved, reports[..at])
   was_open = saved.size < started.size
-  if was_open { with_losses(at_entry, fault, started, @reports[..at]) } else { at_entry }
+  if was_open { with_losses(at_entry, fault, started, reports[..at]) } else { at_entry }
 }
 
 // Adds what the fault takes of the passes that these attempts and reports leave.
